@@ -1,0 +1,89 @@
+// What a line of a log means: which logs it mentions, and whether it ends its step.
+
+pub type Verdict = passed | failed
+
+pub data Conventions {
+  suffixes: List<Text> = [".log"],
+  passed: List<Text> = ["PASSED"],
+  failed: List<Text> = ["FAILED"],
+}
+
+const digits = ascii_set("0123456789")
+const quotes = ascii_set("\"'`")
+const separators = ascii_set(" \"'`()[]<>\{\},;|")
+const sentence_ends = ascii_set(".:!?")
+const not_in_paths = ascii_set("*?$")
+
+// Returns the verdict if this is an end line, which begins with a marker after any timestamp.
+pub fn Conventions.verdict(self, line: Str) -> Verdict? {
+  var rest = line.trim_start()
+  loop {
+    if @failed.any(marker => begins_with_word(rest, marker)) { return :failed }
+    if @passed.any(marker => begins_with_word(rest, marker)) { return :passed }
+
+    (word, some(after)) = rest.cut(' ') else return none
+    if not is_preamble(word) { return none }
+    rest = after.trim_start()
+  }
+}
+
+fn begins_with_word(text: Str, marker: Str) -> Bool {
+  rest = text.strip_prefix(marker) else return false
+  not (rest.get(0) is some(next) and (next.is_letter() or next.is_digit() or next is '_' | '='))
+}
+
+// A timestamp or a decoration may come before a marker. A count may not, as in "0 FAILED".
+fn is_preamble(word: Str) -> Bool {
+  if word.bytes.any(byte => byte.is_letter() and byte is not 'T' | 'Z') { return false }
+  word.find_in(digits) is none or word.bytes.any(byte => byte is ':' | '-' | '.')
+}
+
+pub fn Conventions.is_log_name(self, name: Str) -> Bool {
+  @suffixes.any(
+    suffix => name.strip_suffix(suffix) is some(stem)
+      and not stem.is_empty()
+      and not stem.ends_with("/")
+  )
+}
+
+// Returns the paths that the line mentions, in order and without repeats.
+pub fn Conventions.mentions(self, line: Str) -> List<Text> {
+  if not @suffixes.any(suffix => line.contains(suffix)) { return [] }
+
+  var paths = Set<Text>(), rest = line
+  while not rest.is_empty() {
+    if quoted_path(rest) is some(path) and @is_log_name(path) {
+      paths.add(path)
+      rest = rest[path.size + 2..]
+      continue
+    }
+
+    end = rest.find_in(separators) else rest.size
+    is_call = rest.get(end) == '('  // as in console.log(…)
+    if not is_call and bare_path(rest[..end]) is some(path) and @is_log_name(path) {
+      paths.add(path)
+    }
+
+    rest = rest[max(end, 1)..]
+  }
+
+  paths.keys()
+}
+
+// A path may have spaces if it's quoted. How it starts tells it from a quoted sentence.
+fn quoted_path(text: Str) -> Str? {
+  if not quotes.has(try text.get(0)) { return none }
+  path = text[1..1 + (try text[1..].find(text[0]))]
+  if ["/", "./", "../"].any(start => path.starts_with(start)) { path } else { none }
+}
+
+// Drops what's often joined to a path, as in `--log=a.log.` and `log:a.log:12`.
+fn bare_path(word: Str) -> Str? {
+  var path = word.trim_end_chars(sentence_ends)
+  if path.cut_last(':') is (before, some(number)) and number.to_u64() is not none { path = before }
+  if path.cut_text("file://") is (_, some(local)) { path = local }
+  if path.contains("://") or path.find_in(not_in_paths) is not none { return none }
+
+  label_size = path.bytes.find_where(byte => not (byte.is_letter() or byte is '-' | '_'))
+  if label_size is some(end) and path[end] is '=' | ':' { path[end + 1..] } else { path }
+}

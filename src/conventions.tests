@@ -1,0 +1,49 @@
+fn mentions(line: Str) -> List<Text> { Conventions {}.mentions(line) }
+fn verdict(line: Str) -> Verdict? { Conventions {}.verdict(line) }
+
+test "a word that ends in the suffix is a mention" {
+  expect mentions("logging to /var/run/a.log") == ["/var/run/a.log"]
+  expect mentions("see a.log, (../b.log) and [c/d.log].") == ["a.log", "../b.log", "c/d.log"]
+  expect mentions("flash --log-file=out/n=1/a.log log:b.log:12:") == ["out/n=1/a.log", "b.log"]
+  expect mentions("file:///tmp/a.log 12:30:00.log é.log") == ["/tmp/a.log", "12:30:00.log", "é.log"]
+  expect mentions("a.log a.log") == ["a.log"]
+}
+
+test "a quoted path may have spaces" {
+  expect mentions("to \"./left arm/a.log\" and '/b c.log'") == ["./left arm/a.log", "/b c.log"]
+  expect mentions("it said \"see a.log\"") == ["a.log"]
+}
+
+test "other words aren't mentions" {
+  expect mentions("*.log $NAME.log http://host/a.log console.log(1) .log a/.log a.log.1 a.logs")
+    == []
+}
+
+test "other suffixes can be chosen" {
+  expect Conventions { suffixes: [".out", ".txt"] }.mentions("a.log b.out c.txt")
+    == ["b.out", "c.txt"]
+}
+
+test "whatever surrounds it, a mention is a part of its line" (before: Text, after: Text) {
+  line = "{before}a.log{after}"
+  expect mentions(line).all(path => line.contains(path) and path.ends_with(".log"))
+}
+
+test "an end line begins with its marker, after any timestamp" {
+  expect verdict("PASSED") == :passed
+  expect verdict("FAILED: exit code 3") == :failed
+  expect verdict("2027-01-09T08:00:00Z === FAILED ===") == :failed
+  expect verdict("[   12.5]  PASSED in 3s") == :passed
+}
+
+test "a line that only talks about a result isn't an end line" {
+  expect verdict(
+    each("", "step a FAILED", "0 FAILED", "3/5 PASSED", "FAILED=0", "FAILED_TESTS", "failed")
+  ) is none
+}
+
+test "other markers can be chosen" {
+  conventions = Conventions { passed: ["exit 0"], failed: ["exit 1", "== abort"] }
+  expect conventions.verdict("exit 0") == :passed and conventions.verdict("== abort") == :failed
+  expect conventions.verdict("exit 12") is none and conventions.verdict("PASSED") is none
+}
