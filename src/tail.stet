@@ -1,0 +1,43 @@
+// Reads one attempt's lines from a file that's still being written.
+import io
+import ./conventions { Conventions, Verdict }
+import ./lines { Line, Splitter }
+import ./marks { Mark }
+
+const chunk_bytes = 65_536
+
+pub type Tail { pub readonly file: io.File, pub readonly mark: Mark, splitter: Splitter }
+
+pub type Progress =
+  | more(List<Line>)  // call again
+  | caught_up(List<Line>)
+  | ended(List<Line>, Verdict)  // the last of them is the end line, and the mark is just after it
+  | rewritten
+
+pub fn Tail.new(take file: io.File, mark: Mark, lines_before: Int) -> Tail {
+  Tail { file, mark, splitter: Splitter.new(lines_before) }
+}
+
+// Reads a chunk. It goes no further than the size in `look`, so a busy file can't keep the reader
+// from the others.
+pub fn Tail.read(edit self, look: io.Stat, conventions: Conventions) -> Progress {
+  unread = Size.of(look.size - @mark.size) else return :rewritten
+  chunk = @mark.read_after(@file, min(unread, chunk_bytes)) else return :rewritten
+  bytes = chunk.new_bytes()
+  var found = List<Line>(), at: Size = 0, verdict: Verdict? = none
+  while at < bytes.size and verdict is none {
+    (taken, line) = @splitter.feed(bytes[at..])
+    at += taken
+    if line is some(whole) {
+      verdict = conventions.verdict(whole.text)
+      found.push(whole)
+    }
+  }
+
+  @mark = chunk.mark_after(at)
+  if verdict is some(end) { return :ended(found, end) }
+  if @mark.size < look.size { :more(found) } else { :caught_up(found) }
+}
+
+// Returns the text after the last line break, if there is any.
+pub fn Tail.unfinished_line(self) -> Line? { @splitter.unfinished() }
