@@ -1,40 +1,91 @@
 // logtree LOG
+//
+// Follows LOG and the logs that it names, until LOG says that the run has passed or failed.
 import cli
 import io
+import tasks
+import ./account { Account }
 import ./allowed { Allowed }
-import ./lines { Splitter }
+import ./conventions { Conventions }
+import ./follower { Follower }
 
-// Shows a log.
+const poll_interval = 200ms
+
+// Follows a log and the logs that it names, and traces a failure to the deepest step involved.
 data Options {
   log: cli.File,
-  allow: List<cli.File>,  // read only in this folder, and not in LOG's (may be repeated)
+  allow: List<cli.File>,  // a folder that may be read (default: LOG's folder)
+  suffix: List<Marker>,   // how a log's name ends (default: .log)
+  passed: List<Marker>,   // how a step's last line begins if it passed (default: PASSED)
+  failed: List<Marker>,   // how it begins if it failed (default: FAILED)
+  grace: Grace = 1s,      // how long to wait for late lines after a step has ended
+  quiet: Bool,            // show the steps without their lines
 }
 
-Options is cli.Cli { log as "LOG", allow as "-a --allow FOLDER" }
+Options is cli.Cli {
+  log as "LOG"
+  allow as "-a --allow FOLDER"
+  suffix as "--suffix TEXT"
+  passed as "--passed TEXT"
+  failed as "--failed TEXT"
+  quiet as "-q --quiet"
+}
 
-fn read_log(options: Options) -> List<u8> {
+type Marker = Text where not it.is_blank(), "can't be blank"
+type Grace = Duration where it >= 0s, "can't be negative"
+
+table Exit | code: u8 {
+  passed   | 0
+  failed   | 1
+  refused  | 2
+}
+
+fn given_or(given: [Marker], usual: [Text]) -> List<Text> {
+  if given.is_empty() { copy usual } else { given.map(marker => copy marker[..]) }
+}
+
+fn new_follower(options: Options) -> Follower {
   here = io.real_path(".")
   top = allowed.from_folder(here, options.log.text())
   var folders = options.allow.map(folder => allowed.from_folder(here, folder.text()))
   if folders.is_empty() { folders.push(allowed.folder_of(top)) }
-  Allowed.new(folders).open(allowed.resolve(top).real).read_all()
+
+  usual = Conventions {}
+  settings = follower.Settings {
+    top,
+    conventions: Conventions {
+      suffixes: given_or(options.suffix, usual.suffixes),
+      passed: given_or(options.passed, usual.passed),
+      failed: given_or(options.failed, usual.failed),
+    },
+    grace: options.grace,
+  }
+
+  Follower.new(settings, Allowed.new(folders), Account.new(options.quiet))
+}
+
+fn follow(options: Options) -> Exit {
+  var run = new_follower(options)
+  loop {
+    run.round()
+    if run.outcome is some(ending) {
+      return if ending is :passed { :passed } else { :failed }
+    }
+
+    _ = tasks.sleep(poll_interval)
+  }
 }
 
 fn main() -> u8 {
   options = cli.read<Options>("logtree") catch e { return cli.report(e) }
-  bytes = read_log(options) catch e {
-    return match e {
-      io.Error(cause) => io.report(2, "logtree: {cause}")
-      allowed.Outside(_) => io.report(2, "logtree: the log is outside the allowed folders")
-    }
+  exit = follow(options) catch e {
+    io.print_error(match e {
+      io.Error(cause) => "logtree: {cause.unquoted()}"
+      follower.Refused(refused) => "logtree: {refused.label} {refused.notice}"
+    })
+
+    Exit.refused
   }
 
-  var splitter = Splitter.new(0), at = 0
-  while at < bytes.size {
-    (taken, line) = splitter.feed(bytes[at..])
-    at += taken
-    if line is some(whole) { Console.print(whole.text) }
-  }
-
-  0
+  exit.code
 }

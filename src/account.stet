@@ -1,0 +1,48 @@
+// The live account: every log's lines as they arrive, indented by the log's depth in the tree.
+import system
+import ./lines { Line }
+import ./steps { Ending, Label }
+
+// Below this depth the account gives a number, and indents no further.
+const max_indent = 16
+
+// Why a log that was mentioned isn't being read.
+pub type Notice = missing | outside | not_a_file | unreadable(system.FsError)
+
+pub Notice is Shown {
+  fn text(self) -> Text {
+    match self {
+      :missing => "doesn't exist yet"
+      :outside => "is outside the allowed folders, and won't be opened"
+      :not_a_file => "isn't a regular file"
+      :unreadable(reason) => "can't be read: {reason}"
+    }
+  }
+}
+
+pub type Account { is_quiet: Bool }
+
+pub fn Account.new(is_quiet: Bool) -> Account { Account { is_quiet } }
+
+pub fn Account.began(self, label: Label) { @print(label.depth, "▶ {label}") }
+
+pub fn Account.lines(self, label: Label, lines: [Line]) {
+  if @is_quiet { return }
+
+  name = "{label}:"
+  for line in lines { @print(label.depth + 1, "{name} {line.text}".trim_end()) }
+}
+
+pub fn Account.ended(self, label: Label, ending: Ending) {
+  @print(label.depth, "{ending.sign} {label} {ending.words}")
+}
+
+pub fn Account.notice(self, label: Label, notice: Notice) {
+  @print(label.depth, "· {label} {notice}")
+}
+
+fn Account.print(self, depth: Int, text: Str) { Console.print("{indent(depth)}{text}") }
+
+pub fn indent(depth: Int) -> Text {
+  if depth <= max_indent { "│ ".repeat(depth) } else { "{"│ ".repeat(max_indent)}[{depth}] " }
+}

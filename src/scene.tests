@@ -1,0 +1,51 @@
+// Helpers for tests that play a run's scripts on a simulated machine, in its folder /run.
+import file_details
+import io
+import system
+import server/scenarios { HostProcess, main_host }
+import ./allowed
+
+// Longer than the follower takes to look at everything.
+pub fn pause() { scenarios.wait(500ms) }
+
+pub fn start(options: Str = "") -> HostProcess {
+  process = scenarios.start_command("/run/top.log {options}")
+  pause()
+  process
+}
+
+pub fn in_run(name: Str) -> Path { system.any_path(allowed.from_folder("/run", name)) }
+
+// Does something on the program's machine.
+pub fn act(f: fn() fails io.Error) {
+  main_host().run_function(() => f() catch e { panic("the scene's own action failed: {e}") })
+}
+
+// Like `>> name`.
+pub fn append(name: Str, text: Str) {
+  act(() => {
+    io.make_folders(in_run(allowed.folder_of(allowed.from_folder("/run", name))))
+    file_details.append(in_run(name), text, 0o644)
+  })
+}
+
+// Like `> name`.
+pub fn rewrite(name: Str, text: Str) {
+  act(() => {
+    file = io.open_to_write(in_run(name))
+    file.resize(0)
+    file.add(text)
+  })
+}
+
+// Adds a line, and gives the follower time to see it.
+pub fn say(name: Str, line: Str) {
+  append(name, "{line}\n")
+  pause()
+}
+
+// Waits for the follower to exit with this code, and returns what it printed.
+pub fn output(process: HostProcess, exit_code: Int) -> Text {
+  expect process.wait_for_exit(1m) == exit_code
+  process.stdout().trim_end()
+}
