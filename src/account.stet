@@ -1,13 +1,19 @@
 // The live account: every log's lines as they arrive, indented by the log's depth in the tree.
 import system
-import ./lines { Line }
 import ./steps { Ending, Label }
 
 // Below this depth the account gives a number, and indents no further.
 const max_indent = 16
 
 // Why a log that was mentioned isn't being read.
-pub type Notice = missing | outside | not_a_file | unreadable(system.FsError)
+pub type Notice =
+  | missing
+  | outside
+  | not_a_file
+  | unreadable(system.FsError)
+  | circular
+  | same_as(Label)
+  | nothing_new
 
 pub Notice is Shown {
   fn text(self) -> Text {
@@ -16,6 +22,9 @@ pub Notice is Shown {
       :outside => "is outside the allowed folders, and won't be opened"
       :not_a_file => "isn't a regular file"
       :unreadable(reason) => "can't be read: {reason}"
+      :circular => "is already followed, higher up this branch"
+      :same_as(label) => "is already followed, as {label}"
+      :nothing_new => "has been shown already"
     }
   }
 }
@@ -26,11 +35,9 @@ pub fn Account.new(is_quiet: Bool) -> Account { Account { is_quiet } }
 
 pub fn Account.began(self, label: Label) { @print(label.depth, "▶ {label}") }
 
-pub fn Account.lines(self, label: Label, lines: [Line]) {
-  if @is_quiet { return }
-
-  name = "{label}:"
-  for line in lines { @print(label.depth + 1, "{name} {line.text}".trim_end()) }
+// `name` is the step's label as text, which is worked out once for many lines.
+pub fn Account.line(self, depth: Int, name: Str, text: Str) {
+  if not @is_quiet { @print(depth + 1, "{name}: {text}".trim_end()) }
 }
 
 pub fn Account.ended(self, label: Label, ending: Ending) {

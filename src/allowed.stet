@@ -44,6 +44,11 @@ pub fn Allowed.open(self, real: Str) -> io.File {
   @root.open(@below_root(real))
 }
 
+// Whether some process is known to have the file open for writing.
+pub fn Allowed.has_writer(self, real: Str) -> Bool {
+  (@root.is_open_for_writing(@below_root(real)) catch _ { none }) == true
+}
+
 fn Allowed.below_root(self, real: Str) -> Str {
   if not @covers(real) { fail Outside {} }
   real.strip_prefix("/") else fail Outside {}
@@ -96,7 +101,21 @@ pub fn folder_of(path: Str) -> Str {
   if folder.is_empty() { "/" } else { folder }
 }
 
-// Returns `path` as an absolute path, taking it from `folder` if it's relative.
+// Returns `path` as an absolute path, taking it from `folder` if it's relative. Any `..` stays,
+// since its meaning depends on links.
 pub fn from_folder(folder: Str, path: Str) -> Text {
-  if path.starts_with("/") { copy path } else { "{folder.trim_suffix("/")}/{path}" }
+  whole = if path.starts_with("/") { copy path } else { "{folder}/{path}" }
+  "/{whole.split('/').filter(name => name != "" and name != ".").join("/")}"
+}
+
+// Describes what an absolute path leads to, without opening it. Returns none if it's missing.
+pub fn look(path: Str) -> io.Stat? {
+  found = try file_details.metadata(as_path(path), true)
+  io.Stat {
+    kind: found.kind,
+    size: found.size,
+    modified: found.modified,
+    device: found.device,
+    inode: found.inode,
+  }
 }

@@ -1,20 +1,24 @@
 // Follows a run's logs, a round at a time.
 //
-// A *lead* is a path to keep an eye on. A *step* is one attempt's worth of lines at that path.
+// A *lead* is a path that was mentioned. A *step* is one attempt's worth of lines at that path, and
+// owns the leads that those lines mention. So leads and steps take turns down the tree, which
+// starts at the top log's lead.
 import io
 import tasks
 import ./account { Account, Notice }
 import ./allowed { Allowed }
 import ./conventions { Conventions, Verdict }
+import ./ledger { FileId, Ledger }
 import ./lines { Line }
 import ./marks { Mark }
 import ./steps { Ending, Label }
 import ./tail { Tail }
 
-part follower_starting, follower_reading
+part follower_starting, follower_reading, follower_releasing
 
 pub data Settings {
-  top: Text,  // an absolute path
+  top: Text,    // an absolute path
+  base: Text?,  // where relative mentions start, if not at the folder of the log that has them
   conventions: Conventions,
   grace: Duration,  // how long a log has to be quiet before it's given up on
 }
@@ -26,14 +30,32 @@ type LeadId = distinct Int
 type StepId = distinct Int
 
 type Lead {
-  path: Text,  // absolute, with its links unresolved
+  owner: StepId?,  // none for the top log
+  path: Text,      // absolute, with its links unresolved
   label: Label,
-  active_at: MonotonicTime,  // when it was mentioned, or last had something new
-  reading: StepId? = none,
-  notice: Notice? = none,  // the last one given, so that it isn't repeated
+  active_at: MonotonicTime,    // when it was mentioned, or last had something new
+  steps: List<StepId> = [],    // those that haven't been released, oldest first
+  is_awaited: Bool = true,     // it was announced, and no step has begun for that yet
+  is_retired: Bool = false,    // no further step may begin
+  dull_look: io.Stat? = none,  // while the path looks like this, there's nothing to begin
+  notice: Notice? = none,      // the last one given, so that it isn't repeated
 }
 
-type Step { lead: LeadId, label: Label, tail: Tail }
+type Step {
+  lead: LeadId,
+  label: Label,
+  real: Text,
+  file: FileId,
+  state: State,
+  leads: Map<Text, LeadId> = Map(),  // by their paths
+}
+
+// A step that has ended holds no file. It stays in the tree until all its leads are gone.
+type State = reading(Tail) | ended(Ending, at: MonotonicTime)
+
+fn Step.ended_at(self) -> MonotonicTime? {
+  if @state is :ended(_, at) { at } else { none }
+}
 
 pub type Follower {
   settings: Settings,
@@ -42,7 +64,11 @@ pub type Follower {
   top_folder: Text,
   leads: Map<LeadId, Lead> = Map(),
   steps: Map<StepId, Step> = Map(),
+  ledger: Ledger = Ledger.new(),
   last_id: Int = 0,
+  nesting: Int = 0,                     // how many steps are in the middle of a mention
+  has_begun_a_step: Bool = false,       // in this round
+  top_ended_at: MonotonicTime? = none,  // when the top log gave its verdict
   pub readonly outcome: Ending? = none,
 }
 
@@ -56,21 +82,60 @@ pub fn Follower.new(
   top_folder = allowed.resolve(allowed.folder_of(settings.top)).real
   var follower = Follower { settings, allowed: allowed_folders, account, top_folder }
   label = Label { name: follower.name_of(settings.top), depth: 0 }
-  follower.leads[top] = Lead { path: settings.top, label, active_at: Clock.monotonic() }
+  follower.leads[top] = Lead {
+    owner: none,
+    path: settings.top,
+    label,
+    active_at: Clock.monotonic(),
+  }
+
   follower
 }
 
-// Takes in whatever has been written since the last round.
-pub fn Follower.round(edit self) {
+// Takes in whatever has been written since the last round. Returns true if another round should
+// follow at once.
+pub fn Follower.round(edit self) -> Bool {
   began_at = Clock.monotonic()
-  if @leads[top].reading is some(step) { @drain(step) } else { @try_to_begin(top) }
-  if @leads[top].reading is some(step) and began_at - @leads[top].active_at >= @settings.grace {
-    @accept_unfinished_end_line(step)
+  @has_begun_a_step = false
+
+  // A lead is newer than those above it, so a step's last lines come before its parent's reaction.
+  var stirred = List<LeadId>()
+  for id in reverse @lead_ids() {
+    if @leads.has(id) and @look_at(id) { stirred.push(id) }
+  }
+
+  for id in reverse stirred {
+    if @leads.has(id) { @try_to_begin(id) }
+  }
+
+  for id in reverse @lead_ids() {
+    if @leads.has(id) { @release_if_finished(id, began_at) }
+  }
+
+  // A log that never stops talking mustn't keep a finished run open.
+  if @top_ended_at is some(at) and began_at - at >= @settings.grace and not @has_begun_a_step {
+    @close(top)
   }
 
   if @leads[top].notice is some(notice) and is_fatal(notice) {
     fail Refused { label: @leads[top].label, notice }
   }
+
+  @has_begun_a_step
+}
+
+fn Follower.lead_ids(self) -> List<LeadId> { @leads.keys().sorted_by(id => Int(id)) }
+
+// Reads on if the lead is being read. Returns true if a step might begin there.
+fn Follower.look_at(edit self, id: LeadId) -> Bool {
+  if @reader(id) is some(step) { @drain(step) }
+  @reader(id) is none and @is_stirring(id)
+}
+
+// Returns the step that's reading this lead, if one is.
+fn Follower.reader(self, id: LeadId) -> StepId? {
+  step = try @leads[id].steps.last()
+  if @steps[step].state is :reading(_) { step } else { none }
 }
 
 fn is_fatal(notice: Notice) -> Bool { notice is :outside | :not_a_file | :unreadable(_) }
@@ -84,8 +149,16 @@ fn Follower.give_notice(edit self, id: LeadId, notice: Notice) {
   if id != top or not is_fatal(notice) { @account.notice(lead.label, notice) }
 }
 
-// Paths are shown from the top log's folder, if they're in it.
-fn Follower.name_of(self, path: Str) -> Text { path.trim_prefix("{@top_folder.trim_suffix("/")}/") }
+// Paths are shown from the top log's folder, if they're in it, and without any `..`.
+fn Follower.name_of(self, path: Str) -> Text {
+  plain = if path.contains("/../") {
+    allowed.resolve(path).real catch _ { copy path }
+  } else {
+    copy path
+  }
+
+  plain.trim_prefix("{@top_folder.trim_suffix("/")}/")
+}
 
 fn Follower.new_id(edit self) -> Int {
   @last_id += 1

@@ -1,40 +1,47 @@
 // Reading a step's lines, as far as its end.
 part of follower
 
+fn Follower.tail(self, id: StepId) -> edit Tail {
+  if edit @steps[id].state is :reading(tail) { tail } else { panic("the step has ended") }
+}
+
 // Takes in all that the step's file holds now. If that fails, the next round tries again.
 fn Follower.drain(edit self, id: StepId) {
   @read_to_end(id) catch e { @give_notice(@steps[id].lead, :unreadable(e.reason)) }
 }
 
 fn Follower.read_to_end(edit self, id: StepId) {
-  look = @steps[id].tail.file.stat()
-  if look.size != @steps[id].tail.mark.size {
-    @leads[@steps[id].lead].active_at = Clock.monotonic()
-  }
+  look = @tail(id).file.stat()
+  if look.size != @tail(id).mark.size { @leads[@steps[id].lead].active_at = Clock.monotonic() }
 
+  conventions = @settings.conventions
   while tasks.yield_now() {
-    match @steps[id].tail.read(look, @settings.conventions) {
+    match @tail(id).read(look, conventions) {
       :more(found) => @take_lines(id, found)
       :caught_up(found) => return @take_lines(id, found)
       :ended(found, verdict) => {
         @take_lines(id, found)
         return @end(id, ending_of(verdict))
       }
-      :rewritten => return @end(id, :overwritten)
+      :rewritten => return @cut_short(id, :overwritten)
     }
   }
 }
 
 fn Follower.take_lines(edit self, id: StepId, found: [Line]) {
-  @account.lines(@steps[id].label, found)
+  name = "{@steps[id].label}"
+  for line in found {
+    @account.line(@steps[id].label.depth, name, line.text)
+    for path in @settings.conventions.mentions(line.text) { @mention(id, path) }
+  }
 }
 
-// An end line counts without its line break, once the log has gone quiet.
-fn Follower.accept_unfinished_end_line(edit self, id: StepId) {
-  line = @steps[id].tail.unfinished_line() else return
-  verdict = @settings.conventions.verdict(line.text) else return
+// Ends a step that will get no more bytes. Its last line needs no line break, and may give a
+// verdict.
+fn Follower.cut_short(edit self, id: StepId, ending: Ending) {
+  line = @tail(id).unfinished_line() else return @end(id, ending)
   @take_lines(id, [line])
-  @end(id, ending_of(verdict))
+  @end(id, @settings.conventions.verdict(line.text).map(verdict => ending_of(verdict)) else ending)
 }
 
 fn ending_of(verdict: Verdict) -> Ending {
@@ -44,10 +51,12 @@ fn ending_of(verdict: Verdict) -> Ending {
   }
 }
 
-// Closes the step's file.
 fn Follower.end(edit self, id: StepId, ending: Ending) {
-  step = @steps.swap_remove(id) else panic("a step ends once")
-  @leads[step.lead].reading = none
+  now = Clock.monotonic()
+  @ledger.check_in(@steps[id].file, ledger.Bookmark { mark: @tail(id).mark })
+  edit step = @steps[id]
+  step.state = :ended(ending, at: now)
   @account.ended(step.label, ending)
-  if ending is :passed | :failed { @outcome = ending }
+  @leads[step.lead].is_retired = step.lead != top or ending.is_verdict
+  if step.lead == top and ending.is_verdict { @top_ended_at = now }
 }

@@ -15,6 +15,7 @@ const poll_interval = 200ms
 data Options {
   log: cli.File,
   allow: List<cli.File>,  // a folder that may be read (default: LOG's folder)
+  base: cli.File?,        // where relative mentions start (default: the mentioning log's folder)
   suffix: List<Marker>,   // how a log's name ends (default: .log)
   passed: List<Marker>,   // how a step's last line begins if it passed (default: PASSED)
   failed: List<Marker>,   // how it begins if it failed (default: FAILED)
@@ -25,6 +26,7 @@ data Options {
 Options is cli.Cli {
   log as "LOG"
   allow as "-a --allow FOLDER"
+  base as "--base FOLDER"
   suffix as "--suffix TEXT"
   passed as "--passed TEXT"
   failed as "--failed TEXT"
@@ -53,6 +55,7 @@ fn new_follower(options: Options) -> Follower {
   usual = Conventions {}
   settings = follower.Settings {
     top,
+    base: options.base.map(folder => allowed.from_folder(here, folder.text())),
     conventions: Conventions {
       suffixes: given_or(options.suffix, usual.suffixes),
       passed: given_or(options.passed, usual.passed),
@@ -67,12 +70,12 @@ fn new_follower(options: Options) -> Follower {
 fn follow(options: Options) -> Exit {
   var run = new_follower(options)
   loop {
-    run.round()
+    is_busy = run.round()
     if run.outcome is some(ending) {
       return if ending is :passed { :passed } else { :failed }
     }
 
-    _ = tasks.sleep(poll_interval)
+    _ = tasks.sleep(if is_busy { 0s } else { poll_interval })
   }
 }
 

@@ -1,6 +1,7 @@
 // These tests run the real main on a simulated machine.
+import file_details
 import server/scenarios { CommandResult, run_command }
-import ./scene { append, output, pause, rewrite, say, start }
+import ./scene { append, link, open_files, output, pause, rewrite, say, start }
 
 fn play(scene: fn()) { scenarios.run(main, autostart: false, scene) }
 
@@ -49,5 +50,103 @@ test "a top log that can't be followed is refused" with scenarios {
     expect run_command("/run/top.log --allow /other").stderr
       == "logtree: top.log is outside the allowed folders, and won't be opened\n"
     expect run_command("/run/top.log --suffix=").exit_code == 2
+  })
+}
+
+// ## The tree
+
+test "mentioned logs are followed as a tree, in folders that come later" with scenarios {
+  play(() => {
+    append("top.log", "")
+    process = start()
+    say("top.log", "log: arm/left/test.log")
+    say("arm/left/test.log", "log: ../../motor.log")
+    say("motor.log", "spinning")
+    say("top.log", "still here")
+    for name in ["motor.log", "arm/left/test.log", "top.log"] { say(name, "PASSED") }
+    expect output(process, 0) == """
+      ▶ top.log
+      │ top.log: log: arm/left/test.log
+      │ · arm/left/test.log doesn't exist yet
+      │ ▶ arm/left/test.log
+      │ │ arm/left/test.log: log: ../../motor.log
+      │ │ · motor.log doesn't exist yet
+      │ │ ▶ motor.log
+      │ │ │ motor.log: spinning
+      │ top.log: still here
+      │ │ │ motor.log: PASSED
+      │ │ ✔ motor.log passed
+      │ │ arm/left/test.log: PASSED
+      │ ✔ arm/left/test.log passed
+      │ top.log: PASSED
+      ✔ top.log passed
+      """
+  })
+}
+
+test "--base says where relative mentions start" with scenarios {
+  play(() => {
+    process = start("--base /")
+    say("top.log", "log: run/a.log")
+    say("a.log", "found")
+    expect process.stdout().contains("a.log: found")
+  })
+}
+
+test "a file with several names, or in a circle, is followed once" with scenarios {
+  play(() => {
+    process = start()
+    say("top.log", "log: a.log")
+    say("a.log", "once")
+    link("soft.log", "a.log")
+    scene.act(() => file_details.make_hard_link("/run/a.log", "/run/hard.log"))
+    say("top.log", "./a.log soft.log hard.log")
+    say("a.log", "top.log soft.log")
+    say("a.log", "PASSED")
+    say("top.log", "PASSED")
+    shown = output(process, 0)
+    expect shown.count("▶") == 2 and shown.count(": once") == 1 and shown.count(": PASSED") == 2
+    expect shown.contains("· hard.log is already followed, as a.log")
+    expect shown.contains("· top.log is already followed, higher up this branch")
+  })
+}
+
+test "a log outside the allowed folders is named, and not read" with scenarios {
+  play(() => {
+    process = start("--allow /run --allow /more")
+    say("top.log", "log: /more/a.log /etc/b.log link.log")
+    append("/more/a.log", "welcome\n")
+    append("/etc/b.log", "secret\n")
+    link("link.log", "/etc/b.log")
+    say("top.log", "PASSED")
+    shown = output(process, 0)
+    expect shown.contains("welcome") and not shown.contains("secret")
+    expect shown.count("is outside the allowed folders") == 2
+  })
+}
+
+test "a finished branch's files are closed, even those with no end line" with scenarios {
+  play(() => {
+    process = start()
+    say("top.log", "starting")
+    open_before = open_files()
+    say("top.log", "log: a.log")
+    say("a.log", "log: tool.log")
+    say("tool.log", "working")
+    expect open_files() == open_before + 2
+    say("a.log", "PASSED")
+    say("tool.log", "a late line")
+    scenarios.wait(2s)
+    expect open_files() == open_before
+    expect process.stdout().ends_with("a late line\n│ │ ? tool.log never finished\n")
+  })
+}
+
+test "a log that never stops can't keep a finished run open" with scenarios {
+  play(() => {
+    process = start()
+    say("top.log", "log: daemon.log\nPASSED")
+    for _ in 0..4 { say("daemon.log", "tick") }
+    expect process.exit_code() == 0
   })
 }

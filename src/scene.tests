@@ -49,3 +49,9 @@ pub fn output(process: HostProcess, exit_code: Int) -> Text {
   expect process.wait_for_exit(1m) == exit_code
   process.stdout().trim_end()
 }
+
+pub fn link(name: Str, target: Str) {
+  act(() => file_details.make_symlink(system.any_path(target), in_run(name)))
+}
+
+pub fn open_files() -> Int { main_host().edit_disk(disk => disk.open_count()) }

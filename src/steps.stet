@@ -7,9 +7,9 @@ pub Label is Shown {
   fn text(self) -> Text { printf.replace_control_chars(@name) }
 }
 
-pub table Ending | sign: Str | words: Str {
-  passed         | "✔"       | "passed"
-  failed         | "✘"       | "failed"
-  unfinished     | "?"       | "never finished"
-  overwritten    | "?"       | "was overwritten before it finished"
+pub table Ending | is_verdict: Bool | sign: Str | words: Str {
+  passed         | true             | "✔"       | "passed"
+  failed         | true             | "✘"       | "failed"
+  unfinished     | false            | "?"       | "never finished"
+  overwritten    | false            | "?"       | "was overwritten before it finished"
 }

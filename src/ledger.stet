@@ -1,0 +1,45 @@
+// What's known about each file that has been met, whatever it was called.
+import io
+import system
+import unix
+import ./marks { Mark }
+import ./steps { Label }
+
+// Linux gives a removed file's inode to the next new one, so its birth is part of its identity.
+pub data FileId { device: Int, inode: Int, born: system.FileTime? }
+
+pub fn FileId.of(file: io.File) -> FileId {
+  look = file.stat()
+  nanos = if FileInfo.id_of(file.handle) is :ok(id) { id.created } else { none }
+  FileId {
+    device: look.device,
+    inode: look.inode,
+    born: nanos.map(n => system.FileTime.from_nanos(n)),
+  }
+}
+
+pub fn FileId.matches(self, look: io.Stat) -> Bool {
+  @device == look.device and @inode == look.inode
+}
+
+// What a file held when it was last put down.
+pub data Bookmark { mark: Mark }
+
+pub type Ledger {
+  pub readonly readers: Map<FileId, Label> = Map(),
+  pub readonly bookmarks: Map<FileId, Bookmark> = Map(),
+}
+
+pub fn Ledger.new() -> Ledger { Ledger {} }
+
+pub fn Ledger.check_out(edit self, file: FileId, reader: Label) {
+  // A file never has two readers.
+  proved require not @readers.has(file)
+
+  @readers[file] = reader
+}
+
+pub fn Ledger.check_in(edit self, file: FileId, bookmark: Bookmark) {
+  @readers.swap_remove(file)
+  @bookmarks[file] = bookmark
+}
