@@ -1,0 +1,44 @@
+fn excerpt_of(texts: [Text]) -> Excerpt {
+  var excerpt = Excerpt.new()
+  for index, text in texts { excerpt.add(Line { number: index + 1, text }) }
+  excerpt
+}
+
+test "the first error is kept with its context, and so are the last error and the end" {
+  texts = List.filled_by(100, index => if index % 20 == 19 and index < 80 {
+    "ERROR {index}"
+  } else {
+    "fine"
+  })
+
+  excerpt = excerpt_of(texts)
+  expect excerpt.lines(Line { number: 3, text: "fine" }).map(line => line.number)
+    == [3, 18, 19, 20, 21, 22, 80, 96, 97, 98, 99, 100]
+  expect excerpt.key_line()?.text == "ERROR 19"
+}
+
+test "without an error, the last line that says anything is the key" {
+  expect excerpt_of(["homing", "waiting for the arm", ""]).key_line()?.number == 2
+  expect excerpt_of([]).key_line() is none
+}
+
+test "these look like errors" {
+  expect looks_like_an_error(
+    each("ERROR: no arm", "a.c:3: fatal error", "ValueError: x", "Segmentation fault", "10 failed.")
+  )
+}
+
+test "these don't" {
+  expect not looks_like_an_error(
+    each("0 errors", "3 passed, 0 failed", "no error", "cc -Werror", "default", "log: error.log")
+  )
+}
+
+type Kind = fine | error
+
+test "an excerpt is short, in order, and true to the log" (kinds: List<Kind>) {
+  kept = excerpt_of(kinds.map(kind => copy kind.name)).lines(none)
+  expect kept.size <= 11 and kept.map(line => line.number).is_sorted()
+  expect kept.all(line => line.text == kinds[line.number - 1].name)
+  if kinds.find(:error) is some(first) { expect kept.any(line => line.number == first + 1) }
+}
