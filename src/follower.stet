@@ -7,7 +7,9 @@ import io
 import tasks
 import ./account { Account, Notice }
 import ./allowed { Allowed }
+import ./blame { Chain }
 import ./conventions { Conventions, Verdict }
+import ./excerpts { Excerpt }
 import ./ledger { FileId, Ledger }
 import ./lines { Line }
 import ./marks { Mark }
@@ -26,6 +28,8 @@ pub data Settings {
 // The top log can't be followed.
 pub data Refused { label: Label, notice: Notice }
 
+pub type Outcome = passed | failed(Chain)
+
 type LeadId = distinct Int
 type StepId = distinct Int
 
@@ -33,6 +37,7 @@ type Lead {
   owner: StepId?,  // none for the top log
   path: Text,      // absolute, with its links unresolved
   label: Label,
+  announcement: Line?,         // the latest
   active_at: MonotonicTime,    // when it was mentioned, or last had something new
   steps: List<StepId> = [],    // those that haven't been released, oldest first
   is_awaited: Bool = true,     // it was announced, and no step has begun for that yet
@@ -47,6 +52,10 @@ type Step {
   real: Text,
   file: FileId,
   state: State,
+  announcement: Line?,
+  excerpt: Excerpt = Excerpt.new(),
+  suspects: Map<Text, Chain> = Map(),  // by lead's path, where its latest attempt didn't pass
+  never_written: List<Label> = [],
   leads: Map<Text, LeadId> = Map(),  // by their paths
 }
 
@@ -69,7 +78,7 @@ pub type Follower {
   nesting: Int = 0,                     // how many steps are in the middle of a mention
   has_begun_a_step: Bool = false,       // in this round
   top_ended_at: MonotonicTime? = none,  // when the top log gave its verdict
-  pub readonly outcome: Ending? = none,
+  pub readonly outcome: Outcome? = none,
 }
 
 const top = LeadId(0)
@@ -86,6 +95,7 @@ pub fn Follower.new(
     owner: none,
     path: settings.top,
     label,
+    announcement: none,
     active_at: Clock.monotonic(),
   }
 

@@ -32,7 +32,8 @@ fn Follower.take_lines(edit self, id: StepId, found: [Line]) {
   name = "{@steps[id].label}"
   for line in found {
     @account.line(@steps[id].label.depth, name, line.text)
-    for path in @settings.conventions.mentions(line.text) { @mention(id, path) }
+    @steps[id].excerpt.add(line)
+    for path in @settings.conventions.mentions(line.text) { @mention(id, path, line) }
   }
 }
 

@@ -30,14 +30,42 @@ fn Follower.release_steps(edit self, id: LeadId) {
     if not @steps[first].leads.is_empty() { return }
 
     _ = @leads[id].steps.remove(0)
-    _ = @steps.swap_remove(first)
-    if id == top and ending.is_verdict { @outcome = ending }
+    chain = @remove_step(first, ending)
+    lead = @leads[id]
+    if lead.owner is some(owner) {
+      edit suspects = @steps[owner].suspects
+      if take chain is some(found) {
+        suspects[lead.path] = found
+      } else {
+        _ = suspects.swap_remove(lead.path)
+      }
+    } else if ending.is_verdict {
+      @outcome = if take chain is some(found) { Outcome.failed(found) } else { Outcome.passed }
+    }
   }
+}
+
+fn Follower.remove_step(edit self, id: StepId, ending: Ending) -> Chain? {
+  step = @steps.swap_remove(id) else panic("a step is released once")
+  frame = blame.Frame {
+    label: step.label,
+    ending,
+    excerpt: step.excerpt,
+    order: Int(id),
+    announcement: step.announcement,
+    never_written: step.never_written,
+  }
+
+  var suspects = List<Chain>()
+  for (_, chain) in take (take step.suspects).into_list() { suspects.push(chain) }
+  blame.chain_through(frame, suspects)
 }
 
 fn Follower.drop(edit self, id: LeadId) {
   lead = @leads.swap_remove(id) else panic("a lead is dropped once")
-  if lead.owner is some(owner) { @steps[owner].leads.swap_remove(lead.path) }
+  edit owner = @steps[lead.owner else panic("the top log's lead stays")]
+  owner.leads.swap_remove(lead.path)
+  if lead.is_awaited and lead.notice is some(:missing) { owner.never_written.push(lead.label) }
 }
 
 // Reads what's left at a lead and everywhere below it, and releases all of that but the lead

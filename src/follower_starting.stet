@@ -5,13 +5,13 @@ part of follower
 // this it waits for the next round, to spare the stack.
 const max_nesting = 100
 
-fn Follower.mention(edit self, owner: StepId, written: Str) {
+fn Follower.mention(edit self, owner: StepId, written: Str, line: Line) {
   path = allowed.from_folder(@settings.base else allowed.folder_of(@steps[owner].real), written)
   if @steps[owner].leads.has(path) { return }
 
   id = LeadId(@new_id())
   label = Label { name: @name_of(path), depth: @steps[owner].label.depth + 1 }
-  @leads[id] = Lead { owner, path, label, active_at: Clock.monotonic() }
+  @leads[id] = Lead { owner, path, label, announcement: line, active_at: Clock.monotonic() }
   @steps[owner].leads[path] = id
   if @nesting < max_nesting {
     @nesting += 1
@@ -79,6 +79,7 @@ fn Follower.begin(edit self, id: LeadId) -> StepId {
     real: place.real,
     file: file_id,
     state: :reading(tail),
+    announcement: lead.announcement,
   }
 
   @has_begun_a_step = true

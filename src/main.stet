@@ -8,6 +8,7 @@ import ./account { Account }
 import ./allowed { Allowed }
 import ./conventions { Conventions }
 import ./follower { Follower }
+import ./report
 
 const poll_interval = 200ms
 
@@ -71,8 +72,13 @@ fn follow(options: Options) -> Exit {
   var run = new_follower(options)
   loop {
     is_busy = run.round()
-    if run.outcome is some(ending) {
-      return if ending is :passed { :passed } else { :failed }
+    match run.outcome {
+      some(:passed) => return :passed
+      some(:failed(chain)) => {
+        Console.print("\n{report.describe(chain)}")
+        return :failed
+      }
+      none => {}
     }
 
     _ = tasks.sleep(if is_busy { 0s } else { poll_interval })

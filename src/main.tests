@@ -1,7 +1,7 @@
 // These tests run the real main on a simulated machine.
 import file_details
 import server/scenarios { CommandResult, run_command }
-import ./scene { append, link, open_files, output, pause, rewrite, say, start }
+import ./scene { append, link, open_files, output, pause, rewrite, say, start, trace_of }
 
 fn play(scene: fn()) { scenarios.run(main, autostart: false, scene) }
 
@@ -148,5 +148,62 @@ test "a log that never stops can't keep a finished run open" with scenarios {
     say("top.log", "log: daemon.log\nPASSED")
     for _ in 0..4 { say("daemon.log", "tick") }
     expect process.exit_code() == 0
+  })
+}
+
+// ## Tracing a failure
+
+test "a failure is traced to the deepest step involved" with scenarios {
+  play(() => {
+    process = start()
+    say("top.log", "log: build.log\nlog: arm.log\nlog: camera.log\nlog: report.log")
+    say("build.log", "error: a warning, really\nPASSED")
+    say("camera.log", "FAILED")
+    say("arm.log", "log: motor.log\n1\n2\n3\n4\n5")
+    say("motor.log", "homing\nERROR: encoder 3 is silent\nFAILED")
+    say("arm.log", "FAILED: exit code 1")
+    say("top.log", "FAILED")
+    expect trace_of(process) == """
+      ✘ top.log failed
+      │      1  log: build.log
+      │ →    2  log: arm.log
+      │      3  log: camera.log
+      │      4  log: report.log
+      │ !    5  FAILED
+      │ also failed: camera.log
+      │ never written: report.log
+      │ ✘ arm.log failed
+      │ │ →    1  log: motor.log
+      │ │      3  2
+      │ │      4  3
+      │ │      5  4
+      │ │      6  5
+      │ │ !    7  FAILED: exit code 1
+      │ │ ✘ motor.log failed
+      │ │ │      1  homing
+      │ │ │ !    2  ERROR: encoder 3 is silent
+      │ │ │      3  FAILED
+
+      Likely cause: motor.log:2: ERROR: encoder 3 is silent
+      """
+  })
+}
+
+test "a step's error counts even if it's written just after the run has failed" with scenarios {
+  play(() => {
+    process = start()
+    say("top.log", "log: a.log\nFAILED")
+    append("a.log", "Segmentation fault")
+    expect trace_of(process).ends_with("Likely cause: a.log:1: Segmentation fault")
+  })
+}
+
+test "a step that hung is part of the trace" with scenarios {
+  play(() => {
+    process = start()
+    say("top.log", "log: a.log")
+    say("a.log", "waiting for the gripper")
+    say("top.log", "FAILED: timed out")
+    expect trace_of(process).ends_with("Last heard below it: a.log:1: waiting for the gripper")
   })
 }

@@ -55,3 +55,9 @@ pub fn link(name: Str, target: Str) {
 }
 
 pub fn open_files() -> Int { main_host().edit_disk(disk => disk.open_count()) }
+
+// Waits for the run to fail, and returns the trace.
+pub fn trace_of(process: HostProcess) -> Text {
+  (_, some(rest)) = output(process, 1).cut_text("\nTrace:\n") else panic("there's no trace")
+  rest
+}

@@ -1,0 +1,111 @@
+// Works out the chain of steps that leads to a failure's likely cause. It's built from the bottom
+// up, as each branch is released, so a finished branch leaves nothing behind but its chain.
+import ./excerpts { Excerpt }
+import ./lines { Line }
+import ./steps { Ending, Label }
+
+// What's remembered of a step.
+pub data Frame {
+  label: Label,
+  ending: Ending,
+  excerpt: Excerpt,
+  order: Size,          // steps that began later have higher numbers
+  announcement: Line?,  // the line of its parent's log that announced it
+  never_written: List<Label> = [],
+  also_failed: List<Label> = [],
+}
+
+// How much a step looks like a cause.
+const silent = 0
+const has_errors = 1
+const has_failed = 2
+
+fn Frame.suspicion(self) -> Int {
+  if @ending is :failed {
+    has_failed
+  } else if @excerpt.first_error is none {
+    silent
+  } else {
+    has_errors
+  }
+}
+
+// `frames` has the deepest step first. `suspicion` is that of the most suspicious.
+pub type Chain { pub readonly frames: List<Frame>, suspicion: Int }
+  claim @frames.size > 0
+  // A step that passed is never blamed.
+  claim every frame in @frames { frame.ending != :passed }
+  claim silent <= @suspicion <= has_failed
+  claim (@suspicion == has_failed) == any frame in @frames { frame.ending == :failed }
+
+pub fn Chain.outermost(self) -> read Frame { @frames[@frames.size - 1] }
+
+// The deepest step that gave any sign of trouble, or else just the deepest.
+pub fn Chain.likely_cause(self) -> read Frame {
+  @frames[@frames.find_where(frame => frame.suspicion() > silent) else 0]
+}
+
+// Of two chains that are as suspicious and as deep, the first failure is likelier to be the cause,
+// and the last step to start is likelier to be the one that hung.
+fn Chain.is_likelier_than(self, other: Chain) -> Bool {
+  if @suspicion != other.suspicion { return @suspicion > other.suspicion }
+  if @frames.size != other.frames.size { return @frames.size > other.frames.size }
+
+  (mine, theirs) = (@outermost().order, other.outermost().order)
+  if @suspicion == has_failed { mine < theirs } else { mine > theirs }
+}
+
+spec fn Chain.has_failure(self) -> Bool {
+  any frame in @frames { frame.ending == :failed }
+}
+
+fn likeliest(suspects: [Chain]) -> Size {
+  require suspects.size > 0
+  claim result < suspects.size
+
+  // No failure is passed over for a step that merely didn't finish, or for a shorter chain.
+  claim every other in suspects {
+    if other.has_failure() {
+      suspects[result].has_failure() and suspects[result].frames.size >= other.frames.size
+    }
+  }
+
+  var best: Size = 0
+  for index, suspect in suspects {
+    invariant best < suspects.size
+    invariant every other in suspects[..index] {
+      if other.suspicion == has_failed {
+        suspects[best].suspicion == has_failed and suspects[best].frames.size >= other.frames.size
+      }
+    }
+
+    if suspect.is_likelier_than(suspects[best]) { best = index }
+  }
+
+  best
+}
+
+// Returns the chain for a step, given those of its children. A step that passed has none, since it
+// got over whatever went wrong below it.
+pub fn chain_through(take step: Frame, take suspects: List<Chain>) -> Chain? {
+  claim (result is none) == (old step.ending == :passed)
+  claim if result is some(chain) {
+    chain.outermost().label == old step.label and every other in old suspects {
+      chain.frames.size > 1 and if other.has_failure() { chain.frames.size > other.frames.size }
+    }
+  }
+
+  if step.ending is :passed { return none }
+
+  own = step.suspicion()
+  if suspects.is_empty() { return Chain { frames: [step], suspicion: own } }
+
+  Chain { frames, suspicion } = suspects.remove(likeliest(suspects))
+  step.also_failed = suspects.filter_map(other => if other.suspicion == has_failed {
+    other.outermost().label
+  } else {
+    none
+  })
+
+  Chain { frames: frames + [step], suspicion: max(own, suspicion) }
+}

@@ -1,0 +1,54 @@
+// Words a chain of steps for whoever has to mend the failure.
+import ./account { indent }
+import ./blame { Chain, Frame }
+import ./lines { Line }
+import ./steps { Label }
+
+// Enough to recognize the others by. The live account has them all.
+const max_names = 5
+
+pub fn describe(chain: Chain) -> Text {
+  var text = "Trace:\n"
+  for index, frame in reverse chain.frames {
+    next_announcement = if index > 0 { chain.frames[index - 1].announcement } else { none }
+    margin = indent(frame.label.depth)
+    text.add("{margin}{frame.ending.sign} {frame.label} {frame.ending.words}\n")
+    for row in details(frame, next_announcement) { text.add("{margin}│ {row}\n") }
+  }
+
+  cause = chain.likely_cause()
+  text.add("\nLikely cause: {quote(cause)}")
+  deepest = chain.frames[0]
+  if deepest.label != cause.label { text.add("\nLast heard below it: {quote(deepest)}") }
+
+  text
+}
+
+fn details(frame: Frame, next_announcement: Line?) -> List<Text> {
+  var rows = frame.excerpt.lines(next_announcement).map(line => {
+    pointer = if line == next_announcement {
+      "→"
+    } else if line == frame.excerpt.first_error {
+      "!"
+    } else {
+      " "
+    }
+
+    "{pointer}{"{line.number}".pad_start(5)}  {line.text}"
+  })
+
+  if not frame.also_failed.is_empty() { rows.push("also failed: {list(frame.also_failed)}") }
+  if not frame.never_written.is_empty() { rows.push("never written: {list(frame.never_written)}") }
+
+  rows
+}
+
+fn list(labels: [Label]) -> Text {
+  names = labels.first_items(max_names).map(label => "{label}").join(", ")
+  if labels.size > max_names { "{names} and {labels.size - max_names} more" } else { names }
+}
+
+fn quote(frame: Frame) -> Text {
+  line = frame.excerpt.key_line() else return "{frame.label} {frame.ending.words}"
+  "{frame.label}:{line.number}: {line.text}"
+}
