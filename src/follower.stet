@@ -8,11 +8,11 @@ import tasks
 import ./account { Account, Notice }
 import ./allowed { Allowed }
 import ./blame { Chain }
+import ./bookmarks { Bookmark }
 import ./conventions { Conventions, Verdict }
 import ./excerpts { Excerpt }
 import ./ledger { FileId, Ledger }
 import ./lines { Line }
-import ./marks { Mark }
 import ./steps { Ending, Label }
 import ./tail { Tail }
 

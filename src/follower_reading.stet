@@ -54,7 +54,7 @@ fn ending_of(verdict: Verdict) -> Ending {
 
 fn Follower.end(edit self, id: StepId, ending: Ending) {
   now = Clock.monotonic()
-  @ledger.check_in(@steps[id].file, ledger.Bookmark { mark: @tail(id).mark })
+  @ledger.check_in(@steps[id].file, @tail(id).bookmark())
   edit step = @steps[id]
   step.state = :ended(ending, at: now)
   @account.ended(step.label, ending)

@@ -72,7 +72,7 @@ fn Follower.begin(edit self, id: LeadId) -> StepId {
   lead.dull_look = none
   lead.notice = none
   @ledger.check_out(file_id, lead.label)
-  tail = Tail.new(file, Mark.start(), 0)
+  tail = Tail.new(file, Bookmark.start())
   @steps[step] = Step {
     lead: id,
     label: lead.label,

@@ -2,7 +2,7 @@
 import io
 import system
 import unix
-import ./marks { Mark }
+import ./bookmarks { Bookmark }
 import ./steps { Label }
 
 // Linux gives a removed file's inode to the next new one, so its birth is part of its identity.
@@ -21,9 +21,6 @@ pub fn FileId.of(file: io.File) -> FileId {
 pub fn FileId.matches(self, look: io.Stat) -> Bool {
   @device == look.device and @inode == look.inode
 }
-
-// What a file held when it was last put down.
-pub data Bookmark { mark: Mark }
 
 pub type Ledger {
   pub readonly readers: Map<FileId, Label> = Map(),

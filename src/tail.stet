@@ -1,12 +1,19 @@
 // Reads one attempt's lines from a file that's still being written.
 import io
+import system
+import ./bookmarks { Bookmark }
 import ./conventions { Conventions, Verdict }
 import ./lines { Line, Splitter }
 import ./marks { Mark }
 
 const chunk_bytes = 65_536
 
-pub type Tail { pub readonly file: io.File, pub readonly mark: Mark, splitter: Splitter }
+pub type Tail {
+  pub readonly file: io.File,
+  pub readonly mark: Mark,
+  modified: system.FileTime,  // when the mark was last moved
+  splitter: Splitter,
+}
 
 pub type Progress =
   | more(List<Line>)  // call again
@@ -14,8 +21,12 @@ pub type Progress =
   | ended(List<Line>, Verdict)  // the last of them is the end line, and the mark is just after it
   | rewritten
 
-pub fn Tail.new(take file: io.File, mark: Mark, lines_before: Int) -> Tail {
-  Tail { file, mark, splitter: Splitter.new(lines_before) }
+pub fn Tail.new(take file: io.File, from: Bookmark) -> Tail {
+  Tail { file, mark: from.mark, modified: from.modified, splitter: Splitter.new(from.lines) }
+}
+
+pub fn Tail.bookmark(self) -> Bookmark {
+  Bookmark { mark: @mark, lines: @splitter.lines_ended, modified: @modified }
 }
 
 // Reads a chunk. It goes no further than the size in `look`, so a busy file can't keep the reader
@@ -35,6 +46,7 @@ pub fn Tail.read(edit self, look: io.Stat, conventions: Conventions) -> Progress
   }
 
   @mark = chunk.mark_after(at)
+  @modified = look.modified
   if verdict is some(end) { return :ended(found, end) }
   if @mark.size < look.size { :more(found) } else { :caught_up(found) }
 }

@@ -1,0 +1,42 @@
+// What a file held when it was last put down, and what has happened to it since.
+import file_details
+import io
+import system { FileTime }
+import ./marks { Mark }
+
+pub data Bookmark { mark: Mark, lines: Int, modified: FileTime }
+
+pub fn Bookmark.start() -> Bookmark {
+  Bookmark { mark: Mark.start(), lines: 0, modified: FileTime.from_seconds(0) }
+}
+
+pub type Change =
+  | same
+  | grown
+  | rewritten
+  | unclear  // ask again later
+
+// No single write takes this long.
+const longest_write = 1s
+
+// Where the evidence runs out, the answer is that the old contents are still there. That can hide
+// a new attempt's lines, but can't pass old ones off as new.
+pub fn Bookmark.change(edit self, file: io.File, has_writer: fn() -> Bool?) -> Change {
+  now = file_details.metadata_of(file)
+  if now.size < @mark.size { return :rewritten }
+  if now.size == @mark.size and now.modified == @modified { return :same }
+
+  // The same size at a later time may be a retry that wrote the very same bytes. But `touch` looks
+  // like that, except that it sets the access time too, which is why nothing has been read yet. And
+  // so does an append for a moment, as Linux sets the time before the size.
+  if now.size == @mark.size and now.accessed != now.modified {
+    is_at_rest = has_writer() == false or Clock.now() - now.modified.moment() >= longest_write
+    return if is_at_rest and file.size() == @mark.size { :rewritten } else { :unclear }
+  }
+
+  if @mark.read_after(file, 0) is none { return :rewritten }
+  if now.size > @mark.size { return :grown }
+
+  @modified = now.modified
+  :same
+}

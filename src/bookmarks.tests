@@ -1,0 +1,59 @@
+import system { FakeDisk }
+import tasks
+
+with Fs, Disk, FileInfo, FileControl = FakeDisk.new()
+
+fn rewrite(text: Str) {
+  file = io.open_to_write("a.log")
+  file.resize(0)
+  file.add(text)
+}
+
+fn bookmark_after(text: Str) -> Bookmark {
+  rewrite(text)
+  file = io.open("a.log")
+  chunk = Mark.start().read_after(file, text.size) else panic("it was just written")
+  bookmark = Bookmark {
+    mark: chunk.mark_after(text.size),
+    lines: 1,
+    modified: file.stat().modified,
+  }
+
+  _ = tasks.sleep(1m)
+  bookmark
+}
+
+fn Bookmark.look(edit self, has_writer: Bool? = false) -> Change {
+  @change(io.open("a.log"), () => has_writer)
+}
+
+test "a file that was left alone is the same, and one that was added to has grown" {
+  var bookmark = bookmark_after("FAILED\n")
+  expect bookmark.look() == :same
+  file_details.append("a.log", "more\n", 0o644)
+  expect bookmark.look() == :grown
+}
+
+test "a file that was written again is rewritten, even with the same bytes" {
+  var bookmark = bookmark_after("FAILED\n")
+  rewrite(each("", "PASSED\n", "FAILED\n", "starting\nFAILED\n"))
+  expect bookmark.look() == :rewritten
+}
+
+test "a file that was only touched is the same, however often it's asked" {
+  var bookmark = bookmark_after("FAILED\n")
+  now = FileTime.of(Clock.now())
+  file_details.set_times("a.log", now, now)
+  expect bookmark.look() == :same
+  file_details.set_times("a.log", now, FileTime.of(Clock.now() + 1s))
+  expect bookmark.look() == :same
+}
+
+test "a new time with the old size is unclear while a write may be under way" {
+  var bookmark = bookmark_after("FAILED\n")
+  rewrite("FAILED\n")
+  has_writer: Bool? = if each(true, false) { true } else { none }
+  expect bookmark.look(has_writer) == :unclear
+  _ = tasks.sleep(longest_write)
+  expect bookmark.look(has_writer) == :rewritten
+}
