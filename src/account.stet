@@ -14,6 +14,7 @@ pub type Notice =
   | circular
   | same_as(Label)
   | nothing_new
+  | unsettled  // only for a moment
 
 pub Notice is Shown {
   fn text(self) -> Text {
@@ -24,8 +25,16 @@ pub Notice is Shown {
       :unreadable(reason) => "can't be read: {reason}"
       :circular => "is already followed, higher up this branch"
       :same_as(label) => "is already followed, as {label}"
-      :nothing_new => "has been shown already"
+      :nothing_new => "has nothing new yet"
+      :unsettled => "is being written"
     }
+  }
+}
+
+pub fn Notice.lasts_until_the_file_changes(self) -> Bool {
+  match self {
+    :missing | :outside | :not_a_file | :circular | :nothing_new => true
+    :unreadable(_) | :same_as(_) | :unsettled => false
   }
 }
 

@@ -44,9 +44,9 @@ pub fn Allowed.open(self, real: Str) -> io.File {
   @root.open(@below_root(real))
 }
 
-// Whether some process is known to have the file open for writing.
-pub fn Allowed.has_writer(self, real: Str) -> Bool {
-  (@root.is_open_for_writing(@below_root(real)) catch _ { none }) == true
+// Whether some process has the file open for writing, if the system can tell.
+pub fn Allowed.has_writer(self, real: Str) -> Bool? {
+  @root.is_open_for_writing(@below_root(real)) catch _ { none }
 }
 
 fn Allowed.below_root(self, real: Str) -> Str {

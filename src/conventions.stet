@@ -12,6 +12,8 @@ const digits = ascii_set("0123456789")
 const quotes = ascii_set("\"'`")
 const separators = ascii_set(" \"'`()[]<>\{\},;|")
 const sentence_ends = ascii_set(".:!?")
+const not_letters = ascii_set_where(byte => not byte.is_letter())
+const retry_words: List<Text> = ["retry", "retrying", "rerun", "rerunning"]
 const not_in_paths = ascii_set("*?$")
 
 // Returns the verdict if this is an end line, which begins with a marker after any timestamp.
@@ -87,3 +89,13 @@ fn bare_path(word: Str) -> Str? {
   label_size = path.bytes.find_where(byte => not (byte.is_letter() or byte is '-' | '_'))
   if label_size is some(end) and path[end] is '=' | ':' { path[end + 1..] } else { path }
 }
+
+// Whether a line that names a log again is announcing another attempt. A script does that in the
+// words that it used the first time, or else it says so.
+pub fn announces_retry(line: Str, earlier: Str) -> Bool {
+  wording(line) == wording(earlier)
+    or line.lower_ascii().words().any(word => retry_words.has(word.trim_chars(not_letters)))
+}
+
+// Returns the line without its digits, which differ in timestamps and counts.
+pub fn wording(line: Str) -> Text { line.split_in(digits).join("") }

@@ -47,3 +47,9 @@ test "other markers can be chosen" {
   expect conventions.verdict("exit 0") == :passed and conventions.verdict("== abort") == :failed
   expect conventions.verdict("exit 12") is none and conventions.verdict("PASSED") is none
 }
+
+test "a retry repeats the announcement, or says what it is" {
+  expect announces_retry("08:01 try 10, log: a.log", "08:00 try 9, log: a.log")
+  expect announces_retry("Retrying: a.log", "log: a.log")
+  expect not announces_retry(each("see a.log", "still waiting for retry/a.log"), "log: a.log")
+}

@@ -38,11 +38,13 @@ type Lead {
   path: Text,      // absolute, with its links unresolved
   label: Label,
   announcement: Line?,         // the latest
+  priority: Int,               // higher for a later announcement
   active_at: MonotonicTime,    // when it was mentioned, or last had something new
   steps: List<StepId> = [],    // those that haven't been released, oldest first
   is_awaited: Bool = true,     // it was announced, and no step has begun for that yet
   is_retired: Bool = false,    // no further step may begin
   dull_look: io.Stat? = none,  // while the path looks like this, there's nothing to begin
+  last_real: Text? = none,     // where its last released step was
   notice: Notice? = none,      // the last one given, so that it isn't repeated
 }
 
@@ -51,16 +53,27 @@ type Step {
   label: Label,
   real: Text,
   file: FileId,
+  origin: Origin,
+  first_round: Int,
   state: State,
   announcement: Line?,
   excerpt: Excerpt = Excerpt.new(),
-  suspects: Map<Text, Chain> = Map(),  // by lead's path, where its latest attempt didn't pass
+  suspects: Map<Text, Chain> = Map(),  // by real path, if the latest attempt didn't pass
   never_written: List<Label> = [],
   leads: Map<Text, LeadId> = Map(),  // by their paths
 }
 
+type Origin =
+  | announced
+  | noticed    // the file was started again, and nobody has said so yet
+  | afterword  // the file went on after its end, which is only an attempt if it ends again
+
+type PathUse { heir: LeadId, attempts: Int = 0 }
+
 // A step that has ended holds no file. It stays in the tree until all its leads are gone.
 type State = reading(Tail) | ended(Ending, at: MonotonicTime)
+
+fn Step.counts(self, ending: Ending) -> Bool { @origin is not :afterword or ending.is_verdict }
 
 fn Step.ended_at(self) -> MonotonicTime? {
   if @state is :ended(_, at) { at } else { none }
@@ -74,6 +87,8 @@ pub type Follower {
   leads: Map<LeadId, Lead> = Map(),
   steps: Map<StepId, Step> = Map(),
   ledger: Ledger = Ledger.new(),
+  uses: Map<Text, PathUse> = Map(),  // by real path
+  rounds: Int = 0,
   last_id: Int = 0,
   nesting: Int = 0,                     // how many steps are in the middle of a mention
   has_begun_a_step: Bool = false,       // in this round
@@ -96,6 +111,7 @@ pub fn Follower.new(
     path: settings.top,
     label,
     announcement: none,
+    priority: 0,
     active_at: Clock.monotonic(),
   }
 
@@ -106,6 +122,7 @@ pub fn Follower.new(
 // follow at once.
 pub fn Follower.round(edit self) -> Bool {
   began_at = Clock.monotonic()
+  @rounds += 1
   @has_begun_a_step = false
 
   // A lead is newer than those above it, so a step's last lines come before its parent's reaction.
@@ -114,8 +131,10 @@ pub fn Follower.round(edit self) -> Bool {
     if @leads.has(id) and @look_at(id) { stirred.push(id) }
   }
 
+  // A change is acted on only now that the logs above it have been read again. So if it's a retry
+  // that was announced first, that's known.
   for id in reverse stirred {
-    if @leads.has(id) { @try_to_begin(id) }
+    if @leads.has(id) and @reader(id) is none { @try_to_begin(id) }
   }
 
   for id in reverse @lead_ids() {
@@ -138,8 +157,20 @@ fn Follower.lead_ids(self) -> List<LeadId> { @leads.keys().sorted_by(id => Int(i
 
 // Reads on if the lead is being read. Returns true if a step might begin there.
 fn Follower.look_at(edit self, id: LeadId) -> Bool {
-  if @reader(id) is some(step) { @drain(step) }
+  if @reader(id) is some(step) {
+    // This comes first, so that the old file's last lines are read.
+    is_replaced = @is_replaced(step)
+    @drain(step)
+    if is_replaced and @reader(id) == step { @cut_short(step, :replaced) }
+  }
+
   @reader(id) is none and @is_stirring(id)
+}
+
+// Whether another file has taken the step's name. A file that has only lost its name is still read.
+fn Follower.is_replaced(self, id: StepId) -> Bool {
+  look = allowed.look(@leads[@steps[id].lead].path) catch _ { return false }
+  look is some(other) and not @steps[id].file.matches(other)
 }
 
 // Returns the step that's reading this lead, if one is.
@@ -156,7 +187,9 @@ fn Follower.give_notice(edit self, id: LeadId, notice: Notice) {
   if lead.notice == notice { return }
 
   lead.notice = notice
-  if id != top or not is_fatal(notice) { @account.notice(lead.label, notice) }
+  if notice is not :unsettled and (id != top or not is_fatal(notice)) {
+    @account.notice(lead.label, notice)
+  }
 }
 
 // Paths are shown from the top log's folder, if they're in it, and without any `..`.

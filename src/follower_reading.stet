@@ -23,7 +23,10 @@ fn Follower.read_to_end(edit self, id: StepId) {
         @take_lines(id, found)
         return @end(id, ending_of(verdict))
       }
-      :rewritten => return @cut_short(id, :overwritten)
+      :rewritten => {
+        @cut_short(id, :replaced)
+        return @ledger.forget(@steps[id].file)
+      }
     }
   }
 }
@@ -57,7 +60,9 @@ fn Follower.end(edit self, id: StepId, ending: Ending) {
   @ledger.check_in(@steps[id].file, @tail(id).bookmark())
   edit step = @steps[id]
   step.state = :ended(ending, at: now)
-  @account.ended(step.label, ending)
-  @leads[step.lead].is_retired = step.lead != top or ending.is_verdict
-  if step.lead == top and ending.is_verdict { @top_ended_at = now }
+  if step.counts(ending) { @account.ended(step.label, ending) }
+  if step.lead == top and ending.is_verdict {
+    @top_ended_at = now
+    @leads[top].is_retired = true
+  }
 }

@@ -7,15 +7,31 @@ fn Follower.release_if_finished(edit self, id: LeadId, now: MonotonicTime) {
   quiet_since = max(@leads[id].active_at, owner_ended_at else @leads[id].active_at)
   is_quiet = now - quiet_since >= @settings.grace
   if is_quiet and @reader(id) is some(step) {
+    is_idle_afterword = @steps[step].origin is :afterword and @steps[step].leads.is_empty()
+
     // A step that was left running in the background is followed while it has its log open.
-    is_abandoned = owner_ended_at is not none and not @allowed.has_writer(@steps[step].real)
+    is_abandoned = (owner_ended_at is not none or is_idle_afterword)
+      and @allowed.has_writer(@steps[step].real) != true
     if is_abandoned or @has_unfinished_end_line(step) { @cut_short(step, :unfinished) }
   }
 
   @release_steps(id)
-  if @leads[id].steps.is_empty() and owner_ended_at is not none {
-    if is_quiet or not (@leads[id].is_awaited or @is_stirring(id)) { @drop(id) }
+  if not @leads[id].steps.is_empty() { return }
+
+  is_finished = if owner_ended_at is none {
+    is_quiet and @has_passed(id)
+  } else {
+    is_quiet or not (@leads[id].is_awaited or @is_stirring(id))
   }
+
+  if is_finished { @drop(id) }
+}
+
+// While its owner runs, any other lead is kept in case of a retry that isn't announced.
+fn Follower.has_passed(self, id: LeadId) -> Bool {
+  lead = @leads[id]
+  (some(owner), some(real)) = (lead.owner, lead.last_real) else return false
+  not lead.is_awaited and not @steps[owner].suspects.has(real)
 }
 
 fn Follower.has_unfinished_end_line(self, id: StepId) -> Bool {
@@ -30,23 +46,31 @@ fn Follower.release_steps(edit self, id: LeadId) {
     if not @steps[first].leads.is_empty() { return }
 
     _ = @leads[id].steps.remove(0)
-    chain = @remove_step(first, ending)
-    lead = @leads[id]
-    if lead.owner is some(owner) {
-      edit suspects = @steps[owner].suspects
-      if take chain is some(found) {
-        suspects[lead.path] = found
-      } else {
-        _ = suspects.swap_remove(lead.path)
-      }
-    } else if ending.is_verdict {
-      @outcome = if take chain is some(found) { Outcome.failed(found) } else { Outcome.passed }
+    step = @steps.swap_remove(first) else panic("a lead's steps are in the tree")
+    if step.counts(ending) {
+      @pass_up(id, copy step.real, ending, chain_of(step, first, ending))
     }
   }
 }
 
-fn Follower.remove_step(edit self, id: StepId, ending: Ending) -> Chain? {
-  step = @steps.swap_remove(id) else panic("a step is released once")
+// Leaves an attempt's chain with the lead's owner, in place of the last attempt's.
+fn Follower.pass_up(edit self, id: LeadId, take real: Text, ending: Ending, take chain: Chain?) {
+  edit lead = @leads[id]
+  owner = lead.owner else {
+    if ending.is_verdict {
+      @outcome = if take chain is some(found) { Outcome.failed(found) } else { Outcome.passed }
+    }
+
+    return
+  }
+
+  edit suspects = @steps[owner].suspects
+  if lead.last_real is some(earlier) { _ = suspects.swap_remove(earlier) }
+  if take chain is some(found) { suspects[real] = found } else { _ = suspects.swap_remove(real) }
+  lead.last_real = real
+}
+
+fn chain_of(take step: Step, id: StepId, ending: Ending) -> Chain? {
   frame = blame.Frame {
     label: step.label,
     ending,
@@ -65,7 +89,9 @@ fn Follower.drop(edit self, id: LeadId) {
   lead = @leads.swap_remove(id) else panic("a lead is dropped once")
   edit owner = @steps[lead.owner else panic("the top log's lead stays")]
   owner.leads.swap_remove(lead.path)
-  if lead.is_awaited and lead.notice is some(:missing) { owner.never_written.push(lead.label) }
+  if lead.last_real is none and lead.notice is some(:missing) {
+    owner.never_written.push(lead.label)
+  }
 }
 
 // Reads what's left at a lead and everywhere below it, and releases all of that but the lead

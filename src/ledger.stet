@@ -2,7 +2,7 @@
 import io
 import system
 import unix
-import ./bookmarks { Bookmark }
+import ./bookmarks { Bookmark, Change }
 import ./steps { Label }
 
 // Linux gives a removed file's inode to the next new one, so its birth is part of its identity.
@@ -39,4 +39,20 @@ pub fn Ledger.check_out(edit self, file: FileId, reader: Label) {
 pub fn Ledger.check_in(edit self, file: FileId, bookmark: Bookmark) {
   @readers.swap_remove(file)
   @bookmarks[file] = bookmark
+}
+
+pub fn Ledger.knows(self, file: FileId) -> Bool { @readers.has(file) or @bookmarks.has(file) }
+
+pub fn Ledger.forget(edit self, file: FileId) { @bookmarks.swap_remove(file) }
+
+// Returns the file's bookmark, if it has one, and what has happened since.
+pub fn Ledger.review(
+  edit self,
+  id: FileId,
+  file: io.File,
+  has_writer: fn() -> Bool?,
+) -> (Bookmark, Change)? {
+  edit bookmark = @bookmarks.get(id) else return none
+  change = bookmark.change(file, has_writer)
+  (bookmark, change)
 }

@@ -1,7 +1,7 @@
 // These tests run the real main on a simulated machine.
 import file_details
 import server/scenarios { CommandResult, run_command }
-import ./scene { append, link, open_files, output, pause, rewrite, say, start, trace_of }
+import ./scene { append, lines_of, link, open_files, output, pause, rewrite, say, start, trace_of }
 
 fn play(scene: fn()) { scenarios.run(main, autostart: false, scene) }
 
@@ -38,7 +38,7 @@ test "a top log that's started again is followed from its new start" with scenar
     process = start("--quiet --failed ABORT")
     say("top.log", "first try")
     rewrite("top.log", "the second try\nABORT\n")
-    expect output(process, 1).contains("? top.log was overwritten before it finished\n▶ top.log")
+    expect output(process, 1).contains("? top.log was replaced before it finished\n▶ top.log")
   })
 }
 
@@ -205,5 +205,129 @@ test "a step that hung is part of the trace" with scenarios {
     say("a.log", "waiting for the gripper")
     say("top.log", "FAILED: timed out")
     expect trace_of(process).ends_with("Last heard below it: a.log:1: waiting for the gripper")
+  })
+}
+
+// ## Retries
+
+type Reuse = truncating | replacing | appending
+
+fn reuse(how: Reuse, name: Str, text: Str) {
+  if how is :replacing { scene.act(() => io.remove(scene.in_run(name))) }
+  if how is :truncating { rewrite(name, text) } else { append(name, text) }
+}
+
+test "a retry gets only its own lines, however it reuses the path" with scenarios {
+  (how, has_ended) = (each(Reuse.all), each(true, false))
+  play(() => {
+    process = start()
+    say("top.log", "log: a.log")
+    say("a.log", if has_ended { "old\nFAILED" } else { "old" })
+    say("top.log", "log: a.log")
+    expect not process.stdout().contains("#2")
+    reuse(how, "a.log", "a new and longer line\nPASSED\n")
+    say("top.log", "FAILED")
+    expect lines_of(output(process, 1), "a.log #2") == ["a new and longer line", "PASSED"]
+    expect trace_of(process).ends_with("Likely cause: top.log:3: FAILED")
+  })
+}
+
+test "a retry that isn't announced is noticed, and it settles the step's result" with scenarios {
+  how = each(Reuse.all)
+  play(() => {
+    process = start()
+    say("top.log", "log: a.log")
+    say("a.log", "old\nFAILED")
+    scenarios.wait(1m)
+    reuse(how, "a.log", "new\nPASSED\n")
+    say("top.log", "FAILED")
+    label = if how is :appending { "a.log (after its end)" } else { "a.log #2" }
+    expect lines_of(output(process, 1), label) == ["new", "PASSED"]
+    expect trace_of(process).ends_with("Likely cause: top.log:2: FAILED")
+  })
+}
+
+test "a retry that's seen before its announcement is still one attempt" with scenarios {
+  play(() => {
+    process = start()
+    say("top.log", "log: a.log")
+    say("a.log", "old")
+    rewrite("a.log", "header\n")
+    pause()
+    say("top.log", "log: a.log")
+    say("a.log", "more")
+    expect lines_of(process.stdout(), "a.log #2") == ["header", "more"]
+  })
+}
+
+test "a retry that fails in the very same words is a new attempt" with scenarios {
+  play(() => {
+    process = start()
+    say("top.log", "log: a.log")
+    say("a.log", "FAILED")
+    rewrite("a.log", "FAILED\n")
+    say("top.log", "FAILED")
+    expect trace_of(process).ends_with("Likely cause: a.log #2:1: FAILED")
+  })
+}
+
+test "a reference to a log isn't a retry, and lines after its end aren't the retry's"
+    with scenarios {
+  play(() => {
+    process = start()
+    say("top.log", "log: a.log")
+    say("a.log", "working")
+    say("top.log", "still waiting for a.log")
+    say("a.log", "FAILED\ncleaning up")
+    say("top.log", "retrying, see a.log")
+    say("a.log", "new")
+    expect lines_of(process.stdout(), "a.log") == ["working", "FAILED"]
+    expect lines_of(process.stdout(), "a.log (after its end)") == ["cleaning up"]
+    expect lines_of(process.stdout(), "a.log #2") == ["new"]
+  })
+}
+
+test "a retried step isn't blamed for what its last attempt's child left" with scenarios {
+  play(() => {
+    process = start()
+    say("top.log", "log: arm.log")
+    say("arm.log", "log: motor.log")
+    say("motor.log", "ERROR: old\nFAILED")
+    say("top.log", "log: arm.log")
+    rewrite("arm.log", "again\nlog: motor.log\nERROR: no power\nFAILED\n")
+    say("top.log", "FAILED")
+    expect not trace_of(process).contains("old")
+    expect trace_of(process).ends_with("Likely cause: arm.log #2:3: ERROR: no power")
+  })
+}
+
+test "a path that another step reuses goes under that step" with scenarios {
+  play(() => {
+    process = start()
+    say("top.log", "log: left.log\nlog: right.log")
+    say("left.log", "log: motor.log")
+    say("motor.log", "left")
+    say("right.log", "log: motor.log")
+    rewrite("motor.log", "right\nFAILED\n")
+    for name in ["left.log", "right.log", "top.log"] {
+      say(name, if name == "left.log" { "PASSED" } else { "FAILED" })
+    }
+
+    expect trace_of(process).ends_with("Likely cause: motor.log #2:2: FAILED")
+  })
+}
+
+test "a log that's moved aside keeps its last lines, and isn't shown again" with scenarios {
+  play(() => {
+    process = start()
+    say("top.log", "log: a.log")
+    say("a.log", "first")
+    append("a.log", "last\n")
+    scene.act(() => io.rename("/run/a.log", "/run/a.1.log", durable: false))
+    say("a.log", "new")
+    say("top.log", "kept as a.1.log")
+    expect lines_of(process.stdout(), "a.log") == ["first", "last"]
+    expect lines_of(process.stdout(), "a.log #2") == ["new"]
+    expect process.stdout().ends_with("· a.1.log has nothing new yet\n")
   })
 }

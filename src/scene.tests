@@ -61,3 +61,8 @@ pub fn trace_of(process: HostProcess) -> Text {
   (_, some(rest)) = output(process, 1).cut_text("\nTrace:\n") else panic("there's no trace")
   rest
 }
+
+// Returns the lines that were shown under exactly this label.
+pub fn lines_of(shown: Str, label: Str) -> List<Text> {
+  shown.lines().filter_map(line => line.cut_text("│ {label}: ").1.map(text => copy text))
+}

@@ -1,15 +1,21 @@
 // How a step is named in the account, and how it can end.
 import printf
 
-pub data Label { name: Text, depth: Int }
+pub data Label { name: Text, depth: Int, attempt: Int = 1, is_afterword: Bool = false }
 
 pub Label is Shown {
-  fn text(self) -> Text { printf.replace_control_chars(@name) }
+  fn text(self) -> Text {
+    var text = printf.replace_control_chars(@name)
+    if @attempt > 1 { text.add(" #{@attempt}") }
+    if @is_afterword { text.add(" (after its end)") }
+
+    text
+  }
 }
 
 pub table Ending | is_verdict: Bool | sign: Str | words: Str {
   passed         | true             | "✔"       | "passed"
   failed         | true             | "✘"       | "failed"
   unfinished     | false            | "?"       | "never finished"
-  overwritten    | false            | "?"       | "was overwritten before it finished"
+  replaced       | false            | "?"       | "was replaced before it finished"
 }
