@@ -14,6 +14,8 @@ pub type Notice =
   | circular
   | same_as(Label)
   | nothing_new
+  | left_over
+  | undated
   | unsettled  // only for a moment
 
 pub Notice is Shown {
@@ -26,6 +28,8 @@ pub Notice is Shown {
       :circular => "is already followed, higher up this branch"
       :same_as(label) => "is already followed, as {label}"
       :nothing_new => "has nothing new yet"
+      :left_over => "has only what was there before this step, which is ignored"
+      :undated => "may be left from an earlier run, so it waits until it changes or its parent ends"
       :unsettled => "is being written"
     }
   }
@@ -33,7 +37,7 @@ pub Notice is Shown {
 
 pub fn Notice.lasts_until_the_file_changes(self) -> Bool {
   match self {
-    :missing | :outside | :not_a_file | :circular | :nothing_new => true
+    :missing | :outside | :not_a_file | :circular | :nothing_new | :left_over | :undated => true
     :unreadable(_) | :same_as(_) | :unsettled => false
   }
 }
@@ -42,7 +46,7 @@ pub type Account { is_quiet: Bool }
 
 pub fn Account.new(is_quiet: Bool) -> Account { Account { is_quiet } }
 
-pub fn Account.began(self, label: Label) { @print(label.depth, "▶ {label}") }
+pub fn Account.began(self, label: Label) { @print(label.depth, "▶ {label}{label.caveat()}") }
 
 // `name` is the step's label as text, which is worked out once for many lines.
 pub fn Account.line(self, depth: Int, name: Str, text: Str) {

@@ -2,12 +2,25 @@
 import file_details
 import io
 import system { FileTime }
+import ./dating { Past }
 import ./marks { Mark }
 
-pub data Bookmark { mark: Mark, lines: Int, modified: FileTime }
+pub data Bookmark { mark: Mark, past: Past, modified: FileTime }
 
-pub fn Bookmark.start() -> Bookmark {
-  Bookmark { mark: Mark.start(), lines: 0, modified: FileTime.from_seconds(0) }
+// Notes a file's contents without taking them in. Fails if it shrinks meanwhile.
+pub fn Bookmark.unread(file: io.File) -> Bookmark {
+  look = file.stat()
+  mark = Mark.at(file, look.size) else fail file.error(:changed)
+  Bookmark { mark, past: :unread(look.modified), modified: look.modified }
+}
+
+// Returns the number of lines that end before the bookmark.
+pub fn Bookmark.lines(self, file: io.File) -> Int {
+  if @past is :shown(lines) { return lines }
+
+  var count = 0
+  file.read_with(max_bytes: @mark.size, piece => { count += piece.count(byte => byte == '\n') })
+  count
 }
 
 pub type Change =

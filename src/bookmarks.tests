@@ -15,7 +15,7 @@ fn bookmark_after(text: Str) -> Bookmark {
   chunk = Mark.start().read_after(file, text.size) else panic("it was just written")
   bookmark = Bookmark {
     mark: chunk.mark_after(text.size),
-    lines: 1,
+    past: :shown(1),
     modified: file.stat().modified,
   }
 

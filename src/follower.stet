@@ -4,23 +4,26 @@
 // owns the leads that those lines mention. So leads and steps take turns down the tree, which
 // starts at the top log's lead.
 import io
+import system { FileTime }
 import tasks
 import ./account { Account, Notice }
 import ./allowed { Allowed }
 import ./blame { Chain }
-import ./bookmarks { Bookmark }
 import ./conventions { Conventions, Verdict }
+import ./dating { Times, long_ago }
 import ./excerpts { Excerpt }
 import ./ledger { FileId, Ledger }
 import ./lines { Line }
+import ./marks { Mark }
 import ./steps { Ending, Label }
 import ./tail { Tail }
 
-part follower_starting, follower_reading, follower_releasing
+part follower_mentions, follower_starting, follower_reading, follower_releasing
 
 pub data Settings {
-  top: Text,    // an absolute path
-  base: Text?,  // where relative mentions start, if not at the folder of the log that has them
+  top: Text,         // an absolute path
+  base: Text?,       // where relative mentions start, if not at the folder of the log that has them
+  since: FileTime?,  // when the run began, if the user knows
   conventions: Conventions,
   grace: Duration,  // how long a log has to be quiet before it's given up on
 }
@@ -37,7 +40,9 @@ type Lead {
   owner: StepId?,  // none for the top log
   path: Text,      // absolute, with its links unresolved
   label: Label,
-  announcement: Line?,         // the latest
+  announcement: Line?,  // the latest
+  announced: FileTime,  // that was written at this time or later
+  times: Times,
   priority: Int,               // higher for a later announcement
   active_at: MonotonicTime,    // when it was mentioned, or last had something new
   steps: List<StepId> = [],    // those that haven't been released, oldest first
@@ -55,6 +60,8 @@ type Step {
   file: FileId,
   origin: Origin,
   first_round: Int,
+  times: Times,                    // for the logs that it mentions
+  caught_up: FileTime = long_ago,  // its unread lines were written at this time or later
   state: State,
   announcement: Line?,
   excerpt: Excerpt = Excerpt.new(),
@@ -106,11 +113,14 @@ pub fn Follower.new(
   top_folder = allowed.resolve(allowed.folder_of(settings.top)).real
   var follower = Follower { settings, allowed: allowed_folders, account, top_folder }
   label = Label { name: follower.name_of(settings.top), depth: 0 }
+  start = settings.since else long_ago
   follower.leads[top] = Lead {
     owner: none,
     path: settings.top,
     label,
     announcement: none,
+    announced: long_ago,
+    times: Times { floor: start, certain: start },
     priority: 0,
     active_at: Clock.monotonic(),
   }

@@ -17,10 +17,10 @@ fn Follower.read_to_end(edit self, id: StepId) {
   conventions = @settings.conventions
   while tasks.yield_now() {
     match @tail(id).read(look, conventions) {
-      :more(found) => @take_lines(id, found)
-      :caught_up(found) => return @take_lines(id, found)
+      :more(found) => @take_batch(id, found, look)
+      :caught_up(found) => return @take_batch(id, found, look)
       :ended(found, verdict) => {
-        @take_lines(id, found)
+        @take_batch(id, found, look)
         return @end(id, ending_of(verdict))
       }
       :rewritten => {
@@ -29,6 +29,16 @@ fn Follower.read_to_end(edit self, id: StepId) {
       }
     }
   }
+}
+
+// A file's time is that of its last write, so it dates the last line and all that come later.
+fn Follower.take_batch(edit self, id: StepId, found: [Line], look: io.Stat) {
+  if @tail(id).mark.size < look.size { return @take_lines(id, found) }
+
+  dated = if @tail(id).unfinished_line() is none { min(found.size, 1) } else { 0 }
+  @take_lines(id, found[..found.size - dated])
+  @steps[id].caught_up = look.modified
+  @take_lines(id, found.last_items(dated))
 }
 
 fn Follower.take_lines(edit self, id: StepId, found: [Line]) {
@@ -60,6 +70,7 @@ fn Follower.end(edit self, id: StepId, ending: Ending) {
   @ledger.check_in(@steps[id].file, @tail(id).bookmark())
   edit step = @steps[id]
   step.state = :ended(ending, at: now)
+  @leads[step.lead].times = @leads[step.lead].times.no_earlier_than(step.caught_up)
   if step.counts(ending) { @account.ended(step.label, ending) }
   if step.lead == top and ending.is_verdict {
     @top_ended_at = now

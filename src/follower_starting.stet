@@ -1,72 +1,15 @@
-// From a mention to a step: finding the file, and beginning once there's something new to read.
+// From a lead to a step: finding the file, and beginning once there's something new to read.
 part of follower
 
 // A mentioned log is read at once, so that its lines appear where it's announced. Any deeper than
 // this it waits for the next round, to spare the stack.
 const max_nesting = 100
 
-fn Follower.mention(edit self, owner: StepId, written: Str, line: Line) {
-  path = allowed.from_folder(@settings.base else allowed.folder_of(@steps[owner].real), written)
-  @nesting += 1
-  if @steps[owner].leads.get(path) is some(known) {
-    @mention_again(copy known, line)
-  } else {
-    id = LeadId(@new_id())
-    label = Label { name: @name_of(path), depth: @steps[owner].label.depth + 1 }
-    @leads[id] = Lead {
-      owner,
-      path,
-      label,
-      announcement: line,
-      priority: Int(id),
-      active_at: Clock.monotonic(),
-    }
-
-    @steps[owner].leads[path] = id
-    @try_to_begin(id)
-  }
-
-  @nesting -= 1
-}
-
-// A step may name its child's log again just to refer to it. Only a retry changes anything.
-fn Follower.mention_again(edit self, id: LeadId, line: Line) {
-  earlier = @leads[id].announcement else panic("only the top log has no announcement")
-  if line == earlier or not conventions.announces_retry(line.text, earlier.text) { return }
-
-  // Whatever is there by now may be the last attempt's, so the new one doesn't get it.
-  if @reader(id) is some(step) { @drain(step) } else if @leads[id].is_awaited { @try_to_begin(id) }
-  if @reader(id) is some(step) {
-    if @may_be_the_retry(step) {
-      @steps[step].origin = :announced
-      return
-    }
-
-    @close(id)
-  }
-
-  priority = @new_id()
-  edit lead = @leads[id]
-  lead.announcement = line
-  lead.priority = priority
-  lead.active_at = Clock.monotonic()
-  lead.is_awaited = true
-  @try_to_begin(id)
-}
-
-// The follower may see a retry begin before it reads the announcement.
-fn Follower.may_be_the_retry(self, id: StepId) -> Bool {
-  match @steps[id].origin {
-    :noticed => true
-    :announced => @steps[id].first_round == @rounds
-    :afterword => false
-  }
-}
-
 // Whether the lead's path is worth a closer look. This is cheap enough to ask in every round.
 fn Follower.is_stirring(self, id: LeadId) -> Bool {
   lead = @leads[id]
   if lead.is_retired { return false }
+  if lead.notice is some(:undated) and @is_below_an_end(id) { return true }
 
   // The closer look reports the error.
   look = allowed.look(lead.path) catch _ { return true }
@@ -92,11 +35,15 @@ fn Follower.try_to_begin(edit self, id: LeadId) {
     return
   }
 
-  @drain(@begin(id, opening))
+  step = @begin(id, opening)
+  @drain(step)
+
+  // The announced attempt is still to come.
+  if @leads[id].is_awaited and @reader(id) == step { @cut_short(step, :unfinished) }
 }
 
-// A file that nobody is reading, and where its new contents start.
-type Opening { real: Text, file: io.File, file_id: FileId, from: Bookmark }
+// A file that nobody is reading, ready at the start of its new contents.
+type Opening { real: Text, file_id: FileId, tail: Tail, modified: FileTime, is_undated: Bool }
 
 // Fails with the reason if there's none.
 fn Follower.find_opening(edit self, id: LeadId) -> Opening {
@@ -114,14 +61,39 @@ fn Follower.find_opening(edit self, id: LeadId) -> Opening {
   if @ledger.knows(file_id) and @is_above(id, step => step.file == file_id) { fail Notice.circular }
   if @ledger.readers.get(file_id) is some(label) { fail Notice.same_as(label) }
 
-  from = match @ledger.review(file_id, file, () => @allowed.has_writer(real)) {
-    none | some((_, :rewritten)) => Bookmark.start()
-    some((bookmark, :grown)) => bookmark
-    some((_, :same)) => fail Notice.nothing_new
-    some((_, :unclear)) => fail Notice.unsettled
+  (bookmark, change) = @ledger.review(file_id, file, () => @allowed.has_writer(real))
+  if change is :unclear { fail Notice.unsettled }
+
+  times = @leads[id].times
+  has_grown = change is :grown
+  var decision = dating.decide(bookmark.past, has_grown, times, is_in_use: false)
+  if decision is :hold and (@is_below_an_end(id) or @allowed.has_writer(real) == true) {
+    decision = dating.decide(bookmark.past, has_grown, times, is_in_use: true)
   }
 
-  Opening { real, file, file_id, from }
+  (mark, lines_before) = match decision {
+    :read_all | :read_all_undated => (Mark.start(), 0)
+    :read_the_rest => (bookmark.mark, bookmark.lines(file))
+    :wait_for_new => fail if bookmark.past is :shown(_) {
+      Notice.nothing_new
+    } else {
+      Notice.left_over
+    }
+    :hold => fail Notice.undated
+  }
+
+  modified = file.stat().modified
+  Opening {
+    real,
+    file_id,
+    tail: Tail.new(file, mark, lines_before),
+    modified,
+    is_undated: decision is :read_all_undated,
+  }
+}
+
+fn Follower.is_below_an_end(self, id: LeadId) -> Bool {
+  @is_above(id, step => step.ended_at() is not none)
 }
 
 // When several leads go to one path, its next contents are for the one that was announced last.
@@ -145,22 +117,41 @@ fn Follower.is_above(self, id: LeadId, test: fn(Step) -> Bool) -> Bool {
   false
 }
 
-fn Follower.begin(edit self, id: LeadId, take opening: Opening) -> StepId {
-  Opening { real, file, file_id, from } = take opening
-  origin: Origin = if @leads[id].is_awaited {
-    :announced
-  } else if from.mark.size > 0 {
-    :afterword
-  } else {
-    :noticed
+fn origin_of(lead: Lead, opening: Opening) -> Origin {
+  if opening.tail.mark.size == 0 {
+    return if lead.is_awaited { :announced } else { :noticed }
   }
 
+  // What was added before the announcement can't be the announced attempt's.
+  if lead.is_awaited and opening.modified >= lead.announced { :announced } else { :afterword }
+}
+
+// A step's children can't be older than its file, or than the announcement of its retry.
+fn Follower.times_below(self, lead: Lead, opening: Opening, label: Label) -> Times {
+  var times = lead.times
+  if label.attempt > 1 and not label.is_afterword {
+    times = times.no_earlier_than(min(lead.announced, opening.modified))
+  }
+
+  // A copy that kept its time is born after it was written, which says nothing about the run.
+  if @settings.since is none and opening.file_id.born is some(born) and born <= opening.modified {
+    times = times.no_earlier_than(born)
+  }
+
+  times
+}
+
+fn Follower.begin(edit self, id: LeadId, take opening: Opening) -> StepId {
+  origin = origin_of(@leads[id], opening)
+  real = opening.real
+  file_id = opening.file_id
   if origin is not :afterword { @uses[real].attempts += 1 }
 
   label = Label {
     ..@leads[id].label,
     attempt: @uses[real].attempts,
     is_afterword: origin is :afterword,
+    is_undated: opening.is_undated,
   }
 
   @ledger.check_out(file_id, label)
@@ -169,9 +160,10 @@ fn Follower.begin(edit self, id: LeadId, take opening: Opening) -> StepId {
   if origin is not :afterword { @close(id) }
 
   step = StepId(@new_id())
+  times = @times_below(@leads[id], opening, label)
   edit lead = @leads[id]
   lead.steps.push(step)
-  lead.is_awaited = false
+  if origin is :announced { lead.is_awaited = false }
   lead.dull_look = none
   lead.notice = none
   @steps[step] = Step {
@@ -181,7 +173,8 @@ fn Follower.begin(edit self, id: LeadId, take opening: Opening) -> StepId {
     file: file_id,
     origin,
     first_round: @rounds,
-    state: :reading(Tail.new(file, from)),
+    times,
+    state: :reading(take opening.tail),
     announcement: lead.announcement,
   }
 

@@ -45,14 +45,19 @@ pub fn Ledger.knows(self, file: FileId) -> Bool { @readers.has(file) or @bookmar
 
 pub fn Ledger.forget(edit self, file: FileId) { @bookmarks.swap_remove(file) }
 
-// Returns the file's bookmark, if it has one, and what has happened since.
+// Returns the file's bookmark and what has happened since, which is never a rewrite: contents that
+// the ledger doesn't know get a new bookmark.
 pub fn Ledger.review(
   edit self,
   id: FileId,
   file: io.File,
   has_writer: fn() -> Bool?,
-) -> (Bookmark, Change)? {
-  edit bookmark = @bookmarks.get(id) else return none
-  change = bookmark.change(file, has_writer)
-  (bookmark, change)
+) -> (Bookmark, Change) {
+  if edit @bookmarks.get(id) is some(bookmark) {
+    change = bookmark.change(file, has_writer)
+    if change is not :rewritten { return (bookmark, change) }
+  }
+
+  @bookmarks[id] = Bookmark.unread(file)
+  (@bookmarks[id], :same)
 }

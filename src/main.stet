@@ -3,6 +3,7 @@
 // Follows LOG and the logs that it names, until LOG says that the run has passed or failed.
 import cli
 import io
+import system { FileTime }
 import tasks
 import ./account { Account }
 import ./allowed { Allowed }
@@ -11,18 +12,21 @@ import ./follower { Follower }
 import ./report
 
 const poll_interval = 200ms
+const longest_tick = 10ms
 
 // Follows a log and the logs that it names, and traces a failure to the deepest step involved.
 data Options {
   log: cli.File,
   allow: List<cli.File>,  // a folder that may be read (default: LOG's folder)
-  base: cli.File?,        // where relative mentions start (default: the mentioning log's folder)
-  suffix: List<Marker>,   // how a log's name ends (default: .log)
-  passed: List<Marker>,   // how a step's last line begins if it passed (default: PASSED)
-  failed: List<Marker>,   // how it begins if it failed (default: FAILED)
-  grace: Grace = 1s,      // how long to wait for late lines after a step has ended
-  quiet: Bool,            // show the steps without their lines
-}
+  base: cli.File?,  // where relative mentions start (default: the mentioning log's folder)
+  suffix: List<Marker>,  // how a log's name ends (default: .log)
+  passed: List<Marker>,  // how a step's last line begins if it passed (default: PASSED)
+  failed: List<Marker>,  // how it begins if it failed (default: FAILED)
+  since: Moment?,  // when the run began, as in 2027-01-09T08:00:00Z: older contents are ignored
+  next: Bool,  // ignore all that's there now, and follow the next run
+  grace: Grace = 1s,  // how long to wait for late lines after a step has ended
+  quiet: Bool,  // show the steps without their lines
+} where since is none or not next, "--since and --next can't both be given"
 
 Options is cli.Cli {
   log as "LOG"
@@ -35,7 +39,7 @@ Options is cli.Cli {
 }
 
 type Marker = Text where not it.is_blank(), "can't be blank"
-type Grace = Duration where it >= 0s, "can't be negative"
+type Grace = Duration where it > 0s, "has to be more than 0s"
 
 table Exit | code: u8 {
   passed   | 0
@@ -45,6 +49,16 @@ table Exit | code: u8 {
 
 fn given_or(given: [Marker], usual: [Text]) -> List<Text> {
   if given.is_empty() { copy usual } else { given.map(marker => copy marker[..]) }
+}
+
+fn start_of_run(options: Options) -> FileTime? {
+  if not options.next { return options.since.map(time => FileTime.of(time)) }
+
+  // Files are stamped by a clock that lags by up to a tick. Once that has passed, nothing that's
+  // written can seem older than now.
+  now = Clock.now()
+  _ = tasks.sleep(longest_tick)
+  FileTime.of(now)
 }
 
 fn new_follower(options: Options) -> Follower {
@@ -57,6 +71,7 @@ fn new_follower(options: Options) -> Follower {
   settings = follower.Settings {
     top,
     base: options.base.map(folder => allowed.from_folder(here, folder.text())),
+    since: start_of_run(options),
     conventions: Conventions {
       suffixes: given_or(options.suffix, usual.suffixes),
       passed: given_or(options.passed, usual.passed),

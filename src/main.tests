@@ -331,3 +331,57 @@ test "a log that's moved aside keeps its last lines, and isn't shown again" with
     expect process.stdout().ends_with("· a.1.log has nothing new yet\n")
   })
 }
+
+// ## What earlier runs left
+
+test "--next ignores a finished run, and all that it left" with scenarios {
+  how = each(Reuse.all)
+  play(() => {
+    say("top.log", "log: a.log\nFAILED")
+    say("a.log", "old\nFAILED")
+    process = start("--next")
+    reuse(how, "top.log", "again\nlog: a.log\n")
+    pause()
+    expect process.stdout().ends_with("which is ignored\n")
+    reuse(how, "a.log", "new\nPASSED\n")
+    say("top.log", "PASSED")
+    expect lines_of(output(process, 0), "a.log") == ["new", "PASSED"]
+  })
+}
+
+test "--since says which contents are this run's" with scenarios {
+  play(() => {
+    say("old.log", "old\nFAILED")
+    since = "{Clock.now()}"
+    say("new.log", "new\nPASSED")
+    say("top.log", "log: old.log\nlog: new.log\nFAILED")
+    shown = output(start("--since {since}"), 1)
+    expect lines_of(shown, "old.log") == [] and lines_of(shown, "new.log") == ["new", "PASSED"]
+    expect shown.contains("never written: old.log")
+    expect run_command("/run/top.log --next --since {since}").exit_code == 2
+  })
+}
+
+test "lines keep their numbers after old contents" with scenarios {
+  play(() => {
+    say("a.log", "one\ntwo")
+    process = start("--next")
+    say("top.log", "log: a.log")
+    say("a.log", "ERROR")
+    say("top.log", "FAILED")
+    expect trace_of(process).ends_with("Likely cause: a.log:3: ERROR")
+  })
+}
+
+test "what a released step added later isn't the next attempt's" with scenarios {
+  play(() => {
+    process = start()
+    say("top.log", "log: a.log")
+    say("a.log", "PASSED")
+    scenarios.wait(1m)
+    say("a.log", "late")
+    say("top.log", "log: a.log")
+    say("a.log", "new")
+    expect lines_of(process.stdout(), "a.log #2") == ["new"]
+  })
+}

@@ -10,6 +10,17 @@ pub data Mark { size: Size, head: u64, tail: u64 }
 
 pub fn Mark.start() -> Mark { Mark { size: 0, head: xxh.xxh64([]), tail: xxh.xxh64([]) } }
 
+// Returns none if the file is shorter than that.
+pub fn Mark.at(file: io.File, size: Size) -> Mark? {
+  overlap = min(size, window)
+  head = try file.read_exact(0, overlap)
+  Mark {
+    size,
+    head: xxh.xxh64(head),
+    tail: xxh.xxh64(try file.read_exact(size - overlap, overlap)),
+  }
+}
+
 // Bytes that follow a mark. `bytes` begins with the window before it.
 pub type Chunk { mark: Mark, bytes: List<u8> }
 

@@ -12,7 +12,9 @@ pub fn describe(chain: Chain) -> Text {
   for index, frame in reverse chain.frames {
     next_announcement = if index > 0 { chain.frames[index - 1].announcement } else { none }
     margin = indent(frame.label.depth)
-    text.add("{margin}{frame.ending.sign} {frame.label} {frame.ending.words}\n")
+    text.add(
+      "{margin}{frame.ending.sign} {frame.label} {frame.ending.words}{frame.label.caveat()}\n"
+    )
     for row in details(frame, next_announcement) { text.add("{margin}│ {row}\n") }
   }
 

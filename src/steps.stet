@@ -1,7 +1,13 @@
 // How a step is named in the account, and how it can end.
 import printf
 
-pub data Label { name: Text, depth: Int, attempt: Int = 1, is_afterword: Bool = false }
+pub data Label {
+  name: Text,
+  depth: Int,
+  attempt: Int = 1,
+  is_afterword: Bool = false,
+  is_undated: Bool = false,
+}
 
 pub Label is Shown {
   fn text(self) -> Text {
@@ -10,6 +16,14 @@ pub Label is Shown {
     if @is_afterword { text.add(" (after its end)") }
 
     text
+  }
+}
+
+pub fn Label.caveat(self) -> Str {
+  if @is_undated {
+    " (written before logtree started, so it may be an earlier run's)"
+  } else {
+    ""
   }
 }
 

@@ -3,6 +3,7 @@ import io
 import system
 import ./bookmarks { Bookmark }
 import ./conventions { Conventions, Verdict }
+import ./dating
 import ./lines { Line, Splitter }
 import ./marks { Mark }
 
@@ -21,12 +22,12 @@ pub type Progress =
   | ended(List<Line>, Verdict)  // the last of them is the end line, and the mark is just after it
   | rewritten
 
-pub fn Tail.new(take file: io.File, from: Bookmark) -> Tail {
-  Tail { file, mark: from.mark, modified: from.modified, splitter: Splitter.new(from.lines) }
+pub fn Tail.new(take file: io.File, mark: Mark, lines_before: Int) -> Tail {
+  Tail { file, mark, modified: dating.long_ago, splitter: Splitter.new(lines_before) }
 }
 
 pub fn Tail.bookmark(self) -> Bookmark {
-  Bookmark { mark: @mark, lines: @splitter.lines_ended, modified: @modified }
+  Bookmark { mark: @mark, past: :shown(@splitter.lines_ended), modified: @modified }
 }
 
 // Reads a chunk. It goes no further than the size in `look`, so a busy file can't keep the reader

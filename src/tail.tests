@@ -13,7 +13,7 @@ fn append(text: Str) { file_details.append("a.log", text, 0o644) }
 
 fn tail_of(text: Str) -> Tail {
   rewrite(text)
-  Tail.new(io.open("a.log"), Bookmark.start())
+  Tail.new(io.open("a.log"), Mark.start(), 0)
 }
 
 // Reads all that's there, and describes it.

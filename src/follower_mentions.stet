@@ -1,0 +1,66 @@
+// Turning a mention into a lead, or into a retry of one.
+part of follower
+
+fn Follower.mention(edit self, owner: StepId, written: Str, line: Line) {
+  path = allowed.from_folder(@settings.base else allowed.folder_of(@steps[owner].real), written)
+  announced = @steps[owner].caught_up
+  times = @steps[owner].times.for_mention(announced)
+  @nesting += 1
+  if @steps[owner].leads.get(path) is some(known) {
+    @mention_again(copy known, line, announced, times)
+  } else {
+    id = LeadId(@new_id())
+    label = Label { name: @name_of(path), depth: @steps[owner].label.depth + 1 }
+    @leads[id] = Lead {
+      owner,
+      path,
+      label,
+      announcement: line,
+      announced,
+      times,
+      priority: Int(id),
+      active_at: Clock.monotonic(),
+    }
+
+    @steps[owner].leads[path] = id
+    @try_to_begin(id)
+  }
+
+  @nesting -= 1
+}
+
+// A step may name its child's log again just to refer to it. Only a retry changes anything.
+fn Follower.mention_again(edit self, id: LeadId, line: Line, announced: FileTime, times: Times) {
+  earlier = @leads[id].announcement else panic("only the top log has no announcement")
+  if line == earlier or not conventions.announces_retry(line.text, earlier.text) { return }
+
+  // Whatever is there by now may be the last attempt's, so the new one doesn't get it.
+  if @reader(id) is some(step) { @drain(step) } else if @leads[id].is_awaited { @try_to_begin(id) }
+  if @reader(id) is some(step) {
+    if @may_be_the_retry(step, announced) {
+      @steps[step].origin = :announced
+      return
+    }
+
+    @close(id)
+  }
+
+  priority = @new_id()
+  edit lead = @leads[id]
+  lead.announcement = line
+  lead.announced = announced
+  lead.times = lead.times.no_earlier_than(times.floor)
+  lead.priority = priority
+  lead.active_at = Clock.monotonic()
+  lead.is_awaited = true
+  @try_to_begin(id)
+}
+
+// The follower may see a retry begin before it reads the announcement.
+fn Follower.may_be_the_retry(self, id: StepId, announced: FileTime) -> Bool {
+  match @steps[id].origin {
+    :noticed => true
+    :announced => @steps[id].first_round == @rounds and @steps[id].caught_up >= announced
+    :afterword => false
+  }
+}
