@@ -61,6 +61,8 @@ pub fn Account.notice(self, label: Label, notice: Notice) {
   @print(label.depth, "· {label} {notice}")
 }
 
+pub fn Account.remark(self, text: Str) { @print(0, "· {text}") }
+
 fn Account.print(self, depth: Int, text: Str) { Console.print("{indent(depth)}{text}") }
 
 pub fn indent(depth: Int) -> Text {

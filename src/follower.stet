@@ -12,13 +12,14 @@ import ./blame { Chain }
 import ./conventions { Conventions, Verdict }
 import ./dating { Times, long_ago }
 import ./excerpts { Excerpt }
+import ./history
 import ./ledger { FileId, Ledger }
 import ./lines { Line }
 import ./marks { Mark }
 import ./steps { Ending, Label }
 import ./tail { Tail }
 
-part follower_mentions, follower_starting, follower_reading, follower_releasing
+part follower_joining, follower_mentions, follower_starting, follower_reading, follower_releasing
 
 pub data Settings {
   top: Text,         // an absolute path

@@ -83,13 +83,16 @@ fn Follower.find_opening(edit self, id: LeadId) -> Opening {
   }
 
   modified = file.stat().modified
-  Opening {
+  opening = Opening {
     real,
     file_id,
     tail: Tail.new(file, mark, lines_before),
     modified,
     is_undated: decision is :read_all_undated,
   }
+
+  is_first_look = id == top and @uses[real].attempts == 0 and mark.size == 0
+  if is_first_look { @join(opening) } else { opening }
 }
 
 fn Follower.is_below_an_end(self, id: LeadId) -> Bool {

@@ -385,3 +385,75 @@ test "what a released step added later isn't the next attempt's" with scenarios 
     expect lines_of(process.stdout(), "a.log #2") == ["new"]
   })
 }
+
+// ## Joining late
+
+test "a run that's over is shown with each log where it was announced" with scenarios {
+  play(() => {
+    say("a.log", "log: b.log\nFAILED")
+    say("b.log", "FAILED: jammed")
+    say("top.log", "an earlier run\nPASSED\nlog: a.log\nFAILED")
+    expect output(start(), 1).starts_with("""
+      · skipping the earlier runs, up to line 2
+      · this run is over (--next waits for another)
+      ▶ top.log
+      │ top.log: log: a.log
+      │ ▶ a.log
+      │ │ a.log: log: b.log
+      │ │ ▶ b.log
+      │ │ │ b.log: FAILED: jammed
+      │ │ ✘ b.log failed
+      │ │ a.log: FAILED
+      │ ✘ a.log failed
+      │ top.log: FAILED
+      ✘ top.log failed
+      """)
+  })
+}
+
+test "what an earlier run left isn't shown while a step is about to replace it" with scenarios {
+  announcement = each("log: a.log", "log: a.log\nwaiting for the robot")
+  play(() => {
+    say("a.log", "old\nFAILED")
+    say("top.log", announcement)
+    process = start()
+    scenarios.wait(1m)
+    rewrite("a.log", "new\nPASSED\n")
+    say("top.log", "PASSED")
+    expect lines_of(output(process, 0), "a.log") == ["new", "PASSED"]
+  })
+}
+
+test "a step that never starts isn't given what an earlier run left" with scenarios {
+  play(() => {
+    say("a.log", "old\nFAILED")
+    say("top.log", "starting")
+    process = start()
+    say("top.log", "log: a.log\nFAILED")
+    expect not output(process, 1).contains("old")
+  })
+}
+
+test "a step that ended before the follower came is traced, with a caveat" with scenarios {
+  play(() => {
+    say("top.log", "log: a.log")
+    say("a.log", "FAILED: jammed")
+    say("top.log", "cleaning up")
+    process = start()
+    expect lines_of(process.stdout(), "a.log") == []
+    say("top.log", "FAILED")
+    expect trace_of(process).contains("✘ a.log failed (written before logtree started")
+    expect trace_of(process).ends_with("Likely cause: a.log:1: FAILED: jammed")
+  })
+}
+
+test "a step that's still going when the follower comes is shown from its start" with scenarios {
+  play(() => {
+    say("top.log", "log: a.log")
+    say("a.log", "early")
+    say("top.log", "waiting")
+    process = start()
+    say("a.log", "late")
+    expect lines_of(process.stdout(), "a.log") == ["early", "late"]
+  })
+}

@@ -1,0 +1,56 @@
+// Finds the latest run in a top log that was there before the follower, and may hold several.
+import io
+import ./conventions { Conventions }
+import ./lines { Line, Splitter }
+
+// A place between two lines.
+pub data Position { bytes: Size = 0, lines: Int = 0 }
+
+pub data LatestRun { start: Position, is_over: Bool }
+
+type Scan {
+  start: Position = Position {},
+  end: Position? = none,  // just after the end line of the run at `start`
+  // How that run's first line and its announcements were worded. Another run would repeat them,
+  // which tells it from a few lines of cleaning up.
+  wordings: Set<Text> = Set(),
+}
+
+pub fn latest_run(file: io.File, rules: Conventions) -> LatestRun {
+  var scan = Scan {}, splitter = Splitter.new(0), offset: Size = 0
+  file.read_with(piece => {
+    var at = 0
+    while at < piece.size {
+      (taken, line) = splitter.feed(piece[at..])
+      at += taken
+      offset += taken
+      if line is some(whole) {
+        scan.add(whole, Position { bytes: offset, lines: splitter.lines_ended }, rules)
+      }
+    }
+  })
+
+  if splitter.unfinished() is some(line) {
+    scan.add(line, Position { bytes: offset, lines: splitter.lines_ended }, rules)
+  }
+
+  LatestRun { start: scan.start, is_over: scan.end is not none }
+}
+
+fn Scan.add(edit self, line: Line, after: Position, rules: Conventions) {
+  if line.text.is_empty() { return }
+
+  is_end_line = rules.verdict(line.text) is not none
+  if @end is some(end) {
+    if not is_end_line and not @wordings.has(conventions.wording(line.text)) { return }
+
+    @start = end
+    @end = none
+  }
+
+  if is_end_line {
+    @end = after
+  } else if @wordings.is_empty() or not rules.mentions(line.text).is_empty() {
+    @wordings.add(conventions.wording(line.text))
+  }
+}

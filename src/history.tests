@@ -1,0 +1,25 @@
+import system { FakeDisk }
+
+with Fs, Disk, FileInfo, FileControl = FakeDisk.new()
+
+// Returns the text of the latest run, and whether it's over.
+fn latest(text: Str) -> (Text, Bool) {
+  Fs.files["top.log"] = copy text.bytes
+  run = latest_run(io.open("top.log"), Conventions {})
+  expect run.start.lines == text[..run.start.bytes].count("\n")
+  (text[run.start.bytes..], run.is_over)
+}
+
+test "one run is over if it has an end line" {
+  expect latest("") == ("", false)
+  expect latest("start\nworking\n") == ("start\nworking\n", false)
+  expect latest("start\nPASSED") == ("start\nPASSED", true)
+  expect latest("start\nFAILED\ncleaning up\n") == ("start\nFAILED\ncleaning up\n", true)
+}
+
+test "earlier runs are passed over" {
+  expect latest("a\nFAILED\nb\nFAILED\nc\nPASSED\n") == ("c\nPASSED\n", true)
+  expect latest("run 1\nFAILED\nrun 2\n") == ("run 2\n", false)
+  expect latest("Monday\nlog: a.log\nFAILED\nFriday\nlog: a.log\n")
+    == ("Friday\nlog: a.log\n", false)
+}
