@@ -44,6 +44,13 @@ pub fn Allowed.open(self, real: Str) -> io.File {
   @root.open(@below_root(real))
 }
 
+// Takes a real path with a slash at its end.
+pub fn Allowed.list(self, folder: Str) -> List<io.Entry> {
+  claim before io.Folder.list(_, _) { @covers(folder) }
+
+  @root.list(@below_root(folder).trim_suffix("/"))
+}
+
 // Whether some process has the file open for writing, if the system can tell.
 pub fn Allowed.has_writer(self, real: Str) -> Bool? {
   @root.is_open_for_writing(@below_root(real)) catch _ { none }

@@ -17,6 +17,7 @@ import ./ledger { FileId, Ledger }
 import ./lines { Line }
 import ./marks { Mark }
 import ./steps { Ending, Label }
+import ./survey { Survey }
 import ./tail { Tail }
 
 part follower_joining, follower_mentions, follower_starting, follower_reading, follower_releasing
@@ -92,6 +93,7 @@ pub type Follower {
   allowed: Allowed,
   account: Account,
   top_folder: Text,
+  survey: Survey,
   leads: Map<LeadId, Lead> = Map(),
   steps: Map<StepId, Step> = Map(),
   ledger: Ledger = Ledger.new(),
@@ -112,7 +114,8 @@ pub fn Follower.new(
   account: Account,
 ) -> Follower {
   top_folder = allowed.resolve(allowed.folder_of(settings.top)).real
-  var follower = Follower { settings, allowed: allowed_folders, account, top_folder }
+  survey = Survey.new(allowed_folders)
+  var follower = Follower { settings, allowed: allowed_folders, account, top_folder, survey }
   label = Label { name: follower.name_of(settings.top), depth: 0 }
   start = settings.since else long_ago
   follower.leads[top] = Lead {
@@ -161,7 +164,12 @@ pub fn Follower.round(edit self) -> Bool {
     fail Refused { label: @leads[top].label, notice }
   }
 
-  @has_begun_a_step
+  is_surveying = @top_ended_at is none and not @survey.is_done()
+  if is_surveying {
+    @survey.advance(@allowed, @settings.conventions, edit @ledger)
+  }
+
+  @has_begun_a_step or is_surveying
 }
 
 fn Follower.lead_ids(self) -> List<LeadId> { @leads.keys().sorted_by(id => Int(id)) }

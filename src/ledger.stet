@@ -61,3 +61,9 @@ pub fn Ledger.review(
   @bookmarks[id] = Bookmark.unread(file)
   (@bookmarks[id], :same)
 }
+
+// Remembers what a file holds now, unless it has been met before.
+pub fn Ledger.note(edit self, file: io.File) {
+  id = FileId.of(file)
+  if not @knows(id) { @bookmarks[id] = Bookmark.unread(file) }
+}

@@ -349,6 +349,18 @@ test "--next ignores a finished run, and all that it left" with scenarios {
   })
 }
 
+test "old contents are left out even if the step appends before its mention is read"
+    with scenarios {
+  play(() => {
+    say("arm/a.log", "old, and never finished")
+    say("top.log", "starting")
+    process = start()
+    append("arm/a.log", "new\nPASSED\n")
+    say("top.log", "log: arm/a.log\nPASSED")
+    expect lines_of(output(process, 0), "arm/a.log") == ["new", "PASSED"]
+  })
+}
+
 test "--since says which contents are this run's" with scenarios {
   play(() => {
     say("old.log", "old\nFAILED")

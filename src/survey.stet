@@ -1,0 +1,39 @@
+// Notes where the logs that already exist end. A step that appends to one may do so before the
+// follower has read its announcement, and by then nothing in the file shows which part is old.
+import ./allowed { Allowed }
+import ./conventions { Conventions }
+import ./ledger { Ledger }
+
+// The survey goes a slice at a time, so that a huge folder doesn't hold up the live account.
+const entries_per_slice = 2000
+
+pub type Survey { folders: Deque<Text> }
+
+pub fn Survey.new(places: Allowed) -> Survey {
+  var folders = Deque<Text>()
+  for folder in places.folders { folders.push_back(folder) }
+
+  Survey { folders }
+}
+
+pub fn Survey.is_done(self) -> Bool { @folders.is_empty() }
+
+// What can't be read is passed over. If it's ever mentioned, the account says why then.
+pub fn Survey.advance(edit self, places: Allowed, rules: Conventions, edit known: Ledger) {
+  var entries_seen = 0
+  while entries_seen < entries_per_slice and @folders.pop_front() is some(folder) {
+    entries_seen += 1
+    device = (allowed.look(folder) catch _ { continue })?.device
+    for entry in places.list(folder) catch _ { continue } {
+      entries_seen += 1
+      path = "{folder}{entry.name}"
+      if entry.stat.kind is :folder and entry.stat.device == device {
+        @folders.push_back("{path}/")
+      }
+
+      if entry.stat.kind is :file and rules.is_log_name(entry.name) {
+        known.note(places.open(path)) catch _ {}
+      }
+    }
+  }
+}
