@@ -6,6 +6,7 @@
 import file_details
 import io
 import system
+import unix { Watcher }
 
 // Linux gives up on a path after this many links.
 const max_links = 40
@@ -49,6 +50,11 @@ pub fn Allowed.list(self, folder: Str) -> List<io.Entry> {
   claim before io.Folder.list(_, _) { @covers(folder) }
 
   @root.list(@below_root(folder).trim_suffix("/"))
+}
+
+// Asks to hear of changes in a folder, if it's an allowed one, and returns the watch's id.
+pub fn Allowed.watch(self, watcher: Watcher, folder: Str) -> Int? {
+  if @covers("{folder}/") and Watch.add(watcher, as_path(folder)) is :ok(id) { id } else { none }
 }
 
 // Whether some process has the file open for writing, if the system can tell.
@@ -100,7 +106,7 @@ fn names_in_reverse(path: Str) -> List<Text> {
   path.split('/').filter(name => not name.is_empty()).map(name => copy name).reversed()
 }
 
-// Only for looking at a name. Whatever is opened goes through `Allowed`.
+// Only for looking at a name or watching it. Whatever is opened goes through `Allowed`.
 fn as_path(path: Str) -> Path { system.any_path(path) }
 
 pub fn folder_of(path: Str) -> Str {

@@ -7,6 +7,7 @@ import io
 import system { FileTime }
 import tasks
 import ./account { Account, Notice }
+import ./alarm { Alarm }
 import ./allowed { Allowed }
 import ./blame { Chain }
 import ./conventions { Conventions, Verdict }
@@ -51,6 +52,7 @@ type Lead {
   is_awaited: Bool = true,     // it was announced, and no step has begun for that yet
   is_retired: Bool = false,    // no further step may begin
   dull_look: io.Stat? = none,  // while the path looks like this, there's nothing to begin
+  folder: Text? = none,        // where it is, or the nearest folder on the way there
   last_real: Text? = none,     // where its last released step was
   notice: Notice? = none,      // the last one given, so that it isn't repeated
 }
@@ -170,6 +172,16 @@ pub fn Follower.round(edit self) -> Bool {
   }
 
   @has_begun_a_step or is_surveying
+}
+
+// Waits until another round may find something.
+pub fn Follower.wait(self, edit alarm: Alarm) {
+  var folders = Set<Text>()
+  for _, lead in @leads {
+    if lead.folder is some(folder) and not folders.has(folder) { folders.add(folder) }
+  }
+
+  alarm.wait(@allowed, folders)
 }
 
 fn Follower.lead_ids(self) -> List<LeadId> { @leads.keys().sorted_by(id => Int(id)) }

@@ -13,7 +13,15 @@ fn Follower.is_stirring(self, id: LeadId) -> Bool {
 
   // The closer look reports the error.
   look = allowed.look(lead.path) catch _ { return true }
-  if look is none { lead.is_awaited and lead.notice is none } else { look != lead.dull_look }
+  if look is not none { return look != lead.dull_look }
+
+  lead.is_awaited and (lead.notice is none or @has_new_folder(id))
+}
+
+// Whether the folder to watch for a missing log has changed, as those on the way to it are made.
+fn Follower.has_new_folder(self, id: LeadId) -> Bool {
+  place = allowed.resolve(@leads[id].path) catch _ { return true }
+  place.found is :nothing(nearest) and @leads[id].folder != nearest
 }
 
 fn Follower.try_to_begin(edit self, id: LeadId) {
@@ -49,6 +57,12 @@ type Opening { real: Text, file_id: FileId, tail: Tail, modified: FileTime, is_u
 fn Follower.find_opening(edit self, id: LeadId) -> Opening {
   place = allowed.resolve(@leads[id].path)
   real = place.real
+  @leads[id].folder = if place.found is :nothing(nearest) {
+    nearest
+  } else {
+    allowed.folder_of(real)
+  }
+
   if not @allowed.covers(real) { fail Notice.outside }
   if @uses.has(real) and @is_above(id, step => step.real == real) { fail Notice.circular }
 

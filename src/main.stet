@@ -6,12 +6,12 @@ import io
 import system { FileTime }
 import tasks
 import ./account { Account }
+import ./alarm { Alarm }
 import ./allowed { Allowed }
 import ./conventions { Conventions }
 import ./follower { Follower }
 import ./report
 
-const poll_interval = 200ms
 const longest_tick = 10ms
 
 // Follows a log and the logs that it names, and traces a failure to the deepest step involved.
@@ -84,7 +84,7 @@ fn new_follower(options: Options) -> Follower {
 }
 
 fn follow(options: Options) -> Exit {
-  var run = new_follower(options)
+  var run = new_follower(options), alarm = Alarm.new()
   loop {
     is_busy = run.round()
     match run.outcome {
@@ -96,7 +96,7 @@ fn follow(options: Options) -> Exit {
       none => {}
     }
 
-    _ = tasks.sleep(if is_busy { 0s } else { poll_interval })
+    if not is_busy { run.wait(edit alarm) }
   }
 }
 

@@ -469,3 +469,38 @@ test "a step that's still going when the follower comes is shown from its start"
     expect lines_of(process.stdout(), "a.log") == ["early", "late"]
   })
 }
+
+// ## Waiting
+
+test "a line is shown long before the next poll, even in a folder that's new" with scenarios {
+  play(() => {
+    process = start()
+    say("top.log", "log: arm/left/a.log")
+    for line in ["one", "two", "three"] {
+      append("arm/left/a.log", "{line}\n")
+      scenarios.wait(30ms)
+      expect lines_of(process.stdout(), "arm/left/a.log").last() == line
+    }
+  })
+}
+
+test "without any watches, lines are still found" with scenarios {
+  play(() => {
+    scenarios.main_host().edit_disk(disk => { disk.max_watches = 0 })
+    process = start()
+    say("top.log", "log: a.log")
+    say("a.log", "found")
+    expect lines_of(process.stdout(), "a.log") == ["found"]
+  })
+}
+
+test "an allowed folder may be removed and made again" with scenarios {
+  play(() => {
+    process = start()
+    say("top.log", "first")
+    scene.act(() => io.remove_tree("/run", durable: false))
+    pause()
+    say("top.log", "PASSED")
+    expect lines_of(output(process, 0), "top.log #2") == ["PASSED"]
+  })
+}
