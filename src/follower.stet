@@ -34,7 +34,10 @@ pub data Settings {
 // The top log can't be followed.
 pub data Refused { label: Label, notice: Notice }
 
-pub type Outcome = passed | failed(Chain)
+pub type Outcome =
+  | passed
+  | failed(Chain)
+  | unfinished(Chain?)  // none if the top log isn't there
 
 type LeadId = distinct Int
 type StepId = distinct Int
@@ -102,10 +105,12 @@ pub type Follower {
   uses: Map<Text, PathUse> = Map(),  // by real path
   rounds: Int = 0,
   last_id: Int = 0,
-  nesting: Int = 0,                     // how many steps are in the middle of a mention
-  has_begun_a_step: Bool = false,       // in this round
-  top_ended_at: MonotonicTime? = none,  // when the top log gave its verdict
-  pub readonly outcome: Outcome? = none,
+  nesting: Int = 0,                       // how many steps are in the middle of a mention
+  has_begun_a_step: Bool = false,         // in this round
+  top_ended_at: MonotonicTime? = none,    // when the top log gave its verdict
+  pub readonly active_at: MonotonicTime,  // when any log last had something new
+  pub readonly is_over: Bool = false,
+  pub readonly outcome: Outcome = :unfinished(none),  // of the top log's latest attempt
 }
 
 const top = LeadId(0)
@@ -117,7 +122,15 @@ pub fn Follower.new(
 ) -> Follower {
   top_folder = allowed.resolve(allowed.folder_of(settings.top)).real
   survey = Survey.new(allowed_folders)
-  var follower = Follower { settings, allowed: allowed_folders, account, top_folder, survey }
+  var follower = Follower {
+    settings,
+    allowed: allowed_folders,
+    account,
+    top_folder,
+    survey,
+    active_at: Clock.monotonic(),
+  }
+
   label = Label { name: follower.name_of(settings.top), depth: 0 }
   start = settings.since else long_ago
   follower.leads[top] = Lead {
@@ -162,6 +175,7 @@ pub fn Follower.round(edit self) -> Bool {
     @close(top)
   }
 
+  @is_over = @top_ended_at is not none and @leads[top].steps.is_empty()
   if @leads[top].notice is some(notice) and is_fatal(notice) {
     fail Refused { label: @leads[top].label, notice }
   }
@@ -172,6 +186,12 @@ pub fn Follower.round(edit self) -> Bool {
   }
 
   @has_begun_a_step or is_surveying
+}
+
+// Ends the steps that are still going, so that the outcome says where the run had got to.
+pub fn Follower.give_up(edit self) {
+  @close(top)
+  @is_over = true
 }
 
 // Waits until another round may find something.

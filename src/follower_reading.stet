@@ -12,7 +12,10 @@ fn Follower.drain(edit self, id: StepId) {
 
 fn Follower.read_to_end(edit self, id: StepId) {
   look = @tail(id).file.stat()
-  if look.size != @tail(id).mark.size { @leads[@steps[id].lead].active_at = Clock.monotonic() }
+  if look.size != @tail(id).mark.size {
+    @active_at = Clock.monotonic()
+    @leads[@steps[id].lead].active_at = @active_at
+  }
 
   conventions = @settings.conventions
   while tasks.yield_now() {

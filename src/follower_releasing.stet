@@ -57,8 +57,9 @@ fn Follower.release_steps(edit self, id: LeadId) {
 fn Follower.pass_up(edit self, id: LeadId, take real: Text, ending: Ending, take chain: Chain?) {
   edit lead = @leads[id]
   owner = lead.owner else {
-    if ending.is_verdict {
-      @outcome = if take chain is some(found) { Outcome.failed(found) } else { Outcome.passed }
+    @outcome = match take chain {
+      none => :passed
+      some(found) => if ending is :failed { :failed(found) } else { :unfinished(found) }
     }
 
     return

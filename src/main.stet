@@ -3,16 +3,20 @@
 // Follows LOG and the logs that it names, until LOG says that the run has passed or failed.
 import cli
 import io
+import sockets
 import system { FileTime }
 import tasks
 import ./account { Account }
 import ./alarm { Alarm }
 import ./allowed { Allowed }
 import ./conventions { Conventions }
-import ./follower { Follower }
+import ./follower { Follower, Outcome }
 import ./report
 
 const longest_tick = 10ms
+
+// How long the round in progress may take to stop after a signal.
+const time_to_stop = 5s
 
 // Follows a log and the logs that it names, and traces a failure to the deepest step involved.
 data Options {
@@ -24,7 +28,8 @@ data Options {
   failed: List<Marker>,  // how it begins if it failed (default: FAILED)
   since: Moment?,  // when the run began, as in 2027-01-09T08:00:00Z: older contents are ignored
   next: Bool,  // ignore all that's there now, and follow the next run
-  grace: Grace = 1s,  // how long to wait for late lines after a step has ended
+  grace: Wait = 1s,  // how long to wait for late lines after a step has ended
+  idle: Wait?,  // give up if nothing is written for this long
   quiet: Bool,  // show the steps without their lines
 } where since is none or not next, "--since and --next can't both be given"
 
@@ -39,12 +44,13 @@ Options is cli.Cli {
 }
 
 type Marker = Text where not it.is_blank(), "can't be blank"
-type Grace = Duration where it > 0s, "has to be more than 0s"
+type Wait = Duration where it > 0s, "has to be more than 0s"
 
 table Exit | code: u8 {
   passed   | 0
   failed   | 1
   refused  | 2
+  gave_up  | 3
 }
 
 fn given_or(given: [Marker], usual: [Text]) -> List<Text> {
@@ -83,26 +89,47 @@ fn new_follower(options: Options) -> Follower {
   Follower.new(settings, Allowed.new(folders), Account.new(options.quiet))
 }
 
-fn follow(options: Options) -> Exit {
-  var run = new_follower(options), alarm = Alarm.new()
-  loop {
+// Returns when the run is over, has been idle for too long, or the task is canceled.
+fn follow(edit run: Follower, idle: Wait?) {
+  var alarm = Alarm.new()
+  while tasks.yield_now() {
+    began_at = Clock.monotonic()
     is_busy = run.round()
-    match run.outcome {
-      some(:passed) => return :passed
-      some(:failed(chain)) => {
-        Console.print("\n{report.describe(chain)}")
-        return :failed
-      }
-      none => {}
-    }
-
+    if run.is_over or (idle is some(limit) and began_at - run.active_at >= limit) { return }
     if not is_busy { run.wait(edit alarm) }
   }
 }
 
+fn conclude(outcome: Outcome) -> Exit {
+  match outcome {
+    :passed => :passed
+    :failed(chain) => {
+      Console.print("\n{report.describe(chain, "Likely cause")}")
+      :failed
+    }
+    :unfinished(found) => {
+      Console.print("\nGave up before the run had ended.")
+      if found is some(chain) { Console.print(report.describe(chain, "Stopped at")) }
+
+      :gave_up
+    }
+  }
+}
+
+fn follow_and_conclude(options: Options) -> Exit {
+  var run = new_follower(options)
+  (_, received) =
+    sockets.until_signal([:int, :term, :hup], time_to_stop, () => follow(edit run, options.idle))
+  if not run.is_over { run.give_up() }
+
+  exit = conclude(run.outcome)
+  if received is some(signal) { Signals.exit_with_signal(signal) }
+  exit
+}
+
 fn main() -> u8 {
   options = cli.read<Options>("logtree") catch e { return cli.report(e) }
-  exit = follow(options) catch e {
+  exit = follow_and_conclude(options) catch e {
     io.print_error(match e {
       io.Error(cause) => "logtree: {cause.unquoted()}"
       follower.Refused(refused) => "logtree: {refused.label} {refused.notice}"

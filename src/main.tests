@@ -504,3 +504,41 @@ test "an allowed folder may be removed and made again" with scenarios {
     expect lines_of(output(process, 0), "top.log #2") == ["PASSED"]
   })
 }
+
+// ## Giving up
+
+test "--idle gives up on a silent run, and says where it stopped" with scenarios {
+  play(() => {
+    process = start("--idle 10s")
+    say("top.log", "log: a.log")
+    scenarios.wait(8s)
+    say("a.log", "waiting for the gripper")
+    expect process.wait_for_exit(8s) is none
+    expect output(process, 3).ends_with("Stopped at: a.log:1: waiting for the gripper")
+  })
+}
+
+test "--idle gives up on a top log that never comes" with scenarios {
+  play(() => {
+    expect output(start("--idle 10s"), 3).ends_with("Gave up before the run had ended.")
+  })
+}
+
+test "Ctrl-C says where the run had got to" with scenarios {
+  play(() => {
+    process = start()
+    say("top.log", "log: a.log")
+    say("a.log", "homing")
+    process.signal(:int)
+    expect output(process, 130).ends_with("Stopped at: a.log:1: homing")
+  })
+}
+
+test "a reader that goes away ends the follower" with scenarios {
+  play(() => {
+    process = start()
+    process.close_output()
+    say("top.log", "hello")
+    expect process.wait_for_exit(1m) == 141
+  })
+}

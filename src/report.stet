@@ -7,7 +7,8 @@ import ./steps { Label }
 // Enough to recognize the others by. The live account has them all.
 const max_names = 5
 
-pub fn describe(chain: Chain) -> Text {
+// `heading` introduces the one line that sums it up.
+pub fn describe(chain: Chain, heading: Str) -> Text {
   var text = "Trace:\n"
   for index, frame in reverse chain.frames {
     next_announcement = if index > 0 { chain.frames[index - 1].announcement } else { none }
@@ -19,7 +20,7 @@ pub fn describe(chain: Chain) -> Text {
   }
 
   cause = chain.likely_cause()
-  text.add("\nLikely cause: {quote(cause)}")
+  text.add("\n{heading}: {quote(cause)}")
   deepest = chain.frames[0]
   if deepest.label != cause.label { text.add("\nLast heard below it: {quote(deepest)}") }
 
