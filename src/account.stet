@@ -1,5 +1,7 @@
 // The live account: every log's lines as they arrive, indented by the log's depth in the tree.
 import system
+import unicode
+import unix
 import ./steps { Ending, Label }
 
 // Below this depth the account gives a number, and indents no further.
@@ -42,28 +44,46 @@ pub fn Notice.lasts_until_the_file_changes(self) -> Bool {
   }
 }
 
-pub type Account { is_quiet: Bool }
+const erase_line = "\r\u{1b}[K"
 
-pub fn Account.new(is_quiet: Bool) -> Account { Account { is_quiet } }
+// `status` is what's on the terminal's last line, below the account.
+pub type Account { is_quiet: Bool, pub readonly has_status_line: Bool, status: Text = "" }
 
-pub fn Account.began(self, label: Label) { @print(label.depth, "▶ {label}{label.caveat()}") }
+pub fn Account.new(is_quiet: Bool) -> Account {
+  Account { is_quiet, has_status_line: Terminal.is_terminal(:output) and Env.get("TERM") != "dumb" }
+}
+
+pub fn Account.began(edit self, label: Label) { @print(label.depth, "▶ {label}{label.caveat()}") }
 
 // `name` is the step's label as text, which is worked out once for many lines.
-pub fn Account.line(self, depth: Int, name: Str, text: Str) {
+pub fn Account.line(edit self, depth: Int, name: Str, text: Str) {
   if not @is_quiet { @print(depth + 1, "{name}: {text}".trim_end()) }
 }
 
-pub fn Account.ended(self, label: Label, ending: Ending) {
+pub fn Account.ended(edit self, label: Label, ending: Ending) {
   @print(label.depth, "{ending.sign} {label} {ending.words}")
 }
 
-pub fn Account.notice(self, label: Label, notice: Notice) {
+pub fn Account.notice(edit self, label: Label, notice: Notice) {
   @print(label.depth, "· {label} {notice}")
 }
 
-pub fn Account.remark(self, text: Str) { @print(0, "· {text}") }
+pub fn Account.remark(edit self, text: Str) { @print(0, "· {text}") }
 
-fn Account.print(self, depth: Int, text: Str) { Console.print("{indent(depth)}{text}") }
+fn Account.print(edit self, depth: Int, text: Str) {
+  @show_status("")
+  Console.print("{indent(depth)}{text}")
+}
+
+// Replaces the status line. It has to fit in one row, or it couldn't be erased.
+pub fn Account.show_status(edit self, status: Str) {
+  if status == @status { return }
+
+  @status = status
+  columns = if Terminal.size(:output) is :ok(width, _) and width > 1 { width } else { 80 }
+  _ = Stdout.write("{erase_line}{unicode.truncate(status, columns - 1)}")
+  _ = Stdout.flush()
+}
 
 pub fn indent(depth: Int) -> Text {
   if depth <= max_indent { "│ ".repeat(depth) } else { "{"│ ".repeat(max_indent)}[{depth}] " }

@@ -188,20 +188,31 @@ pub fn Follower.round(edit self) -> Bool {
   @has_begun_a_step or is_surveying
 }
 
-// Ends the steps that are still going, so that the outcome says where the run had got to.
-pub fn Follower.give_up(edit self) {
+// Ends any steps that are still going, so that the outcome says where the run had got to.
+pub fn Follower.finish(edit self) {
   @close(top)
-  @is_over = true
+  @account.show_status("")
 }
 
 // Waits until another round may find something.
-pub fn Follower.wait(self, edit alarm: Alarm) {
+pub fn Follower.wait(edit self, edit alarm: Alarm) {
+  if @account.has_status_line { @account.show_status(@status()) }
   var folders = Set<Text>()
   for _, lead in @leads {
     if lead.folder is some(folder) and not folders.has(folder) { folders.add(folder) }
   }
 
   alarm.wait(@allowed, folders)
+}
+
+// Names the steps that are doing the work, which are the active ones with no active child.
+fn Follower.status(self) -> Text {
+  active =
+    @lead_ids().filter_map(id => @reader(id)).filter(step => @steps[step].origin is not :afterword)
+  parents = Set.of(active.filter_map(step => @leads[@steps[step].lead].owner))
+  names = active.filter(step => not parents.has(step)).map(step => "{@steps[step].label}")
+  awaited = @leads.count((_, lead) => lead.is_awaited)
+  "[{active.size} active, {awaited} awaited] {names.join(", ")}"
 }
 
 fn Follower.lead_ids(self) -> List<LeadId> { @leads.keys().sorted_by(id => Int(id)) }

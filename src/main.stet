@@ -120,8 +120,7 @@ fn follow_and_conclude(options: Options) -> Exit {
   var run = new_follower(options)
   (_, received) =
     sockets.until_signal([:int, :term, :hup], time_to_stop, () => follow(edit run, options.idle))
-  if not run.is_over { run.give_up() }
-
+  run.finish()
   exit = conclude(run.outcome)
   if received is some(signal) { Signals.exit_with_signal(signal) }
   exit

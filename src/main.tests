@@ -1,5 +1,6 @@
 // These tests run the real main on a simulated machine.
 import file_details
+import extra/tui
 import server/scenarios { CommandResult, run_command }
 import ./scene { append, lines_of, link, open_files, output, pause, rewrite, say, start, trace_of }
 
@@ -540,5 +541,29 @@ test "a reader that goes away ends the follower" with scenarios {
     process.close_output()
     say("top.log", "hello")
     expect process.wait_for_exit(1m) == 141
+  })
+}
+
+// ## On a terminal
+
+fn screen(process: scenarios.HostProcess) -> List<Text> {
+  var pane = tui.Pane.new(80, 24, 0)
+  _ = pane.push(process.terminal_output().bytes)
+  pane.frame(0).text().trim_end().lines().map(row => copy row.trim_end())
+}
+
+test "a terminal's last line has the active steps, and is gone at the end" with scenarios {
+  play(() => {
+    process = scenarios.start_command("/run/top.log", has_terminal: true)
+    pause()
+    say("top.log", "a.log b.log c.log")
+    say("a.log", "one")
+    say("b.log", "two")
+    expect screen(process).last() == "[3 active, 1 awaited] a.log, b.log"
+    say("a.log", "PASSED")
+    expect screen(process).last() == "[2 active, 1 awaited] b.log"
+    say("top.log", "PASSED")
+    expect process.wait_for_exit(1m) == 0
+    expect not screen(process).any(row => row.contains("active"))
   })
 }
