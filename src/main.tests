@@ -567,3 +567,108 @@ test "a terminal's last line has the active steps, and is gone at the end" with 
     expect not screen(process).any(row => row.contains("active"))
   })
 }
+
+// ## Generated runs
+//
+// The top script runs arm and camera side by side, and arm runs motor. Each log starts with lines
+// from an earlier run. Every line says which attempt wrote it, so the account can be judged without
+// knowing how the follower decides.
+
+table Script | parent: Str {
+  arm        | "top"
+  camera     | "top"
+  motor      | "arm"
+}
+
+type Action = launch(Reuse) | work | succeed | break_down
+
+table Haste | gap: Duration {
+  unseen    | 1ms
+  glimpsed  | 7ms
+  seen      | 300ms
+}
+
+data Written { script: Script, attempt: Int, text: Text }
+
+// `attempts` counts each script's launches. One that's launched again while it runs has crashed.
+type Robot {
+  attempts: Map<Script, Int> = Map(),
+  running: Set<Script> = Set(),
+  written: List<Written> = [],
+}
+
+fn Robot.next_line(edit self, script: Script, start: Str) -> Text {
+  text = "{start} {script.name} line {@written.size}"
+  @written.push(Written { script, attempt: @attempts[script], text })
+  "{text}\n"
+}
+
+fn Robot.perform(edit self, script: Script, action: Action, gap: Duration) {
+  log = "{script.name}.log"
+  if action is :launch(how) {
+    if script is :motor and not @running.has(:arm) { return }
+
+    append("{script.parent}.log", "log: {log}\n")
+    scenarios.wait(gap)
+    @attempts.increment(script)
+    @running.add(script)
+    reuse(how, log, @next_line(script, "starting"))
+  } else if @running.has(script) {
+    append(log, @next_line(script, match action {
+      :succeed => "PASSED"
+      :break_down => "FAILED"
+      else => "working"
+    }))
+
+    if action is not :work { @running.swap_remove(script) }
+  }
+
+  if script is :arm and action is not :work { @running.swap_remove(:motor) }
+  scenarios.wait(gap)
+}
+
+// Returns what the scripts wrote, and what the follower showed, with the attempt that it gave.
+fn run_robot(moves: [(Script, Action, Haste)]) -> (List<Written>, List<Written>) {
+  var robot = Robot {}, shown = List<Written>()
+  play(() => {
+    for script in Script.all { append("{script.name}.log", "left over\n") }
+    pause()
+    say("top.log", "starting")
+    process = start()
+    for (script, action, haste) in moves { robot.perform(script, action, haste.gap) }
+
+    say("top.log", "PASSED")
+    for row in output(process, 0).lines() {
+      (label, some(text)) = row.replace("│ ", "").cut_text(": ") else continue
+      script = Script.from_name(label.cut('.').0) else continue
+      attempt = label.cut('#').1?.cut(' ').0.to_int() else 1
+      if not text.starts_with("log:") { shown.push(Written { script, attempt, text }) }
+    }
+  })
+
+  (robot.written, shown)
+}
+
+test "given time to look, the follower shows every line under the attempt that wrote it" (
+  moves: List<(Script, Action)>,
+) with scenarios {
+  (written, shown) = run_robot(moves.map(((script, action)) => (script, action, Haste.seen)))
+  expect shown == written
+}
+
+test "however hurried, no line is shown twice, out of order or under a later attempt" (
+  moves: List<(Script, Action, Haste)>,
+) with scenarios {
+  (written, shown) = run_robot(moves)
+  for script in Script.all {
+    var unshown = written.filter(line => line.script == script)
+    for line in shown.filter(line => line.script == script) {
+      at = unshown.find_where(each => each.text == line.text) else panic("unexpected: {line}")
+      expect line.attempt <= unshown[at].attempt
+      unshown.remove_range(0, at + 1)
+    }
+
+    // Nothing overwrites the last line, so it's always found, unless its mention was overwritten.
+    if script is not :motor { expect unshown == [] }
+  }
+}
