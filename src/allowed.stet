@@ -54,11 +54,17 @@ pub fn Allowed.list(self, folder: Str) -> List<io.Entry> {
 
 // Asks to hear of changes in a folder, if it's an allowed one, and returns the watch's id.
 pub fn Allowed.watch(self, watcher: Watcher, folder: Str) -> Int? {
+  claim before Watch.add(_, _) { @covers("{folder}/") }
+
   if @covers("{folder}/") and Watch.add(watcher, as_path(folder)) is :ok(id) { id } else { none }
 }
 
 // Whether some process has the file open for writing, if the system can tell.
 pub fn Allowed.has_writer(self, real: Str) -> Bool? {
+  claim before io.Folder.is_open_for_writing(_, path) {
+    @covers(real) and real.strip_prefix("/") == path
+  }
+
   @root.is_open_for_writing(@below_root(real)) catch _ { none }
 }
 

@@ -55,6 +55,8 @@ type Opening { real: Text, file_id: FileId, tail: Tail, modified: FileTime, is_u
 
 // Fails with the reason if there's none.
 fn Follower.find_opening(edit self, id: LeadId) -> Opening {
+  claim if succeeds { not @ledger.readers.has(result.file_id) }
+
   place = allowed.resolve(@leads[id].path)
   real = place.real
   @leads[id].folder = if place.found is :nothing(nearest) {
@@ -159,6 +161,8 @@ fn Follower.times_below(self, lead: Lead, opening: Opening, label: Label) -> Tim
 }
 
 fn Follower.begin(edit self, id: LeadId, take opening: Opening) -> StepId {
+  proved require not @ledger.readers.has(opening.file_id)
+
   origin = origin_of(@leads[id], opening)
   real = opening.real
   file_id = opening.file_id

@@ -2,16 +2,40 @@
 //
 // Follows LOG and the logs that it names, until LOG says that the run has passed or failed.
 import cli
+import file_details
 import io
 import sockets
 import system { FileTime }
 import tasks
+import unix
 import ./account { Account }
 import ./alarm { Alarm }
 import ./allowed { Allowed }
 import ./conventions { Conventions }
 import ./follower { Follower, Outcome }
 import ./report
+
+// Nothing is opened, listed or watched except through `Allowed`, and nothing is changed.
+claim never uses files except [
+  Allowed.new,
+  Allowed.open,
+  Allowed.list,
+  Allowed.watch,
+  Allowed.has_writer,
+  io.real_path,
+  file_details.metadata,
+  file_details.link_target,
+  io.File.stat,
+  io.File.size,
+  io.File.read_exact,
+  io.File.read_with,
+  file_details.metadata_of,
+  FileInfo.id_of,
+  Watch.open,
+  Watch.read,
+  Watch.remove,
+  Watch.close,
+]
 
 const longest_tick = 10ms
 
