@@ -47,10 +47,19 @@ fn Follower.release_steps(edit self, id: LeadId) {
 
     _ = @leads[id].steps.remove(0)
     step = @steps.swap_remove(first) else panic("a lead's steps are in the tree")
-    if step.counts(ending) {
+    if step.counts(ending) and not @only_repeats_a_failure(step, ending) {
       @pass_up(id, copy step.real, ending, chain_of(step, first, ending))
     }
   }
+}
+
+// A script and its wrapper may both say that it failed, and the first of them says why.
+fn Follower.only_repeats_a_failure(self, step: Step, ending: Ending) -> Bool {
+  owner = @leads[step.lead].owner else return false
+  step.origin is :afterword
+    and ending is :failed
+    and step.suspects.is_empty()
+    and @steps[owner].suspects.has(step.real)
 }
 
 // Leaves an attempt's chain with the lead's owner, in place of the last attempt's.

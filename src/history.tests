@@ -17,8 +17,13 @@ test "one run is over if it has an end line" {
   expect latest("start\nFAILED\ncleaning up\n") == ("start\nFAILED\ncleaning up\n", true)
 }
 
+test "an end line that's repeated doesn't make another run" {
+  expect latest("log: a.log\nFAILED\nexit 1\nFAILED\n").0.starts_with("log: a.log")
+}
+
 test "earlier runs are passed over" {
   expect latest("a\nFAILED\nb\nFAILED\nc\nPASSED\n") == ("c\nPASSED\n", true)
+  expect latest("log: a.log\nFAILED\nlog: b.log\nFAILED\n") == ("log: b.log\nFAILED\n", true)
   expect latest("run 1\nFAILED\nrun 2\n") == ("run 2\n", false)
   expect latest("Monday\nlog: a.log\nFAILED\nFriday\nlog: a.log\n")
     == ("Friday\nlog: a.log\n", false)

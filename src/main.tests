@@ -199,6 +199,16 @@ test "a step's error counts even if it's written just after the run has failed" 
   })
 }
 
+test "a wrapper that repeats the end line doesn't hide the cause" with scenarios {
+  play(() => {
+    process = start()
+    say("top.log", "log: a.log")
+    say("a.log", "ERROR: jammed\nFAILED\nexit code 1\nFAILED")
+    say("top.log", "FAILED")
+    expect trace_of(process).ends_with("Likely cause: a.log:1: ERROR: jammed")
+  })
+}
+
 test "a step that hung is part of the trace" with scenarios {
   play(() => {
     process = start()
