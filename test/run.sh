@@ -1,6 +1,32 @@
 #!/bin/sh
-# Tries the built program, $PROGRAM, in an empty folder.
+# Follows the demo's run as it happens, when it's over, and when it's run again in the same folder.
 set -e
+. "$(dirname "$0")/helpers.sh"
+robot=$(dirname "$0")/../demo/robot.sh
+cause='Likely cause: arm/joints/elbow.log:3: ERROR: encoder 3 stalled at 41'
 
-printf 'hello\nPASSED\n' > run.log
-"$PROGRAM" run.log | grep -q hello
+follow robot/run.log
+await "doesn't exist yet"
+"$robot" robot
+expect_exit 1
+expect_count 1 "$cause"
+expect_count 1 '✔ flash.log #2 passed'
+
+follow robot/run.log
+expect_exit 1
+expect_count 1 "$cause"
+
+follow --next robot/run.log
+await 'which is ignored'
+"$robot" robot
+expect_exit 1
+expect_count 1 "$cause"
+expect_count 1 'camera.log: found the target'
+
+follow other.log
+await "doesn't exist yet"
+echo 'homing' > other.log
+await 'homing'
+kill -TERM "$follower"
+expect_exit 143
+expect_count 1 'Stopped at: other.log:1: homing'

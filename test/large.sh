@@ -1,0 +1,31 @@
+#!/bin/sh
+# A long log, a wide run and a deep one.
+set -e
+. "$(dirname "$0")/helpers.sh"
+
+mkdir long wide deep
+{ seq 2000000; echo PASSED; } > long/top.log
+follow long/top.log
+expect_exit 0
+expect_count 2000001 'top.log: '
+
+# Far more steps than the follower may have files open, all written while it follows.
+(ulimit -n 64; exec "$PROGRAM" --idle 60s -q wide/top.log > out 2>&1) &
+follower=$!
+await "doesn't exist yet"
+for step in $(seq 10000); do
+  printf 'working\nPASSED\n' > "wide/$step.log"
+  echo "log: $step.log"
+done > wide/top.log
+echo PASSED >> wide/top.log
+expect_exit 0
+expect_count 10001 '✔'
+
+# Each step's log is written after its parent's, as in a real run.
+for depth in $(seq 5000); do
+  printf 'log: %s.log\nFAILED\n' $((depth + 1)) > "deep/$depth.log"
+done
+printf 'ERROR: at the bottom\nFAILED\n' > deep/5001.log
+follow -q deep/1.log
+expect_exit 1
+expect_count 1 'Likely cause: 5001.log:1: ERROR: at the bottom'

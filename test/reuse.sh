@@ -1,0 +1,36 @@
+#!/bin/sh
+# Reuses paths on a real disk, which has birth times, access times and recycled inodes.
+set -e
+. "$(dirname "$0")/helpers.sh"
+
+printf 'stale\nFAILED\n' | tee touched.log appended.log > unused.log
+sleep 0.1
+echo 'log: unused.log' > top.log
+follow top.log
+await 'unused.log has only what was there before'
+
+# A second round shows that the first one's survey is done.
+echo ready >> top.log
+await ready
+touch touched.log
+echo fresh >> appended.log
+echo 'log: touched.log appended.log' >> top.log
+await 'touched.log has only what was there before'
+await 'appended.log: fresh'
+
+# The same bytes each time: in place, and then in a new file that may get the old one's inode.
+echo 'log: same.log' >> top.log
+printf 'same\nFAILED\n' > same.log
+await '✘ same.log failed'
+sleep 0.1
+printf 'same\nFAILED\n' > same.log
+await '✘ same.log #2 failed'
+sleep 0.1
+rm same.log
+printf 'same\nFAILED\n' > same.log
+await '✘ same.log #3 failed'
+
+echo PASSED >> top.log
+expect_exit 0
+expect_count 0 stale
+expect_count 3 ': FAILED'
