@@ -27,5 +27,11 @@ fn Follower.join(edit self, take opening: Opening) -> Opening {
     @account.remark("this run is over (--next waits for another)")
   }
 
+  // If the top log was emptied and used again, this is too early, and only the user can know.
+  floor = @times_below(@leads[top], opening, @leads[top].label).floor
+  if run.is_over and @settings.since is none and floor != long_ago {
+    @account.remark("logs written since {floor.moment()} count as its own (--since changes that)")
+  }
+
   Opening { ..opening, tail: Tail.new(file, mark, run.start.lines) }
 }

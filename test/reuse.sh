@@ -34,3 +34,14 @@ echo PASSED >> top.log
 expect_exit 0
 expect_count 0 stale
 expect_count 3 ': FAILED'
+
+# A log from before the top log was made isn't the run's, unless the user says that it is.
+printf 'log: unused.log\nFAILED\n' > later.log
+follow later.log
+expect_exit 1
+expect_count 1 'count as its own'
+expect_count 1 'never written: unused.log'
+
+follow later.log --since 2000-01-01T00:00:00Z
+expect_exit 1
+expect_count 1 'Likely cause: unused.log:2: FAILED'
