@@ -41,13 +41,18 @@ pub fn Allowed.covers(self, real: Str) -> Bool {
 
 pub fn Allowed.open(self, real: Str) -> io.File {
   claim before io.Folder.open(_, path) { @covers(real) and real.strip_prefix("/") == path }
+  claim never uses files except [io.Folder.open]
 
   @root.open(@below_root(real))
 }
 
 // Takes a real path with a slash at its end.
 pub fn Allowed.list(self, folder: Str) -> List<io.Entry> {
-  claim before io.Folder.list(_, _) { @covers(folder) }
+  claim before io.Folder.list(_, path) {
+    @covers(folder) and folder.strip_prefix("/")?.trim_suffix("/") == path
+  }
+
+  claim never uses files except [io.Folder.list]
 
   @root.list(@below_root(folder).trim_suffix("/"))
 }
@@ -55,6 +60,7 @@ pub fn Allowed.list(self, folder: Str) -> List<io.Entry> {
 // Asks to hear of changes in a folder, if it's an allowed one, and returns the watch's id.
 pub fn Allowed.watch(self, watcher: Watcher, folder: Str) -> Int? {
   claim before Watch.add(_, _) { @covers("{folder}/") }
+  claim never uses files except [Watch.add]
 
   if @covers("{folder}/") and Watch.add(watcher, as_path(folder)) is :ok(id) { id } else { none }
 }
@@ -64,6 +70,8 @@ pub fn Allowed.has_writer(self, real: Str) -> Bool? {
   claim before io.Folder.is_open_for_writing(_, path) {
     @covers(real) and real.strip_prefix("/") == path
   }
+
+  claim never uses files except [io.Folder.is_open_for_writing]
 
   @root.is_open_for_writing(@below_root(real)) catch _ { none }
 }
