@@ -1,15 +1,63 @@
 # Notes
 
 ## Open questions
-- **What do the logs look like?** SPEC.md gives no format. Any word that ends in `.log` is taken as
-  a mention, and a line that begins with `PASSED` or `FAILED` ends a step. Options change all three.
+- **What do the logs look like?** SPEC.md gives no format, so README.md's is a guess, with options
+  to change it. A parent that copies a child's end line into its own log, as `tee` does, ends there.
 - **What is a relative path relative to?** A log doesn't say where its script ran, so it's taken
   from the folder of the log that mentions it.
+- **Can each run get a new top log or folder?** Rule 2 rests on file times, and a top log that was
+  emptied in place doesn't say when its run began. If the follower also starts after a step was
+  announced, that step's log may be an earlier run's. While the run goes on, such a log is held back
+  until it changes, is open for writing or a step above it ends, and is then shown with a caveat.
+  For a run that's over, the account says what time it assumed. `--next` or `--since` settles it.
 
 ## Rules that must always hold
 1. Nothing outside the allowed folders is opened, whatever a log says and wherever a link leads.
 2. What an earlier attempt or an earlier run wrote is never shown as a new attempt's.
 3. A file is followed once, however many names it has and whoever mentions it.
-4. A log that's mentioned is followed as soon as it exists, and its lines are shown in order.
+4. A log that's mentioned is followed as soon as it has something new, and its lines are in order.
 5. A failure is traced to the deepest step involved, and never to a step that passed.
 6. A finished branch holds no open files, so a long run doesn't use them up.
+
+## Other rules
+Allowed folders:
+- They're resolved once, at the start. One that later becomes a link allows nothing more.
+- Names outside them are looked at, to learn where a path leads, and `/` is held open to open paths
+  from. A hard link or a mount inside them counts as inside.
+- Only regular files are read. At the start, each log that's already in them is opened to note where
+  it ends, and nothing of it is shown.
+
+Old and new contents:
+- Contents are old if an attempt has had them, or if they were last written before the announcing
+  step's log was made. For a step that's announced while the follower runs, so are those from before
+  it came. `--next` needs the disk's clock to agree with this machine's.
+- In doubt, lines go to the earlier attempt or are left out. That happens to the first lines of a
+  retry that appends after a crash, and to a quick rewrite that starts with all of the old bytes.
+- A file that's only touched has nothing new. One that's rewritten with the same bytes has.
+- A retry has to empty, replace or append to its log. Writing over part of it, or filling it with a
+  copy of the old contents, looks like a new attempt that wrote those lines.
+- Appending to an earlier run's log before the follower has noted its end can't be detected.
+- Lines that are overwritten before the follower looks are lost. It looks within some 5 ms of a
+  change, or 200 ms on a disk that gives no notice.
+- Lines after an end line are shown as "(after its end)". If another end line follows, they count as
+  an attempt, unless they only repeat a failure.
+- If a top log holds several runs, the last is followed.
+
+The tree:
+- A log goes under the step that announced it last before its contents began.
+- A retry ends what's left of the last attempt's branch.
+- When a step has ended, a child with no end line is released once it has been quiet for the grace
+  period and nobody has it open for writing. When the top log has ended, all get one grace period.
+- A failed step's path is watched for an unannounced retry while its parent runs. A passed step's is
+  watched for the grace period.
+
+The trace:
+- Only a path's latest attempt can be blamed. A failed step outweighs an unfinished one with an error
+  line, which outweighs a silent one. Then the deeper chain wins, and then the failure that began
+  first, or the unfinished step that began last.
+- The likely cause is the first error line of the deepest step that has failed or has such a line.
+- An excerpt has the first error with two lines on each side, the last error and the last five lines.
+
+The account:
+- Colors are dropped, a progress bar shows its last state, and other control characters are replaced.
+- A line of more than 64 KiB is taken in pieces. Below 16 levels, a number stands for the indent.
