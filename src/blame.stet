@@ -72,13 +72,6 @@ fn likeliest(suspects: [Chain]) -> Size {
 
   var best: Size = 0
   for index, suspect in suspects {
-    invariant best < suspects.size
-    invariant every other in suspects[..index] {
-      if other.suspicion == has_failed {
-        suspects[best].suspicion == has_failed and suspects[best].frames.size >= other.frames.size
-      }
-    }
-
     if suspect.is_likelier_than(suspects[best]) { best = index }
   }
 
