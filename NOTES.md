@@ -36,7 +36,7 @@ Old and new contents:
 - A file that's only touched has nothing new. One that's rewritten with the same bytes has.
 - A retry has to empty, replace or append to its log. Writing over part of it, or filling it with a
   copy of the old contents, looks like a new attempt that wrote those lines.
-- Appending to an earlier run's log before the follower has noted its end can't be detected.
+- An earlier run's log looks new if it's touched or added to before the follower has noted its end.
 - Lines that are overwritten before the follower looks are lost. It looks within some 5 ms of a
   change, or 200 ms on a disk that gives no notice.
 - Lines after an end line are shown as "(after its end)". If another end line follows, they count as

@@ -27,6 +27,12 @@ pub type Allowed { root: io.Folder, pub readonly folders: List<Text> }
 
 // Takes absolute paths, which needn't exist yet.
 pub fn Allowed.new(folders: [Text]) -> Allowed {
+  claim never uses files except [
+    io.Folder.open_to_read,
+    file_details.metadata,
+    file_details.link_target,
+  ]
+
   Allowed {
     root: io.Folder.open_to_read("/"),
     folders: folders.map(folder => "{resolve(folder).real.trim_suffix("/")}/"),
