@@ -481,6 +481,205 @@ test "a step that's still going when the follower comes is shown from its start"
   })
 }
 
+// ## A finished run whose steps share a path
+
+// Writes the files in this order, at once or with pauses, and returns the account of the run.
+fn account_of(files: [(Str, Str)], gap: Duration) -> Text {
+  for (name, text) in files {
+    append(name, text)
+    scenarios.wait(gap)
+  }
+
+  output(scenarios.start_command("-q --since 2000-01-01T00:00:00Z /run/run.log"), 1)
+}
+
+test "each of two steps that append to a log gets its own attempt" with scenarios {
+  gap = each(0ms, 100ms)
+  play(() => {
+    files = [
+      ("arm.log", "logging to power.log\nPASSED\n"),
+      ("power.log", "arm rail 24 V\nPASSED\nERROR: gripper rail at 3 V\nFAILED\n"),
+      ("gripper.log", "logging to power.log\nFAILED\n"),
+      ("run.log", "logging to arm.log\nlogging to gripper.log\nFAILED\n"),
+    ]
+
+    expect account_of(files, gap) == """
+      · this run is over (--next waits for another)
+      ▶ run.log
+      │ ▶ arm.log
+      │ │ ▶ power.log
+      │ │ ✔ power.log passed
+      │ ✔ arm.log passed
+      │ ▶ gripper.log
+      │ │ ▶ power.log #2
+      │ │ ✘ power.log #2 failed
+      │ ✘ gripper.log failed
+      ✘ run.log failed
+
+      Trace:
+      ✘ run.log failed
+      │      1  logging to arm.log
+      │ →    2  logging to gripper.log
+      │ !    3  FAILED
+      │ ✘ gripper.log failed
+      │ │ →    1  logging to power.log
+      │ │ !    2  FAILED
+      │ │ ✘ power.log #2 failed
+      │ │ │ !    3  ERROR: gripper rail at 3 V
+      │ │ │      4  FAILED
+
+      Likely cause: power.log #2:3: ERROR: gripper rail at 3 V
+      """
+  })
+}
+
+test "a step that refers to a log further down doesn't get it" with scenarios {
+  gap = each(0ms, 100ms)
+  play(() => {
+    files = [
+      ("elbow.log", "ERROR: stalled\nFAILED\n"),
+      ("arm.log", "logging to elbow.log\nFAILED\n"),
+      ("run.log", "logging to arm.log\nsee elbow.log\nFAILED\n"),
+    ]
+
+    expect account_of(files, gap) == """
+      · this run is over (--next waits for another)
+      ▶ run.log
+      │ ▶ arm.log
+      │ │ ▶ elbow.log
+      │ │ ✘ elbow.log failed
+      │ ✘ arm.log failed
+      │ · elbow.log has nothing new yet
+      ✘ run.log failed
+
+      Trace:
+      ✘ run.log failed
+      │ →    1  logging to arm.log
+      │      2  see elbow.log
+      │ !    3  FAILED
+      │ ✘ arm.log failed
+      │ │ →    1  logging to elbow.log
+      │ │ !    2  FAILED
+      │ │ ✘ elbow.log failed
+      │ │ │ !    1  ERROR: stalled
+      │ │ │      2  FAILED
+
+      Likely cause: elbow.log:1: ERROR: stalled
+      """
+  })
+}
+
+test "a later step that saves a log doesn't get it" with scenarios {
+  gap = each(0ms, 100ms)
+  play(() => {
+    files = [
+      ("power.log", "ERROR: arm rail at 3 V\nFAILED\n"),
+      ("arm.log", "logging to power.log\nFAILED\n"),
+      ("archive.log", "saving power.log\nPASSED\n"),
+      ("run.log", "logging to arm.log\nlogging to archive.log\nFAILED\n"),
+    ]
+
+    expect account_of(files, gap) == """
+      · this run is over (--next waits for another)
+      ▶ run.log
+      │ ▶ arm.log
+      │ │ ▶ power.log
+      │ │ ✘ power.log failed
+      │ ✘ arm.log failed
+      │ ▶ archive.log
+      │ │ · power.log has nothing new yet
+      │ ✔ archive.log passed
+      ✘ run.log failed
+
+      Trace:
+      ✘ run.log failed
+      │ →    1  logging to arm.log
+      │      2  logging to archive.log
+      │ !    3  FAILED
+      │ ✘ arm.log failed
+      │ │ →    1  logging to power.log
+      │ │ !    2  FAILED
+      │ │ ✘ power.log failed
+      │ │ │ !    1  ERROR: arm rail at 3 V
+      │ │ │      2  FAILED
+
+      Likely cause: power.log:1: ERROR: arm rail at 3 V
+      """
+  })
+}
+
+test "a later step that never wrote a log doesn't get the earlier one's" with scenarios {
+  gap = each(0ms, 100ms)
+  play(() => {
+    files = [
+      ("power.log", "ERROR: spare rail is off\nFAILED\n"),
+      ("arm.log", "logging to power.log\nPASSED\n"),
+      ("gripper.log", "logging to power.log\nERROR: no meter found\nFAILED\n"),
+      ("run.log", "logging to arm.log\nlogging to gripper.log\nFAILED\n"),
+    ]
+
+    expect account_of(files, gap) == """
+      · this run is over (--next waits for another)
+      ▶ run.log
+      │ ▶ arm.log
+      │ │ ▶ power.log
+      │ │ ✘ power.log failed
+      │ ✔ arm.log passed
+      │ ▶ gripper.log
+      │ │ · power.log has nothing new yet
+      │ ✘ gripper.log failed
+      ✘ run.log failed
+
+      Trace:
+      ✘ run.log failed
+      │      1  logging to arm.log
+      │ →    2  logging to gripper.log
+      │ !    3  FAILED
+      │ ✘ gripper.log failed
+      │ │      1  logging to power.log
+      │ │ !    2  ERROR: no meter found
+      │ │      3  FAILED
+
+      Likely cause: gripper.log:2: ERROR: no meter found
+      """
+  })
+}
+
+test "a log that's written after its step has ended stays with it, if no other names it"
+    with scenarios {
+  gap = each(0ms, 100ms)
+  play(() => {
+    files = [
+      ("arm.log", "logging to power.log\nFAILED\n"),
+      ("power.log", "ERROR: arm rail at 3 V\nFAILED\n"),
+      ("run.log", "logging to arm.log\nFAILED\n"),
+    ]
+
+    expect account_of(files, gap) == """
+      · this run is over (--next waits for another)
+      ▶ run.log
+      │ ▶ arm.log
+      │ │ ▶ power.log
+      │ │ ✘ power.log failed
+      │ ✘ arm.log failed
+      ✘ run.log failed
+
+      Trace:
+      ✘ run.log failed
+      │ →    1  logging to arm.log
+      │ !    2  FAILED
+      │ ✘ arm.log failed
+      │ │ →    1  logging to power.log
+      │ │ !    2  FAILED
+      │ │ ✘ power.log failed
+      │ │ │ !    1  ERROR: arm rail at 3 V
+      │ │ │      2  FAILED
+
+      Likely cause: power.log:1: ERROR: arm rail at 3 V
+      """
+  })
+}
+
 // ## Waiting
 
 test "a line is shown long before the next poll, even in a folder that's new" with scenarios {
