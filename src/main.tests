@@ -680,6 +680,64 @@ test "a log that's written after its step has ended stays with it, if no other n
   })
 }
 
+// The arm's helper writes power.log, and later the gripper's helper does.
+fn share_power_log(how: Reuse, grippers_lines: Str) {
+  say("top.log", "logging to arm.log")
+  say("arm.log", "logging to power.log")
+  say("power.log", "arm rail 24 V\nPASSED")
+  say("arm.log", "PASSED")
+  say("top.log", "logging to gripper.log")
+  say("gripper.log", "logging to power.log")
+  reuse(how, "power.log", grippers_lines)
+  pause()
+  say("gripper.log", "FAILED")
+}
+
+test "a log that a later step wrote again is shown under that step alone" with scenarios {
+  how = each(Reuse.truncating, Reuse.replacing)
+  play(() => {
+    share_power_log(how, "ERROR: gripper rail at 3 V\nFAILED\n")
+    say("top.log", "FAILED")
+    expect output(start("-q"), 1) == """
+      · this run is over (--next waits for another)
+      ▶ top.log
+      │ ▶ arm.log
+      │ │ · power.log was last written for another step, and is shown there
+      │ ✔ arm.log passed
+      │ ▶ gripper.log
+      │ │ ▶ power.log
+      │ │ ✘ power.log failed
+      │ ✘ gripper.log failed
+      ✘ top.log failed
+
+      Trace:
+      ✘ top.log failed
+      │      1  logging to arm.log
+      │ →    2  logging to gripper.log
+      │ !    3  FAILED
+      │ ✘ gripper.log failed
+      │ │ →    1  logging to power.log
+      │ │ !    2  FAILED
+      │ │ ✘ power.log failed
+      │ │ │ !    1  ERROR: gripper rail at 3 V
+      │ │ │      2  FAILED
+
+      Likely cause: power.log:1: ERROR: gripper rail at 3 V
+      """
+  })
+}
+
+test "a step that only says which log comes next doesn't get it" with scenarios {
+  play(() => {
+    say("top.log", "logging to a.log")
+    say("a.log", "next comes b.log\nPASSED")
+    say("top.log", "logging to b.log")
+    say("b.log", "ERROR: jammed\nFAILED")
+    say("top.log", "FAILED")
+    expect trace_of(start()).ends_with("Likely cause: b.log:1: ERROR: jammed")
+  })
+}
+
 // ## Waiting
 
 test "a line is shown long before the next poll, even in a folder that's new" with scenarios {
