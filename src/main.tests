@@ -939,3 +939,87 @@ test "however hurried, no line is shown twice, out of order or under a later att
     if script is not :motor { expect unshown == [] }
   }
 }
+
+// ## Generated runs that are over
+//
+// Steps come one after another, and each has a helper write one of two logs, or just names one. A
+// helper's lines say whose they are.
+
+type SharedLog = power | meter
+type Place = in_top | in_a_step | two_steps_down
+type Deed = writes(Reuse, HelpersEnd) | refers | foretells
+
+table HelpersEnd | line: Str {
+  passes         | "PASSED"
+  fails          | "FAILED"
+  dies           | "ERROR"
+}
+
+data Visit { log: SharedLog, place: Place, deed: Deed, has_passed: Bool }
+
+// Plays the visits, and returns for each log the step that wrote it last.
+fn play_visits(visits: [Visit]) -> Map<Text, Text> {
+  var writers = Map<Text, Text>()
+  for index, visit in visits {
+    log = "{visit.log.name}.log"
+    chain: List<Text> = match visit.place {
+      :in_top => []
+      :in_a_step => ["step{index}.log"]
+      :two_steps_down => ["outer{index}.log", "step{index}.log"]
+    }
+
+    // The top script never ends, so file times can't tell that another step came after it.
+    if writers.get(log) == "top.log" and visit.deed is not :refers { continue }
+    if chain.is_empty() and not (visit.deed is :writes(_, _) or writers.has(log)) { continue }
+    if chain.is_empty() and visit.deed is :foretells { continue }
+
+    var step = "top.log"
+    for child in chain {
+      say(step, "logging to {child}")
+      step = child
+    }
+
+    match visit.deed {
+      :refers => say(step, "see {log}")
+      :foretells => say(step, "next comes {log}")
+      :writes(how, end) => {
+        say(step, "logging to {log}")
+        reuse(how, log, "visit {index}\n{end.line} for {step}\n")
+        pause()
+        writers[log] = step
+      }
+    }
+
+    for name in chain.reversed() {
+      say(name, if visit.has_passed { "PASSED" } else { "FAILED" })
+    }
+  }
+
+  writers
+}
+
+// Returns the step above each of the log's lines that ends with this text.
+fn steps_above(account: Str, log: Str, text: Str) -> List<Text> {
+  var branch = List<Text>(), found = List<Text>()
+  for row in account.lines() {
+    (depth, rest) = (row.count("│ "), row.replace("│ ", ""))
+    if rest.strip_prefix("▶ ") is some(label) {
+      branch.truncate(depth)
+      branch.push(label)
+    }
+
+    if rest.starts_with(log) and rest.ends_with(text) { found.push(branch[depth - 2]) }
+  }
+
+  found
+}
+
+test "a log's last attempt is shown once, under the step that wrote it" (visits: List<Visit>)
+    with scenarios {
+  play(() => {
+    writers = play_visits(visits.first_items(8))
+    say("top.log", "PASSED")
+    account = output(start(), 0)
+    for log, writer in writers { expect steps_above(account, log, "for {writer}") == [writer] }
+  })
+}
