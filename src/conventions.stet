@@ -14,6 +14,11 @@ const separators = ascii_set(" \"'`()[]<>\{\},;|")
 const sentence_ends = ascii_set(".:!?")
 const not_letters = ascii_set_where(byte => not byte.is_letter())
 const retry_words: List<Text> = ["retry", "retrying", "rerun", "rerunning"]
+
+const reference_words: List<Text> = [
+  "see", "saving", "saved", "archiving", "archived", "copying", "copied", "uploading", "uploaded",
+]
+
 const not_in_paths = ascii_set("*?$")
 
 // Returns the verdict if this is an end line, which begins with a marker after any timestamp.
@@ -95,6 +100,16 @@ fn bare_path(word: Str) -> Str? {
 pub fn announces_retry(line: Str, earlier: Str) -> Bool {
   wording(line) == wording(earlier)
     or line.lower_ascii().words().any(word => retry_words.has(word.trim_chars(not_letters)))
+}
+
+// Whether a line says that it only points to this log, as "saving a.log" does and "saving the
+// readings to a.log" doesn't.
+pub fn only_refers(line: Str, path: Str) -> Bool {
+  before = line.cut_text(path).0.lower_ascii()
+  words = before.split_in(not_letters).filter(word => not word.is_empty())
+  words.any(word => reference_words.has(word))
+    and not words.any(word => retry_words.has(word))
+    and words.last() is not some("to" | "into")
 }
 
 // Returns the line without its digits, which differ in timestamps and counts.

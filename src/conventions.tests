@@ -53,3 +53,11 @@ test "a retry repeats the announcement, or says what it is" {
   expect announces_retry("Retrying: a.log", "log: a.log")
   expect not announces_retry(each("see a.log", "still waiting for retry/a.log"), "log: a.log")
 }
+
+test "a line may say that it only refers to a log" {
+  expect only_refers(each("see a.log", "FAILED: See `a.log`", "saving a.log to disk"), "a.log")
+  expect not only_refers(
+    each("logging to a.log", "a.log", "saving the readings to a.log", "retrying, see a.log"),
+    "a.log",
+  )
+}

@@ -54,7 +54,7 @@ pub fn Excerpt.key_line(self) -> Line? {
   if @first_error is some(line) { line } else if @recent.last() is some(line) { line } else { none }
 }
 
-fn looks_like_an_error(text: Str) -> Bool {
+pub fn looks_like_an_error(text: Str) -> Bool {
   lower = text.lower_ascii()
   error_words.any(word => {
     (before, some(after)) = lower.cut_text(word) else return false

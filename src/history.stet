@@ -1,10 +1,8 @@
 // Finds the latest run in a top log that was there before the follower, and may hold several.
 import io
 import ./conventions { Conventions, Verdict }
-import ./lines { Line, Splitter }
-
-// A place between two lines.
-pub data Position { bytes: Size = 0, lines: Int = 0 }
+import ./lines { Line }
+import ./scanning { Position, Scanner }
 
 pub data LatestRun { start: Position, is_over: Bool }
 
@@ -19,22 +17,9 @@ type Scan {
 }
 
 pub fn latest_run(file: io.File, rules: Conventions) -> LatestRun {
-  var scan = Scan {}, splitter = Splitter.new(0), offset: Size = 0
-  file.read_with(piece => {
-    var at = 0
-    while at < piece.size {
-      (taken, line) = splitter.feed(piece[at..])
-      at += taken
-      offset += taken
-      if line is some(whole) {
-        scan.add(whole, Position { bytes: offset, lines: splitter.lines_ended }, rules)
-      }
-    }
-  })
-
-  if splitter.unfinished() is some(line) {
-    scan.add(line, Position { bytes: offset, lines: splitter.lines_ended }, rules)
-  }
+  var scan = Scan {}, scanner = Scanner.new(Position {})
+  scanner.read_to(file, file.size(), (line, after) => scan.add(line, after, rules))
+  if scanner.unfinished() is some(line) { scan.add(line, scanner.position(), rules) }
 
   LatestRun { start: scan.start, is_over: scan.end is not none }
 }

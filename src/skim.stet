@@ -1,0 +1,75 @@
+// A first pass over a log, for where its attempts start and which logs each of them names.
+import io
+import ./conventions { Conventions, Verdict }
+import ./excerpts
+import ./ledger { FileId }
+import ./lines { Line }
+import ./scanning { Position, Scanner }
+
+// All that one part says of one path.
+pub data Mention {
+  line: Line,  // the first that names it
+  only_refers: Bool,
+  is_retried: Bool = false,
+}
+
+// The lines up to and including an end line, or those after the last one.
+pub data Part {
+  start: Position,
+  verdict: Verdict? = none,
+  // False if these lines may just follow the last attempt's end, as a wrapper's do.
+  is_surely_an_attempt: Bool,
+  mentions: Map<Text, Mention> = Map(),  // by the path as it's written
+}
+
+pub data Skim {
+  file: FileId,
+  look: io.Stat,
+  parts: List<Part> = [],
+  last_line: Int = 0,  // its number, even if it's blank
+}
+
+pub fn Skim.of(file: io.File, start: Position, rules: Conventions) -> Skim {
+  var skim = Skim { file: FileId.of(file), look: file.stat() }
+  var scanner = Scanner.new(start), part_start = start
+  scanner.read_to(file, skim.look.size, (line, after) => {
+    if skim.add(line, part_start, rules) { part_start = after }
+  })
+
+  if scanner.unfinished() is some(line) { _ = skim.add(line, part_start, rules) }
+
+  skim
+}
+
+// Returns true for an end line.
+fn Skim.add(edit self, line: Line, part_start: Position, rules: Conventions) -> Bool {
+  @last_line = line.number
+  if line.text.is_empty() { return false }
+
+  if @parts.last()?.start != part_start {
+    @parts.push(Part { start: part_start, is_surely_an_attempt: @parts.is_empty() })
+  }
+
+  follows_a_failure = @parts.get(@parts.size - 2)?.verdict == Verdict.failed
+  edit part = @parts[@parts.size - 1]
+  for path in rules.mentions(line.text) { part.add_mention(path, line) }
+
+  part.verdict = rules.verdict(line.text)
+  part.is_surely_an_attempt = part.is_surely_an_attempt or match part.verdict {
+    some(:passed) => true
+    some(:failed) => not follows_a_failure
+    none => excerpts.looks_like_an_error(line.text)
+  }
+
+  part.verdict is not none
+}
+
+fn Part.add_mention(edit self, path: Str, line: Line) {
+  only_refers = conventions.only_refers(line.text, path)
+  if edit @mentions.get(path) is some(first) {
+    first.only_refers = first.only_refers and only_refers
+    first.is_retried = first.is_retried or conventions.announces_retry(line.text, first.line.text)
+  } else {
+    @mentions[path] = Mention { line, only_refers }
+  }
+}
