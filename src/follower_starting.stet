@@ -152,8 +152,7 @@ fn Follower.times_below(self, lead: Lead, opening: Opening, label: Label) -> Tim
     times = times.no_earlier_than(min(lead.announced, opening.modified))
   }
 
-  // A copy that kept its time is born after it was written, which says nothing about the run.
-  if @settings.since is none and opening.file_id.born is some(born) and born <= opening.modified {
+  if @settings.since is none and opening.file_id.birth(opening.modified) is some(born) {
     times = times.no_earlier_than(born)
   }
 

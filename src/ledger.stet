@@ -18,6 +18,12 @@ pub fn FileId.of(file: io.File) -> FileId {
   }
 }
 
+// Returns when the file was made. A copy that kept its time is born after it was last written,
+// which says nothing about the run.
+pub fn FileId.birth(self, written: system.FileTime) -> system.FileTime? {
+  if @born is some(born) and born <= written { born } else { none }
+}
+
 pub fn FileId.matches(self, look: io.Stat) -> Bool {
   @device == look.device and @inode == look.inode
 }

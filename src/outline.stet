@@ -1,0 +1,143 @@
+// Reads ahead through a run's logs without showing them, to learn which steps name each one.
+import io
+import system { FileTime }
+import tasks
+import ./allowed { Allowed }
+import ./authorship { Naming, Span }
+import ./conventions { Conventions }
+import ./ledger { FileId }
+import ./scanning { Position }
+import ./skim { Part, Skim }
+
+// How mentions lead to logs. One that was last written before `floor` isn't the run's.
+pub data Scope { conventions: Conventions, base: Text?, floor: FileTime }
+
+// A step is known by its log, and the number of lines there before its own.
+type Namer { file: FileId, lines_before: Int, has_passed: Bool, is_retried: Bool, naming: Naming }
+
+pub type Outline {
+  skims: Map<FileId, Skim> = Map(),
+  namers: Map<FileId, List<Namer>> = Map(),  // of each log, in the order of the account
+}
+
+pub fn Outline.empty() -> Outline { Outline {} }
+
+type Chore = visit(path: Text, Namer) | leave(FileId)
+
+// Starts afresh from this top log, though a log that hasn't changed isn't read again. One that
+// can't be read is passed over, and the account says why when it gets there.
+pub fn Outline.read(edit self, top: Skim, top_real: Str, places: Allowed, scope: Scope) {
+  var known = replace(edit @skims, Map())
+  @namers = Map()
+  var above = Set.of([top.file]), chores = visits_from(top, top_real, none, scope).reversed()
+  while tasks.yield_now() and chores.pop() is some(chore) {
+    match chore {
+      :leave(id) => _ = above.swap_remove(id)
+      :visit(path, namer) => {
+        place = allowed.resolve(path) catch _ { continue }
+        if place.found is not :file { continue }
+
+        file = places.open(place.real) catch _ { continue }
+        (id, look) = (FileId.of(file), file.stat()) catch _ { continue }
+        if above.has(id) { continue }
+
+        @namers.get_or_insert(id, []).push(namer)
+        if @skims.has(id) or look.modified < scope.floor { continue }
+
+        @skims[id] = if take known.swap_remove(id) is some(last) and last.look == look {
+          last
+        } else {
+          Skim.of(file, Position {}, scope.conventions) catch _ { continue }
+        }
+
+        above.add(id)
+        chores.push(:leave(id))
+        chores.append(visits_from(@skims[id], place.real, namer.naming.span, scope).reversed())
+      }
+    }
+  }
+}
+
+fn visits_from(log: Skim, real: Str, parent: Span?, scope: Scope) -> List<Chore> {
+  var visits = List<Chore>()
+  last_attempt = log.parts.find_last_where(part => part.is_surely_an_attempt) else 0
+  for index, part in log.parts {
+    span = span_of(log, part, index >= last_attempt, parent)
+    for written, mention in part.mentions {
+      naming = Naming {
+        span,
+        named_at: if mention.line.number == log.last_line { log.look.modified } else { none },
+        only_refers: mention.only_refers,
+      }
+
+      namer = Namer {
+        file: log.file,
+        lines_before: part.start.lines,
+        has_passed: part.verdict is some(:passed),
+        is_retried: mention.is_retried,
+        naming,
+      }
+
+      path = allowed.from_folder(scope.base else allowed.folder_of(real), written)
+      visits.push(:visit(path, namer))
+    }
+  }
+
+  visits
+}
+
+// A file's time dates only its last attempt. Any other, and one with no end line, is taken to have
+// ended with its parent.
+fn span_of(log: Skim, part: Part, is_last: Bool, parent: Span?) -> Span {
+  written = log.look.modified
+  parents_end = parent?.ended_by
+  ended_by = if part.verdict is none {
+    if is_last and parents_end is some(end) and end < written { none } else { parents_end }
+  } else if is_last {
+    written
+  } else {
+    min(written, parents_end else written)
+  }
+
+  Span {
+    began: [log.file.birth(written), parent?.began].filter_map(time => time).max(),
+    heard_at: if is_last { written } else { none },
+    ended_by,
+  }
+}
+
+// The step that wrote a log's last attempt, which starts `start` bytes in.
+pub data Author {
+  file: FileId,
+  lines_before: Int,
+  is_retried: Bool,  // it announces the log more than once
+  start: Size,
+  is_surely_an_attempt: Bool,
+  look: io.Stat,  // of the log, when this was worked out
+}
+
+// Returns the later step that takes this log from the step that names it at that line of that file.
+pub fn Outline.later_author(self, log: FileId, file: FileId, line: Int) -> Author? {
+  skim = try @skims.get(log)
+  namers = try @namers.get(log)
+  earlier = try namers.last_where(namer => namer.file == file and namer.lines_before < line)
+  namings = namers.map(namer => namer.naming)
+  later = namers[try authorship.later_writer(earlier.naming.span, skim.look.modified, namings)]
+  attempt = try last_attempt(skim.parts, earlier, later)
+  Author {
+    file: later.file,
+    lines_before: later.lines_before,
+    is_retried: later.is_retried,
+    start: attempt.start.bytes,
+    is_surely_an_attempt: attempt.is_surely_an_attempt,
+    look: skim.look,
+  }
+}
+
+// Lines after an end line may be all that the later step added, or just its helper's cleaning up.
+// They're taken for that if the earlier step passed, and the later one ended as the log did.
+fn last_attempt(parts: [Part], earlier: Namer, later: Namer) -> read Part? {
+  sure = try parts.last_where(part => part.is_surely_an_attempt)
+  is_one = earlier.has_passed and (sure.verdict is some(:passed)) == later.has_passed
+  if is_one { sure } else { parts.last() }
+}

@@ -1,0 +1,61 @@
+import file_details
+import system { FakeDisk }
+import ./dating
+
+with Fs, Disk, FileInfo, FileControl = FakeDisk.new()
+
+fn id_of(name: Str) -> FileId { FileId.of(io.open("/run/{name}.log")) }
+
+// Writes the logs a second apart, and then the top one. Returns the step that takes x.log from
+// a.log, with the text that it gets.
+fn author(top: Str, logs: [(Str, Str)]) -> (Text, Text)? {
+  io.make_folders("/run")
+  all = copy logs + [("top", top)]
+  for index, (name, text) in all {
+    time = FileTime.from_seconds(index)
+    io.save("/run/{name}.log", text)
+    file_details.set_times("/run/{name}.log", time, time)
+  }
+
+  var outline = Outline.empty()
+  scope = Scope { conventions: Conventions {}, base: none, floor: dating.long_ago }
+  skim = Skim.of(io.open("/run/top.log"), Position {}, scope.conventions)
+  outline.read(skim, "/run/top.log", Allowed.new(["/run"]), scope)
+  found = try outline.later_author(id_of("x"), id_of("a"), 1)
+  name = (try all.first_where(((each, _)) => id_of(each) == found.file)).0
+  (name, io.read_text("/run/x.log")[found.start..])
+}
+
+const two_steps = "a.log\nb.log\nFAILED"
+
+test "the later step may spell the path another way, or have no end line" {
+  b = each("./x.log\nFAILED", "/run/x.log\nworking")
+  expect author(two_steps, [("a", "x.log\nPASSED"), ("x", "FAILED"), ("b", b)]) == ("b", "FAILED")
+}
+
+test "a log isn't taken by itself, or by a step below it" {
+  logs = [("a", "x.log\nPASSED"), ("x", "x.log y.log\nFAILED"), ("y", "x.log\nFAILED")]
+  expect author("a.log\nFAILED", logs) is none
+}
+
+test "a step with no end line has ended when its parent has" {
+  logs = [("a", "x.log"), ("p", "a.log\nFAILED"), ("x", "FAILED"), ("b", "x.log\nFAILED")]
+  expect author("p.log\nb.log\nFAILED", logs) == ("b", "FAILED")
+  expect author(two_steps, logs) is none
+}
+
+// Returns the text that b.log gets, given how the two steps ended.
+fn taken(a_ends: Str, b_ends: Str, text: Str) -> Text? {
+  author(two_steps, [("a", "x.log\n{a_ends}"), ("x", text), ("b", "x.log\n{b_ends}")])?.1
+}
+
+test "cleaning up doesn't cut the later step off from its helper's failure" {
+  text = each("ERROR\nFAILED\ncleaning up", "ERROR\nFAILED\nexit code 1\nFAILED")
+  expect taken("PASSED", "FAILED", text) == text
+}
+
+test "an attempt that may be the earlier step's stays with it" {
+  expect taken("PASSED", "FAILED", "PASSED\nmeasuring") == "measuring"
+  expect taken("FAILED", "FAILED", "FAILED\nmeasuring") == "measuring"
+  expect taken("PASSED", "FAILED", "FAILED\nERROR\nFAILED") == "ERROR\nFAILED"
+}
