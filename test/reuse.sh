@@ -12,9 +12,13 @@ await 'unused.log has only what was there before'
 # A second round shows that the first one's survey is done.
 echo ready >> top.log
 await ready
+
+# The follower is held up, so that the step has appended before its mention is read.
 touch touched.log
-echo fresh >> appended.log
+kill -STOP "$follower"
 echo 'log: touched.log appended.log' >> top.log
+echo fresh >> appended.log
+kill -CONT "$follower"
 await 'touched.log has only what was there before'
 await 'appended.log: fresh'
 
