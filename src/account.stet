@@ -15,6 +15,7 @@ pub type Notice =
   | unreadable(system.FsError)
   | circular
   | same_as(Label)
+  | anothers
   | nothing_new
   | left_over
   | undated
@@ -29,6 +30,7 @@ pub Notice is Shown {
       :unreadable(reason) => "can't be read: {reason}"
       :circular => "is already followed, higher up this branch"
       :same_as(label) => "is already followed, as {label}"
+      :anothers => "was last written for another step, and is shown there"
       :nothing_new => "has nothing new yet"
       :left_over => "has only what was there before this step, which is ignored"
       :undated => "may be left from an earlier run, so it waits until it changes or its parent ends"
@@ -39,7 +41,8 @@ pub Notice is Shown {
 
 pub fn Notice.lasts_until_the_file_changes(self) -> Bool {
   match self {
-    :missing | :outside | :not_a_file | :circular | :nothing_new | :left_over | :undated => true
+    :missing | :outside | :not_a_file | :circular => true
+    :anothers | :nothing_new | :left_over | :undated => true
     :unreadable(_) | :same_as(_) | :unsettled => false
   }
 }

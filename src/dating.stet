@@ -3,6 +3,12 @@ import system { FileTime }
 
 pub const long_ago = FileTime { seconds: Int.min_value(), subsecond_nanos: 0 }
 
+// Files are stamped by a clock that lags by up to this much.
+pub const longest_tick = 10ms
+
+// Whatever has an earlier time than this has been written already.
+pub fn surely_past() -> FileTime { FileTime.of(Clock.now() - longest_tick) }
+
 // What's known of the contents that a file had when it was last looked at.
 pub type Past =
   | shown(lines: Int)          // an attempt has had them

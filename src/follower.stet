@@ -9,6 +9,9 @@ import tasks
 import ./account { Account, Notice }
 import ./alarm { Alarm }
 import ./allowed { Allowed }
+import ./outline { Author, Outline }
+import ./scanning { Position }
+import ./skim { Skim }
 import ./blame { Chain }
 import ./conventions { Conventions, Verdict }
 import ./dating { Times, long_ago }
@@ -22,6 +25,7 @@ import ./survey { Survey }
 import ./tail { Tail }
 
 part follower_joining, follower_mentions, follower_starting, follower_reading, follower_releasing
+part follower_sharing
 
 pub data Settings {
   top: Text,         // an absolute path
@@ -67,8 +71,10 @@ type Step {
   file: FileId,
   origin: Origin,
   first_round: Int,
+  start: Position,
   times: Times,                    // for the logs that it mentions
   caught_up: FileTime = long_ago,  // its unread lines were written at this time or later
+  ended_by: FileTime? = none,      // if an end line may have come, here or above, by that time
   state: State,
   announcement: Line?,
   excerpt: Excerpt = Excerpt.new(),
@@ -103,9 +109,12 @@ pub type Follower {
   steps: Map<StepId, Step> = Map(),
   ledger: Ledger = Ledger.new(),
   uses: Map<Text, PathUse> = Map(),  // by real path
+  lookahead: Lookahead = Lookahead {},
+  authors: Map<FileId, Author> = Map(),  // of the logs that a later step has taken
   rounds: Int = 0,
   last_id: Int = 0,
   nesting: Int = 0,                       // how many steps are in the middle of a mention
+  stirred_count: Int = 0,                 // how many leads had changed, in this round
   has_begun_a_step: Bool = false,         // in this round
   top_ended_at: MonotonicTime? = none,    // when the top log gave its verdict
   pub readonly active_at: MonotonicTime,  // when any log last had something new
@@ -162,6 +171,7 @@ pub fn Follower.round(edit self) -> Bool {
 
   // A change is acted on only now that the logs above it have been read again. So if it's a retry
   // that was announced first, that's known.
+  @stirred_count = stirred.size
   for id in reverse stirred {
     if @leads.has(id) and @reader(id) is none { @try_to_begin(id) }
   }

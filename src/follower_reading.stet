@@ -19,7 +19,9 @@ fn Follower.read_to_end(edit self, id: StepId) {
 
   conventions = @settings.conventions
   while tasks.yield_now() {
-    match @tail(id).read(look, conventions) {
+    progress = @tail(id).read(look, conventions)
+    @note_end_in_sight(id, progress, look.modified)
+    match progress {
       :more(found) => @take_batch(id, found, look)
       :caught_up(found) => return @take_batch(id, found, look)
       :ended(found, verdict) => {
@@ -32,6 +34,13 @@ fn Follower.read_to_end(edit self, id: StepId) {
       }
     }
   }
+}
+
+// The lines that were just read may mention a log that was written after the step's end.
+fn Follower.note_end_in_sight(edit self, id: StepId, progress: tail.Progress, written: FileTime) {
+  may_end = progress is not :caught_up(_) or @has_unfinished_end_line(id)
+  above = @leads[@steps[id].lead].owner.map(owner => @steps[owner].ended_by) else none
+  @steps[id].ended_by = if may_end { min(written, above else written) } else { above }
 }
 
 // A file's time is that of its last write, so it dates the last line and all that come later.

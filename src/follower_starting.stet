@@ -27,6 +27,11 @@ fn Follower.has_new_folder(self, id: LeadId) -> Bool {
 fn Follower.try_to_begin(edit self, id: LeadId) {
   if @nesting > max_nesting { return }
 
+  while @try_one_step(id) is some(step) and @is_short_of_kept_attempt(step) {}
+}
+
+// Returns the step that began, once all that's there of it has been read.
+fn Follower.try_one_step(edit self, id: LeadId) -> StepId? {
   look = allowed.look(@leads[id].path) catch _ { none }
   opening = @find_opening(id) catch e {
     notice: Notice = match e {
@@ -39,8 +44,8 @@ fn Follower.try_to_begin(edit self, id: LeadId) {
     edit lead = @leads[id]
     lead.dull_look = if notice.lasts_until_the_file_changes() { look } else { none }
     if notice is :circular { lead.is_retired = true }
-    if notice is :circular | :same_as(_) | :outside { lead.is_awaited = false }
-    return
+    if notice is :circular | :same_as(_) | :outside | :anothers { lead.is_awaited = false }
+    return none
   }
 
   step = @begin(id, opening)
@@ -48,6 +53,8 @@ fn Follower.try_to_begin(edit self, id: LeadId) {
 
   // The announced attempt is still to come.
   if @leads[id].is_awaited and @reader(id) == step { @cut_short(step, :unfinished) }
+
+  step
 }
 
 // A file that nobody is reading, ready at the start of its new contents.
@@ -68,6 +75,7 @@ fn Follower.find_opening(edit self, id: LeadId) -> Opening {
   if not @allowed.covers(real) { fail Notice.outside }
   if @uses.has(real) and @is_above(id, step => step.real == real) { fail Notice.circular }
 
+  last_heir = @uses.get(real)?.heir else id
   @lay_claim(id, real)
   if place.found is :nothing(_) { fail Notice.missing }
   if place.found is :something_else { fail Notice.not_a_file }
@@ -107,6 +115,11 @@ fn Follower.find_opening(edit self, id: LeadId) -> Opening {
     is_undated: decision is :read_all_undated,
   }
 
+  if @is_another_steps(id, opening) {
+    @uses[real].heir = last_heir
+    fail Notice.anothers
+  }
+
   is_first_look = id == top and @uses[real].attempts == 0 and mark.size == 0
   if is_first_look { @join(opening) } else { opening }
 }
@@ -136,8 +149,9 @@ fn Follower.is_above(self, id: LeadId, test: fn(Step) -> Bool) -> Bool {
   false
 }
 
-fn origin_of(lead: Lead, opening: Opening) -> Origin {
-  if opening.tail.mark.size == 0 {
+fn Follower.origin_of(self, id: LeadId, opening: Opening) -> Origin {
+  lead = @leads[id]
+  if opening.tail.mark.size == 0 or @is_kept_attempt(id, opening) {
     return if lead.is_awaited { :announced } else { :noticed }
   }
 
@@ -162,7 +176,7 @@ fn Follower.times_below(self, lead: Lead, opening: Opening, label: Label) -> Tim
 fn Follower.begin(edit self, id: LeadId, take opening: Opening) -> StepId {
   proved require not @ledger.readers.has(opening.file_id)
 
-  origin = origin_of(@leads[id], opening)
+  origin = @origin_of(id, opening)
   real = opening.real
   file_id = opening.file_id
   if origin is not :afterword { @uses[real].attempts += 1 }
@@ -193,6 +207,7 @@ fn Follower.begin(edit self, id: LeadId, take opening: Opening) -> StepId {
     file: file_id,
     origin,
     first_round: @rounds,
+    start: opening.tail.position(),
     times,
     state: :reading(take opening.tail),
     announcement: lead.announcement,

@@ -12,6 +12,7 @@ import ./account { Account }
 import ./alarm { Alarm }
 import ./allowed { Allowed }
 import ./conventions { Conventions }
+import ./dating
 import ./follower { Follower, Outcome }
 import ./report
 
@@ -36,8 +37,6 @@ claim never uses files except [
   Watch.remove,
   Watch.close,
 ]
-
-const longest_tick = 10ms
 
 // How long the round in progress may take to stop after a signal.
 const time_to_stop = 5s
@@ -84,10 +83,9 @@ fn given_or(given: [Marker], usual: [Text]) -> List<Text> {
 fn start_of_run(options: Options) -> FileTime? {
   if not options.next { return options.since.map(time => FileTime.of(time)) }
 
-  // Files are stamped by a clock that lags by up to a tick. Once that has passed, nothing that's
-  // written can seem older than now.
+  // Once a tick has passed, nothing that's written can seem older than now.
   now = Clock.now()
-  _ = tasks.sleep(longest_tick)
+  _ = tasks.sleep(dating.longest_tick)
   FileTime.of(now)
 }
 

@@ -738,6 +738,58 @@ test "a step that only says which log comes next doesn't get it" with scenarios 
   })
 }
 
+test "a step that refers to a log doesn't take its helper's late lines" with scenarios {
+  is_archived = each(true, false)
+  play(() => {
+    say("top.log", "logging to arm.log")
+    say("arm.log", "logging to elbow.log\nFAILED: timed out")
+    say("top.log", if is_archived { "logging to archive.log" } else { "see elbow.log" })
+    if is_archived { say("archive.log", "saving elbow.log") }
+    say("elbow.log", "ERROR: stalled\nFAILED")
+    if is_archived { say("archive.log", "PASSED") }
+    say("top.log", "FAILED")
+    expect trace_of(start()).contains("│ │ ✘ elbow.log failed")
+  })
+}
+
+test "the later step's attempt is traced, however many came before it" with scenarios {
+  play(() => {
+    share_power_log(:appending, "ERROR: first try\nFAILED\nERROR: second try\nFAILED\n")
+    say("top.log", "logging to archive.log\nFAILED")
+    say("archive.log", "checking power.log\nPASSED")
+    expect trace_of(start()).ends_with("Likely cause: power.log #3:5: ERROR: second try")
+  })
+}
+
+test "two steps may share a helper's log, and the log below it" with scenarios {
+  how = each(Reuse.all)
+  play(() => {
+    for (step, end) in [("arm", "PASSED"), ("gripper", "FAILED")] {
+      say("top.log", "logging to {step}.log")
+      say("{step}.log", "logging to helper.log")
+      if step == "arm" { append("helper.log", "") }
+      reuse(how, "helper.log", "logging to power.log\n")
+      rewrite("power.log", "{end} for the {step}\n")
+      pause()
+      say("helper.log", end)
+      say("{step}.log", end)
+    }
+
+    say("top.log", "FAILED")
+    expect trace_of(start()).ends_with("Likely cause: power.log:1: FAILED for the gripper")
+  })
+}
+
+test "a shared log goes to its writer if the follower joins before the run's end" with scenarios {
+  play(() => {
+    share_power_log(:truncating, "ERROR: gripper rail at 3 V\nFAILED\n")
+    say("top.log", "cleaning up")
+    process = start()
+    say("top.log", "FAILED")
+    expect trace_of(process).ends_with("Likely cause: power.log:1: ERROR: gripper rail at 3 V")
+  })
+}
+
 // ## Waiting
 
 test "a line is shown long before the next poll, even in a folder that's new" with scenarios {

@@ -17,52 +17,66 @@ type Namer { file: FileId, lines_before: Int, has_passed: Bool, is_retried: Bool
 
 pub type Outline {
   skims: Map<FileId, Skim> = Map(),
-  namers: Map<FileId, List<Namer>> = Map(),  // of each log, in the order of the account
+  namers: Map<FileId, List<Namer>> = Map(),  // of each log, in the order that they were met
 }
 
 pub fn Outline.empty() -> Outline { Outline {} }
 
-type Chore = visit(path: Text, Namer) | leave(FileId)
+type Visit { path: Text, namer: Namer, was_put_off: Bool = false }
 
 // Starts afresh from this top log, though a log that hasn't changed isn't read again. One that
 // can't be read is passed over, and the account says why when it gets there.
 pub fn Outline.read(edit self, top: Skim, top_real: Str, places: Allowed, scope: Scope) {
-  var known = replace(edit @skims, Map())
+  var known = replace(edit @skims, Map()), parents = Map<FileId, FileId>()
   @namers = Map()
-  var above = Set.of([top.file]), chores = visits_from(top, top_real, none, scope).reversed()
-  while tasks.yield_now() and chores.pop() is some(chore) {
-    match chore {
-      :leave(id) => _ = above.swap_remove(id)
-      :visit(path, namer) => {
-        place = allowed.resolve(path) catch _ { continue }
-        if place.found is not :file { continue }
+  var visits = Deque<Visit>()
+  for visit in visits_from(top, top_real, none, none, scope) { visits.push_back(visit) }
 
-        file = places.open(place.real) catch _ { continue }
-        (id, look) = (FileId.of(file), file.stat()) catch _ { continue }
-        if above.has(id) { continue }
+  while tasks.yield_now() and visits.pop_front() is some(visit) {
+    place = allowed.resolve(visit.path) catch _ { continue }
+    if place.found is not :file { continue }
 
-        @namers.get_or_insert(id, []).push(namer)
-        if @skims.has(id) or look.modified < scope.floor { continue }
+    file = places.open(place.real) catch _ { continue }
+    (id, look) = (FileId.of(file), file.stat()) catch _ { continue }
+    if id == top.file or is_at_or_above(id, visit.namer.file, parents) { continue }
+    if not visit.was_put_off { @namers.get_or_insert(id, []).push(visit.namer) }
+    if parents.has(id) or look.modified < scope.floor { continue }
 
-        @skims[id] = if take known.swap_remove(id) is some(last) and last.look == look {
-          last
-        } else {
-          Skim.of(file, Position {}, scope.conventions) catch _ { continue }
-        }
-
-        above.add(id)
-        chores.push(:leave(id))
-        chores.append(visits_from(@skims[id], place.real, namer.naming.span, scope).reversed())
-      }
+    // A log that outlasted this step may belong below another, which it may even name.
+    span = visit.namer.naming.span
+    if not visit.was_put_off and span.ended_by is some(end) and end < look.modified {
+      visits.push_back(Visit { ..visit, was_put_off: true })
+      continue
     }
+
+    @skims[id] = if take known.swap_remove(id) is some(last) and last.look == look {
+      last
+    } else {
+      Skim.of(file, Position {}, scope.conventions) catch _ { continue }
+    }
+
+    parents[id] = visit.namer.file
+    below = visits_from(@skims[id], place.real, @namers[id][0].naming.span, span, scope)
+    for next in reverse below { visits.push_front(next) }
   }
 }
 
-fn visits_from(log: Skim, real: Str, parent: Span?, scope: Scope) -> List<Chore> {
-  var visits = List<Chore>()
+fn is_at_or_above(log: FileId, step: FileId, parents: Map<FileId, FileId>) -> Bool {
+  if not parents.has(log) { return false }
+
+  var at = step
+  while at != log { at = parents.get(at) else return false }
+
+  true
+}
+
+// The log's first attempt is below the first step to name it, if there's more than one attempt.
+fn visits_from(log: Skim, real: Str, first: Span?, parent: Span?, scope: Scope) -> List<Visit> {
+  var visits = List<Visit>()
   last_attempt = log.parts.find_last_where(part => part.is_surely_an_attempt) else 0
   for index, part in log.parts {
-    span = span_of(log, part, index >= last_attempt, parent)
+    is_last = index >= last_attempt
+    span = span_of(log, part, is_last, if index == 0 and not is_last { first } else { parent })
     for written, mention in part.mentions {
       naming = Naming {
         span,
@@ -79,7 +93,7 @@ fn visits_from(log: Skim, real: Str, parent: Span?, scope: Scope) -> List<Chore>
       }
 
       path = allowed.from_folder(scope.base else allowed.folder_of(real), written)
-      visits.push(:visit(path, namer))
+      visits.push(Visit { path, namer })
     }
   }
 

@@ -38,6 +38,11 @@ test "a log isn't taken by itself, or by a step below it" {
   expect author("a.log\nFAILED", logs) is none
 }
 
+test "a log may name the step that it was written for" {
+  logs = [("a", "x.log\nPASSED"), ("x", "for b.log"), ("b", "x.log\nFAILED")]
+  expect author(two_steps, logs) == ("b", "for b.log")
+}
+
 test "a step with no end line has ended when its parent has" {
   logs = [("a", "x.log"), ("p", "a.log\nFAILED"), ("x", "FAILED"), ("b", "x.log\nFAILED")]
   expect author("p.log\nb.log\nFAILED", logs) == ("b", "FAILED")

@@ -6,6 +6,7 @@ import ./conventions { Conventions, Verdict }
 import ./dating
 import ./lines { Line, Splitter }
 import ./marks { Mark }
+import ./scanning { Position }
 
 const chunk_bytes = 65_536
 
@@ -24,6 +25,10 @@ pub type Progress =
 
 pub fn Tail.new(take file: io.File, mark: Mark, lines_before: Int) -> Tail {
   Tail { file, mark, modified: dating.long_ago, splitter: Splitter.new(lines_before) }
+}
+
+pub fn Tail.position(self) -> Position {
+  Position { bytes: @mark.size, lines: @splitter.lines_ended }
 }
 
 pub fn Tail.bookmark(self) -> Bookmark {

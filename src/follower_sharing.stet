@@ -1,0 +1,80 @@
+// Keeping a log's last attempt for the step that wrote it. Followed live, that step claims the log
+// by announcing it. But a follower that's behind comes to the earlier step's mention first.
+part of follower
+
+// The outline as it was read in this round, when all that's older than `as_of` had been written.
+type Lookahead { outline: Outline = Outline.empty(), round: Int = 0, as_of: FileTime = long_ago }
+
+// Whether the opening starts at lines that another step wrote.
+fn Follower.is_another_steps(edit self, id: LeadId, opening: Opening) -> Bool {
+  owner = @leads[id].owner else return false
+  look = opening.tail.file.stat()
+  if @authors.get(opening.file_id)?.look != look {
+    @authors.swap_remove(opening.file_id)
+    if not (@is_behind() and @has_ended_before(owner, look.modified)) { return false }
+
+    @read_ahead(look.modified)
+    line = @leads[id].announced_line()
+    author = @lookahead.outline.later_author(opening.file_id, @steps[owner].file, line)
+    @authors[opening.file_id] = author else return false
+  }
+
+  if @as_author(id, opening.file_id) is not none { return false }
+
+  // Earlier attempts go to the steps in the order that they name the log, if it was there by then.
+  opening.tail.mark.size >= @authors[opening.file_id].start
+    or (opening.file_id.birth(look.modified) is some(born) and @has_ended_before(owner, born))
+}
+
+// Whether there may be steps that the follower has yet to hear of.
+fn Follower.is_behind(self) -> Bool { @nesting > 0 or @stirred_count > 1 }
+
+// This only says whether it's worth reading ahead, and may be wrong about a log that's half read.
+fn Follower.has_ended_before(self, id: StepId, time: FileTime) -> Bool {
+  @steps[id].ended_by is some(end) and end < time
+}
+
+// Brings the outline up to this time, though only once in a round.
+fn Follower.read_ahead(edit self, time: FileTime) {
+  if time < @lookahead.as_of or @lookahead.round == @rounds { return }
+
+  @lookahead.round = @rounds
+  @lookahead.as_of = dating.surely_past()
+  run = @steps[@leads[top].steps.last() else panic("every step is below the top log's")]
+  var skim = Skim.of(@allowed.open(run.real), run.start, @settings.conventions) catch _ { return }
+  skim.parts.truncate(1)
+  @lookahead.outline.read(skim, run.real, @allowed, @scope(run.times.floor))
+}
+
+fn Follower.scope(self, floor: FileTime) -> outline.Scope {
+  outline.Scope { conventions: @settings.conventions, base: @settings.base, floor }
+}
+
+// Returns what's being kept in this file for the lead's step, if anything is.
+fn Follower.as_author(self, id: LeadId, file: FileId) -> read Author? {
+  author = try @authors.get(file)
+  owner = try @leads[id].owner
+  is_own = @steps[owner].file == author.file and @leads[id].announced_line() > author.lines_before
+  if is_own { author } else { none }
+}
+
+fn Lead.announced_line(self) -> Int {
+  (@announcement else panic("only the top log has no announcement")).number
+}
+
+// Whether the opening is an attempt that was kept for the lead's step.
+fn Follower.is_kept_attempt(self, id: LeadId, opening: Opening) -> Bool {
+  author = @as_author(id, opening.file_id) else return false
+  author.is_surely_an_attempt and author.start == opening.tail.mark.size
+}
+
+// Whether this step has ended short of the attempt that's kept for its lead, which no further
+// announcement is going to fetch.
+fn Follower.is_short_of_kept_attempt(self, id: StepId) -> Bool {
+  step = @steps[id]
+  author = @as_author(step.lead, step.file) else return false
+  step.state is :ended(ending, _)
+    and ending.is_verdict
+    and not author.is_retried
+    and @ledger.bookmarks[step.file].mark.size <= author.start
+}
