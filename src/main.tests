@@ -1,7 +1,7 @@
 // These tests run the real main on a simulated machine.
 import file_details
 import extra/tui
-import server/scenarios { CommandResult, run_command }
+import server/scenarios { CommandResult, HostProcess, run_command }
 import ./scene { append, lines_of, link, open_files, output, pause, rewrite, say, start, trace_of }
 
 fn play(scene: fn()) { scenarios.run(main, autostart: false, scene) }
@@ -790,6 +790,56 @@ test "a shared log goes to its writer if the follower joins before the run's end
   })
 }
 
+// ## The next run in the same folder
+
+fn start_unit_7() -> HostProcess {
+  process = start()
+  say("top.log", "unit 7\nlogging to flash.log")
+  say("flash.log", "flashing unit 7\nERROR: no bootloader")
+  process
+}
+
+test "the next run stays out of the one that's followed" with scenarios {
+  (top_reuse, flash_reuse, gap) = (each(Reuse.all), each(Reuse.all), each(0ms, 100ms))
+  play(() => {
+    process = start_unit_7()
+    append("top.log", "FAILED\n")
+
+    // An end line that's emptied away at once is lost.
+    scenarios.wait(if top_reuse is :truncating { 100ms } else { gap })
+    reuse(top_reuse, "top.log", "unit 8\nlogging to flash.log\n")
+    scenarios.wait(gap)
+    reuse(flash_reuse, "flash.log", "flashing unit 8\nPASSED\n")
+    scenarios.wait(gap)
+    append("top.log", "PASSED\n")
+    expect not output(process, 1).contains("unit 8")
+    expect trace_of(process) == """
+      ✘ top.log failed
+      │      1  unit 7
+      │ →    2  logging to flash.log
+      │ !    3  FAILED
+      │ ? flash.log never finished
+      │ │      1  flashing unit 7
+      │ │ !    2  ERROR: no bootloader
+
+      Likely cause: flash.log:2: ERROR: no bootloader
+      """
+  })
+}
+
+test "a finished run that was just opened isn't mixed with the next" with scenarios {
+  play(() => {
+    say("top.log", "logging to flash.log\nlogging to flash.log")
+    say("flash.log", "ERROR: old\nFAILED")
+    say("top.log", "FAILED")
+    process = start()
+    rewrite("top.log", "logging to flash.log\n")
+    rewrite("flash.log", "ERROR: new\nFAILED\n")
+    expect trace_of(process).ends_with("Likely cause: flash.log:1: ERROR: old")
+    expect not process.stdout().contains("#2")
+  })
+}
+
 // ## Waiting
 
 test "a line is shown long before the next poll, even in a folder that's new" with scenarios {
@@ -865,7 +915,7 @@ test "a reader that goes away ends the follower" with scenarios {
 
 // ## On a terminal
 
-fn screen(process: scenarios.HostProcess) -> List<Text> {
+fn screen(process: HostProcess) -> List<Text> {
   var pane = tui.Pane.new(80, 24, 0)
   _ = pane.push(process.terminal_output().bytes)
   pane.frame(0).text().trim_end().lines().map(row => copy row.trim_end())
