@@ -1042,6 +1042,41 @@ test "however hurried, no line is shown twice, out of order or under a later att
   }
 }
 
+data NextRun { top: Reuse, is_at_once: Bool, moves: List<(Script, Action, Haste)> }
+
+// Follows a run that fails. Returns the rows of its account in any order, and its trace.
+fn run_before(moves: [(Script, Action)], next: NextRun?) -> (List<Text>, Text) {
+  var rows = List<Text>(), trace_text = ""
+  play(() => {
+    var robot = Robot {}
+    process = start("--grace 1m")
+    say("top.log", "unit 7")
+    for (script, action) in moves { robot.perform(script, action, Haste.seen.gap) }
+
+    append("top.log", "FAILED\n")
+    if next is some(run) {
+      if run.top is :truncating or not run.is_at_once { pause() }
+      reuse(run.top, "top.log", "unit 8\n")
+      robot.running = Set()
+      for (script, action, haste) in run.moves { robot.perform(script, action, haste.gap) }
+    }
+
+    scenarios.wait(1m)
+    rows = output(process, 1).lines().map(row => copy row).sorted()
+    trace_text = trace_of(process)
+  })
+
+  (rows, trace_text)
+}
+
+test "whatever the next run does, the account and the trace are as they'd be without it" (
+  moves: List<(Script, Action)>,
+  next: NextRun,
+) with scenarios {
+  first = moves.first_items(12)
+  expect run_before(first, next) == run_before(first, none)
+}
+
 // ## Generated runs that are over
 //
 // Steps come one after another, and each has a helper write one of two logs, or just names one. A
