@@ -1,13 +1,15 @@
-// Finds the latest run in a top log that was there before the follower, and may hold several.
+// Finds the latest run in a top log, which may hold several.
 import io
 import ./conventions { Conventions, Verdict }
 import ./lines { Line }
 import ./scanning { Position, Scanner }
 
-pub data LatestRun { start: Position, is_over: Bool }
+pub data LatestRun { start: Position, verdict: Verdict? }
+
+pub fn LatestRun.is_over(self) -> Bool { @verdict is not none }
 
 type Scan {
-  start: Position = Position {},
+  start: Position,
   end: Position? = none,  // just after the end line of the run at `start`
   verdict: Verdict? = none,
   has_mention_since: Bool = false,
@@ -16,12 +18,33 @@ type Scan {
   wordings: Set<Text> = Set(),
 }
 
-pub fn latest_run(file: io.File, rules: Conventions) -> LatestRun {
-  var scan = Scan {}, scanner = Scanner.new(Position {})
-  scanner.read_to(file, file.size(), (line, after) => scan.add(line, after, rules))
-  if scanner.unfinished() is some(line) { scan.add(line, scanner.position(), rules) }
+pub type History { scanner: Scanner, scan: Scan }
 
-  LatestRun { start: scan.start, is_over: scan.end is not none }
+pub fn History.new(start: Position) -> History {
+  History { scanner: Scanner.new(start), scan: Scan { start } }
+}
+
+// Takes in what hasn't been read of the file's first `size` bytes.
+pub fn History.read_to(edit self, file: io.File, size: Int, rules: Conventions) {
+  @scanner.read_to(file, size, (line, after) => @scan.add(line, after, rules))
+}
+
+// A last line counts without its line break, but only for now, since more may be added to it.
+pub fn History.latest_run(self, rules: Conventions) -> LatestRun {
+  run = LatestRun {
+    start: @scan.start,
+    verdict: if @scan.end is none { none } else { @scan.verdict },
+  }
+
+  line = @scanner.unfinished() else return run
+  verdict = rules.verdict(line.text)
+  if @scan.end is some(end)
+      and not line.text.is_empty()
+      and @scan.shows_another_run(line, verdict) {
+    return LatestRun { start: end, verdict }
+  }
+
+  LatestRun { ..run, verdict: verdict else run.verdict }
 }
 
 fn Scan.add(edit self, line: Line, after: Position, rules: Conventions) {

@@ -5,9 +5,14 @@ with Fs, Disk, FileInfo, FileControl = FakeDisk.new()
 // Returns the text of the latest run, and whether it's over.
 fn latest(text: Str) -> (Text, Bool) {
   Fs.files["top.log"] = copy text.bytes
-  run = latest_run(io.open("top.log"), Conventions {})
+  var history = History.new(Position {})
+
+  // It makes no difference where the reading pauses.
+  for size in 0..=text.size { history.read_to(io.open("top.log"), size, Conventions {}) }
+
+  run = history.latest_run(Conventions {})
   expect run.start.lines == text[..run.start.bytes].count("\n")
-  (text[run.start.bytes..], run.is_over)
+  (text[run.start.bytes..], run.is_over())
 }
 
 test "one run is over if it has an end line" {
@@ -25,6 +30,8 @@ test "earlier runs are passed over" {
   expect latest("a\nFAILED\nb\nFAILED\nc\nPASSED\n") == ("c\nPASSED\n", true)
   expect latest("log: a.log\nFAILED\nlog: b.log\nFAILED\n") == ("log: b.log\nFAILED\n", true)
   expect latest("run 1\nFAILED\nrun 2\n") == ("run 2\n", false)
+  expect latest("run 1\nFAILED\nrun 2") == ("run 2", false)
+  expect latest("a\nFAILED\nb\nPASSED") == ("b\nPASSED", true)
   expect latest("Monday\nlog: a.log\nFAILED\nFriday\nlog: a.log\n")
     == ("Friday\nlog: a.log\n", false)
 }
