@@ -16,6 +16,7 @@ pub type Notice =
   | circular
   | same_as(Label)
   | anothers
+  | next_runs
   | nothing_new
   | left_over
   | undated
@@ -31,6 +32,7 @@ pub Notice is Shown {
       :circular => "is already followed, higher up this branch"
       :same_as(label) => "is already followed, as {label}"
       :anothers => "was last written for another step, and is shown there"
+      :next_runs => "has been reused by the next run, and the rest of it is left out"
       :nothing_new => "has nothing new yet"
       :left_over => "has only what was there before this step, which is ignored"
       :undated => "may be left from an earlier run, so it waits until it changes or its parent ends"
@@ -42,7 +44,7 @@ pub Notice is Shown {
 pub fn Notice.lasts_until_the_file_changes(self) -> Bool {
   match self {
     :missing | :outside | :not_a_file | :circular => true
-    :anothers | :nothing_new | :left_over | :undated => true
+    :anothers | :next_runs | :nothing_new | :left_over | :undated => true
     :unreadable(_) | :same_as(_) | :unsettled => false
   }
 }

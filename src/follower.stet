@@ -10,7 +10,6 @@ import ./account { Account, Notice }
 import ./alarm { Alarm }
 import ./allowed { Allowed }
 import ./outline { Author, Outline }
-import ./scanning { Position }
 import ./skim { Skim }
 import ./blame { Chain }
 import ./conventions { Conventions, Verdict }
@@ -19,13 +18,14 @@ import ./excerpts { Excerpt }
 import ./history
 import ./ledger { FileId, Ledger }
 import ./lines { Line }
-import ./marks { Mark }
+import ./lookout { Lookout }
+import ./marks { Chunk, Mark }
 import ./steps { Ending, Label }
 import ./survey { Survey }
 import ./tail { Tail }
 
 part follower_joining, follower_mentions, follower_starting, follower_reading, follower_releasing
-part follower_sharing
+part follower_sharing, follower_next_run
 
 pub data Settings {
   top: Text,         // an absolute path
@@ -71,7 +71,6 @@ type Step {
   file: FileId,
   origin: Origin,
   first_round: Int,
-  start: Position,
   times: Times,                    // for the logs that it mentions
   caught_up: FileTime = long_ago,  // its unread lines were written at this time or later
   ended_by: FileTime? = none,      // if an end line may have come, here or above, by that time
@@ -109,6 +108,7 @@ pub type Follower {
   steps: Map<StepId, Step> = Map(),
   ledger: Ledger = Ledger.new(),
   uses: Map<Text, PathUse> = Map(),  // by real path
+  lookout: Lookout? = none,          // on the top log's latest attempt
   lookahead: Lookahead = Lookahead {},
   authors: Map<FileId, Author> = Map(),  // of the logs that a later step has taken
   rounds: Int = 0,
@@ -162,6 +162,8 @@ pub fn Follower.round(edit self) -> Bool {
   began_at = Clock.monotonic()
   @rounds += 1
   @has_begun_a_step = false
+  is_past_late_lines =
+    @top_ended_at is some(at) and (began_at - at >= @settings.grace or @has_next_run())
 
   // A lead is newer than those above it, so a step's last lines come before its parent's reaction.
   var stirred = List<LeadId>()
@@ -181,9 +183,7 @@ pub fn Follower.round(edit self) -> Bool {
   }
 
   // A log that never stops talking mustn't keep a finished run open.
-  if @top_ended_at is some(at) and began_at - at >= @settings.grace and not @has_begun_a_step {
-    @close(top)
-  }
+  if is_past_late_lines and not @has_begun_a_step { @close(top) }
 
   @is_over = @top_ended_at is not none and @leads[top].steps.is_empty()
   if @leads[top].notice is some(notice) and is_fatal(notice) {
@@ -233,7 +233,9 @@ fn Follower.look_at(edit self, id: LeadId) -> Bool {
     // This comes first, so that the old file's last lines are read.
     is_replaced = @is_replaced(step)
     @drain(step)
-    if is_replaced and @reader(id) == step { @cut_short(step, :replaced) }
+    if is_replaced and @reader(id) == step {
+      @cut_short(step, if @has_next_run() { :unfinished } else { :replaced })
+    }
   }
 
   @reader(id) is none and @is_stirring(id)

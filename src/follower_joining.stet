@@ -1,15 +1,20 @@
 // The first look at the top log, which settles which run is followed and when it began.
 part of follower
 
-// Returns the opening at the start of the latest run.
-fn Follower.join(edit self, take opening: Opening) -> Opening {
+// Sets a lookout on the top log. Returns the opening at the start of the run to follow.
+fn Follower.post_lookout(edit self, take opening: Opening) -> Opening {
   file = @allowed.open(opening.real)
   if FileId.of(file) != opening.file_id { fail Notice.unsettled }
 
-  var past = history.History.new(Position {})
-  past.read_to(file, file.size(), @settings.conventions)
-  run = past.latest_run(@settings.conventions)
-  mark = Mark.at(file, run.start.bytes) else fail Notice.unsettled
+  var lookout = Lookout.new(@leads[top].path, opening.real, file, opening.tail.position())
+  is_first_look = @uses[opening.real].attempts == 0 and opening.tail.mark.size == 0
+  run = if is_first_look { lookout.skip_to_latest_run(@settings.conventions) } else { none }
+  @lookout = lookout
+  if run is some(latest) { @join(opening, latest) } else { opening }
+}
+
+fn Follower.join(edit self, take opening: Opening, run: history.LatestRun) -> Opening {
+  mark = Mark.at(opening.tail.file, run.start.bytes) else fail Notice.unsettled
   if @settings.since is none {
     was_seen_missing = @leads[top].notice is some(:missing)
     @leads[top].times.certain = if run.is_over() {
@@ -17,7 +22,7 @@ fn Follower.join(edit self, take opening: Opening) -> Opening {
     } else if was_seen_missing and opening.file_id.born is some(born) {
       born
     } else {
-      opening.modified
+      opening.look.modified
     }
   }
 
@@ -35,5 +40,6 @@ fn Follower.join(edit self, take opening: Opening) -> Opening {
     @account.remark("logs written since {floor.moment()} count as its own (--since changes that)")
   }
 
-  Opening { ..opening, tail: Tail.new(file, mark, run.start.lines) }
+  opening.tail.skip_to(mark, run.start.lines)
+  opening
 }

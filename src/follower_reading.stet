@@ -19,7 +19,10 @@ fn Follower.read_to_end(edit self, id: StepId) {
 
   conventions = @settings.conventions
   while tasks.yield_now() {
-    progress = @tail(id).read(look, conventions)
+    fetched = @tail(id).fetch(look)
+    if @ending_by_next_run(id, fetched) is some(ending) { return @cut_short(id, ending) }
+
+    progress = @tail(id).take_in(fetched, look, conventions)
     @note_end_in_sight(id, progress, look.modified)
     match progress {
       :more(found) => @take_batch(id, found, look)
@@ -87,5 +90,10 @@ fn Follower.end(edit self, id: StepId, ending: Ending) {
   if step.lead == top and ending.is_verdict {
     @top_ended_at = now
     @leads[top].is_retired = true
+    edit lookout = @lookout else panic("the top log has a lookout")
+    lookout.note_end(
+      if ending is :passed { :passed } else { :failed },
+      @ledger.bookmarks[step.file],
+    )
   }
 }

@@ -8,7 +8,7 @@ type Lookahead { outline: Outline = Outline.empty(), round: Int = 0, as_of: File
 // Whether the opening starts at lines that another step wrote.
 fn Follower.is_another_steps(edit self, id: LeadId, opening: Opening) -> Bool {
   owner = @leads[id].owner else return false
-  look = opening.tail.file.stat()
+  look = opening.look
   if @authors.get(opening.file_id)?.look != look {
     @authors.swap_remove(opening.file_id)
     if not (@is_behind() and @has_ended_before(owner, look.modified)) { return false }
@@ -40,10 +40,13 @@ fn Follower.read_ahead(edit self, time: FileTime) {
 
   @lookahead.round = @rounds
   @lookahead.as_of = dating.surely_past()
-  run = @steps[@leads[top].steps.last() else panic("every step is below the top log's")]
-  var skim = Skim.of(@allowed.open(run.real), run.start, @settings.conventions) catch _ { return }
+  run = @leads[top].steps.last() else panic("every step is below the top log's")
+  lookout = @lookout else panic("the top log has a lookout")
+  var skim = Skim.of(lookout.file, lookout.start, @settings.conventions) catch _ { return }
+  if @emptied_after() is not none { return }
+
   skim.parts.truncate(1)
-  @lookahead.outline.read(skim, run.real, @allowed, @scope(run.times.floor))
+  @lookahead.outline.read(skim, @steps[run].real, @allowed, @scope(@steps[run].times.floor))
 }
 
 fn Follower.scope(self, floor: FileTime) -> outline.Scope {

@@ -40,11 +40,20 @@ fn Follower.try_one_step(edit self, id: LeadId) -> StepId? {
       io.Error(cause) => if cause.reason is :missing { :missing } else { :unreadable(cause.reason) }
     }
 
+    // What was said of the path stands, whatever the next run has done to it.
+    if @leads[id].notice is not none and id != top and @has_next_run() { return none }
+
     if @leads[id].is_awaited or is_fatal(notice) { @give_notice(id, notice) }
     edit lead = @leads[id]
     lead.dull_look = if notice.lasts_until_the_file_changes() { look } else { none }
     if notice is :circular { lead.is_retired = true }
     if notice is :circular | :same_as(_) | :outside | :anothers { lead.is_awaited = false }
+    return none
+  }
+
+  if id != top and @has_next_run() and @is_overtaken(opening.look) {
+    if @leads[id].is_awaited and @leads[id].notice is none { @give_notice(id, :next_runs) }
+    @leads[id].is_retired = true
     return none
   }
 
@@ -58,7 +67,7 @@ fn Follower.try_one_step(edit self, id: LeadId) -> StepId? {
 }
 
 // A file that nobody is reading, ready at the start of its new contents.
-type Opening { real: Text, file_id: FileId, tail: Tail, modified: FileTime, is_undated: Bool }
+type Opening { real: Text, file_id: FileId, tail: Tail, look: io.Stat, is_undated: Bool }
 
 // Fails with the reason if there's none.
 fn Follower.find_opening(edit self, id: LeadId) -> Opening {
@@ -106,12 +115,12 @@ fn Follower.find_opening(edit self, id: LeadId) -> Opening {
     :hold => fail Notice.undated
   }
 
-  modified = file.stat().modified
+  look = file.stat()
   opening = Opening {
     real,
     file_id,
     tail: Tail.new(file, mark, lines_before),
-    modified,
+    look,
     is_undated: decision is :read_all_undated,
   }
 
@@ -120,8 +129,7 @@ fn Follower.find_opening(edit self, id: LeadId) -> Opening {
     fail Notice.anothers
   }
 
-  is_first_look = id == top and @uses[real].attempts == 0 and mark.size == 0
-  if is_first_look { @join(opening) } else { opening }
+  if id == top { @post_lookout(opening) } else { opening }
 }
 
 fn Follower.is_below_an_end(self, id: LeadId) -> Bool {
@@ -156,17 +164,17 @@ fn Follower.origin_of(self, id: LeadId, opening: Opening) -> Origin {
   }
 
   // What was added before the announcement can't be the announced attempt's.
-  if lead.is_awaited and opening.modified >= lead.announced { :announced } else { :afterword }
+  if lead.is_awaited and opening.look.modified >= lead.announced { :announced } else { :afterword }
 }
 
 // A step's children can't be older than its file, or than the announcement of its retry.
 fn Follower.times_below(self, lead: Lead, opening: Opening, label: Label) -> Times {
   var times = lead.times
   if label.attempt > 1 and not label.is_afterword {
-    times = times.no_earlier_than(min(lead.announced, opening.modified))
+    times = times.no_earlier_than(min(lead.announced, opening.look.modified))
   }
 
-  if @settings.since is none and opening.file_id.birth(opening.modified) is some(born) {
+  if @settings.since is none and opening.file_id.birth(opening.look.modified) is some(born) {
     times = times.no_earlier_than(born)
   }
 
@@ -207,7 +215,6 @@ fn Follower.begin(edit self, id: LeadId, take opening: Opening) -> StepId {
     file: file_id,
     origin,
     first_round: @rounds,
-    start: opening.tail.position(),
     times,
     state: :reading(take opening.tail),
     announcement: lead.announcement,

@@ -5,7 +5,7 @@ import ./bookmarks { Bookmark }
 import ./conventions { Conventions, Verdict }
 import ./dating
 import ./lines { Line, Splitter }
-import ./marks { Mark }
+import ./marks { Chunk, Mark }
 import ./scanning { Position }
 
 const chunk_bytes = 65_536
@@ -27,6 +27,11 @@ pub fn Tail.new(take file: io.File, mark: Mark, lines_before: Int) -> Tail {
   Tail { file, mark, modified: dating.long_ago, splitter: Splitter.new(lines_before) }
 }
 
+pub fn Tail.skip_to(edit self, mark: Mark, lines_before: Int) {
+  @mark = mark
+  @splitter = Splitter.new(lines_before)
+}
+
 pub fn Tail.position(self) -> Position {
   Position { bytes: @mark.size, lines: @splitter.lines_ended }
 }
@@ -36,10 +41,20 @@ pub fn Tail.bookmark(self) -> Bookmark {
 }
 
 // Reads a chunk. It goes no further than the size in `look`, so a busy file can't keep the reader
-// from the others.
-pub fn Tail.read(edit self, look: io.Stat, conventions: Conventions) -> Progress {
-  unread = Size.of(look.size - @mark.size) else return :rewritten
-  chunk = @mark.read_after(@file, min(unread, chunk_bytes)) else return :rewritten
+// from the others. Returns none if the file was rewritten.
+pub fn Tail.fetch(self, look: io.Stat) -> Chunk? {
+  unread = try Size.of(look.size - @mark.size)
+  @mark.read_after(@file, min(unread, chunk_bytes))
+}
+
+// Moves on over what was just fetched, as far as an end line.
+pub fn Tail.take_in(
+  edit self,
+  fetched: Chunk?,
+  look: io.Stat,
+  conventions: Conventions,
+) -> Progress {
+  chunk = fetched else return :rewritten
   bytes = chunk.new_bytes()
   var found = List<Line>(), at: Size = 0, verdict: Verdict? = none
   while at < bytes.size and verdict is none {

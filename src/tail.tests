@@ -20,7 +20,8 @@ fn tail_of(text: Str) -> Tail {
 fn Tail.drain(edit self) -> Text {
   var texts = List<Text>()
   loop {
-    (found, end) = match @read(@file.stat(), Conventions {}) {
+    look = @file.stat()
+    (found, end) = match @take_in(@fetch(look), look, Conventions {}) {
       :more(found) => (found, "")
       :caught_up(found) => (found, "…")
       :ended(found, verdict) => (found, "({verdict})")

@@ -1,0 +1,108 @@
+// Watches the top log for the next run. It reads that log for itself, since a step's log may be
+// read before the follower has come to the run's end line.
+import io
+import system { FileTime }
+import ./allowed { Allowed }
+import ./bookmarks { Bookmark, Change }
+import ./conventions { Conventions, Verdict }
+import ./dating { long_ago }
+import ./history { History, LatestRun }
+import ./marks { Mark }
+import ./scanning { Position }
+
+pub type Lookout {
+  path: Text,
+  real: Text,
+  pub readonly file: io.File,
+  pub readonly start: Position,  // of the run that's followed
+  history: History,
+  seen: Bookmark = Bookmark { mark: Mark.start(), past: :unread(long_ago), modified: long_ago },
+  last_look: io.Stat? = none,  // while the path looks like this, there's no news
+  end: RunEnd? = none,
+  end_mark: Mark? = none,  // just after the end line, once the follower has read that
+  pub readonly restart: Restart? = none,
+}
+
+type RunEnd { verdict: Verdict, by: FileTime }
+
+// How the top log began again after the run's end. That was at `not_before` or later.
+pub data Restart { how: How, not_before: FileTime }
+
+pub type How = emptied(after: Verdict) | replaced | added_to
+
+// `file` is the top log, which `path` leads to.
+pub fn Lookout.new(path: Str, real: Str, take file: io.File, start: Position) -> Lookout {
+  Lookout { path, real, file, start, history: History.new(start) }
+}
+
+// Passes over any earlier runs that the top log holds.
+pub fn Lookout.skip_to_latest_run(edit self, rules: Conventions) -> LatestRun {
+  @seen = Bookmark.unread(@file)
+  @history.read_to(@file, @seen.mark.size, rules)
+  run = @history.latest_run(rules)
+  @start = run.start
+  @end = run.verdict.map(verdict => RunEnd { verdict, by: @seen.modified })
+  run
+}
+
+// The end line may be emptied away before the lookout gets to it.
+pub fn Lookout.note_end(edit self, verdict: Verdict, after: Bookmark) {
+  @end_mark = after.mark
+  if @end is none { @end = RunEnd { verdict, by: after.modified } }
+}
+
+pub fn Lookout.has_seen_the_end(self) -> Bool { @end is not none }
+
+// Whether the run has ended and its top log has begun again. If not, nothing that was read of any
+// log before this call is the next run's.
+pub fn Lookout.has_next_run(edit self, places: Allowed, rules: Conventions) -> Bool {
+  if @restart is not none { return true }
+
+  not_before = @seen.modified
+  how = @look_for_restart(places, rules) else return false
+  @restart = Restart { how, not_before }
+  true
+}
+
+fn Lookout.look_for_restart(edit self, places: Allowed, rules: Conventions) -> How? {
+  // This comes first, so that a replaced file's last lines are read.
+  look = allowed.look(@path) catch _ { none }
+  if look is not none and look == @last_look { return none }
+
+  // A file that shrinks as it's read has been emptied. Any other error is tried again next time.
+  change = @read_on(places, rules) catch e {
+    if e.reason is :busy | :changed { Change.rewritten } else { Change.unclear }
+  }
+
+  if change is :rewritten { return @end.map(end => How.emptied(end.verdict)) }
+
+  run = @history.latest_run(rules)
+  if run.start.bytes > @start.bytes { return :added_to }
+
+  // An end line with no line break may yet turn out to be something else.
+  if @end_mark is none and run.verdict != @end?.verdict {
+    @end = run.verdict.map(verdict => RunEnd { verdict, by: @seen.modified })
+  }
+
+  own = @file.stat() catch _ { return none }
+  if @end is not none and look is some(other) and not other.is_same_file(own) { return :replaced }
+  if change is not :unclear { @last_look = look }
+
+  none
+}
+
+fn Lookout.read_on(edit self, places: Allowed, rules: Conventions) -> Change {
+  change = @seen.change(@file, () => places.has_writer(@real))
+  if change is :rewritten { return change }
+
+  latest = if change is :grown { Bookmark.unread(@file) } else { copy @seen }
+  @history.read_to(@file, latest.mark.size, rules)
+
+  // This comes last, in case the file was emptied meanwhile.
+  for mark in [@seen.mark, @end_mark else @seen.mark] {
+    if mark.read_after(@file, 0) is none { return :rewritten }
+  }
+
+  @seen = latest
+  change
+}
