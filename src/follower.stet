@@ -10,7 +10,6 @@ import ./account { Account, Notice }
 import ./alarm { Alarm }
 import ./allowed { Allowed }
 import ./outline { Author, Outline }
-import ./skim { Skim }
 import ./blame { Chain }
 import ./conventions { Conventions, Verdict }
 import ./dating { Times, long_ago }
@@ -110,6 +109,8 @@ pub type Follower {
   uses: Map<Text, PathUse> = Map(),  // by real path
   lookout: Lookout? = none,          // on the top log's latest attempt
   lookahead: Lookahead = Lookahead {},
+  lookahead_round: Int = 0,
+  next_run: Lookahead = Lookahead {},
   authors: Map<FileId, Author> = Map(),  // of the logs that a later step has taken
   rounds: Int = 0,
   last_id: Int = 0,

@@ -6,9 +6,35 @@ fn Follower.has_next_run(edit self) -> Bool {
   edit @lookout is some(lookout) and lookout.has_next_run(@allowed, @settings.conventions)
 }
 
-// Whether the next run, which has begun, may have written to a log that looks like this.
-fn Follower.is_overtaken(self, look: io.Stat) -> Bool {
-  look.modified >= (@lookout?.restart else panic("there's a next run")).not_before
+fn Follower.top_lookout(self) -> read Lookout {
+  @lookout else panic("a step has begun at the top log")
+}
+
+// Whether a log that looks like this may have been written since the next run began, as it has.
+fn Follower.is_overtaken(edit self, file: FileId, look: io.Stat) -> Bool {
+  restart = copy @top_lookout().restart else panic("there's a next run")
+  match restart.side_of(look.modified) {
+    :before => false
+    :doubtful => look.size == 0 or @is_named_by_next_run(file, look.modified, restart.not_before)
+    :after => true
+  }
+}
+
+// Whether the next run may have named this log by the time that it was written.
+fn Follower.is_named_by_next_run(
+  edit self,
+  file: FileId,
+  written: FileTime,
+  floor: FileTime,
+) -> Bool {
+  if written >= @next_run.as_of {
+    skim = @top_lookout().skim_next_run(@allowed, @settings.conventions) catch _ { return true }
+    real = copy @top_lookout().real
+    @next_run.as_of = skim.look.modified
+    @next_run.outline.read(skim, real, @allowed, @scope(floor))
+  }
+
+  @next_run.outline.is_named_by(file, written)
 }
 
 // Returns how the step ends, if what has just been fetched from its log may be the next run's.
@@ -23,7 +49,9 @@ fn Follower.ending_by_next_run(edit self, id: StepId, fetched: Chunk?) -> Ending
   }
 
   if not @has_next_run() { return none }
-  if fetched is none or @is_overtaken(@tail(id).file.stat()) { :unfinished } else { none }
+
+  (file, look) = (@steps[id].file, @tail(id).file.stat())
+  if fetched is none or @is_overtaken(file, look) { :unfinished } else { none }
 }
 
 // Returns the run's verdict, if the next run has emptied its top log.

@@ -90,7 +90,7 @@ fn Follower.end(edit self, id: StepId, ending: Ending) {
   if step.lead == top and ending.is_verdict {
     @top_ended_at = now
     @leads[top].is_retired = true
-    edit lookout = @lookout else panic("the top log has a lookout")
+    edit lookout = @lookout else panic("a step has begun at the top log")
     lookout.note_end(
       if ending is :passed { :passed } else { :failed },
       @ledger.bookmarks[step.file],

@@ -2,8 +2,8 @@
 // by announcing it. But a follower that's behind comes to the earlier step's mention first.
 part of follower
 
-// The outline as it was read in this round, when all that's older than `as_of` had been written.
-type Lookahead { outline: Outline = Outline.empty(), round: Int = 0, as_of: FileTime = long_ago }
+// An outline that was read when all that's older than `as_of` had been written.
+type Lookahead { outline: Outline = Outline.empty(), as_of: FileTime = long_ago }
 
 // Whether the opening starts at lines that another step wrote.
 fn Follower.is_another_steps(edit self, id: LeadId, opening: Opening) -> Bool {
@@ -36,16 +36,14 @@ fn Follower.has_ended_before(self, id: StepId, time: FileTime) -> Bool {
 
 // Brings the outline up to this time, though only once in a round.
 fn Follower.read_ahead(edit self, time: FileTime) {
-  if time < @lookahead.as_of or @lookahead.round == @rounds { return }
+  if time < @lookahead.as_of or @lookahead_round == @rounds { return }
 
-  @lookahead.round = @rounds
+  @lookahead_round = @rounds
   @lookahead.as_of = dating.surely_past()
-  run = @leads[top].steps.last() else panic("every step is below the top log's")
-  lookout = @lookout else panic("the top log has a lookout")
-  var skim = Skim.of(lookout.file, lookout.start, @settings.conventions) catch _ { return }
+  skim = @top_lookout().skim_run(@settings.conventions) catch _ { return }
   if @emptied_after() is not none { return }
 
-  skim.parts.truncate(1)
+  run = @leads[top].steps.last() else panic("every step is below the top log's")
   @lookahead.outline.read(skim, @steps[run].real, @allowed, @scope(@steps[run].times.floor))
 }
 

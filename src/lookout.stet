@@ -7,28 +7,28 @@ import ./bookmarks { Bookmark, Change }
 import ./conventions { Conventions, Verdict }
 import ./dating { long_ago }
 import ./history { History, LatestRun }
+import ./ledger { FileId }
+import ./lines
 import ./marks { Mark }
+import ./restarts { How, Restart }
 import ./scanning { Position }
+import ./skim { Skim }
 
 pub type Lookout {
   path: Text,
-  real: Text,
-  pub readonly file: io.File,
-  pub readonly start: Position,  // of the run that's followed
+  pub readonly real: Text,
+  file: io.File,
+  start: Position,  // of the run that's followed
   history: History,
   seen: Bookmark = Bookmark { mark: Mark.start(), past: :unread(long_ago), modified: long_ago },
-  last_look: io.Stat? = none,  // while the path looks like this, there's no news
+  last_look: io.Stat? = none,     // while the path looks like this, there's no news
+  quiet_at: FileTime = long_ago,  // by the clock, when there was last no next run
   end: RunEnd? = none,
   end_mark: Mark? = none,  // just after the end line, once the follower has read that
   pub readonly restart: Restart? = none,
 }
 
 type RunEnd { verdict: Verdict, by: FileTime }
-
-// How the top log began again after the run's end. That was at `not_before` or later.
-pub data Restart { how: How, not_before: FileTime }
-
-pub type How = emptied(after: Verdict) | replaced | added_to
 
 // `file` is the top log, which `path` leads to.
 pub fn Lookout.new(path: Str, real: Str, take file: io.File, start: Position) -> Lookout {
@@ -58,10 +58,54 @@ pub fn Lookout.has_seen_the_end(self) -> Bool { @end is not none }
 pub fn Lookout.has_next_run(edit self, places: Allowed, rules: Conventions) -> Bool {
   if @restart is not none { return true }
 
-  not_before = @seen.modified
-  how = @look_for_restart(places, rules) else return false
-  @restart = Restart { how, not_before }
+  (now, not_before) = (dating.surely_past(), @seen.modified)
+  how = @look_for_restart(places, rules) else {
+    @quiet_at = now
+    return false
+  }
+
+  ended_by = @end?.by else @seen.modified
+  restart = Restart { how, not_before, likely_start: @quiet_at, ended_by }
+  @restart = @narrowed(restart, places, rules) catch _ { restart }
   true
+}
+
+// A new file was made at the restart, and a run with no more than a line has only just begun.
+fn Lookout.narrowed(self, restart: Restart, places: Allowed, rules: Conventions) -> Restart {
+  var narrow = restart
+  file = places.open(allowed.resolve(@path).real)
+  look = file.stat()
+  if restart.how is :replaced and FileId.of(file).birth(look.modified) is some(born) {
+    narrow.not_before = max(narrow.not_before, born)
+  }
+
+  start = if restart.how is :added_to { @history.latest_run(rules).start.bytes } else { 0 }
+  if Size.of(look.size - start) is some(size)
+      and size <= lines.max_line_bytes
+      and file.read_exact(start, size) is some(text)
+      and not text.trim_end().has('\n') {
+    narrow.likely_start = max(narrow.likely_start, look.modified)
+  }
+
+  narrow
+}
+
+// Returns the top log as far as the run's end.
+pub fn Lookout.skim_run(self, rules: Conventions) -> Skim {
+  var skim = Skim.of(@file, @start, rules)
+  skim.parts.truncate(1)
+  skim
+}
+
+// Returns all that the top log has had since.
+pub fn Lookout.skim_next_run(self, places: Allowed, rules: Conventions) -> Skim {
+  if @restart?.how is not some(:added_to) {
+    return Skim.of(places.open(allowed.resolve(@path).real), Position {}, rules)
+  }
+
+  var skim = Skim.of(@file, @start, rules)
+  skim.parts.remove_range(0, min(skim.parts.size, 1))
+  skim
 }
 
 fn Lookout.look_for_restart(edit self, places: Allowed, rules: Conventions) -> How? {

@@ -1,5 +1,6 @@
 // These tests run the real main on a simulated machine.
 import file_details
+import system
 import extra/tui
 import server/scenarios { CommandResult, HostProcess, run_command }
 import ./scene { append, lines_of, link, open_files, output, pause, rewrite, say, start, trace_of }
@@ -837,6 +838,62 @@ test "a finished run that was just opened isn't mixed with the next" with scenar
     rewrite("flash.log", "ERROR: new\nFAILED\n")
     expect trace_of(process).ends_with("Likely cause: flash.log:1: ERROR: old")
     expect not process.stdout().contains("#2")
+  })
+}
+
+test "a run's last lines count, even if the next run begins before they're read" with scenarios {
+  (how, is_new_log) = (each(Reuse.replacing, Reuse.appending), each(true, false))
+  play(() => {
+    process = start_unit_7()
+    say("top.log", "logging to arm.log")
+    if not is_new_log { append("arm.log", "") }
+    pause()
+    append("arm.log", "ERROR: stalled\nFAILED\n")
+    append("top.log", "FAILED\n")
+    reuse(how, "top.log", "unit 8\nlogging to flash.log\n")
+    append("flash.log", "flashing unit 8\n")
+    expect not output(process, 1).contains("unit 8")
+    expect trace_of(process).ends_with("Likely cause: arm.log:1: ERROR: stalled")
+  })
+}
+
+test "late lines count until the top log begins again, and no longer" with scenarios {
+  how = each(Reuse.all)
+  play(() => {
+    process = start("--grace 1m")
+    say("top.log", "unit 7\nlogging to flash.log\nFAILED")
+    say("top.log", "cleaning up\nFAILED")
+    scene.act(() => file_details.set_times("/run/top.log", now(), now()))
+    pause()
+    say("flash.log", "late")
+    reuse(how, "top.log", "unit 8\n")
+    append("flash.log", "too late\n")
+    expect process.wait_for_exit(1s) == 1
+    expect lines_of(process.stdout(), "flash.log") == ["late"]
+  })
+}
+
+fn now() -> system.FileTime { system.FileTime.of(Clock.now()) }
+
+test "a log that the next run is the first to write is still never written" with scenarios {
+  play(() => {
+    process = start()
+    say("top.log", "logging to flash.log\nFAILED")
+    rewrite("top.log", "logging to flash.log\n")
+    append("flash.log", "FAILED\n")
+    expect trace_of(process).contains("never written: flash.log")
+  })
+}
+
+test "--next stops at the run after the next" with scenarios {
+  play(() => {
+    say("top.log", "unit 6\nFAILED")
+    process = start("--next")
+    say("top.log", "unit 7\nlogging to flash.log")
+    say("flash.log", "seven")
+    say("top.log", "FAILED\nunit 8")
+    say("flash.log", "eight")
+    expect lines_of(output(process, 1), "flash.log") == ["seven"]
   })
 }
 

@@ -120,6 +120,11 @@ fn span_of(log: Skim, part: Part, is_last: Bool, parent: Span?) -> Span {
   }
 }
 
+// Whether any step may have named the log by this time.
+pub fn Outline.is_named_by(self, log: FileId, time: FileTime) -> Bool {
+  @namers.get(log) is some(namers) and namers.any(namer => not namer.naming.is_later_than(time))
+}
+
 // The step that wrote a log's last attempt, which starts `start` bytes in.
 pub data Author {
   file: FileId,

@@ -1,0 +1,74 @@
+#!/bin/sh
+# Starts the next run in the same folder, on a real disk, also while the follower is held up.
+set -e
+. "$(dirname "$0")/helpers.sh"
+
+begin_again() {
+  case $1 in
+    emptied) : > run.log ;;
+    replaced) rm run.log ;;
+  esac
+  echo 'unit 8' >> run.log
+}
+
+unit_8() {
+  begin_again "$1"
+  echo 'logging to flash.log' >> run.log
+  printf 'flashing unit 8\nlogging to probe.log\n' > flash.log
+  printf 'probing unit 8\n' >> probe.log
+  echo PASSED | tee -a probe.log flash.log run.log > /dev/null
+}
+
+unit_7() {
+  rm -f ./*.log
+  follow --grace 30s run.log
+  await "doesn't exist yet"
+  printf 'unit 7\nlogging to flash.log\n' > run.log
+  printf 'logging to probe.log\nERROR: no bootloader\n' > flash.log
+  echo 'probing unit 7' > probe.log
+  await 'probing unit 7'
+}
+
+for how in emptied replaced added_to; do
+  for signal in CONT STOP; do
+    unit_7
+    kill -$signal "$follower"
+    echo FAILED >> run.log
+    if [ $how = emptied ]; then
+      kill -CONT "$follower"
+      await '✘ run.log failed'
+      kill -$signal "$follower"
+    fi
+
+    unit_8 $how
+    [ $signal = CONT ] || kill -CONT "$follower"
+    expect_exit 1
+    expect_count 0 'unit 8'
+    expect_count 2 '? flash.log never finished'
+    expect_count 1 'Likely cause: flash.log:2: ERROR: no bootloader'
+  done
+
+  # A late line from before the restart counts, though it's only read afterward.
+  unit_7
+  echo FAILED >> run.log
+  await '✘ run.log failed'
+  kill -STOP "$follower"
+  echo 'ERROR: late' >> probe.log
+  sleep 0.05
+  begin_again $how
+  kill -CONT "$follower"
+  expect_exit 1
+  expect_count 1 'Likely cause: probe.log:2: ERROR: late'
+done
+
+# A finished run is overtaken while the follower waits for its reader, part way through the top log.
+rm ./*.log
+{ echo 'unit 7'; seq 100000; echo FAILED; } > run.log
+{ "$PROGRAM" --idle 60s run.log || echo "exit $?"; } | {
+  head -n 10 > /dev/null
+  unit_8 emptied
+  cat > out
+}
+expect_count 0 'unit 8'
+expect_count 1 'run.log has been reused by the next run'
+expect_count 1 'exit 1'
