@@ -19,6 +19,7 @@ import ./ledger { FileId, Ledger }
 import ./lines { Line }
 import ./lookout { Lookout }
 import ./marks { Chunk, Mark }
+import ./skim { Remainder }
 import ./steps { Ending, Label }
 import ./survey { Survey }
 import ./tail { Tail }
@@ -111,7 +112,7 @@ pub type Follower {
   lookahead: Lookahead = Lookahead {},
   lookahead_round: Int = 0,
   next_run: Lookahead = Lookahead {},
-  authors: Map<FileId, Author> = Map(),  // of the logs that a later step has taken
+  findings: Map<FileId, Finding> = Map(),
   rounds: Int = 0,
   last_id: Int = 0,
   nesting: Int = 0,                       // how many steps are in the middle of a mention

@@ -5,24 +5,28 @@ part of follower
 // An outline that was read when all that's older than `as_of` had been written.
 type Lookahead { outline: Outline = Outline.empty(), as_of: FileTime = long_ago }
 
+// The later step that takes a log, if any does, for as long as the log looks like this.
+type Finding { look: io.Stat, author: Author? }
+
 // Whether the opening starts at lines that another step wrote.
 fn Follower.is_another_steps(edit self, id: LeadId, opening: Opening) -> Bool {
   owner = @leads[id].owner else return false
   look = opening.look
-  if @authors.get(opening.file_id)?.look != look {
-    @authors.swap_remove(opening.file_id)
+  if @findings.get(opening.file_id)?.look != look {
+    @findings.swap_remove(opening.file_id)
     if not (@is_behind() and @has_ended_before(owner, look.modified)) { return false }
 
     @read_ahead(look.modified)
     line = @leads[id].announced_line()
-    author = @lookahead.outline.later_author(opening.file_id, @steps[owner].file, line)
-    @authors[opening.file_id] = author else return false
+    later = @lookahead.outline.later_author(opening.file_id, look, @steps[owner].file, line)
+    @findings[opening.file_id] = Finding { look, author: later }
   }
 
+  author = @findings[opening.file_id].author else return false
   if @as_author(id, opening.file_id) is not none { return false }
 
   // Earlier attempts go to the steps in the order that they name the log, if it was there by then.
-  opening.tail.mark.size >= @authors[opening.file_id].start
+  opening.tail.mark.size >= author.start
     or (opening.file_id.birth(look.modified) is some(born) and @has_ended_before(owner, born))
 }
 
@@ -40,11 +44,29 @@ fn Follower.read_ahead(edit self, time: FileTime) {
 
   @lookahead_round = @rounds
   @lookahead.as_of = dating.surely_past()
-  skim = @top_lookout().skim_run(@settings.conventions) catch _ { return }
-  if @emptied_after() is not none { return }
-
   run = @leads[top].steps.last() else panic("every step is below the top log's")
-  @lookahead.outline.read(skim, @steps[run].real, @allowed, @scope(@steps[run].times.floor))
+  scope = outline.Scope { ..@scope(@steps[run].times.floor), remainders: @remainders() }
+  rest = scope.remainders.get(@steps[run].file)
+  skim = @top_lookout().skim_run(rest, @settings.conventions) catch _ { return }
+  if @emptied_after() is none {
+    @lookahead.outline.read(skim, @steps[run].real, @allowed, scope)
+  }
+}
+
+// Leaves out the branches that have been released, so that a long run isn't read again and again.
+fn Follower.remainders(self) -> Map<FileId, Remainder> {
+  var remainders = Map<FileId, Remainder>()
+  for _, step in @steps {
+    :reading(tail) = step.state else continue
+
+    start = tail.batch_start
+    announcements = step.leads.filter_map((_, lead) => @leads[lead].announcement)
+    earlier =
+      announcements.filter(line => line.number <= start.lines).sorted_by(line => line.number)
+    remainders[step.file] = Remainder { start, earlier }
+  }
+
+  remainders
 }
 
 fn Follower.scope(self, floor: FileTime) -> outline.Scope {
@@ -53,7 +75,7 @@ fn Follower.scope(self, floor: FileTime) -> outline.Scope {
 
 // Returns what's being kept in this file for the lead's step, if anything is.
 fn Follower.as_author(self, id: LeadId, file: FileId) -> read Author? {
-  author = try @authors.get(file)
+  author = try (try @findings.get(file)).author
   owner = try @leads[id].owner
   is_own = @steps[owner].file == author.file and @leads[id].announced_line() > author.lines_before
   if is_own { author } else { none }

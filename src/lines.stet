@@ -11,7 +11,7 @@ const escape: u8 = 0x1b
 const bell: u8 = 0x07
 
 // Holds the start of a line until the rest of it has been written.
-pub type Splitter { pending: List<u8> = [], pub readonly lines_ended: Int }
+pub type Splitter { pub readonly pending: List<u8> = [], pub readonly lines_ended: Int }
 
 // `lines_before` is the number of lines in the file before the first byte that will be given.
 pub fn Splitter.new(lines_before: Int) -> Splitter { Splitter { lines_ended: lines_before } }

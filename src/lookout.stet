@@ -12,7 +12,7 @@ import ./lines
 import ./marks { Mark }
 import ./restarts { How, Restart }
 import ./scanning { Position }
-import ./skim { Skim }
+import ./skim { Remainder, Skim }
 
 pub type Lookout {
   path: Text,
@@ -91,8 +91,8 @@ fn Lookout.narrowed(self, restart: Restart, places: Allowed, rules: Conventions)
 }
 
 // Returns the top log as far as the run's end.
-pub fn Lookout.skim_run(self, rules: Conventions) -> Skim {
-  var skim = Skim.of(@file, @start, rules)
+pub fn Lookout.skim_run(self, rest: Remainder?, rules: Conventions) -> Skim {
+  var skim = Skim.of(@file, rest else Remainder { start: @start }, rules)
   skim.parts.truncate(1)
   skim
 }
@@ -100,10 +100,10 @@ pub fn Lookout.skim_run(self, rules: Conventions) -> Skim {
 // Returns all that the top log has had since.
 pub fn Lookout.skim_next_run(self, places: Allowed, rules: Conventions) -> Skim {
   if @restart?.how is not some(:added_to) {
-    return Skim.of(places.open(allowed.resolve(@path).real), Position {}, rules)
+    return Skim.of(places.open(allowed.resolve(@path).real), Remainder {}, rules)
   }
 
-  var skim = Skim.of(@file, @start, rules)
+  var skim = Skim.of(@file, Remainder { start: @start }, rules)
   skim.parts.remove_range(0, min(skim.parts.size, 1))
   skim
 }

@@ -791,6 +791,18 @@ test "a shared log goes to its writer if the follower joins before the run's end
   })
 }
 
+test "a later step is found that was announced long before it's read" with scenarios {
+  play(() => {
+    say("top.log", "logging to gripper.log\n{"waiting\n".repeat(10_000)}logging to arm.log")
+    say("arm.log", "{"working\n".repeat(10_000)}logging to power.log\nPASSED")
+    say("gripper.log", "logging to power.log")
+    say("power.log", "PASSED\nERROR: gripper rail at 3 V\nFAILED")
+    say("gripper.log", "FAILED")
+    say("top.log", "FAILED")
+    expect trace_of(start("-q")).ends_with("power.log #2:2: ERROR: gripper rail at 3 V")
+  })
+}
+
 // ## The next run in the same folder
 
 fn start_unit_7() -> HostProcess {

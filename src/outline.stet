@@ -6,11 +6,15 @@ import ./allowed { Allowed }
 import ./authorship { Naming, Span }
 import ./conventions { Conventions }
 import ./ledger { FileId }
-import ./scanning { Position }
-import ./skim { Part, Skim }
+import ./skim { Part, Remainder, Skim }
 
 // How mentions lead to logs. One that was last written before `floor` isn't the run's.
-pub data Scope { conventions: Conventions, base: Text?, floor: FileTime }
+pub data Scope {
+  conventions: Conventions,
+  base: Text?,
+  floor: FileTime,
+  remainders: Map<FileId, Remainder> = Map(),  // of the logs that needn't be read from their start
+}
 
 // A step is known by its log, and the number of lines there before its own.
 type Namer { file: FileId, lines_before: Int, has_passed: Bool, is_retried: Bool, naming: Naming }
@@ -52,7 +56,9 @@ pub fn Outline.read(edit self, top: Skim, top_real: Str, places: Allowed, scope:
     @skims[id] = if take known.swap_remove(id) is some(last) and last.look == look {
       last
     } else {
-      Skim.of(file, Position {}, scope.conventions) catch _ { continue }
+      Skim.of(file, scope.remainders.get(id) else Remainder {}, scope.conventions) catch _ {
+        continue
+      }
     }
 
     parents[id] = visit.namer.file
@@ -132,12 +138,13 @@ pub data Author {
   is_retried: Bool,  // it announces the log more than once
   start: Size,
   is_surely_an_attempt: Bool,
-  look: io.Stat,  // of the log, when this was worked out
 }
 
 // Returns the later step that takes this log from the step that names it at that line of that file.
-pub fn Outline.later_author(self, log: FileId, file: FileId, line: Int) -> Author? {
+pub fn Outline.later_author(self, log: FileId, look: io.Stat, file: FileId, line: Int) -> Author? {
   skim = try @skims.get(log)
+  if skim.look != look { return none }
+
   namers = try @namers.get(log)
   earlier = try namers.last_where(namer => namer.file == file and namer.lines_before < line)
   namings = namers.map(namer => namer.naming)
@@ -149,7 +156,6 @@ pub fn Outline.later_author(self, log: FileId, file: FileId, line: Int) -> Autho
     is_retried: later.is_retried,
     start: attempt.start.bytes,
     is_surely_an_attempt: attempt.is_surely_an_attempt,
-    look: skim.look,
   }
 }
 

@@ -29,9 +29,16 @@ pub data Skim {
   last_line: Int = 0,  // its number, even if it's blank
 }
 
-pub fn Skim.of(file: io.File, start: Position, rules: Conventions) -> Skim {
+// `earlier` has any lines from before `start` that still matter, in their order. They count as part
+// of the attempt that goes on there.
+pub data Remainder { start: Position = Position {}, earlier: List<Line> = [] }
+
+pub fn Skim.of(file: io.File, rest: Remainder, rules: Conventions) -> Skim {
   var skim = Skim { file: FileId.of(file), look: file.stat() }
-  var scanner = Scanner.new(start), part_start = start
+  var scanner = Scanner.new(rest.start), part_start = rest.start
+  if rest.earlier.first() is some(line) { part_start.lines = line.number - 1 }
+  for line in rest.earlier { _ = skim.add(line, part_start, rules) }
+
   scanner.read_to(file, skim.look.size, (line, after) => {
     if skim.add(line, part_start, rules) { part_start = after }
   })

@@ -4,7 +4,7 @@ with Fs, Disk, FileInfo, FileControl = FakeDisk.new()
 
 fn skim(text: Str) -> Skim {
   Fs.files["a.log"] = copy text.bytes
-  Skim.of(io.open("a.log"), Position {}, Conventions {})
+  Skim.of(io.open("a.log"), Remainder {}, Conventions {})
 }
 
 // Puts a bar before each part, and a question mark too if it may not be an attempt.

@@ -15,6 +15,7 @@ pub type Tail {
   pub readonly mark: Mark,
   modified: system.FileTime,  // when the mark was last moved
   splitter: Splitter,
+  pub readonly batch_start: Position,  // of the lines that were last taken in
 }
 
 pub type Progress =
@@ -24,16 +25,19 @@ pub type Progress =
   | rewritten
 
 pub fn Tail.new(take file: io.File, mark: Mark, lines_before: Int) -> Tail {
-  Tail { file, mark, modified: dating.long_ago, splitter: Splitter.new(lines_before) }
+  batch_start = Position { bytes: mark.size, lines: lines_before }
+  Tail { file, mark, modified: dating.long_ago, splitter: Splitter.new(lines_before), batch_start }
 }
 
 pub fn Tail.skip_to(edit self, mark: Mark, lines_before: Int) {
   @mark = mark
   @splitter = Splitter.new(lines_before)
+  @batch_start = @position()
 }
 
+// Returns where the next line starts.
 pub fn Tail.position(self) -> Position {
-  Position { bytes: @mark.size, lines: @splitter.lines_ended }
+  Position { bytes: @mark.size - @splitter.pending.size, lines: @splitter.lines_ended }
 }
 
 pub fn Tail.bookmark(self) -> Bookmark {
@@ -55,6 +59,7 @@ pub fn Tail.take_in(
   conventions: Conventions,
 ) -> Progress {
   chunk = fetched else return :rewritten
+  @batch_start = @position()
   bytes = chunk.new_bytes()
   var found = List<Line>(), at: Size = 0, verdict: Verdict? = none
   while at < bytes.size and verdict is none {

@@ -29,3 +29,17 @@ printf 'ERROR: at the bottom\nFAILED\n' > deep/5001.log
 follow -q deep/1.log
 expect_exit 1
 expect_count 1 'Likely cause: 5001.log:1: ERROR: at the bottom'
+
+# Every step adds to one log, which is last written after all of them have ended.
+mkdir shared
+for step in $(seq 20000); do
+  echo "log: $step.log"
+  printf 'log: power.log\nPASSED\n' > "shared/$step.log"
+  echo PASSED >> shared/power.log
+done > shared/top.log
+sleep 0.05
+echo 'powering down' >> shared/power.log
+echo PASSED >> shared/top.log
+follow -q shared/top.log
+expect_exit 0
+expect_count 40001 '✔'
