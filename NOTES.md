@@ -1,15 +1,12 @@
 # Notes
 
 ## Open questions
-- **What do the logs look like?** SPEC.md gives no format, so README.md's is a guess, with options
-  to change it. A parent that copies a child's end line into its own log, as `tee` does, ends there.
-- **What is a relative path relative to?** A log doesn't say where its script ran, so it's taken
-  from the folder of the log that mentions it.
-- **Can each run get a new top log or folder?** Rule 2 rests on file times, and a top log that was
-  emptied in place doesn't say when its run began. If the follower also starts after a step was
-  announced, that step's log may be an earlier run's. While the run goes on, such a log is held back
-  until it changes, is open for writing or a step above it ends, and is then shown with a caveat.
-  For a run that's over, the account says what time it assumed. `--next` or `--since` settles it.
+- **How is a reference told from a reuse?** If a helper writes late, while a later step that names
+  its log is running, the file times are just those of that step reusing the log. Going by them would
+  break rule 8, so the mention's words decide: it only refers if "see", "saving", "saved",
+  "archiving", "archived", "copying", "copied", "uploading" or "uploaded" comes before the name,
+  unless it's a retry, the name follows "to" or "into", or every step names the log that way. A
+  reference in other words does take the log. Are those the rig's words?
 
 ## Rules that must always hold
 1. Nothing outside the allowed folders is opened, whatever a log says and wherever a link leads.
@@ -18,6 +15,9 @@
 4. A log that's mentioned is followed as soon as it has something new, and its lines are in order.
 5. A failure is traced to the deepest step involved, and never to a step that passed.
 6. A finished branch holds no open files, so a long run doesn't use them up.
+7. A step is never shown with lines that file times show to be another step's.
+8. A later step that only refers to a log never takes it from the step that wrote it.
+9. The next run in the same folder never changes the last run's trace.
 
 ## Other rules
 Allowed folders:
@@ -31,6 +31,11 @@ Old and new contents:
 - Contents are old if an attempt has had them, or if they were last written before the announcing
   step's log was made. For a step that's announced while the follower runs, so are those from before
   it came. `--next` needs the disk's clock to agree with this machine's.
+- A top log that was emptied in place doesn't say when its run began. If the follower also starts
+  after a step was announced, that step's log may be an earlier run's. While the run goes on, such a
+  log is held back until it changes, is open for writing or a step above it ends, and is then shown
+  with a caveat. For a run that's over, the account says what time it assumed. `--next` or `--since`
+  settles it.
 - In doubt, lines go to the earlier attempt or are left out. That happens to the first lines of a
   retry that appends after a crash, and to a quick rewrite that starts with all of the old bytes.
 - A file that's only touched has nothing new. One that's rewritten with the same bytes has.
@@ -39,9 +44,32 @@ Old and new contents:
 - An earlier run's log looks new if it's touched or added to before the follower has noted its end.
 - Lines that are overwritten before the follower looks are lost. It looks within some 5 ms of a
   change, or 200 ms on a disk that gives no notice.
+- A parent that copies a child's end line into its own log, as `tee` does, ends there.
 - Lines after an end line are shown as "(after its end)". If another end line follows, they count as
   an attempt, unless they only repeat a failure.
-- If a top log holds several runs, the last is followed.
+- If a top log holds several runs, the last is followed. Another run has begun after an end line
+  if a first line or an announcement is repeated, apart from digits, or at an end line that differs
+  or follows a new mention.
+
+A path that several steps name, when the follower comes to it late:
+- A step runs from when its log was made, if the disk says, until that log's last write. With no end
+  line, it runs until its parent ends. A mention on a log's last line has that log's time.
+- Of several later steps that fit, the first gets the log. One that wrote nothing from then on comes
+  after the others.
+- Earlier attempts in the log go to the steps in the order that they name it, but not to a step that
+  had ended before the log was made. A step that gets one has no notice.
+- Lines that are added to an attempt with no end line make one attempt with it.
+- Last lines that follow an end line, and have no error or new verdict, go with the attempt before
+  them if the earlier step passed and the later one ended as that attempt did. Otherwise they're all
+  that the later step gets.
+
+The next run:
+- The follower stops as soon as it has begun. A step that's cut off has never finished.
+- If both runs' writes come between two looks, a log's unread lines count only if they may be from
+  before the restart, and the next run hasn't named that log.
+- An end line that's emptied away before the follower looks is lost, and the next run is followed as
+  a retry. If the end had been seen, the run keeps its verdict, and a notice names any log that the
+  next run got to first.
 
 The tree:
 - A log goes under the step that announced it last before its contents began.
