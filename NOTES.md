@@ -59,9 +59,9 @@ A path that several steps name, when the follower comes to it late:
 - Earlier attempts in the log go to the steps in the order that they name it, but not to a step that
   had ended before the log was made. A step that gets one has no notice.
 - Lines that are added to an attempt with no end line make one attempt with it.
-- Last lines that follow an end line, and have no error or new verdict, go with the attempt before
-  them if the earlier step passed and the later one ended as that attempt did. Otherwise they're all
-  that the later step gets.
+- Last lines that follow an end line may only be cleaning up, unless they have an error or a new
+  verdict, or begin as the log does. They go with the attempt before them if the earlier step passed
+  and the later one ended as that attempt did. Otherwise they're all that the later step gets.
 
 The next run:
 - The follower stops as soon as it has begun. A step that's cut off has never finished.

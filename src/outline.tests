@@ -61,6 +61,7 @@ test "cleaning up doesn't cut the later step off from its helper's failure" {
 
 test "an attempt that may be the earlier step's stays with it" {
   expect taken("PASSED", "FAILED", "PASSED\nmeasuring") == "measuring"
+  expect taken("PASSED", "FAILED", "visit 0\nFAILED\nvisit 1\nFAILED") == "visit 1\nFAILED"
   expect taken("FAILED", "FAILED", "FAILED\nmeasuring") == "measuring"
   expect taken("PASSED", "FAILED", "FAILED\nERROR\nFAILED") == "ERROR\nFAILED"
 }

@@ -26,6 +26,7 @@ pub data Skim {
   file: FileId,
   look: io.Stat,
   parts: List<Part> = [],
+  first_wording: Text = "",
   last_line: Int = 0,  // its number, even if it's blank
 }
 
@@ -53,8 +54,12 @@ fn Skim.add(edit self, line: Line, part_start: Position, rules: Conventions) -> 
   @last_line = line.number
   if line.text.is_empty() { return false }
 
+  // Another attempt tends to begin as the first did.
   if @parts.last()?.start != part_start {
-    @parts.push(Part { start: part_start, is_surely_an_attempt: @parts.is_empty() })
+    wording = conventions.wording(line.text)
+    if @parts.is_empty() { @first_wording = wording }
+    is_alike = wording == @first_wording and rules.verdict(line.text) is none
+    @parts.push(Part { start: part_start, is_surely_an_attempt: @parts.is_empty() or is_alike })
   }
 
   follows_a_failure = @parts.get(@parts.size - 2)?.verdict == Verdict.failed

@@ -28,6 +28,11 @@ test "cleaning up and a repeated failure may not be attempts, unless they have a
   expect cut_up("FAILED\nERROR\nFAILED\nERROR") == "|FAILED\n|ERROR\nFAILED\n|ERROR"
 }
 
+test "lines that begin as the first attempt did are an attempt" {
+  expect cut_up("try 1\nFAILED\ntry 2\nFAILED") == "|try 1\nFAILED\n|try 2\nFAILED"
+  expect cut_up("FAILED\nFAILED") == "|FAILED\n|?FAILED"
+}
+
 test "a part's mentions of one path are summed up" {
   mentions = skim("see b.log\nlog: c.log\nlog: b.log\nlog: c.log\nsee d.log\n").parts[0].mentions
   expect mentions.map(
