@@ -9,7 +9,6 @@ import tasks
 import ./account { Account, Notice }
 import ./alarm { Alarm }
 import ./allowed { Allowed }
-import ./outline { Author, Outline }
 import ./blame { Chain }
 import ./conventions { Conventions, Verdict }
 import ./dating { Times, long_ago }
@@ -19,6 +18,7 @@ import ./ledger { FileId, Ledger }
 import ./lines { Line }
 import ./lookout { Lookout }
 import ./marks { Chunk, Mark }
+import ./outline { Author, Outline }
 import ./skim { Remainder }
 import ./steps { Ending, Label }
 import ./survey { Survey }
@@ -73,7 +73,7 @@ type Step {
   first_round: Int,
   times: Times,                    // for the logs that it mentions
   caught_up: FileTime = long_ago,  // its unread lines were written at this time or later
-  ended_by: FileTime? = none,      // if an end line may have come, here or above, by that time
+  ended_by: FileTime? = none,      // it or a step above it may have ended by then
   state: State,
   announcement: Line?,
   excerpt: Excerpt = Excerpt.new(),
@@ -107,10 +107,10 @@ pub type Follower {
   leads: Map<LeadId, Lead> = Map(),
   steps: Map<StepId, Step> = Map(),
   ledger: Ledger = Ledger.new(),
-  uses: Map<Text, PathUse> = Map(),  // by real path
-  lookout: Lookout? = none,          // on the top log's latest attempt
-  lookahead: Lookahead = Lookahead {},
-  lookahead_round: Int = 0,
+  uses: Map<Text, PathUse> = Map(),     // by real path
+  lookout: Lookout? = none,             // on the top log's latest attempt
+  lookahead: Lookahead = Lookahead {},  // through this run
+  lookahead_round: Int = 0,             // when that was last read
   next_run: Lookahead = Lookahead {},
   findings: Map<FileId, Finding> = Map(),
   rounds: Int = 0,
@@ -184,7 +184,7 @@ pub fn Follower.round(edit self) -> Bool {
     if @leads.has(id) { @release_if_finished(id, began_at) }
   }
 
-  // A log that never stops talking mustn't keep a finished run open.
+  // A log that never stops talking mustn't keep a finished run open, and neither may the next run.
   if is_past_late_lines and not @has_begun_a_step { @close(top) }
 
   @is_over = @top_ended_at is not none and @leads[top].steps.is_empty()

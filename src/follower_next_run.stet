@@ -10,7 +10,7 @@ fn Follower.top_lookout(self) -> read Lookout {
   @lookout else panic("a step has begun at the top log")
 }
 
-// Whether a log that looks like this may have been written since the next run began, as it has.
+// Once there is a next run, says whether a log that looks like this may be from after its start.
 fn Follower.is_overtaken(edit self, file: FileId, look: io.Stat) -> Bool {
   restart = copy @top_lookout().restart else panic("there's a next run")
   match restart.side_of(look.modified) {

@@ -33,7 +33,7 @@ fn Follower.is_another_steps(edit self, id: LeadId, opening: Opening) -> Bool {
 // Whether there may be steps that the follower has yet to hear of.
 fn Follower.is_behind(self) -> Bool { @nesting > 0 or @stirred_count > 1 }
 
-// This only says whether it's worth reading ahead, and may be wrong about a log that's half read.
+// A step whose log is only half read counts as ended, so that the outline is asked.
 fn Follower.has_ended_before(self, id: StepId, time: FileTime) -> Bool {
   @steps[id].ended_by is some(end) and end < time
 }
@@ -99,5 +99,6 @@ fn Follower.is_short_of_kept_attempt(self, id: StepId) -> Bool {
   step.state is :ended(ending, _)
     and ending.is_verdict
     and not author.is_retried
-    and @ledger.bookmarks[step.file].mark.size <= author.start
+    and @ledger.bookmarks.get(step.file) is some(bookmark)
+    and bookmark.mark.size <= author.start
 }
