@@ -46,9 +46,11 @@ pub fn Outline.read(edit self, top: Skim, top_real: Str, places: Allowed, scope:
     if not visit.was_put_off { @namers.get_or_insert(id, []).push(visit.namer) }
     if parents.has(id) or look.modified < scope.floor { continue }
 
-    // A log that outlasted this step may belong below another, which it may even name.
+    // A log that outlasted this step, or is only referred to, may belong below another step, which
+    // it may even name.
     span = visit.namer.naming.span
-    if not visit.was_put_off and span.ended_by is some(end) and end < look.modified {
+    is_outlasted = span.ended_by is some(end) and end < look.modified
+    if not visit.was_put_off and (is_outlasted or visit.namer.naming.only_refers) {
       visits.push_back(Visit { ..visit, was_put_off: true })
       continue
     }

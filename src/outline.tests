@@ -40,7 +40,7 @@ test "a log isn't taken by itself, or by a step below it" {
 
 test "a log may name the step that it was written for" {
   logs = [("a", "x.log\nPASSED"), ("x", "for b.log"), ("b", "x.log\nFAILED")]
-  expect author(two_steps, logs) == ("b", "for b.log")
+  expect author(each(two_steps, "a.log\nsee x.log\nb.log\nFAILED"), logs) == ("b", "for b.log")
 }
 
 test "a step with no end line has ended when its parent has" {
