@@ -66,7 +66,8 @@ A path that several steps name, when the follower comes to it late:
 The next run:
 - The follower stops as soon as it has begun. A step that's cut off has never finished.
 - If both runs' writes come between two looks, a log's unread lines count only if they may be from
-  before the restart, and the next run hasn't named that log.
+  before the restart, and the next run hasn't named that log. An empty log counts only if it's older
+  than the restart and nobody has it open for writing, since it keeps its time while it's emptied.
 - An end line that's emptied away before the follower looks is lost, and the next run is followed as
   a retry. If the end had been seen, the run keeps its verdict, and a notice names any log that the
   next run got to first.

@@ -11,13 +11,20 @@ fn Follower.top_lookout(self) -> read Lookout {
 }
 
 // Once there is a next run, says whether a log that looks like this may be from after its start.
-fn Follower.is_overtaken(edit self, file: FileId, look: io.Stat) -> Bool {
+fn Follower.is_overtaken(edit self, real: Str, file: FileId, look: io.Stat) -> Bool {
   restart = copy @top_lookout().restart else panic("there's a next run")
   match restart.side_of(look.modified) {
-    :before => false
+    :before => @may_be_half_emptied(real, look)
     :doubtful => look.size == 0 or @is_named_by_next_run(file, look.modified, restart.not_before)
     :after => true
   }
+}
+
+// Linux empties a file first and sets its time afterward, which for a large one is much later. It
+// counts as open for writing until then, so the second look has to come last.
+fn Follower.may_be_half_emptied(self, real: Str, look: io.Stat) -> Bool {
+  if look.size > 0 { return false }
+  @allowed.has_writer(real) != false or (allowed.look(real) catch _ { none }) != look
 }
 
 // Whether the next run may have named this log by the time that it was written.
@@ -50,8 +57,8 @@ fn Follower.ending_by_next_run(edit self, id: StepId, fetched: Chunk?) -> Ending
 
   if not @has_next_run() { return none }
 
-  (file, look) = (@steps[id].file, @tail(id).file.stat())
-  if fetched is none or @is_overtaken(file, look) { :unfinished } else { none }
+  (real, file, look) = (@steps[id].real, @steps[id].file, @tail(id).file.stat())
+  if fetched is none or @is_overtaken(real, file, look) { :unfinished } else { none }
 }
 
 // Returns the run's verdict, if the next run has emptied its top log.

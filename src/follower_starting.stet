@@ -51,7 +51,7 @@ fn Follower.try_one_step(edit self, id: LeadId) -> StepId? {
     return none
   }
 
-  if id != top and @has_next_run() and @is_overtaken(opening.file_id, opening.look) {
+  if id != top and @has_next_run() and @is_overtaken(opening.real, opening.file_id, opening.look) {
     if @leads[id].is_awaited and @leads[id].notice is none { @give_notice(id, :next_runs) }
     @leads[id].is_retired = true
     return none

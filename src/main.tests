@@ -840,6 +840,23 @@ test "the next run stays out of the one that's followed" with scenarios {
   })
 }
 
+test "a log that the next run is still emptying isn't a retry" with scenarios {
+  how = each(Reuse.all)
+  play(() => {
+    process = start("--grace 1m")
+    say("top.log", "unit 7\nlogging to arm.log")
+    say("arm.log", "logging to elbow.log")
+    say("elbow.log", "ERROR: encoder stalled")
+    say("arm.log", "FAILED")
+    say("top.log", "FAILED")
+    process.signal(:stop)
+    reuse(how, "top.log", "unit 8\nlogging to arm.log\n")
+    scene.empty_slowly("arm.log", process)
+    expect trace_of(process).ends_with("Likely cause: elbow.log:1: ERROR: encoder stalled")
+    expect not process.stdout().contains("#2")
+  })
+}
+
 test "a finished run that was just opened isn't mixed with the next" with scenarios {
   play(() => {
     say("top.log", "logging to flash.log\nlogging to flash.log")
@@ -1111,7 +1128,7 @@ test "however hurried, no line is shown twice, out of order or under a later att
   }
 }
 
-data NextRun { top: Reuse, is_at_once: Bool, moves: List<(Script, Action, Haste)> }
+data NextRun { top: Reuse, is_at_once: Bool, clears: Script?, moves: List<(Script, Action, Haste)> }
 
 // Follows a run that fails. Returns the rows of its account in any order, and its trace.
 fn run_before(moves: [(Script, Action)], next: NextRun?) -> (List<Text>, Text) {
@@ -1126,6 +1143,7 @@ fn run_before(moves: [(Script, Action)], next: NextRun?) -> (List<Text>, Text) {
     if next is some(run) {
       if run.top is :truncating or not run.is_at_once { pause() }
       reuse(run.top, "top.log", "unit 8\n")
+      if run.clears is some(script) { scene.empty_slowly("{script.name}.log", process) }
       robot.running = Set()
       for (script, action, haste) in run.moves { robot.perform(script, action, haste.gap) }
     }

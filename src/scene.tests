@@ -2,6 +2,7 @@
 import file_details
 import io
 import system
+import tasks
 import server/scenarios { HostProcess, main_host }
 import ./allowed
 
@@ -35,6 +36,20 @@ pub fn rewrite(name: Str, text: Str) {
     file = io.open_to_write(in_run(name))
     file.resize(0)
     file.add(text)
+  })
+}
+
+// Like `> name` for a large file, which Linux makes empty well before it sets the time. The
+// follower goes on in between, if it was stopped.
+pub fn empty_slowly(name: Str, follower: HostProcess) {
+  act(() => {
+    file = io.open_to_write(in_run(name))
+    last_written = file.stat().modified
+    file.resize(0)
+    file_details.set_times(in_run(name), last_written, last_written)
+    follower.signal(:cont)
+    _ = tasks.sleep(300ms)
+    file.resize(0)
   })
 }
 

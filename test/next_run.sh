@@ -72,3 +72,40 @@ rm ./*.log
 expect_count 0 'unit 8'
 expect_count 1 'run.log has been reused by the next run'
 expect_count 1 'exit 1'
+
+# Emptying a large log takes a while, and until it's done the log is empty but has its old time.
+seq -f '%08g reading the arm, and all is as it should be' 200000 > readings
+for how in emptied added_to emptied added_to; do
+  rm ./*.log
+  follow -q --grace 30s run.log
+  await "doesn't exist yet"
+  printf 'unit 7\nlogging to arm.log\n' > run.log
+  dd if=readings of=arm.log bs=4096 status=none
+  echo 'logging to elbow.log' >> arm.log
+  echo 'ERROR: encoder stalled' > elbow.log
+  echo FAILED >> arm.log
+  sleep 0.05
+  echo FAILED >> run.log
+  await '✘ arm.log failed'
+  await '✘ run.log failed'
+  sleep 0.1
+  begin_again $how
+  echo 'logging to arm.log' >> run.log
+  : > arm.log
+  expect_exit 1
+  expect_count 0 '#2'
+  expect_count 1 'Likely cause: elbow.log:1: ERROR: encoder stalled'
+done
+
+# An empty log that nobody is emptying is still the run's own.
+unit_7
+echo 'logging to hung.log' >> run.log
+await "hung.log doesn't exist yet"
+kill -STOP "$follower"
+: > hung.log
+echo FAILED >> run.log
+sleep 0.05
+begin_again replaced
+kill -CONT "$follower"
+expect_exit 1
+expect_count 1 '? hung.log never finished'
