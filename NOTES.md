@@ -74,7 +74,9 @@ The next run:
 
 The tree:
 - A log goes under the step that announced it last before its contents began.
-- A retry ends what's left of the last attempt's branch.
+- A retry ends what's left of the last attempt's branch. First that branch's logs are read, even
+  those that the follower hadn't begun on. Such a log's last attempt is left for the retry if the
+  retry announces it, directly or further down, and file times don't show it to be older than that.
 - When a step has ended, a child with no end line is released once it has been quiet for the grace
   period and nobody has it open for writing. When the top log has ended, all get one grace period.
 - A failed step's path is watched for an unannounced retry while its parent runs. A passed step's is

@@ -17,6 +17,13 @@ pub data Naming {
 
 pub fn Naming.is_later_than(self, time: FileTime) -> Bool { @named_at is some(at) and at > time }
 
+// Whether this mention is in its log's last attempt, and may have come before the write.
+pub fn Naming.may_have_led_to(self, written: FileTime) -> Bool {
+  @span.heard_at is not none
+    and not @is_later_than(written)
+    and not (@span.began is some(start) and start > written)
+}
+
 // Without a known start, a step that ended in the same tick may have begun in it, too.
 fn Span.was_running_at(self, time: FileTime) -> Bool {
   if @began is some(start) and start >= time { return false }

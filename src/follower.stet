@@ -19,13 +19,14 @@ import ./lines { Line }
 import ./lookout { Lookout }
 import ./marks { Chunk, Mark }
 import ./outline { Author, Outline }
-import ./skim { Remainder }
+import ./scanning { Position }
+import ./skim { Remainder, Skim }
 import ./steps { Ending, Label }
 import ./survey { Survey }
 import ./tail { Tail }
 
 part follower_joining, follower_mentions, follower_starting, follower_reading, follower_releasing
-part follower_sharing, follower_next_run
+part follower_retrying, follower_sharing, follower_next_run
 
 pub data Settings {
   top: Text,         // an absolute path
@@ -50,8 +51,9 @@ type Lead {
   owner: StepId?,  // none for the top log
   path: Text,      // absolute, with its links unresolved
   label: Label,
-  announcement: Line?,  // the latest
-  announced: FileTime,  // that was written at this time or later
+  announcement: Line?,        // the latest
+  announced: FileTime,        // that was written at this time or later
+  only_refers: Bool = false,  // by the words that first named it
   times: Times,
   priority: Int,               // higher for a later announcement
   active_at: MonotonicTime,    // when it was mentioned, or last had something new
@@ -113,9 +115,10 @@ pub type Follower {
   lookahead_round: Int = 0,             // when that was last read
   next_run: Lookahead = Lookahead {},
   findings: Map<FileId, Finding> = Map(),
+  retries: List<Retry> = [],  // those that are being made way for, outermost first
   rounds: Int = 0,
   last_id: Int = 0,
-  nesting: Int = 0,                       // how many steps are in the middle of a mention
+  nesting: Int = 0,                       // how many mentions and retries are under way
   stirred_count: Int = 0,                 // how many leads had changed, in this round
   has_begun_a_step: Bool = false,         // in this round
   top_ended_at: MonotonicTime? = none,    // when the top log gave its verdict
@@ -229,6 +232,15 @@ fn Follower.status(self) -> Text {
 
 fn Follower.lead_ids(self) -> List<LeadId> { @leads.keys().sorted_by(id => Int(id)) }
 
+fn Follower.leads_below(self, id: LeadId) -> List<LeadId> {
+  @leads[id].steps.flat_map(step => @steps[step].leads.values())
+}
+
+// Returns none if the lead's path is missing, or can't be looked at.
+fn Follower.look_now(self, id: LeadId) -> io.Stat? {
+  allowed.look(@leads[id].path) catch _ { none }
+}
+
 // Reads on if the lead is being read. Returns true if a step might begin there.
 fn Follower.look_at(edit self, id: LeadId) -> Bool {
   if @reader(id) is some(step) {
@@ -245,8 +257,7 @@ fn Follower.look_at(edit self, id: LeadId) -> Bool {
 
 // Whether another file has taken the step's name. A file that has only lost its name is still read.
 fn Follower.is_replaced(self, id: StepId) -> Bool {
-  look = allowed.look(@leads[@steps[id].lead].path) catch _ { return false }
-  look is some(other) and not @steps[id].file.matches(other)
+  @look_now(@steps[id].lead) is some(other) and not @steps[id].file.matches(other)
 }
 
 // Returns the step that's reading this lead, if one is.

@@ -17,6 +17,7 @@ fn Follower.mention(edit self, owner: StepId, written: Str, line: Line) {
       label,
       announcement: line,
       announced,
+      only_refers: conventions.only_refers(line.text, written),
       times,
       priority: Int(id),
       active_at: Clock.monotonic(),
@@ -42,7 +43,7 @@ fn Follower.mention_again(edit self, id: LeadId, line: Line, announced: FileTime
       return
     }
 
-    @close(id)
+    @make_way_for_retry(id, announced)
   }
 
   priority = @new_id()

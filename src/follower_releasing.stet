@@ -112,7 +112,7 @@ fn Follower.close(edit self, id: LeadId) {
     if @reader(next) is some(step) { @drain(step) }
     if @reader(next) is some(step) { @cut_short(step, :unfinished) }
 
-    below = @leads[next].steps.flat_map(step => @steps[step].leads.values())
+    below = @leads_below(next)
     if below.is_empty() {
       @release_steps(next)
       if next != id { @drop(next) }

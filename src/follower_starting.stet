@@ -32,7 +32,7 @@ fn Follower.try_to_begin(edit self, id: LeadId) {
 
 // Returns the step that began, once all that's there of it has been read.
 fn Follower.try_one_step(edit self, id: LeadId) -> StepId? {
-  look = allowed.look(@leads[id].path) catch _ { none }
+  look = @look_now(id)
   opening = @find_opening(id) catch e {
     notice: Notice = match e {
       Notice(notice) => notice
@@ -124,7 +124,7 @@ fn Follower.find_opening(edit self, id: LeadId) -> Opening {
     is_undated: decision is :read_all_undated,
   }
 
-  if @is_another_steps(id, opening) {
+  if @is_for_a_retry(id, opening) or @is_another_steps(id, opening) {
     @uses[real].heir = last_heir
     fail Notice.anothers
   }
@@ -199,10 +199,10 @@ fn Follower.begin(edit self, id: LeadId, take opening: Opening) -> StepId {
   @ledger.check_out(file_id, label)
 
   // What's left of the last attempt's branch mustn't get the lines of the new one's.
-  if origin is not :afterword { @close(id) }
+  times = @times_below(@leads[id], opening, label)
+  if origin is not :afterword { @make_way_for_retry(id, times.floor) }
 
   step = StepId(@new_id())
-  times = @times_below(@leads[id], opening, label)
   edit lead = @leads[id]
   lead.steps.push(step)
   if origin is :announced { lead.is_awaited = false }

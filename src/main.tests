@@ -344,6 +344,103 @@ test "a log that's moved aside keeps its last lines, and isn't shown again" with
   })
 }
 
+// ## A retry while the follower is held up
+
+// Stops the follower while it waits for a log that arm.log has announced.
+fn held_up_waiting(announcement: Str = "logging to new/elbow.log") -> HostProcess {
+  process = start()
+  say("top.log", "logging to arm.log")
+  say("arm.log", "first try\n{announcement}")
+  process.signal(:stop)
+  process
+}
+
+fn fail_and_go_on(process: HostProcess) -> Text {
+  say("top.log", "FAILED")
+  process.signal(:cont)
+  output(process, 1)
+}
+
+// Returns the step above each of the log's lines that ends with this text.
+fn steps_above(account: Str, log: Str, text: Str) -> List<Text> {
+  var branch = List<Text>(), found = List<Text>()
+  for row in account.lines() {
+    (depth, rest) = (row.count("│ "), row.replace("│ ", ""))
+    if rest.strip_prefix("▶ ") is some(label) {
+      branch.truncate(depth)
+      branch.push(label)
+    }
+
+    if rest.starts_with(log) and rest.ends_with(text) { found.push(branch[depth - 2]) }
+  }
+
+  found
+}
+
+test "a log that was made just before its step's retry is shown, and can be blamed" with scenarios {
+  play(() => {
+    process = held_up_waiting()
+    say("new/elbow.log", "ERROR: stalled\nFAILED\ncleaning up")
+    say("top.log", "logging to arm.log")
+    shown = fail_and_go_on(process)
+    expect lines_of(shown, "new/elbow.log") == ["ERROR: stalled", "FAILED"]
+    expect lines_of(shown, "new/elbow.log (after its end)") == ["cleaning up"]
+    expect shown.ends_with("Likely cause: new/elbow.log:1: ERROR: stalled")
+  })
+}
+
+test "a log stays with its attempt if the retry only refers to it, or names it later or never"
+    with scenarios {
+  how = each(Reuse.all)
+  last_line = each("no power", "saving new/elbow.log\nno power", "logging to new/elbow.log")
+  play(() => {
+    process = held_up_waiting()
+    say("new/elbow.log", "ERROR: stalled\nFAILED")
+    say("arm.log", "FAILED")
+    say("top.log", "logging to arm.log")
+    reuse(how, "arm.log", "second try\n{last_line}\n")
+    expect steps_above(fail_and_go_on(process), "new/elbow.log", "stalled") == ["arm.log"]
+    expect not trace_of(process).contains("stalled")
+  })
+}
+
+test "a log that the retry has written is the retry's" with scenarios {
+  (how, is_made_before) = (each(Reuse.truncating, Reuse.replacing), each(true, false))
+  announcement = each("logging to new/elbow.log", "testing the elbow, see new/elbow.log")
+  play(() => {
+    process = held_up_waiting(announcement)
+    if is_made_before { say("new/elbow.log", "ERROR: stalled\nFAILED") }
+    say("top.log", "logging to arm.log")
+    reuse(how, "arm.log", "second try\n{announcement}\n")
+    pause()
+    say("new/elbow.log", "ERROR: jammed\nFAILED")
+    say("arm.log", "FAILED")
+    shown = fail_and_go_on(process)
+    expect steps_above(shown, "new/elbow.log", "jammed") == ["arm.log #2"]
+    expect steps_above(shown, "new/elbow.log", "stalled")
+      == if is_made_before { ["arm.log"] } else { [] }
+    expect trace_of(process).ends_with("ERROR: jammed")
+  })
+}
+
+test "a log isn't left for a retry that would only find it through the last attempt's lines"
+    with scenarios {
+  is_joint_read = each(true, false)
+  play(() => {
+    process = held_up_waiting("logging to joint.log")
+    if is_joint_read { process.signal(:cont) }
+    say("joint.log", "logging to elbow.log")
+    process.signal(:stop)
+    say("elbow.log", "ERROR: stalled")
+    say("top.log", "logging to arm.log")
+    rewrite(
+      "arm.log",
+      "second try\nlogging to joint.log\n{if is_joint_read { "FAILED" } else { "" }}",
+    )
+    expect steps_above(fail_and_go_on(process), "elbow.log", "stalled") == ["joint.log"]
+  })
+}
+
 // ## What earlier runs left
 
 test "--next ignores a finished run, and all that it left" with scenarios {
@@ -1220,22 +1317,6 @@ fn play_visits(visits: [Visit]) -> Map<Text, Text> {
   }
 
   writers
-}
-
-// Returns the step above each of the log's lines that ends with this text.
-fn steps_above(account: Str, log: Str, text: Str) -> List<Text> {
-  var branch = List<Text>(), found = List<Text>()
-  for row in account.lines() {
-    (depth, rest) = (row.count("│ "), row.replace("│ ", ""))
-    if rest.strip_prefix("▶ ") is some(label) {
-      branch.truncate(depth)
-      branch.push(label)
-    }
-
-    if rest.starts_with(log) and rest.ends_with(text) { found.push(branch[depth - 2]) }
-  }
-
-  found
 }
 
 test "a log's last attempt is shown once, under the step that wrote it" (visits: List<Visit>)

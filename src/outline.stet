@@ -133,6 +133,25 @@ pub fn Outline.is_named_by(self, log: FileId, time: FileTime) -> Bool {
   @namers.get(log) is some(namers) and namers.any(namer => not namer.naming.is_later_than(time))
 }
 
+// Returns where a log's last attempt starts, if mentions lead to it from the top in time to have
+// written it. References count only if `by_references` is set.
+pub fn Outline.last_attempt_of_its_own(self, log: FileId, by_references: Bool) -> Size? {
+  start = (try @skims.get(log)).parts.last_where(part => part.is_surely_an_attempt)?.start.bytes
+  var below: List<FileId> = [log], met = Set.of([log])
+  while below.pop() is some(file) {
+    // The top alone has no skim.
+    skim = @skims.get(file) else return start else 0
+    for namer in @namers[file] {
+      if namer.naming.only_refers and not by_references { continue }
+      if namer.naming.may_have_led_to(skim.look.modified) and met.add(namer.file) {
+        below.push(namer.file)
+      }
+    }
+  }
+
+  none
+}
+
 // The step that wrote a log's last attempt, which starts `start` bytes in.
 pub data Author {
   file: FileId,

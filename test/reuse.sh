@@ -49,3 +49,32 @@ expect_count 1 'never written: unused.log'
 follow later.log --since 2000-01-01T00:00:00Z
 expect_exit 1
 expect_count 1 'Likely cause: unused.log:2: FAILED'
+
+# A log is made, and its step is retried, all while the follower is held up.
+for retry in announced begun; do
+  rm -rf ./*.log new
+  follow --grace 100ms run.log
+  await "doesn't exist yet"
+  echo 'logging to arm.log' > run.log
+  echo 'logging to new/elbow.log' > arm.log
+  await "new/elbow.log doesn't exist yet"
+  kill -STOP "$follower"
+  mkdir new
+  printf 'ERROR: stalled\nFAILED\n' > new/elbow.log
+  sleep 0.05
+  echo 'logging to arm.log' >> run.log
+  if [ $retry = begun ]; then
+    rm arm.log
+    printf 'logging to new/elbow.log\nERROR: no power\nFAILED\n' > arm.log
+  fi
+
+  sleep 0.05
+  echo FAILED >> run.log
+  kill -CONT "$follower"
+  expect_exit 1
+  expect_count 1 '│ new/elbow.log: ERROR: stalled'
+  case $retry in
+    announced) expect_count 1 'Likely cause: new/elbow.log:1: ERROR: stalled' ;;
+    begun) expect_count 1 'Likely cause: arm.log #2:2: ERROR: no power' ;;
+  esac
+done

@@ -1,0 +1,83 @@
+// Ending an attempt's branch for a retry. A follower that's behind may hear of the retry before it
+// has begun on some of that branch's logs, and by then the retry may have written them, too.
+part of follower
+
+// The retry at `lead` takes nothing that was last written before `floor`.
+type Retry { lead: LeadId, floor: FileTime, ahead: Lookahead = Lookahead {} }
+
+// Reads all that the lead's last attempt left, and releases it.
+fn Follower.make_way_for_retry(edit self, id: LeadId, floor: FileTime) {
+  @retries.push(Retry { lead: id, floor })
+  @nesting += 1
+  var stack = @leads_below(id).reversed()
+  while stack.pop() is some(next) {
+    @catch_up(next)
+    stack.append(@leads_below(next).reversed())
+  }
+
+  @nesting -= 1
+  _ = @retries.pop()
+  @close(id)
+}
+
+// A log that keeps changing mustn't hold up the retry.
+fn Follower.catch_up(edit self, id: LeadId) {
+  first_look = @look_now(id)
+  while @look_at(id) and @try_one_step(id) is not none and @look_now(id) == first_look {}
+}
+
+// Whether the opening starts at lines that a retry above this lead is going to read as its own.
+fn Follower.is_for_a_retry(edit self, id: LeadId, opening: Opening) -> Bool {
+  for index in 0..@retries.size {
+    if opening.look.modified >= @retries[index].ahead.as_of {
+      @read_ahead_in_retry(index) catch _ { continue }
+    }
+
+    outline = @retries[index].ahead.outline
+    start = outline.last_attempt_of_its_own(opening.file_id, @leads[id].only_refers) else continue
+    if opening.tail.mark.size >= start { return true }
+  }
+
+  false
+}
+
+fn Follower.read_ahead_in_retry(edit self, index: Size) {
+  (id, as_of) = (@retries[index].lead, dating.surely_past())
+  scope = outline.Scope { ..@scope(@retries[index].floor), remainders: @unshown_from(id) }
+  real = allowed.resolve(@leads[id].path).real
+  file = @allowed.open(real)
+  rest = scope.remainders.get(FileId.of(file)) else Remainder {}
+  skim = Skim.of(file, rest, @settings.conventions)
+  edit ahead = @retries[index].ahead
+  ahead.outline.read(skim, real, @allowed, scope)
+  ahead.as_of = as_of
+}
+
+// What has been shown of the logs at this lead and below it isn't the retry's.
+fn Follower.unshown_from(self, id: LeadId) -> Map<FileId, Remainder> {
+  var remainders = Map<FileId, Remainder>(), stack: List<LeadId> = [id]
+  while stack.pop() is some(next) {
+    stack.append(@leads_below(next))
+    for step in @leads[next].steps {
+      if (@end_of_shown(step) catch _ { none }) is some(start) {
+        remainders[@steps[step].file] = Remainder { start }
+      }
+    }
+  }
+
+  remainders
+}
+
+// Returns how far the step's file has been shown, unless it has been rewritten since.
+fn Follower.end_of_shown(self, id: StepId) -> Position? {
+  step = @steps[id]
+  var bookmark = if step.state is :reading(tail) {
+    tail.bookmark()
+  } else {
+    copy try @ledger.bookmarks.get(step.file)
+  }
+
+  change = bookmark.change(@allowed.open(step.real), () => @allowed.has_writer(step.real))
+  :shown(lines) = bookmark.past else return none
+  if change is :rewritten { none } else { Position { bytes: bookmark.mark.size, lines } }
+}
