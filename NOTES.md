@@ -83,9 +83,9 @@ The tree:
   watched for the grace period.
 
 The trace:
-- Only a path's latest attempt can be blamed. A failed step outweighs an unfinished one with an error
-  line, which outweighs a silent one. Then the deeper chain wins, and then the failure that began
-  first, or the unfinished step that began last.
+- Of a step's attempts at one path, only the latest can be blamed. A failed step outweighs an
+  unfinished one with an error line, which outweighs a silent one. Then the deeper chain wins, and
+  then the failure that began first, or the unfinished step that began last.
 - The likely cause is the first error line of the deepest step that has failed or has such a line.
 - An excerpt has the first error with two lines on each side, the last error and the last five lines.
 

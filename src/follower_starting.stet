@@ -160,7 +160,9 @@ fn Follower.is_above(self, id: LeadId, test: fn(Step) -> Bool) -> Bool {
 fn Follower.origin_of(self, id: LeadId, opening: Opening) -> Origin {
   lead = @leads[id]
   if opening.tail.mark.size == 0 or @is_kept_attempt(id, opening) {
-    return if lead.is_awaited { :announced } else { :noticed }
+    // A log that another step had when it was announced isn't awaited, but this is its attempt.
+    is_announced = lead.is_awaited or lead.notice is some(:same_as(_))
+    return if is_announced { :announced } else { :noticed }
   }
 
   // What was added before the announcement can't be the announced attempt's.

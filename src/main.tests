@@ -3,7 +3,11 @@ import file_details
 import system
 import extra/tui
 import server/scenarios { CommandResult, HostProcess, run_command }
-import ./scene { append, lines_of, link, open_files, output, pause, rewrite, say, start, trace_of }
+import ./expected
+import ./rig { Habits, Rig }
+import ./scene {
+  Reuse, append, lines_of, link, open_files, output, pause, reuse, rewrite, say, start, trace_of,
+}
 
 fn play(scene: fn()) { scenarios.run(main, autostart: false, scene) }
 
@@ -222,13 +226,6 @@ test "a step that hung is part of the trace" with scenarios {
 
 // ## Retries
 
-type Reuse = truncating | replacing | appending
-
-fn reuse(how: Reuse, name: Str, text: Str) {
-  if how is :replacing { scene.act(() => io.remove(scene.in_run(name))) }
-  if how is :truncating { rewrite(name, text) } else { append(name, text) }
-}
-
 test "a retry gets only its own lines, however it reuses the path" with scenarios {
   (how, has_ended) = (each(Reuse.all), each(true, false))
   play(() => {
@@ -326,6 +323,24 @@ test "a path that another step reuses goes under that step" with scenarios {
     }
 
     expect trace_of(process).ends_with("Likely cause: motor.log #2:2: FAILED")
+  })
+}
+
+test "a step that took over another's path may crash, and its retry is a new attempt"
+    with scenarios {
+  play(() => {
+    process = start()
+    say("top.log", "log: left.log\nlog: right.log")
+    say("left.log", "log: motor.log")
+    say("motor.log", "left")
+    say("right.log", "log: motor.log")
+    rewrite("motor.log", "ERROR: crashed\n")
+    pause()
+    say("right.log", "log: motor.log")
+    say("motor.log", "ERROR: jammed\nFAILED")
+    say("right.log", "FAILED")
+    say("top.log", "FAILED")
+    expect trace_of(process).ends_with("Likely cause: motor.log #3:2: ERROR: jammed")
   })
 }
 
@@ -1326,5 +1341,27 @@ test "a log's last attempt is shown once, under the step that wrote it" (visits:
     say("top.log", "PASSED")
     account = output(start(), 0)
     for log, writer in writers { expect steps_above(account, log, "for {writer}") == [writer] }
+  })
+}
+
+// ## Generated runs with a known trace
+
+type Turns = Int where 0 <= it <= 40
+
+test "the trace of a run that's followed live is the one that the rules give" (
+  seed: u64,
+  turns: Turns,
+  shares_paths: Bool,
+) with scenarios {
+  play(() => {
+    process = start()
+    var rig = Rig.new(seed, Habits { shares_paths, reuses: Reuse.all })
+    for _ in 0..turns {
+      scenarios.wait(300ms)
+      rig.advance(() => scenarios.wait(300ms))
+    }
+
+    rig.wind_up(() => scenarios.wait(300ms))
+    expect expected.tidied(trace_of(process)) == expected.trace(rig)
   })
 }

@@ -39,6 +39,13 @@ pub fn rewrite(name: Str, text: Str) {
   })
 }
 
+pub type Reuse = truncating | replacing | appending
+
+pub fn reuse(how: Reuse, name: Str, text: Str) {
+  if how is :replacing { act(() => io.remove(in_run(name))) }
+  if how is :truncating { rewrite(name, text) } else { append(name, text) }
+}
+
 // Like `> name` for a large file, which Linux makes empty well before it sets the time. The
 // follower goes on in between, if it was stopped.
 pub fn empty_slowly(name: Str, follower: HostProcess) {
