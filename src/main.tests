@@ -1355,7 +1355,7 @@ test "the trace of a run that's followed live is the one that the rules give" (
 ) with scenarios {
   play(() => {
     process = start()
-    var rig = Rig.new(seed, Habits { shares_paths, reuses: Reuse.all })
+    var rig = Rig.new(seed, Habits { shares_paths, appends_after_a_crash: true })
     for _ in 0..turns {
       scenarios.wait(300ms)
       rig.advance(() => scenarios.wait(300ms))
@@ -1363,5 +1363,28 @@ test "the trace of a run that's followed live is the one that the rules give" (
 
     rig.wind_up(() => scenarios.wait(300ms))
     expect expected.tidied(trace_of(process)) == expected.trace(rig)
+  })
+}
+
+test "after every turn, only the logs of the steps that may still write are open" (
+  seed: u64,
+  turns: Turns,
+  shares_paths: Bool,
+  is_held_up: Bool,
+) with scenarios {
+  play(() => {
+    process = start("--grace 100ms")
+    var rig = Rig.new(seed, Habits { shares_paths, appends_after_a_crash: not is_held_up })
+    pause()
+    others = open_files() - 1
+    for _ in 0..turns {
+      if is_held_up { process.signal(:stop) }
+      rig.advance(pause)
+      process.signal(:cont)
+
+      // Each level of a branch takes a grace period, and a poll.
+      scenarios.wait(2s)
+      expect open_files() - others == rig.active_count()
+    }
   })
 }

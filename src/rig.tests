@@ -18,8 +18,8 @@ pub data Attempt {
 }
 
 pub data Habits {
-  shares_paths: Bool,  // if not, each log's children are in a folder of their own
-  reuses: List<Reuse>,
+  shares_paths: Bool,           // if not, each log's children are in a folder of their own
+  appends_after_a_crash: Bool,  // only a follower that keeps up can tell where that attempt starts
 }
 
 pub type Rig {
@@ -66,8 +66,17 @@ pub fn Rig.wind_up(edit self, between: fn()) {
   @end(0, has_passed: false)
 }
 
+pub fn Rig.active_count(self) -> Size {
+  var count = 0
+  for at in 0..@attempts.size {
+    if @is_active(at) { count += 1 }
+  }
+
+  count
+}
+
 // Whether the follower has to take it that this attempt may still write.
-pub fn Rig.is_active(self, at: Size) -> Bool {
+fn Rig.is_active(self, at: Size) -> Bool {
   attempt = @attempts[at]
   attempt.has_passed is none
     and not attempt.is_cut_off
@@ -91,11 +100,11 @@ fn Rig.launch(edit self, parent: Size, between: fn()) {
 
   var how = Reuse.appending
   if @last_at(log) is some(last) {
-    how = @habits.reuses[@dice.below(@habits.reuses.size)]
-
     // Lines that are added to another step's unfinished attempt may be that attempt's own.
-    is_anothers = @attempts[last].has_passed is none and @attempts[last].parent != parent
-    if how is :appending and is_anothers { how = :truncating }
+    may_append = @attempts[last].has_passed is not none
+      or (@habits.appends_after_a_crash and @attempts[last].parent == parent)
+    how = Reuse.all[@dice.below(Reuse.all.size)]
+    if how is :appending and not may_append { how = :truncating }
 
     @cut_off(last)
   }
