@@ -79,6 +79,7 @@ The tree:
   retry announces it, directly or further down, and file times don't show it to be older than that.
 - When a step has ended, a child with no end line is released once it has been quiet for the grace
   period and nobody has it open for writing. When the top log has ended, all get one grace period.
+  If the follower runs out of open files, such children don't get their grace period.
 - A failed step's path is watched for an unannounced retry while its parent runs. A passed step's is
   watched for the grace period.
 

@@ -27,6 +27,27 @@ fn Follower.release_if_finished(edit self, id: LeadId, now: MonotonicTime) {
   if is_finished { @drop(id) }
 }
 
+// A follower that's behind comes to many finished branches in one grace period. When their files
+// are needed, it doesn't wait for that. Returns true if any was closed.
+fn Follower.free_files_for(edit self, id: LeadId) -> Bool {
+  var has_freed = false
+  for other in @lead_ids() {
+    step = @reader(other) else continue
+    if not @is_below_an_end(other) or @is_above(id, above => above.lead == other) { continue }
+
+    // Ending this one would follow a mention, and so could come back here for another lead.
+    last_words = @tail(step).unfinished_line()?.text else ""
+    if not @settings.conventions.mentions(last_words).is_empty() { continue }
+
+    if @allowed.has_writer(@steps[step].real) != true {
+      @cut_short(step, :unfinished)
+      has_freed = true
+    }
+  }
+
+  has_freed
+}
+
 // While its owner runs, any other lead is kept in case of a retry that isn't announced.
 fn Follower.has_passed(self, id: LeadId) -> Bool {
   lead = @leads[id]

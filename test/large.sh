@@ -21,6 +21,20 @@ echo PASSED >> wide/top.log
 expect_exit 0
 expect_count 10001 '✔'
 
+# The same in a run that's over, where each step has a helper that never writes an end line.
+mkdir helped
+for step in $(seq 3000); do
+  echo "log: $step.log"
+  printf 'log: tool%s.log\nPASSED\n' "$step" > "helped/$step.log"
+  echo working > "helped/tool$step.log"
+done > helped/top.log
+echo PASSED >> helped/top.log
+(ulimit -n 64; exec "$PROGRAM" --idle 60s helped/top.log > out 2>&1) &
+follower=$!
+expect_exit 0
+expect_count 3000 ': working'
+expect_count 0 "can't be read"
+
 # Each step's log is written after its parent's, as in a real run.
 for depth in $(seq 5000); do
   printf 'log: %s.log\nFAILED\n' $((depth + 1)) > "deep/$depth.log"
