@@ -33,9 +33,9 @@ Old and new contents:
   it came. `--next` needs the disk's clock to agree with this machine's.
 - A top log that was emptied in place doesn't say when its run began. If the follower also starts
   after a step was announced, that step's log may be an earlier run's. While the run goes on, such a
-  log is held back until it changes, is open for writing or a step above it ends, and is then shown
-  with a caveat. For a run that's over, the account says what time it assumed. `--next` or `--since`
-  settles it.
+  log is held back until it changes, is open for writing, is retried or a step above it ends, and is
+  then shown with a caveat. For a run that's over, the account says what time it assumed. `--next` or
+  `--since` settles it.
 - In doubt, lines go to the earlier attempt or are left out. That happens to the first lines of a
   retry that appends after a crash, and to a quick rewrite that starts with all of the old bytes.
 - A file that's only touched has nothing new. One that's rewritten with the same bytes has.
@@ -59,6 +59,9 @@ A path that several steps name, when the follower comes to it late:
 - Earlier attempts in the log go to the steps in the order that they name it, but not to a step that
   had ended before the log was made. A step that gets one has no notice.
 - Lines that are added to an attempt with no end line make one attempt with it.
+- A log's time dates only its last attempt. So if a step's retry was added to the step's log, the
+  first attempt keeps a helper's log that both name. And if the retry emptied the step's log but
+  added to the helper's, it's shown with the helper's earlier attempt, too.
 - Last lines that follow an end line may only be cleaning up, unless they have an error or a new
   verdict, or begin as the log does. They go with the attempt before them if the earlier step passed
   and the later one ended as that attempt did. Otherwise they're all that the later step gets.

@@ -117,3 +117,19 @@ pub fn tidied(shown: Str) -> Text {
     })
     .join("\n")
 }
+
+// For each of the best chains, its logs and the text of its likely cause. A follower that was late
+// can't know the attempts' numbers, or which of two began first.
+pub fn summaries(rig: Rig) -> List<Text> {
+  best_chains(rig)
+    .map(chain => "{chain.map(at => rig.attempts[at].log).join(" ")}: {cause(rig, chain).1.text}")
+}
+
+// The same, of all that the follower printed.
+pub fn summary_of(shown: Str) -> Text {
+  (_, some(rest)) = shown.cut_text("\nTrace:\n") else panic("there's no trace")
+  rows = rest.replace("│ ", "").lines().map(row => copy row)
+  logs = rows.filter(row => row.starts_with("✘") or row.starts_with("?"))
+  quote = rows.first_where(row => row.starts_with("Likely cause")) else panic("there's no cause")
+  "{logs.filter_map(row => row.words().get(1)).join(" ")}: {quote.split_text(": ").last() else ""}"
+}

@@ -55,15 +55,16 @@ type Lead {
   announced: FileTime,        // that was written at this time or later
   only_refers: Bool = false,  // by the words that first named it
   times: Times,
-  priority: Int,               // higher for a later announcement
-  active_at: MonotonicTime,    // when it was mentioned, or last had something new
-  steps: List<StepId> = [],    // those that haven't been released, oldest first
-  is_awaited: Bool = true,     // it was announced, and no step has begun for that yet
-  is_retired: Bool = false,    // no further step may begin
-  dull_look: io.Stat? = none,  // while the path looks like this, there's nothing to begin
-  folder: Text? = none,        // where it is, or the nearest folder on the way there
-  last_real: Text? = none,     // where its last released step was
-  notice: Notice? = none,      // the last one given, so that it isn't repeated
+  priority: Int,                   // higher for a later announcement
+  active_at: MonotonicTime,        // when it was mentioned, or last had something new
+  steps: List<StepId> = [],        // those that haven't been released, oldest first
+  is_awaited: Bool = true,         // it was announced, and no step has begun for that yet
+  is_retired: Bool = false,        // no further step may begin
+  is_being_retried: Bool = false,  // a retry was just announced, and will take nothing undated
+  dull_look: io.Stat? = none,      // while the path looks like this, there's nothing to begin
+  folder: Text? = none,            // where it is, or the nearest folder on the way there
+  last_real: Text? = none,         // where its last released step was
+  notice: Notice? = none,          // the last one given, so that it isn't repeated
 }
 
 type Step {
@@ -246,7 +247,7 @@ fn Follower.look_at(edit self, id: LeadId) -> Bool {
   if @reader(id) is some(step) {
     // This comes first, so that the old file's last lines are read.
     is_replaced = @is_replaced(step)
-    @drain(step)
+    if is_replaced { @drain_before_retry(step) } else { @drain(step) }
     if is_replaced and @reader(id) == step {
       @cut_short(step, if @has_next_run() { :unfinished } else { :replaced })
     }

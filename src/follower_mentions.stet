@@ -36,15 +36,10 @@ fn Follower.mention_again(edit self, id: LeadId, line: Line, announced: FileTime
   if line == earlier or not conventions.announces_retry(line.text, earlier.text) { return }
 
   // Whatever is there by now may be the last attempt's, so the new one doesn't get it.
-  if @reader(id) is some(step) { @drain(step) } else if @leads[id].is_awaited { @try_to_begin(id) }
-  if @reader(id) is some(step) {
-    if @may_be_the_retry(step, announced) {
-      @steps[step].origin = :announced
-      return
-    }
-
-    @make_way_for_retry(id, announced)
-  }
+  @leads[id].is_being_retried = times.floor >= times.certain
+  is_under_way = @end_last_attempt(id, announced)
+  @leads[id].is_being_retried = false
+  if is_under_way { return }
 
   priority = @new_id()
   edit lead = @leads[id]
@@ -55,6 +50,20 @@ fn Follower.mention_again(edit self, id: LeadId, line: Line, announced: FileTime
   lead.active_at = Clock.monotonic()
   lead.is_awaited = true
   @try_to_begin(id)
+}
+
+// Returns true if what's being read turns out to be the retry itself, which then goes on.
+fn Follower.end_last_attempt(edit self, id: LeadId, announced: FileTime) -> Bool {
+  if @reader(id) is some(step) { @drain(step) } else if @leads[id].is_awaited { @try_to_begin(id) }
+
+  step = @reader(id) else return false
+  if @may_be_the_retry(step, announced) {
+    @steps[step].origin = :announced
+    return true
+  }
+
+  @make_way_for_retry(id, announced)
+  false
 }
 
 // The follower may see a retry begin before it reads the announcement.

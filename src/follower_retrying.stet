@@ -20,6 +20,14 @@ fn Follower.make_way_for_retry(edit self, id: LeadId, floor: FileTime) {
   @close(id)
 }
 
+// A replaced file's last lines may mention a log that the new file's attempt has written since.
+fn Follower.drain_before_retry(edit self, id: StepId) {
+  floor = @tail(id).file.stat().modified catch _ { long_ago }
+  @retries.push(Retry { lead: @steps[id].lead, floor })
+  @drain(id)
+  _ = @retries.pop()
+}
+
 // A log that keeps changing mustn't hold up the retry.
 fn Follower.catch_up(edit self, id: LeadId) {
   first_look = @look_now(id)
@@ -28,6 +36,8 @@ fn Follower.catch_up(edit self, id: LeadId) {
 
 // Whether the opening starts at lines that a retry above this lead is going to read as its own.
 fn Follower.is_for_a_retry(edit self, id: LeadId, opening: Opening) -> Bool {
+  if @retries.is_empty() or @has_next_run() { return false }
+
   for index in 0..@retries.size {
     if opening.look.modified >= @retries[index].ahead.as_of {
       @read_ahead_in_retry(index) catch _ { continue }

@@ -9,7 +9,7 @@ const max_nesting = 100
 fn Follower.is_stirring(self, id: LeadId) -> Bool {
   lead = @leads[id]
   if lead.is_retired { return false }
-  if lead.notice is some(:undated) and @is_below_an_end(id) { return true }
+  if lead.notice is some(:undated) and @is_past_its_turn(id) { return true }
 
   // The closer look reports the error.
   look = allowed.look(lead.path) catch _ { return true }
@@ -102,7 +102,7 @@ fn Follower.find_opening(edit self, id: LeadId) -> Opening {
   times = @leads[id].times
   has_grown = change is :grown
   var decision = dating.decide(bookmark.past, has_grown, times, is_in_use: false)
-  if decision is :hold and (@is_below_an_end(id) or @allowed.has_writer(real) == true) {
+  if decision is :hold and (@is_past_its_turn(id) or @allowed.has_writer(real) == true) {
     decision = dating.decide(bookmark.past, has_grown, times, is_in_use: true)
   }
 
@@ -132,6 +132,13 @@ fn Follower.find_opening(edit self, id: LeadId) -> Opening {
   }
 
   if id == top { @post_lookout(opening) } else { opening }
+}
+
+// Whether it's too late for the attempt that was announced here to replace what's there.
+fn Follower.is_past_its_turn(self, id: LeadId) -> Bool {
+  @is_below_an_end(id)
+    or @leads[id].is_being_retried
+    or @is_above(id, step => @leads[step.lead].is_being_retried)
 }
 
 fn Follower.is_below_an_end(self, id: LeadId) -> Bool {

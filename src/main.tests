@@ -1,5 +1,6 @@
 // These tests run the real main on a simulated machine.
 import file_details
+import random
 import system
 import extra/tui
 import server/scenarios { CommandResult, HostProcess, run_command }
@@ -438,6 +439,19 @@ test "a log that the retry has written is the retry's" with scenarios {
   })
 }
 
+test "a replaced log's last lines don't take what the retry has written" with scenarios {
+  last_line = each("FAILED", "moving")
+  play(() => {
+    process = held_up_waiting("homing")
+    say("arm.log", "logging to elbow.log\n{last_line}")
+    say("top.log", "logging to arm.log")
+    reuse(:replacing, "arm.log", "second try\nlogging to elbow.log\n")
+    say("elbow.log", "ERROR: jammed\nFAILED")
+    say("arm.log", "FAILED")
+    expect fail_and_go_on(process).ends_with("Likely cause: elbow.log:1: ERROR: jammed")
+  })
+}
+
 test "a log isn't left for a retry that would only find it through the last attempt's lines"
     with scenarios {
   is_joint_read = each(true, false)
@@ -580,6 +594,20 @@ test "a step that ended before the follower came is traced, with a caveat" with 
     say("top.log", "FAILED")
     expect trace_of(process).contains("✘ a.log failed (written before logtree started")
     expect trace_of(process).ends_with("Likely cause: a.log:1: FAILED: jammed")
+  })
+}
+
+test "a log that was held back is shown, with a caveat, before its retry" with scenarios {
+  play(() => {
+    say("top.log", "log: a.log")
+    say("a.log", "FAILED: jammed")
+    say("top.log", "resetting")
+    process = start()
+    say("top.log", "log: a.log")
+    say("a.log", "PASSED")
+    expect process.stdout().contains("▶ a.log (written before logtree started")
+    expect lines_of(process.stdout(), "a.log") == ["FAILED: jammed"]
+    expect lines_of(process.stdout(), "a.log #2") == ["PASSED"]
   })
 }
 
@@ -1355,7 +1383,7 @@ test "the trace of a run that's followed live is the one that the rules give" (
 ) with scenarios {
   play(() => {
     process = start()
-    var rig = Rig.new(seed, Habits { shares_paths, appends_after_a_crash: true })
+    var rig = Rig.new(seed, Habits { shares_paths })
     for _ in 0..turns {
       scenarios.wait(300ms)
       rig.advance(() => scenarios.wait(300ms))
@@ -1387,4 +1415,70 @@ test "after every turn, only the logs of the steps that may still write are open
       expect open_files() - others == rig.active_count()
     }
   })
+}
+
+// Plays a run in which the follower is stopped and let go at random, also in the middle of a round.
+// Returns the rig, and all that the follower printed.
+fn run_with_hold_ups(seed: u64, turns: Turns, is_opened_late: Bool) -> (Rig, Text) {
+  var played: (Rig, Text)? = none
+  play(() => {
+    var dice = random.new(~seed)
+    process = start()
+    if is_opened_late { process.signal(:kill) }
+
+    habits = Habits {
+      shares_paths: false,
+      appends_after_a_crash: false,
+      appends_across_steps: false,
+    }
+
+    var rig = Rig.new(seed, habits)
+
+    // This disk doesn't say when a file was made, so the run's logs would be undated otherwise.
+    pause()
+    for _ in 0..turns {
+      if dice.below(4) == 0 {
+        process.signal(if dice.below(2) == 0 { :stop } else { :cont })
+      }
+
+      gap = Haste.all[dice.below(Haste.all.size)].gap
+      scenarios.wait(gap)
+      rig.advance(() => scenarios.wait(gap))
+    }
+
+    rig.wind_up(() => scenarios.wait(1ms))
+    process.signal(:cont)
+    played = (rig, output(if is_opened_late { start() } else { process }, 1))
+  })
+
+  played else panic("the run was played")
+}
+
+test "however late the follower is, it traces the failure down one of the best chains" (
+  seed: u64,
+  turns: Turns,
+  is_opened_late: Bool,
+) with scenarios {
+  (rig, shown) = run_with_hold_ups(seed, turns, is_opened_late)
+  expect expected.summaries(rig).has(expected.summary_of(shown))
+}
+
+test "however late the follower is, a log is shown in full if its announcement is" (
+  seed: u64,
+  turns: Turns,
+  is_opened_late: Bool,
+) with scenarios {
+  (rig, shown) = run_with_hold_ups(seed, turns, is_opened_late)
+  account = shown.cut_text("\nTrace:\n").0
+  texts = account.lines().filter_map(row => row.cut_text(": ").1)
+  for at, attempt in rig.attempts {
+    own = texts.filter(text => text.contains("({at}, "))
+    written = attempt.rows.map(row => row.text[..])
+    is_announced = attempt.announcement is none or texts.has(attempt.announcement?.text else "")
+    if is_announced and not attempt.is_overwritten {
+      expect own == written
+    } else {
+      expect own == written.first_items(own.size)
+    }
+  }
 }

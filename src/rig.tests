@@ -14,12 +14,16 @@ pub data Attempt {
   has_passed: Bool? = none,  // none until it writes an end line
   is_running: Bool = true,
   is_cut_off: Bool = false,  // with no end line, by a retry or by another step that took its path
+  is_overwritten: Bool = false,
   never_written: Text? = none,
 }
 
+// Nothing in a log dates its earlier lines. So only a follower that keeps up can tell where an
+// attempt starts that's added to a crashed one, or how an added attempt fits in with other logs.
 pub data Habits {
-  shares_paths: Bool,           // if not, each log's children are in a folder of their own
-  appends_after_a_crash: Bool,  // only a follower that keeps up can tell where that attempt starts
+  shares_paths: Bool,  // if not, each log's children are in a folder of their own
+  appends_after_a_crash: Bool = true,
+  appends_across_steps: Bool = true,  // to another step's attempt, or to one that started others
 }
 
 pub type Rig {
@@ -100,20 +104,34 @@ fn Rig.launch(edit self, parent: Size, between: fn()) {
 
   var how = Reuse.appending
   if @last_at(log) is some(last) {
-    // Lines that are added to another step's unfinished attempt may be that attempt's own.
-    may_append = @attempts[last].has_passed is not none
-      or (@habits.appends_after_a_crash and @attempts[last].parent == parent)
     how = Reuse.all[@dice.below(Reuse.all.size)]
-    if how is :appending and not may_append { how = :truncating }
+    if how is :appending and not @may_append(parent, last) { how = :truncating }
 
     @cut_off(last)
   }
 
   announcement = @write(parent, "logging to /run/{log}")
   between()
-  if how is not :appending { @line_counts[log] = 0 }
+  if how is not :appending {
+    @line_counts[log] = 0
+    for edit attempt in @attempts {
+      if attempt.log == log { attempt.is_overwritten = true }
+    }
+  }
+
   @attempts.push(Attempt { log, parent, announcement })
   reuse(how, log, "{@note(@attempts.size - 1, "starting").text}\n")
+}
+
+fn Rig.may_append(self, parent: Size, last: Size) -> Bool {
+  is_own = @attempts[last].parent == parent
+
+  // Lines that are added to another step's unfinished attempt may always be that attempt's own.
+  if @attempts[last].has_passed is none and not (is_own and @habits.appends_after_a_crash) {
+    return false
+  }
+
+  @habits.appends_across_steps or (is_own and not @attempts.any(each => each.parent == last))
 }
 
 fn Rig.child_log(edit self, parent: Size) -> Text {
