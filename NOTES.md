@@ -80,6 +80,7 @@ The tree:
 - A retry ends what's left of the last attempt's branch. First that branch's logs are read, even
   those that the follower hadn't begun on. Such a log's last attempt is left for the retry if the
   retry announces it, directly or further down, and file times don't show it to be older than that.
+  It's also left for another step that wrote it once the retry had begun.
 - When a step has ended, a child with no end line is released once it has been quiet for the grace
   period and nobody has it open for writing. When the top log has ended, all get one grace period.
   If the follower runs out of open files, such children don't get their grace period.

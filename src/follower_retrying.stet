@@ -2,8 +2,12 @@
 // has begun on some of that branch's logs, and by then the retry may have written them, too.
 part of follower
 
-// The retry at `lead` takes nothing that was last written before `floor`.
-type Retry { lead: LeadId, floor: FileTime, ahead: Lookahead = Lookahead {} }
+type Retry {
+  lead: LeadId,
+  floor: FileTime,             // it takes nothing that was last written before this
+  began_by: FileTime? = none,  // none if it hasn't written anything
+  ahead: Lookahead = Lookahead {},
+}
 
 // Reads all that the lead's last attempt left, and releases it.
 fn Follower.make_way_for_retry(edit self, id: LeadId, floor: FileTime) {
@@ -34,7 +38,8 @@ fn Follower.catch_up(edit self, id: LeadId) {
   while @look_at(id) and @try_one_step(id) is not none and @look_now(id) == first_look {}
 }
 
-// Whether the opening starts at lines that a retry above this lead is going to read as its own.
+// Whether the opening starts at lines that a retry above this lead is going to read as its own, or
+// that another step wrote once the retry had begun.
 fn Follower.is_for_a_retry(edit self, id: LeadId, opening: Opening) -> Bool {
   if @retries.is_empty() or @has_next_run() { return false }
 
@@ -44,11 +49,20 @@ fn Follower.is_for_a_retry(edit self, id: LeadId, opening: Opening) -> Bool {
     }
 
     outline = @retries[index].ahead.outline
-    start = outline.last_attempt_of_its_own(opening.file_id, @leads[id].only_refers) else continue
-    if opening.tail.mark.size >= start { return true }
+    start = outline.last_attempt_of_its_own(opening.file_id, @leads[id].only_refers)
+      else @start_of_later_steps(opening, @retries[index].began_by)
+    if start is some(at) and opening.tail.mark.size >= at { return true }
   }
 
   false
+}
+
+// Returns where the log's last attempt starts, if a step takes it from one that had ended by `end`.
+fn Follower.start_of_later_steps(edit self, opening: Opening, end: FileTime?) -> Size? {
+  if (try end) >= opening.look.modified { return none }
+
+  @read_ahead(opening.look.modified)
+  @lookahead.outline.author_after(opening.file_id, opening.look, try end)?.start
 }
 
 fn Follower.read_ahead_in_retry(edit self, index: Size) {
@@ -58,9 +72,10 @@ fn Follower.read_ahead_in_retry(edit self, index: Size) {
   file = @allowed.open(real)
   rest = scope.remainders.get(FileId.of(file)) else Remainder {}
   skim = Skim.of(file, rest, @settings.conventions)
-  edit ahead = @retries[index].ahead
-  ahead.outline.read(skim, real, @allowed, scope)
-  ahead.as_of = as_of
+  edit retry = @retries[index]
+  retry.ahead.outline.read(skim, real, @allowed, scope)
+  retry.ahead.as_of = as_of
+  if retry.began_by is none and not skim.parts.is_empty() { retry.began_by = skim.look.modified }
 }
 
 // What has been shown of the logs at this lead and below it isn't the retry's.

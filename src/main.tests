@@ -452,6 +452,22 @@ test "a replaced log's last lines don't take what the retry has written" with sc
   })
 }
 
+test "an attempt that was retried doesn't take what a later step has written" with scenarios {
+  how = each(Reuse.truncating, Reuse.replacing)
+  play(() => {
+    process = held_up_waiting("logging to power.log")
+    say("top.log", "logging to arm.log")
+    reuse(how, "arm.log", "second try\nPASSED\n")
+    pause()
+    say("top.log", "logging to gripper.log")
+    say("gripper.log", "logging to power.log")
+    say("power.log", "ERROR: gripper rail at 3 V\nFAILED")
+    say("gripper.log", "FAILED")
+    expect fail_and_go_on(process)
+      .ends_with("Likely cause: power.log:1: ERROR: gripper rail at 3 V")
+  })
+}
+
 test "a log isn't left for a retry that would only find it through the last attempt's lines"
     with scenarios {
   is_joint_read = each(true, false)

@@ -163,14 +163,24 @@ pub data Author {
 
 // Returns the later step that takes this log from the step that names it at that line of that file.
 pub fn Outline.later_author(self, log: FileId, look: io.Stat, file: FileId, line: Int) -> Author? {
+  namers = try @namers.get(log)
+  earlier = try namers.last_where(namer => namer.file == file and namer.lines_before < line)
+  @author(log, look, earlier.naming.span, earlier.has_passed)
+}
+
+// The same for a step that's not in the outline, since its log has been written over.
+pub fn Outline.author_after(self, log: FileId, look: io.Stat, end: FileTime) -> Author? {
+  @author(log, look, Span { began: none, heard_at: none, ended_by: end }, has_passed: false)
+}
+
+fn Outline.author(self, log: FileId, look: io.Stat, earlier: Span, has_passed: Bool) -> Author? {
   skim = try @skims.get(log)
   if skim.look != look { return none }
 
   namers = try @namers.get(log)
-  earlier = try namers.last_where(namer => namer.file == file and namer.lines_before < line)
   namings = namers.map(namer => namer.naming)
-  later = namers[try authorship.later_writer(earlier.naming.span, skim.look.modified, namings)]
-  attempt = try last_attempt(skim.parts, earlier, later)
+  later = namers[try authorship.later_writer(earlier, look.modified, namings)]
+  attempt = try last_attempt(skim.parts, has_passed, later)
   Author {
     file: later.file,
     lines_before: later.lines_before,
@@ -182,8 +192,8 @@ pub fn Outline.later_author(self, log: FileId, look: io.Stat, file: FileId, line
 
 // Lines after an end line may be all that the later step added, or just its helper's cleaning up.
 // They're taken for that if the earlier step passed, and the later one ended as the log did.
-fn last_attempt(parts: [Part], earlier: Namer, later: Namer) -> read Part? {
+fn last_attempt(parts: [Part], has_earlier_passed: Bool, later: Namer) -> read Part? {
   sure = try parts.last_where(part => part.is_surely_an_attempt)
-  is_one = earlier.has_passed and (sure.verdict is some(:passed)) == later.has_passed
+  is_one = has_earlier_passed and (sure.verdict is some(:passed)) == later.has_passed
   if is_one { sure } else { parts.last() }
 }
