@@ -50,6 +50,9 @@ pub fn decide(past: Past, has_grown: Bool, times: Times, is_in_use: Bool) -> Dec
 // Returns the times for a log that's mentioned in a line written at `mentioned` or later. A step
 // that's announced while the follower is there can't have been written before it came.
 pub fn Times.for_mention(self, mentioned: FileTime) -> Times {
+  claim result.floor >= @floor and result.certain == @certain
+  claim if mentioned >= @certain { result.floor >= @certain }
+
   if mentioned >= @certain { @no_earlier_than(@certain) } else { self }
 }
 

@@ -127,6 +127,15 @@ pub type Follower {
   pub readonly is_over: Bool = false,
   pub readonly outcome: Outcome = :unfinished(none),  // of the top log's latest attempt
 }
+  // What's too old for a step is too old for the logs that it mentions.
+  claim every _, lead in @leads {
+    if lead.owner is some(owner) {
+      Int(owner) <= @last_id
+        and if @steps.get(owner) is some(step) { lead.times.floor >= step.times.floor }
+    }
+  }
+
+  claim every id, _ in @steps { Int(id) <= @last_id }
 
 const top = LeadId(0)
 

@@ -81,6 +81,13 @@ fn ending_of(verdict: Verdict) -> Ending {
 }
 
 fn Follower.end(edit self, id: StepId, ending: Ending) {
+  // The step gives up its file, and all that it has read is on record as shown.
+  claim @steps[id].state is :ended(_, _) and not @ledger.readers.has(@steps[id].file)
+  claim old @steps[id].state is :reading(tail)
+    and @ledger.bookmarks.get(@steps[id].file) is some(bookmark)
+    and bookmark.mark == tail.mark
+    and bookmark.past is :shown(_)
+
   now = Clock.monotonic()
   @ledger.check_in(@steps[id].file, @tail(id).bookmark())
   edit step = @steps[id]

@@ -71,9 +71,22 @@ fn Follower.try_one_step(edit self, id: LeadId) -> StepId? {
 // A file that nobody is reading, ready at the start of its new contents.
 type Opening { real: Text, file_id: FileId, tail: Tail, look: io.Stat, is_undated: Bool }
 
+// Whether the opening is past all that the ledger has for its file, or else nobody has been shown
+// that and it's recent enough for this lead. If its age is in doubt, the opening has to say so.
+spec fn Follower.has_nothing_old(self, id: LeadId, opening: Opening) -> Bool {
+  (some(lead), some(bookmark)) =
+    (@leads.get(id), @ledger.bookmarks.get(opening.file_id)) else return false
+  if opening.tail.mark.size >= bookmark.mark.size { return true }
+
+  bookmark.past is :unread(written)
+    and written >= lead.times.floor
+    and (written >= lead.times.certain or opening.is_undated or id == top)
+}
+
 // Fails with the reason if there's none.
 fn Follower.find_opening(edit self, id: LeadId) -> Opening {
   claim if succeeds { not @ledger.readers.has(result.file_id) }
+  claim if succeeds { @has_nothing_old(id, result) }
 
   place = allowed.resolve(@leads[id].path)
   real = place.real
@@ -167,6 +180,14 @@ fn Follower.is_above(self, id: LeadId, test: fn(Step) -> Bool) -> Bool {
 }
 
 fn Follower.origin_of(self, id: LeadId, opening: Opening) -> Origin {
+  // Lines that were added before the step or its announcement never count as its attempt.
+  claim if opening.tail.mark.size > 0
+      and not @is_kept_attempt(id, opening)
+      and result != :afterword {
+    opening.look.modified >= @leads[id].times.floor
+      and opening.look.modified >= @leads[id].announced
+  }
+
   lead = @leads[id]
   if opening.tail.mark.size == 0 or @is_kept_attempt(id, opening) {
     // A log that another step had when it was announced isn't awaited, but this is its attempt.
@@ -175,11 +196,21 @@ fn Follower.origin_of(self, id: LeadId, opening: Opening) -> Origin {
   }
 
   // What was added before the announcement can't be the announced attempt's.
-  if lead.is_awaited and opening.look.modified >= lead.announced { :announced } else { :afterword }
+  is_in_time = opening.look.modified >= max(lead.announced, lead.times.floor)
+  if lead.is_awaited and is_in_time { :announced } else { :afterword }
 }
 
 // A step's children can't be older than its file, or than the announcement of its retry.
 fn Follower.times_below(self, lead: Lead, opening: Opening, label: Label) -> Times {
+  claim result.floor >= lead.times.floor and result.certain == lead.times.certain
+  claim if @settings.since is none and opening.file_id.born is some(born) {
+    born <= result.floor or born > opening.look.modified
+  }
+
+  claim if label.attempt > 1 and not label.is_afterword {
+    lead.announced <= result.floor or opening.look.modified <= result.floor
+  }
+
   var times = lead.times
   if label.attempt > 1 and not label.is_afterword {
     times = times.no_earlier_than(min(lead.announced, opening.look.modified))
@@ -194,6 +225,15 @@ fn Follower.times_below(self, lead: Lead, opening: Opening, label: Label) -> Tim
 
 fn Follower.begin(edit self, id: LeadId, take opening: Opening) -> StepId {
   proved require not @ledger.readers.has(opening.file_id)
+  proved require @has_nothing_old(id, opening)
+
+  // The step reads on from there, has the caveat, and is the oldest that its own logs can be.
+  claim @steps.get(result) is some(step)
+    and step.file == old opening.file_id
+    and step.state is :reading(tail)
+    and tail.mark == old opening.tail.mark
+    and step.label.is_undated == old opening.is_undated
+    and step.times.floor >= old @leads[id].times.floor
 
   origin = @origin_of(id, opening)
   real = opening.real

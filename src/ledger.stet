@@ -59,6 +59,14 @@ pub fn Ledger.review(
   file: io.File,
   has_writer: fn() -> Bool?,
 ) -> (Bookmark, Change) {
+  claim if succeeds { @bookmarks.get(id) == result.0 and result.1 != :rewritten }
+
+  // What has been shown stays on record until the file is found to be rewritten.
+  claim if succeeds and (old @bookmarks).get(id) is some(known) {
+    (result.0.mark == known.mark and result.0.past == known.past)
+      or Bookmark.change returned :rewritten
+  }
+
   if edit @bookmarks.get(id) is some(bookmark) {
     change = bookmark.change(file, has_writer)
     if change is not :rewritten { return (bookmark, change) }
@@ -70,6 +78,8 @@ pub fn Ledger.review(
 
 // Remembers what a file holds now, unless it has been met before.
 pub fn Ledger.note(edit self, file: io.File) {
+  claim every id, known in old @bookmarks { @bookmarks.get(id) == known }
+
   id = FileId.of(file)
   if not @knows(id) { @bookmarks[id] = Bookmark.unread(file) }
 }

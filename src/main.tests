@@ -552,6 +552,23 @@ test "what a released step added later isn't the next attempt's" with scenarios 
   })
 }
 
+test "what was added before a step's retry isn't its helper's next attempt" with scenarios {
+  play(() => {
+    process = start()
+    say("top.log", "log: arm.log")
+    say("arm.log", "log: a.log")
+    say("a.log", "PASSED")
+    say("arm.log", "FAILED")
+    scenarios.wait(1m)
+    say("a.log", "ERROR: late")
+    say("top.log", "log: arm.log")
+    rewrite("arm.log", "log: a.log\nwaiting\n")
+    pause()
+    say("a.log", "new")
+    expect lines_of(process.stdout(), "a.log #2") == ["new"]
+  })
+}
+
 // ## Joining late
 
 test "a run that's over is shown with each log where it was announced" with scenarios {

@@ -22,7 +22,7 @@ pub fn Mark.at(file: io.File, size: Size) -> Mark? {
 }
 
 // Bytes that follow a mark. `bytes` begins with the window before it.
-pub type Chunk { mark: Mark, bytes: List<u8> }
+pub type Chunk { pub readonly mark: Mark, bytes: List<u8> }
 
 // Reads `count` bytes after the mark. Returns none if the file is too short, or if it no longer
 // has the bytes that it had before the mark.

@@ -58,6 +58,10 @@ pub fn Tail.take_in(
   look: io.Stat,
   conventions: Conventions,
 ) -> Progress {
+  // A tail never goes back.
+  proved require if fetched is some(chunk) { chunk.mark == @mark }
+  claim @mark.size >= old @mark.size
+
   chunk = fetched else return :rewritten
   @batch_start = @position()
   bytes = chunk.new_bytes()
