@@ -40,6 +40,15 @@ fn Naming.could_have_written(self, written: FileTime, earlier_end: FileTime) -> 
     and not (@span.heard_at is some(at) and at <= earlier_end)
 }
 
+// It had named the log, hadn't just begun, and wrote its own last line afterward.
+pub spec fn Naming.was_surely_running_at(self, time: FileTime) -> Bool {
+  (if @named_at is some(named) { named <= time })
+    and (if @span.began is some(start) { start < time })
+    and (if @span.ended_by is some(end) { end > time })
+    and @span.heard_at is some(at)
+    and at > time
+}
+
 // Returns the position of the step that takes a log from `earlier`, if any does. The log was last
 // written at `written`, and `namings` are in the order of the account.
 pub fn later_writer(earlier: Span, written: FileTime, namings: [Naming]) -> Size? {
@@ -57,6 +66,14 @@ pub fn later_writer(earlier: Span, written: FileTime, namings: [Naming]) -> Size
   // Referring to a log never wins it, if any step announced it.
   claim if result is some(at) and namings[at].only_refers {
     every naming in namings { naming.only_refers }
+  }
+
+  // An earlier step never keeps what was written after its end, while a step that had announced the
+  // log was surely running.
+  claim if earlier.ended_by is some(end) and end < written {
+    every naming in namings {
+      if naming.was_surely_running_at(written) and not naming.only_refers { result is not none }
+    }
   }
 
   earlier_end = try earlier.ended_by

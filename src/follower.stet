@@ -136,6 +136,8 @@ pub type Follower {
   }
 
   claim every id, _ in @steps { Int(id) <= @last_id }
+  claim if @leads.get(top) is some(lead) { lead.owner is none }
+  claim @last_id >= 0
 
 const top = LeadId(0)
 

@@ -41,6 +41,8 @@ fn Follower.read_to_end(edit self, id: StepId) {
 
 // The lines that were just read may mention a log that was written after the step's end.
 fn Follower.note_end_in_sight(edit self, id: StepId, progress: tail.Progress, written: FileTime) {
+  claim if progress is :ended(_, _) { @steps[id].ended_by is some(end) and end <= written }
+
   may_end = progress is not :caught_up(_) or @has_unfinished_end_line(id)
   above = @leads[@steps[id].lead].owner.map(owner => @steps[owner].ended_by) else none
   @steps[id].ended_by = if may_end { min(written, above else written) } else { above }

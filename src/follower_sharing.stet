@@ -8,8 +8,47 @@ type Lookahead { outline: Outline = Outline.empty(), as_of: FileTime = long_ago 
 // The later step that takes a log, if any does, for as long as the log looks like this.
 type Finding { look: io.Stat, author: Author? }
 
+// Returns the other step that the opening's last attempt is kept for, as the log looks now.
+spec fn Follower.rival(self, id: LeadId, opening: Opening) -> Author? {
+  (lead, finding) = (try @leads.get(id), try @findings.get(opening.file_id))
+  (owner, author) = (try @steps.get(try lead.owner), try finding.author)
+  is_own = owner.file == author.file
+    and lead.announcement is some(line)
+    and line.number > author.lines_before
+  if finding.look == opening.look and not is_own { author } else { none }
+}
+
 // Whether the opening starts at lines that another step wrote.
 fn Follower.is_another_steps(edit self, id: LeadId, opening: Opening) -> Bool {
+  spec owner_then = old @leads[id].owner
+  spec is_new_look = (old @findings).get(opening.file_id)?.look != opening.look
+
+  // A log is refused if it starts at a rival's attempt, and never if there's no rival.
+  claim if @rival(id, opening) is some(author) and opening.tail.mark.size >= author.start { result }
+  claim if result { @rival(id, opening) is not none }
+
+  // A rival is the outline's answer for this step's mention, and for the log as it looks now.
+  claim before Outline.later_author(_, log, look, file, line) {
+    log == opening.file_id
+      and look == opening.look
+      and owner_then is some(step)
+      and file == old @steps[step].file
+      and line == old @leads[id].announcement?.number
+  }
+
+  claim if is_new_look and @rival(id, opening) is some(author) {
+    Outline.later_author returned some(author)
+  }
+
+  // It's asked whenever the follower is behind, and has seen the step end before the last write.
+  claim if is_new_look
+      and (old @nesting > 0 or old @stirred_count > 1)
+      and owner_then is some(step) {
+    if @steps[step].ended_by is some(end) and end < opening.look.modified {
+      Outline.later_author called
+    }
+  }
+
   owner = @leads[id].owner else return false
   look = opening.look
   if @findings.get(opening.file_id)?.look != look {

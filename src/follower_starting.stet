@@ -83,10 +83,20 @@ spec fn Follower.has_nothing_old(self, id: LeadId, opening: Opening) -> Bool {
     and (written >= lead.times.certain or opening.is_undated or id == top)
 }
 
+spec fn Follower.has_nothing_of_a_rivals(self, id: LeadId, opening: Opening) -> Bool {
+  if @rival(id, opening) is some(author) { opening.tail.mark.size < author.start }
+}
+
 // Fails with the reason if there's none.
 fn Follower.find_opening(edit self, id: LeadId) -> Opening {
   claim if succeeds { not @ledger.readers.has(result.file_id) }
-  claim if succeeds { @has_nothing_old(id, result) }
+  claim if succeeds {
+    @has_nothing_old(id, result) and @has_nothing_of_a_rivals(id, result)
+  }
+
+  claim if succeeds {
+    Follower.is_another_steps returned false and Follower.is_for_a_retry returned false
+  }
 
   place = allowed.resolve(@leads[id].path)
   real = place.real
@@ -181,9 +191,8 @@ fn Follower.is_above(self, id: LeadId, test: fn(Step) -> Bool) -> Bool {
 
 fn Follower.origin_of(self, id: LeadId, opening: Opening) -> Origin {
   // Lines that were added before the step or its announcement never count as its attempt.
-  claim if opening.tail.mark.size > 0
-      and not @is_kept_attempt(id, opening)
-      and result != :afterword {
+  spec is_kept = @findings.get(opening.file_id)?.author?.start == opening.tail.mark.size
+  claim if opening.tail.mark.size > 0 and not is_kept and result != :afterword {
     opening.look.modified >= @leads[id].times.floor
       and opening.look.modified >= @leads[id].announced
   }
@@ -225,7 +234,7 @@ fn Follower.times_below(self, lead: Lead, opening: Opening, label: Label) -> Tim
 
 fn Follower.begin(edit self, id: LeadId, take opening: Opening) -> StepId {
   proved require not @ledger.readers.has(opening.file_id)
-  proved require @has_nothing_old(id, opening)
+  proved require @has_nothing_old(id, opening) and @has_nothing_of_a_rivals(id, opening)
 
   // The step reads on from there, has the caveat, and is the oldest that its own logs can be.
   claim @steps.get(result) is some(step)

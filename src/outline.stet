@@ -80,6 +80,18 @@ fn is_at_or_above(log: FileId, step: FileId, parents: Map<FileId, FileId>) -> Bo
 
 // The log's first attempt is below the first step to name it, if there's more than one attempt.
 fn visits_from(log: Skim, real: Str, first: Span?, parent: Span?, scope: Scope) -> List<Visit> {
+  // A mention is passed on as the reference or the announcement that it is, and is only dated if
+  // it's on the log's last line.
+  claim every visit in result {
+    visit.namer.file == log.file and any part in log.parts {
+      part.start.lines == visit.namer.lines_before and any _, mention in part.mentions {
+        mention.only_refers == visit.namer.naming.only_refers
+          and visit.namer.naming.named_at
+            == if mention.line.number == log.last_line { log.look.modified } else { none }
+      }
+    }
+  }
+
   var visits = List<Visit>()
   last_attempt = log.parts.find_last_where(part => part.is_surely_an_attempt) else 0
   for index, part in log.parts {
@@ -111,6 +123,20 @@ fn visits_from(log: Skim, real: Str, first: Span?, parent: Span?, scope: Scope) 
 // A file's time dates only its last attempt. Any other, and one with no end line, is taken to have
 // ended with its parent.
 fn span_of(log: Skim, part: Part, is_last: Bool, parent: Span?) -> Span {
+  // An end line that closes the log is dated by it, and no step ends earlier than its parent or its
+  // own log shows.
+  claim if is_last and part.verdict is not none { result.ended_by == log.look.modified }
+  claim if result.ended_by is some(end) {
+    (part.verdict is not none and end == log.look.modified) or end == parent?.ended_by
+  }
+
+  // A step had begun when its log was made, and isn't known to have begun any later.
+  claim if log.file.born is some(born) and born <= log.look.modified {
+    result.began is some(start) and start >= born
+  }
+
+  claim if result.began is some(start) { start == log.file.born or start == parent?.began }
+
   written = log.look.modified
   parents_end = parent?.ended_by
   ended_by = if part.verdict is none {
@@ -161,8 +187,37 @@ pub data Author {
   is_surely_an_attempt: Bool,
 }
 
+spec fn Namer.had_ended_before(self, time: FileTime) -> Bool {
+  @naming.span.ended_by is some(end) and end < time
+}
+
+// Whether the author is a step that names the log and may have been running at its last write. It
+// has to have announced the log, if any step did.
+pub spec fn Outline.is_fair(self, log: FileId, look: io.Stat, author: Author) -> Bool {
+  namers = @namers.get(log) else return false
+  @skims.get(log)?.look == look and any namer in namers {
+    namer.file == author.file
+      and namer.lines_before == author.lines_before
+      and not namer.had_ended_before(look.modified)
+      and not (namer.naming.span.began is some(start) and start >= look.modified)
+      and not (namer.naming.named_at is some(named) and named > look.modified)
+      and if namer.naming.only_refers {
+        every other in namers { other.naming.only_refers }
+      }
+  }
+}
+
 // Returns the later step that takes this log from the step that names it at that line of that file.
 pub fn Outline.later_author(self, log: FileId, look: io.Stat, file: FileId, line: Int) -> Author? {
+  // It's asked of the attempt that has that line, and of the log as it looks now.
+  claim if result is some(author) {
+    @is_fair(log, look, author) and @namers.get(log) is some(namers) and any earlier in namers {
+      earlier.file == file
+        and earlier.lines_before < line
+        and earlier.had_ended_before(look.modified)
+    }
+  }
+
   namers = try @namers.get(log)
   earlier = try namers.last_where(namer => namer.file == file and namer.lines_before < line)
   @author(log, look, earlier.naming.span, earlier.has_passed)
@@ -170,10 +225,29 @@ pub fn Outline.later_author(self, log: FileId, look: io.Stat, file: FileId, line
 
 // The same for a step that's not in the outline, since its log has been written over.
 pub fn Outline.author_after(self, log: FileId, look: io.Stat, end: FileTime) -> Author? {
+  claim if result is some(author) { @is_fair(log, look, author) and end < look.modified }
+
   @author(log, look, Span { began: none, heard_at: none, ended_by: end }, has_passed: false)
 }
 
 fn Outline.author(self, log: FileId, look: io.Stat, earlier: Span, has_passed: Bool) -> Author? {
+  claim if result is some(author) {
+    @is_fair(log, look, author) and earlier.ended_by is some(end) and end < look.modified
+  }
+
+  // A writer that the outline knows of is never missed.
+  claim if @skims.get(log) is some(skim)
+      and skim.look == look
+      and skim.parts.any(part => part.is_surely_an_attempt) {
+    if @namers.get(log) is some(namers) and earlier.ended_by is some(end) and end < look.modified {
+      every namer in namers {
+        if namer.naming.was_surely_running_at(look.modified) and not namer.naming.only_refers {
+          result is not none
+        }
+      }
+    }
+  }
+
   skim = try @skims.get(log)
   if skim.look != look { return none }
 
