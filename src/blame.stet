@@ -30,6 +30,8 @@ fn Frame.suspicion(self) -> Int {
   }
 }
 
+spec fn Frame.shows_trouble(self) -> Bool { @ending == :failed or @excerpt.first_error is not none }
+
 // `frames` has the deepest step first. `suspicion` is that of the most suspicious.
 pub type Chain { pub readonly frames: List<Frame>, suspicion: Int }
   claim @frames.size > 0
@@ -42,6 +44,15 @@ pub fn Chain.outermost(self) -> read Frame { @frames[@frames.size - 1] }
 
 // The deepest step that gave any sign of trouble, or else just the deepest.
 pub fn Chain.likely_cause(self) -> read Frame {
+  // No deeper step shows trouble, and a quiet one is never blamed in place of one that does.
+  claim any at, frame in @frames {
+    identical(frame, result) and every below in @frames[..at] { not below.shows_trouble() }
+  }
+
+  claim every frame in @frames {
+    if frame.shows_trouble() { result.shows_trouble() }
+  }
+
   @frames[@frames.find_where(frame => frame.suspicion() > silent) else 0]
 }
 
@@ -85,6 +96,16 @@ pub fn chain_through(take step: Frame, take suspects: List<Chain>) -> Chain? {
   claim if result is some(chain) {
     chain.outermost().label == old step.label and every other in old suspects {
       chain.frames.size > 1 and if other.has_failure() { chain.frames.size > other.frames.size }
+    }
+  }
+
+  // Below the step comes one child's chain as it was, and one with a failure if there is any.
+  claim if result is some(chain) and not (old suspects).is_empty() {
+    any chosen in old suspects {
+      identical(chain.frames[..chain.frames.size - 1], chosen.frames[..])
+        and every other in old suspects {
+          if other.has_failure() { chosen.has_failure() }
+        }
     }
   }
 

@@ -12,6 +12,9 @@ fn Follower.top_lookout(self) -> read Lookout {
 
 // Once there is a next run, says whether a log that looks like this may be from after its start.
 fn Follower.is_overtaken(edit self, real: Str, file: FileId, look: io.Stat) -> Bool {
+  // An empty log is never taken on the strength of its time while it may be being emptied.
+  claim if look.size == 0 and not result { Allowed.has_writer returned some(false) }
+
   restart = copy @top_lookout().restart else panic("there's a next run")
   match restart.side_of(look.modified) {
     :before => @may_be_half_emptied(real, look)

@@ -85,6 +85,17 @@ fn Follower.only_repeats_a_failure(self, step: Step, ending: Ending) -> Bool {
 
 // Leaves an attempt's chain with the lead's owner, in place of the last attempt's.
 fn Follower.pass_up(edit self, id: LeadId, take real: Text, ending: Ending, take chain: Chain?) {
+  // An attempt that passed clears its path, and no other child's chain is lost.
+  claim if @leads[id].owner is some(owner) {
+    (@steps[owner].suspects.get(old real) is none) == (old chain is none)
+      and (if old chain is some(found) { identical(@steps[owner].suspects[old real], found) })
+      and every path, other in old @steps[owner].suspects {
+        path == old real
+          or path == old @leads[id].last_real
+          or (@steps[owner].suspects.has(path) and identical(@steps[owner].suspects[path], other))
+      }
+  }
+
   edit lead = @leads[id]
   owner = lead.owner else {
     @outcome = match take chain {

@@ -32,6 +32,13 @@ fn Follower.try_to_begin(edit self, id: LeadId) {
 
 // Returns the step that began, once all that's there of it has been read.
 fn Follower.try_one_step(edit self, id: LeadId) -> StepId? {
+  // No step begins on a log that may be the next run's.
+  claim before Follower.begin(_, lead, _) {
+    lead == top
+      or last Follower.has_next_run returned false
+      or last Follower.is_overtaken returned false
+  }
+
   look = @look_now(id)
   opening = @find_opening(id) catch e {
     notice: Notice = match e {

@@ -15,6 +15,7 @@ import ./conventions { Conventions }
 import ./dating
 import ./follower { Follower, Outcome }
 import ./report
+import ./tail { Tail }
 
 // Nothing is opened, listed or watched except through `Allowed`, and nothing is changed.
 claim never uses files except [
@@ -37,6 +38,9 @@ claim never uses files except [
   Watch.remove,
   Watch.close,
 ]
+
+// No step's lines are taken in before asking whether they may be the next run's.
+claim before Tail.take_in(_, _, _, _) { last Follower.ending_by_next_run returned none }
 
 // How long the round in progress may take to stop after a signal.
 const time_to_stop = 5s
