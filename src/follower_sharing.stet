@@ -40,6 +40,10 @@ fn Follower.is_another_steps(edit self, id: LeadId, opening: Opening) -> Bool {
     Outline.later_author returned some(author)
   }
 
+  claim every Outline.later_author(_, log, look, _, _) returned author {
+    @findings.get(log) == Finding { look, author }
+  }
+
   // It's asked whenever the follower is behind, and has seen the step end before the last write.
   claim if is_new_look
       and (old @nesting > 0 or old @stirred_count > 1)

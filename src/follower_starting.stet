@@ -251,6 +251,13 @@ fn Follower.begin(edit self, id: LeadId, take opening: Opening) -> StepId {
     and step.label.is_undated == old opening.is_undated
     and step.times.floor >= old @leads[id].times.floor
 
+  // Lines that were added before the step above it began don't start an attempt.
+  spec start = old opening.tail.mark.size
+  spec is_kept = old @findings.get(opening.file_id)?.author?.start == start
+  claim if start > 0 and not is_kept and old opening.look.modified < old @leads[id].times.floor {
+    @steps[result].origin == :afterword
+  }
+
   origin = @origin_of(id, opening)
   real = opening.real
   file_id = opening.file_id

@@ -40,7 +40,9 @@ claim never uses files except [
 ]
 
 // No step's lines are taken in before asking whether they may be the next run's.
-claim before Tail.take_in(_, _, _, _) { last Follower.ending_by_next_run returned none }
+claim before Tail.take_in(_, fetched, _, _) {
+  last Follower.ending_by_next_run(_, _, asked) returned none and identical(asked, fetched)
+}
 
 // How long the round in progress may take to stop after a signal.
 const time_to_stop = 5s

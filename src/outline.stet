@@ -207,6 +207,14 @@ pub spec fn Outline.is_fair(self, log: FileId, look: io.Stat, author: Author) ->
   }
 }
 
+// Whether the log has been read as it looks now, and a step that announced it was surely running.
+pub spec fn Outline.has_sure_writer(self, log: FileId, look: io.Stat) -> Bool {
+  (some(skim), some(namers)) = (@skims.get(log), @namers.get(log)) else return false
+  skim.look == look and skim.parts.any(part => part.is_surely_an_attempt) and any namer in namers {
+    namer.naming.was_surely_running_at(look.modified) and not namer.naming.only_refers
+  }
+}
+
 // Returns the later step that takes this log from the step that names it at that line of that file.
 pub fn Outline.later_author(self, log: FileId, look: io.Stat, file: FileId, line: Int) -> Author? {
   // It's asked of the attempt that has that line, and of the log as it looks now.
@@ -215,6 +223,14 @@ pub fn Outline.later_author(self, log: FileId, look: io.Stat, file: FileId, line
       earlier.file == file
         and earlier.lines_before < line
         and earlier.had_ended_before(look.modified)
+    }
+  }
+
+  // A sure writer is never missed, if the attempts up to that line had ended.
+  claim if @has_sure_writer(log, look) and @namers.get(log) is some(namers) {
+    asking = namers.filter(namer => namer.file == file and namer.lines_before < line)
+    if not asking.is_empty() and (every namer in asking { namer.had_ended_before(look.modified) }) {
+      result is not none
     }
   }
 
@@ -235,17 +251,8 @@ fn Outline.author(self, log: FileId, look: io.Stat, earlier: Span, has_passed: B
     @is_fair(log, look, author) and earlier.ended_by is some(end) and end < look.modified
   }
 
-  // A writer that the outline knows of is never missed.
-  claim if @skims.get(log) is some(skim)
-      and skim.look == look
-      and skim.parts.any(part => part.is_surely_an_attempt) {
-    if @namers.get(log) is some(namers) and earlier.ended_by is some(end) and end < look.modified {
-      every namer in namers {
-        if namer.naming.was_surely_running_at(look.modified) and not namer.naming.only_refers {
-          result is not none
-        }
-      }
-    }
+  claim if earlier.ended_by is some(end) and end < look.modified and @has_sure_writer(log, look) {
+    result is not none
   }
 
   skim = try @skims.get(log)
