@@ -7,6 +7,11 @@
   "archiving", "archived", "copying", "copied", "uploading" or "uploaded" comes before the name,
   unless it's a retry, the name follows "to" or "into", or every step names the log that way. A
   reference in other words does take the log. Are those the rig's words?
+- **Whose is a helper's log, if the follower missed a retry?** Say that an attempt and its retry both
+  announce elbow.log, and the retry writes on, all while the follower is held up. File times then
+  can't show which of them wrote it. It goes to the retry, as it does in a run that's over, since
+  otherwise the trace would usually lose its cause. But if the retry's helper never started, that
+  shows the earlier attempt's lines as the retry's, against rule 2. Is that the right way to err?
 
 ## Rules that must always hold
 1. Nothing outside the allowed folders is opened, whatever a log says and wherever a link leads.
