@@ -976,6 +976,47 @@ test "a later step is found that was announced long before it's read" with scena
   })
 }
 
+// ## References
+
+// Plays a run that fails, and returns all that's printed if it's followed live, or else afterward.
+fn account_of_failure(is_live: Bool, lines: [(Str, Str)]) -> Text {
+  process = start()
+  if not is_live { process.signal(:kill) }
+  for (name, line) in lines { say(name, line) }
+  say("top.log", "FAILED")
+  output(if is_live { process } else { start() }, 1)
+}
+
+test "a step that refers to a log before it's written doesn't take it" with scenarios {
+  is_live = each(true, false)
+  play(() => {
+    shown = account_of_failure(is_live, [
+      ("top.log", "logging to arm.log\nlogging to monitor.log"),
+      ("arm.log", "logging to elbow.log"),
+      ("monitor.log", "see elbow.log"),
+      ("elbow.log", "ERROR: stalled\nFAILED"),
+      ("arm.log", "FAILED"),
+      ("monitor.log", "PASSED"),
+    ])
+
+    expect shown.ends_with("Likely cause: elbow.log:1: ERROR: stalled")
+  })
+}
+
+test "a step that refers to the log of one that runs beside it doesn't take it" with scenarios {
+  is_live = each(true, false)
+  play(() => {
+    shown = account_of_failure(is_live, [
+      ("top.log", "logging to camera.log\nlogging to arm.log"),
+      ("camera.log", "focusing"),
+      ("arm.log", "ERROR: stalled\nFAILED"),
+      ("camera.log", "the arm is still, see arm.log\nPASSED"),
+    ])
+
+    expect shown.ends_with("Likely cause: arm.log:1: ERROR: stalled")
+  })
+}
+
 // ## The next run in the same folder
 
 fn start_unit_7() -> HostProcess {
