@@ -1468,6 +1468,24 @@ test "the trace of a run that's followed live is the one that the rules give" (
   })
 }
 
+test "references make no difference to the chain of a run that's followed live" (
+  seed: u64,
+  turns: Turns,
+  shares_paths: Bool,
+) with scenarios {
+  play(() => {
+    process = start()
+    var rig = Rig.new(seed, Habits { shares_paths, refers: true })
+    for _ in 0..turns {
+      scenarios.wait(300ms)
+      rig.advance(() => scenarios.wait(300ms))
+    }
+
+    rig.wind_up(() => scenarios.wait(300ms))
+    expect expected.summaries(rig).has(expected.summary_of(output(process, 1)))
+  })
+}
+
 test "after every turn, only the logs of the steps that may still write are open" (
   seed: u64,
   turns: Turns,
@@ -1493,7 +1511,7 @@ test "after every turn, only the logs of the steps that may still write are open
 
 // Plays a run in which the follower is stopped and let go at random, also in the middle of a round.
 // Returns the rig, and all that the follower printed.
-fn run_with_hold_ups(seed: u64, turns: Turns, is_opened_late: Bool) -> (Rig, Text) {
+fn run_with_hold_ups(seed: u64, turns: Turns, is_opened_late: Bool, refers: Bool) -> (Rig, Text) {
   var played: (Rig, Text)? = none
   play(() => {
     var dice = random.new(~seed)
@@ -1504,6 +1522,7 @@ fn run_with_hold_ups(seed: u64, turns: Turns, is_opened_late: Bool) -> (Rig, Tex
       shares_paths: false,
       appends_after_a_crash: false,
       appends_across_steps: false,
+      refers,
     }
 
     var rig = Rig.new(seed, habits)
@@ -1532,8 +1551,9 @@ test "however late the follower is, it traces the failure down one of the best c
   seed: u64,
   turns: Turns,
   is_opened_late: Bool,
+  refers: Bool,
 ) with scenarios {
-  (rig, shown) = run_with_hold_ups(seed, turns, is_opened_late)
+  (rig, shown) = run_with_hold_ups(seed, turns, is_opened_late, refers)
   expect expected.summaries(rig).has(expected.summary_of(shown))
 }
 
@@ -1541,8 +1561,9 @@ test "however late the follower is, a log is shown in full if its announcement i
   seed: u64,
   turns: Turns,
   is_opened_late: Bool,
+  refers: Bool,
 ) with scenarios {
-  (rig, shown) = run_with_hold_ups(seed, turns, is_opened_late)
+  (rig, shown) = run_with_hold_ups(seed, turns, is_opened_late, refers)
   account = shown.cut_text("\nTrace:\n").0
   texts = account.lines().filter_map(row => row.cut_text(": ").1)
   for at, attempt in rig.attempts {

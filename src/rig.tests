@@ -24,6 +24,7 @@ pub data Habits {
   shares_paths: Bool,  // if not, each log's children are in a folder of their own
   appends_after_a_crash: Bool = true,
   appends_across_steps: Bool = true,  // to another step's attempt, or to one that started others
+  refers: Bool = false,               // scripts say "see" of each other's logs
 }
 
 pub type Rig {
@@ -31,6 +32,7 @@ pub type Rig {
   dice: random.Rng,
   pub readonly attempts: List<Attempt>,
   line_counts: Map<Text, Int> = Map(),
+  referred_to: List<Text> = [],
 }
 
 pub fn Rig.new(seed: u64, habits: Habits) -> Rig {
@@ -55,6 +57,21 @@ pub fn Rig.advance(edit self, between: fn()) {
     17..=18 if at > 0 => @end(at, has_passed: true)
     else => if at > 0 { @kill(at) }
   }
+
+  _ = @maybe_refer_to(@attempts[@any_running()].log)
+}
+
+fn Rig.any_running(edit self) -> Size {
+  running = @all_where(attempt => attempt.is_running)
+  running[@dice.below(running.size)]
+}
+
+fn Rig.maybe_refer_to(edit self, log: Str) -> Bool {
+  if not @habits.refers or @dice.below(3) > 0 { return false }
+
+  _ = @write(@any_running(), "see /run/{log}")
+  @referred_to.push(log)
+  true
 }
 
 // Ends the run in failure. Scripts that are still running fail, pass or hang.
@@ -102,6 +119,9 @@ fn Rig.launch(edit self, parent: Size, between: fn()) {
   log = @child_log(parent)
   if log.count("/") > 3 or @is_within(parent, log) { return }
 
+  // A log whose announcement has been written over would rightly go to a step that refers to it.
+  if @referred_to.any(other => other.starts_with("{log.trim_suffix(".log")}/")) { return }
+
   var how = Reuse.appending
   if @last_at(log) is some(last) {
     how = Reuse.all[@dice.below(Reuse.all.size)]
@@ -112,6 +132,7 @@ fn Rig.launch(edit self, parent: Size, between: fn()) {
 
   announcement = @write(parent, "logging to /run/{log}")
   between()
+  if @maybe_refer_to(log) { between() }
   if how is not :appending {
     @line_counts[log] = 0
     for edit attempt in @attempts {
