@@ -53,7 +53,7 @@ type Lead {
   label: Label,
   announcement: Line?,        // the latest
   announced: FileTime,        // that was written at this time or later
-  only_refers: Bool = false,  // by the words that first named it
+  only_refers: Bool = false,  // by the words of every mention so far
   times: Times,
   priority: Int,                   // higher for a later announcement
   active_at: MonotonicTime,        // when it was mentioned, or last had something new
@@ -66,6 +66,8 @@ type Lead {
   last_real: Text? = none,         // where its last released step was
   notice: Notice? = none,          // the last one given, so that it isn't repeated
 }
+
+fn Lead.has_begun(self) -> Bool { not @steps.is_empty() or @last_real is not none }
 
 type Step {
   lead: LeadId,

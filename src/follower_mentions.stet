@@ -5,9 +5,10 @@ fn Follower.mention(edit self, owner: StepId, written: Str, line: Line) {
   path = allowed.from_folder(@settings.base else allowed.folder_of(@steps[owner].real), written)
   announced = @steps[owner].caught_up
   times = @steps[owner].times.for_mention(announced)
+  only_refers = conventions.only_refers(line.text, written)
   @nesting += 1
   if @steps[owner].leads.get(path) is some(known) {
-    @mention_again(copy known, line, announced, times)
+    @mention_again(copy known, line, only_refers, announced, times)
   } else {
     id = LeadId(@new_id())
     label = Label { name: @name_of(path), depth: @steps[owner].label.depth + 1 }
@@ -17,7 +18,7 @@ fn Follower.mention(edit self, owner: StepId, written: Str, line: Line) {
       label,
       announcement: line,
       announced,
-      only_refers: conventions.only_refers(line.text, written),
+      only_refers,
       times,
       priority: Int(id),
       active_at: Clock.monotonic(),
@@ -30,16 +31,31 @@ fn Follower.mention(edit self, owner: StepId, written: Str, line: Line) {
   @nesting -= 1
 }
 
-// A step may name its child's log again just to refer to it. Only a retry changes anything.
-fn Follower.mention_again(edit self, id: LeadId, line: Line, announced: FileTime, times: Times) {
+// A step may name its child's log again just to refer to it. Only a retry changes anything, or the
+// announcement of a log that it had only referred to.
+fn Follower.mention_again(
+  edit self,
+  id: LeadId,
+  line: Line,
+  only_refers: Bool,
+  announced: FileTime,
+  times: Times,
+) {
   earlier = @leads[id].announcement else panic("only the top log has no announcement")
-  if line == earlier or not conventions.announces_retry(line.text, earlier.text) { return }
+  if line == earlier { return }
 
-  // Whatever is there by now may be the last attempt's, so the new one doesn't get it.
-  @leads[id].is_being_retried = times.floor >= times.certain
-  is_under_way = @end_last_attempt(id, announced)
-  @leads[id].is_being_retried = false
-  if is_under_way { return }
+  is_first_announcement = @leads[id].only_refers and not only_refers and not @leads[id].has_begun()
+  if not only_refers { @leads[id].only_refers = false }
+  is_retry = conventions.announces_retry(line.text, earlier.text)
+  if not (is_retry or is_first_announcement) { return }
+
+  if is_retry {
+    // Whatever is there by now may be the last attempt's, so the new one doesn't get it.
+    @leads[id].is_being_retried = times.floor >= times.certain
+    is_under_way = @end_last_attempt(id, announced)
+    @leads[id].is_being_retried = false
+    if is_under_way { return }
+  }
 
   priority = @new_id()
   edit lead = @leads[id]

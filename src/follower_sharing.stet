@@ -73,6 +73,19 @@ fn Follower.is_another_steps(edit self, id: LeadId, opening: Opening) -> Bool {
     or (opening.file_id.birth(look.modified) is some(born) and @has_ended_before(owner, born))
 }
 
+// Whether this lead only refers to a log that's announced in lines the follower has yet to come to.
+fn Follower.is_announced_ahead(edit self, id: LeadId, opening: Opening) -> Bool {
+  if not (@leads[id].only_refers and @is_behind()) { return false }
+
+  owner = @leads[id].owner else panic("nothing refers to the top log's lead")
+  @read_ahead(opening.look.modified)
+  @lookahead.outline.is_announced_outside(
+    @steps[owner].file,
+    opening.file_id,
+    opening.look.modified,
+  )
+}
+
 // Whether there may be steps that the follower has yet to hear of.
 fn Follower.is_behind(self) -> Bool { @nesting > 0 or @stirred_count > 1 }
 

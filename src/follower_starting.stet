@@ -156,7 +156,12 @@ fn Follower.find_opening(edit self, id: LeadId) -> Opening {
     is_undated: decision is :read_all_undated,
   }
 
-  if @is_for_a_retry(id, opening) or @is_another_steps(id, opening) {
+  heir = @uses[real].heir
+  if heir != id { fail Notice.same_as(@leads[heir].label) }
+
+  if @is_announced_ahead(id, opening)
+      or @is_for_a_retry(id, opening)
+      or @is_another_steps(id, opening) {
     @uses[real].heir = last_heir
     fail Notice.anothers
   }
@@ -177,9 +182,21 @@ fn Follower.is_below_an_end(self, id: LeadId) -> Bool {
 
 // When several leads go to one path, its next contents are for the one that was announced last.
 fn Follower.lay_claim(edit self, id: LeadId, real: Str) {
+  // A reference never takes a path from an announcement, and an announcement always takes it from
+  // a reference.
+  claim if (old @uses).get(real) is some(use) and @leads.get(use.heir) is some(rival) {
+    if rival.only_refers != @leads[id].only_refers {
+      succeeds and @uses[real].heir == if rival.only_refers { id } else { use.heir }
+    }
+  }
+
   edit use = @uses.get_or_insert(real, PathUse { heir: id })
-  if @leads.get(use.heir) is some(rival) and rival.priority > @leads[id].priority {
-    fail Notice.same_as(rival.label)
+  if @leads.get(use.heir) is some(rival) {
+    lead = @leads[id]
+    if lead.only_refers and not rival.only_refers { return }
+    if lead.only_refers == rival.only_refers and rival.priority > lead.priority {
+      fail Notice.same_as(rival.label)
+    }
   }
 
   use.heir = id

@@ -1017,6 +1017,20 @@ test "a step that refers to the log of one that runs beside it doesn't take it" 
   })
 }
 
+test "a step may announce a log that it had only referred to, and retry it" with scenarios {
+  play(() => {
+    shown = account_of_failure(true, [
+      ("top.log", "if it fails, see arm.log"),
+      ("top.log", "logging to arm.log"),
+      ("arm.log", "ERROR: crashed"),
+      ("top.log", "logging to arm.log"),
+      ("arm.log", "ERROR: stalled\nFAILED"),
+    ])
+
+    expect shown.ends_with("Likely cause: arm.log #2:2: ERROR: stalled")
+  })
+}
+
 // ## The next run in the same folder
 
 fn start_unit_7() -> HostProcess {

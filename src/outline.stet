@@ -159,6 +159,16 @@ pub fn Outline.is_named_by(self, log: FileId, time: FileTime) -> Bool {
   @namers.get(log) is some(namers) and namers.any(namer => not namer.naming.is_later_than(time))
 }
 
+// Whether a step in some other file announced the log in time to have written it.
+pub fn Outline.is_announced_outside(self, file: FileId, log: FileId, written: FileTime) -> Bool {
+  @namers.get(log) is some(namers)
+    and namers.any(
+      namer => namer.file != file
+        and not namer.naming.only_refers
+        and namer.naming.may_have_led_to(written)
+    )
+}
+
 // Returns where a log's last attempt starts, if mentions lead to it from the top in time to have
 // written it. References count only if `by_references` is set.
 pub fn Outline.last_attempt_of_its_own(self, log: FileId, by_references: Bool) -> Size? {
