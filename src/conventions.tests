@@ -42,6 +42,19 @@ test "a line that only talks about a result isn't an end line" {
   ) is none
 }
 
+test "the timestamps of date, ts, Go and dmesg may come before a marker" {
+  stamp = each("Sat Jan  9 08:00:00 UTC 2027", "Jan 09 08:00:00", "2027/01/09 08:00:00", "[ 9.5]")
+  expect verdict("{stamp} FAILED") == :failed
+}
+
+test "the result of an axis or of a numbered check isn't an end line" {
+  expect verdict(each("Z: PASSED", "T1: PASSED", "3. PASSED", "тест PASSED")) is none
+}
+
+test "a retry may be announced on another day" {
+  expect announces_retry("Sun Jan 10 00:00:10 log: a.log", "Sat Jan  9 23:59:00 log: a.log")
+}
+
 test "other markers can be chosen" {
   conventions = Conventions { passed: ["exit 0"], failed: ["exit 1", "== abort"] }
   expect conventions.verdict("exit 0") == :passed and conventions.verdict("== abort") == :failed
