@@ -1,3 +1,5 @@
+import time
+
 fn mentions(line: Str) -> List<Text> { Conventions {}.mentions(line) }
 fn verdict(line: Str) -> Verdict? { Conventions {}.verdict(line) }
 
@@ -53,6 +55,47 @@ test "the result of an axis or of a numbered check isn't an end line" {
 
 test "a retry may be announced on another day" {
   expect announces_retry("Sun Jan 10 00:00:10 log: a.log", "Sat Jan  9 23:59:00 log: a.log")
+}
+
+type Seconds = Int where 1_000_000_000 <= it <= 4_000_000_000
+
+// Returns the time as a number of common tools write it.
+fn stamps_at(seconds: Seconds) -> List<Text> {
+  iso = time.format(Moment.from_seconds(seconds))
+  (year, month, day, clock) = (iso[..4], iso[5..7], iso[8..10], iso[11..19])
+  months = "Jan Feb Mar Apr May Jun Jul Aug Sep Oct Nov Dec".words().list()
+  name = months[(month.to_int() else panic("a month is a number")) - 1]
+  weekday = "Thu Fri Sat Sun Mon Tue Wed".words().list()[seconds / 86_400 % 7]
+  half = if seconds % 86_400 < 43_200 { "AM" } else { "PM" }
+  [
+    iso,
+    iso.replace("-", "").replace(":", ""),
+    "{year}-{month}-{day} {clock},123 +0100",
+    "{year}/{month}/{day} {clock}",
+    "{day}.{month}.{year} {clock}",
+    "{day}/{name}/{year}:{clock} -0500",
+    "{name} {day} {clock}",
+    "{weekday} {name} {day.trim_prefix("0").pad_start(2)} {clock} CET {year}",
+    "{weekday} {day} {name} {year} {clock} {half} UTC",
+    "{weekday}, {day} {name} {year} {clock} +0000",
+    "{seconds}",
+    "{seconds}.123456789",
+    "{seconds % 100_000}.5".pad_start(7),
+  ]
+}
+
+test "a timestamp makes no difference to what a line means" (first: Seconds, second: Seconds) {
+  (open, close) = each(("", ""), ("[", "]"), ("=== ", ":"))
+  for index, stamp in stamps_at(first) {
+    (start, later) = ("{open}{stamp}{close}", "{open}{stamps_at(second)[index]}{close}")
+    expect verdict("{start} PASSED") == :passed and verdict("{start} FAILED: code 1") == :failed
+    for word in ["0", "12", "3/5", "3.", "Z:", "T1", "arm", "BOOT", "SAT", "плечо"] {
+      expect verdict("{start} {word} PASSED") is none
+    }
+
+    expect announces_retry("{later} log: a.log", "{start} log: a.log")
+    expect not announces_retry("{later} see a.log", "{start} log: a.log")
+  }
 }
 
 test "other markers can be chosen" {
