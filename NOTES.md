@@ -99,6 +99,10 @@ The trace:
 - The likely cause is the first error line of the deepest step that has failed or has such a line.
 - An excerpt has the first error with two lines on each side, the last error and the last five lines.
 
+Lines:
+- A timestamp is made of figures, such as `08:00:00`, `2027/01/09`, `12.5` or seconds since 1970, with
+  any short English names of days and months, AM or PM, and a common zone. src/stamps.stet lists them.
+
 The account:
 - Colors are dropped, a progress bar shows its last state, and other control characters are replaced.
 - A line of more than 64 KiB is taken in pieces. Below 16 levels, a number stands for the indent.

@@ -1,4 +1,5 @@
 // What a line of a log means: which logs it mentions, and whether it ends its step.
+import ./stamps
 
 pub type Verdict = passed | failed
 
@@ -8,7 +9,6 @@ pub data Conventions {
   failed: List<Text> = ["FAILED"],
 }
 
-const digits = ascii_set("0123456789")
 const quotes = ascii_set("\"'`")
 const separators = ascii_set(" \"'`()[]<>\{\},;|")
 const sentence_ends = ascii_set(".:!?")
@@ -23,26 +23,27 @@ const not_in_paths = ascii_set("*?$")
 
 // Returns the verdict if this is an end line, which begins with a marker after any timestamp.
 pub fn Conventions.verdict(self, line: Str) -> Verdict? {
+  if not (@failed.any(marker => line.contains(marker))
+      or @passed.any(marker => line.contains(marker))) {
+    return none
+  }
+
+  // A marker may itself begin with a decoration.
+  said = line.size - stamps.lead_size(line)
   var rest = line.trim_start()
-  loop {
+  while rest.size >= said {
     if @failed.any(marker => begins_with_word(rest, marker)) { return :failed }
     if @passed.any(marker => begins_with_word(rest, marker)) { return :passed }
 
-    (word, some(after)) = rest.cut(' ') else return none
-    if not is_preamble(word) { return none }
-    rest = after.trim_start()
+    rest = (try rest.cut(' ').1).trim_start()
   }
+
+  none
 }
 
 fn begins_with_word(text: Str, marker: Str) -> Bool {
   rest = text.strip_prefix(marker) else return false
   not (rest.get(0) is some(next) and (next.is_letter() or next.is_digit() or next is '_' | '='))
-}
-
-// A timestamp or a decoration may come before a marker. A count may not, as in "0 FAILED".
-fn is_preamble(word: Str) -> Bool {
-  if word.bytes.any(byte => byte.is_letter() and byte is not 'T' | 'Z') { return false }
-  word.find_in(digits) is none or word.bytes.any(byte => byte is ':' | '-' | '.')
 }
 
 pub fn Conventions.is_log_name(self, name: Str) -> Bool {
@@ -98,7 +99,7 @@ fn bare_path(word: Str) -> Str? {
 // Whether a line that names a log again is announcing another attempt. A script does that in the
 // words that it used the first time, or else it says so.
 pub fn announces_retry(line: Str, earlier: Str) -> Bool {
-  wording(line) == wording(earlier)
+  stamps.wording(line) == stamps.wording(earlier)
     or line.lower_ascii().words().any(word => retry_words.has(word.trim_chars(not_letters)))
 }
 
@@ -111,6 +112,3 @@ pub fn only_refers(line: Str, path: Str) -> Bool {
     and not words.any(word => retry_words.has(word))
     and words.last() is not some("to" | "into")
 }
-
-// Returns the line without its digits, which differ in timestamps and counts.
-pub fn wording(line: Str) -> Text { line.split_in(digits).join("") }

@@ -53,6 +53,10 @@ test "the result of an axis or of a numbered check isn't an end line" {
   expect verdict(each("Z: PASSED", "T1: PASSED", "3. PASSED", "тест PASSED")) is none
 }
 
+test "a day's name isn't a timestamp by itself" {
+  expect verdict(each("May PASSED", "Sun 3 FAILED", "== PM FAILED")) is none
+}
+
 test "a retry may be announced on another day" {
   expect announces_retry("Sun Jan 10 00:00:10 log: a.log", "Sat Jan  9 23:59:00 log: a.log")
 }
@@ -85,7 +89,7 @@ fn stamps_at(seconds: Seconds) -> List<Text> {
 }
 
 test "a timestamp makes no difference to what a line means" (first: Seconds, second: Seconds) {
-  (open, close) = each(("", ""), ("[", "]"), ("=== ", ":"))
+  (open, close) = each(("", ""), ("[", "]"), ("=== ", ":"), ("━━ «", "»"))
   for index, stamp in stamps_at(first) {
     (start, later) = ("{open}{stamp}{close}", "{open}{stamps_at(second)[index]}{close}")
     expect verdict("{start} PASSED") == :passed and verdict("{start} FAILED: code 1") == :failed

@@ -3,6 +3,7 @@ import io
 import ./conventions { Conventions, Verdict }
 import ./lines { Line }
 import ./scanning { Position, Scanner }
+import ./stamps
 
 pub data LatestRun { start: Position, verdict: Verdict? }
 
@@ -61,14 +62,14 @@ fn Scan.add(edit self, line: Line, after: Position, rules: Conventions) {
   if verdict is not none {
     (@end, @verdict, @has_mention_since) = (after, verdict, false)
   } else if @end is none and (@wordings.is_empty() or has_mention) {
-    @wordings.add(conventions.wording(line.text))
+    @wordings.add(stamps.wording(line.text))
   }
 }
 
 // A second end line may only be a wrapper's, which repeats the first.
 fn Scan.shows_another_run(self, line: Line, verdict: Verdict?) -> Bool {
   if verdict is none {
-    @wordings.has(conventions.wording(line.text))
+    @wordings.has(stamps.wording(line.text))
   } else {
     verdict != @verdict or @has_mention_since
   }

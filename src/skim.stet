@@ -5,6 +5,7 @@ import ./excerpts
 import ./ledger { FileId }
 import ./lines { Line }
 import ./scanning { Position, Scanner }
+import ./stamps
 
 // All that one part says of one path.
 pub data Mention {
@@ -56,7 +57,7 @@ fn Skim.add(edit self, line: Line, part_start: Position, rules: Conventions) -> 
 
   // Another attempt tends to begin as the first did.
   if @parts.last()?.start != part_start {
-    wording = conventions.wording(line.text)
+    wording = stamps.wording(line.text)
     if @parts.is_empty() { @first_wording = wording }
     is_alike = wording == @first_wording and rules.verdict(line.text) is none
     @parts.push(Part { start: part_start, is_surely_an_attempt: @parts.is_empty() or is_alike })
