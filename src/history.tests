@@ -26,6 +26,12 @@ test "an end line that's repeated doesn't make another run" {
   expect latest("log: a.log\nFAILED\nexit 1\nFAILED\n").0.starts_with("log: a.log")
 }
 
+test "a rule or a date that closes a run, as it opened it, isn't another run" {
+  frame = each("=======", "Sat Jan  9 08:00:00 UTC 2027")
+  text = "{frame}\nunit 7\nFAILED\n{frame}\n"
+  expect latest(text) == (text, true)
+}
+
 test "earlier runs are passed over" {
   expect latest("a\nFAILED\nb\nFAILED\nc\nPASSED\n") == ("c\nPASSED\n", true)
   expect latest("log: a.log\nFAILED\nlog: b.log\nFAILED\n") == ("log: b.log\nFAILED\n", true)
