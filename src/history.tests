@@ -41,3 +41,29 @@ test "earlier runs are passed over" {
   expect latest("Monday\nlog: a.log\nFAILED\nFriday\nlog: a.log\n")
     == ("Friday\nlog: a.log\n", false)
 }
+
+table Filler | line: Str {
+  blank      | ""
+  rule       | "=========="
+  box        | "┏━━━━━━━━┓"
+  date       | "Sat Jan  9 08:00:00 UTC 2027"
+  stamp      | "[08:00:00] ---"
+}
+
+data Run { opening: List<Filler>, middle: List<Filler>, has_passed: Bool, closing: List<Filler> }
+
+fn filler_text(fillers: [Filler]) -> Text {
+  fillers.first_items(3).map(filler => "{filler.line}\n").join("")
+}
+
+test "lines that say nothing neither make a run nor hide one" (earlier: List<Run>, last: Run) {
+  runs = earlier.first_items(2) + [last]
+  var text = ""
+  for index, run in runs {
+    text.add("{filler_text(run.opening)}unit {index}\n{filler_text(run.middle)}")
+    text.add("{if run.has_passed { "PASSED" } else { "FAILED" }}\n{filler_text(run.closing)}")
+  }
+
+  (found, is_over) = latest(text)
+  expect is_over and found.count("unit") == 1 and found.contains("unit {runs.size - 1}")
+}

@@ -33,6 +33,11 @@ test "lines that begin as the first attempt did are an attempt" {
   expect cut_up("FAILED\nFAILED") == "|FAILED\n|?FAILED"
 }
 
+test "a rule that a log begins with doesn't make an attempt, or hide one" {
+  expect cut_up("==\ntry 1\nFAILED\n==\nFAILED") == "|==\ntry 1\nFAILED\n|?==\nFAILED"
+  expect cut_up("try 1\nFAILED\n==\ntry 2\nFAILED") == "|try 1\nFAILED\n|==\ntry 2\nFAILED"
+}
+
 test "a part's mentions of one path are summed up" {
   mentions = skim("see b.log\nlog: c.log\nlog: b.log\nlog: c.log\nsee d.log\n").parts[0].mentions
   expect mentions.map(
