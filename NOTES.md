@@ -53,7 +53,7 @@ Old and new contents:
 - Lines after an end line are shown as "(after its end)". If another end line follows, they count as
   an attempt, unless they only repeat a failure.
 - If a top log holds several runs, the last is followed. Another run has begun after an end line
-  if a first line or an announcement is repeated, apart from digits, or at an end line that differs
+  if its first line or an announcement is repeated, apart from digits, or at an end line that differs
   or follows a new mention.
 
 A path that several steps name, when the follower comes to it late:
@@ -102,6 +102,7 @@ The trace:
 Lines:
 - A timestamp is made of figures, such as `08:00:00`, `2027/01/09`, `12.5` or seconds since 1970, with
   any short English names of days and months, AM or PM, and a common zone. src/stamps.stet lists them.
+- A log's first line is the first that has more than a timestamp or a rule.
 
 The account:
 - Colors are dropped, a progress bar shows its last state, and other control characters are replaced.

@@ -14,7 +14,7 @@ type Scan {
   end: Position? = none,  // just after the end line of the run at `start`
   verdict: Verdict? = none,
   has_mention_since: Bool = false,
-  // How that run's first line and its announcements were worded. Another run would repeat them,
+  // How that run's first words and its announcements were worded. Another run would repeat them,
   // which tells it from a few lines of cleaning up.
   wordings: Set<Text> = Set(),
 }
@@ -61,7 +61,8 @@ fn Scan.add(edit self, line: Line, after: Position, rules: Conventions) {
   if has_mention { @has_mention_since = true }
   if verdict is not none {
     (@end, @verdict, @has_mention_since) = (after, verdict, false)
-  } else if @end is none and (@wordings.is_empty() or has_mention) {
+  } else if @end is none
+      and (has_mention or (@wordings.is_empty() and stamps.says_something(line.text))) {
     @wordings.add(stamps.wording(line.text))
   }
 }

@@ -27,7 +27,7 @@ pub data Skim {
   file: FileId,
   look: io.Stat,
   parts: List<Part> = [],
-  first_wording: Text = "",
+  first_wording: Text? = none,
   last_line: Int = 0,  // its number, even if it's blank
 }
 
@@ -55,12 +55,12 @@ fn Skim.add(edit self, line: Line, part_start: Position, rules: Conventions) -> 
   @last_line = line.number
   if line.text.is_empty() { return false }
 
-  // Another attempt tends to begin as the first did.
   if @parts.last()?.start != part_start {
-    wording = stamps.wording(line.text)
-    if @parts.is_empty() { @first_wording = wording }
-    is_alike = wording == @first_wording and rules.verdict(line.text) is none
-    @parts.push(Part { start: part_start, is_surely_an_attempt: @parts.is_empty() or is_alike })
+    @parts.push(Part { start: part_start, is_surely_an_attempt: @parts.is_empty() })
+  }
+
+  if @parts.size == 1 and @first_wording is none and stamps.says_something(line.text) {
+    @first_wording = stamps.wording(line.text)
   }
 
   follows_a_failure = @parts.get(@parts.size - 2)?.verdict == Verdict.failed
@@ -71,7 +71,8 @@ fn Skim.add(edit self, line: Line, part_start: Position, rules: Conventions) -> 
   part.is_surely_an_attempt = part.is_surely_an_attempt or match part.verdict {
     some(:passed) => true
     some(:failed) => not follows_a_failure
-    none => excerpts.looks_like_an_error(line.text)
+    // Another attempt tends to begin as the first did.
+    none => excerpts.looks_like_an_error(line.text) or stamps.wording(line.text) == @first_wording
   }
 
   part.verdict is not none

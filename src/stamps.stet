@@ -84,6 +84,9 @@ pub fn lead_size(line: Str) -> Size {
   sure_size
 }
 
+// False for a line that's only a rule or a date, which may close a log as well as open it.
+pub fn says_something(line: Str) -> Bool { lead_size(line) < line.size }
+
 // Returns the line without what differs in timestamps and counts: digits, names of days and months,
 // and the spaces that pad them.
 pub fn wording(line: Str) -> Text {
