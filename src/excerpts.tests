@@ -28,6 +28,12 @@ test "these look like errors" {
   )
 }
 
+test "an error counts after a word that only resembles it" {
+  expect looks_like_an_error(
+    each("default.sh: line 3: Segmentation fault", "error_check: ERROR: encoder 3 stalled")
+  )
+}
+
 test "these don't" {
   expect not looks_like_an_error(
     each("0 errors", "3 passed, 0 failed", "no error", "cc -Werror", "default", "log: error.log")
