@@ -40,6 +40,28 @@ test "these don't" {
   )
 }
 
+table Phrase  | words: Str      | is_error: Bool {
+  error       | "ERROR: no arm" | true
+  class_name  | "ValueError"    | true
+  fault       | "a fault"       | true
+  failed      | "2 failed"      | true
+  timeout     | "it timed out"  | true
+  default     | "default"       | false
+  flag        | "-Werror"       | false
+  count       | "error_count"   | false
+  file        | "error.log"     | false
+  denial      | "no error"      | false
+  none_failed | "0 failed"      | false
+  setting     | "failed=0"      | false
+}
+
+test "a line is an error if any of its phrases is, whatever the others are" (
+  phrases: List<Phrase>,
+) {
+  expect looks_like_an_error(phrases.map(phrase => phrase.words).join(", "))
+    == phrases.any(phrase => phrase.is_error)
+}
+
 type Kind = fine | error
 
 test "an excerpt is short, in order, and true to the log" (kinds: List<Kind>) {
