@@ -56,16 +56,26 @@ pub fn Excerpt.key_line(self) -> Line? {
 
 pub fn looks_like_an_error(text: Str) -> Bool {
   lower = text.lower_ascii()
-  error_words.any(word => {
-    (before, some(after)) = lower.cut_text(word) else return false
+  for word in error_words {
+    var from = 0
+    while lower.bytes[from..].find_bytes(word) is some(offset) {
+      at = from + offset
+      from = at + word.size
 
-    // A class name such as ValueError counts, but "default" doesn't.
-    is_joined = before.bytes.last() is some(byte) and byte.is_letter()
-    if is_joined and not text[before.size..].starts_with("E") { return false }
+      // A class name such as ValueError counts, but "default" doesn't.
+      is_joined = at > 0 and lower[at - 1].is_letter() and text[at] != 'E'
+      if not (is_joined or continues_a_name(lower[from..]) or is_denial(lower[..at])) {
+        return true
+      }
+    }
+  }
 
-    last_word = before.words().last() else ""
-    last_word is not "0" | "no" and not continues_a_name(after)
-  })
+  false
+}
+
+// As in "0 failed" and "no error".
+fn is_denial(before: Str) -> Bool {
+  before.trim_end().cut_last(' ') is ("0" | "no", none) | (_, some("0" | "no"))
 }
 
 // As in "errors", "error_count", "failed=0" and "error.log".
