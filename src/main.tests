@@ -40,6 +40,15 @@ test "an end line counts without its line break, once the log is quiet" with sce
   })
 }
 
+test "the middle of a very long line isn't an end line" with scenarios {
+  play(() => {
+    process = start("--quiet")
+    say("top.log", "all the results:{" PASSED motor 7,".repeat(5000)}")
+    say("top.log", "FAILED")
+    expect output(process, 1).contains("✘ top.log failed")
+  })
+}
+
 test "a top log that's started again is followed from its new start" with scenarios {
   play(() => {
     process = start("--quiet --failed ABORT")
