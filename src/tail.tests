@@ -70,3 +70,15 @@ test "a file that only grows is never taken for rewritten" (sizes: List<LineSize
     expect tail.drain() == "{line}…"
   }
 }
+
+type Overhang = Int where -12 <= it <= 12
+
+test "only what a terminal would show at a line's start can end a step" (overhang: Overhang) {
+  filler = "x".repeat(lines.max_line_bytes * each(1, 2) + overhang)
+  var talking = tail_of("{filler} PASSED motor 7\n")
+  expect talking.drain().ends_with("…")
+
+  // A progress bar's last state is the whole line.
+  var progressing = tail_of("{filler}\rPASSED\n")
+  expect progressing.drain().ends_with("PASSED(passed)")
+}
