@@ -106,4 +106,6 @@ Lines:
 
 The account:
 - Colors are dropped, a progress bar shows its last state, and other control characters are replaced.
-- A line of more than 64 KiB is taken in pieces. Below 16 levels, a number stands for the indent.
+- A line of more than 64 KiB is taken in pieces. Only the first can be an end line, and a name that's
+  cut in two isn't followed.
+- Below 16 levels, a number stands for the indent.

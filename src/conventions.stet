@@ -1,4 +1,5 @@
 // What a line of a log means: which logs it mentions, and whether it ends its step.
+import ./lines { Line }
 import ./stamps
 
 pub type Verdict = passed | failed
@@ -22,7 +23,11 @@ const reference_words: List<Text> = [
 const not_in_paths = ascii_set("*?$")
 
 // Returns the verdict if this is an end line, which begins with a marker after any timestamp.
-pub fn Conventions.verdict(self, line: Str) -> Verdict? {
+pub fn Conventions.verdict(self, line: Line) -> Verdict? {
+  if line.is_continuation { none } else { @verdict_of_text(line.text) }
+}
+
+fn Conventions.verdict_of_text(self, line: Str) -> Verdict? {
   if not (@failed.any(marker => line.contains(marker))
       or @passed.any(marker => line.contains(marker))) {
     return none

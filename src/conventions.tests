@@ -1,7 +1,7 @@
 import time
 
 fn mentions(line: Str) -> List<Text> { Conventions {}.mentions(line) }
-fn verdict(line: Str) -> Verdict? { Conventions {}.verdict(line) }
+fn verdict(line: Str) -> Verdict? { Conventions {}.verdict_of_text(line) }
 
 test "a word that ends in the suffix is a mention" {
   expect mentions("logging to /var/run/a.log") == ["/var/run/a.log"]
@@ -104,8 +104,10 @@ test "a timestamp makes no difference to what a line means" (first: Seconds, sec
 
 test "other markers can be chosen" {
   conventions = Conventions { passed: ["exit 0"], failed: ["exit 1", "== abort"] }
-  expect conventions.verdict("exit 0") == :passed and conventions.verdict("== abort") == :failed
-  expect conventions.verdict("exit 12") is none and conventions.verdict("PASSED") is none
+  expect conventions.verdict_of_text("exit 0") == :passed
+    and conventions.verdict_of_text("== abort") == :failed
+  expect conventions.verdict_of_text("exit 12") is none
+    and conventions.verdict_of_text("PASSED") is none
 }
 
 test "a retry repeats the announcement, or says what it is" {

@@ -72,7 +72,7 @@ fn Follower.take_lines(edit self, id: StepId, found: [Line]) {
 fn Follower.cut_short(edit self, id: StepId, ending: Ending) {
   line = @tail(id).unfinished_line() else return @end(id, ending)
   @take_lines(id, [line])
-  @end(id, @settings.conventions.verdict(line.text).map(verdict => ending_of(verdict)) else ending)
+  @end(id, @settings.conventions.verdict(line).map(verdict => ending_of(verdict)) else ending)
 }
 
 fn ending_of(verdict: Verdict) -> Ending {

@@ -38,7 +38,7 @@ pub fn History.latest_run(self, rules: Conventions) -> LatestRun {
   }
 
   line = @scanner.unfinished() else return run
-  verdict = rules.verdict(line.text)
+  verdict = rules.verdict(line)
   if @scan.end is some(end)
       and not line.text.is_empty()
       and @scan.shows_another_run(line, verdict) {
@@ -51,7 +51,7 @@ pub fn History.latest_run(self, rules: Conventions) -> LatestRun {
 fn Scan.add(edit self, line: Line, after: Position, rules: Conventions) {
   if line.text.is_empty() { return }
 
-  verdict = rules.verdict(line.text)
+  verdict = rules.verdict(line)
   has_mention = verdict is none and not rules.mentions(line.text).is_empty()
   if @end is some(end) and @shows_another_run(line, verdict) {
     @start = end

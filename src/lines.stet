@@ -2,7 +2,11 @@
 import printf
 
 // A line, and its position in its file, counting from 1.
-pub data Line { number: Int, text: Text }
+pub data Line {
+  number: Int,
+  text: Text,
+  is_continuation: Bool = false,  // it's a later piece of a long line
+}
 
 // A longer line is passed on in pieces, so that a log with no line breaks can't fill the memory.
 pub const max_line_bytes = 65_536
@@ -11,7 +15,11 @@ const escape: u8 = 0x1b
 const bell: u8 = 0x07
 
 // Holds the start of a line until the rest of it has been written.
-pub type Splitter { pub readonly pending: List<u8> = [], pub readonly lines_ended: Int }
+pub type Splitter {
+  pub readonly pending: List<u8> = [],
+  pub readonly lines_ended: Int,
+  is_mid_line: Bool = false,  // `pending` carries on from a piece
+}
 
 // `lines_before` is the number of lines in the file before the first byte that will be given.
 pub fn Splitter.new(lines_before: Int) -> Splitter { Splitter { lines_ended: lines_before } }
@@ -23,22 +31,40 @@ pub fn Splitter.feed(edit self, bytes: [u8]) -> (Size, Line?) {
     @pending.extend(room[..end])
     line = @take_pending()
     @lines_ended += 1
+    @is_mid_line = false
     return (end + 1, line)
   }
 
   @pending.extend(room)
-  (room.size, if @pending.size == max_line_bytes { @take_pending() } else { none })
+  if @pending.size == max_line_bytes { @pending.remove_range(0, @last_return() else 0) }
+  if @pending.size < max_line_bytes { return (room.size, none) }
+
+  is_mid_line = @pending.last() != '\r'
+  piece = @take_pending()
+  @is_mid_line = is_mid_line
+  (room.size, piece)
 }
+
+// Returns where the line last went back to its start, to write over what came before.
+fn Splitter.last_return(self) -> Size? { @pending.trim_end().find_last('\r') }
 
 // Returns the text after the last line break, if there is any.
 pub fn Splitter.unfinished(self) -> Line? {
-  if @pending.is_empty() { none } else { Line { number: @lines_ended + 1, text: clean(@pending) } }
+  if @pending.is_empty() { none } else { @pending_line() }
 }
 
-pub fn Splitter.take_pending(edit self) -> Line {
-  line = Line { number: @lines_ended + 1, text: clean(@pending) }
+fn Splitter.take_pending(edit self) -> Line {
+  line = @pending_line()
   @pending.clear()
   line
+}
+
+fn Splitter.pending_line(self) -> Line {
+  Line {
+    number: @lines_ended + 1,
+    text: clean(@pending),
+    is_continuation: @is_mid_line and @last_return() is none,
+  }
 }
 
 // Returns what a terminal would have left on the screen: no colors, and only the last state of a

@@ -67,7 +67,7 @@ fn Skim.add(edit self, line: Line, part_start: Position, rules: Conventions) -> 
   edit part = @parts[@parts.size - 1]
   for path in rules.mentions(line.text) { part.add_mention(path, line) }
 
-  part.verdict = rules.verdict(line.text)
+  part.verdict = rules.verdict(line)
   part.is_surely_an_attempt = part.is_surely_an_attempt or match part.verdict {
     some(:passed) => true
     some(:failed) => not follows_a_failure

@@ -70,7 +70,7 @@ pub fn Tail.take_in(
     (taken, line) = @splitter.feed(bytes[at..])
     at += taken
     if line is some(whole) {
-      verdict = conventions.verdict(whole.text)
+      verdict = conventions.verdict(whole)
       found.push(whole)
     }
   }
