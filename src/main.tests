@@ -1211,6 +1211,20 @@ test "--idle gives up on a silent run, and says where it stopped" with scenarios
   })
 }
 
+test "giving up shows a log that was held back, with its caveat" with scenarios {
+  is_interrupted = each(true, false)
+  play(() => {
+    say("top.log", "log: a.log")
+    say("a.log", "waiting for the gripper")
+    say("top.log", "a is taking long")
+    process = start("--idle 10s")
+    if is_interrupted { process.signal(:int) }
+    shown = output(process, if is_interrupted { 130 } else { 3 })
+    expect shown.contains("? a.log never finished (written before logtree started")
+    expect shown.ends_with("Stopped at: a.log:1: waiting for the gripper")
+  })
+}
+
 test "--idle gives up on a top log that never comes" with scenarios {
   play(() => {
     expect output(start("--idle 10s"), 3).ends_with("Gave up before the run had ended.")
