@@ -1601,6 +1601,31 @@ test "however late the follower is, a log is shown in full if its announcement i
   refers: Bool,
 ) with scenarios {
   (rig, shown) = run_with_hold_ups(seed, turns, is_opened_late, refers)
+  expect_announced_logs_in_full(rig, shown)
+}
+
+test "whenever the follower comes, it shows the announced logs in full before it gives up" (
+  seed: u64,
+  turns_before: Turns,
+  turns_after: Turns,
+) with scenarios {
+  play(() => {
+    habits = Habits {
+      shares_paths: false,
+      appends_after_a_crash: false,
+      appends_across_steps: false,
+    }
+
+    var rig = Rig.new(seed, habits)
+    for _ in 0..turns_before { rig.advance(pause) }
+    pause()
+    process = start("--idle 10s")
+    for _ in 0..turns_after / 8 { rig.advance(pause) }
+    expect_announced_logs_in_full(rig, output(process, 3))
+  })
+}
+
+fn expect_announced_logs_in_full(rig: Rig, shown: Str) {
   account = shown.cut_text("\nTrace:\n").0
   texts = account.lines().filter_map(row => row.cut_text(": ").1)
   for at, attempt in rig.attempts {
