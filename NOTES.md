@@ -38,9 +38,9 @@ Old and new contents:
   it came. `--next` needs the disk's clock to agree with this machine's.
 - A top log that was emptied in place doesn't say when its run began. If the follower also starts
   after a step was announced, that step's log may be an earlier run's. While the run goes on, such a
-  log is held back until it changes, is open for writing, is retried or a step above it ends, and is
-  then shown with a caveat. For a run that's over, the account says what time it assumed. `--next` or
-  `--since` settles it.
+  log is held back until it changes, is open for writing, is retried, a step above it ends or the
+  follower gives up, and is then shown with a caveat. For a run that's over, the account says what
+  time it assumed. `--next` or `--since` settles it.
 - In doubt, lines go to the earlier attempt or are left out. That happens to the first lines of a
   retry that appends after a crash, and to a quick rewrite that starts with all of the old bytes.
 - A file that's only touched has nothing new. One that's rewritten with the same bytes has.

@@ -219,6 +219,9 @@ pub fn Follower.round(edit self) -> Bool {
 
 // Ends any steps that are still going, so that the outcome says where the run had got to.
 pub fn Follower.finish(edit self) {
+  // Once the top log's step has ended, nothing below it is held back.
+  @stop_reading(top)
+  @catch_up_below(top)
   @close(top)
   @account.show_status("")
 }

@@ -141,9 +141,7 @@ fn Follower.drop(edit self, id: LeadId) {
 fn Follower.close(edit self, id: LeadId) {
   var stack: List<LeadId> = [id]
   while stack.last() is some(next) {
-    if @reader(next) is some(step) { @drain(step) }
-    if @reader(next) is some(step) { @cut_short(step, :unfinished) }
-
+    @stop_reading(next)
     below = @leads_below(next)
     if below.is_empty() {
       @release_steps(next)
@@ -153,4 +151,10 @@ fn Follower.close(edit self, id: LeadId) {
 
     stack.append(below.reversed())
   }
+}
+
+// Reads what's left of the lead's step, and ends it.
+fn Follower.stop_reading(edit self, id: LeadId) {
+  if @reader(id) is some(step) { @drain(step) }
+  if @reader(id) is some(step) { @cut_short(step, :unfinished) }
 }

@@ -12,6 +12,13 @@ type Retry {
 // Reads all that the lead's last attempt left, and releases it.
 fn Follower.make_way_for_retry(edit self, id: LeadId, floor: FileTime) {
   @retries.push(Retry { lead: id, floor })
+  @catch_up_below(id)
+  _ = @retries.pop()
+  @close(id)
+}
+
+// Reads what the logs below a lead hold now, even those that no step has begun on.
+fn Follower.catch_up_below(edit self, id: LeadId) {
   @nesting += 1
   var stack = @leads_below(id).reversed()
   while stack.pop() is some(next) {
@@ -20,8 +27,6 @@ fn Follower.make_way_for_retry(edit self, id: LeadId, floor: FileTime) {
   }
 
   @nesting -= 1
-  _ = @retries.pop()
-  @close(id)
 }
 
 // A replaced file's last lines may mention a log that the new file's attempt has written since.
