@@ -653,6 +653,20 @@ test "a log that was held back is shown, with a caveat, before its retry" with s
   })
 }
 
+test "each attempt in a log that was held back has its helpers shown before a retry"
+    with scenarios {
+  play(() => {
+    say("top.log", "log: a.log\nlog: a.log")
+    say("a.log", "FAILED\nlog: b.log")
+    say("b.log", "ERROR: jammed")
+    say("a.log", "FAILED")
+    say("top.log", "resetting")
+    process = start()
+    say("top.log", "log: a.log")
+    expect lines_of(process.stdout(), "b.log") == ["ERROR: jammed"]
+  })
+}
+
 test "a step that's still going when the follower comes is shown from its start" with scenarios {
   play(() => {
     say("top.log", "log: a.log")
