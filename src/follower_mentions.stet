@@ -70,7 +70,13 @@ fn Follower.mention_again(
 
 // Returns true if what's being read turns out to be the retry itself, which then goes on.
 fn Follower.end_last_attempt(edit self, id: LeadId, announced: FileTime) -> Bool {
-  if @reader(id) is some(step) { @drain(step) } else if @leads[id].is_awaited { @try_to_begin(id) }
+  if @reader(id) is some(step) {
+    @drain(step)
+  } else if @leads[id].notice is some(:undated) and @leads[id].dull_look == @look_now(id) {
+    @catch_up(id)  // All that was held back is from before the retry, however many attempts it has.
+  } else if @leads[id].is_awaited {
+    @try_to_begin(id)
+  }
 
   step = @reader(id) else return false
   if @may_be_the_retry(step, announced) {
