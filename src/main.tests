@@ -1054,6 +1054,39 @@ test "a step may announce a log that it had only referred to, and retry it" with
   })
 }
 
+// ## Attempts that are added to a log
+
+test "a helper's log goes to the last of the added attempts that announce it" with scenarios {
+  (how, is_announced) = (each(Reuse.all), each(true, false))
+  play(() => {
+    for error in ["stalled", "jammed"] {
+      if is_announced or error == "stalled" { say("top.log", "logging to arm.log") }
+      say("arm.log", "logging to elbow.log")
+      if error == "stalled" { append("elbow.log", "") }
+      reuse(how, "elbow.log", "ERROR: {error}\nFAILED\n")
+      pause()
+      say("arm.log", "FAILED")
+    }
+
+    say("top.log", "FAILED")
+    trace_text = trace_of(start())
+    expect trace_text.contains("→    3  logging to elbow.log") and trace_text.ends_with("jammed")
+  })
+}
+
+test "a step keeps its helper's log if it only names it again after its end" with scenarios {
+  play(() => {
+    shown = account_of_failure(false, [
+      ("top.log", "logging to arm.log"),
+      ("arm.log", "logging to elbow.log"),
+      ("elbow.log", "ERROR: stalled\nFAILED"),
+      ("arm.log", "FAILED\nERROR: details in elbow.log"),
+    ])
+
+    expect shown.ends_with("Likely cause: elbow.log:1: ERROR: stalled")
+  })
+}
+
 // ## The next run in the same folder
 
 fn start_unit_7() -> HostProcess {
