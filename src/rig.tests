@@ -23,7 +23,7 @@ pub data Attempt {
 pub data Habits {
   shares_paths: Bool,  // if not, each log's children are in a folder of their own
   appends_after_a_crash: Bool = true,
-  appends_across_steps: Bool = true,  // to another step's attempt, or to one that started others
+  appends_across_steps: Bool = true,  // to another step's attempt
   refers: Bool = false,               // scripts say "see" of each other's logs
 }
 
@@ -152,7 +152,7 @@ fn Rig.may_append(self, parent: Size, last: Size) -> Bool {
     return false
   }
 
-  @habits.appends_across_steps or (is_own and not @attempts.any(each => each.parent == last))
+  @habits.appends_across_steps or is_own
 }
 
 fn Rig.child_log(edit self, parent: Size) -> Text {
