@@ -64,9 +64,9 @@ A path that several steps name, when the follower comes to it late:
 - Earlier attempts in the log go to the steps in the order that they name it, but not to a step that
   had ended before the log was made. A step that gets one has no notice.
 - Lines that are added to an attempt with no end line make one attempt with it.
-- A log's time dates only its last attempt. So if a step's retry was added to the step's log, the
-  first attempt keeps a helper's log that both name. And if the retry emptied the step's log but
-  added to the helper's, it's shown with the helper's earlier attempt, too.
+- A log's time dates only its last attempt. If a step's retry was added to the step's log, and
+  announces a helper in the same words, it gets that helper's last attempt. If the retry emptied the
+  step's log but added to the helper's, it's shown with the helper's earlier attempt, too.
 - Last lines that follow an end line may only be cleaning up, unless they have an error or a new
   verdict, or begin as the log does. They go with the attempt before them if the earlier step passed
   and the later one ended as that attempt did. Otherwise they're all that the later step gets.

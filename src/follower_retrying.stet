@@ -62,6 +62,18 @@ fn Follower.is_for_a_retry(edit self, id: LeadId, opening: Opening) -> Bool {
   false
 }
 
+// The same for a retry that has been added to the owner's own log, further down.
+fn Follower.is_for_an_added_retry(edit self, id: LeadId, opening: Opening) -> Bool {
+  (some(owner), some(announcement)) =
+    (@leads[id].owner, copy @leads[id].announcement) else return false
+  has_more = @steps[owner].state is :reading(tail) and tail.mark.size < tail.file.size()
+  if not has_more or @steps[owner].lead == top or @has_next_run() { return false }
+
+  @read_ahead(opening.look.modified)
+  @lookahead.outline.start_of_repeat(opening.file_id, @steps[owner].file, announcement) is some(at)
+    and opening.tail.mark.size >= at
+}
+
 // Returns where the log's last attempt starts, if a step takes it from one that had ended by `end`.
 fn Follower.start_of_later_steps(edit self, opening: Opening, end: FileTime?) -> Size? {
   if (try end) >= opening.look.modified { return none }

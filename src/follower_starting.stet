@@ -160,6 +160,7 @@ fn Follower.find_opening(edit self, id: LeadId) -> Opening {
   if heir != id { fail Notice.same_as(@leads[heir].label) }
 
   if @is_announced_ahead(id, opening)
+      or @is_for_an_added_retry(id, opening)
       or @is_for_a_retry(id, opening)
       or @is_another_steps(id, opening) {
     @uses[real].heir = last_heir

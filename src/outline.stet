@@ -6,7 +6,9 @@ import ./allowed { Allowed }
 import ./authorship { Naming, Span }
 import ./conventions { Conventions }
 import ./ledger { FileId }
+import ./lines { Line }
 import ./skim { Part, Remainder, Skim }
+import ./stamps
 
 // How mentions lead to logs. One that was last written before `floor` isn't the run's.
 pub data Scope {
@@ -17,7 +19,14 @@ pub data Scope {
 }
 
 // A step is known by its log, and the number of lines there before its own.
-type Namer { file: FileId, lines_before: Int, has_passed: Bool, is_retried: Bool, naming: Naming }
+type Namer {
+  file: FileId,
+  lines_before: Int,
+  has_passed: Bool,
+  is_retried: Bool,
+  wording: Text,  // of its first mention
+  naming: Naming,
+}
 
 pub type Outline {
   skims: Map<FileId, Skim> = Map(),
@@ -109,6 +118,7 @@ fn visits_from(log: Skim, real: Str, first: Span?, parent: Span?, scope: Scope) 
         lines_before: part.start.lines,
         has_passed: part.verdict is some(:passed),
         is_retried: mention.is_retried,
+        wording: stamps.wording(mention.line.text),
         naming,
       }
 
@@ -169,14 +179,27 @@ pub fn Outline.is_announced_outside(self, file: FileId, log: FileId, written: Fi
     )
 }
 
+// Returns where a log's last attempt starts, if this announcement is repeated by the last attempt
+// that was added to its file, in time to have written that.
+pub fn Outline.start_of_repeat(self, log: FileId, file: FileId, announcement: Line) -> Size? {
+  (skim, wording) = (try @skims.get(log), stamps.wording(announcement.text))
+  repeat = try @namers[log].last_where(namer => namer.file == file and namer.wording == wording)
+  is_later = repeat.lines_before >= announcement.number
+  if is_later and repeat.naming.may_have_led_to(skim.look.modified) {
+    skim.last_start()
+  } else {
+    none
+  }
+}
+
 // Returns where a log's last attempt starts, if mentions lead to it from the top in time to have
 // written it. References count only if `by_references` is set.
 pub fn Outline.last_attempt_of_its_own(self, log: FileId, by_references: Bool) -> Size? {
-  start = (try @skims.get(log)).parts.last_where(part => part.is_surely_an_attempt)?.start.bytes
+  start = (try @skims.get(log)).last_start()
   var below: List<FileId> = [log], met = Set.of([log])
   while below.pop() is some(file) {
     // The top alone has no skim.
-    skim = @skims.get(file) else return start else 0
+    skim = @skims.get(file) else return start
     for namer in @namers[file] {
       if namer.naming.only_refers and not by_references { continue }
       if namer.naming.may_have_led_to(skim.look.modified) and met.add(namer.file) {

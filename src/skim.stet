@@ -50,6 +50,11 @@ pub fn Skim.of(file: io.File, rest: Remainder, rules: Conventions) -> Skim {
   skim
 }
 
+// Returns where the last attempt starts.
+pub fn Skim.last_start(self) -> Size {
+  @parts.last_where(part => part.is_surely_an_attempt)?.start.bytes else 0
+}
+
 // Returns true for an end line.
 fn Skim.add(edit self, line: Line, part_start: Position, rules: Conventions) -> Bool {
   @last_line = line.number
