@@ -1087,6 +1087,19 @@ test "a step keeps its helper's log if it only names it again after its end" wit
   })
 }
 
+test "yesterday's error isn't the cause, in a log that each run adds to" with scenarios {
+  (yesterday, today) = (each("FAILED", "PASSED"), each("\nFAILED", ""))
+  play(() => {
+    say("arm.log", "homing\nERROR: stalled\n{yesterday}")
+    shown = account_of_failure(false, [
+      ("top.log", "logging to arm.log"),
+      ("arm.log", "homing\nERROR: jammed{today}"),
+    ])
+
+    expect shown.ends_with("5: ERROR: jammed")
+  })
+}
+
 // ## The next run in the same folder
 
 fn start_unit_7() -> HostProcess {
