@@ -1543,6 +1543,71 @@ test "a log's last attempt is shown once, under the step that wrote it" (visits:
   })
 }
 
+// ## Generated attempts in one log
+//
+// A script is run several times, and adds to its log. Each line says which attempt wrote it.
+
+table Epilogue | lines: Str {
+  nothing      | ""
+  rule         | "=====\n"
+  cleaning_up  | "cleaning up after N\n"
+  bad_cleanup  | "ERROR: can't clean up after N\n"
+  wrapper      | "make: Error 1 after N\nFAILED\n"
+}
+
+data Try { has_passed: Bool, epilogue: Epilogue, is_slow: Bool }
+
+fn Try.play(self, number: Int, is_announced: Bool) {
+  if is_announced { say("top.log", "logging to arm.log") }
+
+  say("arm.log", "=====\nhoming for {number}")
+  if @is_slow { scenarios.wait(3s) }
+
+  say("arm.log", if @has_passed { "PASSED" } else { "ERROR: stalled in {number}\nFAILED" })
+  if not (@has_passed and @epilogue is :wrapper) {
+    append("arm.log", @epilogue.lines.replace("N", "{number}"))
+    pause()
+  }
+}
+
+// Returns all that's printed of a run that fails after these attempts.
+fn account_of_tries(tries: [Try], are_retries_announced: Bool, is_live: Bool) -> Text {
+  var shown = ""
+  play(() => {
+    process = start()
+    if not is_live { process.signal(:kill) }
+    for index, each_try in tries {
+      each_try.play(index + 1, index == 0 or are_retries_announced)
+    }
+
+    say("top.log", "FAILED")
+    shown = output(if is_live { process } else { start() }, 1)
+  })
+
+  shown
+}
+
+test "the cause is the last attempt's error, though no retry is announced" (
+  earlier: List<Try>,
+  last: Try,
+  is_live: Bool,
+) with scenarios {
+  // A step that has passed is only watched for the grace period.
+  tries = (earlier.first_items(3) + [last]).map(each_try => Try {
+    ..each_try,
+    has_passed: each_try.has_passed and not is_live,
+  })
+
+  shown = account_of_tries(tries, are_retries_announced: false, is_live)
+  expect shown.ends_with(
+    if tries[tries.size - 1].has_passed {
+      "top.log:2: FAILED"
+    } else {
+      "ERROR: stalled in {tries.size}"
+    }
+  )
+}
+
 // ## Generated runs with a known trace
 
 type Turns = Int where 0 <= it <= 40
