@@ -51,7 +51,8 @@ Old and new contents:
   change, or 200 ms on a disk that gives no notice.
 - A parent that copies a child's end line into its own log, as `tee` does, ends there.
 - Lines after an end line are shown as "(after its end)". If another end line follows, they count as
-  an attempt, unless they only repeat a failure.
+  an attempt, unless they only repeat a failure. From a line like the log's first, they count if they
+  have any end line or error, or lead to a step that didn't pass. The top log's aren't shown.
 - If a top log holds several runs, the last is followed. Another run has begun after an end line
   if its first line or an announcement is repeated, apart from digits, or at an end line that differs
   or follows a new mention.

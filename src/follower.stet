@@ -20,6 +20,7 @@ import ./lookout { Lookout }
 import ./marks { Chunk, Mark }
 import ./outline { Author, Outline }
 import ./scanning { Position }
+import ./seams { Beginning }
 import ./skim { Remainder, Skim }
 import ./steps { Ending, Label }
 import ./survey { Survey }
@@ -61,6 +62,7 @@ type Lead {
   is_awaited: Bool = true,         // it was announced, and no step has begun for that yet
   is_retired: Bool = false,        // no further step may begin
   is_being_retried: Bool = false,  // a retry was just announced, and will take nothing undated
+  has_begun_again: Bool = false,   // its afterwords have, and haven't yet counted as an attempt
   dull_look: io.Stat? = none,      // while the path looks like this, there's nothing to begin
   folder: Text? = none,            // where it is, or the nearest folder on the way there
   last_real: Text? = none,         // where its last released step was
@@ -75,6 +77,7 @@ type Step {
   real: Text,
   file: FileId,
   origin: Origin,
+  beginning: Beginning?,  // of its log, if it starts further down
   first_round: Int,
   times: Times,                    // for the logs that it mentions
   caught_up: FileTime = long_ago,  // its unread lines were written at this time or later
@@ -89,15 +92,23 @@ type Step {
 
 type Origin =
   | announced
-  | noticed    // the file was started again, and nobody has said so yet
-  | afterword  // the file went on after its end, which is only an attempt if it ends again
+  | noticed      // the file was started again, and nobody has said so yet
+  | afterword    // the file went on after its end, which is only an attempt if it ends again
+  | begun_again  // an afterword came to a line like the log's first
 
 type PathUse { heir: LeadId, attempts: Int = 0 }
 
 // A step that has ended holds no file. It stays in the tree until all its leads are gone.
 type State = reading(Tail) | ended(Ending, at: MonotonicTime)
 
-fn Step.counts(self, ending: Ending) -> Bool { @origin is not :afterword or ending.is_verdict }
+// A log may also close with its first line, so that alone doesn't make an attempt.
+fn Step.counts(self, ending: Ending) -> Bool {
+  ending.is_verdict or match @origin {
+    :announced | :noticed => true
+    :afterword => false
+    :begun_again => @excerpt.first_error is not none or not @suspects.is_empty()
+  }
+}
 
 fn Step.ended_at(self) -> MonotonicTime? {
   if @state is :ended(_, at) { at } else { none }

@@ -93,6 +93,6 @@ fn Follower.may_be_the_retry(self, id: StepId, announced: FileTime) -> Bool {
   match @steps[id].origin {
     :noticed => true
     :announced => @steps[id].first_round == @rounds and @steps[id].caught_up >= announced
-    :afterword => false
+    :afterword | :begun_again => false
   }
 }

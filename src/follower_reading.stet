@@ -62,8 +62,18 @@ fn Follower.take_lines(edit self, id: StepId, found: [Line]) {
   name = "{@steps[id].label}"
   for line in found {
     @account.line(@steps[id].label.depth, name, line.text)
+    if @steps[id].origin is :afterword { @see_if_begun_again(id, line) }
     @steps[id].excerpt.add(line)
     for path in @settings.conventions.mentions(line.text) { @mention(id, path, line) }
+  }
+}
+
+fn Follower.see_if_begun_again(edit self, id: StepId, line: Line) {
+  edit step = @steps[id]
+  if @leads[step.lead].has_begun_again
+      or (step.beginning is some(beginning) and beginning.is_repeated_by(line)) {
+    step.origin = :begun_again
+    step.excerpt = Excerpt.new()
   }
 }
 
@@ -95,6 +105,7 @@ fn Follower.end(edit self, id: StepId, ending: Ending) {
   edit step = @steps[id]
   step.state = :ended(ending, at: now)
   @leads[step.lead].times = @leads[step.lead].times.no_earlier_than(step.caught_up)
+  @leads[step.lead].has_begun_again = step.origin is :begun_again and not step.counts(ending)
   if step.counts(ending) { @account.ended(step.label, ending) }
   if step.lead == top and ending.is_verdict {
     @top_ended_at = now

@@ -7,7 +7,7 @@ fn Follower.release_if_finished(edit self, id: LeadId, now: MonotonicTime) {
   quiet_since = max(@leads[id].active_at, owner_ended_at else @leads[id].active_at)
   is_quiet = now - quiet_since >= @settings.grace
   if is_quiet and @reader(id) is some(step) {
-    is_idle_afterword = @steps[step].origin is :afterword and @steps[step].leads.is_empty()
+    is_idle_afterword = not @steps[step].counts(:unfinished) and @steps[step].leads.is_empty()
 
     // A step that was left running in the background is followed while it has its log open.
     is_abandoned = (owner_ended_at is not none or is_idle_afterword)

@@ -76,7 +76,14 @@ fn Follower.try_one_step(edit self, id: LeadId) -> StepId? {
 }
 
 // A file that nobody is reading, ready at the start of its new contents.
-type Opening { real: Text, file_id: FileId, tail: Tail, look: io.Stat, is_undated: Bool }
+type Opening {
+  real: Text,
+  file_id: FileId,
+  tail: Tail,
+  look: io.Stat,
+  is_undated: Bool,
+  beginning: Beginning?,
+}
 
 // Whether the opening is past all that the ledger has for its file, or else nobody has been shown
 // that and it's recent enough for this lead. If its age is in doubt, the opening has to say so.
@@ -148,12 +155,14 @@ fn Follower.find_opening(edit self, id: LeadId) -> Opening {
   }
 
   look = file.stat()
+  beginning = if mark.size > 0 { Beginning.of(file, @settings.conventions) } else { none }
   opening = Opening {
     real,
     file_id,
     tail: Tail.new(file, mark, lines_before),
     look,
     is_undated: decision is :read_all_undated,
+    beginning,
   }
 
   heir = @uses[real].heir
@@ -306,6 +315,7 @@ fn Follower.begin(edit self, id: LeadId, take opening: Opening) -> StepId {
     real,
     file: file_id,
     origin,
+    beginning: opening.beginning,
     first_round: @rounds,
     times,
     state: :reading(take opening.tail),

@@ -1100,6 +1100,19 @@ test "yesterday's error isn't the cause, in a log that each run adds to" with sc
   })
 }
 
+test "a log that closes with its first line is still closed, and keeps its cause" with scenarios {
+  play(() => {
+    process = start()
+    say("top.log", "logging to arm.log")
+    open_before = open_files()
+    say("arm.log", "== arm ==\nERROR: stalled\nFAILED\n== arm ==")
+    scenarios.wait(2s)
+    expect open_files() == open_before
+    say("top.log", "FAILED")
+    expect trace_of(process).ends_with("Likely cause: arm.log:2: ERROR: stalled")
+  })
+}
+
 // ## The next run in the same folder
 
 fn start_unit_7() -> HostProcess {
