@@ -1113,6 +1113,32 @@ test "a log that closes with its first line is still closed, and keeps its cause
   })
 }
 
+test "what follows an attempt's end isn't given to the retry, in a run that's over" with scenarios {
+  epilogue = each("cleaning up", "exit 1\nFAILED")
+  play(() => {
+    shown = account_of_failure(false, [
+      ("top.log", "logging to arm.log"),
+      ("arm.log", "homing\nERROR: stalled\nFAILED\n{epilogue}"),
+      ("top.log", "logging to arm.log"),
+      ("arm.log", "homing\nERROR: jammed\nFAILED"),
+    ])
+
+    expect lines_of(shown, "arm.log #2") == ["homing", "ERROR: jammed", "FAILED"]
+  })
+}
+
+test "cleaning up isn't taken for a retry that never began" with scenarios {
+  play(() => {
+    shown = account_of_failure(false, [
+      ("top.log", "logging to arm.log"),
+      ("arm.log", "homing\nERROR: stalled\nFAILED\ncleaning up"),
+      ("top.log", "no retry is left for arm.log"),
+    ])
+
+    expect shown.ends_with("Likely cause: arm.log:2: ERROR: stalled")
+  })
+}
+
 // ## The next run in the same folder
 
 fn start_unit_7() -> HostProcess {
