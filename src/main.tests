@@ -1647,6 +1647,25 @@ test "the cause is the last attempt's error, though no retry is announced" (
   )
 }
 
+test "an announced attempt has just its own lines, whatever followed the last one's end" (
+  earlier: List<Try>,
+  last: Try,
+  is_live: Bool,
+) with scenarios {
+  tries = earlier.first_items(3) + [last]
+  shown = account_of_tries(tries, are_retries_announced: true, is_live)
+  for index, each_try in tries {
+    number = index + 1
+    own = lines_of(shown, if number == 1 { "arm.log" } else { "arm.log #{number}" })
+    end = if each_try.has_passed { "PASSED" } else { "ERROR: stalled in {number},FAILED" }
+    expect own.filter(line => line != "=====").join(",") == "homing for {number},{end}"
+  }
+
+  expect shown.ends_with(
+    if last.has_passed { ": FAILED" } else { "ERROR: stalled in {tries.size}" }
+  )
+}
+
 // ## Generated runs with a known trace
 
 type Turns = Int where 0 <= it <= 40
