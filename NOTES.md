@@ -53,6 +53,9 @@ Old and new contents:
 - Lines after an end line are shown as "(after its end)". If another end line follows, they count as
   an attempt, unless they only repeat a failure. From a line like the log's first, they count if they
   have any end line or error, or lead to a step that didn't pass. The top log's aren't shown.
+- If a retry was added to a log before the follower had read the last attempt's end, it begins at a
+  line like the log's first. Without one, it has all the unread lines. But a mention that only speaks
+  of a retry gets none that may be older than it, unless they have an end line or an error.
 - If a top log holds several runs, the last is followed. Another run has begun after an end line
   if its first line or an announcement is repeated, apart from digits, or at an end line that differs
   or follows a new mention.

@@ -22,6 +22,7 @@ import ./outline { Author, Outline }
 import ./scanning { Position }
 import ./seams { Beginning }
 import ./skim { Remainder, Skim }
+import ./stamps
 import ./steps { Ending, Label }
 import ./survey { Survey }
 import ./tail { Tail }
@@ -52,8 +53,10 @@ type Lead {
   owner: StepId?,  // none for the top log
   path: Text,      // absolute, with its links unresolved
   label: Label,
-  announcement: Line?,        // the latest
-  announced: FileTime,        // that was written at this time or later
+  announcement: Line?,  // the latest
+  announced: FileTime,  // that was written at this time or later
+  // If that only speaks of a retry, which may never begin, it was written at this time or earlier.
+  hinted_by: FileTime? = none,
   only_refers: Bool = false,  // by the words of every mention so far
   times: Times,
   priority: Int,                   // higher for a later announcement

@@ -58,9 +58,12 @@ fn Follower.mention_again(
   }
 
   priority = @new_id()
+  is_repeat = stamps.wording(line.text) == stamps.wording(earlier.text)
+  read_by = @leads[id].owner.map(owner => @tail(owner).bookmark().modified)
   edit lead = @leads[id]
   lead.announcement = line
   lead.announced = announced
+  lead.hinted_by = if is_retry and not is_repeat { read_by } else { none }
   lead.times = lead.times.no_earlier_than(times.floor)
   lead.priority = priority
   lead.active_at = Clock.monotonic()

@@ -27,7 +27,13 @@ fn Follower.has_new_folder(self, id: LeadId) -> Bool {
 fn Follower.try_to_begin(edit self, id: LeadId) {
   if @nesting > max_nesting { return }
 
-  while @try_one_step(id) is some(step) and @is_short_of_kept_attempt(step) {}
+  while @try_one_step(id) is some(step)
+    and (@is_short_of_awaited_attempt(step) or @is_short_of_kept_attempt(step)) {}
+}
+
+// Whether this step had some lines, and they weren't yet those of the attempt that was announced.
+fn Follower.is_short_of_awaited_attempt(self, id: StepId) -> Bool {
+  @leads[@steps[id].lead].is_awaited and @steps[id].excerpt.key_line() is not none
 }
 
 // Returns the step that began, once all that's there of it has been read.
@@ -156,10 +162,16 @@ fn Follower.find_opening(edit self, id: LeadId) -> Opening {
 
   look = file.stat()
   beginning = if mark.size > 0 { Beginning.of(file, @settings.conventions) } else { none }
+  stop = if bookmark.past is :shown(_) and beginning is some(usual) {
+    @end_of_epilogue(id, usual, file, mark.size, look)
+  } else {
+    none
+  }
+
   opening = Opening {
     real,
     file_id,
-    tail: Tail.new(file, mark, lines_before),
+    tail: Tail.new(file, mark, lines_before, stop),
     look,
     is_undated: decision is :read_all_undated,
     beginning,
@@ -177,6 +189,27 @@ fn Follower.find_opening(edit self, id: LeadId) -> Opening {
   }
 
   if id == top { @post_lookout(opening) } else { opening }
+}
+
+// Returns where the last attempt's lines end, if some are still unread ahead of an announced
+// attempt.
+fn Follower.end_of_epilogue(
+  self,
+  id: LeadId,
+  beginning: Beginning,
+  file: io.File,
+  start: Size,
+  look: io.Stat,
+) -> Size? {
+  // If there was nothing new after the announcement, no line can be from before it.
+  lead = @leads[id]
+  if not lead.is_awaited or lead.notice is some(:nothing_new) { return none }
+
+  match beginning.classify(file, start, look.size, @settings.conventions) {
+    :attempt => none
+    :epilogue(end) => end
+    :unclear => if lead.hinted_by is some(by) and look.modified <= by { look.size } else { none }
+  }
 }
 
 // Whether it's too late for the attempt that was announced here to replace what's there.
@@ -230,6 +263,8 @@ fn Follower.origin_of(self, id: LeadId, opening: Opening) -> Origin {
     opening.look.modified >= @leads[id].times.floor
       and opening.look.modified >= @leads[id].announced
   }
+
+  if opening.tail.stop is not none { return :afterword }
 
   lead = @leads[id]
   if opening.tail.mark.size == 0 or @is_kept_attempt(id, opening) {

@@ -16,6 +16,7 @@ pub type Tail {
   modified: system.FileTime,  // when the mark was last moved
   splitter: Splitter,
   pub readonly batch_start: Position,  // of the lines that were last taken in
+  pub readonly stop: Size?,            // it reads no further than this
 }
 
 pub type Progress =
@@ -24,9 +25,16 @@ pub type Progress =
   | ended(List<Line>, Verdict)  // the last of them is the end line, and the mark is just after it
   | rewritten
 
-pub fn Tail.new(take file: io.File, mark: Mark, lines_before: Int) -> Tail {
+pub fn Tail.new(take file: io.File, mark: Mark, lines_before: Int, stop: Size? = none) -> Tail {
   batch_start = Position { bytes: mark.size, lines: lines_before }
-  Tail { file, mark, modified: dating.long_ago, splitter: Splitter.new(lines_before), batch_start }
+  Tail {
+    file,
+    mark,
+    modified: dating.long_ago,
+    splitter: Splitter.new(lines_before),
+    batch_start,
+    stop,
+  }
 }
 
 pub fn Tail.skip_to(edit self, mark: Mark, lines_before: Int) {
@@ -47,9 +55,11 @@ pub fn Tail.bookmark(self) -> Bookmark {
 // Reads a chunk. It goes no further than the size in `look`, so a busy file can't keep the reader
 // from the others. Returns none if the file was rewritten.
 pub fn Tail.fetch(self, look: io.Stat) -> Chunk? {
-  unread = try Size.of(look.size - @mark.size)
+  unread = try Size.of(@limit(look) - @mark.size)
   @mark.read_after(@file, min(unread, chunk_bytes))
 }
+
+fn Tail.limit(self, look: io.Stat) -> Int { min(look.size, @stop else look.size) }
 
 // Moves on over what was just fetched, as far as an end line.
 pub fn Tail.take_in(
@@ -78,7 +88,7 @@ pub fn Tail.take_in(
   @mark = chunk.mark_after(at)
   @modified = look.modified
   if verdict is some(end) { return :ended(found, end) }
-  if @mark.size < look.size { :more(found) } else { :caught_up(found) }
+  if @mark.size < @limit(look) { :more(found) } else { :caught_up(found) }
 }
 
 // Returns the text after the last line break, if there is any.
