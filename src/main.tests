@@ -524,6 +524,20 @@ test "old contents are left out even if the step appends before its mention is r
   })
 }
 
+test "an old log that's touched and then read isn't the new attempt's" with scenarios {
+  play(() => {
+    say("a.log", "ERROR: old\nFAILED")
+    process = start("--next")
+    touched = now()
+    pause()
+    scene.act(() => file_details.set_times("/run/a.log", modified: touched, accessed: now()))
+    say("top.log", "log: a.log")
+    say("a.log", "new\nPASSED")
+    say("top.log", "PASSED")
+    expect not output(process, 0).contains("ERROR: old")
+  })
+}
+
 test "--since says which contents are this run's" with scenarios {
   play(() => {
     say("old.log", "old\nFAILED")
