@@ -57,3 +57,20 @@ test "a new time with the old size is unclear while a write may be under way" {
   _ = tasks.sleep(longest_write)
   expect bookmark.look(has_writer) == :rewritten
 }
+
+type Handling = touching | reading | appending | looking
+
+test "a file is never rewritten by anything that leaves its bytes alone" (steps: List<Handling>) {
+  var bookmark = bookmark_after("FAILED\n")
+  for step in steps + [Handling.looking] {
+    (now, modified) = (FileTime.of(Clock.now()), io.open("a.log").stat().modified)
+    match step {
+      :touching => file_details.set_times("a.log", now, now)
+      :reading => file_details.set_times("a.log", modified, now)
+      :appending => file_details.append("a.log", "more\n", 0o644)
+      :looking => expect bookmark.look() is :same | :grown
+    }
+
+    _ = tasks.sleep(1s)
+  }
+}
