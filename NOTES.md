@@ -43,7 +43,8 @@ Old and new contents:
   time it assumed. `--next` or `--since` settles it.
 - In doubt, lines go to the earlier attempt or are left out. That happens to the first lines of a
   retry that appends after a crash, and to a quick rewrite that starts with all of the old bytes.
-- A file that's only touched has nothing new. One that's rewritten with the same bytes has.
+- A file that's only touched has nothing new. One that's rewritten with the same bytes has, unless
+  another program reads it before the follower looks. `touch -m` counts as such a rewrite.
 - A retry has to empty, replace or append to its log. Writing over part of it, or filling it with a
   copy of the old contents, looks like a new attempt that wrote those lines.
 - An earlier run's log looks new if it's touched or added to before the follower has noted its end.

@@ -2,6 +2,7 @@
 import file_details
 import io
 import system { FileTime }
+import unix
 import ./dating { Past }
 import ./marks { Mark }
 
@@ -29,20 +30,31 @@ pub type Change =
   | rewritten
   | unclear  // ask again later
 
+// Returns the file's time if that's surely from a write. `touch` sets the access time too, and so
+// does any read, after which there's no telling.
+pub fn time_of_write(file: unix.Metadata) -> FileTime? {
+  if file.accessed < file.modified { file.modified } else { none }
+}
+
 // No single write takes this long.
 const longest_write = 1s
 
 // Where the evidence runs out, the answer is that the old contents are still there. That can hide
-// a new attempt's lines, but can't pass old ones off as new.
-pub fn Bookmark.change(edit self, file: io.File, has_writer: fn() -> Bool?) -> Change {
+// a new attempt's lines, but can't pass old ones off as new. `written` is from an earlier call of
+// `time_of_write`.
+pub fn Bookmark.change(
+  edit self,
+  file: io.File,
+  has_writer: fn() -> Bool?,
+  written: FileTime? = none,
+) -> Change {
   now = file_details.metadata_of(file)
   if now.size < @mark.size { return :rewritten }
   if now.size == @mark.size and now.modified == @modified { return :same }
 
   // The same size at a later time may be a retry that wrote the very same bytes. But `touch` looks
-  // like that, except that it sets the access time too, which is why nothing has been read yet. And
-  // so does an append for a moment, as Linux sets the time before the size.
-  if now.size == @mark.size and now.accessed != now.modified {
+  // like that, and so does an append for a moment, as Linux sets the time before the size.
+  if now.size == @mark.size and (time_of_write(now) else written) == now.modified {
     is_at_rest = has_writer() == false or Clock.now() - now.modified.moment() >= longest_write
     return if is_at_rest and file.size() == @mark.size { :rewritten } else { :unclear }
   }

@@ -41,7 +41,7 @@ fn Follower.is_named_by_next_run(
     skim = @top_lookout().skim_next_run(@allowed, @settings.conventions) catch _ { return true }
     real = copy @top_lookout().real
     @next_run.as_of = skim.look.modified
-    @next_run.outline.read(skim, real, @allowed, @scope(floor))
+    @next_run.outline.read(skim, real, @allowed, @scope(floor), edit @ledger)
   }
 
   @next_run.outline.is_named_by(file, written)

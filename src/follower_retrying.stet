@@ -88,9 +88,10 @@ fn Follower.read_ahead_in_retry(edit self, index: Size) {
   real = allowed.resolve(@leads[id].path).real
   file = @allowed.open(real)
   rest = scope.remainders.get(FileId.of(file)) else Remainder {}
+  @ledger.note_write(FileId.of(file), file)
   skim = Skim.of(file, rest, @settings.conventions)
   edit retry = @retries[index]
-  retry.ahead.outline.read(skim, real, @allowed, scope)
+  retry.ahead.outline.read(skim, real, @allowed, scope, edit @ledger)
   retry.ahead.as_of = as_of
   if retry.began_by is none and not skim.parts.is_empty() { retry.began_by = skim.look.modified }
 }
@@ -119,7 +120,11 @@ fn Follower.end_of_shown(self, id: StepId) -> Position? {
     copy try @ledger.bookmarks.get(step.file)
   }
 
-  change = bookmark.change(@allowed.open(step.real), () => @allowed.has_writer(step.real))
+  change = bookmark.change(
+    @allowed.open(step.real),
+    () => @allowed.has_writer(step.real),
+    copy @ledger.writes.get(step.file),
+  )
   :shown(lines) = bookmark.past else return none
   if change is :rewritten { none } else { Position { bytes: bookmark.mark.size, lines } }
 }

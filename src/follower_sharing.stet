@@ -105,7 +105,7 @@ fn Follower.read_ahead(edit self, time: FileTime) {
   rest = scope.remainders.get(@steps[run].file)
   skim = @top_lookout().skim_run(rest, @settings.conventions) catch _ { return }
   if @emptied_after() is none {
-    @lookahead.outline.read(skim, @steps[run].real, @allowed, scope)
+    @lookahead.outline.read(skim, @steps[run].real, @allowed, scope, edit @ledger)
   }
 }
 

@@ -1,4 +1,5 @@
 // What's known about each file that has been met, whatever it was called.
+import file_details
 import io
 import system
 import unix
@@ -31,6 +32,7 @@ pub fn FileId.matches(self, look: io.Stat) -> Bool {
 pub type Ledger {
   pub readonly readers: Map<FileId, Label> = Map(),
   pub readonly bookmarks: Map<FileId, Bookmark> = Map(),
+  pub readonly writes: Map<FileId, system.FileTime> = Map(),  // that reading ahead has hidden
 }
 
 pub fn Ledger.new() -> Ledger { Ledger {} }
@@ -68,7 +70,7 @@ pub fn Ledger.review(
   }
 
   if edit @bookmarks.get(id) is some(bookmark) {
-    change = bookmark.change(file, has_writer)
+    change = bookmark.change(file, has_writer, copy @writes.get(id))
     if change is not :rewritten { return (bookmark, change) }
   }
 
@@ -82,4 +84,11 @@ pub fn Ledger.note(edit self, file: io.File) {
 
   id = FileId.of(file)
   if not @knows(id) { @bookmarks[id] = Bookmark.unread(file) }
+}
+
+// Call this before reading a file ahead of its review, since that hides whether it was rewritten.
+pub fn Ledger.note_write(edit self, id: FileId, file: io.File) {
+  if @bookmarks.has(id) and bookmarks.time_of_write(file_details.metadata_of(file)) is some(time) {
+    @writes[id] = time
+  }
 }

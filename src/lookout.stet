@@ -1,5 +1,6 @@
 // Watches the top log for the next run. It reads that log for itself, since a step's log may be
 // read before the follower has come to the run's end line.
+import file_details
 import io
 import system { FileTime }
 import ./allowed { Allowed }
@@ -21,6 +22,7 @@ pub type Lookout {
   start: Position,  // of the run that's followed
   history: History,
   seen: Bookmark = Bookmark { mark: Mark.start(), past: :unread(long_ago), modified: long_ago },
+  written: FileTime? = none,      // its last time that was surely from a write
   last_look: io.Stat? = none,     // while the path looks like this, there's no news
   quiet_at: FileTime = long_ago,  // by the clock, when there was last no next run
   end: RunEnd? = none,
@@ -136,7 +138,8 @@ fn Lookout.look_for_restart(edit self, places: Allowed, rules: Conventions) -> H
 }
 
 fn Lookout.read_on(edit self, places: Allowed, rules: Conventions) -> Change {
-  change = @seen.change(@file, () => places.has_writer(@real))
+  @written = bookmarks.time_of_write(file_details.metadata_of(@file)) else @written
+  change = @seen.change(@file, () => places.has_writer(@real), @written)
   if change is :rewritten { return change }
 
   latest = if change is :grown { Bookmark.unread(@file) } else { copy @seen }

@@ -5,7 +5,7 @@ import tasks
 import ./allowed { Allowed }
 import ./authorship { Naming, Span }
 import ./conventions { Conventions }
-import ./ledger { FileId }
+import ./ledger { FileId, Ledger }
 import ./lines { Line }
 import ./skim { Part, Remainder, Skim }
 import ./stamps
@@ -39,7 +39,14 @@ type Visit { path: Text, namer: Namer, was_put_off: Bool = false }
 
 // Starts afresh from this top log, though a log that hasn't changed isn't read again. One that
 // can't be read is passed over, and the account says why when it gets there.
-pub fn Outline.read(edit self, top: Skim, top_real: Str, places: Allowed, scope: Scope) {
+pub fn Outline.read(
+  edit self,
+  top: Skim,
+  top_real: Str,
+  places: Allowed,
+  scope: Scope,
+  edit files: Ledger,
+) {
   var known = replace(edit @skims, Map()), parents = Map<FileId, FileId>()
   @namers = Map()
   var visits = Deque<Visit>()
@@ -64,6 +71,7 @@ pub fn Outline.read(edit self, top: Skim, top_real: Str, places: Allowed, scope:
       continue
     }
 
+    files.note_write(id, file) catch _ { continue }
     @skims[id] = if take known.swap_remove(id) is some(last) and last.look == look {
       last
     } else {

@@ -17,10 +17,10 @@ fn author(top: Str, logs: [(Str, Str)]) -> (Text, Text)? {
     file_details.set_times("/run/{name}.log", time, time)
   }
 
-  var outline = Outline.empty()
+  var outline = Outline.empty(), files = Ledger.new()
   scope = Scope { conventions: Conventions {}, base: none, floor: dating.long_ago }
   skim = Skim.of(io.open("/run/top.log"), Remainder {}, scope.conventions)
-  outline.read(skim, "/run/top.log", Allowed.new(["/run"]), scope)
+  outline.read(skim, "/run/top.log", Allowed.new(["/run"]), scope, edit files)
   found = try outline.later_author(id_of("x"), io.open("/run/x.log").stat(), id_of("a"), 1)
   name = (try all.first_where(((each, _)) => id_of(each) == found.file)).0
   (name, io.read_text("/run/x.log")[found.start..])

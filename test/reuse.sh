@@ -78,3 +78,25 @@ for retry in announced begun; do
     begun) expect_count 1 'Likely cause: arm.log #2:2: ERROR: no power' ;;
   esac
 done
+
+# Reading ahead moves a log's access time, and mustn't hide that the same bytes were written again.
+rm -rf ./*.log
+printf 'ERROR: stalled\nFAILED\n' | tee touched.log > elbow.log
+sleep 0.1
+follow --next run.log
+await "doesn't exist yet"
+echo ready > run.log
+await ready
+kill -STOP "$follower"
+touch touched.log
+sleep 0.05
+cat touched.log > /dev/null
+printf 'see notes.log\nlog: touched.log\nlog: elbow.log\n' >> run.log
+echo notes > notes.log
+printf 'ERROR: stalled\nFAILED\n' > elbow.log
+sleep 0.05
+echo FAILED >> run.log
+kill -CONT "$follower"
+expect_exit 1
+expect_count 0 'touched.log: ERROR'
+expect_count 1 'Likely cause: elbow.log:1: ERROR: stalled'
