@@ -122,6 +122,7 @@ pub type Follower {
   allowed: Allowed,
   account: Account,
   top_folder: Text,
+  output: io.Stat?,  // where the account goes, if the system says
   survey: Survey,
   leads: Map<LeadId, Lead> = Map(),
   steps: Map<StepId, Step> = Map(),
@@ -169,6 +170,7 @@ pub fn Follower.new(
     allowed: allowed_folders,
     account,
     top_folder,
+    output: allowed.look("/dev/stdout") catch _ { none },
     survey,
     active_at: Clock.monotonic(),
   }

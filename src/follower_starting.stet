@@ -110,6 +110,7 @@ spec fn Follower.has_nothing_of_a_rivals(self, id: LeadId, opening: Opening) -> 
 // Fails with the reason if there's none.
 fn Follower.find_opening(edit self, id: LeadId) -> Opening {
   claim if succeeds { not @ledger.readers.has(result.file_id) }
+  claim if succeeds and @output is some(output) { not result.file_id.matches(output) }
   claim if succeeds {
     @has_nothing_old(id, result) and @has_nothing_of_a_rivals(id, result)
   }
