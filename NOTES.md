@@ -29,6 +29,8 @@ Allowed folders:
 - They're resolved once, at the start. One that later becomes a link allows nothing more.
 - Names outside them are looked at, to learn where a path leads, and `/` is held open to open paths
   from. A hard link or a mount inside them counts as inside.
+- The file that the account goes to is never followed. One that it reaches through `tee` can't be
+  recognized, so keep that outside the allowed folders.
 - Only regular files are read. At the start, each log that's already in them is opened to note where
   it ends, and nothing of it is shown.
 

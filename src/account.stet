@@ -14,6 +14,7 @@ pub type Notice =
   | not_a_file
   | unreadable(system.FsError)
   | circular
+  | own_output
   | same_as(Label)
   | anothers
   | next_runs
@@ -30,6 +31,7 @@ pub Notice is Shown {
       :not_a_file => "isn't a regular file"
       :unreadable(reason) => "can't be read: {reason}"
       :circular => "is already followed, higher up this branch"
+      :own_output => "is logtree's own output"
       :same_as(label) => "is already followed, as {label}"
       :anothers => "was last written for another step, and is shown there"
       :next_runs => "has been reused by the next run, and the rest of it is left out"
@@ -43,7 +45,7 @@ pub Notice is Shown {
 
 pub fn Notice.lasts_until_the_file_changes(self) -> Bool {
   match self {
-    :missing | :outside | :not_a_file | :circular => true
+    :missing | :outside | :not_a_file | :circular | :own_output => true
     :anothers | :next_runs | :nothing_new | :left_over | :undated => true
     :unreadable(_) | :same_as(_) | :unsettled => false
   }

@@ -299,7 +299,9 @@ fn Follower.reader(self, id: LeadId) -> StepId? {
   if @steps[step].state is :reading(_) { step } else { none }
 }
 
-fn is_fatal(notice: Notice) -> Bool { notice is :outside | :not_a_file | :unreadable(_) }
+fn is_fatal(notice: Notice) -> Bool {
+  notice is :outside | :not_a_file | :own_output | :unreadable(_)
+}
 
 // Says why a lead isn't being read, unless that's been said.
 fn Follower.give_notice(edit self, id: LeadId, notice: Notice) {

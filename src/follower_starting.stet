@@ -62,7 +62,10 @@ fn Follower.try_one_step(edit self, id: LeadId) -> StepId? {
     edit lead = @leads[id]
     lead.dull_look = if notice.lasts_until_the_file_changes() { look } else { none }
     if notice is :circular { lead.is_retired = true }
-    if notice is :circular | :same_as(_) | :outside | :anothers { lead.is_awaited = false }
+    if notice is :circular | :same_as(_) | :outside | :own_output | :anothers {
+      lead.is_awaited = false
+    }
+
     return none
   }
 
@@ -137,6 +140,7 @@ fn Follower.find_opening(edit self, id: LeadId) -> Opening {
 
   file = @allowed.open(real)
   file_id = FileId.of(file)
+  if @output is some(output) and file_id.matches(output) { fail Notice.own_output }
   if @ledger.knows(file_id) and @is_above(id, step => step.file == file_id) { fail Notice.circular }
   if @ledger.readers.get(file_id) is some(label) { fail Notice.same_as(label) }
 
