@@ -1,5 +1,6 @@
 import file_details
 import system { FakeDisk }
+import tasks
 import ./dating
 
 with Fs, Disk, FileInfo, FileControl = FakeDisk.new()
@@ -64,4 +65,29 @@ test "an attempt that may be the earlier step's stays with it" {
   expect taken("PASSED", "FAILED", "visit 0\nFAILED\nvisit 1\nFAILED") == "visit 1\nFAILED"
   expect taken("FAILED", "FAILED", "FAILED\nmeasuring") == "measuring"
   expect taken("PASSED", "FAILED", "FAILED\nERROR\nFAILED") == "ERROR\nFAILED"
+}
+
+// Reads ahead through these logs, while another task replaces one of them after so many turns.
+fn read_while_replacing(top: Str, logs: [(Str, Str)], replaced: Str, turns: Int) -> Outline {
+  io.make_folders("/run")
+  for (name, text) in copy logs + [("top", top)] { io.save("/run/{name}.log", text) }
+  io.save("/run/new.log", io.read("/run/{replaced}.log"))
+
+  scope = Scope { conventions: Conventions {}, base: none, floor: dating.long_ago }
+  skim = Skim.of(io.open("/run/top.log"), Remainder {}, scope.conventions)
+  places = Allowed.new(["/run"])
+  var outline = Outline.empty(), files = Ledger.new()
+  _ = tasks.all(
+    () => outline.read(skim, "/run/top.log", places, scope, edit files),
+    () => {
+      for _ in 0..turns { _ = tasks.yield_now() }
+      io.rename("/run/new.log", "/run/{replaced}.log", durable: false)
+    },
+  )
+
+  outline
+}
+
+test "a log that's referred to may be replaced while it's put off" {
+  _ = read_while_replacing("see a.log\nb.log", [("a", "one"), ("b", "two")], "a", each(0..20))
 }
