@@ -91,3 +91,24 @@ fn read_while_replacing(top: Str, logs: [(Str, Str)], replaced: Str, turns: Int)
 test "a log that's referred to may be replaced while it's put off" {
   _ = read_while_replacing("see a.log\nb.log", [("a", "one"), ("b", "two")], "a", each(0..20))
 }
+
+type Name = top | a | b | c
+type Turns = Int where 0 <= it <= 40
+data Link { from: Name, to: Name, only_refers: Bool }
+
+test "whichever log is replaced, and when, each one that was read has a step that names it" (
+  links: List<Link>,
+  replaced: Name,
+  turns: Turns,
+) {
+  texts = Name.all.map(
+    name => links.first_items(8)
+      .filter(link => link.from == name)
+      .map(link => "{if link.only_refers { "see" } else { "log:" }} {link.to.name}.log\n")
+      .join("")
+  )
+
+  logs = [("a", texts[1][..]), ("b", texts[2][..]), ("c", texts[3][..])]
+  outline = read_while_replacing(texts[0], logs, replaced.name, turns)
+  expect outline.skims.all((log, _) => outline.namers.has(log))
+}
