@@ -35,7 +35,8 @@ pub type Outline {
 
 pub fn Outline.empty() -> Outline { Outline {} }
 
-type Visit { path: Text, namer: Namer, was_put_off: Bool = false }
+// By the time that a visit's turn comes again, its path may lead to another file.
+type Visit { path: Text, namer: Namer, put_off_at: FileId? = none }
 
 // Starts afresh from this top log, though a log that hasn't changed isn't read again. One that
 // can't be read is passed over, and the account says why when it gets there.
@@ -59,15 +60,15 @@ pub fn Outline.read(
     file = places.open(place.real) catch _ { continue }
     (id, look) = (FileId.of(file), file.stat()) catch _ { continue }
     if id == top.file or is_at_or_above(id, visit.namer.file, parents) { continue }
-    if not visit.was_put_off { @namers.get_or_insert(id, []).push(visit.namer) }
+    if visit.put_off_at != id { @namers.get_or_insert(id, []).push(visit.namer) }
     if parents.has(id) or look.modified < scope.floor { continue }
 
     // A log that outlasted this step, or is only referred to, may belong below another step, which
     // it may even name.
     span = visit.namer.naming.span
     is_outlasted = span.ended_by is some(end) and end < look.modified
-    if not visit.was_put_off and (is_outlasted or visit.namer.naming.only_refers) {
-      visits.push_back(Visit { ..visit, was_put_off: true })
+    if visit.put_off_at is none and (is_outlasted or visit.namer.naming.only_refers) {
+      visits.push_back(Visit { ..visit, put_off_at: id })
       continue
     }
 
