@@ -114,6 +114,14 @@ spec fn Follower.has_nothing_of_a_rivals(self, id: LeadId, opening: Opening) -> 
 fn Follower.find_opening(edit self, id: LeadId) -> Opening {
   claim if succeeds { not @ledger.readers.has(result.file_id) }
   claim if succeeds and @output is some(output) { not result.file_id.matches(output) }
+
+  // A reference never opens a path that an announcement holds.
+  claim if succeeds and (old @uses).get(result.real) is some(use) {
+    if (old @leads).get(use.heir) is some(holder) and old @leads[id].only_refers {
+      holder.only_refers
+    }
+  }
+
   claim if succeeds {
     @has_nothing_old(id, result) and @has_nothing_of_a_rivals(id, result)
   }
