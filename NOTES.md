@@ -8,10 +8,34 @@
   unless it's a retry, the name follows "to" or "into", or every step names the log that way. A
   reference in other words does take the log. Are those the rig's words?
 - **Whose is a helper's log, if the follower missed a retry?** Say that an attempt and its retry both
-  announce elbow.log, and the retry writes on, all while the follower is held up. File times then
-  can't show which of them wrote it. It goes to the retry, as it does in a run that's over, since
-  otherwise the trace would usually lose its cause. But if the retry's helper never started, that
-  shows the earlier attempt's lines as the retry's, against rule 2. Is that the right way to err?
+  announce elbow.log, and the retry writes on, while the follower is held up or before it starts. File
+  times then can't show which of them wrote it. It goes to the retry, since otherwise the trace would
+  usually lose its cause. But if the retry's helper never started, that shows the earlier attempt's
+  lines as the retry's, against rule 2. Is that the right way to err?
+- **May a run that's over show an earlier run's lines?** It does if a log is added to by every run,
+  where they come first, or if the top log was emptied in place and a step never started. They can
+  then be the likely cause, as can a crashed attempt's error if its retry was added to it. `--since`
+  only helps with the step that never started. Can the rig give each run a new folder, or should the
+  follower leave out whatever it can't date?
+- **Does another run start before the follower has finished?** If it empties the top log before the
+  end line is read, as it can while a pager holds up the output, the follower exits with that run's
+  verdict, so a failed run can give 0. Under another top log, its errors can become this run's cause.
+  Should a top log that's emptied stop the follower with 3, in place of counting as a retry?
+- **Do scripts copy a child's output into their own log, or print a result for each test?** The
+  first line that begins with `PASSED` ends the step. In the top log that exits with 0, whatever
+  follows. If they do, the rig needs end markers of its own, by `--passed` and `--failed`.
+- **Is a log ever first named after its step has run?** "FAILED" and then "details in elbow.log"
+  shows that log but leaves it out of the trace, and in the top log it isn't followed. A log that was
+  finished before the follower came, and is named in the top log's last line or later, counts as old.
+  Should such logs be traced, at the risk of blaming a cleanup step or an earlier run?
+- **How does the rig write its mentions?** `J2_LOG=a.log`, `log:=a.log` and a quoted command such as
+  `"./flash.sh --log a.log"` are each taken whole for a path, which then never exists. And a retry is
+  compared with the first mention that isn't a reference, so after "plan: a.log", a repeated "logging
+  to a.log" isn't one. Looser rules would misread names such as `run2_speed=3.log`, and repeated lines
+  such as "waiting for a.log".
+- **What should `--next` do in the middle of a run?** It follows the rest of that run, without the
+  logs that it had already named, and exits with its verdict. Waiting for an end line first would skip
+  a whole run if the last one had crashed. It also shows an old log that's dated in the future.
 
 ## Rules that must always hold
 1. Nothing outside the allowed folders is opened, whatever a log says and wherever a link leads.
@@ -88,14 +112,16 @@ The next run:
   next run got to first.
 
 The tree:
-- A log goes under the step that announced it last before its contents began.
+- A log goes under the step that announced it last before its contents began. It goes under one that
+  only refers to it if no step announced it, or if that step's branch has been released.
 - A retry ends what's left of the last attempt's branch. First that branch's logs are read, even
   those that the follower hadn't begun on. Such a log's last attempt is left for the retry if the
   retry announces it, directly or further down, and file times don't show it to be older than that.
   It's also left for another step that wrote it once the retry had begun.
 - When a step has ended, a child with no end line is released once it has been quiet for the grace
   period and nobody has it open for writing. When the top log has ended, all get one grace period.
-  If the follower runs out of open files, such children don't get their grace period.
+  If the follower runs out of open files, such children don't get their grace period. Children of a
+  step that's still running stay open, and further logs wait, with a notice.
 - A failed step's path is watched for an unannounced retry while its parent runs. A passed step's is
   watched for the grace period.
 

@@ -65,7 +65,7 @@ type Lead {
   is_awaited: Bool = true,         // it was announced, and no step has begun for that yet
   is_retired: Bool = false,        // no further step may begin
   is_being_retried: Bool = false,  // a retry was just announced, and will take nothing undated
-  has_begun_again: Bool = false,   // its afterwords have, and haven't yet counted as an attempt
+  has_begun_again: Bool = false,   // its last afterword had, but fell quiet before it counted
   dull_look: io.Stat? = none,      // while the path looks like this, there's nothing to begin
   folder: Text? = none,            // where it is, or the nearest folder on the way there
   last_real: Text? = none,         // where its last released step was
