@@ -1276,6 +1276,47 @@ test "--next stops at the run after the next" with scenarios {
   })
 }
 
+// ## The next run, before this one's end line was seen
+
+test "a run whose top log is taken by the next has no verdict, and is traced" with scenarios {
+  (how, is_held_up) = (each(Reuse.truncating, Reuse.replacing), each(false, true))
+  play(() => {
+    process = start_unit_7()
+    if is_held_up { process.signal(:stop) }
+    for name in ["top.log", "flash.log"] { reuse(how, name, "") }
+    say("top.log", "unit 8\nlogging to flash.log")
+    say("flash.log", "flashing unit 8\nPASSED")
+    say("top.log", "PASSED")
+    process.signal(:cont)
+    shown = output(process, 3)
+    expect shown.contains("· top.log was emptied or replaced before its end line was seen")
+    expect not shown.contains("unit 8") and not shown.contains("#2")
+    expect shown.ends_with("Stopped at: flash.log:2: ERROR: no bootloader")
+  })
+}
+
+test "a next run that begins in the very same words doesn't give the verdict" with scenarios {
+  play(() => {
+    process = start_unit_7()
+    rewrite("top.log", "unit 7\nlogging to flash.log\n")
+    pause()
+    say("top.log", "PASSED")
+    expect output(process, 3).ends_with("Stopped at: flash.log:2: ERROR: no bootloader")
+  })
+}
+
+test "an empty top log may be emptied or replaced by the run that's followed" with scenarios {
+  how = each(Reuse.truncating, Reuse.replacing)
+  play(() => {
+    append("top.log", "")
+    process = start()
+    reuse(how, "top.log", "")
+    pause()
+    say("top.log", "unit 8\nPASSED")
+    expect lines_of(output(process, 0), "top.log") == ["unit 8", "PASSED"]
+  })
+}
+
 // ## Waiting
 
 test "a line is shown long before the next poll, even in a folder that's new" with scenarios {

@@ -73,6 +73,31 @@ expect_count 0 'unit 8'
 expect_count 1 'run.log has been reused by the next run'
 expect_count 1 'exit 1'
 
+# The same part way through a step's log, in a run that's followed live. Its end line comes before
+# the follower is held up, or after, or never.
+for end in seen unseen never; do
+  for how in emptied replaced; do
+    rm -f ./*.log out
+    { "$PROGRAM" --idle 60s run.log || echo "exit $?"; } | {
+      head -n 1 > /dev/null
+      printf 'unit 7\nlogging to flash.log\n' > top
+      [ $end != seen ] || echo FAILED >> top
+      { seq 20000; printf 'ERROR: no bootloader\nFAILED\n'; } > flash.log
+      mv top run.log
+      head -n 10 > /dev/null
+      sleep 0.3
+      [ $end != unseen ] || echo FAILED >> run.log
+      unit_8 $how
+      cat > out
+    }
+    expect_count 0 'unit 8'
+    case $end-$how in
+      seen-* | unseen-replaced) expect_count 1 'exit 1' ;;
+      *) expect_count 1 'exit 3' ;;
+    esac
+  done
+done
+
 # Emptying a large log takes a while, and until it's done the log is empty but has its old time.
 seq -f '%08g reading the arm, and all is as it should be' 200000 > readings
 for how in emptied added_to emptied added_to; do
