@@ -100,6 +100,12 @@ fn Follower.end(edit self, id: StepId, ending: Ending) {
     and bookmark.mark == tail.mark
     and bookmark.past is :shown(_)
 
+  // Once the top log has had anything, it's closed to a further step, whose verdict would be
+  // another run's.
+  claim if old @steps[id].lead == top and old @steps[id].state is :reading(tail) {
+    if tail.mark.size > 0 { @leads[top].is_retired }
+  }
+
   now = Clock.monotonic()
   @ledger.check_in(@steps[id].file, @tail(id).bookmark())
   edit step = @steps[id]

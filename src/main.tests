@@ -1569,6 +1569,55 @@ test "whatever the next run does, the account and the trace are as they'd be wit
   expect run_before(first, next) == run_before(first, none)
 }
 
+data Takeover {
+  is_replaced: Bool,
+  is_held_up: Bool,
+  empties_first: Script?,  // before the top log
+  moves: List<(Script, Action, Haste)>,
+}
+
+// Follows a run that dies with no end line. Returns the lines that were shown of the logs, in any
+// order, and the last row.
+fn run_that_dies(moves: [(Script, Action)], next: Takeover?) -> (List<Text>, Text) {
+  var shown = ""
+  play(() => {
+    var robot = Robot {}
+    process = start("--idle 1m")
+    say("top.log", "unit 7")
+    for (script, action) in moves { robot.perform(script, action, Haste.seen.gap) }
+
+    if next is some(run) {
+      if run.is_held_up { process.signal(:stop) }
+      if run.empties_first is some(script) and robot.attempts.has(script) {
+        rewrite("{script.name}.log", "")
+        pause()
+      }
+
+      reuse(if run.is_replaced { :replacing } else { :truncating }, "top.log", "unit 8\n")
+      robot.running = Set()
+      for (script, action, haste) in run.moves { robot.perform(script, action, haste.gap) }
+
+      append("top.log", "PASSED\n")
+      process.signal(:cont)
+    }
+
+    scenarios.wait(1m)
+    shown = output(process, 3)
+  })
+
+  (account, some(trace_text)) = shown.cut_text("\nTrace:\n") else panic("there's no trace")
+  rows = account.lines().filter(row => row.contains(": ")).map(row => copy row)
+  (rows.sorted(), trace_text.cut_last('\n').1 else "")
+}
+
+test "a run that dies is told as if it were given up on, whatever takes its top log" (
+  moves: List<(Script, Action)>,
+  next: Takeover,
+) with scenarios {
+  first = moves.first_items(12)
+  expect run_that_dies(first, next) == run_that_dies(first, none)
+}
+
 // ## Generated runs that are over
 //
 // Steps come one after another, and each has a helper write one of two logs, or just names one. A
