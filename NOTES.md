@@ -17,10 +17,6 @@
   then be the likely cause, as can a crashed attempt's error if its retry was added to it. `--since`
   only helps with the step that never started. Can the rig give each run a new folder, or should the
   follower leave out whatever it can't date?
-- **Does another run start before the follower has finished?** If it empties the top log before the
-  end line is read, as it can while a pager holds up the output, the follower exits with that run's
-  verdict, so a failed run can give 0. Under another top log, its errors can become this run's cause.
-  Should a top log that's emptied stop the follower with 3, in place of counting as a retry?
 - **Do scripts copy a child's output into their own log, or print a result for each test?** The
   first line that begins with `PASSED` ends the step. In the top log that exits with 0, whatever
   follows. If they do, the rig needs end markers of its own, by `--passed` and `--failed`.
@@ -47,6 +43,7 @@
 7. A step is never shown with lines that file times show to be another step's.
 8. A later step that only refers to a log never takes it from the step that wrote it.
 9. The next run in the same folder never changes the last run's trace.
+10. A top log that's seen to be emptied or replaced never gives the next unit's verdict.
 
 ## Other rules
 Allowed folders:
@@ -107,9 +104,12 @@ The next run:
 - If both runs' writes come between two looks, a log's unread lines count only if they may be from
   before the restart, and the next run hasn't named that log. An empty log counts only if it's older
   than the restart and nobody has it open for writing, since it keeps its time while it's emptied.
-- An end line that's emptied away before the follower looks is lost, and the next run is followed as
-  a retry. If the end had been seen, the run keeps its verdict, and a notice names any log that the
-  next run got to first.
+- An end line that's emptied away before the follower looks is lost. One in a top log that was
+  replaced is still read. A notice names any log that the next run got to first.
+- Any byte of the top log counts as a line that was read. One that's only removed or renamed is still
+  followed, until another takes its name.
+- A log that's emptied with no announcement, and is still empty when the next run begins, keeps its
+  place in the trace.
 
 The tree:
 - A log goes under the step that announced it last before its contents began. It goes under one that

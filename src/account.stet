@@ -18,6 +18,7 @@ pub type Notice =
   | same_as(Label)
   | anothers
   | next_runs
+  | no_verdict
   | nothing_new
   | left_over
   | undated
@@ -35,6 +36,8 @@ pub Notice is Shown {
       :same_as(label) => "is already followed, as {label}"
       :anothers => "was last written for another step, and is shown there"
       :next_runs => "has been reused by the next run, and the rest of it is left out"
+      :no_verdict =>
+        "was emptied or replaced before its end line was seen, so this run has no verdict"
       :nothing_new => "has nothing new yet"
       :left_over => "has only what was there before this step, which is ignored"
       :undated => "may be left from an earlier run, so it waits until it changes or its parent ends"
@@ -46,7 +49,7 @@ pub Notice is Shown {
 pub fn Notice.lasts_until_the_file_changes(self) -> Bool {
   match self {
     :missing | :outside | :not_a_file | :circular | :own_output => true
-    :anothers | :next_runs | :nothing_new | :left_over | :undated => true
+    :anothers | :next_runs | :no_verdict | :nothing_new | :left_over | :undated => true
     :unreadable(_) | :same_as(_) | :unsettled => false
   }
 }

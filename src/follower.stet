@@ -128,7 +128,7 @@ pub type Follower {
   steps: Map<StepId, Step> = Map(),
   ledger: Ledger = Ledger.new(),
   uses: Map<Text, PathUse> = Map(),     // by real path
-  lookout: Lookout? = none,             // on the top log's latest attempt
+  lookout: Lookout? = none,             // on the top log, once it has a step
   lookahead: Lookahead = Lookahead {},  // through this run
   lookahead_round: Int = 0,             // when that was last read
   next_run: Lookahead = Lookahead {},
@@ -139,10 +139,10 @@ pub type Follower {
   nesting: Int = 0,                       // how many mentions and retries are under way
   stirred_count: Int = 0,                 // how many leads had changed, in this round
   has_begun_a_step: Bool = false,         // in this round
-  top_ended_at: MonotonicTime? = none,    // when the top log gave its verdict
+  top_ended_at: MonotonicTime? = none,    // when the top log gave its verdict, or was lost
   pub readonly active_at: MonotonicTime,  // when any log last had something new
   pub readonly is_over: Bool = false,
-  pub readonly outcome: Outcome = :unfinished(none),  // of the top log's latest attempt
+  pub readonly outcome: Outcome = :unfinished(none),
 }
   // What's too old for a step is too old for the logs that it mentions.
   claim every _, lead in @leads {
@@ -197,8 +197,11 @@ pub fn Follower.round(edit self) -> Bool {
   began_at = Clock.monotonic()
   @rounds += 1
   @has_begun_a_step = false
+
+  // This comes first, since reading the top log would hide a rewrite with the same bytes.
+  has_next_run = @has_next_run()
   is_past_late_lines =
-    @top_ended_at is some(at) and (began_at - at >= @settings.grace or @has_next_run())
+    @top_ended_at is some(at) and (began_at - at >= @settings.grace or has_next_run)
 
   // A lead is newer than those above it, so a step's last lines come before its parent's reaction.
   var stirred = List<LeadId>()

@@ -49,23 +49,33 @@ fn Follower.is_named_by_next_run(
 
 // Returns how the step ends, if what has just been fetched from its log may be the next run's.
 fn Follower.ending_by_next_run(edit self, id: StepId, fetched: Chunk?) -> Ending? {
+  if @steps[id].lead == top { return @ending_of_emptied_run(id, fetched) }
   if fetched is some(chunk) and chunk.new_bytes().is_empty() { return none }
-
-  // A run that's known to be over keeps its verdict, though the rest of its top log is lost.
-  if @steps[id].lead == top {
-    verdict = try @emptied_after()
-    @give_notice(top, :next_runs)
-    return ending_of(verdict)
-  }
-
   if not @has_next_run() { return none }
 
   (real, file, look) = (@steps[id].real, @steps[id].file, @tail(id).file.stat())
   if fetched is none or @is_overtaken(real, file, look) { :unfinished } else { none }
 }
 
-// Returns the run's verdict, if the next run has emptied its top log.
-fn Follower.emptied_after(edit self) -> Verdict? {
-  if @lookout?.has_seen_the_end() != true or not @has_next_run() { return none }
-  if @lookout?.restart?.how is some(:emptied(verdict)) { verdict } else { none }
+// A run that's known to be over keeps its verdict, though the rest of its top log is lost.
+fn Follower.ending_of_emptied_run(edit self, id: StepId, fetched: Chunk?) -> Ending? {
+  if fetched is none and @tail(id).mark.size > 0 {
+    edit lookout = @lookout else panic("a step has begun at the top log")
+    lookout.note_emptied(@allowed, @settings.conventions)
+  } else if not @is_top_emptied() {
+    return none
+  }
+
+  verdict = @top_lookout().verdict() else return :unfinished
+  @give_notice(top, :next_runs)
+  ending_of(verdict)
+}
+
+fn Follower.is_top_emptied(edit self) -> Bool {
+  @has_next_run() and @lookout?.restart?.how is some(:emptied)
+}
+
+// The next run may empty a step's log just before it empties the top one, which looks like a retry.
+fn Follower.was_cleared_by_next_run(self, step: Step) -> Bool {
+  step.origin is :noticed and step.excerpt.key_line() is none and @lookout?.restart is not none
 }

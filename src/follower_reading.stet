@@ -100,10 +100,10 @@ fn Follower.end(edit self, id: StepId, ending: Ending) {
     and bookmark.mark == tail.mark
     and bookmark.past is :shown(_)
 
-  // Once the top log has had anything, it's closed to a further step, whose verdict would be
-  // another run's.
+  // Once anything of the run has been read, the top log is closed to a further step, whose verdict
+  // would be another run's.
   claim if old @steps[id].lead == top and old @steps[id].state is :reading(tail) {
-    if tail.mark.size > 0 { @leads[top].is_retired }
+    if tail.mark.size > 0 and not old @leads[top].is_awaited { @leads[top].is_retired }
   }
 
   now = Clock.monotonic()
@@ -112,14 +112,22 @@ fn Follower.end(edit self, id: StepId, ending: Ending) {
   step.state = :ended(ending, at: now)
   @leads[step.lead].times = @leads[step.lead].times.no_earlier_than(step.caught_up)
   @leads[step.lead].has_begun_again = step.origin is :begun_again and not step.counts(ending)
+  if step.lead == top and not ending.is_verdict and @lookout?.restart is not none {
+    @account.notice(step.label, :no_verdict)
+  }
+
   if step.counts(ending) { @account.ended(step.label, ending) }
-  if step.lead == top and ending.is_verdict {
-    @top_ended_at = now
-    @leads[top].is_retired = true
-    edit lookout = @lookout else panic("a step has begun at the top log")
-    lookout.note_end(
-      if ending is :passed { :passed } else { :failed },
-      @ledger.bookmarks[step.file],
-    )
+
+  if step.lead != top { return }
+
+  bookmark = @ledger.bookmarks[step.file]
+  is_before_the_run = @leads[top].is_awaited or (ending is :replaced and bookmark.mark.size == 0)
+  if is_before_the_run and not ending.is_verdict { return }
+
+  @top_ended_at = now
+  @leads[top].is_retired = true
+  edit lookout = @lookout else panic("a step has begun at the top log")
+  if ending.is_verdict {
+    lookout.note_end(if ending is :passed { :passed } else { :failed }, bookmark)
   }
 }

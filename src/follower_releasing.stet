@@ -68,7 +68,9 @@ fn Follower.release_steps(edit self, id: LeadId) {
 
     _ = @leads[id].steps.remove(0)
     step = @steps.swap_remove(first) else panic("a lead's steps are in the tree")
-    if step.counts(ending) and not @only_repeats_a_failure(step, ending) {
+    if step.counts(ending)
+        and not @only_repeats_a_failure(step, ending)
+        and not @was_cleared_by_next_run(step) {
       @pass_up(id, copy step.real, ending, chain_of(step, first, ending))
     }
   }

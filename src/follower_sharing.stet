@@ -104,7 +104,7 @@ fn Follower.read_ahead(edit self, time: FileTime) {
   scope = outline.Scope { ..@scope(@steps[run].times.floor), remainders: @remainders() }
   rest = scope.remainders.get(@steps[run].file)
   skim = @top_lookout().skim_run(rest, @settings.conventions) catch _ { return }
-  if @emptied_after() is none {
+  if not @is_top_emptied() {
     @lookahead.outline.read(skim, @steps[run].real, @allowed, scope, edit @ledger)
   }
 }

@@ -340,7 +340,7 @@ fn Follower.begin(edit self, id: LeadId, take opening: Opening) -> StepId {
 
   label = Label {
     ..@leads[id].label,
-    attempt: @uses[real].attempts,
+    attempt: if id == top { 1 } else { @uses[real].attempts },
     is_afterword: origin is :afterword,
     is_undated: opening.is_undated,
   }

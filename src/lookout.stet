@@ -53,10 +53,16 @@ pub fn Lookout.note_end(edit self, verdict: Verdict, after: Bookmark) {
   if @end is none { @end = RunEnd { verdict, by: after.modified } }
 }
 
-pub fn Lookout.has_seen_the_end(self) -> Bool { @end is not none }
+// The follower may also be the first to find that its lines are gone.
+pub fn Lookout.note_emptied(edit self, places: Allowed, rules: Conventions) {
+  if @restart is none { @note_restart(:emptied, @seen.modified, places, rules) }
+}
 
-// Whether the run has ended and its top log has begun again. If not, nothing that was read of any
-// log before this call is the next run's.
+// Returns none if the end line hasn't been seen.
+pub fn Lookout.verdict(self) -> Verdict? { @end?.verdict }
+
+// Whether the top log has begun again. If not, nothing that was read of any log before this call is
+// the next run's.
 pub fn Lookout.has_next_run(edit self, places: Allowed, rules: Conventions) -> Bool {
   if @restart is not none { return true }
 
@@ -66,11 +72,24 @@ pub fn Lookout.has_next_run(edit self, places: Allowed, rules: Conventions) -> B
     return false
   }
 
+  @note_restart(how, not_before, places, rules)
+  true
+}
+
+fn Lookout.note_restart(
+  edit self,
+  how: How,
+  not_before: FileTime,
+  places: Allowed,
+  rules: Conventions,
+) {
   ended_by = @end?.by else @seen.modified
   restart = Restart { how, not_before, likely_start: @quiet_at, ended_by }
   @restart = @narrowed(restart, places, rules) catch _ { restart }
-  true
 }
+
+// Until the top log has something, it may be emptied or replaced by the run that's followed.
+fn Lookout.has_a_run(self) -> Bool { @seen.mark.size > 0 or @end is not none }
 
 // A new file was made at the restart, and a run with no more than a line has only just begun.
 fn Lookout.narrowed(self, restart: Restart, places: Allowed, rules: Conventions) -> Restart {
@@ -120,7 +139,9 @@ fn Lookout.look_for_restart(edit self, places: Allowed, rules: Conventions) -> H
     if e.reason is :busy | :changed { Change.rewritten } else { Change.unclear }
   }
 
-  if change is :rewritten { return @end.map(end => How.emptied(end.verdict)) }
+  if change is :rewritten {
+    return if @has_a_run() { :emptied } else { none }
+  }
 
   run = @history.latest_run(rules)
   if run.start.bytes > @start.bytes { return :added_to }
@@ -131,7 +152,10 @@ fn Lookout.look_for_restart(edit self, places: Allowed, rules: Conventions) -> H
   }
 
   own = @file.stat() catch _ { return none }
-  if @end is not none and look is some(other) and not other.is_same_file(own) { return :replaced }
+  if look is some(other) and not other.is_same_file(own) {
+    return if @has_a_run() { :replaced } else { none }
+  }
+
   if change is not :unclear { @last_look = look }
 
   none

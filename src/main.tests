@@ -49,12 +49,32 @@ test "the middle of a very long line isn't an end line" with scenarios {
   })
 }
 
-test "a top log that's started again is followed from its new start" with scenarios {
+test "--failed says what the end line is" with scenarios {
   play(() => {
     process = start("--quiet --failed ABORT")
+    say("top.log", "first try\nABORT")
+    expect output(process, 1).contains("✘ top.log failed")
+  })
+}
+
+test "a top log that's started again isn't followed any further" with scenarios {
+  play(() => {
+    process = start("--quiet")
     say("top.log", "first try")
-    rewrite("top.log", "the second try\nABORT\n")
-    expect output(process, 1).contains("? top.log was replaced before it finished\n▶ top.log")
+    rewrite("top.log", "the second try\nFAILED\n")
+    expect output(process, 3) == """
+      · top.log doesn't exist yet
+      ▶ top.log
+      · top.log was emptied or replaced before its end line was seen, so this run has no verdict
+      ? top.log never finished
+
+      Gave up before the run had ended.
+      Trace:
+      ? top.log never finished
+      │      1  first try
+
+      Stopped at: top.log:1: first try
+      """
   })
 }
 
@@ -548,6 +568,17 @@ test "--since says which contents are this run's" with scenarios {
     expect lines_of(shown, "old.log") == [] and lines_of(shown, "new.log") == ["new", "PASSED"]
     expect shown.contains("never written: old.log")
     expect run_command("/run/top.log --next --since {since}").exit_code == 2
+  })
+}
+
+test "what the top log gets before --since doesn't end the wait for the run" with scenarios {
+  play(() => {
+    say("top.log", "unit 7")
+    process = start("--since {Clock.now() + 1m}")
+    say("top.log", "homing")
+    scenarios.wait(1m)
+    rewrite("top.log", "unit 8\nPASSED\n")
+    expect lines_of(output(process, 0), "top.log") == ["unit 8", "PASSED"]
   })
 }
 
@@ -1343,12 +1374,12 @@ test "without any watches, lines are still found" with scenarios {
 
 test "an allowed folder may be removed and made again" with scenarios {
   play(() => {
+    append("top.log", "")
     process = start()
-    say("top.log", "first")
     scene.act(() => io.remove_tree("/run", durable: false))
     pause()
     say("top.log", "PASSED")
-    expect lines_of(output(process, 0), "top.log #2") == ["PASSED"]
+    expect lines_of(output(process, 0), "top.log") == ["PASSED"]
   })
 }
 

@@ -1,16 +1,15 @@
 // Places a log's last write before or after the start of the next run. A top log's time is that of
 // its last line, so the start itself is seldom known.
 import system { FileTime }
-import ./conventions { Verdict }
 
-pub type How = emptied(after: Verdict) | replaced | added_to
+pub type How = emptied | replaced | added_to
 
-// How the top log began again after the run's end.
+// How the top log began again.
 pub data Restart {
   how: How,
   not_before: FileTime,    // by file times, it was then or later
   likely_start: FileTime,  // the same, by weaker signs
-  ended_by: FileTime,      // the top log's time when it was first seen to have the end line
+  ended_by: FileTime,      // the top log's time at its end line, or else when it was last seen
 }
 
 // A doubtful write is the ended run's, unless the next run has named that log.
