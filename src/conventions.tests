@@ -16,6 +16,10 @@ test "a quoted path may have spaces" {
   expect mentions("it said \"see a.log\"") == ["a.log"]
 }
 
+test "a variable, a launch argument or a quoted command may name a log" {
+  expect mentions(each("J2_LOG=a.log", "log:=a.log", "\"./flash.sh --log a.log\"")) == ["a.log"]
+}
+
 test "other words aren't mentions" {
   expect mentions("*.log $NAME.log http://host/a.log console.log(1) .log a/.log a.log.1 a.logs")
     == []

@@ -1099,6 +1099,85 @@ test "a step may announce a log that it had only referred to, and retry it" with
   })
 }
 
+// ## Ways to name a log
+
+test "a log that's named in a command is traced" with scenarios {
+  (command, log) = each(
+    ("+ J2_LOG=elbow.log ./joint.sh 2", "elbow.log"),
+    ("roslaunch arm.launch joint2_log:=elbow.log", "elbow.log"),
+    ("running \"./flash.sh --log flash.log\"", "flash.log"),
+    ("running './flash.sh -o out/flash.log'", "out/flash.log"),
+  )
+
+  play(() => {
+    files = [(log, "ERROR: stalled\nFAILED\n"), ("run.log", "{command}\nFAILED\n")]
+    expect account_of(files, 0ms) == """
+      · this run is over (--next waits for another)
+      ▶ run.log
+      │ ▶ {log}
+      │ ✘ {log} failed
+      ✘ run.log failed
+
+      Trace:
+      ✘ run.log failed
+      │ →    1  {command}
+      │ !    2  FAILED
+      │ ✘ {log} failed
+      │ │ !    1  ERROR: stalled
+      │ │      2  FAILED
+
+      Likely cause: {log}:1: ERROR: stalled
+      """
+  })
+}
+
+test "a log's own name may have an equals sign or a dash" with scenarios {
+  play(() => {
+    for log in ["run2_speed=3.log", "unit 7 - arm/elbow.log", "J2=3.log"] { say(log, "PASSED") }
+    say("3.log", "ERROR: not this one\nFAILED")
+    say("top.log", "logging to run2_speed=3.log\nlogging to \"./unit 7 - arm/elbow.log\"")
+    say("top.log", "logging to ./J2=3.log\nPASSED")
+    expect output(start("-q --since 2000-01-01T00:00:00Z"), 0) == """
+      · this run is over (--next waits for another)
+      ▶ top.log
+      │ ▶ run2_speed=3.log
+      │ ✔ run2_speed=3.log passed
+      │ ▶ unit 7 - arm/elbow.log
+      │ ✔ unit 7 - arm/elbow.log passed
+      │ ▶ J2=3.log
+      │ ✔ J2=3.log passed
+      ✔ top.log passed
+      """
+  })
+}
+
+test "a command that's repeated announces a retry" with scenarios {
+  play(() => {
+    say("elbow.log", "homing\nERROR: encoder stalled\nFAILED\nhoming\nPASSED")
+    say("top.log", "try 1: J2_LOG=elbow.log ./joint.sh\ntry 2: J2_LOG=elbow.log ./joint.sh\nPASSED")
+    expect output(start("-q --since 2000-01-01T00:00:00Z"), 0) == """
+      · this run is over (--next waits for another)
+      ▶ top.log
+      │ ▶ elbow.log
+      │ ✘ elbow.log failed
+      │ ▶ elbow.log #2
+      │ ✔ elbow.log #2 passed
+      ✔ top.log passed
+      """
+  })
+}
+
+test "a variable can't lead outside the allowed folders" with scenarios {
+  play(() => {
+    process = start()
+    say("top.log", "KEY2_LOG=../keys.log")
+    say("/keys.log", "secret")
+    say("top.log", "PASSED")
+    expect output(process, 0).contains("· /keys.log is outside the allowed folders")
+    expect not process.stdout().contains("secret")
+  })
+}
+
 // ## Attempts that are added to a log
 
 test "a helper's log goes to the last of the added attempts that announce it" with scenarios {
