@@ -35,6 +35,48 @@ test "whatever surrounds it, a mention is a part of its line" (before: Text, aft
   expect mentions(line).all(path => line.contains(path) and path.ends_with(".log"))
 }
 
+table Piece  | text: Str {
+  small      | "arm"
+  capital    | "J"
+  digit      | "2"
+  underscore | "_"
+  dash       | "-"
+}
+
+fn spell(pieces: [Piece]) -> Text { pieces.first_items(4).map(piece => piece.text).join("") }
+
+test "a label is dropped if it can't be the start of a name" (
+  label: List<Piece>,
+  name: List<Piece>,
+) {
+  (pieces, path) = (label.first_items(4), "{each("", "./", "/", "../out/n=1/")}{spell(name)}x.log")
+  is_variable = pieces.first() == Piece.capital and not (pieces.has(:small) or pieces.has(:dash))
+  whole = "{spell(label)}={path}"
+  expect mentions("+ {whole} ./run.sh")
+    == [if is_variable or not pieces.has(:digit) { path } else { whole }]
+  expect mentions("launch {spell(label)}:={path}.") == [path]
+  expect mentions("to ./{whole}") == ["./{whole}"]
+}
+
+table Word | text: Str | is_option: Bool {
+  plain    | "unit"    | false
+  dashed   | "a-b--c"  | false
+  dash     | "-"       | false
+  negative | "-5"      | false
+  short    | "-o"      | true
+  capital  | "-Dx"     | true
+  long     | "--2nd"   | true
+  no_more  | "--"      | true
+}
+
+test "a quoted text is one path, unless it has an option" (drawn: List<Word>) {
+  (quote, start) = (each("\"", "'", "`"), each("/", "./", "../"))
+  words = drawn.first_items(4)
+  text = "{start}run {words.map(word => word.text).join(" ")} out/a.log"
+  first = if words.any(word => word.is_option) { "out/a.log" } else { text[..] }
+  expect mentions("ran {quote}{text}{quote} and {quote}./b c.log{quote}") == [first, "./b c.log"]
+}
+
 test "an end line begins with its marker, after any timestamp" {
   expect verdict("PASSED") == :passed
   expect verdict("FAILED: exit code 3") == :failed
