@@ -24,11 +24,8 @@
   shows that log but leaves it out of the trace, and in the top log it isn't followed. A log that was
   finished before the follower came, and is named in the top log's last line or later, counts as old.
   Should such logs be traced, at the risk of blaming a cleanup step or an earlier run?
-- **How does the rig write its mentions?** `J2_LOG=a.log`, `log:=a.log` and a quoted command such as
-  `"./flash.sh --log a.log"` are each taken whole for a path, which then never exists. And a retry is
-  compared with the first mention that isn't a reference, so after "plan: a.log", a repeated "logging
-  to a.log" isn't one. Looser rules would misread names such as `run2_speed=3.log`, and repeated lines
-  such as "waiting for a.log".
+- **How does the rig write its retries?** A retry is compared with the first mention that isn't a
+  reference, so after "plan: a.log", a repeated "logging to a.log" isn't one.
 - **What should `--next` do in the middle of a run?** It follows the rest of that run, without the
   logs that it had already named, and exits with its verdict. Waiting for an end line first would skip
   a whole run if the last one had crashed. It also shows an old log that's dated in the future.
@@ -135,6 +132,8 @@ The trace:
 Lines:
 - A timestamp is made of figures, such as `08:00:00`, `2027/01/09`, `12.5` or seconds since 1970, with
   any short English names of days and months, AM or PM, and a common zone. src/stamps.stet lists them.
+- A label has letters, digits, `-` and `_`, and only one is dropped. An option is a word that begins
+  with `--`, or with `-` and an ASCII letter.
 - A log's first line is the first that has more than a timestamp or a rule.
 
 The account:

@@ -14,6 +14,7 @@ const quotes = ascii_set("\"'`")
 const separators = ascii_set(" \"'`()[]<>\{\},;|")
 const sentence_ends = ascii_set(".:!?")
 const not_letters = ascii_set_where(byte => not byte.is_letter())
+const in_labels = ascii_set_where(byte => byte.is_letter() or byte.is_digit() or byte is '-' | '_')
 const retry_words: List<Text> = ["retry", "retrying", "rerun", "rerunning"]
 
 const reference_words: List<Text> = [
@@ -83,12 +84,16 @@ pub fn Conventions.mentions(self, line: Str) -> List<Text> {
   paths.keys()
 }
 
-// A path may have spaces if it's quoted. How it starts tells it from a quoted sentence.
+// A path may have spaces if it's quoted. How it starts tells it from a quoted sentence, and an
+// option tells a command from it.
 fn quoted_path(text: Str) -> Str? {
   if not quotes.has(try text.get(0)) { return none }
   path = text[1..1 + (try text[1..].find(text[0]))]
-  if ["/", "./", "../"].any(start => path.starts_with(start)) { path } else { none }
+  starts_as_a_path = ["/", "./", "../"].any(start => path.starts_with(start))
+  if starts_as_a_path and not path.words().any(word => is_option(word)) { path } else { none }
 }
+
+fn is_option(word: Str) -> Bool { word.bytes is ['-', '-' | 'a'..='z' | 'A'..='Z', ..] }
 
 // Drops what's often joined to a path, as in `--log=a.log.` and `log:a.log:12`.
 fn bare_path(word: Str) -> Str? {
@@ -97,8 +102,24 @@ fn bare_path(word: Str) -> Str? {
   if path.cut_text("file://") is (_, some(local)) { path = local }
   if path.contains("://") or path.find_in(not_in_paths) is not none { return none }
 
-  label_size = path.bytes.find_where(byte => not (byte.is_letter() or byte is '-' | '_'))
-  if label_size is some(end) and path[end] is '=' | ':' { path[end + 1..] } else { path }
+  without_label(path)
+}
+
+// Digits may be part of a name, as in `run2_speed=3.log`. So a label only has them before `:=`, or
+// if it's written like a variable.
+fn without_label(word: Str) -> Str {
+  end = word.skip(0, in_labels)
+  (label, rest) = (word[..end], word[end..])
+  if rest.strip_prefix(":=") is some(path) { return path }
+
+  is_plain = not label.bytes.any(byte => byte.is_digit())
+  is_variable =
+    label.get(0) is some('A'..='Z') and label.bytes.all(byte => byte is 'A'..='Z' | '0'..='9' | '_')
+  match rest.get(0) {
+    some('=') if is_plain or is_variable => rest[1..]
+    some(':') if is_plain => rest[1..]
+    else => word
+  }
 }
 
 // Whether a line that names a log again is announcing another attempt. A script does that in the
