@@ -6,7 +6,7 @@ set -e
 # The processor time of the commands that have ended, in hundredths of a second.
 used() { awk '{ print $16 + $17 }' "/proc/$$/stat"; }
 
-names() { seq -f 's%g.log' "$count"; }
+names() { seq -f 's%g.log' "$log_count"; }
 on_a_line_each() { names | sed "s/^/$1 /"; }
 on_one_line() { echo "$1" $(names); }
 
@@ -29,10 +29,33 @@ compare() {
 archived_but_missing() { { $list archiving; echo PASSED; } > run.log; }
 run_then_packed() { { on_a_line_each 'logging to'; $list '+ tar czf logs.tgz'; echo PASSED; } > run.log; }
 
-count=5000
+log_count=5000
 compare archived_but_missing 0
 expect_count 5000 "doesn't exist yet"
 
 make_logs 'working\nPASSED\n'
 compare run_then_packed 0
 expect_count 5001 '✔'
+
+# Each thing that's done for a mention, with a whole list on its line: announcing, retrying, keeping
+# a failed step for the trace, and reading ahead from part way through a log.
+announced() { { $list 'logging to'; echo FAILED; } > run.log; }
+repeated() { { $list 'logging to'; $list 'logging to'; echo FAILED; } > run.log; }
+retried() { { $list 'logging to'; $list retrying; echo FAILED; } > run.log; }
+foretold() { { $list see; $list 'logging to'; echo FAILED; } > run.log; }
+in_a_long_step() {
+  { $list 'logging to'; seq 50000; echo 'see s1.log, and then see notes.log'; echo FAILED; } > arm.log
+  echo noted > notes.log
+  printf 'logging to arm.log\nFAILED\n' > run.log
+}
+
+make_logs 'ERROR: stalled\nFAILED\n'
+for run in announced repeated retried foretold in_a_long_step; do
+  compare $run 1
+  expect_count 1 'Likely cause: s1.log:1: ERROR: stalled'
+done
+
+# These come in several pieces.
+rm ./*.log
+log_count=30000
+compare archived_but_missing 0
