@@ -1,7 +1,7 @@
 // Works out the chain of steps that leads to a failure's likely cause. It's built from the bottom
 // up, as each branch is released, so a finished branch leaves nothing behind but its chain.
+import ./conventions { Announcement }
 import ./excerpts { Excerpt }
-import ./lines { Line }
 import ./steps { Ending, Label }
 
 // What's remembered of a step.
@@ -9,8 +9,8 @@ pub data Frame {
   label: Label,
   ending: Ending,
   excerpt: Excerpt,
-  order: Size,          // steps that began later have higher numbers
-  announcement: Line?,  // the line of its parent's log that announced it
+  order: Size,                          // steps that began later have higher numbers
+  announcement: Frozen<Announcement>?,  // the line of its parent's log that announced it
   never_written: List<Label> = [],
   also_failed: List<Label> = [],
 }

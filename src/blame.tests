@@ -1,3 +1,5 @@
+import ./lines { Line }
+
 fn step(
   name: Str,
   ending: Ending,

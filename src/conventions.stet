@@ -60,28 +60,38 @@ pub fn Conventions.is_log_name(self, name: Str) -> Bool {
   )
 }
 
-// Returns the paths that the line mentions, in order and without repeats.
-pub fn Conventions.mentions(self, line: Str) -> List<Text> {
+// `only_refers` is true of "saving a.log", and not of "saving the readings to a.log".
+pub data Mention { path: Text, only_refers: Bool }
+
+// Returns the line's mentions in order, and only the first of each path.
+pub fn Conventions.mentions(self, line: Str) -> List<Mention> {
   if not @suffixes.any(suffix => line.contains(suffix)) { return [] }
 
-  var paths = Set<Text>(), rest = line
-  while not rest.is_empty() {
-    if quoted_path(rest) is some(path) and @is_log_name(path) {
-      paths.add(path)
-      rest = rest[path.size + 2..]
-      continue
+  var found = List<Mention>(), paths = Set<Text>(), preamble = Preamble {}, at: Size = 0
+  while at < line.size {
+    (size, named) = @first_word(line[at..])
+    if named is some(path) and paths.add(path) {
+      preamble.read_to(line, at + line[at..].cut_text(path).0.size)
+      found.push(Mention { path, only_refers: preamble.only_refers() })
     }
 
-    end = rest.find_in(separators) else rest.size
-    is_call = rest.get(end) == '('  // as in console.log(…)
-    if not is_call and bare_path(rest[..end]) is some(path) and @is_log_name(path) {
-      paths.add(path)
-    }
-
-    rest = rest[max(end, 1)..]
+    at += size
   }
 
-  paths.keys()
+  found
+}
+
+// Returns the size of the word or the quoted path that the text starts with, and any log it names.
+fn Conventions.first_word(self, text: Str) -> (Size, Str?) {
+  if quoted_path(text) is some(path) and @is_log_name(path) { return (path.size + 2, path) }
+
+  end = text.find_in(separators) else text.size
+  is_call = text.get(end) == '('  // as in console.log(…)
+  if not is_call and bare_path(text[..end]) is some(path) and @is_log_name(path) {
+    return (end, path)
+  }
+
+  (max(end, 1), none)
 }
 
 // A path may have spaces if it's quoted. How it starts tells it from a quoted sentence, and an
@@ -122,19 +132,44 @@ fn without_label(word: Str) -> Str {
   }
 }
 
-// Whether a line that names a log again is announcing another attempt. A script does that in the
-// words that it used the first time, or else it says so.
-pub fn announces_retry(line: Str, earlier: Str) -> Bool {
-  stamps.wording(line) == stamps.wording(earlier)
-    or line.lower_ascii().words().any(word => retry_words.has(word.trim_chars(not_letters)))
+// What the words before a name say of it. They're read once, however many names the line has.
+type Preamble {
+  size: Size = 0,
+  has_reference_word: Bool = false,
+  has_retry_word: Bool = false,
+  ends_in_to: Bool = false,
 }
 
-// Whether a line says that it only points to this log, as "saving a.log" does and "saving the
-// readings to a.log" doesn't.
-pub fn only_refers(line: Str, path: Str) -> Bool {
-  before = line.cut_text(path).0.lower_ascii()
-  words = before.split_in(not_letters).filter(word => not word.is_empty())
-  words.any(word => reference_words.has(word))
-    and not words.any(word => retry_words.has(word))
-    and words.last() is not some("to" | "into")
+fn Preamble.read_to(edit self, line: Str, end: Size) {
+  for word in line[@size..end].lower_ascii().split_in(not_letters) {
+    if word.is_empty() { continue }
+
+    @has_reference_word = @has_reference_word or reference_words.has(word)
+    @has_retry_word = @has_retry_word or retry_words.has(word)
+    @ends_in_to = word is "to" | "into"
+  }
+
+  @size = end
+}
+
+fn Preamble.only_refers(self) -> Bool {
+  @has_reference_word and not (@has_retry_word or @ends_in_to)
+}
+
+// A line that names logs. It may name thousands, so they share it, and all that's worked out from
+// it.
+pub type Announcement { pub readonly line: Line, wording: Text, speaks_of_retry: Bool }
+
+pub fn Announcement.of(line: Line) -> Frozen<Announcement> {
+  speaks_of_retry =
+    line.text.lower_ascii().words().any(word => retry_words.has(word.trim_chars(not_letters)))
+  Frozen.of(Announcement { line, wording: stamps.wording(line.text), speaks_of_retry })
+}
+
+pub fn Announcement.repeats(self, earlier: Announcement) -> Bool { @wording == earlier.wording }
+
+// Whether a line that names a log again is announcing another attempt. A script does that in the
+// words that it used the first time, or else it says so.
+pub fn Announcement.is_retry_of(self, earlier: Announcement) -> Bool {
+  @speaks_of_retry or @repeats(earlier)
 }

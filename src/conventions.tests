@@ -1,6 +1,19 @@
 import time
 
-fn mentions(line: Str) -> List<Text> { Conventions {}.mentions(line) }
+fn mentions(line: Str, rules: Conventions = Conventions {}) -> List<Text> {
+  rules.mentions(line).map(mention => mention.path)
+}
+
+fn only_refers(line: Str, path: Str) -> Bool {
+  (Conventions {}.mentions(line).first_where(each => each.path == path)
+    else panic("not named")).only_refers
+}
+
+fn announces_retry(line: Str, earlier: Str) -> Bool {
+  Announcement.of(Line { number: 2, text: line })
+    .is_retry_of(Announcement.of(Line { number: 1, text: earlier }))
+}
+
 fn verdict(line: Str) -> Verdict? { Conventions {}.verdict_of_text(line) }
 
 test "a word that ends in the suffix is a mention" {
@@ -26,7 +39,7 @@ test "other words aren't mentions" {
 }
 
 test "other suffixes can be chosen" {
-  expect Conventions { suffixes: [".out", ".txt"] }.mentions("a.log b.out c.txt")
+  expect mentions("a.log b.out c.txt", Conventions { suffixes: [".out", ".txt"] })
     == ["b.out", "c.txt"]
 }
 
@@ -168,4 +181,10 @@ test "a line may say that it only refers to a log" {
     each("logging to a.log", "a.log", "saving the readings to a.log", "retrying, see a.log"),
     "a.log",
   )
+}
+
+test "each name on a line goes by the words before it" {
+  line = "left_arm.log is done, see arm.log and b.log, and --log-to=c.log d.log, then retry e.log"
+  expect Conventions {}.mentions(line).map(mention => mention.only_refers)
+    == [false, true, true, false, true, false]
 }

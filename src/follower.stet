@@ -10,7 +10,7 @@ import ./account { Account, Notice }
 import ./alarm { Alarm }
 import ./allowed { Allowed }
 import ./blame { Chain }
-import ./conventions { Conventions, Verdict }
+import ./conventions { Announcement, Conventions, Mention, Verdict }
 import ./dating { Times, long_ago }
 import ./excerpts { Excerpt }
 import ./history
@@ -22,7 +22,6 @@ import ./outline { Author, Outline }
 import ./scanning { Position }
 import ./seams { Beginning }
 import ./skim { Remainder, Skim }
-import ./stamps
 import ./steps { Ending, Label }
 import ./survey { Survey }
 import ./tail { Tail }
@@ -53,8 +52,8 @@ type Lead {
   owner: StepId?,  // none for the top log
   path: Text,      // absolute, with its links unresolved
   label: Label,
-  announcement: Line?,  // the latest
-  announced: FileTime,  // that was written at this time or later
+  announcement: Frozen<Announcement>?,  // the latest
+  announced: FileTime,                  // that was written at this time or later
   // If that only speaks of a retry, which may never begin, it was written at this time or earlier.
   hinted_by: FileTime? = none,
   only_refers: Bool = false,  // by the words of every mention so far
@@ -86,7 +85,7 @@ type Step {
   caught_up: FileTime = long_ago,  // its unread lines were written at this time or later
   ended_by: FileTime? = none,      // it or a step above it may have ended by then
   state: State,
-  announcement: Line?,
+  announcement: Frozen<Announcement>?,
   excerpt: Excerpt = Excerpt.new(),
   suspects: Map<Text, Chain> = Map(),  // by real path, if the latest attempt didn't pass
   never_written: List<Label> = [],

@@ -1,14 +1,20 @@
 // Turning a mention into a lead, or into a retry of one.
 part of follower
 
-fn Follower.mention(edit self, owner: StepId, written: Str, line: Line) {
-  path = allowed.from_folder(@settings.base else allowed.folder_of(@steps[owner].real), written)
+fn Follower.mention(
+  edit self,
+  owner: StepId,
+  mention: Mention,
+  announcement: Frozen<Announcement>,
+) {
+  path =
+    allowed.from_folder(@settings.base else allowed.folder_of(@steps[owner].real), mention.path)
   announced = @steps[owner].caught_up
   times = @steps[owner].times.for_mention(announced)
-  only_refers = conventions.only_refers(line.text, written)
+  only_refers = mention.only_refers
   @nesting += 1
   if @steps[owner].leads.get(path) is some(known) {
-    @mention_again(copy known, line, only_refers, announced, times)
+    @mention_again(copy known, announcement, only_refers, announced, times)
   } else {
     id = LeadId(@new_id())
     label = Label { name: @name_of(path), depth: @steps[owner].label.depth + 1 }
@@ -16,7 +22,7 @@ fn Follower.mention(edit self, owner: StepId, written: Str, line: Line) {
       owner,
       path,
       label,
-      announcement: line,
+      announcement,
       announced,
       only_refers,
       times,
@@ -36,17 +42,17 @@ fn Follower.mention(edit self, owner: StepId, written: Str, line: Line) {
 fn Follower.mention_again(
   edit self,
   id: LeadId,
-  line: Line,
+  announcement: Frozen<Announcement>,
   only_refers: Bool,
   announced: FileTime,
   times: Times,
 ) {
   earlier = @leads[id].announcement else panic("only the top log has no announcement")
-  if line == earlier { return }
+  if announcement.line == earlier.line { return }
 
   is_first_announcement = @leads[id].only_refers and not only_refers and not @leads[id].has_begun()
   if not only_refers { @leads[id].only_refers = false }
-  is_retry = conventions.announces_retry(line.text, earlier.text)
+  is_retry = announcement.is_retry_of(earlier)
   if not (is_retry or is_first_announcement) { return }
 
   if is_retry {
@@ -58,10 +64,10 @@ fn Follower.mention_again(
   }
 
   priority = @new_id()
-  is_repeat = stamps.wording(line.text) == stamps.wording(earlier.text)
+  is_repeat = announcement.repeats(earlier)
   read_by = @leads[id].owner.map(owner => @tail(owner).bookmark().modified)
   edit lead = @leads[id]
-  lead.announcement = line
+  lead.announcement = announcement
   lead.announced = announced
   lead.hinted_by = if is_retry and not is_repeat { read_by } else { none }
   lead.times = lead.times.no_earlier_than(times.floor)

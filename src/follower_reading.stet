@@ -64,7 +64,11 @@ fn Follower.take_lines(edit self, id: StepId, found: [Line]) {
     @account.line(@steps[id].label.depth, name, line.text)
     if @steps[id].origin is :afterword { @see_if_begun_again(id, line) }
     @steps[id].excerpt.add(line)
-    for path in @settings.conventions.mentions(line.text) { @mention(id, path, line) }
+    mentions = @settings.conventions.mentions(line.text)
+    if mentions.is_empty() { continue }
+
+    announcement = Announcement.of(line)
+    for mention in mentions { @mention(id, mention, announcement) }
   }
 }
 

@@ -13,8 +13,8 @@ spec fn Follower.rival(self, id: LeadId, opening: Opening) -> Author? {
   (lead, finding) = (try @leads.get(id), try @findings.get(opening.file_id))
   (owner, author) = (try @steps.get(try lead.owner), try finding.author)
   is_own = owner.file == author.file
-    and lead.announcement is some(line)
-    and line.number > author.lines_before
+    and lead.announcement is some(announcement)
+    and announcement.line.number > author.lines_before
   if finding.look == opening.look and not is_own { author } else { none }
 }
 
@@ -33,7 +33,7 @@ fn Follower.is_another_steps(edit self, id: LeadId, opening: Opening) -> Bool {
       and look == opening.look
       and owner_then is some(step)
       and file == old @steps[step].file
-      and line == old @leads[id].announcement?.number
+      and line == old @leads[id].announcement?.line.number
   }
 
   claim if is_new_look and @rival(id, opening) is some(author) {
@@ -116,10 +116,11 @@ fn Follower.remainders(self) -> Map<FileId, Remainder> {
     :reading(tail) = step.state else continue
 
     start = tail.batch_start
-    announcements = step.leads.filter_map((_, lead) => @leads[lead].announcement)
-    earlier =
-      announcements.filter(line => line.number <= start.lines).sorted_by(line => line.number)
-    remainders[step.file] = Remainder { start, earlier }
+    leads = step.leads.values().sorted_by(lead => @leads[lead].priority)
+    var announcements = leads.filter_map(lead => @leads[lead].announcement)
+    announcements.retain(each => each.line.number <= start.lines)
+    announcements.dedup()
+    remainders[step.file] = Remainder { start, earlier: announcements.map(each => each.line) }
   }
 
   remainders
@@ -138,7 +139,7 @@ fn Follower.as_author(self, id: LeadId, file: FileId) -> read Author? {
 }
 
 fn Lead.announced_line(self) -> Int {
-  (@announcement else panic("only the top log has no announcement")).number
+  (@announcement else panic("only the top log has no announcement")).line.number
 }
 
 // Whether the opening is an attempt that was kept for the lead's step.

@@ -4,11 +4,9 @@ import system { FileTime }
 import tasks
 import ./allowed { Allowed }
 import ./authorship { Naming, Span }
-import ./conventions { Conventions }
+import ./conventions { Announcement, Conventions }
 import ./ledger { FileId, Ledger }
-import ./lines { Line }
 import ./skim { Part, Remainder, Skim }
-import ./stamps
 
 // How mentions lead to logs. One that was last written before `floor` isn't the run's.
 pub data Scope {
@@ -24,7 +22,7 @@ type Namer {
   lines_before: Int,
   has_passed: Bool,
   is_retried: Bool,
-  wording: Text,  // of its first mention
+  first_mention: Frozen<Announcement>,
   naming: Naming,
 }
 
@@ -105,7 +103,7 @@ fn visits_from(log: Skim, real: Str, first: Span?, parent: Span?, scope: Scope) 
       part.start.lines == visit.namer.lines_before and any _, mention in part.mentions {
         mention.only_refers == visit.namer.naming.only_refers
           and visit.namer.naming.named_at
-            == if mention.line.number == log.last_line { log.look.modified } else { none }
+            == if mention.first.line.number == log.last_line { log.look.modified } else { none }
       }
     }
   }
@@ -118,7 +116,7 @@ fn visits_from(log: Skim, real: Str, first: Span?, parent: Span?, scope: Scope) 
     for written, mention in part.mentions {
       naming = Naming {
         span,
-        named_at: if mention.line.number == log.last_line { log.look.modified } else { none },
+        named_at: if mention.first.line.number == log.last_line { log.look.modified } else { none },
         only_refers: mention.only_refers,
       }
 
@@ -127,7 +125,7 @@ fn visits_from(log: Skim, real: Str, first: Span?, parent: Span?, scope: Scope) 
         lines_before: part.start.lines,
         has_passed: part.verdict is some(:passed),
         is_retried: mention.is_retried,
-        wording: stamps.wording(mention.line.text),
+        first_mention: mention.first,
         naming,
       }
 
@@ -190,10 +188,17 @@ pub fn Outline.is_announced_outside(self, file: FileId, log: FileId, written: Fi
 
 // Returns where a log's last attempt starts, if this announcement is repeated by the last attempt
 // that was added to its file, in time to have written that.
-pub fn Outline.start_of_repeat(self, log: FileId, file: FileId, announcement: Line) -> Size? {
-  (skim, wording) = (try @skims.get(log), stamps.wording(announcement.text))
-  repeat = try @namers[log].last_where(namer => namer.file == file and namer.wording == wording)
-  is_later = repeat.lines_before >= announcement.number
+pub fn Outline.start_of_repeat(
+  self,
+  log: FileId,
+  file: FileId,
+  announcement: Announcement,
+) -> Size? {
+  skim = try @skims.get(log)
+  repeat = try @namers[log].last_where(
+    namer => namer.file == file and namer.first_mention.repeats(announcement)
+  )
+  is_later = repeat.lines_before >= announcement.line.number
   if is_later and repeat.naming.may_have_led_to(skim.look.modified) {
     skim.last_start()
   } else {

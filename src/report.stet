@@ -11,7 +11,7 @@ const max_names = 5
 pub fn describe(chain: Chain, heading: Str) -> Text {
   var text = "Trace:\n"
   for index, frame in reverse chain.frames {
-    next_announcement = if index > 0 { chain.frames[index - 1].announcement } else { none }
+    next_announcement = if index > 0 { chain.frames[index - 1].announcement?.line } else { none }
     margin = indent(frame.label.depth)
     text.add(
       "{margin}{frame.ending.sign} {frame.label} {frame.ending.words}{frame.label.caveat()}\n"

@@ -1,6 +1,6 @@
 // A first pass over a log, for where its attempts start and which logs each of them names.
 import io
-import ./conventions { Conventions, Verdict }
+import ./conventions { Announcement, Conventions, Verdict }
 import ./excerpts
 import ./ledger { FileId }
 import ./lines { Line }
@@ -8,11 +8,7 @@ import ./scanning { Position, Scanner }
 import ./stamps
 
 // All that one part says of one path.
-pub data Mention {
-  line: Line,  // the first that names it
-  only_refers: Bool,
-  is_retried: Bool = false,
-}
+pub data Mention { first: Frozen<Announcement>, only_refers: Bool, is_retried: Bool = false }
 
 // The lines up to and including an end line, or those after the last one.
 pub data Part {
@@ -70,7 +66,7 @@ fn Skim.add(edit self, line: Line, part_start: Position, rules: Conventions) -> 
 
   follows_a_failure = @parts.get(@parts.size - 2)?.verdict == Verdict.failed
   edit part = @parts[@parts.size - 1]
-  for path in rules.mentions(line.text) { part.add_mention(path, line) }
+  part.add_mentions(line, rules)
 
   part.verdict = rules.verdict(line)
   part.is_surely_an_attempt = part.is_surely_an_attempt or match part.verdict {
@@ -83,12 +79,17 @@ fn Skim.add(edit self, line: Line, part_start: Position, rules: Conventions) -> 
   part.verdict is not none
 }
 
-fn Part.add_mention(edit self, path: Str, line: Line) {
-  only_refers = conventions.only_refers(line.text, path)
-  if edit @mentions.get(path) is some(first) {
-    first.only_refers = first.only_refers and only_refers
-    first.is_retried = first.is_retried or conventions.announces_retry(line.text, first.line.text)
-  } else {
-    @mentions[path] = Mention { line, only_refers }
+fn Part.add_mentions(edit self, line: Line, rules: Conventions) {
+  found = rules.mentions(line.text)
+  if found.is_empty() { return }
+
+  announcement = Announcement.of(line)
+  for each in found {
+    if edit @mentions.get(each.path) is some(known) {
+      known.only_refers = known.only_refers and each.only_refers
+      known.is_retried = known.is_retried or announcement.is_retry_of(known.first)
+    } else {
+      @mentions[each.path] = Mention { first: announcement, only_refers: each.only_refers }
+    }
   }
 }

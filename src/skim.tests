@@ -41,6 +41,6 @@ test "a rule that a log begins with doesn't make an attempt, or hide one" {
 test "a part's mentions of one path are summed up" {
   mentions = skim("see b.log\nlog: c.log\nlog: b.log\nlog: c.log\nsee d.log\n").parts[0].mentions
   expect mentions.map(
-    (path, each) => (copy path, each.line.number, each.only_refers, each.is_retried)
+    (path, each) => (copy path, each.first.line.number, each.only_refers, each.is_retried)
   ) == [("b.log", 1, false, false), ("c.log", 2, false, true), ("d.log", 5, true, false)]
 }
