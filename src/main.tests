@@ -1427,6 +1427,144 @@ test "an empty top log may be emptied or replaced by the run that's followed" wi
   })
 }
 
+// ## --next while a run is under way
+
+fn skip_unit_7(options: Str = "") -> HostProcess {
+  say("top.log", "unit 7\nlogging to arm.log")
+  process = start("--next {options}")
+  say("arm.log", "ERROR: unit 7 stalled")
+  process
+}
+
+test "--next skips the run that's under way, whether it ends or dies" with scenarios {
+  (top_reuse, arm_reuse, has_ended) = (each(Reuse.all), each(Reuse.all), each(true, false))
+  play(() => {
+    process = skip_unit_7()
+    if has_ended {
+      for name in ["arm.log", "top.log"] { say(name, "FAILED\ncleaning up after unit 7") }
+    }
+
+    reuse(top_reuse, "top.log", "unit 8\n")
+    say("top.log", "logging to arm.log")
+    reuse(arm_reuse, "arm.log", "homing unit 8\n")
+    for name in ["arm.log", "top.log"] { say(name, "PASSED") }
+    expect output(process, 0) == """
+      · skipping the run that's under way, to follow the next
+      ▶ top.log
+      │ top.log: unit 8
+      │ top.log: logging to arm.log
+      │ · arm.log has only what was there before this step, which is ignored
+      │ ▶ arm.log
+      │ │ arm.log: homing unit 8
+      │ │ arm.log: PASSED
+      │ ✔ arm.log passed
+      │ top.log: PASSED
+      ✔ top.log passed
+      """
+  })
+}
+
+test "the skipped run isn't blamed for a step of the next that never starts" with scenarios {
+  (how, is_held_up) = (each(Reuse.all), each(false, true))
+  play(() => {
+    process = skip_unit_7()
+    if is_held_up { process.signal(:stop) }
+    say("arm.log", "FAILED: unit 7")
+    say("top.log", "FAILED")
+    reuse(how, "top.log", "unit 8\nlogging to arm.log\n")
+    shown = fail_and_go_on(process)
+    expect shown.contains("never written: arm.log") and not shown.contains("unit 7")
+  })
+}
+
+test "what the skipped run adds to a log before the next run announces it is left out"
+    with scenarios {
+  play(() => {
+    process = skip_unit_7()
+    rewrite("top.log", "unit 8\n")
+    pause()
+    say("arm.log", "FAILED: unit 7")
+    say("top.log", "logging to arm.log")
+    say("arm.log", "homing unit 8")
+    say("top.log", "FAILED")
+    expect lines_of(output(process, 1), "arm.log") == ["homing unit 8"]
+    expect not process.stdout().contains("unit 7")
+  })
+}
+
+test "a step's first lines count if they come at once, and are plainly the next run's"
+    with scenarios {
+  (how, has_ended) = (each(Reuse.all), each(true, false))
+  play(() => {
+    say("arm.log", "homing unit 7")
+    process = skip_unit_7()
+    if has_ended { say("top.log", "FAILED") }
+    process.signal(:stop)
+    reuse(how, "top.log", "unit 8\nlogging to arm.log\n")
+    pause()
+    reuse(how, "arm.log", "homing unit 8\nERROR: jammed\n")
+    process.signal(:cont)
+    pause()
+    say("top.log", "FAILED")
+    expect lines_of(output(process, 1), "arm.log") == ["homing unit 8", "ERROR: jammed"]
+  })
+}
+
+test "a further run in other words is followed from its first announcement" with scenarios {
+  log = each("arm.log", "gripper.log")
+  play(() => {
+    process = skip_unit_7()
+    say("top.log", "FAILED\nsaving arm.log of unit 7")
+    say("top.log", "logging to {log}")
+    say(log, "ERROR: jammed\nFAILED")
+    say("top.log", "FAILED")
+    expect trace_of(process).ends_with("ERROR: jammed") and not process.stdout().contains("unit 7")
+  })
+}
+
+test "a wrapper's end line doesn't begin the next run" with scenarios {
+  play(() => {
+    process = skip_unit_7()
+    say("top.log", "FAILED\nexit code 1\nFAILED")
+    say("top.log", "unit 8\nPASSED")
+    expect lines_of(output(process, 0), "top.log") == ["unit 8", "PASSED"]
+  })
+}
+
+test "a run that's added to a crashed one in other words is skipped too" with scenarios {
+  play(() => {
+    process = skip_unit_7()
+    say("top.log", "the spare robot\nlogging to arm.log\nFAILED")
+    say("top.log", "unit 9\nPASSED")
+    expect lines_of(output(process, 0), "top.log") == ["unit 9", "PASSED"]
+  })
+}
+
+test "--next skips the last of several runs in the top log, if that's under way" with scenarios {
+  play(() => {
+    say("top.log", "unit 5\nPASSED\nunit 6")
+    process = skip_unit_7()
+    say("top.log", "FAILED\nunit 8\nERROR: no power\nFAILED")
+    expect trace_of(process).ends_with("Likely cause: top.log:8: ERROR: no power")
+  })
+}
+
+test "--idle waits while the skipped run writes, and then gives up with none of it" with scenarios {
+  play(() => {
+    process = skip_unit_7("--idle 10s")
+    for name in ["arm.log", "top.log", "arm.log"] {
+      expect process.wait_for_exit(8s) is none
+      say(name, "homing")
+    }
+
+    expect output(process, 3) == """
+      · skipping the run that's under way, to follow the next
+
+      Gave up before the run had ended.
+      """
+  })
+}
+
 // ## Waiting
 
 test "a line is shown long before the next poll, even in a folder that's new" with scenarios {
