@@ -1700,13 +1700,14 @@ data Written { script: Script, attempt: Int, text: Text }
 
 // `attempts` counts each script's launches. One that's launched again while it runs has crashed.
 type Robot {
+  unit: Int = 7,
   attempts: Map<Script, Int> = Map(),
   running: Set<Script> = Set(),
   written: List<Written> = [],
 }
 
 fn Robot.next_line(edit self, script: Script, start: Str) -> Text {
-  text = "{start} {script.name} line {@written.size}"
+  text = "{start} {script.name} line {@written.size} of unit {@unit}"
   @written.push(Written { script, attempt: @attempts[script], text })
   "{text}\n"
 }
@@ -1864,6 +1865,90 @@ test "a run that dies is told as if it were given up on, whatever takes its top 
 ) with scenarios {
   first = moves.first_items(12)
   expect run_that_dies(first, next) == run_that_dies(first, none)
+}
+
+table SkippedEnd | lines: Str {
+  dies           | ""
+  passes         | "PASSED\n"
+  fails          | "FAILED\n"
+  cleans_up      | "FAILED\nERROR: can't clean up\nsee arm.log\n"
+  is_wrapped     | "FAILED\nexit code 1\nFAILED\n"
+}
+
+type Move = (Script, Action, Haste)
+
+data Skip {
+  before: List<(Script, Action)>,  // the follower comes
+  after: List<Move>,
+  end: SkippedEnd,
+  top: Reuse,
+  next: List<Move>,
+}
+
+// Starts --next during unit 7, and then has unit 8 fail. The follower is stopped for these turns,
+// which are counted from unit 8's start. Returns what unit 8 wrote below the top log, and all that
+// was printed.
+fn run_after_skipping(skip: Skip, stopped_at: Int, let_go_at: Int) -> (List<Text>, Text) {
+  var robot = Robot {}, shown = ""
+  play(() => {
+    say("top.log", "unit 7")
+    for (script, action) in skip.before.first_items(6) { robot.perform(script, action, 300ms) }
+
+    process = start("--next")
+    (after, next) = (skip.after.first_items(6), skip.next.first_items(8))
+    for turn in -after.size - 1..=next.size {
+      if turn == max(stopped_at, -after.size - 1) and turn < let_go_at { process.signal(:stop) }
+      if turn == let_go_at { process.signal(:cont) }
+      if turn == -1 {
+        if skip.end is not :dies { append("top.log", skip.end.lines) }
+        scenarios.wait(300ms)
+      } else if turn == 0 {
+        reuse(skip.top, "top.log", "unit 8\n")
+        robot = Robot { unit: 8 }
+        scenarios.wait(300ms)
+      } else {
+        (script, action, haste) = if turn < 0 {
+          after[after.size + 1 + turn]
+        } else {
+          next[turn - 1]
+        }
+
+        robot.perform(script, action, haste.gap)
+      }
+    }
+
+    append("top.log", "FAILED for unit 8\n")
+    process.signal(:cont)
+    shown = output(process, 1)
+  })
+
+  (robot.written.map(line => line.text), shown)
+}
+
+type Turn = Int where -8 <= it <= 9
+
+test "however late --next looks, it shows all of the next top log, and nothing that it skipped" (
+  skip: Skip,
+  stopped_at: Turn,
+  let_go_at: Turn,
+) with scenarios {
+  (_, shown) = run_after_skipping(skip, stopped_at, let_go_at)
+  announcements = skip.next.first_items(8).filter_map(((script, action, _)) => {
+    if action is :launch(_) and script is not :motor { "log: {script.name}.log" } else { none }
+  })
+
+  expect lines_of(shown, "top.log") == [copy "unit 8"] + announcements + ["FAILED for unit 8"]
+  expect not shown.contains("unit 7")
+}
+
+test "given time to look, --next shows every line of the next run" (skip: Skip) with scenarios {
+  next = skip.next.map(((script, action, _)) => (script, action, Haste.seen))
+  (written, shown) = run_after_skipping(Skip { ..skip, next }, 0, 0)
+  account = shown.cut_text("\nTrace:\n").0
+  expect account.lines()
+      .filter_map(row => row.cut_text(": ").1)
+      .filter(text => text.contains(" line "))
+    == written.map(text => text[..])
 }
 
 // ## Generated runs that are over
