@@ -26,9 +26,6 @@
   Should such logs be traced, at the risk of blaming a cleanup step or an earlier run?
 - **How does the rig write its retries?** A retry is compared with the first mention that isn't a
   reference, so after "plan: a.log", a repeated "logging to a.log" isn't one.
-- **What should `--next` do in the middle of a run?** It follows the rest of that run, without the
-  logs that it had already named, and exits with its verdict. Waiting for an end line first would skip
-  a whole run if the last one had crashed. It also shows an old log that's dated in the future.
 
 ## Rules that must always hold
 1. Nothing outside the allowed folders is opened, whatever a log says and wherever a link leads.
@@ -41,6 +38,7 @@
 8. A later step that only refers to a log never takes it from the step that wrote it.
 9. The next run in the same folder never changes the last run's trace.
 10. A top log that's seen to be emptied or replaced never gives the next unit's verdict.
+11. With `--next`, no line of the skipped run is shown or blamed.
 
 ## Other rules
 Allowed folders:
@@ -107,6 +105,20 @@ The next run:
   followed, until another takes its name.
 - A log that's emptied with no announcement, and is still empty when the next run begins, keeps its
   place in the trace.
+
+Skipping a run, with `--next`:
+- The last run in the top log is skipped if it has any byte and no end line. If it has an end line,
+  whatever is written next counts as the next run.
+- Lines after the skipped run's end line may be its cleaning up. So a further run starts at the line
+  that it repeats. If it repeats none, it's only shown once it has ended, from its first announcement.
+  References don't count.
+- Meanwhile the allowed folders are listed at each look, for a fifth of the time at most. A change to
+  any log there keeps `--idle` from giving up.
+- If a log changes between the same two looks as the top log begins again, the next run gets it only
+  if it was made after that. Or else it gets an attempt that's seen to begin there, if the skipped
+  run's end line had been seen, or the log's time is later than the start. If the top log wasn't
+  replaced, the start is taken to be its last write. The rest is left out.
+- What's added to an old log before the next run announces it is left out, too.
 
 The tree:
 - A log goes under the step that announced it last before its contents began. It goes under one that

@@ -15,6 +15,12 @@ pub fn Bookmark.unread(file: io.File) -> Bookmark {
   Bookmark { mark, past: :unread(look.modified), modified: look.modified }
 }
 
+// Notes that the file's first `size` bytes are never to be shown. Fails if it's shorter.
+pub fn Bookmark.skipped(file: io.File, size: Size) -> Bookmark {
+  modified = file.stat().modified
+  Bookmark { mark: Mark.at(file, size) else fail file.error(:changed), past: :skipped, modified }
+}
+
 // Returns the number of lines that end before the bookmark.
 pub fn Bookmark.lines(self, file: io.File) -> Int {
   if @past is :shown(lines) { return lines }

@@ -12,6 +12,7 @@ pub fn surely_past() -> FileTime { FileTime.of(Clock.now() - longest_tick) }
 // What's known of the contents that a file had when it was last looked at.
 pub type Past =
   | shown(lines: Int)          // an attempt has had them
+  | skipped                    // they may be from a run that --next skipped
   | unread(written: FileTime)  // they were there when the file was first seen
 
 // What was last written before `floor` is too old for the step, and what was written since
@@ -27,7 +28,7 @@ pub fn decide(past: Past, has_grown: Bool, times: Times, is_in_use: Bool) -> Dec
   spec reads_the_past = result is :read_all | :read_all_undated
 
   // Nothing is shown twice, and nothing from before the step is shown at all.
-  claim if past is :shown(_) { not reads_the_past }
+  claim if past is :shown(_) | :skipped { not reads_the_past }
   claim if past is :unread(written) and written < times.floor { not reads_the_past }
 
   // Contents of doubtful age are never passed off as certain.

@@ -22,6 +22,7 @@ import ./outline { Author, Outline }
 import ./scanning { Position }
 import ./seams { Beginning }
 import ./skim { Remainder, Skim }
+import ./skipping { Skipping }
 import ./steps { Ending, Label }
 import ./survey { Survey }
 import ./tail { Tail }
@@ -127,6 +128,7 @@ pub type Follower {
   steps: Map<StepId, Step> = Map(),
   ledger: Ledger = Ledger.new(),
   uses: Map<Text, PathUse> = Map(),     // by real path
+  skipping: Skipping? = none,           // until the run to follow has begun
   lookout: Lookout? = none,             // on the top log, once it has a step
   lookahead: Lookahead = Lookahead {},  // through this run
   lookahead_round: Int = 0,             // when that was last read
@@ -193,6 +195,8 @@ pub fn Follower.new(
 // Takes in whatever has been written since the last round. Returns true if another round should
 // follow at once.
 pub fn Follower.round(edit self) -> Bool {
+  if @is_still_skipping() { return false }
+
   began_at = Clock.monotonic()
   @rounds += 1
   @has_begun_a_step = false
@@ -229,7 +233,9 @@ pub fn Follower.round(edit self) -> Bool {
 
   is_surveying = @top_ended_at is none and not @survey.is_done()
   if is_surveying {
-    @survey.advance(@allowed, @settings.conventions, edit @ledger)
+    @survey.advance(@allowed, @settings.conventions, (path, _) => {
+      @ledger.note(@allowed.open(path)) catch _ {}
+    })
   }
 
   @has_begun_a_step or is_surveying

@@ -1,6 +1,33 @@
 // The first look at the top log, which settles which run is followed and when it began.
 part of follower
 
+// If the top log can't be read, the first round says why.
+pub fn Follower.skip_run_under_way(edit self) {
+  place = allowed.resolve(@settings.top) catch _ { return }
+  if place.found is not :file { return }
+
+  file = @allowed.open(place.real) catch _ { return }
+  if @output is some(output) and (FileId.of(file).matches(output) catch _ { return }) { return }
+
+  @skipping = Skipping.of(@settings.top, place.real, file, @settings.conventions) catch _ { none }
+  if @skipping is none { return }
+
+  @account.remark("skipping the run that's under way, to follow the next")
+  @leads[top].folder = allowed.folder_of(place.real)
+  @leads[top].notice = :left_over  // That has just been said.
+}
+
+fn Follower.is_still_skipping(edit self) -> Bool {
+  edit run = @skipping else return false
+  found = run.advance(@allowed, @settings.conventions)
+  @active_at = max(@active_at, run.active_at)
+  handover = found else return true
+  @skipping = none
+  @ledger = Ledger.new(handover.bookmarks)
+  @leads[top].times = @leads[top].times.no_earlier_than(handover.floor)
+  false
+}
+
 // Sets a lookout on the top log. Returns the opening at the start of the run to follow.
 fn Follower.post_lookout(edit self, take opening: Opening) -> Opening {
   file = @allowed.open(opening.real)

@@ -152,6 +152,8 @@ fn Follower.find_opening(edit self, id: LeadId) -> Opening {
   if @ledger.knows(file_id) and @is_above(id, step => step.file == file_id) { fail Notice.circular }
   if @ledger.readers.get(file_id) is some(label) { fail Notice.same_as(label) }
 
+  if @uses[real].heir == id { @ledger.skip_additions(file_id, file, @leads[id].announced) }
+
   (bookmark, change) = @ledger.review(file_id, file, () => @allowed.has_writer(real))
   if change is :unclear { fail Notice.unsettled }
 

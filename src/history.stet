@@ -9,6 +9,10 @@ pub data LatestRun { start: Position, verdict: Verdict? }
 
 pub fn LatestRun.is_over(self) -> Bool { @verdict is not none }
 
+// Where the run after a skipped one starts. A run that repeats no line is only sure at its end
+// line.
+pub data Sequel { start: Position, is_sure: Bool }
+
 type Scan {
   start: Position,
   end: Position? = none,  // just after the end line of the run at `start`
@@ -17,17 +21,24 @@ type Scan {
   // How that run's first words and its announcements were worded. Another run would repeat them,
   // which tells it from a few lines of cleaning up.
   wordings: Set<Text> = Set(),
+  first_wording: Text? = none,
+  line_start: Position,
+  skipped_bytes: Size? = none,  // a sequel is looked for from there on
+  sequel: Sequel? = none,
 }
 
 pub type History { scanner: Scanner, scan: Scan }
 
 pub fn History.new(start: Position) -> History {
-  History { scanner: Scanner.new(start), scan: Scan { start } }
+  History { scanner: Scanner.new(start), scan: Scan { start, line_start: start } }
 }
 
 // Takes in what hasn't been read of the file's first `size` bytes.
 pub fn History.read_to(edit self, file: io.File, size: Int, rules: Conventions) {
-  @scanner.read_to(file, size, (line, after) => @scan.add(line, after, rules))
+  @scanner.read_to(file, size, (line, after) => {
+    @scan.add(line, after, rules)
+    @scan.line_start = after
+  })
 }
 
 // A last line counts without its line break, but only for now, since more may be added to it.
@@ -48,10 +59,27 @@ pub fn History.latest_run(self, rules: Conventions) -> LatestRun {
   LatestRun { ..run, verdict: verdict else run.verdict }
 }
 
+// Looks for a sequel in the lines that begin from now on.
+pub fn History.skip_run(edit self) { @scan.skipped_bytes = @scanner.position().bytes }
+
+// After an end line, a last line counts without its line break, as it does for the latest run.
+pub fn History.sequel(self, rules: Conventions) -> Sequel? {
+  if @scan.end is not none and @scanner.unfinished() is some(line) and not line.text.is_empty() {
+    return @scan.sequel_with(line, rules.verdict(line), rules)
+  }
+
+  @scan.sequel
+}
+
 fn Scan.add(edit self, line: Line, after: Position, rules: Conventions) {
   if line.text.is_empty() { return }
 
   verdict = rules.verdict(line)
+  @sequel = @sequel_with(line, verdict, rules)
+  if @first_wording is none and verdict is none and stamps.says_something(line.text) {
+    @first_wording = stamps.wording(line.text)
+  }
+
   has_mention = verdict is none and not rules.mentions(line.text).is_empty()
   if @end is some(end) and @shows_another_run(line, verdict) {
     @start = end
@@ -74,4 +102,24 @@ fn Scan.shows_another_run(self, line: Line, verdict: Verdict?) -> Bool {
   } else {
     verdict != @verdict or @has_mention_since
   }
+}
+
+// Lines after an end line may be the skipped run's cleaning up, which may refer to its logs. So a
+// sequel starts at a line that's repeated, or else at the first announcement since the end line.
+fn Scan.sequel_with(self, line: Line, verdict: Verdict?, rules: Conventions) -> Sequel? {
+  if @line_start.bytes < (try @skipped_bytes) or @sequel?.is_sure == true { return @sequel }
+
+  start = @sequel?.start else @line_start
+  if verdict is not none {
+    is_another = @end is not none and (verdict != @verdict or @sequel is not none)
+    return if is_another { Sequel { start, is_sure: true } } else { none }
+  }
+
+  wording = stamps.wording(line.text)
+  announces = @end is not none and rules.mentions(line.text).any(mention => not mention.only_refers)
+  if wording == @first_wording or (announces and @wordings.has(wording)) {
+    return Sequel { start: @line_start, is_sure: true }
+  }
+
+  if announces { Sequel { start, is_sure: false } } else { @sequel }
 }

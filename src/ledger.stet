@@ -35,7 +35,9 @@ pub type Ledger {
   pub readonly writes: Map<FileId, system.FileTime> = Map(),  // that reading ahead has hidden
 }
 
-pub fn Ledger.new() -> Ledger { Ledger {} }
+pub fn Ledger.new(take known: Map<FileId, Bookmark> = Map()) -> Ledger {
+  Ledger { bookmarks: known }
+}
 
 pub fn Ledger.check_out(edit self, file: FileId, reader: Label) {
   // A file never has two readers.
@@ -84,6 +86,19 @@ pub fn Ledger.note(edit self, file: io.File) {
 
   id = FileId.of(file)
   if not @knows(id) { @bookmarks[id] = Bookmark.unread(file) }
+}
+
+// A skipped run may go on adding to its logs, so that's skipped too, if it's from before this time.
+pub fn Ledger.skip_additions(edit self, id: FileId, file: io.File, time: system.FileTime) {
+  edit bookmark = @bookmarks.get(id) else return
+  if bookmark.past is not :skipped { return }
+
+  look = file.stat()
+  if look.modified < time
+      and look.size > bookmark.mark.size
+      and bookmark.mark.read_after(file, 0) is not none {
+    bookmark = Bookmark.skipped(file, look.size)
+  }
 }
 
 // Call this before reading a file ahead of its review, since that hides whether it was rewritten.

@@ -7,7 +7,7 @@ import ./allowed { Allowed }
 import ./bookmarks { Bookmark, Change }
 import ./conventions { Conventions, Verdict }
 import ./dating { long_ago }
-import ./history { History, LatestRun }
+import ./history { History, LatestRun, Sequel }
 import ./ledger { FileId }
 import ./lines
 import ./marks { Mark }
@@ -45,6 +45,26 @@ pub fn Lookout.skip_to_latest_run(edit self, rules: Conventions) -> LatestRun {
   @start = run.start
   @end = run.verdict.map(verdict => RunEnd { verdict, by: @seen.modified })
   run
+}
+
+// Returns true if the latest run has no end line, and is being skipped too.
+pub fn Lookout.skip_unfinished_run(edit self, rules: Conventions) -> Bool {
+  run = @skip_to_latest_run(rules)
+  @history.skip_run()
+  @has_a_run() and not run.is_over()
+}
+
+// Returns where the run after the skipped one starts, in the file that's now the top log.
+pub fn Lookout.sequel(edit self, places: Allowed, rules: Conventions) -> Sequel? {
+  while @has_next_run(places, rules) {
+    if @restart?.how is not some(:added_to) { return Sequel { start: Position {}, is_sure: true } }
+
+    // It takes more to make a sequel than a further run, so the watch goes on.
+    @restart = none
+    @start = @history.latest_run(rules).start
+  }
+
+  @history.sequel(rules)
 }
 
 // The end line may be emptied away before the lookout gets to it.

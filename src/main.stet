@@ -86,15 +86,6 @@ fn given_or(given: [Marker], usual: [Text]) -> List<Text> {
   if given.is_empty() { copy usual } else { given.map(marker => copy marker[..]) }
 }
 
-fn start_of_run(options: Options) -> FileTime? {
-  if not options.next { return options.since.map(time => FileTime.of(time)) }
-
-  // Once a tick has passed, nothing that's written can seem older than now.
-  now = Clock.now()
-  _ = tasks.sleep(dating.longest_tick)
-  FileTime.of(now)
-}
-
 fn new_follower(options: Options) -> Follower {
   here = io.real_path(".")
   top = allowed.from_folder(here, options.log.text())
@@ -105,7 +96,11 @@ fn new_follower(options: Options) -> Follower {
   settings = follower.Settings {
     top,
     base: options.base.map(folder => allowed.from_folder(here, folder.text())),
-    since: start_of_run(options),
+    since: if options.next {
+      FileTime.of(Clock.now())
+    } else {
+      options.since.map(time => FileTime.of(time))
+    },
     conventions: Conventions {
       suffixes: given_or(options.suffix, usual.suffixes),
       passed: given_or(options.passed, usual.passed),
@@ -114,7 +109,15 @@ fn new_follower(options: Options) -> Follower {
     grace: options.grace,
   }
 
-  Follower.new(settings, Allowed.new(folders), Account.new(options.quiet))
+  var run = Follower.new(settings, Allowed.new(folders), Account.new(options.quiet))
+  if options.next {
+    run.skip_run_under_way()
+
+    // Once a tick has passed, nothing that's written can seem older than the start.
+    _ = tasks.sleep(dating.longest_tick)
+  }
+
+  run
 }
 
 // Returns when the run is over, has been idle for too long, or the task is canceled.

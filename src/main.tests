@@ -1503,10 +1503,30 @@ test "a step's first lines count if they come at once, and are plainly the next 
     reuse(how, "top.log", "unit 8\nlogging to arm.log\n")
     pause()
     reuse(how, "arm.log", "homing unit 8\nERROR: jammed\n")
+    pause()
+    if has_ended { say("top.log", "waiting for the arm") }
     process.signal(:cont)
     pause()
     say("top.log", "FAILED")
     expect lines_of(output(process, 1), "arm.log") == ["homing unit 8", "ERROR: jammed"]
+  })
+}
+
+test "a log that's dated the same as the next run's start is the skipped run's" with scenarios {
+  (top_reuse, arm_reuse) = (each(Reuse.all), each(Reuse.all))
+  play(() => {
+    process = skip_unit_7()
+    process.signal(:stop)
+    reuse(arm_reuse, "arm.log", "ERROR: unit 7 stalled\n")
+    reuse(top_reuse, "top.log", "unit 8\nlogging to arm.log\n")
+    time = now()
+    scene.act(() => {
+      for name in ["arm.log", "top.log"] { file_details.set_times(scene.in_run(name), time, time) }
+    })
+
+    process.signal(:cont)
+    pause()
+    expect not fail_and_go_on(process).contains("unit 7")
   })
 }
 
@@ -1523,10 +1543,11 @@ test "a further run in other words is followed from its first announcement" with
 }
 
 test "a wrapper's end line doesn't begin the next run" with scenarios {
+  (words, how) = (each("exit code 1", "see arm.log"), each(Reuse.all))
   play(() => {
     process = skip_unit_7()
-    say("top.log", "FAILED\nexit code 1\nFAILED")
-    say("top.log", "unit 8\nPASSED")
+    for _ in 0..2 { say("top.log", "{words}\nFAILED") }
+    reuse(how, "top.log", "unit 8\nPASSED\n")
     expect lines_of(output(process, 0), "top.log") == ["unit 8", "PASSED"]
   })
 }
@@ -1546,6 +1567,16 @@ test "--next skips the last of several runs in the top log, if that's under way"
     process = skip_unit_7()
     say("top.log", "FAILED\nunit 8\nERROR: no power\nFAILED")
     expect trace_of(process).ends_with("Likely cause: top.log:8: ERROR: no power")
+  })
+}
+
+test "a top log that can't be followed is refused after skipping, too" with scenarios {
+  play(() => {
+    process = skip_unit_7()
+    say("/secret.log", "PASSED")
+    scene.act(() => io.remove("/run/top.log"))
+    link("top.log", "/secret.log")
+    expect output(process, 2) == "· skipping the run that's under way, to follow the next"
   })
 }
 
@@ -1872,7 +1903,7 @@ table SkippedEnd | lines: Str {
   passes         | "PASSED\n"
   fails          | "FAILED\n"
   cleans_up      | "FAILED\nERROR: can't clean up\nsee arm.log\n"
-  is_wrapped     | "FAILED\nexit code 1\nFAILED\n"
+  is_wrapped     | "FAILED\nexit code 1\nsee arm.log\nFAILED\n"
 }
 
 type Move = (Script, Action, Haste)

@@ -80,3 +80,35 @@ pub fn Beginning.classify(
 
   if search.end_lines > 0 or search.has_error { :attempt } else { :unclear }
 }
+
+// Returns where the last attempt begins that was added between `start` and `size`, if any does.
+// That's at a line like the log's first, or with `after_ends`, at any line that follows an end
+// line.
+pub fn last_seam(
+  file: io.File,
+  start: Size,
+  size: Size,
+  after_ends: Bool,
+  rules: Conventions,
+) -> Size? {
+  beginning = Beginning.of(file, rules)
+
+  // The last few lines before `start` say whether an attempt had ended there.
+  var at: Size = max(start - slice_bytes, 0), seam: Size? = none
+  var scanner = Scanner.new(Position { bytes: at }), has_said_something = at > 0, has_ended = false
+  scanner.read_to(file, size, (line, after) => {
+    if stamps.says_something(line.text) {
+      if at >= start
+          and has_said_something
+          and ((after_ends and has_ended) or beginning?.is_repeated_by(line) == true) {
+        seam = at
+      }
+
+      (has_said_something, has_ended) = (true, rules.verdict(line) is not none)
+    }
+
+    at = after.bytes
+  })
+
+  seam
+}

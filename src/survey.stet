@@ -1,8 +1,9 @@
-// Notes where the logs that already exist end. A step that appends to one may do so before the
-// follower has read its announcement, and by then nothing in the file shows which part is old.
+// Finds the logs that already exist, to note where they end. A step that appends to one may do so
+// before the follower has read its announcement, and by then nothing in the file shows which part
+// is old.
+import io
 import ./allowed { Allowed }
 import ./conventions { Conventions }
-import ./ledger { Ledger }
 
 // The survey goes a slice at a time, so that a huge folder doesn't hold up the live account.
 const entries_per_slice = 2000
@@ -18,8 +19,9 @@ pub fn Survey.new(places: Allowed) -> Survey {
 
 pub fn Survey.is_done(self) -> Bool { @folders.is_empty() }
 
-// What can't be read is passed over. If it's ever mentioned, the account says why then.
-pub fn Survey.advance(edit self, places: Allowed, rules: Conventions, edit known: Ledger) {
+// Calls `visit` with each log's real path. What can't be read is passed over. If it's ever
+// mentioned, the account says why then.
+pub fn Survey.advance(edit self, places: Allowed, rules: Conventions, visit: fn(Str, io.Stat)) {
   var entries_seen = 0
   while entries_seen < entries_per_slice and @folders.pop_front() is some(folder) {
     entries_seen += 1
@@ -31,9 +33,7 @@ pub fn Survey.advance(edit self, places: Allowed, rules: Conventions, edit known
         @folders.push_back("{path}/")
       }
 
-      if entry.stat.kind is :file and rules.is_log_name(entry.name) {
-        known.note(places.open(path)) catch _ {}
-      }
+      if entry.stat.kind is :file and rules.is_log_name(entry.name) { visit(path, entry.stat) }
     }
   }
 }

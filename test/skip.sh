@@ -27,6 +27,7 @@ for how in emptied replaced added_to; do
       reuse $how run.log
       printf 'unit 8\nlogging to arm/arm.log\n' >> run.log
       if [ $arm = started ]; then
+        sleep 0.05  # With the same time as the top log, these lines could be unit 7's.
         reuse $how arm/arm.log
         printf 'homing unit 8\nPASSED\n' >> arm/arm.log
         await '✔ arm/arm.log passed'
