@@ -1,33 +1,7 @@
 # Notes
 
-## Open questions
-- **How is a reference told from a reuse?** If a helper writes late, while a later step that names
-  its log is running, the file times are just those of that step reusing the log. Going by them would
-  break rule 8, so the mention's words decide: it only refers if "see", "saving", "saved",
-  "archiving", "archived", "copying", "copied", "uploading" or "uploaded" comes before the name,
-  unless it's a retry, the name follows "to" or "into", or every step names the log that way. A
-  reference in other words does take the log. Are those the rig's words?
-- **Whose is a helper's log, if the follower missed a retry?** Say that an attempt and its retry both
-  announce elbow.log, and the retry writes on, while the follower is held up or before it starts. File
-  times then can't show which of them wrote it. It goes to the retry, since otherwise the trace would
-  usually lose its cause. But if the retry's helper never started, that shows the earlier attempt's
-  lines as the retry's, against rule 2. Is that the right way to err?
-- **May a run that's over show an earlier run's lines?** It does if a log is added to by every run,
-  where they come first, or if the top log was emptied in place and a step never started. They can
-  then be the likely cause, as can a crashed attempt's error if its retry was added to it. `--since`
-  only helps with the step that never started. Can the rig give each run a new folder, or should the
-  follower leave out whatever it can't date?
-- **Do scripts copy a child's output into their own log, or print a result for each test?** The
-  first line that begins with `PASSED` ends the step. In the top log that exits with 0, whatever
-  follows. If they do, the rig needs end markers of its own, by `--passed` and `--failed`.
-- **Is a log ever first named after its step has run?** "FAILED" and then "details in elbow.log"
-  shows that log but leaves it out of the trace, and in the top log it isn't followed. A log that was
-  finished before the follower came, and is named in the top log's last line or later, counts as old.
-  Should such logs be traced, at the risk of blaming a cleanup step or an earlier run?
-- **How does the rig write its retries?** A retry is compared with the first mention that isn't a
-  reference, so after "plan: a.log", a repeated "logging to a.log" isn't one.
-
 ## Rules that must always hold
+README.md's limits say where the logs can't show enough to keep these.
 1. Nothing outside the allowed folders is opened, whatever a log says and wherever a link leads.
 2. What an earlier attempt or an earlier run wrote is never shown as a new attempt's.
 3. A file is followed once, however many names it has and whoever mentions it.
@@ -101,23 +75,23 @@ The next run:
   than the restart and nobody has it open for writing, since it keeps its time while it's emptied.
 - An end line that's emptied away before the follower looks is lost. One in a top log that was
   replaced is still read. A notice names any log that the next run got to first.
-- Any byte of the top log counts as a line that was read. One that's only removed or renamed is still
-  followed, until another takes its name.
+- Any byte of the top log counts as a line that was read, and a rewrite with the same bytes counts as
+  emptying it. A top log that's only removed or renamed is still followed, until another takes its
+  name.
 - A log that's emptied with no announcement, and is still empty when the next run begins, keeps its
   place in the trace.
 
 Skipping a run, with `--next`:
-- The last run in the top log is skipped if it has any byte and no end line. If it has an end line,
-  whatever is written next counts as the next run.
+- The last run in the top log is skipped if it has any byte and no end line.
 - Lines after the skipped run's end line may be its cleaning up. So a further run starts at the line
   that it repeats. If it repeats none, it's only shown once it has ended, from its first announcement.
   References don't count.
-- Meanwhile the allowed folders are listed at each look, for a fifth of the time at most. A change to
-  any log there keeps `--idle` from giving up.
-- If a log changes between the same two looks as the top log begins again, the next run gets it only
-  if it was made after that. Or else it gets an attempt that's seen to begin there, if the skipped
-  run's end line had been seen, or the log's time is later than the start. If the top log wasn't
-  replaced, the start is taken to be its last write. The rest is left out.
+- Meanwhile the allowed folders are listed at each look, for a fifth of the time at most, to note where
+  each log ends. That passes over links and other disks. A change to any log keeps `--idle` waiting.
+- A log may change between the same two looks as the top log begins again. The next run gets all of it
+  if it was made after the start. It gets an attempt that's seen to begin there, if the skipped run's
+  end line had been seen, or the log's time is later than the start. The rest is left out. Unless the
+  top log was replaced, its last write stands for the start.
 - What's added to an old log before the next run announces it is left out, too.
 
 The tree:
