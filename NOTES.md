@@ -1,5 +1,13 @@
 # Notes
 
+## Open questions
+- **What if a command empties or replaces its own top log?** The ticket gives the verdict to the
+  command's status, and rule 10 says that such a log gives none. For now the new contents are followed
+  as the same run, and the status decides. But a `PASSED` in them can't undo an earlier `FAILED`.
+- **Which is the cause, if a step wrote an error line and then `PASSED`, but exited with 1?** For now
+  it's `arm.log failed (exit 1)`, and the trace marks the line. In a command's top log, an error line
+  after the last `PASSED` makes the first error line the cause.
+
 ## Rules that must always hold
 README.md's limits say where the logs can't show enough to keep these.
 1. Nothing outside the allowed folders is opened, whatever a log says and wherever a link leads.
@@ -13,12 +21,16 @@ README.md's limits say where the logs can't show enough to keep these.
 9. The next run in the same folder never changes the last run's trace.
 10. A top log that's seen to be emptied or replaced never gives the next unit's verdict.
 11. With `--next`, no line of the skipped run is shown or blamed.
+12. logtree never exits with 0 unless its command did.
+13. A step that was last reported with 0, and didn't write `FAILED`, is never blamed.
+14. A reported step loses none of its lines, and its finished branch holds no open files.
 
 ## Other rules
 Allowed folders:
 - They're resolved once, at the start. One that later becomes a link allows nothing more.
 - Names outside them are looked at, to learn where a path leads, and `/` is held open to open paths
-  from. A hard link or a mount inside them counts as inside.
+  from. To stop a command, /proc is listed for its processes. A hard link or a mount inside them
+  counts as inside.
 - The file that the account goes to is never followed. One that it reaches through `tee` can't be
   recognized, so keep that outside the allowed folders.
 - Only regular files are read. At the start, each log that's already in them is opened to note where
@@ -93,6 +105,40 @@ Skipping a run, with `--next`:
   end line had been seen, or the log's time is later than the start. The rest is left out. Unless the
   top log was replaced, its last write stands for the start.
 - What's added to an old log before the next run announces it is left out, too.
+
+Reports, with `--exited`:
+- A step's word ends at a space, a quote, a bracket, `,`, `;`, `|` or the pattern's own text, and a
+  sentence's end is dropped. A code isn't whole in `4x`, `1.5` or `0x1F`. Only the first match of the
+  first pattern counts, even if it names no step.
+- A reference doesn't let a report name a log. A report of the log's own step, or of one above it, is
+  an ordinary line. So is a report after the top log's end line.
+- An announcement that follows a report of a retry, with no report between, is of that same retry.
+- A further report with no announcement gets what was written since the last, if that's seen to be an
+  attempt or the result differs. Otherwise it gives the same attempt a new result.
+- After a report of 0, an attempt that nobody announces is only blamed if it writes `FAILED` or is
+  reported as failed. After any other, a late `PASSED` doesn't clear the step.
+- A log that's first made after its report is shown as "(after its end)".
+- A reported attempt with nothing to show still has a number.
+
+Dividing a log among reported attempts, when the follower comes to it late:
+- The attempts that are still to be read of, under any step, each get one part from the log's end. The
+  first attempt gets any parts that are left over, so a log with one attempt is never divided.
+- A part begins at a line like the log's first, or with an attempt that follows an end line. Lines
+  that follow an end line or equal the first are preferred, if there are enough.
+- An attempt gets no part if file times show that it began after the log's last write, or that it was
+  reported before that while the earlier one wasn't. One with no report yet gets a part if the log was
+  written after the others' reports, or if there's one to spare.
+
+A command:
+- `LOG --` with nothing after it is refused. A script needs a `#!` line.
+- The last line of a terminal doesn't list the active steps, since it would erase a prompt.
+- A top log that the command only made or emptied counts as written.
+- After the exit, the top log is read on for the grace period while anything that the command started
+  is running, such as a `tee`. What's still running then is left alone.
+- The signals that stop it are INT, TERM, HUP and QUIT. A further one doesn't cut the 5 seconds short.
+  The status of a command that was stopped is ignored.
+- If the account's reader goes away, or the top log can't be followed, the command still runs to its
+  end, and logtree then exits with 141 or 2.
 
 The tree:
 - A log goes under the step that announced it last before its contents began. It goes under one that
