@@ -1,4 +1,5 @@
 // What a line of a log means: which logs it mentions, and whether it ends its step.
+import ./exits { Exit, Pattern, sentence_ends, separators }
 import ./lines { Line }
 import ./stamps
 
@@ -8,11 +9,10 @@ pub data Conventions {
   suffixes: List<Text> = [".log"],
   passed: List<Text> = ["PASSED"],
   failed: List<Text> = ["FAILED"],
+  exited: List<Pattern> = [],
 }
 
 const quotes = ascii_set("\"'`")
-const separators = ascii_set(" \"'`()[]<>\{\},;|")
-const sentence_ends = ascii_set(".:!?")
 const not_letters = ascii_set_where(byte => not byte.is_letter())
 const in_labels = ascii_set_where(byte => byte.is_letter() or byte.is_digit() or byte is '-' | '_')
 const retry_words: List<Text> = ["retry", "retrying", "rerun", "rerunning"]
@@ -50,6 +50,15 @@ fn Conventions.verdict_of_text(self, line: Str) -> Verdict? {
 fn begins_with_word(text: Str, marker: Str) -> Bool {
   rest = text.strip_prefix(marker) else return false
   not (rest.get(0) is some(next) and (next.is_letter() or next.is_digit() or next is '_' | '='))
+}
+
+// Returns what the line says by the first pattern that matches it.
+pub fn Conventions.exit_in(self, line: Str) -> Exit? {
+  for pattern in @exited {
+    if pattern.find(line) is some(found) { return found }
+  }
+
+  none
 }
 
 pub fn Conventions.is_log_name(self, name: Str) -> Bool {

@@ -188,3 +188,10 @@ test "each name on a line goes by the words before it" {
   expect Conventions {}.mentions(line).map(mention => mention.only_refers)
     == [false, true, true, false, true, false]
 }
+
+test "the first pattern to match counts" {
+  rules = Conventions { exited: [Pattern.of(`{step} rc={code}`), Pattern.of(`{step} gave {code}`)] }
+  expect rules.exit_in("a gave 1, b rc=2") == Exit { step: "b", status: :exit("2") }
+  expect rules.exit_in("a gave 0") == Exit { step: "a", status: :success }
+  expect rules.exit_in("a gave up") is none
+}

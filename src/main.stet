@@ -13,6 +13,7 @@ import ./alarm { Alarm }
 import ./allowed { Allowed }
 import ./conventions { Conventions }
 import ./dating
+import ./exits { Pattern }
 import ./follower { Follower, Outcome }
 import ./report
 import ./tail { Tail }
@@ -55,6 +56,7 @@ data Options {
   suffix: List<Marker>,  // how a log's name ends (default: .log)
   passed: List<Marker>,  // how a step's last line begins if it passed (default: PASSED)
   failed: List<Marker>,  // how it begins if it failed (default: FAILED)
+  exited: List<ExitPattern>,  // how a parent reports a step's end: '{step} exited with {code}'
   since: Moment?,  // when the run began, as in 2027-01-09T08:00:00Z: older contents are ignored
   next: Bool,  // ignore all that's there now, and follow the next run
   grace: Wait = 1s,  // how long to wait for late lines after a step has ended
@@ -69,10 +71,12 @@ Options is cli.Cli {
   suffix as "--suffix TEXT"
   passed as "--passed TEXT"
   failed as "--failed TEXT"
+  exited as "--exited PATTERN"
   quiet as "-q --quiet"
 }
 
 type Marker = Text where not it.is_blank(), "can't be blank"
+type ExitPattern = Text where exits.is_pattern(it), `has to have {step} and {code}, once each`
 type Wait = Duration where it > 0s, "has to be more than 0s"
 
 table Exit | code: u8 {
@@ -105,6 +109,7 @@ fn new_follower(options: Options) -> Follower {
       suffixes: given_or(options.suffix, usual.suffixes),
       passed: given_or(options.passed, usual.passed),
       failed: given_or(options.failed, usual.failed),
+      exited: options.exited.map(text => Pattern.of(text)),
     },
     grace: options.grace,
   }
