@@ -167,7 +167,7 @@ fn Preamble.only_refers(self) -> Bool {
 
 // A line that names logs. It may name thousands, so they share it, and all that's worked out from
 // it.
-pub type Announcement { pub readonly line: Line, wording: Text, speaks_of_retry: Bool }
+pub type Announcement { pub readonly line: Line, wording: Text, pub readonly speaks_of_retry: Bool }
 
 pub fn Announcement.of(line: Line) -> Frozen<Announcement> {
   speaks_of_retry =

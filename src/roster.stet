@@ -1,0 +1,102 @@
+// The logs that one log has announced, by the names that its reports may use for them.
+import ./allowed
+import ./conventions { Announcement, Conventions, Mention }
+import ./exits { Exit, Status }
+import ./lines { Line }
+
+// `is_repeat` is set if the log has been reported before, and not announced since.
+pub data Report { path: Text, status: Status, is_repeat: Bool }
+
+type Entry {
+  first: Frozen<Announcement>,
+  latest: Frozen<Announcement>,
+  names: Set<Text> = Set(),
+  status: Status? = none,  // none while it awaits a report
+  was_reported: Bool = false,
+  is_promised: Bool = false,  // `latest` only spoke of a retry, which may yet be announced as usual
+}
+
+// The paths that one name fits.
+type Fits { all: Set<Text> = Set(), awaited: Set<Text> = Set() }
+
+// Both are keyed as a step's leads are, by absolute paths.
+pub type Roster { entries: Map<Text, Entry> = Map(), names: Map<Text, Fits> = Map() }
+
+pub fn Roster.new() -> Roster { Roster {} }
+
+// Returns none unless the exit names exactly one log. Those that await a report come first.
+pub fn Roster.report_of(self, exit: Exit) -> Report? {
+  fits = try @names.get(exit.step)
+  paths = if fits.awaited.is_empty() { fits.all } else { fits.awaited }
+  if paths.size != 1 { return none }
+
+  path = copy paths.keys()[0]
+  Report { path, status: exit.status, is_repeat: @status(path) is not none }
+}
+
+// Returns the log's last status, unless it has been announced since.
+pub fn Roster.status(self, path: Str) -> Status? { try @entries.get(path)?.status }
+
+pub fn Roster.was_reported(self, path: Str) -> Bool { @entries.get(path)?.was_reported == true }
+
+pub fn Roster.note_report(edit self, report: Report) {
+  edit entry = @entries[report.path]
+  (entry.status, entry.was_reported, entry.is_promised) = (report.status, true, false)
+  for name in entry.names { @names[name].awaited.swap_remove(report.path) }
+}
+
+// Returns true if the mention announces an attempt.
+pub fn Roster.note_mention(
+  edit self,
+  path: Str,
+  mention: Mention,
+  announcement: Frozen<Announcement>,
+  rules: Conventions,
+) -> Bool {
+  is_new = not @entries.has(path)
+  if is_new and mention.only_refers { return false }
+
+  edit entry = @entries.get_or_insert(path, Entry { first: announcement, latest: announcement })
+  is_attempt = is_new or entry.note(announcement)
+  if not mention.only_refers { entry.names.extend(names_of(mention.path, rules)) }
+
+  for name in entry.names {
+    edit fits = @names.get_or_insert(name, Fits {})
+    fits.all.add(path)
+    if entry.status is none { fits.awaited.add(path) }
+  }
+
+  is_attempt
+}
+
+// Returns true for a retry. Once a log has been reported, a report may have announced that already.
+fn Entry.note(edit self, announcement: Frozen<Announcement>) -> Bool {
+  if @status is none and announcement.line == @latest.line { return false }
+
+  is_usual = @was_reported and announcement.repeats(@first)
+  if not (is_usual or announcement.is_retry_of(@latest)) { return false }
+
+  was_promised = @is_promised and not announcement.repeats(@latest)
+  @is_promised = @was_reported and not (is_usual or was_promised)
+  (@latest, @status) = (announcement, none)
+  not was_promised
+}
+
+fn names_of(written: Str, rules: Conventions) -> List<Text> {
+  [written, written.cut_last('/').1 else written].flat_map(
+    name => [copy name] + rules.suffixes.filter_map(suffix => copy name.strip_suffix(suffix))
+  )
+}
+
+// Returns a report's mentions, which don't include its own step unless it speaks of a retry.
+// Relative ones start at `folder`.
+pub fn Report.mentions(self, line: Line, folder: Str, rules: Conventions) -> List<Mention> {
+  word = rules.exit_in(line.text)?.step
+  var found = rules.mentions(line.text)
+  found.retain(each => each.path != word and allowed.from_folder(folder, each.path) != @path)
+  if Announcement.of(line).speaks_of_retry {
+    found.insert(0, Mention { path: @path, only_refers: false })
+  }
+
+  found
+}
