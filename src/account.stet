@@ -2,7 +2,7 @@
 import system
 import unicode
 import unix
-import ./steps { Ending, Label }
+import ./steps { Fate, Label }
 
 // Below this depth the account gives a number, and indents no further.
 const max_indent = 16
@@ -70,8 +70,8 @@ pub fn Account.line(edit self, depth: Int, name: Str, text: Str) {
   if not @is_quiet { @print(depth + 1, "{name}: {text}".trim_end()) }
 }
 
-pub fn Account.ended(edit self, label: Label, ending: Ending) {
-  @print(label.depth, "{ending.sign} {label} {ending.words}")
+pub fn Account.ended(edit self, label: Label, fate: Fate) {
+  @print(label.depth, "{fate.ending().sign} {label} {fate.words()}")
 }
 
 pub fn Account.notice(edit self, label: Label, notice: Notice) {

@@ -2,6 +2,7 @@
 // up, as each branch is released, so a finished branch leaves nothing behind but its chain.
 import ./conventions { Announcement }
 import ./excerpts { Excerpt }
+import ./exits { Status }
 import ./steps { Ending, Label }
 
 // What's remembered of a step.
@@ -13,6 +14,8 @@ pub data Frame {
   announcement: Frozen<Announcement>?,  // the line of its parent's log that announced it
   never_written: List<Label> = [],
   also_failed: List<Label> = [],
+  failed_by: Status? = none,  // if its own lines don't say that it failed
+  has_said_passed: Bool = false,
 }
 
 // How much a step looks like a cause.

@@ -13,22 +13,24 @@ import ./blame { Chain }
 import ./conventions { Announcement, Conventions, Mention, Verdict }
 import ./dating { Times, long_ago }
 import ./excerpts { Excerpt }
+import ./exits { Exit, Status }
 import ./history
 import ./ledger { FileId, Ledger }
 import ./lines { Line }
 import ./lookout { Lookout }
 import ./marks { Chunk, Mark }
 import ./outline { Author, Outline }
+import ./roster { Report, Roster }
 import ./scanning { Position }
 import ./seams { Beginning }
 import ./skim { Remainder, Skim }
 import ./skipping { Skipping }
-import ./steps { Ending, Label }
+import ./steps { Ending, Fate, Label }
 import ./survey { Survey }
 import ./tail { Tail }
 
 part follower_joining, follower_mentions, follower_starting, follower_reading, follower_releasing
-part follower_retrying, follower_sharing, follower_next_run
+part follower_retrying, follower_sharing, follower_next_run, follower_reports
 
 pub data Settings {
   top: Text,         // an absolute path
@@ -59,17 +61,18 @@ type Lead {
   hinted_by: FileTime? = none,
   only_refers: Bool = false,  // by the words of every mention so far
   times: Times,
-  priority: Int,                   // higher for a later announcement
-  active_at: MonotonicTime,        // when it was mentioned, or last had something new
-  steps: List<StepId> = [],        // those that haven't been released, oldest first
-  is_awaited: Bool = true,         // it was announced, and no step has begun for that yet
-  is_retired: Bool = false,        // no further step may begin
+  priority: Int,  // higher for a later announcement
+  active_at: MonotonicTime,  // when it was mentioned, or last had something new
+  steps: List<StepId> = [],  // those that haven't been released, oldest first
+  is_awaited: Bool = true,  // it was announced, and no step has begun for that yet
+  is_retired: Bool = false,  // no further step may begin
   is_being_retried: Bool = false,  // a retry was just announced, and will take nothing undated
-  has_begun_again: Bool = false,   // its last afterword had, but fell quiet before it counted
-  dull_look: io.Stat? = none,      // while the path looks like this, there's nothing to begin
-  folder: Text? = none,            // where it is, or the nearest folder on the way there
-  last_real: Text? = none,         // where its last released step was
-  notice: Notice? = none,          // the last one given, so that it isn't repeated
+  has_begun_again: Bool = false,  // its last afterword had, but fell quiet before it counted
+  dull_look: io.Stat? = none,  // while the path looks like this, there's nothing to begin
+  folder: Text? = none,  // where it is, or the nearest folder on the way there
+  last_real: Text? = none,  // where its last released step was
+  notice: Notice? = none,  // the last one given, so that it isn't repeated
+  report: Report? = none,  // one that has been read, while its attempt is still to be judged
 }
 
 fn Lead.has_begun(self) -> Bool { not @steps.is_empty() or @last_real is not none }
@@ -91,6 +94,11 @@ type Step {
   suspects: Map<Text, Chain> = Map(),  // by real path, if the latest attempt didn't pass
   never_written: List<Label> = [],
   leads: Map<Text, LeadId> = Map(),  // by their paths
+  roster: Roster = Roster.new(),
+  latest: Map<Text, StepId> = Map(),  // the attempt that a report of each lead would be about
+  status: Status? = none,
+  last_report: Status? = none,  // of its log, if it goes on after that with no announcement
+  is_set_aside: Bool = false,   // it has been released, but may yet be reported
 }
 
 type Origin =
@@ -104,13 +112,20 @@ type PathUse { heir: LeadId, attempts: Int = 0 }
 // A step that has ended holds no file. It stays in the tree until all its leads are gone.
 type State = reading(Tail) | ended(Ending, at: MonotonicTime)
 
-// A log may also close with its first line, so that alone doesn't make an attempt.
+// A log may also close with its first line, so that alone doesn't make an attempt. And late lines
+// don't overturn a report, unless they say that the step failed.
 fn Step.counts(self, ending: Ending) -> Bool {
-  ending.is_verdict or match @origin {
+  @status is not none or ending is :failed or match @origin {
     :announced | :noticed => true
-    :afterword => false
-    :begun_again => @excerpt.first_error is not none or not @suspects.is_empty()
+    :afterword => ending is :passed and @last_report is none | some(:success)
+    :begun_again => ending is :passed
+      or (@last_report is not some(:success)
+        and (@excerpt.first_error is not none or not @suspects.is_empty()))
   }
+}
+
+fn Step.fate(self) -> Fate {
+  Fate { own: if @state is :ended(ending, _) { ending } else { :unfinished }, status: @status }
 }
 
 fn Step.ended_at(self) -> MonotonicTime? {
@@ -314,7 +329,7 @@ fn is_fatal(notice: Notice) -> Bool {
 // Says why a lead isn't being read, unless that's been said.
 fn Follower.give_notice(edit self, id: LeadId, notice: Notice) {
   edit lead = @leads[id]
-  if lead.notice == notice { return }
+  if lead.notice == notice or (lead.report?.is_repeat == true and notice is :nothing_new) { return }
 
   lead.notice = notice
   if notice is not :unsettled and (id != top or not is_fatal(notice)) {

@@ -7,34 +7,52 @@ fn Follower.mention(
   mention: Mention,
   announcement: Frozen<Announcement>,
 ) {
-  path =
-    allowed.from_folder(@settings.base else allowed.folder_of(@steps[owner].real), mention.path)
+  path = allowed.from_folder(@folder_for_mentions(owner), mention.path)
   announced = @steps[owner].caught_up
-  times = @steps[owner].times.for_mention(announced)
-  only_refers = mention.only_refers
+  is_attempt = @note_mention(owner, path, mention, announcement)
+
+  // Once a log has been reported, the roster knows best what's a retry.
+  is_retry: Bool? = if @steps[owner].roster.was_reported(path) { is_attempt } else { none }
   @nesting += 1
   if @steps[owner].leads.get(path) is some(known) {
-    @mention_again(copy known, announcement, only_refers, announced, times)
+    times = @steps[owner].times.for_mention(announced)
+    @mention_again(copy known, announcement, mention.only_refers, is_retry, announced, times)
   } else {
-    id = LeadId(@new_id())
-    label = Label { name: @name_of(path), depth: @steps[owner].label.depth + 1 }
-    @leads[id] = Lead {
-      owner,
-      path,
-      label,
-      announcement,
-      announced,
-      only_refers,
-      times,
-      priority: Int(id),
-      active_at: Clock.monotonic(),
-    }
-
-    @steps[owner].leads[path] = id
+    id = @add_lead(owner, path, announcement, announced)
+    @leads[id].only_refers = mention.only_refers
+    @leads[id].is_awaited = is_retry != false
+    if is_attempt { @await_attempt(id) }
     @try_to_begin(id)
   }
 
   @nesting -= 1
+}
+
+fn Follower.folder_for_mentions(self, id: StepId) -> Str {
+  @settings.base else allowed.folder_of(@steps[id].real)
+}
+
+fn Follower.add_lead(
+  edit self,
+  owner: StepId,
+  path: Str,
+  announcement: Frozen<Announcement>,
+  announced: FileTime,
+) -> LeadId {
+  id = LeadId(@new_id())
+  @leads[id] = Lead {
+    owner,
+    path,
+    label: Label { name: @name_of(path), depth: @steps[owner].label.depth + 1 },
+    announcement,
+    announced,
+    times: @steps[owner].times.for_mention(announced),
+    priority: Int(id),
+    active_at: Clock.monotonic(),
+  }
+
+  @steps[owner].leads[path] = id
+  id
 }
 
 // A step may name its child's log again just to refer to it. Only a retry changes anything, or the
@@ -44,15 +62,16 @@ fn Follower.mention_again(
   id: LeadId,
   announcement: Frozen<Announcement>,
   only_refers: Bool,
+  is_known_retry: Bool?,
   announced: FileTime,
   times: Times,
 ) {
   earlier = @leads[id].announcement else panic("only the top log has no announcement")
-  if announcement.line == earlier.line { return }
+  if announcement.line == earlier.line and is_known_retry is none { return }
 
   is_first_announcement = @leads[id].only_refers and not only_refers and not @leads[id].has_begun()
   if not only_refers { @leads[id].only_refers = false }
-  is_retry = announcement.is_retry_of(earlier)
+  is_retry = is_known_retry else announcement.is_retry_of(earlier)
   if not (is_retry or is_first_announcement) { return }
 
   if is_retry {
@@ -74,6 +93,7 @@ fn Follower.mention_again(
   lead.priority = priority
   lead.active_at = Clock.monotonic()
   lead.is_awaited = true
+  @await_attempt(id)
   @try_to_begin(id)
 }
 

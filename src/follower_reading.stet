@@ -61,10 +61,15 @@ fn Follower.take_batch(edit self, id: StepId, found: [Line], look: io.Stat) {
 fn Follower.take_lines(edit self, id: StepId, found: [Line]) {
   name = "{@steps[id].label}"
   for line in found {
-    @account.line(@steps[id].label.depth, name, line.text)
     if @steps[id].origin is :afterword { @see_if_begun_again(id, line) }
-    @steps[id].excerpt.add(line)
-    mentions = @settings.conventions.mentions(line.text)
+    mentions = if @take_report(id, line) is some(of_report) {
+      of_report
+    } else {
+      @account.line(@steps[id].label.depth, name, line.text)
+      @steps[id].excerpt.add(line)
+      @settings.conventions.mentions(line.text)
+    }
+
     if mentions.is_empty() { continue }
 
     announcement = Announcement.of(line)
@@ -120,9 +125,14 @@ fn Follower.end(edit self, id: StepId, ending: Ending) {
     @account.notice(step.label, :no_verdict)
   }
 
-  if step.counts(ending) { @account.ended(step.label, ending) }
+  // If a report is what ends it, that says how.
+  is_reported = @leads[step.lead].report is not none and not ending.is_verdict
+  if step.counts(ending) and not is_reported { @account.ended(step.label, step.fate()) }
 
-  if step.lead != top { return }
+  if step.lead != top {
+    if step.counts(ending) { @note_attempt(id) }
+    return
+  }
 
   bookmark = @ledger.bookmarks[step.file]
   is_before_the_run = @leads[top].is_awaited or (ending is :replaced and bookmark.mark.size == 0)

@@ -38,6 +38,7 @@ fn Follower.free_files_for(edit self, id: LeadId) -> Bool {
     // Ending this one would follow a mention, and so could come back here for another lead.
     last_words = @tail(step).unfinished_line()?.text else ""
     if not @settings.conventions.mentions(last_words).is_empty() { continue }
+    if @settings.conventions.exit_in(last_words) is not none { continue }
 
     if @allowed.has_writer(@steps[step].real) != true {
       @cut_short(step, :unfinished)
@@ -67,13 +68,20 @@ fn Follower.release_steps(edit self, id: LeadId) {
     if not @steps[first].leads.is_empty() { return }
 
     _ = @leads[id].steps.remove(0)
-    step = @steps.swap_remove(first) else panic("a lead's steps are in the tree")
-    if step.counts(ending)
-        and not @only_repeats_a_failure(step, ending)
-        and not @was_cleared_by_next_run(step) {
-      @pass_up(id, copy step.real, ending, chain_of(step, first, ending))
-    }
+    step = @steps[first]
+    has_a_say = step.counts(ending)
+      and not step.is_cleared_by_report()
+      and not @only_repeats_a_failure(step, ending)
+      and not @was_cleared_by_next_run(step)
+    (real, judged) = (copy step.real, step.fate().ending())
+    chain = @remove_step(first)
+    if has_a_say { @pass_up(id, real, judged, chain) }
   }
+}
+
+// After a report of 0, it takes an announcement or a verdict to make the log a suspect again.
+fn Step.is_cleared_by_report(self) -> Bool {
+  @last_report is some(:success) and @origin is not :announced and not @fate().ending().is_verdict
 }
 
 // A script and its wrapper may both say that it failed, and the first of them says why.
@@ -114,19 +122,18 @@ fn Follower.pass_up(edit self, id: LeadId, take real: Text, ending: Ending, take
   lead.last_real = real
 }
 
-fn chain_of(take step: Step, id: StepId, ending: Ending) -> Chain? {
-  frame = blame.Frame {
-    label: step.label,
-    ending,
-    excerpt: step.excerpt,
+fn Step.frame(self, id: StepId) -> blame.Frame {
+  fate = @fate()
+  blame.Frame {
+    label: @label,
+    ending: fate.ending(),
+    excerpt: @excerpt,
     order: Int(id),
-    announcement: step.announcement,
-    never_written: step.never_written,
+    announcement: @announcement,
+    never_written: @never_written,
+    failed_by: fate.failed_by(),
+    has_said_passed: fate.own is :passed,
   }
-
-  var suspects = List<Chain>()
-  for (_, chain) in take (take step.suspects).into_list() { suspects.push(chain) }
-  blame.chain_through(frame, suspects)
 }
 
 fn Follower.drop(edit self, id: LeadId) {

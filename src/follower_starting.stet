@@ -231,6 +231,7 @@ fn Follower.end_of_epilogue(
 fn Follower.is_past_its_turn(self, id: LeadId) -> Bool {
   @is_below_an_end(id)
     or @leads[id].is_being_retried
+    or @leads[id].report is not none
     or @is_above(id, step => @leads[step.lead].is_being_retried)
 }
 
@@ -354,6 +355,7 @@ fn Follower.begin(edit self, id: LeadId, take opening: Opening) -> StepId {
   if origin is not :afterword { @make_way_for_retry(id, times.floor) }
 
   step = StepId(@new_id())
+  last_report = @last_report(id)
   edit lead = @leads[id]
   lead.steps.push(step)
   if origin is :announced { lead.is_awaited = false }
@@ -370,6 +372,7 @@ fn Follower.begin(edit self, id: LeadId, take opening: Opening) -> StepId {
     times,
     state: :reading(take opening.tail),
     announcement: lead.announcement,
+    last_report,
   }
 
   @has_begun_a_step = true

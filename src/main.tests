@@ -1707,6 +1707,201 @@ test "a terminal's last line has the active steps, and is gone at the end" with 
   })
 }
 
+// ## Reported steps
+
+const exited = `--exited '{step} exited with {code}'`
+
+// Adds the lines to the top log, ends the run in failure, and returns the likely cause.
+fn cause_after(process: HostProcess, lines: Str = "") -> Text {
+  say("top.log", "{lines}\nFAILED".trim_start())
+  (_, some(cause)) = trace_of(process).cut_text("Likely cause: ") else panic("there's no cause")
+  copy cause
+}
+
+test "a pattern without both holes is refused" with scenarios {
+  play(() => {
+    say("top.log", "PASSED")
+    result = run_command(`--exited 'exited with {code}' /run/top.log`)
+    expect result.exit_code == 2 and result.stdout == "" and result.stderr.contains(`{step}`)
+  })
+}
+
+test "a report ends its step just after its line, and closes its log" with scenarios {
+  play(() => {
+    process = start(exited)
+    say("top.log", "log: cam.log")
+    open_before = open_files()
+    say("cam.log", "reprojection error: 0.21 px")
+    say("top.log", "cam.log exited with 0\nlog: arm.log")
+    append("arm.log", "homing\njoint 3 at 41")
+    say("top.log", "arm exited with 4")
+    expect open_files() == open_before
+    expect cause_after(process) == "arm.log:2: joint 3 at 41"
+    expect process.stdout().contains("""
+      │ top.log: cam.log exited with 0
+      │ ✔ cam.log passed
+      │ top.log: log: arm.log
+      │ · arm.log doesn't exist yet
+      │ ▶ arm.log
+      │ │ arm.log: homing
+      │ │ arm.log: joint 3 at 41
+      │ top.log: arm exited with 4
+      │ ✘ arm.log failed (exit 4)
+      │ top.log: FAILED
+      """)
+    expect trace_of(process).contains("│ ✘ arm.log failed (exit 4)\n")
+  })
+}
+
+test "a report that agrees with the end line adds nothing, and any other is a failure"
+    with scenarios {
+  (end_line, code, delay) = (each("PASSED", "FAILED"), each(0, 139), each(0s, 1m))
+  play(() => {
+    process = start("-q {exited}")
+    say("top.log", "log: arm.log")
+    say("arm.log", "error: 0.2 px\n{end_line}\ncleaning up")
+    scenarios.wait(delay)
+    cause = cause_after(process, "arm exited with {code}")
+    rows = process.stdout().cut_text("\n✘ top.log").0.cut_text("▶ arm.log\n").1 else ""
+    expect (copy rows, cause) == match (end_line, code) {
+      ("PASSED", 0) => ("│ ✔ arm.log passed", "top.log:3: FAILED")
+      ("PASSED", _) =>
+        ("│ ✔ arm.log passed\n│ ✘ arm.log failed (exit 139)", "arm.log failed (exit 139)")
+      else => ("│ ✘ arm.log failed", "arm.log:1: error: 0.2 px")
+    }
+  })
+}
+
+test "a step that says PASSED and exits with 1 is traced to its child's failure" with scenarios {
+  delay = each(0s, 1m)
+  play(() => {
+    process = start(exited)
+    say("top.log", "log: arm.log")
+    say("arm.log", "log: elbow.log")
+    say("elbow.log", "stalled")
+    say("arm.log", "elbow exited with 2\nPASSED")
+    scenarios.wait(delay)
+    expect cause_after(process, "arm exited with 1") == "elbow.log:1: stalled"
+  })
+}
+
+test "a reported failure counts, though there's no log to read" with scenarios {
+  path = each("flash.log", "old/flash.log", "/etc/flash.log", "folder/flash.log")
+  play(() => {
+    say("old/flash.log", "ERROR: yesterday")
+    say("/etc/flash.log", "secret")
+    say("folder/flash.log/inside", "")
+    process = start(exited)
+    say("top.log", "log: {path}")
+    expect cause_after(process, "flash exited with 127") == "{path} failed (exit 127)"
+    expect not process.stdout().contains("yesterday") and not process.stdout().contains("secret")
+  })
+}
+
+test "a retry that writes nothing isn't given the last attempt's lines" with scenarios {
+  play(() => {
+    process = start(exited)
+    say("top.log", "log: a.log")
+    say("a.log", "ERROR: first")
+    say("top.log", "a exited with 1\nlog: a.log")
+    expect cause_after(process, "a exited with 127") == "a.log #2 failed (exit 127)"
+  })
+}
+
+test "a report may announce the retry" with scenarios {
+  (how, again) = (each(Reuse.all), each("", "\nlog: a.log"))
+  play(() => {
+    process = start(exited)
+    say("top.log", "log: a.log")
+    say("a.log", "first")
+    say("top.log", "a exited with 1, retrying{again}")
+    reuse(how, "a.log", "second\n")
+    say("top.log", "a.log exited with 2\nlog: a.log")
+    reuse(how, "a.log", "third\n")
+    expect cause_after(process, "a.log exited with 3").ends_with(": third")
+    expect lines_of(process.stdout(), "a.log #2") == ["second"]
+    expect lines_of(process.stdout(), "a.log #3") == ["third"]
+  })
+}
+
+test "of several reports, the last decides" with scenarios {
+  (how, codes, delay) = (each(Reuse.all), each([1, 1, 0], [0, 0, 1], [1, 2, 3]), each(0s, 1m))
+  play(() => {
+    process = start(exited)
+    say("top.log", "log: flash.log")
+    for number, code in codes {
+      reuse(how, "flash.log", "try {number}\nERROR {number}\n")
+      pause()
+      say("top.log", "flash exited with {code}")
+      scenarios.wait(delay)
+    }
+
+    cause = cause_after(process)
+    expect if codes[2] == 0 { cause == "top.log:5: FAILED" } else { cause.ends_with(": ERROR 2") }
+  })
+}
+
+test "a further report with nothing new is about the same attempt" with scenarios {
+  (first, last) = (each(0, 1), each(0, 1))
+  play(() => {
+    process = start("-q {exited}")
+    say("top.log", "log: a.log")
+    say("a.log", "ERROR: jammed")
+    say("top.log", "a.log exited with {first}")
+    scenarios.wait(1m)
+    cause = cause_after(process, "a.log exited with {last}")
+    expect cause == if last == 0 { "top.log:4: FAILED" } else { "a.log:1: ERROR: jammed" }
+    expect not process.stdout().contains("#2") and not process.stdout().contains("nothing new")
+  })
+}
+
+test "late lines are shown, and only FAILED overturns a report" with scenarios {
+  (code, late) = (each(0, 1), each("error: 0.22 px", "PASSED", "FAILED"))
+  play(() => {
+    process = start(exited)
+    say("top.log", "log: a.log")
+    say("a.log", "error: 0.21 px")
+    say("top.log", "a exited with {code}")
+    say("a.log", late)
+    expect cause_after(process).starts_with("a.log") == (code != 0 or late == "FAILED")
+    expect lines_of(process.stdout(), "a.log (after its end)") == [late]
+  })
+}
+
+test "a log that's written again after a report of 0 is only blamed if it's announced again"
+    with scenarios {
+  again = each("", "\nlog: a.log")
+  play(() => {
+    process = start(exited)
+    say("top.log", "log: a.log")
+    say("a.log", "fine")
+    say("top.log", "a exited with 0{again}")
+    rewrite("a.log", "ERROR\n")
+    pause()
+    _ = cause_after(process)
+    expect trace_of(process).contains("? a.log #2 never finished") == (again != "")
+  })
+}
+
+test "a report may follow its own log's end line" with scenarios {
+  play(() => {
+    process = start(exited)
+    say("top.log", "log: arm.log")
+    say("arm.log", "log: tool.log")
+    say("tool.log", "error: 0.21 px")
+    say("arm.log", "FAILED: jammed\ntool.log exited with 0")
+    expect cause_after(process) == "arm.log:2: FAILED: jammed"
+  })
+}
+
+test "a log that reports itself isn't ended by that" with scenarios {
+  play(() => {
+    process = start(exited)
+    say("top.log", "log: top.log\ntop exited with 1\nPASSED")
+    expect not output(process, 0).contains("✘")
+  })
+}
+
 // ## Generated runs
 //
 // The top script runs arm and camera side by side, and arm runs motor. Each log starts with lines

@@ -13,9 +13,7 @@ pub fn describe(chain: Chain, heading: Str) -> Text {
   for index, frame in reverse chain.frames {
     next_announcement = if index > 0 { chain.frames[index - 1].announcement?.line } else { none }
     margin = indent(frame.label.depth)
-    text.add(
-      "{margin}{frame.ending.sign} {frame.label} {frame.ending.words}{frame.label.caveat()}\n"
-    )
+    text.add("{margin}{frame.ending.sign} {result_of(frame)}{frame.label.caveat()}\n")
     for row in details(frame, next_announcement) { text.add("{margin}│ {row}\n") }
   }
 
@@ -51,7 +49,11 @@ fn list(labels: [Label]) -> Text {
   if labels.size > max_names { "{names} and {labels.size - max_names} more" } else { names }
 }
 
+fn result_of(frame: Frame) -> Text { "{frame.label} {frame.ending.with_status(frame.failed_by)}" }
+
 fn quote(frame: Frame) -> Text {
-  line = frame.excerpt.key_line() else return "{frame.label} {frame.ending.words}"
+  if frame.has_said_passed { return result_of(frame) }
+
+  line = frame.excerpt.key_line() else return result_of(frame)
   "{frame.label}:{line.number}: {line.text}"
 }

@@ -37,6 +37,10 @@ pub fn Roster.report_of(self, exit: Exit) -> Report? {
 // Returns the log's last status, unless it has been announced since.
 pub fn Roster.status(self, path: Str) -> Status? { try @entries.get(path)?.status }
 
+pub fn Roster.has(self, path: Str) -> Bool { @entries.has(path) }
+
+pub fn Roster.announcement(self, path: Str) -> Frozen<Announcement> { @entries[path].latest }
+
 pub fn Roster.was_reported(self, path: Str) -> Bool { @entries.get(path)?.was_reported == true }
 
 pub fn Roster.note_report(edit self, report: Report) {

@@ -1,0 +1,193 @@
+// Ending a step by its parent's report of its exit status.
+//
+// A report comes in two halves. Before its line is shown, all that the attempt wrote is gathered.
+// Afterward the attempt is judged, which may also be long after it has ended or been released.
+part of follower
+
+// The file of an attempt that left nothing to read.
+const no_file = FileId { device: -1, inode: -1, born: none }
+
+// Shows the line if it's a report, and returns its mentions.
+fn Follower.take_report(edit self, id: StepId, line: Line) -> List<Mention>? {
+  (owner, report) = try @report_of(id, try @settings.conventions.exit_in(line.text))
+  lead = @reported_lead(owner, report.path)
+  if @leads[lead].notice is some(:circular) { return none }
+
+  @steps[owner].roster.note_report(report)
+  @leads[lead].report = report
+  @gather(lead, report)
+  @account.line(@steps[id].label.depth, "{@steps[id].label}", line.text)
+  @steps[id].excerpt.add(line)
+  @judge(lead, report)
+  report.mentions(line, @folder_for_mentions(id), @settings.conventions)
+}
+
+// Lines after a step's end line may report a log that it announced before.
+fn Follower.report_of(self, id: StepId, exit: Exit) -> (StepId, Report)? {
+  for step in reverse @leads[@steps[id].lead].steps {
+    if @steps[step].roster.report_of(exit) is some(report) { return (step, report) }
+    if not @steps[step].label.is_afterword { break }
+  }
+
+  none
+}
+
+// A lead that passed is let go, and so may have to be made again. It doesn't take its path back
+// from any other step.
+fn Follower.reported_lead(edit self, owner: StepId, path: Str) -> LeadId {
+  if @steps[owner].leads.get(path) is some(known) { return known }
+
+  id = @add_lead(owner, path, @steps[owner].roster.announcement(path), long_ago)
+  edit lead = @leads[id]
+  (lead.is_awaited, lead.priority) = (false, 0)
+  id
+}
+
+// Reads all that the reported attempt wrote, and lets go of its file.
+fn Follower.gather(edit self, id: LeadId, report: Report) {
+  @nesting += 1
+  is_new_result = (report.status is :success) != @has_latest_passed(id)
+  if report.is_repeat and @reader(id) is none {
+    // Whatever is new may be a retry that nobody announced, or just the last attempt's late lines.
+    @leads[id].is_awaited = true
+    @leads[id].hinted_by = if is_new_result { none } else { @look_now(id)?.modified }
+  }
+
+  @catch_up(id)
+  @nesting -= 1
+  reader = @reader(id) else return
+  edit step = @steps[reader]
+  (step.status, step.last_report) = (none, report.status)
+  if report.is_repeat
+      and step.label.is_afterword
+      and (step.origin is :begun_again or is_new_result) {
+    @uses[step.real].attempts += 1
+    step.label = Label { ..step.label, attempt: @uses[step.real].attempts, is_afterword: false }
+    step.origin = :noticed
+  }
+
+  @cut_short(reader, :unfinished)
+}
+
+// Gives the lead's latest attempt its status, and says so if that makes a difference.
+fn Follower.judge(edit self, id: LeadId, report: Report) {
+  attempt = @latest_attempt(id) else @stand_in(id)
+  edit lead = @leads[id]
+  (lead.report, lead.is_awaited, lead.active_at) = (none, false, Clock.monotonic())
+
+  edit step = @steps[attempt]
+  before = step.fate()
+  step.status = report.status
+  if step.fate().words() == before.words() { return }
+
+  step.label.is_afterword = false
+  @account.ended(step.label, step.fate())
+
+  // It's released again, to replace what it left with its parent.
+  if step.is_set_aside {
+    (step.is_set_aside, step.lead) = (false, id)
+    @leads[id].steps.insert(0, attempt)
+  }
+}
+
+// Returns the last attempt that has ended at the lead, unless another has been announced since.
+fn Follower.latest_attempt(self, id: LeadId) -> StepId? {
+  @steps[try @leads[id].owner].latest.get(@leads[id].path)
+}
+
+fn Follower.has_latest_passed(self, id: LeadId) -> Bool {
+  @latest_attempt(id) is some(step) and @steps[step].fate().ending() is :passed
+}
+
+fn Follower.last_report(self, id: LeadId) -> Status? {
+  @steps[try @leads[id].owner].roster.status(@leads[id].path)
+}
+
+// Remembers the attempt for any report that's still to come.
+fn Follower.note_attempt(edit self, id: StepId) {
+  lead = @steps[id].lead
+  owner = @leads[lead].owner else return
+  path = copy @leads[lead].path
+  if not @steps[owner].roster.has(path) { return }
+
+  @forget_attempt(owner, path)
+  @steps[owner].latest[path] = id
+}
+
+fn Follower.forget_attempt(edit self, owner: StepId, path: Str) {
+  step = @steps[owner].latest.swap_remove(path) else return
+  if @steps[step].is_set_aside { _ = @steps.swap_remove(step) }
+}
+
+// Returns true if the mention announces an attempt that may be reported.
+fn Follower.note_mention(
+  edit self,
+  owner: StepId,
+  path: Str,
+  mention: Mention,
+  announcement: Frozen<Announcement>,
+) -> Bool {
+  if @settings.conventions.exited.is_empty() { return false }
+
+  @steps[owner].roster.note_mention(path, mention, announcement, @settings.conventions)
+}
+
+// A report is never of an attempt from before the last announcement, unless that's the retry
+// itself, which was seen first.
+fn Follower.await_attempt(edit self, id: LeadId) {
+  (some(owner), some(step)) = (@leads[id].owner, @latest_attempt(id)) else return
+  if @steps[step].origin is not :noticed or @steps[step].status is not none {
+    @forget_attempt(owner, @leads[id].path)
+  }
+}
+
+// Makes a step for an attempt that has nothing to show.
+fn Follower.stand_in(edit self, id: LeadId) -> StepId {
+  lead = @leads[id]
+  real = allowed.resolve(lead.path).real catch _ { copy lead.path }
+  edit use = @uses.get_or_insert(real, PathUse { heir: id })
+  use.attempts += 1
+  label = Label { ..lead.label, attempt: use.attempts }
+
+  step = StepId(@new_id())
+  @steps[step] = Step {
+    lead: id,
+    label,
+    real,
+    file: no_file,
+    origin: :announced,
+    beginning: none,
+    first_round: @rounds,
+    times: lead.times,
+    state: :ended(:unfinished, at: Clock.monotonic()),
+    announcement: lead.announcement,
+  }
+
+  @leads[id].steps.push(step)
+  @note_attempt(step)
+  step
+}
+
+// Returns the chain of a step that's being released. If it may yet be reported, it's set aside
+// until its parent is released, and holds nothing but its excerpt and its children's chains.
+fn Follower.remove_step(edit self, id: StepId) -> Chain? {
+  for child in @steps[id].latest.values() { _ = @steps.swap_remove(child) }
+
+  lead = @steps[id].lead
+  frame = @steps[id].frame(id)
+  if @latest_attempt(lead) == id and @leads[lead].owner is some(owner) {
+    // Copying the chains at every level would be slow in a deep run that's over.
+    if @steps[owner].ended_at() is none or @steps[id].suspects.is_empty() {
+      edit step = @steps[id]
+      (step.is_set_aside, step.latest, step.roster) = (true, Map(), Roster.new())
+      return blame.chain_through(frame, step.suspects.values())
+    }
+
+    @forget_attempt(owner, @leads[lead].path)
+  }
+
+  step = @steps.swap_remove(id) else panic("a lead's steps are in the tree")
+  var suspects = List<Chain>()
+  for (_, chain) in take (take step.suspects).into_list() { suspects.push(chain) }
+  blame.chain_through(frame, suspects)
+}
