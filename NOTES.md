@@ -117,7 +117,9 @@ Reports, with `--exited`:
   attempt or the result differs. Otherwise it gives the same attempt a new result.
 - After a report of 0, an attempt that nobody announces is only blamed if it writes `FAILED` or is
   reported as failed. After any other, a late `PASSED` doesn't clear the step.
-- A log that's first made after its report is shown as "(after its end)".
+- A log that's first written after its report is shown as a further attempt, with that status.
+- If another step is already following a reported log, it stays there, and ends with that status once
+  it's quiet. A failure also counts under the step that reported it.
 - A reported attempt with nothing to show still has a number.
 
 Dividing a log among reported attempts, when the follower comes to it late:

@@ -90,6 +90,16 @@ pub fn Conventions.mentions(self, line: Str) -> List<Mention> {
   found
 }
 
+// The same, without the step of a line that has the form of a report.
+pub fn Conventions.mentions_beside_exit(self, line: Str) -> List<Mention> {
+  var found = @mentions(line)
+  if not found.is_empty() and @exit_in(line) is some(exit) {
+    found.retain(mention => mention.path != exit.step)
+  }
+
+  found
+}
+
 // Returns the size of the word or the quoted path that the text starts with, and any log it names.
 fn Conventions.first_word(self, text: Str) -> (Size, Str?) {
   if quoted_path(text) is some(path) and @is_log_name(path) { return (path.size + 2, path) }

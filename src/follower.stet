@@ -329,9 +329,10 @@ fn is_fatal(notice: Notice) -> Bool {
 // Says why a lead isn't being read, unless that's been said.
 fn Follower.give_notice(edit self, id: LeadId, notice: Notice) {
   edit lead = @leads[id]
-  if lead.notice == notice or (lead.report?.is_repeat == true and notice is :nothing_new) { return }
+  if lead.notice == notice { return }
 
   lead.notice = notice
+  if lead.report?.is_repeat == true and notice is :nothing_new { return }
   if notice is not :unsettled and (id != top or not is_fatal(notice)) {
     @account.notice(lead.label, notice)
   }

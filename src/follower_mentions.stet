@@ -15,8 +15,10 @@ fn Follower.mention(
   is_retry: Bool? = if @steps[owner].roster.was_reported(path) { is_attempt } else { none }
   @nesting += 1
   if @steps[owner].leads.get(path) is some(known) {
+    id = copy known
+    if is_attempt { @settle(id, can_wait: false) }
     times = @steps[owner].times.for_mention(announced)
-    @mention_again(copy known, announcement, mention.only_refers, is_retry, announced, times)
+    @mention_again(id, announcement, mention.only_refers, is_retry, announced, times)
   } else {
     id = @add_lead(owner, path, announcement, announced)
     @leads[id].only_refers = mention.only_refers

@@ -6,11 +6,12 @@ fn Follower.release_if_finished(edit self, id: LeadId, now: MonotonicTime) {
   owner_ended_at = if @leads[id].owner is some(owner) { @steps[owner].ended_at() } else { none }
   quiet_since = max(@leads[id].active_at, owner_ended_at else @leads[id].active_at)
   is_quiet = now - quiet_since >= @settings.grace
+  @settle(id, can_wait: not is_quiet or owner_ended_at is none)
   if is_quiet and @reader(id) is some(step) {
     is_idle_afterword = not @steps[step].counts(:unfinished) and @steps[step].leads.is_empty()
 
     // A step that was left running in the background is followed while it has its log open.
-    is_abandoned = (owner_ended_at is not none or is_idle_afterword)
+    is_abandoned = (owner_ended_at is not none or is_idle_afterword or @steps[step].is_done())
       and @allowed.has_writer(@steps[step].real) != true
     if is_abandoned or @has_unfinished_end_line(step) { @cut_short(step, :unfinished) }
   }
@@ -27,13 +28,21 @@ fn Follower.release_if_finished(edit self, id: LeadId, now: MonotonicTime) {
   if is_finished { @drop(id) }
 }
 
+// Whether the step is only being read for what follows a report.
+fn Step.is_done(self) -> Bool {
+  @status is not none
+    or @is_cleared_by_report()
+    or (@last_report is not none and @origin is :afterword)
+}
+
 // A follower that's behind comes to many finished branches in one grace period. When their files
 // are needed, it doesn't wait for that. Returns true if any was closed.
 fn Follower.free_files_for(edit self, id: LeadId) -> Bool {
   var has_freed = false
   for other in @lead_ids() {
     step = @reader(other) else continue
-    if not @is_below_an_end(other) or @is_above(id, above => above.lead == other) { continue }
+    if not (@steps[step].is_done() or @is_below_an_end(other)) { continue }
+    if @is_above(id, above => above.lead == other) { continue }
 
     // Ending this one would follow a mention, and so could come back here for another lead.
     last_words = @tail(step).unfinished_line()?.text else ""
@@ -150,6 +159,7 @@ fn Follower.drop(edit self, id: LeadId) {
 fn Follower.close(edit self, id: LeadId) {
   var stack: List<LeadId> = [id]
   while stack.last() is some(next) {
+    if next != id { @settle(next, can_wait: false) }
     @stop_reading(next)
     below = @leads_below(next)
     if below.is_empty() {

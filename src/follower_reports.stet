@@ -13,13 +13,21 @@ fn Follower.take_report(edit self, id: StepId, line: Line) -> List<Mention>? {
   lead = @reported_lead(owner, report.path)
   if @leads[lead].notice is some(:circular) { return none }
 
+  @settle(lead, can_wait: false)
   @steps[owner].roster.note_report(report)
   @leads[lead].report = report
-  @gather(lead, report)
+  is_gathered = @gather(lead, report, can_wait: true)
   @account.line(@steps[id].label.depth, "{@steps[id].label}", line.text)
   @steps[id].excerpt.add(line)
-  @judge(lead, report)
+  if is_gathered { @judge(lead, report) }
+
   report.mentions(line, @folder_for_mentions(id), @settings.conventions)
+}
+
+// Acts on a report that had to wait for its attempt's lines, if there is one.
+fn Follower.settle(edit self, id: LeadId, can_wait: Bool) {
+  report = copy @leads[id].report else return
+  if @gather(id, report, can_wait) { @judge(id, report) }
 }
 
 // Lines after a step's end line may report a log that it announced before.
@@ -43,9 +51,9 @@ fn Follower.reported_lead(edit self, owner: StepId, path: Str) -> LeadId {
   id
 }
 
-// Reads all that the reported attempt wrote, and lets go of its file.
-fn Follower.gather(edit self, id: LeadId, report: Report) {
-  @nesting += 1
+// Reads all that the reported attempt wrote, and lets go of its file. Returns false if that's left
+// for a later round.
+fn Follower.gather(edit self, id: LeadId, report: Report, can_wait: Bool) -> Bool {
   is_new_result = (report.status is :success) != @has_latest_passed(id)
   if report.is_repeat and @reader(id) is none {
     // Whatever is new may be a retry that nobody announced, or just the last attempt's late lines.
@@ -53,28 +61,45 @@ fn Follower.gather(edit self, id: LeadId, report: Report) {
     @leads[id].hinted_by = if is_new_result { none } else { @look_now(id)?.modified }
   }
 
-  @catch_up(id)
+  @nesting += 1
+  if @nesting <= max_nesting { @catch_up(id) }
+  is_held_up = @nesting > max_nesting
+    or tasks.is_canceled()
+    or (@leads[id].is_awaited and @leads[id].notice is some(:unreadable(:too_many) | :unsettled))
   @nesting -= 1
-  reader = @reader(id) else return
-  edit step = @steps[reader]
+  if is_held_up and can_wait { return false }
+
+  if @reader(id) is some(step) { @end_at_report(step, report, is_new_result) }
+
+  true
+}
+
+// Lines after an attempt's end make another attempt if a further report is theirs.
+fn Follower.end_at_report(edit self, id: StepId, report: Report, is_new_result: Bool) {
+  edit step = @steps[id]
   (step.status, step.last_report) = (none, report.status)
-  if report.is_repeat
-      and step.label.is_afterword
-      and (step.origin is :begun_again or is_new_result) {
+  is_attempt = report.is_repeat and (step.origin is :begun_again or is_new_result)
+  if step.label.is_afterword and is_attempt {
     @uses[step.real].attempts += 1
     step.label = Label { ..step.label, attempt: @uses[step.real].attempts, is_afterword: false }
     step.origin = :noticed
   }
 
-  @cut_short(reader, :unfinished)
+  @cut_short(id, :unfinished)
 }
 
 // Gives the lead's latest attempt its status, and says so if that makes a difference.
 fn Follower.judge(edit self, id: LeadId, report: Report) {
-  attempt = @latest_attempt(id) else @stand_in(id)
   edit lead = @leads[id]
   (lead.report, lead.is_awaited, lead.active_at) = (none, false, Clock.monotonic())
 
+  // The lines stay with the step that's reading them, which ends once they stop.
+  if @other_reader(id) is some(other) {
+    @steps[other].status = report.status
+    if report.status is :success { return }
+  }
+
+  attempt = @latest_attempt(id) else @stand_in(id)
   edit step = @steps[attempt]
   before = step.fate()
   step.status = report.status
@@ -88,6 +113,18 @@ fn Follower.judge(edit self, id: LeadId, report: Report) {
     (step.is_set_aside, step.lead) = (false, id)
     @leads[id].steps.insert(0, attempt)
   }
+}
+
+// Returns the step that was already following the log when this lead announced it.
+fn Follower.other_reader(self, id: LeadId) -> StepId? {
+  some(:same_as(label)) = @leads[id].notice else return none
+  if @latest_attempt(id) is not none { return none }
+
+  for other, _ in @leads {
+    if @reader(other) is some(step) and @steps[step].label == label { return step }
+  }
+
+  none
 }
 
 // Returns the last attempt that has ended at the lead, unless another has been announced since.

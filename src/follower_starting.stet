@@ -356,6 +356,7 @@ fn Follower.begin(edit self, id: LeadId, take opening: Opening) -> StepId {
 
   step = StepId(@new_id())
   last_report = @last_report(id)
+  is_after_its_report = origin is :noticed and @leads[id].notice is some(:missing | :left_over)
   edit lead = @leads[id]
   lead.steps.push(step)
   if origin is :announced { lead.is_awaited = false }
@@ -372,6 +373,7 @@ fn Follower.begin(edit self, id: LeadId, take opening: Opening) -> StepId {
     times,
     state: :reading(take opening.tail),
     announcement: lead.announcement,
+    status: if is_after_its_report { last_report } else { none },
     last_report,
   }
 

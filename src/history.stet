@@ -80,7 +80,7 @@ fn Scan.add(edit self, line: Line, after: Position, rules: Conventions) {
     @first_wording = stamps.wording(line.text)
   }
 
-  has_mention = verdict is none and not rules.mentions(line.text).is_empty()
+  has_mention = verdict is none and not rules.mentions_beside_exit(line.text).is_empty()
   if @end is some(end) and @shows_another_run(line, verdict) {
     @start = end
     @end = none
@@ -116,7 +116,8 @@ fn Scan.sequel_with(self, line: Line, verdict: Verdict?, rules: Conventions) -> 
   }
 
   wording = stamps.wording(line.text)
-  announces = @end is not none and rules.mentions(line.text).any(mention => not mention.only_refers)
+  announces = @end is not none
+    and rules.mentions_beside_exit(line.text).any(mention => not mention.only_refers)
   if wording == @first_wording or (announces and @wordings.has(wording)) {
     return Sequel { start: @line_start, is_sure: true }
   }

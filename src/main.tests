@@ -1902,6 +1902,57 @@ test "a log that reports itself isn't ended by that" with scenarios {
   })
 }
 
+test "a log that's first written after its report has that status" with scenarios {
+  code = each(0, 4)
+  play(() => {
+    process = start(exited)
+    say("top.log", "log: a.log")
+    open_before = open_files()
+    say("top.log", "a exited with {code}")
+    say("a.log", "ERROR: late")
+    scenarios.wait(2s)
+    expect open_files() == open_before
+    expect cause_after(process).ends_with(if code == 0 { "FAILED" } else { ":1: ERROR: late" })
+  })
+}
+
+test "a report counts for a log that another step was already following" with scenarios {
+  code = each(0, 4)
+  play(() => {
+    process = start(exited)
+    say("top.log", "log: tool.log\nlog: arm.log")
+    say("tool.log", "error: 0.21 px")
+    say("arm.log", "log: tool.log\ntool exited with {code}")
+    cause = cause_after(process, "arm exited with 0")
+    expect cause == if code == 0 { "top.log:4: FAILED" } else { "tool.log:1: error: 0.21 px" }
+  })
+}
+
+test "a report after the top log's end line doesn't begin another run" with scenarios {
+  play(() => {
+    say("a.log", "ERROR: jammed")
+    say(
+      "top.log",
+      "log: a.log\nlog: b.log\na.log exited with 1\nFAILED\nb.log exited with 1\nFAILED",
+    )
+    expect trace_of(start(exited)).ends_with("Likely cause: a.log:1: ERROR: jammed")
+  })
+}
+
+test "a reported step loses no lines, though it's too deep to be read at once" with scenarios {
+  play(() => {
+    for depth in 1..=120 {
+      append("{depth}.log", "log: {depth + 1}.log\n{depth + 1} exited with 1\n")
+    }
+
+    say("121.log", "at the bottom")
+    say("top.log", "log: 1.log\n1 exited with 1\nFAILED")
+    process = start(exited)
+    expect trace_of(process).ends_with("Likely cause: 121.log:1: at the bottom")
+    expect process.stdout().count("failed (exit 1)") == 2 * 121
+  })
+}
+
 // ## Generated runs
 //
 // The top script runs arm and camera side by side, and arm runs motor. Each log starts with lines

@@ -95,9 +95,8 @@ fn names_of(written: Str, rules: Conventions) -> List<Text> {
 // Returns a report's mentions, which don't include its own step unless it speaks of a retry.
 // Relative ones start at `folder`.
 pub fn Report.mentions(self, line: Line, folder: Str, rules: Conventions) -> List<Mention> {
-  word = rules.exit_in(line.text)?.step
-  var found = rules.mentions(line.text)
-  found.retain(each => each.path != word and allowed.from_folder(folder, each.path) != @path)
+  var found = rules.mentions_beside_exit(line.text)
+  found.retain(each => allowed.from_folder(folder, each.path) != @path)
   if Announcement.of(line).speaks_of_retry {
     found.insert(0, Mention { path: @path, only_refers: false })
   }
