@@ -13,8 +13,8 @@ const slice_bytes = 4096
 // The search for a beginning gives up at this many end lines, which allows for two wrappers.
 const max_end_lines = 3
 
-// The wording of a log's first line.
-pub type Beginning { wording: Text }
+// The wording of a log's first line, and all that it says after any timestamp.
+pub type Beginning { wording: Text, words: Text }
 
 // Returns none if the log has said nothing before its first end line.
 pub fn Beginning.of(file: io.File, rules: Conventions) -> Beginning? {
@@ -24,8 +24,14 @@ pub fn Beginning.of(file: io.File, rules: Conventions) -> Beginning? {
   })
 
   line = try first
-  if rules.verdict(line) is none { Beginning { wording: stamps.wording(line.text) } } else { none }
+  if rules.verdict(line) is not none { return none }
+
+  Beginning { wording: stamps.wording(line.text), words: words_of(line) }
 }
+
+fn words_of(line: Line) -> Str { line.text[stamps.lead_size(line.text)..] }
+
+pub fn Beginning.is_copied_by(self, line: Line) -> Bool { words_of(line) == @words }
 
 pub fn Beginning.is_repeated_by(self, line: Line) -> Bool { stamps.wording(line.text) == @wording }
 

@@ -1,0 +1,159 @@
+// Divides a log among the reported attempts at it, for a follower that comes to it late. Those that
+// are still to come each get one part from its end, and the attempt at hand gets the rest.
+import io
+import system { FileTime }
+import ./conventions { Conventions, Verdict }
+import ./excerpts
+import ./lines { Line }
+import ./marks { Mark }
+import ./scanning { Position, Scanner }
+import ./seams { Beginning }
+import ./stamps
+
+// What file times show of when an attempt ran.
+pub data Period {
+  since: FileTime,         // it hadn't begun before this
+  reported_by: FileTime?,  // none if no report has been written
+}
+
+fn Period.was_over_before(self, time: FileTime) -> Bool { @reported_by is some(end) and end < time }
+
+// Where a later attempt is announced, as seen from the one at hand.
+pub type Kinship =
+  | same_step
+  | retry_of_step  // further down the same log, in a later attempt of the step
+  | other_step
+
+// Counts the later attempts that may have written the log, which was last written at `written`.
+pub type Rivals {
+  own: Period,
+  written: FileTime,
+  pub readonly finished: Size = 0,
+  pub readonly unreported: Size = 0,
+  may_precede_a_report: Bool,
+}
+
+pub fn Rivals.new(own: Period, written: FileTime) -> Rivals {
+  Rivals { own, written, may_precede_a_report: own.reported_by is some(end) and end >= written }
+}
+
+pub fn Rivals.add(edit self, later: Period, kinship: Kinship) {
+  // If both began after the last write, the logs were copied, and their times say nothing.
+  if later.since > @written and @own.since <= @written { return }
+
+  is_own_over = @own.was_over_before(@written)
+  if later.was_over_before(@written) and kinship is :other_step and not is_own_over { return }
+
+  if later.reported_by is some(end) {
+    @finished += 1
+    if end >= @written { @may_precede_a_report = true }
+  } else if kinship is :retry_of_step {
+    @finished += 1
+  } else if kinship is :same_step or is_own_over {
+    @unreported += 1
+  }
+}
+
+// How many parts the later attempts take, and how many more if there are any to spare.
+pub data Demand { sure: Size, doubtful: Size }
+
+// Returns none if reports have nothing to say about the log.
+pub fn Rivals.demand(self, has_writer: fn() -> Bool) -> Demand? {
+  if @finished == 0 and (@unreported == 0 or @own.reported_by is none) { return none }
+
+  if @unreported == 0 or not @may_precede_a_report or has_writer() {
+    Demand { sure: @finished + @unreported, doubtful: 0 }
+  } else {
+    Demand { sure: @finished, doubtful: @unreported }
+  }
+}
+
+// Returns where the attempt at hand stops, or none if it gets all that there is. `all` and `plain`
+// are the cuts from `start` on. An attempt that has no lines yet may get none at all.
+pub fn stop(demand: Demand, start: Size, has_lines: Bool, all: [Size], plain: [Size]) -> Size? {
+  wanted = demand.sure + demand.doubtful
+  if demand.doubtful > 0
+      and wanted <= plain.size
+      and (has_lines or plain[plain.size - wanted] > start) {
+    return plain[plain.size - wanted]
+  }
+
+  if demand.sure == 0 { return none }
+
+  // A log's own start is a plain cut, but says nothing about how its attempts begin.
+  if demand.sure <= plain.size and (has_lines or plain[plain.size - demand.sure] > start) {
+    return plain[plain.size - demand.sure]
+  }
+
+  if demand.sure <= all.size { return all[all.size - demand.sure] }
+  if has_lines { copy all.first() } else { start }
+}
+
+// The places in a log where an attempt may begin.
+type Found {
+  beginning: Beginning?,
+  all: List<Size> = [],
+  plain: List<Size> = [],  // after an end line, or at a line that's just the same as the first
+  said_to: Size,           // the end of the last line that says something
+  end: EndLine? = none,    // until it's clear that another attempt follows it
+}
+
+type EndLine { verdict: Verdict, after: Size }
+
+fn Found.add(edit self, line: Line, after: Size, rules: Conventions) {
+  if not stamps.says_something(line.text) { return }
+
+  verdict = rules.verdict(line)
+  if @beginning is some(first) and first.is_repeated_by(line) {
+    @cut(@said_to, is_plain: @end is not none or first.is_copied_by(line))
+  } else if @end is some(end) and verdict is some(own) and (own is :passed or own != end.verdict) {
+    @cut(end.after, is_plain: true)
+  } else if @end is some(end) and verdict is none and excerpts.looks_like_an_error(line.text) {
+    @cut(end.after, is_plain: true)
+  }
+
+  @said_to = after
+  if verdict is some(own) { @end = EndLine { verdict: own, after } }
+}
+
+fn Found.cut(edit self, at: Size, is_plain: Bool) {
+  @all.push(at)
+  if is_plain { @plain.push(at) }
+  @end = none
+}
+
+// They're kept as the log grows, since thousands of attempts may have been added to it.
+pub type Cuts { start: Size, scanner: Scanner, mark: Mark, found: Found }
+
+pub fn Cuts.new(start: Size) -> Cuts {
+  Cuts {
+    start,
+    scanner: Scanner.new(Position { bytes: start }),
+    mark: Mark.start(),
+    found: Found { beginning: none, said_to: start },
+  }
+}
+
+// Finds those between `start` and `size`.
+pub fn Cuts.update(edit self, file: io.File, start: Size, size: Size, rules: Conventions) {
+  if start < @start or start > @mark.size or @mark.read_after(file, 0) is none {
+    self = Cuts.new(start)
+  }
+
+  if size <= @mark.size { return }
+  if @found.beginning is none { @found.beginning = Beginning.of(file, rules) }
+
+  @mark = Mark.at(file, size) else fail file.error(:changed)
+  @scanner.read_to(file, size, (line, after) => @found.add(line, after.bytes, rules))
+}
+
+pub fn Cuts.stop(self, demand: Demand, start: Size, has_lines: Bool) -> Size? {
+  (all, plain) = (@found.all, @found.plain)
+  stop(
+    demand,
+    start,
+    has_lines,
+    all[all.partition_point(at => at < start)..],
+    plain[plain.partition_point(at => at < start)..],
+  )
+}
