@@ -17,6 +17,7 @@ pub type Notice =
   | own_output
   | same_as(Label)
   | anothers
+  | later_attempts
   | next_runs
   | no_verdict
   | nothing_new
@@ -35,6 +36,7 @@ pub Notice is Shown {
       :own_output => "is logtree's own output"
       :same_as(label) => "is already followed, as {label}"
       :anothers => "was last written for another step, and is shown there"
+      :later_attempts => "only has the lines of a later attempt"
       :next_runs => "has been reused by the next run, and the rest of it is left out"
       :no_verdict =>
         "was emptied or replaced before its end line was seen, so this run has no verdict"
@@ -50,7 +52,7 @@ pub fn Notice.lasts_until_the_file_changes(self) -> Bool {
   match self {
     :missing | :outside | :not_a_file | :circular | :own_output => true
     :anothers | :next_runs | :no_verdict | :nothing_new | :left_over | :undated => true
-    :unreadable(_) | :same_as(_) | :unsettled => false
+    :unreadable(_) | :same_as(_) | :later_attempts | :unsettled => false
   }
 }
 

@@ -31,10 +31,16 @@ pub type Rivals {
   pub readonly finished: Size = 0,
   pub readonly unreported: Size = 0,
   may_precede_a_report: Bool,
+  is_made_afterward: Bool,  // the file is newer than the report of the attempt at hand
 }
 
-pub fn Rivals.new(own: Period, written: FileTime) -> Rivals {
-  Rivals { own, written, may_precede_a_report: own.reported_by is some(end) and end >= written }
+pub fn Rivals.new(own: Period, written: FileTime, born: FileTime? = none) -> Rivals {
+  Rivals {
+    own,
+    written,
+    may_precede_a_report: own.reported_by is some(end) and end >= written,
+    is_made_afterward: born is some(made) and own.was_over_before(made),
+  }
 }
 
 pub fn Rivals.add(edit self, later: Period, kinship: Kinship) {
@@ -55,22 +61,24 @@ pub fn Rivals.add(edit self, later: Period, kinship: Kinship) {
 }
 
 // How many parts the later attempts take, and how many more if there are any to spare.
-pub data Demand { sure: Size, doubtful: Size }
+pub data Demand { sure: Size, doubtful: Size, takes_all: Bool = false }
 
 // Returns none if reports have nothing to say about the log.
 pub fn Rivals.demand(self, has_writer: fn() -> Bool) -> Demand? {
   if @finished == 0 and (@unreported == 0 or @own.reported_by is none) { return none }
 
   if @unreported == 0 or not @may_precede_a_report or has_writer() {
-    Demand { sure: @finished + @unreported, doubtful: 0 }
+    Demand { sure: @finished + @unreported, doubtful: 0, takes_all: @is_made_afterward }
   } else {
-    Demand { sure: @finished, doubtful: @unreported }
+    Demand { sure: @finished, doubtful: @unreported, takes_all: @is_made_afterward }
   }
 }
 
 // Returns where the attempt at hand stops, or none if it gets all that there is. `all` and `plain`
 // are the cuts from `start` on. An attempt that has no lines yet may get none at all.
-pub fn stop(demand: Demand, start: Size, has_lines: Bool, all: [Size], plain: [Size]) -> Size? {
+fn stop(demand: Demand, start: Size, has_lines: Bool, all: [Size], plain: [Size]) -> Size? {
+  if demand.takes_all and not has_lines { return start }
+
   wanted = demand.sure + demand.doubtful
   if demand.doubtful > 0
       and wanted <= plain.size

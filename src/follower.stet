@@ -7,11 +7,13 @@ import io
 import system { FileTime }
 import tasks
 import ./account { Account, Notice }
+import ./agenda { Agenda }
 import ./alarm { Alarm }
 import ./allowed { Allowed }
 import ./blame { Chain }
 import ./conventions { Announcement, Conventions, Mention, Verdict }
 import ./dating { Times, long_ago }
+import ./dividing { Cuts, Demand, Period, Rivals }
 import ./excerpts { Excerpt }
 import ./exits { Exit, Status }
 import ./history
@@ -30,7 +32,7 @@ import ./survey { Survey }
 import ./tail { Tail }
 
 part follower_joining, follower_mentions, follower_starting, follower_reading, follower_releasing
-part follower_retrying, follower_sharing, follower_next_run, follower_reports
+part follower_retrying, follower_sharing, follower_next_run, follower_reports, follower_dividing
 
 pub data Settings {
   top: Text,         // an absolute path
@@ -97,6 +99,7 @@ type Step {
   roster: Roster = Roster.new(),
   latest: Map<Text, StepId> = Map(),  // the attempt that a report of each lead would be about
   status: Status? = none,
+  limit: Size? = none,          // where a later attempt begins in its log
   last_report: Status? = none,  // of its log, if it goes on after that with no announcement
   is_set_aside: Bool = false,   // it has been released, but may yet be reported
 }
@@ -149,7 +152,11 @@ pub type Follower {
   lookahead_round: Int = 0,             // when that was last read
   next_run: Lookahead = Lookahead {},
   findings: Map<FileId, Finding> = Map(),
-  retries: List<Retry> = [],  // those that are being made way for, outermost first
+  agenda: Agenda,
+  agenda_as_of: FileTime = long_ago,  // all that's older had been written when it was last read
+  agenda_round: Int = 0,
+  cuts: Map<Text, Cuts> = Map(),  // of the logs that are being divided, by real path
+  retries: List<Retry> = [],      // those that are being made way for, outermost first
   rounds: Int = 0,
   last_id: Int = 0,
   nesting: Int = 0,                       // how many mentions and retries are under way
@@ -188,6 +195,7 @@ pub fn Follower.new(
     top_folder,
     output: allowed.look("/dev/stdout") catch _ { none },
     survey,
+    agenda: Agenda.new(settings.base),
     active_at: Clock.monotonic(),
   }
 

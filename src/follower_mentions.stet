@@ -27,6 +27,7 @@ fn Follower.mention(
     @try_to_begin(id)
   }
 
+  if is_attempt { @reach_turn(owner, path, announcement.line.number) }
   @nesting -= 1
 }
 
@@ -123,7 +124,9 @@ fn Follower.end_last_attempt(edit self, id: LeadId, announced: FileTime) -> Bool
 fn Follower.may_be_the_retry(self, id: StepId, announced: FileTime) -> Bool {
   match @steps[id].origin {
     :noticed => true
-    :announced => @steps[id].first_round == @rounds and @steps[id].caught_up >= announced
+    :announced => @steps[id].first_round == @rounds
+      and @steps[id].caught_up >= announced
+      and @steps[id].limit is none
     :afterword | :begun_again => false
   }
 }

@@ -17,12 +17,13 @@ fn Follower.read_to_end(edit self, id: StepId) {
     @leads[@steps[id].lead].active_at = @active_at
   }
 
+  part = @own_part(id, look) else return
   conventions = @settings.conventions
   while tasks.yield_now() {
-    fetched = @tail(id).fetch(look)
+    fetched = @tail(id).fetch(part)
     if @ending_by_next_run(id, fetched) is some(ending) { return @cut_short(id, ending) }
 
-    progress = @tail(id).take_in(fetched, look, conventions)
+    progress = @tail(id).take_in(fetched, part, conventions)
     @note_end_in_sight(id, progress, look.modified)
     match progress {
       :more(found) => @take_batch(id, found, look)
@@ -115,6 +116,10 @@ fn Follower.end(edit self, id: StepId, ending: Ending) {
     if tail.mark.size > 0 and not old @leads[top].is_awaited { @leads[top].is_retired }
   }
 
+  // If a report is what ends it, that says how.
+  is_reported = not ending.is_verdict and @has_report_coming(@steps[id].lead)
+  @agenda.put_down(@steps[id].real, @tail(id).mark.size)
+
   now = Clock.monotonic()
   @ledger.check_in(@steps[id].file, @tail(id).bookmark())
   edit step = @steps[id]
@@ -125,8 +130,6 @@ fn Follower.end(edit self, id: StepId, ending: Ending) {
     @account.notice(step.label, :no_verdict)
   }
 
-  // If a report is what ends it, that says how.
-  is_reported = @leads[step.lead].report is not none and not ending.is_verdict
   if step.counts(ending) and not is_reported { @account.ended(step.label, step.fate()) }
 
   if step.lead != top {

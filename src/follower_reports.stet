@@ -16,7 +16,9 @@ fn Follower.take_report(edit self, id: StepId, line: Line) -> List<Mention>? {
   @settle(lead, can_wait: false)
   @steps[owner].roster.note_report(report)
   @leads[lead].report = report
+  @read_agenda_to(id, line.number)
   is_gathered = @gather(lead, report, can_wait: true)
+  @agenda.pass(@steps[id].real, report.path, line.number)
   @account.line(@steps[id].label.depth, "{@steps[id].label}", line.text)
   @steps[id].excerpt.add(line)
   if is_gathered { @judge(lead, report) }
@@ -55,7 +57,7 @@ fn Follower.reported_lead(edit self, owner: StepId, path: Str) -> LeadId {
 // for a later round.
 fn Follower.gather(edit self, id: LeadId, report: Report, can_wait: Bool) -> Bool {
   is_new_result = (report.status is :success) != @has_latest_passed(id)
-  if report.is_repeat and @reader(id) is none {
+  if report.is_repeat and @reader(id) is none and not @has_unjudged_lines(id) {
     // Whatever is new may be a retry that nobody announced, or just the last attempt's late lines.
     @leads[id].is_awaited = true
     @leads[id].hinted_by = if is_new_result { none } else { @look_now(id)?.modified }
@@ -70,6 +72,11 @@ fn Follower.gather(edit self, id: LeadId, report: Report, can_wait: Bool) -> Boo
   if is_held_up and can_wait { return false }
 
   if @reader(id) is some(step) { @end_at_report(step, report, is_new_result) }
+
+  // The report is of an attempt that has been written over.
+  if @leads[id].is_awaited and @leads[id].notice is some(:later_attempts) {
+    @forget_attempt(@leads[id].owner else panic("nothing reports the top log"), @leads[id].path)
+  }
 
   true
 }
@@ -172,7 +179,9 @@ fn Follower.note_mention(
 // A report is never of an attempt from before the last announcement, unless that's the retry
 // itself, which was seen first.
 fn Follower.await_attempt(edit self, id: LeadId) {
-  (some(owner), some(step)) = (@leads[id].owner, @latest_attempt(id)) else return
+  owner = @leads[id].owner else panic("nothing announces the top log")
+  @reach_turn(owner, copy @leads[id].path, @leads[id].announced_line())
+  step = @latest_attempt(id) else return
   if @steps[step].origin is not :noticed or @steps[step].status is not none {
     @forget_attempt(owner, @leads[id].path)
   }

@@ -195,6 +195,9 @@ fn Follower.find_opening(edit self, id: LeadId) -> Opening {
   heir = @uses[real].heir
   if heir != id { fail Notice.same_as(@leads[heir].label) }
 
+  is_own_part = @is_own_part(id, opening)
+  if is_own_part { return opening }
+
   if @is_announced_ahead(id, opening)
       or @is_for_an_added_retry(id, opening)
       or @is_for_a_retry(id, opening)
@@ -377,6 +380,7 @@ fn Follower.begin(edit self, id: LeadId, take opening: Opening) -> StepId {
     last_report,
   }
 
+  @enter_in_agenda(step)
   @has_begun_a_step = true
   if origin is not :afterword { @account.began(label) }
 

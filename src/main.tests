@@ -1953,6 +1953,232 @@ test "a reported step loses no lines, though it's too deep to be read at once" w
   })
 }
 
+// ## Reported steps, read late
+
+// Writes the files all at once, and follows the run that they hold. Returns all that was printed.
+fn read_late(files: [(Str, Str)], options: Str = "") -> Text {
+  for (name, text) in files { append(name, text) }
+  output(start("{exited} --since 2000-01-01T00:00:00Z {options}"), 1)
+}
+
+test "a finished run's steps are judged by their reports" with scenarios {
+  play(() => {
+    shown = read_late([
+      ("calib.log", "reprojection error: 0.21 px\nsaved\n"),
+      ("cam.log", "logging to calib.log\ncalib exited with 0\n"),
+      ("arm.log", "homing\njoint 3 at 41, wanted 90\n"),
+      ("top.log", "logging to cam.log\ncam exited with 0\nlogging to arm.log\n"),
+      ("top.log", "arm.log exited with 4\nFAILED\n"),
+    ])
+
+    expect shown == """
+      · this run is over (--next waits for another)
+      ▶ top.log
+      │ top.log: logging to cam.log
+      │ ▶ cam.log
+      │ │ cam.log: logging to calib.log
+      │ │ ▶ calib.log
+      │ │ │ calib.log: reprojection error: 0.21 px
+      │ │ │ calib.log: saved
+      │ │ cam.log: calib exited with 0
+      │ │ ✔ calib.log passed
+      │ top.log: cam exited with 0
+      │ ✔ cam.log passed
+      │ top.log: logging to arm.log
+      │ ▶ arm.log
+      │ │ arm.log: homing
+      │ │ arm.log: joint 3 at 41, wanted 90
+      │ top.log: arm.log exited with 4
+      │ ✘ arm.log failed (exit 4)
+      │ top.log: FAILED
+      ✘ top.log failed
+
+      Trace:
+      ✘ top.log failed
+      │      1  logging to cam.log
+      │      2  cam exited with 0
+      │ →    3  logging to arm.log
+      │      4  arm.log exited with 4
+      │ !    5  FAILED
+      │ ✘ arm.log failed (exit 4)
+      │ │      1  homing
+      │ │      2  joint 3 at 41, wanted 90
+
+      Likely cause: arm.log:2: joint 3 at 41, wanted 90
+      """
+  })
+}
+
+test "a report may be in any of the patterns, and overturns PASSED" with scenarios {
+  play(() => {
+    files = [
+      ("cam.log", "focusing\nPASSED\n"),
+      ("arm.log", "homing\nPASSED\n"),
+      (
+        "top.log",
+        "log: cam.log\ncam exited with 0\nlog: arm.log\n08:00:07 rc=-11 from arm\nFAILED\n",
+      ),
+    ]
+
+    shown = read_late(files, `-q --exited 'rc={code} from {step}'`)
+    expect shown.contains("""
+      │ ✔ cam.log passed
+      │ ▶ arm.log
+      │ ✔ arm.log passed
+      │ ✘ arm.log failed (exit -11)
+      ✘ top.log failed
+      """)
+    expect shown.ends_with("""
+      │ ✘ arm.log failed (exit -11)
+      │ │      1  homing
+      │ │      2  PASSED
+
+      Likely cause: arm.log failed (exit -11)
+      """)
+  })
+}
+
+test "a report that fits two logs ends neither" with scenarios {
+  play(() => {
+    shown = read_late([
+      ("a/test.log", "ERROR: no torque\n"),
+      ("b/test.log", "error: 1 frame dropped\n"),
+      ("top.log", "log: a/test.log\nlog: b/test.log\ntest exited with 0\nb/test exited with 0\n"),
+      ("top.log", "FAILED\n"),
+    ])
+
+    expect shown.contains("✔ b/test.log passed") and shown.contains("? a/test.log never finished")
+    expect shown.ends_with("Likely cause: a/test.log:1: ERROR: no torque")
+  })
+}
+
+test "attempts that were added to one log divide at a line like its first" with scenarios {
+  retry = each("\nlog: flash.log", ", retrying", "")
+  play(() => {
+    shown = read_late([
+      ("flash.log", "connecting\nERROR: no answer\nconnecting\nERROR: bad checksum\n"),
+      ("top.log", "log: flash.log\nflash exited with 1{retry}\nflash exited with 2\nFAILED\n"),
+    ])
+
+    expect lines_of(shown, "flash.log") == ["connecting", "ERROR: no answer"]
+    expect lines_of(shown, "flash.log #2") == ["connecting", "ERROR: bad checksum"]
+    expect shown.contains("✘ flash.log failed (exit 1)")
+    expect shown.ends_with("""
+      │ ✘ flash.log #2 failed (exit 2)
+      │ │      3  connecting
+      │ │ !    4  ERROR: bad checksum
+
+      Likely cause: flash.log #2:4: ERROR: bad checksum
+      """)
+  })
+}
+
+test "the last attempt on disk gets the last report" with scenarios {
+  play(() => {
+    shown = read_late([
+      ("arm.log", "cycle 2\nERROR: stalled\n"),
+      ("top.log", "log: arm.log\narm exited with 0\nlog: arm.log\narm exited with 1\nFAILED\n"),
+    ])
+
+    expect lines_of(shown, "arm.log #2") == ["cycle 2", "ERROR: stalled"]
+    expect shown.contains("✔ arm.log passed")
+    expect shown.ends_with("Likely cause: arm.log #2:2: ERROR: stalled")
+  })
+}
+
+test "a log that was announced once goes by its last report" with scenarios {
+  code = each(0, 2)
+  play(() => {
+    shown = read_late([
+      ("flash.log", "error: 1 block resent\n"),
+      ("top.log", "log: flash.log\nflash exited with 1\nflash exited with 1\n"),
+      ("top.log", "flash exited with {code}\nFAILED\n"),
+    ])
+
+    expect lines_of(shown, "flash.log #3") == ["error: 1 block resent"]
+    expect shown.ends_with(if code == 0 { "top.log:5: FAILED" } else { "1 block resent" })
+  })
+}
+
+test "a log that two steps report has its last attempt under the later one" with scenarios {
+  (how, gap, end_line) = (each(Reuse.all), each(0s, 1s), each("", "PASSED\n"))
+  play(() => {
+    for (step, code) in [("arm", 0), ("gripper", 1)] {
+      append("top.log", "log: {step}.log\n")
+      append("{step}.log", "log: power.log\n")
+      scenarios.wait(gap)
+      reuse(if code == 0 { :appending } else { how }, "power.log", "measuring\n{step} rail\n")
+      scenarios.wait(gap)
+      append("{step}.log", "power exited with {code}\n{if code == 0 { end_line } else { "" }}")
+      append("top.log", "{step} exited with {code}\n")
+    }
+
+    shown = read_late([("top.log", "FAILED\n")])
+    expect lines_of(shown, "power.log #2") == ["measuring", "gripper rail"]
+    expect lines_of(shown, "power.log").size == if how is :appending { 2 } else { 0 }
+    expect shown.contains("│ ✘ gripper.log failed (exit 1)\n│ │ →    1  log: power.log")
+    expect shown.ends_with(": gripper rail")
+  })
+}
+
+test "a step's report dates its end, for a helper that has only end lines" with scenarios {
+  play(() => {
+    say("top.log", "log: arm.log")
+    say("arm.log", "log: power.log")
+    say("power.log", "PASSED")
+    say("top.log", "arm exited with 0\nlog: gripper.log")
+    say("gripper.log", "log: power.log")
+    rewrite("power.log", "ERROR: 3 V\nFAILED\n")
+    expect read_late([("top.log", "gripper exited with 1\nFAILED\n")]).ends_with(":1: ERROR: 3 V")
+  })
+}
+
+test "a helper's log goes to the last of the reported attempts that announce it" with scenarios {
+  play(() => {
+    shown = read_late([
+      ("arm.log", "homing\nlog: elbow.log\nhoming\nlog: elbow.log\n"),
+      ("elbow.log", "ERROR: stalled\nFAILED\n"),
+      ("top.log", "log: arm.log\narm exited with 1\nlog: arm.log\narm exited with 1\nFAILED\n"),
+    ])
+
+    expect shown.ends_with("Likely cause: elbow.log:1: ERROR: stalled")
+  })
+}
+
+test "a retry that comes between two looks gets just its own lines" with scenarios {
+  (how, second) = (each(Reuse.all), each("try 2\nstalled", "try 1\nslow"))
+  play(() => {
+    process = start(exited)
+    say("top.log", "log: a.log")
+    say("a.log", "try 1\nslow")
+    process.signal(:stop)
+    say("top.log", "a exited with 1\nlog: a.log")
+    reuse(how, "a.log", "{second}\n")
+    process.signal(:cont)
+    pause()
+    _ = cause_after(process, "a exited with 2")
+    expect lines_of(process.stdout(), "a.log") == ["try 1", "slow"]
+    expect lines_of(process.stdout(), "a.log #2").join("\n") == second
+    expect process.stdout().contains("a exited with 1\n│ ✘ a.log failed (exit 1)\n")
+    expect not process.stdout().contains("replaced")
+  })
+}
+
+test "a retry that nobody announces doesn't get the report from before it" with scenarios {
+  play(() => {
+    process = start(exited)
+    say("top.log", "log: a.log")
+    say("a.log", "first")
+    process.signal(:stop)
+    say("top.log", "a exited with 1")
+    rewrite("a.log", "second\n")
+    process.signal(:cont)
+    pause()
+    expect cause_after(process, "a exited with 2") == "a.log #2:1: second"
+    expect process.stdout().contains("✘ a.log failed (exit 1)\n│ ▶ a.log #2")
+  })
+}
+
 // ## Generated runs
 //
 // The top script runs arm and camera side by side, and arm runs motor. Each log starts with lines

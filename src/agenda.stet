@@ -1,0 +1,276 @@
+// The attempts that a run's logs announce and report, as far as they've been written. It reads
+// ahead of the follower, and forgets each attempt once the follower has passed it.
+//
+// Logs are known here by their real paths. If one can't be read, that only hides its attempts.
+import io
+import system { FileTime }
+import ./allowed { Allowed }
+import ./conventions { Announcement, Conventions }
+import ./dating { long_ago }
+import ./dividing { Period, Rivals }
+import ./ledger { FileId, Ledger }
+import ./lines { Line }
+import ./marks { Mark }
+import ./roster { Roster }
+import ./scanning { Position, Scanner }
+
+// One attempt, as its parent's log tells of it. A further report that has no announcement is a turn
+// too, and then both lines are that report's.
+type Turn {
+  line: Int,
+  offset: Size,  // in the parent's log, where that line starts
+  report_line: Int? = none,
+  period: Period,
+  is_reached: Bool = false,
+}
+
+fn Turn.is_announced(self) -> Bool { @report_line != @line }
+
+// One log, as far as it has been read ahead.
+type Preview {
+  parent: Text?,
+  depth: Int,
+  start: Size,  // where the follower will go on
+  scanner: Scanner,
+  mark: Mark = Mark.start(),
+  look: io.Stat? = none,
+  roster: Roster = Roster.new(),
+  reals: Map<Text, Text> = Map(),  // of the paths that it announces
+  is_over: Bool = false,           // it's the top log and has had its end line, or a read failed
+}
+
+pub type Agenda {
+  base: Text?,
+  previews: Map<Text, Preview> = Map(),
+  turns: Map<Text, Map<Text, Deque<Turn>>> = Map(),  // by the log, and then by its parent
+  unvisited: Map<Text, Text> = Map(),                // announced logs to read, and their parents
+}
+
+pub fn Agenda.new(base: Text?) -> Agenda { Agenda { base } }
+
+// Says where the follower starts in a log. What has been read ahead stands if that was expected.
+pub fn Agenda.expect_start(edit self, real: Str, parent: Text?, file: io.File, start: Position) {
+  if @previews.get(real)?.start == start.bytes and @is_intact(real, file) { return }
+
+  @forget(real)
+  depth = if parent is some(above) { (@previews.get(above)?.depth else 0) + 1 } else { 0 }
+  @previews[real] = Preview { parent, depth, start: start.bytes, scanner: Scanner.new(start) }
+}
+
+// Whether the file still holds all that has been read ahead of it.
+fn Agenda.is_intact(self, real: Str, file: io.File) -> Bool {
+  @previews.get(real) is some(preview)
+    and (preview.mark.read_after(file, 0) catch _ { none }) is not none
+}
+
+// Says where the follower has stopped in a log.
+pub fn Agenda.put_down(edit self, real: Str, end: Size) {
+  edit preview = @previews.get(real) else return
+  preview.start = end
+  if preview.mark.size <= end { @forget(real) }
+}
+
+fn Agenda.forget(edit self, real: Str) {
+  preview = @previews.swap_remove(real) else return
+  for _, log in preview.reals { @drop_turns(log, real, _ => true) }
+}
+
+pub fn Agenda.has_read(self, real: Str, line: Int) -> Bool {
+  @previews.get(real) is some(preview) and preview.scanner.position().lines >= line
+}
+
+// Takes in what has been added to the log.
+pub fn Agenda.read_on(edit self, real: Str, file: io.File, rules: Conventions) {
+  look = file.stat()
+  edit preview = @previews.get(real) else return
+  last_write = replace(edit preview.look, look)?.modified else long_ago
+  if preview.is_over or look.size <= preview.scanner.position().bytes { return }
+  if preview.mark.read_after(file, 0) is none { return }
+
+  // What's new is no older than the last look, and the last line has the log's own time.
+  since = max(last_write, FileId.of(file).birth(look.modified) else long_ago)
+  ended = Period { since, reported_by: look.modified }
+  preview.mark = Mark.at(file, look.size) else return
+  var scanner = copy preview.scanner, offset = scanner.position().bytes
+  scanner.read_to(file, look.size, (line, after) => {
+    began = if after.bytes == look.size { look.modified } else { since }
+    turn = Turn { line: line.number, offset, period: Period { since: began, reported_by: none } }
+    @add(real, line, turn, ended, rules)
+    offset = after.bytes
+  }) catch _ {
+    @previews[real].is_over = true
+  }
+
+  @previews[real].scanner = scanner
+}
+
+// `turn` is for anything that the line announces, and `ended` for anything that it reports.
+fn Agenda.add(edit self, real: Str, line: Line, turn: Turn, ended: Period, rules: Conventions) {
+  edit preview = @previews[real]
+  if preview.is_over { return }
+  preview.is_over = preview.parent is none and rules.verdict(line) is not none
+
+  var mentions = rules.mentions(line.text)
+  folder = @base else allowed.folder_of(real)
+  if rules.exit_in(line.text) is some(exit) and preview.roster.report_of(exit) is some(report) {
+    preview.roster.note_report(report)
+    mentions = report.mentions(line, folder, rules)
+    if preview.reals.get(report.path) is some(log) {
+      edit queue = @turns.get_or_insert(log, Map()).get_or_insert(real, Deque())
+      if report.is_repeat or queue.is_empty() { queue.push_back(Turn { ..turn, period: ended }) }
+      edit last = queue[queue.size - 1]
+      (last.report_line, last.period.reported_by) = (line.number, ended.reported_by)
+      @unvisited[log] = real
+    }
+  }
+
+  if mentions.is_empty() { return }
+
+  announcement = Announcement.of(line)
+  for mention in mentions {
+    path = allowed.from_folder(folder, mention.path)
+    if not @previews[real].roster.note_mention(path, mention, announcement, rules) { continue }
+
+    log = copy @previews[real].reals.get(path)
+      else (allowed.resolve(path).real catch _ { continue })
+    if @is_at_or_above(log, real) { continue }
+
+    @previews[real].reals[path] = log
+    @turns.get_or_insert(log, Map()).get_or_insert(real, Deque()).push_back(turn)
+    @unvisited[log] = real
+  }
+}
+
+fn Agenda.is_at_or_above(self, log: Str, real: Str) -> Bool {
+  var at = real
+  for _ in (@previews.get(log)?.depth else return false)..@previews[real].depth {
+    at = (@previews.get(at) else return false).parent else return false
+  }
+
+  at == log
+}
+
+// Has the next visit look at every log that's announced ahead. Forgets those that have no turn
+// left, unless they're being read.
+pub fn Agenda.revisit(edit self, being_read: Set<Text>) {
+  for real in @previews.keys() {
+    if not (being_read.has(real) or @turns.has(real)) { @forget(real) }
+  }
+
+  for log, parents in @turns {
+    for parent, queue in parents {
+      if queue.last()?.is_reached == false { @unvisited[log] = parent }
+    }
+  }
+}
+
+// Reads the logs that are announced ahead, but nothing that's from before `floor`.
+pub fn Agenda.visit(
+  edit self,
+  places: Allowed,
+  edit files: Ledger,
+  floor: FileTime,
+  output: io.Stat?,
+  rules: Conventions,
+) {
+  while not @unvisited.is_empty() {
+    log = copy @unvisited.key_at(@unvisited.size - 1)
+    parent = @unvisited.swap_remove(log)
+    if not @turns.has(log) { continue }
+
+    look = (allowed.look(log) catch _ { none }) else continue
+    if look.kind is not :file or look.modified < floor or @previews.get(log)?.look == look {
+      continue
+    }
+
+    if output is some(own) and own.is_same_file(look) { continue }
+
+    file = places.open(log) catch _ { continue }
+    start = (start_of_news(log, file, places, edit files, floor) catch _ { none }) else continue
+    @expect_start(log, parent, file, start)
+    @read_on(log, file, rules) catch _ {}
+  }
+}
+
+// Returns where the follower would start in the file, or none if it's in use or unsettled.
+fn start_of_news(
+  real: Str,
+  file: io.File,
+  places: Allowed,
+  edit files: Ledger,
+  floor: FileTime,
+) -> Position? {
+  id = FileId.of(file)
+  if files.readers.has(id) { return none }
+
+  files.note_write(id, file)
+  var bookmark = copy files.bookmarks.get(id) else return Position {}
+  if bookmark.past is :unread(written) and written >= floor { return Position {} }
+
+  match bookmark.change(file, () => places.has_writer(real), copy files.writes.get(id)) {
+    :rewritten => Position {}
+    :grown => Position { bytes: bookmark.mark.size, lines: bookmark.lines(file) }
+    :same | :unclear => none
+  }
+}
+
+// The follower has come to this line of `parent`, which announces an attempt at the path.
+pub fn Agenda.reach(edit self, parent: Str, path: Str, line: Int) {
+  log = copy @log_at(parent, path) else return
+  @drop_turns(log, parent, turn => turn.is_over_at(line))
+  edit queue = (@turns.get(log) else return).get(parent) else return
+  if queue[0].line == line { queue[0].is_reached = true }
+}
+
+// The follower is done with this line of `parent`, which reports the path.
+pub fn Agenda.pass(edit self, parent: Str, path: Str, line: Int) {
+  log = copy @log_at(parent, path) else return
+  @drop_turns(log, parent, turn => turn.is_over_at(line))
+}
+
+fn Turn.is_over_at(self, line: Int) -> Bool { @line < line or @report_line == line }
+
+fn Agenda.log_at(self, parent: Str, path: Str) -> read Text? {
+  (try @previews.get(parent)).reals.get(path)
+}
+
+// Drops turns from the front, for as long as they pass the test.
+fn Agenda.drop_turns(edit self, log: Str, parent: Str, test: fn(Turn) -> Bool) {
+  edit parents = @turns.get(log) else return
+  edit queue = parents.get(parent) else return
+  while queue.first() is some(turn) and test(turn) { _ = queue.pop_front() }
+
+  if queue.is_empty() { _ = parents.swap_remove(parent) }
+  if parents.is_empty() { _ = @turns.swap_remove(log) }
+}
+
+// Returns what's known of the attempt that the follower is at, among those that `parent` has at the
+// path.
+pub fn Agenda.current(self, parent: Str, path: Str) -> Period? {
+  turn = try (try (try @turns.get(try @log_at(parent, path))).get(parent)).first()
+  if turn.is_current() { turn.period } else { none }
+}
+
+fn Turn.is_current(self) -> Bool { @is_reached or not @is_announced() }
+
+// Counts the log's attempts that are still to come. The step that asks is in the log `parent`, and
+// ends at `parent_end` if another attempt was added after it.
+pub fn Agenda.add_rivals(self, log: Str, parent: Str, parent_end: Size?, edit rivals: Rivals) {
+  for other, queue in @turns.get(log) else return {
+    is_own = other == parent
+    for index, turn in queue {
+      if turn.is_reached or (is_own and index == 0 and turn.is_current()) { continue }
+
+      rivals.add(
+        turn.period,
+        if not is_own {
+          :other_step
+        } else if parent_end is some(end) and turn.offset >= end {
+          :retry_of_step
+        } else {
+          :same_step
+        },
+      )
+    }
+  }
+}

@@ -1,0 +1,145 @@
+// Keeping a reported attempt to its own part of a log. A follower that's behind finds the lines of
+// later attempts there before it has read their announcements.
+part of follower
+
+// Returns true if reports show that the opening starts at this lead's attempt, and fails if they
+// show that it doesn't.
+fn Follower.is_own_part(edit self, id: LeadId, opening: Opening) -> Bool {
+  if @settings.conventions.exited.is_empty() { return false }
+
+  (start, look) = (opening.tail.mark.size, opening.look)
+  if start == 0 and @is_rewritten_after_report(id, look) { fail Notice.later_attempts }
+
+  demand = @demand(id, opening.real, opening.file_id, look) else return false
+  edit cuts = @cuts.get_or_insert(opening.real, Cuts.new(start))
+  cuts.update(opening.tail.file, start, look.size, @settings.conventions)
+  stop = cuts.stop(demand, start, has_lines: false)
+  if stop == start { fail Notice.later_attempts }
+
+  stop is not none
+}
+
+// Returns the look cut down to the step's part of its log, or none if that's best left unread.
+fn Follower.own_part(edit self, id: StepId, look: io.Stat) -> io.Stat? {
+  if @settings.conventions.exited.is_empty() { return look }
+
+  (lead, seen) = (@steps[id].lead, @tail(id).bookmark())
+  start = seen.mark.size
+
+  // A retry may have written the very same bytes, and reading them would hide that.
+  if look.size == start and look.modified != seen.modified and @has_report_coming(lead) {
+    return none
+  }
+
+  if look.size <= start { return look }
+
+  @steps[id].limit = none
+  demand = @demand(lead, copy @steps[id].real, @steps[id].file, look) else return look
+  edit step = @steps[id]
+  :reading(tail) = step.state else panic("the step has ended")
+  edit cuts = @cuts.get_or_insert(step.real, Cuts.new(start))
+  cuts.update(tail.file, start, look.size, @settings.conventions)
+  step.limit = cuts.stop(demand, start, has_lines: start > 0)
+  io.Stat { ..look, size: step.limit else look.size }
+}
+
+// Returns what the later attempts at the lead's log take of it, if anything. The look has to be
+// from before this call, so that all the attempts that it shows have been announced.
+fn Follower.demand(edit self, id: LeadId, real: Str, file: FileId, look: io.Stat) -> Demand? {
+  owner = try @leads[id].owner
+  @update_agenda(id, look.modified)
+  var rivals = Rivals.new(@period_of(id, owner), look.modified, file.birth(look.modified))
+  @agenda.add_rivals(real, @steps[owner].real, @steps[owner].limit, edit rivals)
+  found = rivals.demand(() => @allowed.has_writer(real) == true)
+  if found is none { _ = @cuts.swap_remove(real) }
+
+  found
+}
+
+// An attempt with no report of its own is over by the last line of a step that has one.
+fn Follower.period_of(edit self, id: LeadId, owner: StepId) -> Period {
+  own = @agenda.current(@steps[owner].real, @leads[id].path)
+    else Period { since: long_ago, reported_by: none }
+  if own.reported_by is not none or not @has_report_coming(@steps[owner].lead) { return own }
+
+  :reading(tail) = @steps[owner].state else return own
+  Period { ..own, reported_by: tail.bookmark().modified }
+}
+
+// Whether the lead's attempt has been reported, though the follower has yet to act on that.
+fn Follower.has_report_coming(edit self, id: LeadId) -> Bool {
+  if @settings.conventions.exited.is_empty() { return false }
+  if @leads[id].report is not none { return true }
+
+  owner = @leads[id].owner else return false
+  @read_agenda(owner)
+  @agenda.current(@steps[owner].real, @leads[id].path)?.reported_by is not none
+}
+
+// A log that's started again while its attempt's report is unread has most likely been retried. The
+// report is only about the new contents if they're surely older than it, or its step is over.
+fn Follower.is_rewritten_after_report(edit self, id: LeadId, look: io.Stat) -> Bool {
+  if @leads[id].is_awaited or not (@has_unjudged_lines(id) and @has_report_coming(id)) {
+    return false
+  }
+
+  owner = @steps[@leads[id].owner else panic("nothing reports the top log")]
+  is_older =
+    look.modified < owner.caught_up or (owner.ended_by is some(end) and look.modified <= end)
+  @leads[id].report is none or not is_older
+}
+
+fn Follower.has_unjudged_lines(self, id: LeadId) -> Bool {
+  @latest_attempt(id) is some(step)
+    and @steps[step].status is none
+    and @steps[step].excerpt.key_line() is not none
+}
+
+// Brings the agenda up to this time. All of the logs are read once in a round, and after that only
+// those above the lead.
+fn Follower.update_agenda(edit self, id: LeadId, time: FileTime) {
+  if time >= @agenda_as_of and @agenda_round < @rounds {
+    (@agenda_as_of, @agenda_round) = (dating.surely_past(), @rounds)
+    readers = @leads.keys().filter_map(lead => @reader(lead))
+    for step in readers { @read_agenda(step) }
+    @agenda.revisit(Set.of(readers.map(step => copy @steps[step].real)))
+  } else if time >= @agenda_as_of {
+    var above = @leads[id].owner
+    while above is some(step) {
+      @read_agenda(step)
+      above = @leads[@steps[step].lead].owner
+    }
+  }
+
+  if @lookout?.restart is none and @leads[top].steps.last() is some(run) {
+    floor = @steps[run].times.floor
+    @agenda.visit(@allowed, edit @ledger, floor, @output, @settings.conventions)
+  }
+}
+
+fn Follower.read_agenda(edit self, id: StepId) {
+  :reading(tail) = @steps[id].state else return
+  @agenda.read_on(@steps[id].real, tail.file, @settings.conventions) catch _ {}
+}
+
+// The follower may have read further in the step's log than the agenda has.
+fn Follower.read_agenda_to(edit self, id: StepId, line: Int) {
+  if not @agenda.has_read(@steps[id].real, line) { @read_agenda(id) }
+}
+
+// The follower has come to the announcement of an attempt at the path.
+fn Follower.reach_turn(edit self, owner: StepId, path: Str, line: Int) {
+  if @settings.conventions.exited.is_empty() { return }
+
+  @read_agenda_to(owner, line)
+  @agenda.reach(@steps[owner].real, path, line)
+}
+
+fn Follower.enter_in_agenda(edit self, id: StepId) {
+  if @settings.conventions.exited.is_empty() { return }
+
+  step = @steps[id]
+  :reading(tail) = step.state else return
+  parent = @leads[step.lead].owner.map(owner => copy @steps[owner].real)
+  @agenda.expect_start(step.real, parent, tail.file, tail.position())
+}
