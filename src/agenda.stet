@@ -22,6 +22,7 @@ type Turn {
   report_line: Int? = none,
   period: Period,
   is_reached: Bool = false,
+  may_be_circular: Bool = false,  // then it only counts once it's reported
 }
 
 fn Turn.is_announced(self) -> Bool { @report_line != @line }
@@ -133,15 +134,16 @@ fn Agenda.add(edit self, real: Str, line: Line, turn: Turn, ended: Period, rules
 
     log = copy @previews[real].reals.get(path)
       else (allowed.resolve(path).real catch _ { continue })
-    if @is_at_or_above(log, real) { continue }
+    if log == real { continue }
 
+    own = Turn { ..turn, may_be_circular: @is_above(log, real) }
     @previews[real].reals[path] = log
-    @turns.get_or_insert(log, Map()).get_or_insert(real, Deque()).push_back(turn)
+    @turns.get_or_insert(log, Map()).get_or_insert(real, Deque()).push_back(own)
     @unvisited[log] = real
   }
 }
 
-fn Agenda.is_at_or_above(self, log: Str, real: Str) -> Bool {
+fn Agenda.is_above(self, log: Str, real: Str) -> Bool {
   var at = real
   for _ in (@previews.get(log)?.depth else return false)..@previews[real].depth {
     at = (@previews.get(at) else return false).parent else return false
@@ -162,6 +164,12 @@ pub fn Agenda.revisit(edit self, being_read: Set<Text>) {
       if queue.last()?.is_reached == false { @unvisited[log] = parent }
     }
   }
+}
+
+// The same for a log whose announcement the follower has passed, but which it hasn't begun on.
+pub fn Agenda.look_for(edit self, parent: Str, path: Str) {
+  log = copy @log_at(parent, path) else return
+  @unvisited[log] = parent
 }
 
 // Reads the logs that are announced ahead, but nothing that's from before `floor`.
@@ -260,6 +268,7 @@ pub fn Agenda.add_rivals(self, log: Str, parent: Str, parent_end: Size?, edit ri
     is_own = other == parent
     for index, turn in queue {
       if turn.is_reached or (is_own and index == 0 and turn.is_current()) { continue }
+      if turn.may_be_circular and turn.report_line is none { continue }
 
       rivals.add(
         turn.period,

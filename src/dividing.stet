@@ -16,7 +16,9 @@ pub data Period {
   reported_by: FileTime?,  // none if no report has been written
 }
 
-fn Period.was_over_before(self, time: FileTime) -> Bool { @reported_by is some(end) and end < time }
+pub fn Period.was_over_before(self, time: FileTime) -> Bool {
+  @reported_by is some(end) and end < time
+}
 
 // Where a later attempt is announced, as seen from the one at hand.
 pub type Kinship =
@@ -28,8 +30,9 @@ pub type Kinship =
 pub type Rivals {
   own: Period,
   written: FileTime,
-  pub readonly finished: Size = 0,
-  pub readonly unreported: Size = 0,
+  finished: Size = 0,
+  unreported: Size = 0,
+  outlasted: Size = 0,  // these didn't write the last part, so they only count if another did
   may_precede_a_report: Bool,
   is_made_afterward: Bool,  // the file is newer than the report of the attempt at hand
 }
@@ -48,14 +51,14 @@ pub fn Rivals.add(edit self, later: Period, kinship: Kinship) {
   if later.since > @written and @own.since <= @written { return }
 
   is_own_over = @own.was_over_before(@written)
-  if later.was_over_before(@written) and kinship is :other_step and not is_own_over { return }
-
-  if later.reported_by is some(end) {
+  if later.was_over_before(@written) and kinship is :other_step and not is_own_over {
+    @outlasted += 1
+  } else if later.reported_by is some(end) {
     @finished += 1
     if end >= @written { @may_precede_a_report = true }
   } else if kinship is :retry_of_step {
     @finished += 1
-  } else if kinship is :same_step or is_own_over {
+  } else if kinship is :same_step or @own.reported_by is not none {
     @unreported += 1
   }
 }
@@ -67,10 +70,12 @@ pub data Demand { sure: Size, doubtful: Size, takes_all: Bool = false }
 pub fn Rivals.demand(self, has_writer: fn() -> Bool) -> Demand? {
   if @finished == 0 and (@unreported == 0 or @own.reported_by is none) { return none }
 
-  if @unreported == 0 or not @may_precede_a_report or has_writer() {
-    Demand { sure: @finished + @unreported, doubtful: 0, takes_all: @is_made_afterward }
-  } else {
-    Demand { sure: @finished, doubtful: @unreported, takes_all: @is_made_afterward }
+  is_sure = @unreported == 0 or not @may_precede_a_report or has_writer()
+  (sure, doubtful) = if is_sure { (@finished + @unreported, 0) } else { (@finished, @unreported) }
+  Demand {
+    sure: if sure > 0 { sure + @outlasted } else { 0 },
+    doubtful,
+    takes_all: @is_made_afterward,
   }
 }
 

@@ -64,6 +64,6 @@ test "an attempt with no report is only sure of a part if the log was written af
   expect demand(9, 0, none, each(Kinship.all)) == "yes"
   expect demand(10, 0, none, :same_step) == "perhaps"
   expect demand(10, 0, none, :same_step, has_writer: true) == "yes"
-  expect demand(10, 0, none, :other_step) == "no"
+  expect demand(10, 0, none, :other_step) == "perhaps"
   expect demand(none, 0, none, :same_step) == "no"
 }

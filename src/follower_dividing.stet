@@ -39,8 +39,18 @@ fn Follower.own_part(edit self, id: StepId, look: io.Stat) -> io.Stat? {
   :reading(tail) = step.state else panic("the step has ended")
   edit cuts = @cuts.get_or_insert(step.real, Cuts.new(start))
   cuts.update(tail.file, start, look.size, @settings.conventions)
-  step.limit = cuts.stop(demand, start, has_lines: start > 0)
+  has_lines = step.excerpt.key_line() is not none or tail.unfinished_line() is not none
+  step.limit = cuts.stop(demand, start, has_lines)
   io.Stat { ..look, size: step.limit else look.size }
+}
+
+// Whether a later attempt has emptied the log since this look. Until the step has read something,
+// its mark can't show that.
+fn Follower.was_taken_over(edit self, id: StepId, look: io.Stat) -> Bool {
+  if @settings.conventions.exited.is_empty() or @tail(id).mark.size > 0 { return false }
+
+  now = @tail(id).file.stat()
+  now != look and now.size > 0 and @own_part(id, now)?.size == 0
 }
 
 // Returns what the later attempts at the lead's log take of it, if anything. The look has to be
@@ -48,7 +58,14 @@ fn Follower.own_part(edit self, id: StepId, look: io.Stat) -> io.Stat? {
 fn Follower.demand(edit self, id: LeadId, real: Str, file: FileId, look: io.Stat) -> Demand? {
   owner = try @leads[id].owner
   @update_agenda(id, look.modified)
-  var rivals = Rivals.new(@period_of(id, owner), look.modified, file.birth(look.modified))
+  own = @period_of(id, owner)
+  var rivals = Rivals.new(own, look.modified, file.birth(look.modified))
+
+  // The agenda can't see what a retry announces while the last attempt's lines are being taken in.
+  if own.was_over_before(look.modified) and @is_above(id, step => @is_written_over(step)) {
+    rivals.add(Period { since: long_ago, reported_by: none }, :retry_of_step)
+  }
+
   @agenda.add_rivals(real, @steps[owner].real, @steps[owner].limit, edit rivals)
   found = rivals.demand(() => @allowed.has_writer(real) == true)
   if found is none { _ = @cuts.swap_remove(real) }
@@ -56,10 +73,18 @@ fn Follower.demand(edit self, id: LeadId, real: Str, file: FileId, look: io.Stat
   found
 }
 
+fn Follower.is_written_over(self, step: Step) -> Bool {
+  :reading(tail) = step.state else return false
+  (tail.mark.read_after(tail.file, 0) catch _ { return false }) is none
+    or (@look_now(step.lead) is some(other) and not step.file.matches(other))
+}
+
 // An attempt with no report of its own is over by the last line of a step that has one.
 fn Follower.period_of(edit self, id: LeadId, owner: StepId) -> Period {
+  // After its report, a lead yields to any attempt that has been announced.
+  is_over = @last_report(id) is not none and @leads[id].report is none
   own = @agenda.current(@steps[owner].real, @leads[id].path)
-    else Period { since: long_ago, reported_by: none }
+    else Period { since: long_ago, reported_by: if is_over { long_ago } else { none } }
   if own.reported_by is not none or not @has_report_coming(@steps[owner].lead) { return own }
 
   :reading(tail) = @steps[owner].state else return own
@@ -95,13 +120,22 @@ fn Follower.has_unjudged_lines(self, id: LeadId) -> Bool {
     and @steps[step].excerpt.key_line() is not none
 }
 
-// Brings the agenda up to this time. All of the logs are read once in a round, and after that only
-// those above the lead.
+// Brings the agenda up to this time. All of the logs are read once in a round, and again for a
+// reported attempt, since any step may have come after it. Otherwise only those above the lead are.
 fn Follower.update_agenda(edit self, id: LeadId, time: FileTime) {
-  if time >= @agenda_as_of and @agenda_round < @rounds {
+  // No reading would catch up with a time in the future.
+  is_recent = @agenda_as_of <= time <= FileTime.of(Clock.now())
+  if (time >= @agenda_as_of and @agenda_round < @rounds)
+      or (is_recent and (@last_report(id) is not none or @has_report_coming(id))) {
     (@agenda_as_of, @agenda_round) = (dating.surely_past(), @rounds)
     readers = @leads.keys().filter_map(lead => @reader(lead))
     for step in readers { @read_agenda(step) }
+    for _, lead in @leads {
+      if lead.is_awaited and lead.owner is some(owner) {
+        @agenda.look_for(@steps[owner].real, lead.path)
+      }
+    }
+
     @agenda.revisit(Set.of(readers.map(step => copy @steps[step].real)))
   } else if time >= @agenda_as_of {
     var above = @leads[id].owner

@@ -21,6 +21,7 @@ fn Follower.read_to_end(edit self, id: StepId) {
   conventions = @settings.conventions
   while tasks.yield_now() {
     fetched = @tail(id).fetch(part)
+    if @was_taken_over(id, look) { return }
     if @ending_by_next_run(id, fetched) is some(ending) { return @cut_short(id, ending) }
 
     progress = @tail(id).take_in(fetched, part, conventions)

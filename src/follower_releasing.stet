@@ -44,18 +44,35 @@ fn Follower.free_files_for(edit self, id: LeadId) -> Bool {
     if not (@steps[step].is_done() or @is_below_an_end(other)) { continue }
     if @is_above(id, above => above.lead == other) { continue }
 
-    // Ending this one would follow a mention, and so could come back here for another lead.
-    last_words = @tail(step).unfinished_line()?.text else ""
-    if not @settings.conventions.mentions(last_words).is_empty() { continue }
-    if @settings.conventions.exit_in(last_words) is not none { continue }
-
-    if @allowed.has_writer(@steps[step].real) != true {
+    if @ends_quietly(step) and @allowed.has_writer(@steps[step].real) != true {
       @cut_short(step, :unfinished)
       has_freed = true
     }
   }
 
   has_freed
+}
+
+// The late lines of a reported step give way to an attempt that another step announces there.
+// Returns true if they did.
+fn Follower.free_log_for(edit self, id: LeadId, notice: Notice) -> Bool {
+  if @settings.conventions.exited.is_empty() { return false }
+  if not @leads[id].is_awaited or @leads[id].only_refers { return false }
+
+  step = @reader_in(notice) else return false
+  if not (@steps[step].label.is_afterword and @steps[step].last_report is not none) { return false }
+  if not @ends_quietly(step) { return false }
+
+  @cut_short(step, :unfinished)
+  true
+}
+
+// If not, ending the step would follow a mention or a report, and so could come back for another
+// lead.
+fn Follower.ends_quietly(self, id: StepId) -> Bool {
+  last_words = @tail(id).unfinished_line()?.text else ""
+  @settings.conventions.mentions(last_words).is_empty()
+    and @settings.conventions.exit_in(last_words) is none
 }
 
 // While its owner runs, any other lead is kept in case of a retry that isn't announced.

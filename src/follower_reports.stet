@@ -101,7 +101,7 @@ fn Follower.judge(edit self, id: LeadId, report: Report) {
   (lead.report, lead.is_awaited, lead.active_at) = (none, false, Clock.monotonic())
 
   // The lines stay with the step that's reading them, which ends once they stop.
-  if @other_reader(id) is some(other) {
+  if @latest_attempt(id) is none and @reader_in(@leads[id].notice) is some(other) {
     @steps[other].status = report.status
     if report.status is :success { return }
   }
@@ -122,11 +122,9 @@ fn Follower.judge(edit self, id: LeadId, report: Report) {
   }
 }
 
-// Returns the step that was already following the log when this lead announced it.
-fn Follower.other_reader(self, id: LeadId) -> StepId? {
-  some(:same_as(label)) = @leads[id].notice else return none
-  if @latest_attempt(id) is not none { return none }
-
+// Returns the step that the notice says is already following a log, if it still is.
+fn Follower.reader_in(self, notice: Notice?) -> StepId? {
+  some(:same_as(label)) = notice else return none
   for other, _ in @leads {
     if @reader(other) is some(step) and @steps[step].label == label { return step }
   }

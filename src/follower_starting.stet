@@ -54,6 +54,7 @@ fn Follower.try_one_step(edit self, id: LeadId) -> StepId? {
     }
 
     if notice is :unreadable(:too_many) and @free_files_for(id) { return @try_one_step(id) }
+    if notice is :same_as(_) and @free_log_for(id, notice) { return @try_one_step(id) }
 
     // What was said of the path stands, whatever the next run has done to it.
     if @leads[id].notice is not none and id != top and @has_next_run() { return none }

@@ -5,6 +5,7 @@ import system
 import extra/tui
 import server/scenarios { CommandResult, HostProcess, run_command }
 import ./expected
+import ./reporting_rig { ReportingRig, Ways }
 import ./rig { Habits, Rig }
 import ./scene {
   Reuse, append, lines_of, link, open_files, output, pause, reuse, rewrite, say, start, trace_of,
@@ -2179,6 +2180,20 @@ test "a retry that nobody announces doesn't get the report from before it" with 
   })
 }
 
+test "a reported step's late lines give way to another step's attempt at its log" with scenarios {
+  play(() => {
+    process = start("{exited} --grace 10s")
+    say("top.log", "log: power.log")
+    say("power.log", "measuring")
+    say("top.log", "power exited with 0\nlog: arm.log")
+    say("power.log", "switching off")
+    say("arm.log", "log: power.log")
+    say("power.log", "measuring\n3 V")
+    say("arm.log", "power exited with 1")
+    expect cause_after(process, "arm exited with 1") == "power.log #2:4: 3 V"
+  })
+}
+
 // ## Generated runs
 //
 // The top script runs arm and camera side by side, and arm runs motor. Each log starts with lines
@@ -2761,4 +2776,117 @@ fn expect_announced_logs_in_full(rig: Rig, shown: Str) {
       expect own == written.first_items(own.size)
     }
   }
+}
+
+// ## Generated runs with reports
+
+// In a tie, several writes have the same file time.
+type Lateness = on_time | held_up | held_up_in_ties | afterward
+
+// Returns the rig, and all that the follower printed.
+fn run_reported(seed: u64, ways: Ways, lateness: Lateness) -> (ReportingRig, Text) {
+  var played: (ReportingRig, Text)? = none
+  play(() => {
+    var dice = random.new(~seed)
+    options = "{exited} --since 2000-01-01T00:00:00Z"
+    process = start(options)
+    open_before = open_files()
+    if lateness is :afterward { process.signal(:kill) }
+
+    rig = reporting_rig.play_run(seed, ways, () => {
+      if lateness is :held_up | :held_up_in_ties and dice.below(4) == 0 {
+        process.signal(if dice.below(2) == 0 { :stop } else { :cont })
+      }
+
+      scenarios.wait(match lateness {
+        :on_time => 300ms
+        :held_up => [11ms, 17ms][dice.below(2)]  // File times tick every 10 ms.
+        :held_up_in_ties | :afterward => [0ms, 1ms, 7ms][dice.below(3)]
+      })
+
+      // The top log is open twice, and the rig is never more than three steps deep.
+      if lateness is :on_time { expect open_files() <= open_before + 2 + 3 }
+    })
+
+    process.signal(:cont)
+    played = (rig, output(if lateness is :afterward { start(options) } else { process }, 1))
+  })
+
+  played else panic("the run was played")
+}
+
+// Returns the lines that were shown under each label but the top log's, and how it ended at the
+// last.
+fn attempts_shown(shown: Str) -> Map<Text, (List<Text>, Text)> {
+  var found = Map<Text, (List<Text>, Text)>()
+  for row in shown.cut_text("\nTrace:\n").0.replace("│ ", "").lines() {
+    if row.cut_text(": ") is (label, some(text)) {
+      found.get_or_insert(label, ([], "")).0.push(text)
+    } else if row.strip_prefix("✔ ") is some(rest) {
+      found.get_or_insert(rest.trim_suffix(" passed"), ([], "")).1 = "passed"
+    } else if row.strip_prefix("✘ ")?.cut_text(" failed") is some((label, some(status))) {
+      found.get_or_insert(label, ([], "")).1 = "failed{status}"
+    }
+  }
+
+  _ = found.swap_remove("top.log")
+  found
+}
+
+// Whether each attempt can still be read, along with the lines that lead to it.
+fn kept_attempts(rig: ReportingRig, lateness: Lateness) -> List<Bool> {
+  var kept: List<Bool> = [true]
+  for each in rig.tries[1..] {
+    kept.push(lateness is :on_time or (kept[each.parent else 0] and not each.is_overwritten))
+  }
+
+  kept
+}
+
+test "each reported attempt has its own lines and status, if they can still be read" (
+  seed: u64,
+  ways: Ways,
+) with scenarios {
+  lateness = each(Lateness.on_time, Lateness.held_up, Lateness.afterward)
+
+  // Until its report is written, a swapped role can't be told from a circular mention.
+  swaps_roles = ways.swaps_roles and lateness is not :held_up
+  (rig, shown) = run_reported(seed, Ways { ..ways, swaps_roles }, lateness)
+  (attempts, kept) = (attempts_shown(shown).values(), kept_attempts(rig, lateness))
+  var in_doubt = Set<Size>()
+  for at in 1..rig.tries.size {
+    // If an earlier attempt's report was written over unread, that attempt may still seem to run.
+    may_follow_a_lost_report = lateness is :held_up
+      and rig.tries[..at].any(
+        earlier => earlier.log == rig.tries[at].log
+          and rig.tries[earlier.parent else 0].is_overwritten
+      )
+
+    if may_follow_a_lost_report or in_doubt.has(rig.tries[at].parent else 0) {
+      in_doubt.add(at)
+    } else if kept[at] {
+      expect attempts.has((rig.tries[at].lines, rig.tries[at].result()))
+    }
+  }
+
+  if in_doubt.is_empty() and (not ways.shares_paths or kept.all(is_kept => is_kept)) {
+    expect shown.ends_with(rig.cause())
+  }
+}
+
+test "even in ties, no reported line is lost or repeated, and no step that passed is blamed" (
+  seed: u64,
+  ways: Ways,
+) with scenarios {
+  (rig, shown) = run_reported(seed, Ways { ..ways, shares_paths: false }, :held_up_in_ties)
+  texts = attempts_shown(shown).values().flat_map(attempt => copy attempt.0)
+  kept = kept_attempts(rig, :held_up_in_ties)
+  for at in 1..rig.tries.size {
+    lines = rig.tries[at].lines
+    own = texts.filter(text => lines.has(text))
+    expect if kept[at] { own.sorted() == lines.sorted() } else { own.size <= lines.size }
+  }
+
+  logs = expected.summary_of(shown).cut(':').0
+  expect logs == rig.chain().map(at => "{rig.tries[at].log}.log").join(" ")
 }
