@@ -5,4 +5,8 @@ limits src/main.stet
   // A path has to be resolved from / to learn where it leads. src/allowed.stet keeps what's opened
   // inside the allowed folders.
   may read anything
+
+  // The user names the command, and only src/job.stet starts it.
+  may run anything
+  only src/job may use programs
   only src/allowed may use system.any_path

@@ -30,9 +30,11 @@ import ./skipping { Skipping }
 import ./steps { Ending, Fate, Label }
 import ./survey { Survey }
 import ./tail { Tail }
+import ./top_log { TopLog }
 
 part follower_joining, follower_mentions, follower_starting, follower_reading, follower_releasing
 part follower_retrying, follower_sharing, follower_next_run, follower_reports, follower_dividing
+part follower_command
 
 pub data Settings {
   top: Text,         // an absolute path
@@ -145,7 +147,8 @@ pub type Follower {
   leads: Map<LeadId, Lead> = Map(),
   steps: Map<StepId, Step> = Map(),
   ledger: Ledger = Ledger.new(),
-  uses: Map<Text, PathUse> = Map(),     // by real path
+  uses: Map<Text, PathUse> = Map(),  // by real path
+  command: Commanded? = none,
   skipping: Skipping? = none,           // until the run to follow has begun
   lookout: Lookout? = none,             // on the top log, once it has a step
   lookahead: Lookahead = Lookahead {},  // through this run
@@ -250,9 +253,7 @@ pub fn Follower.round(edit self) -> Bool {
   if is_past_late_lines and not @has_begun_a_step { @close(top) }
 
   @is_over = @top_ended_at is not none and @leads[top].steps.is_empty()
-  if @leads[top].notice is some(notice) and is_fatal(notice) {
-    fail Refused { label: @leads[top].label, notice }
-  }
+  if not @is_command_running() { @refuse_if_fatal() }
 
   is_surveying = @top_ended_at is none and not @survey.is_done()
   if is_surveying {
@@ -311,7 +312,7 @@ fn Follower.look_at(edit self, id: LeadId) -> Bool {
     // This comes first, so that the old file's last lines are read.
     is_replaced = @is_replaced(step)
     if is_replaced { @drain_before_retry(step) } else { @drain(step) }
-    if is_replaced and @reader(id) == step {
+    if is_replaced and @reader(id) == step and not @start_top_again(step) {
       @cut_short(step, if @has_next_run() { :unfinished } else { :replaced })
     }
   }
@@ -330,6 +331,12 @@ fn Follower.reader(self, id: LeadId) -> StepId? {
   if @steps[step].state is :reading(_) { step } else { none }
 }
 
+fn Follower.refuse_if_fatal(self) {
+  if @leads[top].notice is some(notice) and is_fatal(notice) {
+    fail Refused { label: @leads[top].label, notice }
+  }
+}
+
 fn is_fatal(notice: Notice) -> Bool {
   notice is :outside | :not_a_file | :own_output | :unreadable(_)
 }
@@ -341,6 +348,7 @@ fn Follower.give_notice(edit self, id: LeadId, notice: Notice) {
 
   lead.notice = notice
   if lead.report?.is_repeat == true and notice is :nothing_new { return }
+  if id == top and @command is not none { return }
   if notice is not :unsettled and (id != top or not is_fatal(notice)) {
     @account.notice(lead.label, notice)
   }

@@ -153,7 +153,7 @@ fn Follower.update_agenda(edit self, id: LeadId, time: FileTime) {
 
 fn Follower.read_agenda(edit self, id: StepId) {
   :reading(tail) = @steps[id].state else return
-  @agenda.read_on(@steps[id].real, tail.file, @settings.conventions) catch _ {}
+  @agenda.read_on(@steps[id].real, tail.file, @rules_for(id)) catch _ {}
 }
 
 // The follower may have read further in the step's log than the agenda has.

@@ -34,9 +34,11 @@ fn Follower.post_lookout(edit self, take opening: Opening) -> Opening {
   if FileId.of(file) != opening.file_id { fail Notice.unsettled }
 
   var lookout = Lookout.new(@leads[top].path, opening.real, file, opening.tail.position())
-  is_first_look = @uses[opening.real].attempts == 0 and opening.tail.mark.size == 0
+  is_first_look =
+    @command is none and @uses[opening.real].attempts == 0 and opening.tail.mark.size == 0
   run = if is_first_look { lookout.skip_to_latest_run(@settings.conventions) } else { none }
   @lookout = lookout
+  if @command?.status is not none { @watch_for_next_run() }
   if run is some(latest) { @join(opening, latest) } else { opening }
 }
 

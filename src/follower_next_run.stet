@@ -3,6 +3,8 @@
 part of follower
 
 fn Follower.has_next_run(edit self) -> Bool {
+  if @is_command_running() { return false }
+
   edit @lookout is some(lookout) and lookout.has_next_run(@allowed, @settings.conventions)
 }
 
@@ -59,6 +61,8 @@ fn Follower.ending_by_next_run(edit self, id: StepId, fetched: Chunk?) -> Ending
 
 // A run that's known to be over keeps its verdict, though the rest of its top log is lost.
 fn Follower.ending_of_emptied_run(edit self, id: StepId, fetched: Chunk?) -> Ending? {
+  if @is_command_running() { return none }
+
   if fetched is none and @tail(id).mark.size > 0 {
     edit lookout = @lookout else panic("a step has begun at the top log")
     lookout.note_emptied(@allowed, @settings.conventions)

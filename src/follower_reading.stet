@@ -18,7 +18,7 @@ fn Follower.read_to_end(edit self, id: StepId) {
   }
 
   part = @own_part(id, look) else return
-  conventions = @settings.conventions
+  conventions = copy @rules_for(id)
   while tasks.yield_now() {
     fetched = @tail(id).fetch(part)
     if @was_taken_over(id, look) { return }
@@ -34,6 +34,7 @@ fn Follower.read_to_end(edit self, id: StepId) {
         return @end(id, ending_of(verdict))
       }
       :rewritten => {
+        if @start_top_again(id) { return }
         @cut_short(id, :replaced)
         return @ledger.forget(@steps[id].file)
       }
@@ -62,7 +63,9 @@ fn Follower.take_batch(edit self, id: StepId, found: [Line], look: io.Stat) {
 
 fn Follower.take_lines(edit self, id: StepId, found: [Line]) {
   name = "{@steps[id].label}"
+  is_top = @steps[id].lead == top
   for line in found {
+    if is_top and edit @command is some(command) { command.say.add(line, @settings.conventions) }
     if @steps[id].origin is :afterword { @see_if_begun_again(id, line) }
     mentions = if @take_report(id, line) is some(of_report) {
       of_report
@@ -91,9 +94,13 @@ fn Follower.see_if_begun_again(edit self, id: StepId, line: Line) {
 // Ends a step that will get no more bytes. Its last line needs no line break, and may give a
 // verdict.
 fn Follower.cut_short(edit self, id: StepId, ending: Ending) {
-  line = @tail(id).unfinished_line() else return @end(id, ending)
-  @take_lines(id, [line])
-  @end(id, @settings.conventions.verdict(line).map(verdict => ending_of(verdict)) else ending)
+  var own = ending
+  if @tail(id).unfinished_line() is some(line) {
+    @take_lines(id, [line])
+    if @settings.conventions.verdict(line) is some(verdict) { own = ending_of(verdict) }
+  }
+
+  @end(id, @end_by_command(id) else own)
 }
 
 fn ending_of(verdict: Verdict) -> Ending {
@@ -127,7 +134,7 @@ fn Follower.end(edit self, id: StepId, ending: Ending) {
   step.state = :ended(ending, at: now)
   @leads[step.lead].times = @leads[step.lead].times.no_earlier_than(step.caught_up)
   @leads[step.lead].has_begun_again = step.origin is :begun_again and not step.counts(ending)
-  if step.lead == top and not ending.is_verdict and @lookout?.restart is not none {
+  if step.lead == top and not step.fate().ending().is_verdict and @lookout?.restart is not none {
     @account.notice(step.label, :no_verdict)
   }
 
@@ -142,10 +149,10 @@ fn Follower.end(edit self, id: StepId, ending: Ending) {
   is_before_the_run = @leads[top].is_awaited or (ending is :replaced and bookmark.mark.size == 0)
   if is_before_the_run and not ending.is_verdict { return }
 
-  @top_ended_at = now
+  @top_ended_at = @command?.exited_at else now
   @leads[top].is_retired = true
   edit lookout = @lookout else panic("a step has begun at the top log")
-  if ending.is_verdict {
+  if ending.is_verdict and @command is none {
     lookout.note_end(if ending is :passed { :passed } else { :failed }, bookmark)
   }
 }

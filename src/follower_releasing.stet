@@ -83,7 +83,7 @@ fn Follower.has_passed(self, id: LeadId) -> Bool {
 }
 
 fn Follower.has_unfinished_end_line(self, id: StepId) -> Bool {
-  @tail(id).unfinished_line() is some(line) and @settings.conventions.verdict(line) is not none
+  @tail(id).unfinished_line() is some(line) and @rules_for(id).verdict(line) is not none
 }
 
 // Removes the lead's steps that have ended and have nothing left below them, in the order that they

@@ -103,7 +103,7 @@ fn Follower.read_ahead(edit self, time: FileTime) {
   run = @leads[top].steps.last() else panic("every step is below the top log's")
   scope = outline.Scope { ..@scope(@steps[run].times.floor), remainders: @remainders() }
   rest = scope.remainders.get(@steps[run].file)
-  skim = @top_lookout().skim_run(rest, @settings.conventions) catch _ { return }
+  skim = @top_lookout().skim_run(rest, @rules_for(run)) catch _ { return }
   if not @is_top_emptied() {
     @lookahead.outline.read(skim, @steps[run].real, @allowed, scope, edit @ledger)
   }

@@ -4,6 +4,7 @@ import io
 import system
 import unix
 import ./bookmarks { Bookmark, Change }
+import ./dating { long_ago }
 import ./steps { Label }
 
 // Linux gives a removed file's inode to the next new one, so its birth is part of its identity.
@@ -86,6 +87,11 @@ pub fn Ledger.note(edit self, file: io.File) {
 
   id = FileId.of(file)
   if not @knows(id) { @bookmarks[id] = Bookmark.unread(file) }
+}
+
+// Remembers what a file holds now as too old for any step, whatever its time.
+pub fn Ledger.note_old(edit self, file: io.File) {
+  @bookmarks[FileId.of(file)] = Bookmark { ..Bookmark.unread(file), past: :unread(long_ago) }
 }
 
 // A skipped run may go on adding to its logs, so that's skipped too, if it's from before this time.

@@ -1,7 +1,9 @@
-// logtree LOG
+// logtree LOG [-- COMMAND...]
 //
-// Follows LOG and the logs that it names, until LOG says that the run has passed or failed.
+// Follows LOG and the logs that it names, until LOG says that the run has passed or failed, or the
+// command has exited.
 import cli
+import exec
 import file_details
 import io
 import sockets
@@ -15,11 +17,14 @@ import ./conventions { Conventions }
 import ./dating
 import ./exits { Pattern }
 import ./follower { Follower, Outcome }
+import ./job { Job }
 import ./report
 import ./tail { Tail }
 
-// Nothing is opened, listed or watched except through `Allowed`, and nothing is changed.
+// Nothing is opened, listed or watched except through `Allowed`, and nothing is changed. That says
+// nothing of what the user's command does.
 claim never uses files except [
+  exec.start,
   Allowed.new,
   Allowed.open,
   Allowed.list,
@@ -48,9 +53,13 @@ claim before Tail.take_in(_, fetched, _, _) {
 // How long the round in progress may take to stop after a signal.
 const time_to_stop = 5s
 
+// How long a signal may take to be noticed.
+const signal_delay = 20ms
+
 // Follows a log and the logs that it names, and traces a failure to the deepest step involved.
 data Options {
   log: cli.File,
+  command: List<cli.Setting>,  // after --, a command to start, whose exit ends the run
   allow: List<cli.File>,  // a folder that may be read (default: LOG's folder)
   base: cli.File?,  // where relative mentions start (default: the mentioning log's folder)
   suffix: List<Marker>,  // how a log's name ends (default: .log)
@@ -62,10 +71,14 @@ data Options {
   grace: Wait = 1s,  // how long to wait for late lines after a step has ended
   idle: Wait?,  // give up if nothing is written for this long
   quiet: Bool,  // show the steps without their lines
-} where since is none or not next, "--since and --next can't both be given"
+}
+  where since is none or not next, "--since and --next can't both be given",
+    command.is_empty() or (since is none and not next),
+    "a command can't be given with --since or --next"
 
 Options is cli.Cli {
   log as "LOG"
+  command as "COMMAND"
   allow as "-a --allow FOLDER"
   base as "--base FOLDER"
   suffix as "--suffix TEXT"
@@ -100,7 +113,7 @@ fn new_follower(options: Options) -> Follower {
   settings = follower.Settings {
     top,
     base: options.base.map(folder => allowed.from_folder(here, folder.text())),
-    since: if options.next {
+    since: if options.next or not options.command.is_empty() {
       FileTime.of(Clock.now())
     } else {
       options.since.map(time => FileTime.of(time))
@@ -162,12 +175,69 @@ fn follow_and_conclude(options: Options) -> Exit {
   exit
 }
 
+// Returns when the run is over, the command has been idle for too long, or the task is canceled.
+fn follow_command(edit run: Follower, edit command: Job, idle: Wait?) {
+  var alarm = Alarm.new()
+  while tasks.yield_now() {
+    (began_at, was_running) = (Clock.monotonic(), command.status is none)
+    status = command.poll()
+
+    // Ctrl-C reaches the command too, which may be the first to act on it.
+    has_just_exited = was_running and status is not none
+    can_wait = has_just_exited or (status is not none and command.has_orphans())
+    is_busy = run.round()
+    if status is some(known) and not tasks.is_canceled() { run.note_exit(known, can_wait) }
+
+    run.flush()
+    is_idle = status is none and idle is some(limit) and began_at - run.active_at >= limit
+    if run.is_over or is_idle { return }
+    if has_just_exited {
+      _ = tasks.sleep(signal_delay)
+    } else if not is_busy {
+      command.until_exit(() => run.wait(edit alarm))
+    }
+  }
+}
+
+fn run_and_conclude(options: Options, program: Setting, arguments: [Text]) -> Exit {
+  var run = new_follower(options)
+  run.prepare_for_command()
+  var command = Job.start(program, arguments)
+  follow_command(edit run, edit command, options.idle)
+  run.flush(is_last: true)
+  run.finish()
+  conclude(run.outcome)
+}
+
+// A command is all that follows a `--` after LOG.
+fn read_options() -> Options {
+  options = cli.read<Options>("logtree")
+  words = Env.args()
+  has_dashes = words[words.size - options.command.size - 1] == "--"
+  if has_dashes and options.command.is_empty() {
+    fail cli.invalid("logtree", "-- needs a command after it")
+  }
+
+  if not has_dashes and not options.command.is_empty() {
+    fail cli.invalid("logtree", "too many arguments for LOG: expected 1, and -- before a command")
+  }
+
+  options
+}
+
+fn carry_out(options: Options) -> Exit {
+  [program, ..] = options.command else return follow_and_conclude(options)
+  run_and_conclude(options, program.setting(), options.command[1..].map(word => copy word.text()))
+}
+
 fn main() -> u8 {
-  options = cli.read<Options>("logtree") catch e { return cli.report(e) }
-  exit = follow_and_conclude(options) catch e {
+  options = read_options() catch e { return cli.report(e) }
+  exit = carry_out(options) catch e {
     io.print_error(match e {
       io.Error(cause) => "logtree: {cause.unquoted()}"
       follower.Refused(refused) => "logtree: {refused.label} {refused.notice}"
+      follower.NeverWritten(top) => "logtree: the command never wrote {top.label} ({top.status})"
+      job.CannotStart(cause) => "logtree: can't start {cause.program}: {cause.reason}"
     })
 
     Exit.refused
