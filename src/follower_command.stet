@@ -70,6 +70,11 @@ pub fn Follower.note_exit(edit self, status: Status, can_wait: Bool) {
   @cut_short(step, :unfinished)
 }
 
+// The command was told to stop, so unless its run had ended, its status is no verdict.
+pub fn Follower.ignore_exit(edit self) {
+  if @top_ended_at is none and edit @command is some(command) { command.status = none }
+}
+
 // Nothing that the top log has had so far is a next run.
 fn Follower.watch_for_next_run(edit self) {
   if edit @lookout is some(lookout) {

@@ -3,8 +3,10 @@
 // It stays in logtree's process group, so that it has the terminal as it would from a shell. What
 // it leaves without a parent is adopted, so that it can still be found.
 import exec
+import io
 import system
 import tasks
+import unix
 import ./exits { Status }
 
 pub data CannotStart { program: Text, reason: Text }
@@ -76,4 +78,73 @@ fn Job.orphans(self) -> List<Int> { adopted().filter(pid => not @others.has(pid)
 
 fn adopted() -> List<Int> {
   if take Exec.adopted() is :ok(pids) { pids } else { [] }
+}
+
+// How long the command has to stop by itself.
+const time_to_stop = 5s
+
+// A process that has become another user's can't be killed, and is then given up on.
+const time_to_kill = 5s
+
+const stop_poll_interval = 20ms
+
+// Sends TERM to the command and all that it started, and later KILL to what's left. Returns once
+// the command has exited.
+pub fn Job.stop(edit self) {
+  @signal_all(:term)
+  term_until = Clock.monotonic() + time_to_stop
+  while @is_left() and Clock.monotonic() < term_until { _ = tasks.sleep(stop_poll_interval) }
+
+  // A process may start another just before it's killed.
+  while @is_left() and (@status is none or Clock.monotonic() < term_until + time_to_kill) {
+    @signal_all(:kill)
+    _ = tasks.sleep(stop_poll_interval)
+  }
+}
+
+fn Job.is_left(edit self) -> Bool { @poll() is none or @has_orphans() }
+
+// Parents come first, so that a script doesn't go on to its next step.
+fn Job.signal_all(self, signal: unix.SignalKind) {
+  children = children_by_parent()
+  orphans = @orphans()
+  var parents = Deque<Int>()
+  if @status is none {
+    parents.push_back(Exec.pid(@child))
+    _ = Exec.signal(@child, signal, false)
+  }
+
+  for pid in orphans {
+    parents.push_back(pid)
+    _ = Exec.signal_adopted(pid, signal)
+  }
+
+  var met = Set.of(orphans)
+  while parents.pop_front() is some(parent) {
+    for (pid, start_time) in children.get(parent) else continue {
+      if not met.add(pid) { continue }
+
+      parents.push_back(pid)
+      _ = ProcessControl.signal_exact(pid, start_time, signal)
+    }
+  }
+}
+
+// Returns each process's id and start time. Without /proc there are none, and the command's
+// descendants are only reached as they're adopted.
+pub fn children_by_parent() -> Map<Int, List<(Int, Int)>> {
+  claim never uses files except [io.list_names]
+
+  var children = Map<Int, List<(Int, Int)>>()
+  for name in io.list_names("/proc") catch _ { return children } {
+    pid = name.to_int() else continue
+    if pid > 1
+        and Machine.process(pid) is :ok(process)
+        and process.parent > 0
+        and process.start_time is some(start_time) {
+      children.get_or_insert(process.parent, []).push((pid, start_time))
+    }
+  }
+
+  children
 }

@@ -15,16 +15,17 @@ import ./alarm { Alarm }
 import ./allowed { Allowed }
 import ./conventions { Conventions }
 import ./dating
-import ./exits { Pattern }
+import ./exits { Pattern, Status }
 import ./follower { Follower, Outcome }
 import ./job { Job }
 import ./report
 import ./tail { Tail }
 
 // Nothing is opened, listed or watched except through `Allowed`, and nothing is changed. That says
-// nothing of what the user's command does.
+// nothing of what the user's command does, and to stop that, the machine's processes are listed.
 claim never uses files except [
   exec.start,
+  job.children_by_parent,
   Allowed.new,
   Allowed.open,
   Allowed.list,
@@ -52,6 +53,8 @@ claim before Tail.take_in(_, fetched, _, _) {
 
 // How long the round in progress may take to stop after a signal.
 const time_to_stop = 5s
+
+const stop_signals: List<unix.SignalKind> = [:int, :term, :hup, :quit]
 
 // How long a signal may take to be noticed.
 const signal_delay = 20ms
@@ -199,14 +202,48 @@ fn follow_command(edit run: Follower, edit command: Job, idle: Wait?) {
   }
 }
 
+// Returns once the command has exited, with its status unless it had to be stopped.
+fn see_command_through(
+  edit run: Follower,
+  program: Setting,
+  arguments: [Text],
+  idle: Wait?,
+) -> (Status?, unix.SignalKind?) {
+  var command: Job? = none
+
+  // No signal may end logtree while the command is running.
+  sockets.ignore_signals(stop_signals, () => {
+    (_, received) = sockets.until_signal(stop_signals, forever, () => {
+      command = Job.start(program, arguments)
+      if edit command is some(started) { follow_command(edit run, edit started, idle) }
+    })
+
+    edit started = command else panic("it has started")
+    if received is none and started.status is some(status) { return (status, none) }
+
+    started.stop()
+    run.ignore_exit()
+    (none, received)
+  })
+}
+
 fn run_and_conclude(options: Options, program: Setting, arguments: [Text]) -> Exit {
   var run = new_follower(options)
   run.prepare_for_command()
-  var command = Job.start(program, arguments)
-  follow_command(edit run, edit command, options.idle)
+  (status, received) = see_command_through(edit run, program, arguments, options.idle)
   run.flush(is_last: true)
   run.finish()
-  conclude(run.outcome)
+  exit = conclude(run.outcome)
+  if received is some(signal) {
+    Signals.exit_with_signal(signal)
+    return :gave_up
+  }
+
+  if exit is :passed and status is not some(:success) {
+    panic("a run passes only with its command")
+  }
+
+  exit
 }
 
 // A command is all that follows a `--` after LOG.

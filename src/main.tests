@@ -3,6 +3,7 @@ import exec
 import file_details
 import random
 import system
+import unix
 import extra/tui
 import server/scenarios { CommandResult, HostProcess, run_command }
 import ./expected
@@ -2360,6 +2361,28 @@ test "the command runs on, if the account or the top log is lost" with scenarios
 
     _ = rig_output(process, if is_account { 141 } else { 2 })
     expect Exec.signals.is_empty()
+  })
+}
+
+test "--idle or a signal stops the command, by force if it must, and gives no verdict"
+    with scenarios {
+  (is_idle, ignores_signals) = (each(true, false), each(true, false))
+  play(() => {
+    Exec.register("rig", exec.Script { ..waiting(0), ignores_signals })
+    process = start_rig(if is_idle { "--idle 2s" } else { "" })
+    append("top.log", "PASSED\nhoming\n")
+    scenarios.wait(2s)
+    if not is_idle { process.signal(:int) }
+
+    // A second Ctrl-C doesn't cut the wait short.
+    scenarios.wait(1s)
+    if ignores_signals { process.signal(:int) }
+    scenarios.wait(3500ms)
+    expect (process.exit_code() is none) == ignores_signals
+    expect process.wait_for_exit(1s) == if is_idle { 3 } else { 130 }
+    expect process.stdout().ends_with("Stopped at: top.log:2: homing\n")
+    expect Exec.signals.first() == unix.SignalKind.term
+    expect Exec.signals.has(:kill) == ignores_signals
   })
 }
 
