@@ -7,7 +7,7 @@ import system { FileTime }
 import ./allowed { Allowed }
 import ./conventions { Announcement, Conventions }
 import ./dating { long_ago }
-import ./dividing { Period, Rivals }
+import ./dividing { Census, Period, Rivals }
 import ./ledger { FileId, Ledger }
 import ./lines { Line }
 import ./marks { Mark }
@@ -44,7 +44,8 @@ pub type Agenda {
   base: Text?,
   previews: Map<Text, Preview> = Map(),
   turns: Map<Text, Map<Text, Deque<Turn>>> = Map(),  // by the log, and then by its parent
-  unvisited: Map<Text, Text> = Map(),                // announced logs to read, and their parents
+  censuses: Map<Text, Census> = Map(),  // of each log's turns to come, until one is added
+  unvisited: Map<Text, Text> = Map(),  // announced logs to read, and their parents
 }
 
 pub fn Agenda.new(base: Text?) -> Agenda { Agenda { base } }
@@ -112,8 +113,11 @@ fn Agenda.add(edit self, real: Str, line: Line, turn: Turn, ended: Period, rules
   preview.is_over = preview.parent is none and rules.verdict(line) is not none
 
   var mentions = rules.mentions(line.text)
-  folder = @base else allowed.folder_of(real)
-  if rules.exit_in(line.text) is some(exit) and preview.roster.report_of(exit) is some(report) {
+  found = rules.exit_in(line.text)
+  if mentions.is_empty() and found is none { return }
+
+  folder = copy (@base else allowed.folder_of(real))
+  if found is some(exit) and preview.roster.report_of(exit) is some(report) {
     preview.roster.note_report(report)
     mentions = report.mentions(line, folder, rules)
     if preview.reals.get(report.path) is some(log) {
@@ -121,7 +125,7 @@ fn Agenda.add(edit self, real: Str, line: Line, turn: Turn, ended: Period, rules
       if report.is_repeat or queue.is_empty() { queue.push_back(Turn { ..turn, period: ended }) }
       edit last = queue[queue.size - 1]
       (last.report_line, last.period.reported_by) = (line.number, ended.reported_by)
-      @unvisited[log] = real
+      @note_news(log, real)
     }
   }
 
@@ -139,8 +143,13 @@ fn Agenda.add(edit self, real: Str, line: Line, turn: Turn, ended: Period, rules
     own = Turn { ..turn, may_be_circular: @is_above(log, real) }
     @previews[real].reals[path] = log
     @turns.get_or_insert(log, Map()).get_or_insert(real, Deque()).push_back(own)
-    @unvisited[log] = real
+    @note_news(log, real)
   }
+}
+
+fn Agenda.note_news(edit self, log: Str, parent: Str) {
+  @unvisited[log] = parent
+  _ = @censuses.swap_remove(log)
 }
 
 fn Agenda.is_above(self, log: Str, real: Str) -> Bool {
@@ -227,7 +236,14 @@ pub fn Agenda.reach(edit self, parent: Str, path: Str, line: Int) {
   log = copy @log_at(parent, path) else return
   @drop_turns(log, parent, turn => turn.is_over_at(line))
   edit queue = (@turns.get(log) else return).get(parent) else return
-  if queue[0].line == line { queue[0].is_reached = true }
+  if queue[0].line != line { return }
+
+  uncount(edit @censuses, log, queue[0])
+  queue[0].is_reached = true
+}
+
+fn uncount(edit censuses: Map<Text, Census>, log: Str, turn: Turn) {
+  if turn.is_to_come() and edit censuses.get(log) is some(census) { census.add(turn.period, -1) }
 }
 
 // The follower is done with this line of `parent`, which reports the path.
@@ -246,10 +262,13 @@ fn Agenda.log_at(self, parent: Str, path: Str) -> read Text? {
 fn Agenda.drop_turns(edit self, log: Str, parent: Str, test: fn(Turn) -> Bool) {
   edit parents = @turns.get(log) else return
   edit queue = parents.get(parent) else return
-  while queue.first() is some(turn) and test(turn) { _ = queue.pop_front() }
+  while queue.first() is some(turn) and test(turn) {
+    uncount(edit @censuses, log, turn)
+    _ = queue.pop_front()
+  }
 
   if queue.is_empty() { _ = parents.swap_remove(parent) }
-  if parents.is_empty() { _ = @turns.swap_remove(log) }
+  if parents.is_empty() { _ = (@turns.swap_remove(log), @censuses.swap_remove(log)) }
 }
 
 // Returns what's known of the attempt that the follower is at, among those that `parent` has at the
@@ -263,23 +282,41 @@ fn Turn.is_current(self) -> Bool { @is_reached or not @is_announced() }
 
 // Counts the log's attempts that are still to come. The step that asks is in the log `parent`, and
 // ends at `parent_end` if another attempt was added after it.
-pub fn Agenda.add_rivals(self, log: Str, parent: Str, parent_end: Size?, edit rivals: Rivals) {
-  for other, queue in @turns.get(log) else return {
-    is_own = other == parent
-    for index, turn in queue {
-      if turn.is_reached or (is_own and index == 0 and turn.is_current()) { continue }
-      if turn.may_be_circular and turn.report_line is none { continue }
+pub fn Agenda.add_rivals(edit self, log: Str, parent: Str, parent_end: Size?, edit rivals: Rivals) {
+  parents = @turns.get(log) else return
+  if @censuses.get(log)?.written != rivals.written {
+    var census = Census.new(rivals.written)
+    for _, queue in parents {
+      for turn in queue {
+        if turn.is_to_come() { census.add(turn.period, 1) }
+      }
+    }
 
-      rivals.add(
-        turn.period,
-        if not is_own {
-          :other_step
-        } else if parent_end is some(end) and turn.offset >= end {
-          :retry_of_step
-        } else {
-          :same_step
-        },
-      )
+    @censuses[log] = census
+  }
+
+  var others = copy @censuses[log]
+  if parents.get(parent) is some(queue) {
+    // One step may have tried thousands of times, too.
+    if parents.size == 1 and parent_end is none {
+      if queue[0].is_to_come() and queue[0].is_current() { others.add(queue[0].period, -1) }
+      return rivals.add_all(others, :same_step)
+    }
+
+    for index, turn in queue {
+      if not turn.is_to_come() { continue }
+
+      others.add(turn.period, -1)
+      if index == 0 and turn.is_current() { continue }
+
+      is_in_a_retry = parent_end is some(end) and turn.offset >= end
+      rivals.add(turn.period, if is_in_a_retry { :retry_of_step } else { :same_step })
     }
   }
+
+  rivals.add_all(others, :other_step)
+}
+
+fn Turn.is_to_come(self) -> Bool {
+  not @is_reached and not (@may_be_circular and @report_line is none)
 }

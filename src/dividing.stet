@@ -20,6 +20,27 @@ pub fn Period.was_over_before(self, time: FileTime) -> Bool {
   @reported_by is some(end) and end < time
 }
 
+// Where an attempt stands to a log's last write.
+data Timing { began_after: Bool, is_reported: Bool, was_over: Bool }
+
+fn Period.timing(self, written: FileTime) -> Timing {
+  Timing {
+    began_after: @since > written,
+    is_reported: @reported_by is not none,
+    was_over: @was_over_before(written),
+  }
+}
+
+// A count of a log's attempts, so that thousands of steps can share it and not each count them
+// again.
+pub type Census { pub readonly written: FileTime, counts: Map<Timing, Int> = Map() }
+
+pub fn Census.new(written: FileTime) -> Census { Census { written } }
+
+pub fn Census.add(edit self, period: Period, count: Int) {
+  @counts.get_or_insert(period.timing(@written), 0) += count
+}
+
 // Where a later attempt is announced, as seen from the one at hand.
 pub type Kinship =
   | same_step
@@ -29,7 +50,7 @@ pub type Kinship =
 // Counts the later attempts that may have written the log, which was last written at `written`.
 pub type Rivals {
   own: Period,
-  written: FileTime,
+  pub readonly written: FileTime,
   finished: Size = 0,
   unreported: Size = 0,
   outlasted: Size = 0,  // these didn't write the last part, so they only count if another did
@@ -47,19 +68,28 @@ pub fn Rivals.new(own: Period, written: FileTime, born: FileTime? = none) -> Riv
 }
 
 pub fn Rivals.add(edit self, later: Period, kinship: Kinship) {
-  // If both began after the last write, the logs were copied, and their times say nothing.
-  if later.since > @written and @own.since <= @written { return }
+  @add_some(later.timing(@written), kinship, 1)
+}
 
-  is_own_over = @own.was_over_before(@written)
-  if later.was_over_before(@written) and kinship is :other_step and not is_own_over {
-    @outlasted += 1
-  } else if later.reported_by is some(end) {
-    @finished += 1
-    if end >= @written { @may_precede_a_report = true }
+pub fn Rivals.add_all(edit self, census: Census, kinship: Kinship) {
+  for timing, count in census.counts {
+    if count > 0 { @add_some(timing, kinship, count) }
+  }
+}
+
+fn Rivals.add_some(edit self, later: Timing, kinship: Kinship, count: Size) {
+  // If both began after the last write, the logs were copied, and their times say nothing.
+  if later.began_after and @own.since <= @written { return }
+
+  if later.was_over and kinship is :other_step and not @own.was_over_before(@written) {
+    @outlasted += count
+  } else if later.is_reported {
+    @finished += count
+    if not later.was_over { @may_precede_a_report = true }
   } else if kinship is :retry_of_step {
-    @finished += 1
+    @finished += count
   } else if kinship is :same_step or @own.reported_by is not none {
-    @unreported += 1
+    @unreported += count
   }
 }
 
