@@ -112,6 +112,15 @@ pub fn Rivals.demand(self, has_writer: fn() -> Bool) -> Demand? {
 // Returns where the attempt at hand stops, or none if it gets all that there is. `all` and `plain`
 // are the cuts from `start` on. An attempt that has no lines yet may get none at all.
 fn stop(demand: Demand, start: Size, has_lines: Bool, all: [Size], plain: [Size]) -> Size? {
+  // A log is only divided for a later attempt, and at a place where one may begin.
+  claim if demand == Demand { sure: 0, doubtful: 0 } { result is none }
+  claim if result is some(at) {
+    all.has(at) or plain.has(at) or (at == start and not has_lines)
+  }
+
+  // An attempt that may not have begun never takes all of another's lines.
+  claim if demand.sure == 0 and not (has_lines or demand.takes_all) { result != start }
+
   if demand.takes_all and not has_lines { return start }
 
   wanted = demand.sure + demand.doubtful

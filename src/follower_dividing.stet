@@ -5,6 +5,8 @@ part of follower
 // Returns true if reports show that the opening starts at this lead's attempt, and fails if they
 // show that it doesn't.
 fn Follower.is_own_part(edit self, id: LeadId, opening: Opening) -> Bool {
+  claim if succeeds and result { not (old @settings).conventions.exited.is_empty() }
+
   if @settings.conventions.exited.is_empty() { return false }
 
   (start, look) = (opening.tail.mark.size, opening.look)

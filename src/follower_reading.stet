@@ -31,7 +31,7 @@ fn Follower.read_to_end(edit self, id: StepId) {
       :caught_up(found) => return @take_batch(id, found, look)
       :ended(found, verdict) => {
         @take_batch(id, found, look)
-        return @end(id, ending_of(verdict))
+        return @end_attempt(id, ending_of(verdict))
       }
       :rewritten => {
         if @start_top_again(id) { return }
@@ -100,7 +100,7 @@ fn Follower.cut_short(edit self, id: StepId, ending: Ending) {
     if @settings.conventions.verdict(line) is some(verdict) { own = ending_of(verdict) }
   }
 
-  @end(id, @end_by_command(id) else own)
+  @end_attempt(id, @end_by_command(id) else own)
 }
 
 fn ending_of(verdict: Verdict) -> Ending {
@@ -108,6 +108,11 @@ fn ending_of(verdict: Verdict) -> Ending {
     :passed => :passed
     :failed => :failed
   }
+}
+
+fn Follower.end_attempt(edit self, id: StepId, ending: Ending) {
+  @end(id, ending)
+  if @steps[id].counts(ending) { @note_attempt(id) }
 }
 
 fn Follower.end(edit self, id: StepId, ending: Ending) {
@@ -140,10 +145,7 @@ fn Follower.end(edit self, id: StepId, ending: Ending) {
 
   if step.counts(ending) and not is_reported { @account.ended(step.label, step.fate()) }
 
-  if step.lead != top {
-    if step.counts(ending) { @note_attempt(id) }
-    return
-  }
+  if step.lead != top { return }
 
   bookmark = @ledger.bookmarks[step.file]
   is_before_the_run = @leads[top].is_awaited or (ending is :replaced and bookmark.mark.size == 0)

@@ -215,10 +215,16 @@ fn Follower.stand_in(edit self, id: LeadId) -> StepId {
 // Returns the chain of a step that's being released. If it may yet be reported, it's set aside
 // until its parent is released, and holds nothing but its excerpt and its children's chains.
 fn Follower.remove_step(edit self, id: StepId) -> Chain? {
+  // A step that exited with 0 and didn't write FAILED leaves nothing to blame, and any other status
+  // does.
+  spec fate = old @steps[id].fate()
+  claim if fate.status is some(:success) and fate.own != :failed { result is none }
+  claim if fate.status is some(:exit(_) | :signal(_)) or fate.own == :failed { result is not none }
+
+  frame = @steps[id].frame(id)
   for child in @steps[id].latest.values() { _ = @steps.swap_remove(child) }
 
   lead = @steps[id].lead
-  frame = @steps[id].frame(id)
   if @latest_attempt(lead) == id and @leads[lead].owner is some(owner) {
     // Copying the chains at every level would be slow in a deep run that's over.
     if @steps[owner].ended_at() is none or @steps[id].suspects.is_empty() {

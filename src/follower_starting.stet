@@ -128,7 +128,8 @@ fn Follower.find_opening(edit self, id: LeadId) -> Opening {
   }
 
   claim if succeeds {
-    Follower.is_another_steps returned false and Follower.is_for_a_retry returned false
+    Follower.is_own_part returned true
+      or (Follower.is_another_steps returned false and Follower.is_for_a_retry returned false)
   }
 
   place = allowed.resolve(@leads[id].path)
@@ -196,10 +197,14 @@ fn Follower.find_opening(edit self, id: LeadId) -> Opening {
   heir = @uses[real].heir
   if heir != id { fail Notice.same_as(@leads[heir].label) }
 
-  is_own_part = @is_own_part(id, opening)
-  if is_own_part { return opening }
+  is_for_another = @is_announced_ahead(id, opening)
+  if not is_for_another and @is_own_part(id, opening) {
+    // File times can only date a log's last attempt, and reports have shown an earlier one.
+    _ = @findings.swap_remove(file_id)
+    return opening
+  }
 
-  if @is_announced_ahead(id, opening)
+  if is_for_another
       or @is_for_an_added_retry(id, opening)
       or @is_for_a_retry(id, opening)
       or @is_another_steps(id, opening) {

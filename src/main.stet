@@ -228,6 +228,8 @@ fn see_command_through(
 }
 
 fn run_and_conclude(options: Options, program: Setting, arguments: [Text]) -> Exit {
+  claim if succeeds and result == :passed { see_command_through returned (some(:success), none) }
+
   var run = new_follower(options)
   run.prepare_for_command()
   (status, received) = see_command_through(edit run, program, arguments, options.idle)
