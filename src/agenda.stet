@@ -225,7 +225,10 @@ fn start_of_news(
   if bookmark.past is :unread(written) and written >= floor { return Position {} }
 
   match bookmark.change(file, () => places.has_writer(real), copy files.writes.get(id)) {
-    :rewritten => Position {}
+    :rewritten => {
+      files.note_rewrite(id)
+      Position {}
+    }
     :grown => Position { bytes: bookmark.mark.size, lines: bookmark.lines(file) }
     :same | :unclear => none
   }

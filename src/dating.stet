@@ -9,6 +9,11 @@ pub const longest_tick = 10ms
 // Whatever has an earlier time than this has been written already.
 pub fn surely_past() -> FileTime { FileTime.of(Clock.now() - longest_tick) }
 
+pub fn is_just_now(time: FileTime) -> Bool {
+  now = Clock.now()
+  FileTime.of(now - longest_tick * 2) <= time <= FileTime.of(now)
+}
+
 // What's known of the contents that a file had when it was last looked at.
 pub type Past =
   | shown(lines: Int)          // an attempt has had them

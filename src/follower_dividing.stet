@@ -2,6 +2,9 @@
 // later attempts there before it has read their announcements.
 part of follower
 
+// How long a parent tends to take to report a step that has exited.
+const report_delay = 5ms
+
 // Returns true if reports show that the opening starts at this lead's attempt, and fails if they
 // show that it doesn't.
 fn Follower.is_own_part(edit self, id: LeadId, opening: Opening) -> Bool {
@@ -12,7 +15,15 @@ fn Follower.is_own_part(edit self, id: LeadId, opening: Opening) -> Bool {
   (start, look) = (opening.tail.mark.size, opening.look)
   if start == 0 and @is_rewritten_after_report(id, look) { fail Notice.later_attempts }
 
-  demand = @demand(id, opening.real, opening.file_id, look) else return false
+  var demand = @demand(id, opening.real, opening.file_id, look) else return false
+
+  // The later attempt may have just exited, and then its report is about to settle the doubt.
+  if demand.doubtful > 0 and dating.is_just_now(look.modified) {
+    _ = tasks.sleep(report_delay)
+    @update_agenda(id, FileTime.of(Clock.now()))
+    demand = @demand(id, opening.real, opening.file_id, look) else return false
+  }
+
   edit cuts = @cuts.get_or_insert(opening.real, Cuts.new(start))
   cuts.update(opening.tail.file, start, look.size, @settings.conventions)
   stop = cuts.stop(demand, start, has_lines: false)
@@ -28,8 +39,10 @@ fn Follower.own_part(edit self, id: StepId, look: io.Stat) -> io.Stat? {
   (lead, seen) = (@steps[id].lead, @tail(id).bookmark())
   start = seen.mark.size
 
-  // A retry may have written the very same bytes, and reading them would hide that.
-  if look.size == start and look.modified != seen.modified and @has_report_coming(lead) {
+  // A retry may write the very same bytes at any moment, and reading them would hide that.
+  if look.size == start
+      and lead != top
+      and (look.modified == seen.modified or @has_report_coming(lead)) {
     return none
   }
 

@@ -45,6 +45,7 @@ fn Follower.try_one_step(edit self, id: LeadId) -> StepId? {
       or last Follower.is_overtaken returned false
   }
 
+  @ledger.forget_rewritten()
   look = @look_now(id)
   opening = @find_opening(id) catch e {
     notice: Notice = match e {

@@ -34,6 +34,7 @@ pub type Ledger {
   pub readonly readers: Map<FileId, Label> = Map(),
   pub readonly bookmarks: Map<FileId, Bookmark> = Map(),
   pub readonly writes: Map<FileId, system.FileTime> = Map(),  // that reading ahead has hidden
+  rewrites: Map<FileId, Bookmark> = Map(),  // bookmarks that reading ahead found to be out of date
 }
 
 pub fn Ledger.new(take known: Map<FileId, Bookmark> = Map()) -> Ledger {
@@ -111,5 +112,18 @@ pub fn Ledger.skip_additions(edit self, id: FileId, file: io.File, time: system.
 pub fn Ledger.note_write(edit self, id: FileId, file: io.File) {
   if @bookmarks.has(id) and bookmarks.time_of_write(file_details.metadata_of(file)) is some(time) {
     @writes[id] = time
+  }
+}
+
+// Reading ahead has found the file rewritten. By its review it may have all of its old bytes again.
+pub fn Ledger.note_rewrite(edit self, id: FileId) {
+  if @bookmarks.get(id) is some(bookmark) { @rewrites[id] = bookmark }
+}
+
+pub fn Ledger.forget_rewritten(edit self) {
+  if @rewrites.is_empty() { return }
+
+  for id, bookmark in replace(edit @rewrites, Map()) {
+    if @bookmarks.get(id) == bookmark and not @readers.has(id) { @forget(id) }
   }
 }

@@ -2167,6 +2167,24 @@ test "a retry that comes between two looks gets just its own lines" with scenari
   })
 }
 
+test "a reported retry that writes the very same bytes has its own lines" with scenarios {
+  (announcement, is_held_up) = (each("", "\nlog: a.log"), each(false, true))
+  play(() => {
+    process = start(exited)
+    say("top.log", "log: a.log")
+    say("a.log", "homing\nstalled")
+    if is_held_up { process.signal(:stop) }
+    say("top.log", "a exited with 1{announcement}")
+    rewrite("a.log", "homing\nstalled\n")
+    pause()
+    say("top.log", "a exited with 2")
+    process.signal(:cont)
+    pause()
+    expect cause_after(process) == "a.log #2:2: stalled"
+    expect lines_of(process.stdout(), "a.log #2") == ["homing", "stalled"]
+  })
+}
+
 test "a retry that nobody announces doesn't get the report from before it" with scenarios {
   play(() => {
     process = start(exited)
