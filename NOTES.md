@@ -19,7 +19,8 @@ README.md's limits say where the logs can't show enough to keep these.
 7. A step is never shown with lines that file times show to be another step's.
 8. A later step that only refers to a log never takes it from the step that wrote it.
 9. The next run in the same folder never changes the last run's trace.
-10. A top log that's seen to be emptied or replaced never gives the next unit's verdict.
+10. A top log that's seen to be emptied or replaced never gives the next unit's verdict. While a
+    command runs, all that's in its top log is taken for its own.
 11. With `--next`, no line of the skipped run is shown or blamed.
 12. logtree never exits with 0 unless its command did.
 13. A step that was last reported with 0, and didn't write `FAILED`, is never blamed.
@@ -128,8 +129,9 @@ Dividing a log among reported attempts, when the follower comes to it late:
 - A part begins at a line like the log's first, or with an attempt that follows an end line. Lines
   that follow an end line or equal the first are preferred, if there are enough.
 - An attempt gets no part if file times show that it began after the log's last write, or that it was
-  reported before that while the earlier one wasn't. One with no report yet gets a part if the log was
-  written after the others' reports, or if there's one to spare.
+  reported before that while the earlier one wasn't, and no other attempt wrote the last part. One
+  with no report yet gets a part if the log is open for writing, was written after the others'
+  reports, or has one to spare.
 
 A command:
 - `LOG --` with nothing after it is refused. A script needs a `#!` line.

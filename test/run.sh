@@ -1,5 +1,5 @@
 #!/bin/sh
-# Follows the demo's run as it happens, when it's over, and when it's run again in the same folder.
+# Follows the demos' runs as they happen, when they're over, and when they're run again in one folder.
 set -e
 . "$(dirname "$0")/helpers.sh"
 robot=$(dirname "$0")/../demo/robot.sh
@@ -22,6 +22,13 @@ await 'which is ignored'
 expect_exit 1
 expect_count 1 "$cause"
 expect_count 1 'camera.log: found the target'
+
+for _ in first second; do
+  follow --exited '{step} exited with {code}' bench/run.log -- "$(dirname "$robot")/bench.sh" bench
+  expect_exit 1
+  expect_count 1 'Likely cause: arm.log:2: joint 3 at 41, wanted 90'
+  expect_count 1 'calib.log: reprojection error'
+done
 
 follow other.log
 await "doesn't exist yet"
