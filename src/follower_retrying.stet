@@ -22,11 +22,24 @@ fn Follower.catch_up_below(edit self, id: LeadId) {
   @nesting += 1
   var stack = @leads_below(id).reversed()
   while stack.pop() is some(next) {
+    if @reader(next) is some(step) and @has_only_a_retrys_lines(step) {
+      @cut_short(step, :unfinished)
+    }
+
     @catch_up(next)
     stack.append(@leads_below(next).reversed())
   }
 
   @nesting -= 1
+}
+
+// A step that began on an empty log has no mark to show that it has been written over. Its own
+// report may have been written over too, and the retry's would then miss these lines.
+fn Follower.has_only_a_retrys_lines(edit self, id: StepId) -> Bool {
+  if @settings.conventions.exited.is_empty() or @tail(id).mark.size > 0 { return false }
+
+  look = @tail(id).file.stat() catch _ { return false }
+  look.size > 0 and @is_for_a_retry(@steps[id].lead, @steps[id].file, look, 0)
 }
 
 // A replaced file's last lines may mention a log that the new file's attempt has written since.
@@ -43,20 +56,20 @@ fn Follower.catch_up(edit self, id: LeadId) {
   while @look_at(id) and @try_one_step(id) is not none and @look_now(id) == first_look {}
 }
 
-// Whether the opening starts at lines that a retry above this lead is going to read as its own, or
-// that another step wrote once the retry had begun.
-fn Follower.is_for_a_retry(edit self, id: LeadId, opening: Opening) -> Bool {
+// Whether the file's lines from `from` on are those that a retry above this lead is going to read
+// as its own, or that another step wrote once the retry had begun.
+fn Follower.is_for_a_retry(edit self, id: LeadId, file: FileId, look: io.Stat, from: Size) -> Bool {
   if @retries.is_empty() or @has_next_run() { return false }
 
   for index in 0..@retries.size {
-    if opening.look.modified >= @retries[index].ahead.as_of {
+    if look.modified >= @retries[index].ahead.as_of {
       @read_ahead_in_retry(index) catch _ { continue }
     }
 
     outline = @retries[index].ahead.outline
-    start = outline.last_attempt_of_its_own(opening.file_id, @leads[id].only_refers)
-      else @start_of_later_steps(opening, @retries[index].began_by)
-    if start is some(at) and opening.tail.mark.size >= at { return true }
+    start = outline.last_attempt_of_its_own(file, @leads[id].only_refers)
+      else @start_of_later_steps(file, look, @retries[index].began_by)
+    if start is some(at) and from >= at { return true }
   }
 
   false
@@ -75,11 +88,11 @@ fn Follower.is_for_an_added_retry(edit self, id: LeadId, opening: Opening) -> Bo
 }
 
 // Returns where the log's last attempt starts, if a step takes it from one that had ended by `end`.
-fn Follower.start_of_later_steps(edit self, opening: Opening, end: FileTime?) -> Size? {
-  if (try end) >= opening.look.modified { return none }
+fn Follower.start_of_later_steps(edit self, file: FileId, look: io.Stat, end: FileTime?) -> Size? {
+  if (try end) >= look.modified { return none }
 
-  @read_ahead(opening.look.modified)
-  @lookahead.outline.author_after(opening.file_id, opening.look, try end)?.start
+  @read_ahead(look.modified)
+  @lookahead.outline.author_after(file, look, try end)?.start
 }
 
 fn Follower.read_ahead_in_retry(edit self, index: Size) {

@@ -207,7 +207,7 @@ fn Follower.find_opening(edit self, id: LeadId) -> Opening {
 
   if is_for_another
       or @is_for_an_added_retry(id, opening)
-      or @is_for_a_retry(id, opening)
+      or @is_for_a_retry(id, opening.file_id, opening.look, opening.tail.mark.size)
       or @is_another_steps(id, opening) {
     @uses[real].heir = last_heir
     fail Notice.anothers

@@ -2167,6 +2167,29 @@ test "a retry that comes between two looks gets just its own lines" with scenari
   })
 }
 
+test "a helper that has only just begun doesn't get the lines of its parent's retry"
+    with scenarios {
+  (how, gap) = (each(Reuse.all), each(0s, 1s))
+  play(() => {
+    process = start(exited)
+    say("top.log", "log: a.log")
+    say("a.log", "try 1\nlog: b.log")
+    append("b.log", "")
+    pause()
+    process.signal(:stop)
+    append("top.log", "a exited with 1\nlog: a.log\n")
+    scenarios.wait(gap)
+    reuse(how, "a.log", "try 2\nlog: b.log\n")
+    reuse(how, "b.log", "log: c.log\n")
+    process.signal(:cont)
+    pause()
+    say("c.log", "stalled")
+    say("b.log", "c exited with 3")
+    say("a.log", "b exited with 2")
+    expect cause_after(process, "a exited with 1") == "c.log:1: stalled"
+  })
+}
+
 test "a reported retry that writes the very same bytes has its own lines" with scenarios {
   (announcement, is_held_up) = (each("", "\nlog: a.log"), each(false, true))
   play(() => {
