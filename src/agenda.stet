@@ -203,13 +203,21 @@ pub fn Agenda.visit(
     if output is some(own) and own.is_same_file(look) { continue }
 
     file = places.open(log) catch _ { continue }
-    start = (start_of_news(log, file, places, edit files, floor) catch _ { none }) else continue
-    @expect_start(log, parent, file, start)
+
+    // A retry's log is in use while the last attempt's branch is still being read. The top log has
+    // no retries, and may have other rules.
+    if files.readers.has(FileId.of(file) catch _ { continue }) {
+      if @previews.get(log)?.depth == 0 { continue }
+    } else {
+      start = (start_of_news(log, file, places, edit files, floor) catch _ { none }) else continue
+      @expect_start(log, parent, file, start)
+    }
+
     @read_on(log, file, rules) catch _ {}
   }
 }
 
-// Returns where the follower would start in the file, or none if it's in use or unsettled.
+// Returns where the follower would start in the file, or none if it's unsettled.
 fn start_of_news(
   real: Str,
   file: io.File,
@@ -218,8 +226,6 @@ fn start_of_news(
   floor: FileTime,
 ) -> Position? {
   id = FileId.of(file)
-  if files.readers.has(id) { return none }
-
   files.note_write(id, file)
   var bookmark = copy files.bookmarks.get(id) else return Position {}
   if bookmark.past is :unread(written) and written >= floor { return Position {} }

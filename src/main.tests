@@ -3111,7 +3111,16 @@ test "even in ties, no reported line is lost or repeated, and no step that passe
   seed: u64,
   ways: Ways,
 ) with scenarios {
-  (rig, shown) = run_reported(seed, Ways { ..ways, shares_paths: false }, :held_up_in_ties)
+  expect_nothing_lost_in_ties(seed, Ways { ..ways, shares_paths: false })
+}
+
+test "a retry may announce more while its last attempt's branch is being read" with scenarios {
+  ways = Ways { how: :appending, shares_paths: false, has_end_lines: true, swaps_roles: false }
+  expect_nothing_lost_in_ties(7807, ways)
+}
+
+fn expect_nothing_lost_in_ties(seed: u64, ways: Ways) {
+  (rig, shown) = run_reported(seed, ways, :held_up_in_ties)
   texts = attempts_shown(shown).values().flat_map(attempt => copy attempt.0)
   kept = kept_attempts(rig, :held_up_in_ties)
   for at in 1..rig.tries.size {
