@@ -67,6 +67,11 @@ fn Agenda.is_intact(self, real: Str, file: io.File) -> Bool {
 
 // Says where the follower has stopped in a log.
 pub fn Agenda.put_down(edit self, real: Str, end: Size) {
+  // If a later attempt has written over it, that couldn't be read ahead while it was in use.
+  if @turns.get(real) is some(parents) and parents.size > 0 {
+    @unvisited[real] = parents.key_at(parents.size - 1)
+  }
+
   edit preview = @previews.get(real) else return
   preview.start = end
   if preview.mark.size <= end { @forget(real) }
@@ -85,9 +90,12 @@ pub fn Agenda.has_read(self, real: Str, line: Int) -> Bool {
 pub fn Agenda.read_on(edit self, real: Str, file: io.File, rules: Conventions) {
   look = file.stat()
   edit preview = @previews.get(real) else return
+
+  // A log that has been written over keeps its old look, so that the next visit starts it again.
+  if preview.look == look or preview.mark.read_after(file, 0) is none { return }
+
   last_write = replace(edit preview.look, look)?.modified else long_ago
   if preview.is_over or look.size <= preview.scanner.position().bytes { return }
-  if preview.mark.read_after(file, 0) is none { return }
 
   // What's new is no older than the last look, and the last line has the log's own time.
   since = max(last_write, FileId.of(file).birth(look.modified) else long_ago)

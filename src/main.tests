@@ -3084,7 +3084,16 @@ test "each reported attempt has its own lines and status, if they can still be r
 
   // Until its report is written, a swapped role can't be told from a circular mention.
   swaps_roles = ways.swaps_roles and lateness is not :held_up
-  (rig, shown) = run_reported(seed, Ways { ..ways, swaps_roles }, lateness)
+  expect_own_lines(seed, Ways { ..ways, swaps_roles }, lateness)
+}
+
+test "a log that's written over while it's read ahead is read ahead again" with scenarios {
+  ways = Ways { how: :truncating, shares_paths: true, has_end_lines: true, swaps_roles: false }
+  expect_own_lines(12247506952784891793, ways, :held_up)
+}
+
+fn expect_own_lines(seed: u64, ways: Ways, lateness: Lateness) {
+  (rig, shown) = run_reported(seed, ways, lateness)
   (attempts, kept) = (attempts_shown(shown).values(), kept_attempts(rig, lateness))
   var in_doubt = Set<Size>()
   for at in 1..rig.tries.size {
