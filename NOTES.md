@@ -122,6 +122,8 @@ Reports, with `--exited`:
 - If another step is already following a reported log, it stays there, and ends with that status once
   it's quiet. A failure also counts under the step that reported it.
 - A reported attempt with nothing to show still has a number.
+- If a log's time changed within 10 ms of the follower's reading it, and the next attempt is reported
+  with nothing else to show, that attempt is taken to have written the same bytes again.
 
 Dividing a log among reported attempts, when the follower comes to it late:
 - The attempts that are still to be read of, under any step, each get one part from the log's end. The

@@ -91,13 +91,18 @@ pub fn Agenda.read_on(edit self, real: Str, file: io.File, rules: Conventions) {
   look = file.stat()
   edit preview = @previews.get(real) else return
 
-  // A log that has been written over keeps its old look, so that the next visit starts it again.
-  if preview.look == look or preview.mark.read_after(file, 0) is none { return }
+  // A log that may have been written over keeps its old look, so that the next visit starts it
+  // again. Unless it has grown, it isn't read, which would hide a retry that wrote the very same
+  // bytes.
+  if preview.is_over or look.size <= preview.scanner.position().bytes {
+    if preview.look is none { preview.look = look }
+    return
+  }
 
-  last_write = replace(edit preview.look, look)?.modified else long_ago
-  if preview.is_over or look.size <= preview.scanner.position().bytes { return }
+  if preview.mark.read_after(file, 0) is none { return }
 
   // What's new is no older than the last look, and the last line has the log's own time.
+  last_write = replace(edit preview.look, look)?.modified else long_ago
   since = max(last_write, FileId.of(file).birth(look.modified) else long_ago)
   ended = Period { since, reported_by: look.modified }
   preview.mark = Mark.at(file, look.size) else return

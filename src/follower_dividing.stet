@@ -48,6 +48,7 @@ fn Follower.own_part(edit self, id: StepId, look: io.Stat) -> io.Stat? {
 
   if look.size <= start { return look }
 
+  @ledger.note_reading(@steps[id].file, look)
   @steps[id].limit = none
   demand = @demand(lead, copy @steps[id].real, @steps[id].file, look) else return look
   edit step = @steps[id]

@@ -63,6 +63,9 @@ fn Follower.gather(edit self, id: LeadId, report: Report, can_wait: Bool) -> Boo
     @leads[id].hinted_by = if is_new_result { none } else { @look_now(id)?.modified }
   }
 
+  // The report may show that there's something new after all.
+  if @leads[id].is_awaited { @leads[id].dull_look = none }
+
   @nesting += 1
   if @nesting <= max_nesting { @catch_up(id) }
   is_held_up = @nesting > max_nesting

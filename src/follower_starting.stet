@@ -156,6 +156,9 @@ fn Follower.find_opening(edit self, id: LeadId) -> Opening {
   if @ledger.readers.get(file_id) is some(label) { fail Notice.same_as(label) }
 
   if @uses[real].heir == id { @ledger.skip_additions(file_id, file, @leads[id].announced) }
+  if @leads[id].is_awaited and @leads[id].report is not none {
+    @ledger.forget_if_hidden_by_reading(file_id, file.stat())
+  }
 
   (bookmark, change) = @ledger.review(file_id, file, () => @allowed.has_writer(real))
   if change is :unclear { fail Notice.unsettled }

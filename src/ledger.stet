@@ -35,7 +35,11 @@ pub type Ledger {
   pub readonly bookmarks: Map<FileId, Bookmark> = Map(),
   pub readonly writes: Map<FileId, system.FileTime> = Map(),  // that reading ahead has hidden
   rewrites: Map<FileId, Bookmark> = Map(),  // bookmarks that reading ahead found to be out of date
+  readings: Map<FileId, Reading> = Map(),  // the last of each log, with --exited
 }
+
+// The time that a file had when it was read, and the end of the tick that it was read in.
+data Reading { written: system.FileTime, by: system.FileTime }
 
 pub fn Ledger.new(take known: Map<FileId, Bookmark> = Map()) -> Ledger {
   Ledger { bookmarks: known }
@@ -125,5 +129,20 @@ pub fn Ledger.forget_rewritten(edit self) {
 
   for id, bookmark in replace(edit @rewrites, Map()) {
     if @bookmarks.get(id) == bookmark and not @readers.has(id) { @forget(id) }
+  }
+}
+
+pub fn Ledger.note_reading(edit self, id: FileId, look: io.Stat) {
+  by = system.FileTime.of(Clock.now() + dating.longest_tick)
+  @readings[id] = Reading { written: look.modified, by }
+}
+
+// A rewrite with the same bytes looks like a `touch`, if it comes in the tick of the last read.
+// Call this once an attempt has been reported, since by then a `touch` would have been followed by
+// lines.
+pub fn Ledger.forget_if_hidden_by_reading(edit self, id: FileId, look: io.Stat) {
+  reading = @readings.swap_remove(id) else return
+  if @bookmarks.get(id)?.mark.size == look.size and reading.written < look.modified <= reading.by {
+    @forget(id)
   }
 }

@@ -2208,6 +2208,25 @@ test "a reported retry that writes the very same bytes has its own lines" with s
   })
 }
 
+test "the same bytes in the tick of the last read are a retry's, but a later touch isn't"
+    with scenarios {
+  gap = each(0s, 1s)
+  play(() => {
+    process = start(exited)
+    say("top.log", "log: a.log")
+    append("a.log", "stalled\n")
+    while not process.stdout().contains("stalled") { scenarios.wait(1ms) }
+    scenarios.wait(gap)
+
+    // This is all that such a retry leaves to see.
+    time = now()
+    scene.act(() => file_details.set_times("/run/a.log", modified: time, accessed: time))
+    say("top.log", "a exited with 1\nlog: a.log")
+    cause = cause_after(process, "a exited with 2")
+    expect cause == if gap == 0s { "a.log #2:1: stalled" } else { "a.log #2 failed (exit 2)" }
+  })
+}
+
 test "a retry that nobody announces doesn't get the report from before it" with scenarios {
   play(() => {
     process = start(exited)
