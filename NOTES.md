@@ -134,6 +134,8 @@ Dividing a log among reported attempts, when the follower comes to it late:
   reported before that while the earlier one wasn't, and no other attempt wrote the last part. One
   with no report yet gets a part if the log is open for writing, was written after the others'
   reports, or has one to spare.
+- If a reported attempt's unread lines have no place to divide them, and were last written after its
+  report, they're all the later attempt's.
 
 A command:
 - `LOG --` with nothing after it is refused. A script needs a `#!` line.

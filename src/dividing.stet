@@ -94,7 +94,12 @@ fn Rivals.add_some(edit self, later: Timing, kinship: Kinship, count: Size) {
 }
 
 // How many parts the later attempts take, and how many more if there are any to spare.
-pub data Demand { sure: Size, doubtful: Size, takes_all: Bool = false }
+pub data Demand {
+  sure: Size,
+  doubtful: Size,
+  takes_all: Bool = false,
+  has_last_write: Bool = false,  // that came after the report of the attempt at hand
+}
 
 // Returns none if reports have nothing to say about the log.
 pub fn Rivals.demand(self, has_writer: fn() -> Bool) -> Demand? {
@@ -106,16 +111,18 @@ pub fn Rivals.demand(self, has_writer: fn() -> Bool) -> Demand? {
     sure: if sure > 0 { sure + @outlasted } else { 0 },
     doubtful,
     takes_all: @is_made_afterward,
+    has_last_write: @own.was_over_before(@written),
   }
 }
 
 // Returns where the attempt at hand stops, or none if it gets all that there is. `all` and `plain`
 // are the cuts from `start` on. An attempt that has no lines yet may get none at all.
 fn stop(demand: Demand, start: Size, has_lines: Bool, all: [Size], plain: [Size]) -> Size? {
-  // A log is only divided for a later attempt, and at a place where one may begin.
+  // A log is only divided for a later attempt, and at a place where one may begin. That may be
+  // wherever the unread lines start, if they end with a write from after this attempt's report.
   claim if demand == Demand { sure: 0, doubtful: 0 } { result is none }
   claim if result is some(at) {
-    all.has(at) or plain.has(at) or (at == start and not has_lines)
+    all.has(at) or plain.has(at) or (at == start and (not has_lines or demand.has_last_write))
   }
 
   // An attempt that may not have begun never takes all of another's lines.
@@ -138,7 +145,10 @@ fn stop(demand: Demand, start: Size, has_lines: Bool, all: [Size], plain: [Size]
   }
 
   if demand.sure <= all.size { return all[all.size - demand.sure] }
-  if has_lines { copy all.first() } else { start }
+  if not has_lines { return start }
+
+  // With no cut at all, a later attempt has begun in other words, or written the same start again.
+  if all.is_empty() and demand.has_last_write { start } else { copy all.first() }
 }
 
 // The places in a log where an attempt may begin.

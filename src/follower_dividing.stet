@@ -127,7 +127,9 @@ fn Follower.is_rewritten_after_report(edit self, id: LeadId, look: io.Stat) -> B
   owner = @steps[@leads[id].owner else panic("nothing reports the top log")]
   is_older =
     look.modified < owner.caught_up or (owner.ended_by is some(end) and look.modified <= end)
-  @leads[id].report is none or not is_older
+
+  // A log keeps its time while it's being emptied.
+  @leads[id].report is none or not is_older or look.size == 0
 }
 
 fn Follower.has_unjudged_lines(self, id: LeadId) -> Bool {

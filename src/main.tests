@@ -2227,6 +2227,40 @@ test "the same bytes in the tick of the last read are a retry's, but a later tou
   })
 }
 
+test "lines from after a report are the next step's, though it wrote the same start again"
+    with scenarios {
+  play(() => {
+    process = start(exited)
+    say("top.log", "log: arm.log")
+    say("arm.log", "log: power.log")
+    say("power.log", "measuring")
+    process.signal(:stop)
+    say("arm.log", "power exited with 0")
+    say("top.log", "arm exited with 0\nlog: gripper.log")
+    say("gripper.log", "log: power.log")
+    rewrite("power.log", "measuring\n3 V\n")
+    say("gripper.log", "power exited with 1")
+    process.signal(:cont)
+    expect cause_after(process, "gripper exited with 1") == "power.log #2:2: 3 V"
+  })
+}
+
+test "a log that the next attempt is still emptying doesn't get the last one's report"
+    with scenarios {
+  play(() => {
+    process = start(exited)
+    say("top.log", "log: arm.log")
+    say("arm.log", "log: power.log")
+    say("power.log", "measuring")
+    process.signal(:stop)
+    say("arm.log", "power exited with 0")
+    say("top.log", "arm exited with 0\nlog: power.log")
+    scene.empty_slowly("power.log", process)
+    say("power.log", "3 V")
+    expect cause_after(process, "power exited with 1") == "power.log #2:1: 3 V"
+  })
+}
+
 test "a retry that nobody announces doesn't get the report from before it" with scenarios {
   play(() => {
     process = start(exited)
