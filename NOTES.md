@@ -1,12 +1,11 @@
 # Notes
 
 ## Open questions
-- **What if a command empties or replaces its own top log?** The ticket gives the verdict to the
-  command's status, and rule 10 says that such a log gives none. For now the new contents are followed
-  as the same run, and the status decides. But a `PASSED` in them can't undo an earlier `FAILED`.
-- **Which is the cause, if a step wrote an error line and then `PASSED`, but exited with 1?** For now
-  it's `arm.log failed (exit 1)`, and the trace marks the line. In a command's top log, an error line
-  after the last `PASSED` makes the first error line the cause.
+- **Should a quote show blank lines?** A log's excerpt leaves them out, and the ticket lays a quote out
+  like one. For now they're shown, and count among the two on each side, since the place may be one.
+- **May a quote show a file that's older than the run?** A config file always is, so for now it may,
+  even if an earlier run wrote it. Rule 11 is taken to be about logs: a torque.csv that the skipped
+  run left is quoted, but its lines in a log aren't.
 
 ## Rules that must always hold
 README.md's limits say where the logs can't show enough to keep these.
@@ -18,13 +17,16 @@ README.md's limits say where the logs can't show enough to keep these.
 6. A finished branch holds no open files, so a long run doesn't use them up.
 7. A step is never shown with lines that file times show to be another step's.
 8. A later step that only refers to a log never takes it from the step that wrote it.
-9. The next run in the same folder never changes the last run's trace.
+9. The next run in the same folder never changes the last run's trace, and nothing that it wrote is
+   quoted.
 10. A top log that's seen to be emptied or replaced never gives the next unit's verdict. While a
     command runs, all that's in its top log is taken for its own.
-11. With `--next`, no line of the skipped run is shown or blamed.
+11. With `--next`, no line of the skipped run is shown, quoted or blamed.
 12. logtree never exits with 0 unless its command did.
 13. A step that was last reported with 0, and didn't write `FAILED`, is never blamed.
 14. A reported step loses none of its lines, and its finished branch holds no open files.
+15. A quoted line is the file's line of that number.
+16. A run whose cause has no place that can be quoted prints nothing of a quote, not even a notice.
 
 ## Other rules
 Allowed folders:
@@ -141,6 +143,8 @@ A command:
 - `LOG --` with nothing after it is refused. A script needs a `#!` line.
 - The last line of a terminal doesn't list the active steps, since it would erase a prompt.
 - A top log that the command only made or emptied counts as written.
+- If the command empties or replaces its top log, the new contents are followed as the same run, and
+  the status decides. But a `PASSED` in them can't undo an earlier `FAILED`.
 - After the exit, the top log is read on for the grace period while anything that the command started
   is running, such as a `tee`. What's still running then is left alone.
 - The signals that stop it are INT, TERM, HUP and QUIT. A further one doesn't cut the 5 seconds short.
@@ -167,7 +171,24 @@ The trace:
   unfinished one with an error line, which outweighs a silent one. Then the deeper chain wins, and
   then the failure that began first, or the unfinished step that began last.
 - The likely cause is the first error line of the deepest step that has failed or has such a line.
+- If a step wrote an error line and then `PASSED`, but exited with 1, the cause is
+  `arm.log failed (exit 1)`, and the trace marks the line. In a command's top log, an error line after
+  the last `PASSED` makes the first error line the cause.
 - An excerpt has the first error with two lines on each side, the last error and the last five lines.
+
+The quote:
+- A word is tried whole, and then in the parts that quotes, brackets, `,`, `;` and `|` divide it into,
+  as for `move(arm.py:3)`. A path can't have spaces, and no label such as `file=` is dropped.
+- `a:2:7` is line 2 of `a`, or else line 7 of `a:2`.
+- A cause that gives no line, such as `arm.log failed (exit 1)`, has no place. "Last heard below it"
+  isn't searched, and still follows the cause.
+- The file is read once the run has ended, as it is then. It's passed over if it's rewritten
+  meanwhile, isn't a regular file, or is where the account goes.
+- Only a line feed ends a line. Of a line of more than 64 KiB, the first piece is shown.
+- Once the next run has begun, a file is passed over unless it last changed before that. If both runs'
+  writes came between two looks, a file that changed in that time may be passed over too.
+- After `--next` has skipped a run, all that the logs held before the next one counts as skipped. A
+  place in that is passed over, and a quote that's just after it has fewer lines above.
 
 Lines:
 - A timestamp is made of figures, such as `08:00:00`, `2027/01/09`, `12.5` or seconds since 1970, with
