@@ -3,6 +3,7 @@
 import ./conventions { Announcement }
 import ./excerpts { Excerpt }
 import ./exits { Status }
+import ./lines { Line }
 import ./steps { Ending, Label }
 
 // What's remembered of a step.
@@ -10,12 +11,18 @@ pub data Frame {
   label: Label,
   ending: Ending,
   excerpt: Excerpt,
+  folder: Text,                         // where its log's relative paths start
   order: Size,                          // steps that began later have higher numbers
   announcement: Frozen<Announcement>?,  // the line of its parent's log that announced it
   never_written: List<Label> = [],
   also_failed: List<Label> = [],
   failed_by: Status? = none,  // if its own lines don't say that it failed
   has_said_passed: Bool = false,
+}
+
+// The line that's given for the step, unless only its result is.
+pub fn Frame.telling_line(self) -> Line? {
+  if @has_said_passed { none } else { @excerpt.key_line() }
 }
 
 // How much a step looks like a cause.

@@ -1,5 +1,3 @@
-import ./lines { Line }
-
 fn step(
   name: Str,
   ending: Ending,
@@ -9,7 +7,15 @@ fn step(
 ) -> Chain? {
   var excerpt = Excerpt.new()
   excerpt.add(Line { number: 1, text: says })
-  frame = Frame { label: Label { name, depth: 0 }, ending, excerpt, order, announcement: none }
+  frame = Frame {
+    label: Label { name, depth: 0 },
+    ending,
+    excerpt,
+    folder: "/",
+    order,
+    announcement: none,
+  }
+
   chain_through(frame, below.filter_map(chain => chain))
 }
 

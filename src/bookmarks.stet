@@ -30,6 +30,12 @@ pub fn Bookmark.lines(self, file: io.File) -> Int {
   count
 }
 
+// Whether the file has at most been added to since.
+pub fn Bookmark.is_intact(self, file: io.File) -> Bool {
+  look = file.stat()
+  (look.modified == @modified or look.size > @mark.size) and @mark.read_after(file, 0) is not none
+}
+
 pub type Change =
   | same
   | grown

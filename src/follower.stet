@@ -11,6 +11,7 @@ import ./agenda { Agenda }
 import ./alarm { Alarm }
 import ./allowed { Allowed }
 import ./blame { Chain }
+import ./bookmarks { Bookmark }
 import ./conventions { Announcement, Conventions, Mention, Verdict }
 import ./dating { Times, long_ago }
 import ./dividing { Cuts, Demand, Period, Rivals }
@@ -22,6 +23,8 @@ import ./lines { Line }
 import ./lookout { Lookout }
 import ./marks { Chunk, Mark }
 import ./outline { Author, Outline }
+import ./places
+import ./quotes { Quote }
 import ./roster { Report, Roster }
 import ./scanning { Position }
 import ./seams { Beginning }
@@ -34,7 +37,7 @@ import ./top_log { TopLog }
 
 part follower_joining, follower_mentions, follower_starting, follower_reading, follower_releasing
 part follower_retrying, follower_sharing, follower_next_run, follower_reports, follower_dividing
-part follower_command
+part follower_command, follower_quoting
 
 pub data Settings {
   top: Text,         // an absolute path

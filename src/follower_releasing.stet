@@ -148,12 +148,13 @@ fn Follower.pass_up(edit self, id: LeadId, take real: Text, ending: Ending, take
   lead.last_real = real
 }
 
-fn Step.frame(self, id: StepId) -> blame.Frame {
+fn Step.frame(self, id: StepId, folder: Str) -> blame.Frame {
   fate = @fate()
   blame.Frame {
     label: @label,
     ending: fate.ending(),
     excerpt: @excerpt,
+    folder,
     order: Int(id),
     announcement: @announcement,
     never_written: @never_written,

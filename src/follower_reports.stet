@@ -224,7 +224,7 @@ fn Follower.remove_step(edit self, id: StepId) -> Chain? {
   claim if fate.status is some(:success) and fate.own != :failed { result is none }
   claim if fate.status is some(:exit(_) | :signal(_)) or fate.own == :failed { result is not none }
 
-  frame = @steps[id].frame(id)
+  frame = @steps[id].frame(id, @folder_for_mentions(id))
   for child in @steps[id].latest.values() { _ = @steps.swap_remove(child) }
 
   lead = @steps[id].lead

@@ -18,6 +18,7 @@ import ./dating
 import ./exits { Pattern, Status }
 import ./follower { Follower, Outcome }
 import ./job { Job }
+import ./quotes { Quote }
 import ./report
 import ./tail { Tail }
 
@@ -152,16 +153,16 @@ fn follow(edit run: Follower, idle: Wait?) {
   }
 }
 
-fn conclude(outcome: Outcome) -> Exit {
+fn conclude(outcome: Outcome, quote: Quote?) -> Exit {
   match outcome {
     :passed => :passed
     :failed(chain) => {
-      Console.print("\n{report.describe(chain, "Likely cause")}")
+      Console.print("\n{report.describe(chain, "Likely cause", quote)}")
       :failed
     }
     :unfinished(found) => {
       Console.print("\nGave up before the run had ended.")
-      if found is some(chain) { Console.print(report.describe(chain, "Stopped at")) }
+      if found is some(chain) { Console.print(report.describe(chain, "Stopped at", quote)) }
 
       :gave_up
     }
@@ -173,7 +174,7 @@ fn follow_and_conclude(options: Options) -> Exit {
   (_, received) =
     sockets.until_signal([:int, :term, :hup], time_to_stop, () => follow(edit run, options.idle))
   run.finish()
-  exit = conclude(run.outcome)
+  exit = conclude(run.outcome, run.quote())
   if received is some(signal) { Signals.exit_with_signal(signal) }
   exit
 }
@@ -235,7 +236,7 @@ fn run_and_conclude(options: Options, program: Setting, arguments: [Text]) -> Ex
   (status, received) = see_command_through(edit run, program, arguments, options.idle)
   run.flush(is_last: true)
   run.finish()
-  exit = conclude(run.outcome)
+  exit = conclude(run.outcome, run.quote())
   if received is some(signal) {
     Signals.exit_with_signal(signal)
     return :gave_up

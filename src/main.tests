@@ -2480,6 +2480,280 @@ test "--idle or a signal stops the command, by force if it must, and gives no ve
   })
 }
 
+// ## The cause's place
+
+const torque = "joint,newton metres\nbase,31\nshoulder,40\nelbow,95\nwrist,12\nfinger,3\nthumb,4\n"
+
+// Writes the files all at once, and follows the run in run.log. Returns all that was printed.
+fn follow_files(files: [(Str, Str)], options: Str = "-q", exit_code: Int = 1) -> Text {
+  for (name, text) in files { append(name, text) }
+  output(scenarios.start_command("/run/run.log --since 2000-01-01T00:00:00Z {options}"), exit_code)
+}
+
+test "the cause's place is quoted between the trace and the cause" with scenarios {
+  play(() => {
+    shown = follow_files(
+      [
+        ("torque.csv", torque),
+        ("arm.log", "measuring\nERROR: over the limit at torque.csv:4\nFAILED\n"),
+        ("run.log", "logging to arm.log\nFAILED\n"),
+      ],
+      "",
+    )
+
+    expect shown == """
+      · this run is over (--next waits for another)
+      ▶ run.log
+      │ run.log: logging to arm.log
+      │ ▶ arm.log
+      │ │ arm.log: measuring
+      │ │ arm.log: ERROR: over the limit at torque.csv:4
+      │ │ arm.log: FAILED
+      │ ✘ arm.log failed
+      │ run.log: FAILED
+      ✘ run.log failed
+
+      Trace:
+      ✘ run.log failed
+      │ →    1  logging to arm.log
+      │ !    2  FAILED
+      │ ✘ arm.log failed
+      │ │      1  measuring
+      │ │ !    2  ERROR: over the limit at torque.csv:4
+      │ │      3  FAILED
+
+      From torque.csv:
+      │      2  base,31
+      │      3  shoulder,40
+      │ →    4  elbow,95
+      │      5  wrist,12
+      │      6  finger,3
+
+      Likely cause: arm.log:2: ERROR: over the limit at torque.csv:4
+      """
+  })
+}
+
+test "a place starts at its log's folder, and its column is ignored" with scenarios {
+  play(() => {
+    shown = follow_files([
+      ("conf/arm.yaml", "name: spare\nspeed: 1\n"),
+      ("arm/conf/arm.yaml", "name: left\nspeed: fast\n  ramp: 2\nreach: 90\nhome: 0\n"),
+      ("arm/arm.log", "conf/arm.yaml:2:8: error: bad value\nFAILED\n"),
+      ("run.log", "logging to arm/arm.log\nFAILED\n"),
+    ])
+
+    expect shown == """
+      · this run is over (--next waits for another)
+      ▶ run.log
+      │ ▶ arm/arm.log
+      │ ✘ arm/arm.log failed
+      ✘ run.log failed
+
+      Trace:
+      ✘ run.log failed
+      │ →    1  logging to arm/arm.log
+      │ !    2  FAILED
+      │ ✘ arm/arm.log failed
+      │ │ !    1  conf/arm.yaml:2:8: error: bad value
+      │ │      2  FAILED
+
+      From conf/arm.yaml:
+      │      1  name: left
+      │ →    2  speed: fast
+      │      3    ramp: 2
+      │      4  reach: 90
+
+      Likely cause: arm/arm.log:1: conf/arm.yaml:2:8: error: bad value
+      """
+  })
+}
+
+test "only the first place that can be quoted is shown" with scenarios {
+  play(() => {
+    shown = follow_files([
+      ("torque.csv", torque),
+      ("limits", "base 50\nshoulder 50\nwrist 20\nelbow 60"),
+      ("arm.log", "08:00:01 ERROR: robot:8080 refused torque.csv:8 and torque.csv:0 "),
+      ("arm.log", "by its rule (limits:4), as for torque.csv:4\nFAILED\n"),
+      ("run.log", "logging to arm.log\nFAILED\n"),
+    ])
+
+    expect shown == """
+      · this run is over (--next waits for another)
+      ▶ run.log
+      │ ▶ arm.log
+      │ ✘ arm.log failed
+      ✘ run.log failed
+
+      Trace:
+      ✘ run.log failed
+      │ →    1  logging to arm.log
+      │ !    2  FAILED
+      │ ✘ arm.log failed
+      │ │ !    1  08:00:01 ERROR: robot:8080 refused torque.csv:8 and torque.csv:0 by its rule (limits:4), as for torque.csv:4
+      │ │      2  FAILED
+
+      From limits:
+      │      2  shoulder 50
+      │      3  wrist 20
+      │ →    4  elbow 60
+
+      Likely cause: arm.log:1: 08:00:01 ERROR: robot:8080 refused torque.csv:8 and torque.csv:0 by its rule (limits:4), as for torque.csv:4
+      """
+  })
+}
+
+test "a place starts at --base, and nothing in its file is followed" with scenarios {
+  play(() => {
+    shown = follow_files(
+      [
+        ("work/other.log", "ERROR: not part of this run\nFAILED\n"),
+        ("work/arm/plan.txt", "not this one\n"),
+        ("work/plan.txt", "logging to other.log\n\u{1b}[31mERROR: no such move\u{1b}[0m\nPASSED\n"),
+        ("work/arm/arm.log", "ERROR: can't follow \"./plan.txt:1\".\nFAILED\n"),
+        ("run.log", "logging to arm/arm.log\nFAILED\n"),
+      ],
+      "-q --base /run/work",
+    )
+
+    expect shown == """
+      · this run is over (--next waits for another)
+      ▶ run.log
+      │ ▶ work/arm/arm.log
+      │ ✘ work/arm/arm.log failed
+      ✘ run.log failed
+
+      Trace:
+      ✘ run.log failed
+      │ →    1  logging to arm/arm.log
+      │ !    2  FAILED
+      │ ✘ work/arm/arm.log failed
+      │ │ !    1  ERROR: can't follow "./plan.txt:1".
+      │ │      2  FAILED
+
+      From ./plan.txt:
+      │ →    1  logging to other.log
+      │      2  ERROR: no such move
+      │      3  PASSED
+
+      Likely cause: work/arm/arm.log:1: ERROR: can't follow "./plan.txt:1".
+      """
+  })
+}
+
+test "a place in any other line isn't quoted" with scenarios {
+  play(() => {
+    shown = follow_files([
+      ("torque.csv", torque),
+      ("arm.log", "read torque.csv:1\nERROR: stalled, and torque.csv has no line for it\n"),
+      ("arm.log", "ERROR: over the limit at torque.csv:4\nFAILED\n"),
+      ("run.log", "logging to arm.log\nFAILED at torque.csv:2\n"),
+    ])
+
+    expect shown == """
+      · this run is over (--next waits for another)
+      ▶ run.log
+      │ ▶ arm.log
+      │ ✘ arm.log failed
+      ✘ run.log failed
+
+      Trace:
+      ✘ run.log failed
+      │ →    1  logging to arm.log
+      │ !    2  FAILED at torque.csv:2
+      │ ✘ arm.log failed
+      │ │      1  read torque.csv:1
+      │ │ !    2  ERROR: stalled, and torque.csv has no line for it
+      │ │      3  ERROR: over the limit at torque.csv:4
+      │ │      4  FAILED
+
+      Likely cause: arm.log:2: ERROR: stalled, and torque.csv has no line for it
+      """
+  })
+}
+
+test "the place that a run stopped at is quoted" with scenarios {
+  play(() => {
+    shown = follow_files(
+      [
+        ("moves.txt", "home\nreach 90\ngrip\n"),
+        ("arm.log", "running moves.txt:1\nrunning moves.txt:3\n"),
+        ("run.log", "logging to arm.log\n"),
+      ],
+      "-q --idle 1s",
+      exit_code: 3,
+    )
+
+    expect shown == """
+      ▶ run.log
+      │ ▶ arm.log
+      ? run.log never finished
+      │ ? arm.log never finished
+
+      Gave up before the run had ended.
+      Trace:
+      ? run.log never finished
+      │ →    1  logging to arm.log
+      │ ? arm.log never finished
+      │ │      1  running moves.txt:1
+      │ │      2  running moves.txt:3
+
+      From moves.txt:
+      │      1  home
+      │      2  reach 90
+      │ →    3  grip
+
+      Stopped at: arm.log:2: running moves.txt:3
+      """
+  })
+}
+
+test "a reported step's last line has its place quoted" with scenarios {
+  play(() => {
+    shown = follow_files(
+      [
+        ("torque.csv", torque),
+        ("flash.log", "ERROR: no answer, says torque.csv:1\n"),
+        ("arm.log", "homing\nchecking [torque.csv:7]\n"),
+        (
+          "run.log",
+          "logging to flash.log\nflash exited with 0\nlogging to arm.log\narm exited with 4\nFAILED\n",
+        ),
+      ],
+      "-q {exited}",
+    )
+
+    expect shown == """
+      · this run is over (--next waits for another)
+      ▶ run.log
+      │ ▶ flash.log
+      │ ✔ flash.log passed
+      │ ▶ arm.log
+      │ ✘ arm.log failed (exit 4)
+      ✘ run.log failed
+
+      Trace:
+      ✘ run.log failed
+      │      1  logging to flash.log
+      │      2  flash exited with 0
+      │ →    3  logging to arm.log
+      │      4  arm exited with 4
+      │ !    5  FAILED
+      │ ✘ arm.log failed (exit 4)
+      │ │      1  homing
+      │ │      2  checking [torque.csv:7]
+
+      From torque.csv:
+      │      5  wrist,12
+      │      6  finger,3
+      │ →    7  thumb,4
+
+      Likely cause: arm.log:2: checking [torque.csv:7]
+      """
+  })
+}
+
 // ## Generated runs
 //
 // The top script runs arm and camera side by side, and arm runs motor. Each log starts with lines
