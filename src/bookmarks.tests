@@ -74,3 +74,12 @@ test "a file is never rewritten by anything that leaves its bytes alone" (steps:
     _ = tasks.sleep(1s)
   }
 }
+
+test "a file is intact if it was only added to" {
+  bookmark = bookmark_after("a\nb\n")
+  expect bookmark.is_intact(io.open("a.log"))
+  file_details.append("a.log", "c\n", 0o644)
+  expect bookmark.is_intact(io.open("a.log"))
+  rewrite(each("", "a\nb\n", "new\na\nb\n"))
+  expect not bookmark.is_intact(io.open("a.log"))
+}

@@ -2754,6 +2754,95 @@ test "a reported step's last line has its place quoted" with scenarios {
   })
 }
 
+// Returns what's printed between the trace and the cause.
+fn quote_in(shown: Str) -> Text {
+  (_, some(rest)) = shown.cut_text("\n\nFrom ") else return ""
+  "From {rest.cut_text("\n\n").0}"
+}
+
+test "a place that can't be quoted is passed over with no notice" with scenarios {
+  place = each("../key:1", "/key:1", "to_key:1", "up/key:1", "sub:1", "loop:1", "empty:1", "a/b:1")
+  play(() => {
+    append("/key", "the password\n")
+    append("sub/a", "")
+    link("to_key", "../key")
+    link("up", "/")
+    link("loop", "loop")
+    shown = follow_files([("empty", ""), ("a", "x\n"), ("run.log", "FAILED {place}\n")])
+    expect shown == """
+      · this run is over (--next waits for another)
+      ▶ run.log
+      ✘ run.log failed
+
+      Trace:
+      ✘ run.log failed
+      │ !    1  FAILED {place}
+
+      Likely cause: run.log:1: FAILED {place}
+      """
+  })
+}
+
+test "an absolute place is quoted from any allowed folder, with its blank lines" with scenarios {
+  play(() => {
+    files = [("/src/arm.py", "a\nb\n\n\nERROR\n"), ("run.log", "FAILED in move(/src/arm.py:3)\n")]
+    expect quote_in(follow_files(files, "-a /run -a /src")) == """
+      From /src/arm.py:
+      │      1  a
+      │      2  b
+      │ →    3
+      │      4
+      │      5  ERROR
+      """
+  })
+}
+
+test "a place starts at the folder that its log's link leads to" with scenarios {
+  play(() => {
+    append("left/arm.log", "FAILED at plan:1\n")
+    link("arm.log", "left/arm.log")
+    files = [("plan", "wrong\n"), ("left/plan", "right\n"), ("run.log", "log: arm.log\nFAILED\n")]
+    expect quote_in(follow_files(files)) == "From plan:\n│ →    1  right"
+  })
+}
+
+test "a cause that gives no line has no quote, and nor has what was last heard" with scenarios {
+  (arm, cause) = each(
+    ("ERROR at plan:1\nPASSED\n", "arm.log failed (exit 1)"),
+    ("log: tool.log\nFAILED\n", "arm.log:2: FAILED\nLast heard below it: tool.log:1: at plan:1"),
+  )
+
+  play(() => {
+    shown = read_late([
+      ("plan", "home\n"),
+      ("tool.log", "at plan:1\n"),
+      ("arm.log", arm),
+      ("top.log", "log: arm.log\narm exited with 1\nFAILED\n"),
+    ])
+
+    expect quote_in(shown) == "" and shown.ends_with("Likely cause: {cause}")
+  })
+}
+
+test "a command's run has its quote, from a file that was there before" with scenarios {
+  (options, exit_code) = each(("", 1), ("--idle 40s", 3))
+  play(() => {
+    append("plan", "home\n")
+    Exec.register("rig", waiting(4))
+    process = start_rig(options)
+    say("top.log", "at plan:1")
+    expect quote_in(rig_output(process, exit_code)) == "From plan:\n│ →    1  home"
+  })
+}
+
+test "a file that lacks one place's line may have the next's" with scenarios {
+  end = each("", "\n")
+  play(() => {
+    shown = follow_files([("a", "x\ny{end}"), ("run.log", "FAILED a:9 a:4 a:3 ./a:2 a:1\n")])
+    expect quote_in(shown) == "From ./a:\n│      1  x\n│ →    2  y"
+  })
+}
+
 // ## Generated runs
 //
 // The top script runs arm and camera side by side, and arm runs motor. Each log starts with lines
