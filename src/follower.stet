@@ -3,6 +3,7 @@
 // A *lead* is a path that was mentioned. A *step* is one attempt's worth of lines at that path, and
 // owns the leads that those lines mention. So leads and steps take turns down the tree, which
 // starts at the top log's lead.
+import file_details
 import io
 import system { FileTime }
 import tasks

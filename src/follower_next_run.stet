@@ -25,6 +25,15 @@ fn Follower.is_overtaken(edit self, real: Str, file: FileId, look: io.Stat) -> B
   }
 }
 
+// The same for a file that needn't be a log, whether or not there is a next run. It may have been
+// copied in with an old time, so this goes by its last change of any kind.
+fn Follower.may_be_next_runs(edit self, file: io.File) -> Bool {
+  if not @has_next_run() { return false }
+
+  restart = @top_lookout().restart else panic("there's a next run")
+  restart.may_precede(file_details.metadata_of(file).changed)
+}
+
 // Linux empties a file first and sets its time afterward, which for a large one is much later. It
 // counts as open for writing until then, so the second look has to come last.
 fn Follower.may_be_half_emptied(self, real: Str, look: io.Stat) -> Bool {

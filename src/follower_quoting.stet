@@ -2,9 +2,9 @@
 part of follower
 
 // Returns the first place that can be quoted, in the line that's given as the outcome's cause.
-pub fn Follower.quote(self) -> Quote? {
+pub fn Follower.quote(edit self) -> Quote? {
   (:failed(chain) | :unfinished(some(chain))) = @outcome else return none
-  cause = chain.likely_cause()
+  cause = copy chain.likely_cause()
 
   // A line may have thousands of places that a large file lacks, so that isn't read for each.
   var last_lines = Map<FileId, Int>()
@@ -20,7 +20,7 @@ pub fn Follower.quote(self) -> Quote? {
 }
 
 fn Follower.lines_to_quote(
-  self,
+  edit self,
   path: Str,
   number: Int,
   edit last_lines: Map<FileId, Int>,
@@ -40,5 +40,8 @@ fn Follower.lines_to_quote(
   }
 
   // Lines that were counted in one version of a file don't number those of another.
-  if before.is_intact(file) { found } else { none }
+  if before.is_intact(file) and not @may_be_next_runs(file) { return found }
+
+  last_lines[id] = 0
+  none
 }

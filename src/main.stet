@@ -16,9 +16,8 @@ import ./allowed { Allowed }
 import ./conventions { Conventions }
 import ./dating
 import ./exits { Pattern, Status }
-import ./follower { Follower, Outcome }
+import ./follower { Follower }
 import ./job { Job }
-import ./quotes { Quote }
 import ./report
 import ./tail { Tail }
 
@@ -153,8 +152,9 @@ fn follow(edit run: Follower, idle: Wait?) {
   }
 }
 
-fn conclude(outcome: Outcome, quote: Quote?) -> Exit {
-  match outcome {
+fn conclude(edit run: Follower) -> Exit {
+  quote = run.quote()
+  match run.outcome {
     :passed => :passed
     :failed(chain) => {
       Console.print("\n{report.describe(chain, "Likely cause", quote)}")
@@ -174,7 +174,7 @@ fn follow_and_conclude(options: Options) -> Exit {
   (_, received) =
     sockets.until_signal([:int, :term, :hup], time_to_stop, () => follow(edit run, options.idle))
   run.finish()
-  exit = conclude(run.outcome, run.quote())
+  exit = conclude(edit run)
   if received is some(signal) { Signals.exit_with_signal(signal) }
   exit
 }
@@ -236,7 +236,7 @@ fn run_and_conclude(options: Options, program: Setting, arguments: [Text]) -> Ex
   (status, received) = see_command_through(edit run, program, arguments, options.idle)
   run.flush(is_last: true)
   run.finish()
-  exit = conclude(run.outcome, run.quote())
+  exit = conclude(edit run)
   if received is some(signal) {
     Signals.exit_with_signal(signal)
     return :gave_up

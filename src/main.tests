@@ -2843,6 +2843,51 @@ test "a file that lacks one place's line may have the next's" with scenarios {
   })
 }
 
+test "a file that the next run wrote isn't quoted, and the next place is" with scenarios {
+  (top, how, goes_on) = (each(Reuse.all), each(Reuse.all), each(false, true))
+  play(() => {
+    append("plan", "home\n")
+    append("torque.csv", "unit 7\n")
+    process = start("--grace 1m")
+    say("top.log", "unit 7\nlog: arm.log")
+    say("arm.log", "ERROR at torque.csv:1 in plan:1")
+    say("top.log", "FAILED")
+    process.signal(:stop)
+    reuse(top, "top.log", "unit 8\n")
+    reuse(how, "torque.csv", "unit 8\n")
+    pause()
+    if goes_on { say("top.log", "homing") }
+    process.signal(:cont)
+    expect quote_in(output(process, 1)) == "From plan:\n│ →    1  home"
+  })
+}
+
+test "a file that the next run copied in isn't quoted, though it kept an old time" with scenarios {
+  play(() => {
+    long_ago = system.FileTime.of(Clock.now() - 24h)
+    process = start("--grace 1m")
+    say("top.log", "unit 7\nlog: arm.log\nFAILED at plan:1")
+    process.signal(:stop)
+    reuse(:replacing, "top.log", "unit 8\n")
+    say("plan", "unit 8")
+    scene.act(() => file_details.set_times(scene.in_run("plan"), long_ago, long_ago))
+    process.signal(:cont)
+    expect quote_in(output(process, 1)) == ""
+  })
+}
+
+test "a file that a run wrote last is quoted, though the next run has begun" with scenarios {
+  top = each(Reuse.all)
+  play(() => {
+    process = start("--grace 1m")
+    say("top.log", "unit 7\nlog: arm.log")
+    append("torque.csv", "unit 7\n")
+    say("top.log", "FAILED at torque.csv:1")
+    reuse(top, "top.log", "unit 8\nhoming\n")
+    expect quote_in(output(process, 1)) == "From torque.csv:\n│ →    1  unit 7"
+  })
+}
+
 // ## Generated runs
 //
 // The top script runs arm and camera side by side, and arm runs motor. Each log starts with lines

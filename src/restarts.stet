@@ -25,3 +25,8 @@ pub fn Restart.side_of(self, written: FileTime) -> Side {
   if written < @not_before { return :before }
   if written <= @ended_by or written < @likely_start { :doubtful } else { :after }
 }
+
+// For a file that isn't announced, and so has only its time to tell by.
+pub fn Restart.may_precede(self, changed: FileTime) -> Bool {
+  changed >= max(@not_before, @likely_start)
+}
