@@ -154,6 +154,7 @@ pub type Follower {
   uses: Map<Text, PathUse> = Map(),  // by real path
   command: Commanded? = none,
   skipping: Skipping? = none,           // until the run to follow has begun
+  skipped_until: FileTime = long_ago,   // that hadn't begun by then
   lookout: Lookout? = none,             // on the top log, once it has a step
   lookahead: Lookahead = Lookahead {},  // through this run
   lookahead_round: Int = 0,             // when that was last read

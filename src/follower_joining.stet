@@ -23,6 +23,7 @@ fn Follower.is_still_skipping(edit self) -> Bool {
   @active_at = max(@active_at, run.active_at)
   handover = found else return true
   @skipping = none
+  @skipped_until = handover.floor
   @ledger = Ledger.new(handover.bookmarks)
   @leads[top].times = @leads[top].times.no_earlier_than(handover.floor)
   false

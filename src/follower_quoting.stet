@@ -1,16 +1,21 @@
 // Quoting the place that the cause points to, once the run has ended.
 part of follower
 
+// A file has no line that can be quoted outside these.
+data Span { first: Int, last: Int }
+
+const no_lines = Span { first: 1, last: 0 }
+
 // Returns the first place that can be quoted, in the line that's given as the outcome's cause.
 pub fn Follower.quote(edit self) -> Quote? {
   (:failed(chain) | :unfinished(some(chain))) = @outcome else return none
   cause = copy chain.likely_cause()
 
   // A line may have thousands of places that a large file lacks, so that isn't read for each.
-  var last_lines = Map<FileId, Int>()
+  var spans = Map<FileId, Span>()
   for place in places.find((try cause.telling_line()).text) {
     path = allowed.from_folder(cause.folder, place.path)
-    found = @lines_to_quote(path, place.line, edit last_lines) catch _ { continue }
+    found = @lines_to_quote(path, place.line, edit spans) catch _ { continue }
     if found is some(rows) {
       return Quote { path: place.path, marked: place.line, lines: rows }
     }
@@ -23,7 +28,7 @@ fn Follower.lines_to_quote(
   edit self,
   path: Str,
   number: Int,
-  edit last_lines: Map<FileId, Int>,
+  edit spans: Map<FileId, Span>,
 ) -> List<Line>? {
   target = allowed.resolve(path)
   if target.found is not :file { return none }
@@ -31,17 +36,31 @@ fn Follower.lines_to_quote(
   file = @allowed.open(target.real)
   id = FileId.of(file)
   if @output is some(output) and id.matches(output) { return none }
-  if last_lines.get(id) is some(last) and number > last { return none }
+
+  if not spans.has(id) { spans[id] = @unskipped_lines(path, id, file) }
+  edit span = spans[id]
+  if not (span.first <= number <= span.last) { return none }
 
   before = Bookmark.unread(file)
   found = quotes.lines_around(file, before.mark.size, number) catch quotes.TooShort(short) {
-    last_lines[id] = short.last_line
+    span.last = short.last_line
     return none
   }
 
   // Lines that were counted in one version of a file don't number those of another.
-  if before.is_intact(file) and not @may_be_next_runs(file) { return found }
+  if not before.is_intact(file) or @may_be_next_runs(file) {
+    span = no_lines
+    return none
+  }
 
-  last_lines[id] = 0
-  none
+  found.filter(line => line.number >= span.first)
+}
+
+fn Follower.unskipped_lines(self, path: Str, id: FileId, file: io.File) -> Span {
+  // The ledger doesn't have a skipped log that's behind a link or on another disk.
+  if @settings.conventions.is_log_name(path) and file.stat().modified < @skipped_until {
+    return no_lines
+  }
+
+  Span { first: @ledger.first_unskipped_line(id, file) else return no_lines, last: Int.max_value() }
 }

@@ -35,6 +35,7 @@ pub type Ledger {
   pub readonly bookmarks: Map<FileId, Bookmark> = Map(),
   pub readonly writes: Map<FileId, system.FileTime> = Map(),  // that reading ahead has hidden
   rewrites: Map<FileId, Bookmark> = Map(),  // bookmarks that reading ahead found to be out of date
+  skipped: Map<FileId, Bookmark> = Map(),  // a skipped run's, once a step has read past them
   readings: Map<FileId, Reading> = Map(),  // the last of each log, with --exited
 }
 
@@ -54,12 +55,17 @@ pub fn Ledger.check_out(edit self, file: FileId, reader: Label) {
 
 pub fn Ledger.check_in(edit self, file: FileId, bookmark: Bookmark) {
   @readers.swap_remove(file)
+  if @bookmarks.get(file) is some(before) and before.past is :skipped { @skipped[file] = before }
+
   @bookmarks[file] = bookmark
 }
 
 pub fn Ledger.knows(self, file: FileId) -> Bool { @readers.has(file) or @bookmarks.has(file) }
 
-pub fn Ledger.forget(edit self, file: FileId) { @bookmarks.swap_remove(file) }
+pub fn Ledger.forget(edit self, file: FileId) {
+  @bookmarks.swap_remove(file)
+  @skipped.swap_remove(file)
+}
 
 // Returns the file's bookmark and what has happened since, which is never a rewrite: contents that
 // the ledger doesn't know get a new bookmark.
@@ -83,6 +89,7 @@ pub fn Ledger.review(
   }
 
   @bookmarks[id] = Bookmark.unread(file)
+  @skipped.swap_remove(id)
   (@bookmarks[id], :same)
 }
 
@@ -110,6 +117,18 @@ pub fn Ledger.skip_additions(edit self, id: FileId, file: io.File, time: system.
       and bookmark.mark.read_after(file, 0) is not none {
     bookmark = Bookmark.skipped(file, look.size)
   }
+}
+
+// Returns the first line of which a skipped run wrote nothing. Until a step has begun on its log,
+// there's none.
+pub fn Ledger.first_unskipped_line(self, id: FileId, file: io.File) -> Int? {
+  is_unread = @bookmarks.get(id)?.past is some(:skipped)
+  end = if is_unread { @bookmarks[id] } else { @skipped.get(id) else return 1 }
+  if end.mark.read_after(file, 0) is none { return 1 }
+  if is_unread { return none }
+
+  is_mid_line = end.mark.size > 0 and file.read_exact(end.mark.size - 1, 1) is not some(['\n'])
+  end.lines(file) + if is_mid_line { 2 } else { 1 }
 }
 
 // Call this before reading a file ahead of its review, since that hides whether it was rewritten.

@@ -2888,6 +2888,51 @@ test "a file that a run wrote last is quoted, though the next run has begun" wit
   })
 }
 
+test "--next quotes none of the skipped run's lines, but does the next run's" with scenarios {
+  (place, quoted) = each(
+    ("top.log:1", "From plan:\n│ →    1  home"),
+    ("kept.log:1", "From plan:\n│ →    1  home"),
+    ("arm.log:2", "From plan:\n│ →    1  home"),
+    ("arm.log:3", "From arm.log:\n│ →    3  unit 8\n│      4  PASSED"),
+    ("cam.log:1", "From cam.log:\n│ →    1  focusing\n│      2  PASSED"),
+    ("made.log:1:1", "From made.log:\n│ →    1  unit 8"),
+    ("linked.log:1", "From plan:\n│ →    1  home"),
+    ("late.log:2:1", "From plan:\n│ →    1  home"),
+  )
+
+  play(() => {
+    append("plan", "home\n")
+    for name in ["top.log", "kept.log", "late.log", "arm.log", "out"] { say(name, "unit 7") }
+    link("linked.log", "out")
+    say("cam.log", "focusing\nPASSED")
+    process = start("--next")
+    say("top.log", "still unit 7\nFAILED")
+    say("top.log", "unit 7")
+    say("arm.log", "unit 7 is still here")
+    say("late.log", "unit 7 is still here")
+    say("top.log", "log: arm.log cam.log")
+    say("arm.log", "unit 8\nPASSED")
+    rewrite("cam.log", "focusing\nPASSED\n")
+    say("made.log", "unit 8")
+    say("top.log", "FAILED at {place} in plan:1")
+    expect quote_in(output(process, 1)) == quoted
+  })
+}
+
+test "--next quotes no part of a line that the skipped run began" with scenarios {
+  play(() => {
+    say("top.log", "unit 7")
+    append("arm.log", "unit 7 was cut o")
+    process = start("--next")
+    rewrite("top.log", "unit 8\n")
+    pause()
+    say("top.log", "log: arm.log")
+    say("arm.log", "homing\nPASSED")
+    say("top.log", "FAILED at arm.log:1 arm.log:2")
+    expect quote_in(output(process, 1)) == "From arm.log:\n│ →    2  PASSED"
+  })
+}
+
 // ## Generated runs
 //
 // The top script runs arm and camera side by side, and arm runs motor. Each log starts with lines
