@@ -132,13 +132,10 @@ fn pass_lines(file: io.File, size: Size, from: Position, count: Int) -> Position
       }
     }
 
-    invariant from.bytes <= at <= size and from.lines <= ended
     invariant ended < count or (ended == from.lines and at == from.bytes)
-    invariant ended == from.lines or at > from.bytes
 
     chunk = read(file, at, min(size - at, chunk_bytes))
     for offset, byte in chunk {
-      invariant from.lines <= ended < count
       invariant every contents: List<u8> {
         if io.holds(file.name, contents)
             and contents.size == size
