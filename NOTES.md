@@ -1,11 +1,7 @@
 # Notes
 
 ## Open questions
-- **Should a quote show blank lines?** A log's excerpt leaves them out, and the ticket lays a quote out
-  like one. For now they're shown, and count among the two on each side, since the place may be one.
-- **May a quote show a file that's older than the run?** A config file always is, so for now it may,
-  even if an earlier run wrote it. Rule 11 is taken to be about logs: a torque.csv that the skipped
-  run left is quoted, but its lines in a log aren't.
+None.
 
 ## Rules that must always hold
 README.md's limits say where the logs can't show enough to keep these.
@@ -27,6 +23,9 @@ README.md's limits say where the logs can't show enough to keep these.
 14. A reported step loses none of its lines, and its finished branch holds no open files.
 15. A quoted line is the file's line of that number.
 16. A run whose cause has no place that can be quoted prints nothing of a quote, not even a notice.
+17. A step is never blamed for lines that were seen to be written before it began.
+18. A report never ends an attempt that's known to have begun after it.
+19. A report that's only echoed or summarized changes neither the attempts nor the cause.
 
 ## Other rules
 Allowed folders:
@@ -184,6 +183,9 @@ The quote:
   isn't searched, and still follows the cause.
 - The file is read once the run has ended, as it is then. It's passed over if it's rewritten
   meanwhile, isn't a regular file, or is where the account goes.
+- Blank lines are shown, and count among the two on each side.
+- A file that's older than the run may be quoted, even if an earlier or a skipped run wrote it, unless
+  it's a skipped run's log.
 - Only a line feed ends a line. Of a line of more than 64 KiB, the first piece is shown.
 - Once the next run has begun, a file is passed over unless it last changed before that. If both runs'
   writes came between two looks, a file that changed in that time may be passed over too.
