@@ -2480,6 +2480,62 @@ test "--idle or a signal stops the command, by force if it must, and gives no ve
   })
 }
 
+// ## Unfinished lines
+
+test "a log is followed while its announcement is unfinished, so the run isn't idle"
+    with scenarios {
+  (gap, options) = (each(" ... ", "...", " "), each("", exited))
+  play(() => {
+    process = start("--idle 2s {options}")
+    append("top.log", "logging to arm.log{gap}")
+    for move in 1..=8 {
+      say("arm.log", "move {move}")
+      expect lines_of(process.stdout(), "arm.log").size == move
+    }
+
+    say("top.log", "ok\nPASSED")
+    shown = output(process, 0)
+    expect lines_of(shown, "top.log") == ["logging to arm.log{gap}ok", "PASSED"]
+    expect shown.count("▶ arm.log") == 1 and not shown.contains("nothing new")
+  })
+}
+
+test "what's added to an old log before its announcement is finished is that attempt's"
+    with scenarios {
+  is_held_up = each(false, true)
+  play(() => {
+    say("arm.log", "homing\nPASSED")
+    Exec.register("rig", waiting(1))
+    process = start_rig()
+    if is_held_up { process.signal(:stop) }
+    append("top.log", "logging to arm.log ... ")
+    say("arm.log", "ERROR: stalled")
+    say("top.log", "not ok")
+    process.signal(:cont)
+    shown = rig_output(process, 1)
+    expect shown.contains("│ →    1  logging to arm.log ... not ok\n")
+    expect shown.ends_with("Likely cause: arm.log:3: ERROR: stalled")
+  })
+}
+
+test "a name that's joined to its result by dots is followed" with scenarios {
+  play(() => {
+    shown = read_late([("arm.log", "FAILED\n"), ("top.log", "logging to arm.log...ok\nFAILED\n")])
+    expect shown.ends_with("Likely cause: arm.log:1: FAILED")
+  })
+}
+
+test "a name with nothing after it has to wait, since it may go on" with scenarios {
+  (start_of_line, rest) = each(("arm.log", ".bak"), ("arm.log.", "bak"), ("arm.log..", "bak"))
+  play(() => {
+    process = start()
+    append("top.log", "logging to {start_of_line}")
+    say("arm.log", "homing")
+    say("top.log", "{rest}\nPASSED")
+    expect output(process, 0).count("arm.log") == 1
+  })
+}
+
 // ## The cause's place
 
 const torque = "joint,newton metres\nbase,31\nshoulder,40\nelbow,95\nwrist,12\nfinger,3\nthumb,4\n"
