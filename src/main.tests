@@ -3424,10 +3424,11 @@ test "the trace of a run that's followed live is the one that the rules give" (
   seed: u64,
   turns: Turns,
   shares_paths: Bool,
+  leaves_lines_unfinished: Bool,
 ) with scenarios {
   play(() => {
     process = start()
-    var rig = Rig.new(seed, Habits { shares_paths })
+    var rig = Rig.new(seed, Habits { shares_paths, leaves_lines_unfinished })
     for _ in 0..turns {
       scenarios.wait(300ms)
       rig.advance(() => scenarios.wait(300ms))

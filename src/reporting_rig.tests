@@ -8,6 +8,7 @@ pub data Ways {
   shares_paths: Bool,
   has_end_lines: Bool,
   swaps_roles: Bool,  // a.log's script may start b.log's, and later the other way around
+  leaves_lines_unfinished: Bool = false,  // an announcement ends when its step does
 }
 
 // An attempt is known by its position in the list. If it exits with a failure, that's its code too.
@@ -41,7 +42,7 @@ fn ReportingRig.run_children(edit self, at: Size, above: [Text], between: fn()) 
 }
 
 fn ReportingRig.run(edit self, parent: Size, log: Str, above: [Text], between: fn()) {
-  @write(parent, "logging to {log}.log", between)
+  line_end = @announce(parent, log, between)
   for edit earlier in @tries {
     if earlier.log == log and @ways.how is not :appending { earlier.is_overwritten = true }
   }
@@ -61,7 +62,25 @@ fn ReportingRig.run(edit self, parent: Size, log: Str, above: [Text], between: f
   }
 
   @tries[at].code = @dice.below(2) * at
+  if line_end is some(rest) {
+    append("{@tries[parent].log}.log", rest)
+    between()
+  }
+
   @write(parent, "{log} exited with {@tries[at].code}", between)
+}
+
+// Returns what's left to write of the line.
+fn ReportingRig.announce(edit self, at: Size, log: Str, between: fn()) -> Text? {
+  if not @ways.leaves_lines_unfinished {
+    @write(at, "logging to {log}.log", between)
+    return none
+  }
+
+  @tries[at].lines.push("logging to {log}.log ... done ({at})")
+  append("{@tries[at].log}.log", "logging to {log}.log ... ")
+  between()
+  "done ({at})\n"
 }
 
 fn ReportingRig.write(edit self, at: Size, words: Str, between: fn()) {

@@ -25,6 +25,8 @@ pub data Habits {
   appends_after_a_crash: Bool = true,
   appends_across_steps: Bool = true,  // to another step's attempt
   refers: Bool = false,               // scripts say "see" of each other's logs
+  // an announcement stops after the name, for the time being
+  leaves_lines_unfinished: Bool = false,
 }
 
 pub type Rig {
@@ -33,6 +35,7 @@ pub type Rig {
   pub readonly attempts: List<Attempt>,
   line_counts: Map<Text, Int> = Map(),
   referred_to: List<Text> = [],
+  line_ends: Map<Size, Text> = Map(),  // that each attempt has yet to write
 }
 
 pub fn Rig.new(seed: u64, habits: Habits) -> Rig {
@@ -130,7 +133,7 @@ fn Rig.launch(edit self, parent: Size, between: fn()) {
     @cut_off(last)
   }
 
-  announcement = @write(parent, "logging to /run/{log}")
+  announcement = @announce(parent, log)
   between()
   if @maybe_refer_to(log) { between() }
   if how is not :appending {
@@ -189,13 +192,30 @@ fn Rig.end(edit self, at: Size, has_passed: Bool) {
 
 // A script takes those that it started with it.
 fn Rig.kill(edit self, at: Size) {
+  @finish_line(at)
   @attempts[at].is_running = false
   for child in at + 1..@attempts.size {
     if @attempts[child].parent == at { @kill(child) }
   }
 }
 
+fn Rig.announce(edit self, at: Size, log: Str) -> Row {
+  words = "logging to /run/{log}"
+  if not @habits.leaves_lines_unfinished { return @write(at, words) }
+
+  @finish_line(at)
+  row = @note(at, words)
+  append(@attempts[at].log, "{words} ")
+  @line_ends[at] = "{row.text[words.size + 1..]}\n"
+  row
+}
+
+fn Rig.finish_line(edit self, at: Size) {
+  if @line_ends.swap_remove(at) is some(rest) { append(@attempts[at].log, rest) }
+}
+
 fn Rig.write(edit self, at: Size, words: Str) -> Row {
+  @finish_line(at)
   row = @note(at, words)
   append(@attempts[at].log, "{row.text}\n")
   row
