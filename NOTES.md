@@ -69,7 +69,8 @@ Old and new contents:
 
 A path that several steps name, when the follower comes to it late:
 - A step runs from when its log was made, if the disk says, until that log's last write. With no end
-  line, it runs until its parent ends. A mention on a log's last line has that log's time.
+  line, it runs until its parent ends. A mention on a log's last line has that log's time, unless
+  `...` and more come after it.
 - Of several later steps that fit, the first gets the log. One that wrote nothing from then on comes
   after the others.
 - Earlier attempts in the log go to the steps in the order that they name it, but not to a step that
@@ -198,6 +199,10 @@ Lines:
 - A label has letters, digits, `-` and `_`, and only one is dropped. An option is a word that begins
   with `--`, or with `-` and an ASCII letter.
 - A log's first line is the first that has more than a timestamp or a rule.
+- An unfinished line is a retry if it's worded like the last announcement as far as it goes. A line
+  that's first seen whole is compared whole, so `a.log ... ok` doesn't repeat `a.log ... not ok`.
+- A report counts once its line is whole. It only ends a log that the same line announces if that was
+  seen while the line was unfinished.
 
 The account:
 - Colors are dropped, a progress bar shows its last state, and other control characters are replaced.

@@ -5,7 +5,7 @@
 import io
 import system { FileTime }
 import ./allowed { Allowed }
-import ./conventions { Announcement, Conventions }
+import ./conventions { Announcement, Conventions, Mention }
 import ./dating { long_ago }
 import ./dividing { Census, Period, Rivals }
 import ./ledger { FileId, Ledger }
@@ -23,6 +23,10 @@ type Turn {
   period: Period,
   is_reached: Bool = false,
   may_be_circular: Bool = false,  // then it only counts once it's reported
+}
+
+fn Turn.of(line: Line, offset: Size, since: FileTime) -> Turn {
+  Turn { line: line.number, offset, period: Period { since, reported_by: none } }
 }
 
 fn Turn.is_announced(self) -> Bool { @report_line != @line }
@@ -108,16 +112,29 @@ pub fn Agenda.read_on(edit self, real: Str, file: io.File, rules: Conventions) {
   preview.mark = Mark.at(file, look.size) else return
   var scanner = copy preview.scanner, offset = scanner.position().bytes
   scanner.read_to(file, look.size, (line, after) => {
-    began = if after.bytes == look.size { look.modified } else { since }
-    turn = Turn { line: line.number, offset, period: Period { since: began, reported_by: none } }
-    @add(real, line, turn, ended, rules)
+    is_dated = after.bytes == look.size and not rules.may_have_waited(line.text)
+    @add(
+      real,
+      line,
+      Turn.of(line, offset, if is_dated { look.modified } else { since }),
+      ended,
+      rules,
+    )
     offset = after.bytes
   }) catch _ {
     @previews[real].is_over = true
   }
 
+  if not @previews[real].is_over and scanner.settled() is some(line) {
+    mentions = @previews[real].roster.early_mentions(line, folder_for(real, @base), rules)
+    turn = Turn.of(line, offset, since)
+    @add_mentions(real, mentions, Announcement.of(line, is_unfinished: true), turn, rules)
+  }
+
   @previews[real].scanner = scanner
 }
+
+fn folder_for(real: Str, base: Text?) -> Str { base else allowed.folder_of(real) }
 
 // `turn` is for anything that the line announces, and `ended` for anything that it reports.
 fn Agenda.add(edit self, real: Str, line: Line, turn: Turn, ended: Period, rules: Conventions) {
@@ -129,10 +146,9 @@ fn Agenda.add(edit self, real: Str, line: Line, turn: Turn, ended: Period, rules
   found = rules.exit_in(line.text)
   if mentions.is_empty() and found is none { return }
 
-  folder = copy (@base else allowed.folder_of(real))
   if found is some(exit) and preview.roster.report_of(exit) is some(report) {
     preview.roster.note_report(report)
-    mentions = report.mentions(line, folder, rules)
+    mentions = report.mentions(line, folder_for(real, @base), rules)
     if preview.reals.get(report.path) is some(log) {
       edit queue = @turns.get_or_insert(log, Map()).get_or_insert(real, Deque())
       if report.is_repeat or queue.is_empty() { queue.push_back(Turn { ..turn, period: ended }) }
@@ -142,9 +158,20 @@ fn Agenda.add(edit self, real: Str, line: Line, turn: Turn, ended: Period, rules
     }
   }
 
-  if mentions.is_empty() { return }
+  if not mentions.is_empty() {
+    @add_mentions(real, mentions, Announcement.of(line), turn, rules)
+  }
+}
 
-  announcement = Announcement.of(line)
+fn Agenda.add_mentions(
+  edit self,
+  real: Str,
+  mentions: [Mention],
+  announcement: Frozen<Announcement>,
+  turn: Turn,
+  rules: Conventions,
+) {
+  folder = copy folder_for(real, @base)
   for mention in mentions {
     path = allowed.from_folder(folder, mention.path)
     if not @previews[real].roster.note_mention(path, mention, announcement, rules) { continue }

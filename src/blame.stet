@@ -52,6 +52,11 @@ pub type Chain { pub readonly frames: List<Frame>, suspicion: Int }
 
 pub fn Chain.outermost(self) -> read Frame { @frames[@frames.size - 1] }
 
+// The line that announced the outermost step may have been unfinished when that ended.
+pub fn Chain.fill_in(edit self, whole: Frozen<Announcement>) {
+  conventions.fill_in(edit @frames[@frames.size - 1].announcement, whole)
+}
+
 // The deepest step that gave any sign of trouble, or else just the deepest.
 pub fn Chain.likely_cause(self) -> read Frame {
   // No deeper step shows trouble, and a quiet one is never blamed in place of one that does.

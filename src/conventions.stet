@@ -104,13 +104,31 @@ pub fn Conventions.mentions_beside_exit(self, line: Str) -> List<Mention> {
 fn Conventions.first_word(self, text: Str) -> (Size, Str?) {
   if quoted_path(text) is some(path) and @is_log_name(path) { return (path.size + 2, path) }
 
-  end = text.find_in(separators) else text.size
+  end = @end_at_dots(text[..text.find_in(separators) else text.size])
   is_call = text.get(end) == '('  // as in console.log(…)
   if not is_call and bare_path(text[..end]) is some(path) and @is_log_name(path) {
     return (end, path)
   }
 
   (max(end, 1), none)
+}
+
+// A name may be joined to what follows it, as in `a.log...ok`.
+fn Conventions.end_at_dots(self, word: Str) -> Size {
+  var at: Size = 0
+  while word[at..].cut_text("...") is (piece, some(rest)) {
+    at = word.size - rest.trim_start_chars(".").size
+    if @is_log_name(piece) { return at }
+  }
+
+  word.size
+}
+
+// Whether a name may be much older than the line's end, as in `a.log ... ok`.
+pub fn Conventions.may_have_waited(self, line: Str) -> Bool {
+  @suffixes.any(
+    suffix => line.cut_text(suffix).1?.cut_text("...").1 is some(rest) and not rest.is_empty()
+  )
 }
 
 // A path may have spaces if it's quoted. How it starts tells it from a quoted sentence, and an
@@ -177,15 +195,38 @@ fn Preamble.only_refers(self) -> Bool {
 
 // A line that names logs. It may name thousands, so they share it, and all that's worked out from
 // it.
-pub type Announcement { pub readonly line: Line, wording: Text, pub readonly speaks_of_retry: Bool }
-
-pub fn Announcement.of(line: Line) -> Frozen<Announcement> {
-  speaks_of_retry =
-    line.text.lower_ascii().words().any(word => retry_words.has(word.trim_chars(not_letters)))
-  Frozen.of(Announcement { line, wording: stamps.wording(line.text), speaks_of_retry })
+pub type Announcement {
+  pub readonly line: Line,
+  wording: Text,
+  pub readonly speaks_of_retry: Bool,
+  is_unfinished: Bool,
 }
 
-pub fn Announcement.repeats(self, earlier: Announcement) -> Bool { @wording == earlier.wording }
+pub fn Announcement.of(line: Line, is_unfinished: Bool = false) -> Frozen<Announcement> {
+  speaks_of_retry =
+    line.text.lower_ascii().words().any(word => retry_words.has(word.trim_chars(not_letters)))
+  Frozen.of(Announcement {
+    line,
+    wording: stamps.wording(line.text),
+    speaks_of_retry,
+    is_unfinished,
+  })
+}
+
+// An unfinished line only has to do so as far as it goes.
+pub fn Announcement.repeats(self, earlier: Announcement) -> Bool {
+  if @is_unfinished { earlier.wording.starts_with(@wording) } else { @wording == earlier.wording }
+}
+
+// Whether this is the same line as the earlier one, with more of it written.
+pub fn Announcement.continues(self, earlier: Announcement) -> Bool {
+  earlier.is_unfinished and @line.number == earlier.line.number
+}
+
+// Puts this in the place of what's kept, if that's only its start.
+pub fn fill_in(edit kept: Frozen<Announcement>?, whole: Frozen<Announcement>) {
+  if kept is some(start) and whole.continues(start) { kept = whole }
+}
 
 // Whether a line that names a log again is announcing another attempt. A script does that in the
 // words that it used the first time, or else it says so.

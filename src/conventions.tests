@@ -33,6 +33,11 @@ test "a variable, a launch argument or a quoted command may name a log" {
   expect mentions(each("J2_LOG=a.log", "log:=a.log", "\"./flash.sh --log a.log\"")) == ["a.log"]
 }
 
+test "dots may join a name to what follows it" {
+  expect mentions("a.log...ok b.log.....c.log... x...d.log .../e.log f.log..g")
+    == ["a.log", "b.log", "c.log", "x...d.log", ".../e.log"]
+}
+
 test "other words aren't mentions" {
   expect mentions("*.log $NAME.log http://host/a.log console.log(1) .log a/.log a.log.1 a.logs")
     == []

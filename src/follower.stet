@@ -38,7 +38,7 @@ import ./top_log { TopLog }
 
 part follower_joining, follower_mentions, follower_starting, follower_reading, follower_releasing
 part follower_retrying, follower_sharing, follower_next_run, follower_reports, follower_dividing
-part follower_command, follower_quoting
+part follower_command, follower_quoting, follower_unfinished
 
 pub data Settings {
   top: Text,         // an absolute path
@@ -95,6 +95,8 @@ type Step {
   first_round: Int,
   times: Times,                    // for the logs that it mentions
   caught_up: FileTime = long_ago,  // its unread lines were written at this time or later
+  quiet_at: FileTime = long_ago,   // the same by the clock, and for all of the lines being taken in
+  unfinished: Names? = none,       // of its unfinished line, once that has a name in it
   ended_by: FileTime? = none,      // it or a step above it may have ended by then
   state: State,
   announcement: Frozen<Announcement>?,

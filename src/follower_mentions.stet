@@ -6,15 +6,17 @@ fn Follower.mention(
   owner: StepId,
   mention: Mention,
   announcement: Frozen<Announcement>,
+  edit names: Names,
 ) {
   path = allowed.from_folder(@folder_for_mentions(owner), mention.path)
-  announced = @steps[owner].caught_up
+  announced = names.since
   is_attempt = @note_mention(owner, path, mention, announcement)
+  if names.announced.has(path) and not is_attempt { return }
 
   // Once a log has been reported, the roster knows best what's a retry.
   is_retry: Bool? = if @steps[owner].roster.was_reported(path) { is_attempt } else { none }
   @nesting += 1
-  if @steps[owner].leads.get(path) is some(known) {
+  is_announced = if @steps[owner].leads.get(path) is some(known) {
     id = copy known
     if is_attempt { @settle(id, can_wait: false) }
     times = @steps[owner].times.for_mention(announced)
@@ -25,9 +27,11 @@ fn Follower.mention(
     @leads[id].is_awaited = is_retry != false
     if is_attempt { @await_attempt(id) }
     @try_to_begin(id)
+    is_retry != false
   }
 
   if is_attempt { @reach_turn(owner, path, announcement.line.number) }
+  if is_announced { names.announced.add(path) }
   @nesting -= 1
 }
 
@@ -59,7 +63,7 @@ fn Follower.add_lead(
 }
 
 // A step may name its child's log again just to refer to it. Only a retry changes anything, or the
-// announcement of a log that it had only referred to.
+// announcement of a log that it had only referred to. Returns true if this is either.
 fn Follower.mention_again(
   edit self,
   id: LeadId,
@@ -68,21 +72,21 @@ fn Follower.mention_again(
   is_known_retry: Bool?,
   announced: FileTime,
   times: Times,
-) {
+) -> Bool {
   earlier = @leads[id].announcement else panic("only the top log has no announcement")
-  if announcement.line == earlier.line and is_known_retry is none { return }
+  if announcement.line == earlier.line and is_known_retry is none { return false }
 
   is_first_announcement = @leads[id].only_refers and not only_refers and not @leads[id].has_begun()
   if not only_refers { @leads[id].only_refers = false }
   is_retry = is_known_retry else announcement.is_retry_of(earlier)
-  if not (is_retry or is_first_announcement) { return }
+  if not (is_retry or is_first_announcement) { return false }
 
   if is_retry {
     // Whatever is there by now may be the last attempt's, so the new one doesn't get it.
     @leads[id].is_being_retried = times.floor >= times.certain
     is_under_way = @end_last_attempt(id, announced)
     @leads[id].is_being_retried = false
-    if is_under_way { return }
+    if is_under_way { return true }
   }
 
   priority = @new_id()
@@ -98,6 +102,7 @@ fn Follower.mention_again(
   lead.is_awaited = true
   @await_attempt(id)
   @try_to_begin(id)
+  true
 }
 
 // Returns true if what's being read turns out to be the retry itself, which then goes on.

@@ -11,10 +11,15 @@ fn Follower.drain(edit self, id: StepId) {
 }
 
 fn Follower.read_to_end(edit self, id: StepId) {
-  look = @tail(id).file.stat()
-  if look.size != @tail(id).mark.size {
+  (now, look) = (dating.surely_past(), @tail(id).file.stat())
+  if look.size == @tail(id).mark.size {
+    @steps[id].quiet_at = now
+  } else {
     @active_at = Clock.monotonic()
     @leads[@steps[id].lead].active_at = @active_at
+
+    // The disk's clock may be behind.
+    if look.modified < @steps[id].quiet_at { @steps[id].quiet_at = @steps[id].caught_up }
   }
 
   part = @own_part(id, look) else return
@@ -59,6 +64,8 @@ fn Follower.take_batch(edit self, id: StepId, found: [Line], look: io.Stat) {
   @take_lines(id, found[..found.size - dated])
   @steps[id].caught_up = look.modified
   @take_lines(id, found.last_items(dated))
+  @take_unfinished_line(id)
+  @steps[id].quiet_at = max(@steps[id].quiet_at, look.modified)
 }
 
 fn Follower.take_lines(edit self, id: StepId, found: [Line]) {
@@ -67,6 +74,7 @@ fn Follower.take_lines(edit self, id: StepId, found: [Line]) {
   for line in found {
     if is_top and edit @command is some(command) { command.say.add(line, @settings.conventions) }
     if @steps[id].origin is :afterword { @see_if_begun_again(id, line) }
+    unfinished = @finish_line(id, line)
     mentions = if @take_report(id, line) is some(of_report) {
       of_report
     } else {
@@ -78,7 +86,8 @@ fn Follower.take_lines(edit self, id: StepId, found: [Line]) {
     if mentions.is_empty() { continue }
 
     announcement = Announcement.of(line)
-    for mention in mentions { @mention(id, mention, announcement) }
+    var names = unfinished else @new_names(id, line)
+    for mention in mentions { @mention(id, mention, announcement, edit names) }
   }
 }
 

@@ -53,6 +53,16 @@ pub fn Splitter.unfinished(self) -> Line? {
   if @pending.is_empty() { none } else { @pending_line() }
 }
 
+// Returns that text as far as its last space or `...`, since the word after that may yet go on.
+pub fn Splitter.settled(self) -> Line? {
+  if @pending.is_empty() { return none }
+
+  // Without a further letter, cleaning would drop a space at the end.
+  text = clean(concat([@pending.trim_end_chars("\r"), "x"]))
+  ends = [" ", "..."].filter_map(gap => text.size - (try text.cut_last_text(gap).1).size)
+  Line { ..@pending_line(), text: text[..try ends.max()].trim_end() }
+}
+
 fn Splitter.take_pending(edit self) -> Line {
   line = @pending_line()
   @pending.clear()

@@ -21,6 +21,19 @@ test "lines are numbered, and the last needn't end" {
   ]
 }
 
+fn settled(raw: Str) -> Text? {
+  var splitter = Splitter.new(0)
+  _ = splitter.feed(raw)
+  splitter.settled()?.text
+}
+
+test "an unfinished line is settled as far as its last space or dots" {
+  expect settled(each("", "a.log", "a.log..")) is none
+  expect settled(each("to a.log ", "to a.log\tok", "to a.log \u{1b}[3m", "to a.log \r"))
+    == "to a.log"
+  expect settled(each("to a.log...", "to a.log...b.log")) == "to a.log..."
+}
+
 test "how the bytes were divided among writes makes no difference" (chunks: List<List<u8>>) {
   expect split(chunks) == split([chunks.flat_map(chunk => copy chunk)])
 }

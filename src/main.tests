@@ -2536,6 +2536,73 @@ test "a name with nothing after it has to wait, since it may go on" with scenari
   })
 }
 
+test "an unfinished line is a retry if it begins as the last announcement did" with scenarios {
+  (how, options, end_line) = (each(Reuse.all), each("", exited), each("", "\nFAILED"))
+  play(() => {
+    process = start(options)
+    for (number, result) in [(1, "not ok"), (2, "not ok, retrying"), (3, "gave up")] {
+      append("top.log", "logging to arm.log ... ")
+      pause()
+      reuse(
+        if number == 1 { :appending } else { how },
+        "arm.log",
+        "ERROR: try {number}{end_line}\n",
+      )
+      scenarios.wait(2s)
+      say("top.log", result)
+    }
+
+    expect cause_after(process).ends_with(": ERROR: try 3")
+    expect process.stdout().count("▶ arm.log") == 3
+    expect lines_of(process.stdout(), "arm.log #2").first() == "ERROR: try 2"
+    expect trace_of(process).contains("→    3  logging to arm.log ... gave up\n")
+  })
+}
+
+test "a line that was no retry at first may turn out to be one" with scenarios {
+  play(() => {
+    process = start()
+    say("top.log", "log: arm.log")
+    say("arm.log", "first")
+    append("top.log", "arm.log is stuck, ")
+    say("arm.log", "still first")
+    say("top.log", "retrying")
+    say("arm.log", "second")
+    expect lines_of(process.stdout(), "arm.log") == ["first", "still first"]
+    expect lines_of(process.stdout(), "arm.log #2") == ["second"]
+  })
+}
+
+test "a line may announce a log, and be finished by its report" with scenarios {
+  play(() => {
+    process = start(exited)
+    for number in [1, 2] {
+      append("top.log", "logging to arm.log ... ")
+      pause()
+      say("arm.log", "try {number}")
+      append("top.log", "arm.log exited with 4 ")
+      pause()
+      say("top.log", "after 1 s")
+    }
+
+    expect cause_after(process) == "arm.log #2:2: try 2"
+    expect process.stdout().contains("✘ arm.log failed (exit 4)")
+  })
+}
+
+test "a line's last write doesn't date a name that dots follow" with scenarios {
+  play(() => {
+    say("top.log", "logging to arm.log")
+    say("arm.log", "logging to power.log\nPASSED")
+    say("top.log", "logging to cam.log")
+    append("cam.log", "logging to power.log ... ")
+    say("power.log", "ERROR: short\nFAILED")
+    say("cam.log", "not ok")
+    say("top.log", "FAILED")
+    expect trace_of(start()).ends_with("Likely cause: power.log:1: ERROR: short")
+  })
+}
+
 // ## The cause's place
 
 const torque = "joint,newton metres\nbase,31\nshoulder,40\nelbow,95\nwrist,12\nfinger,3\nthumb,4\n"

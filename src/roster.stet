@@ -75,6 +75,8 @@ pub fn Roster.note_mention(
 
 // Returns true for a retry. Once a log has been reported, a report may have announced that already.
 fn Entry.note(edit self, announcement: Frozen<Announcement>) -> Bool {
+  if announcement.continues(@first) { @first = announcement }
+  if @status is none and announcement.continues(@latest) { @latest = announcement }
   if @status is none and announcement.line == @latest.line { return false }
 
   is_usual = @was_reported and announcement.repeats(@first)
@@ -95,11 +97,25 @@ fn names_of(written: Str, rules: Conventions) -> List<Text> {
 // Returns a report's mentions, which don't include its own step unless it speaks of a retry.
 // Relative ones start at `folder`.
 pub fn Report.mentions(self, line: Line, folder: Str, rules: Conventions) -> List<Mention> {
-  var found = rules.mentions_beside_exit(line.text)
-  found.retain(each => allowed.from_folder(folder, each.path) != @path)
+  var found = @other_mentions(line, folder, rules)
   if Announcement.of(line).speaks_of_retry {
     found.insert(0, Mention { path: @path, only_refers: false })
   }
 
   found
+}
+
+fn Report.other_mentions(self, line: Line, folder: Str, rules: Conventions) -> List<Mention> {
+  var found = rules.mentions_beside_exit(line.text)
+  found.retain(each => allowed.from_folder(folder, each.path) != @path)
+  found
+}
+
+// Returns the mentions of an unfinished line. A report waits for its end, and so does its retry.
+pub fn Roster.early_mentions(self, line: Line, folder: Str, rules: Conventions) -> List<Mention> {
+  if rules.exit_in(line.text) is some(exit) and @report_of(exit) is some(report) {
+    report.other_mentions(line, folder, rules)
+  } else {
+    rules.mentions(line.text)
+  }
 }

@@ -31,3 +31,5 @@ pub fn Scanner.read_to(edit self, file: io.File, size: Int, add: fn(Line, Positi
 
 // Returns the text after the last line break, if there is any.
 pub fn Scanner.unfinished(self) -> Line? { @splitter.unfinished() }
+
+pub fn Scanner.settled(self) -> Line? { @splitter.settled() }

@@ -24,7 +24,7 @@ pub data Skim {
   look: io.Stat,
   parts: List<Part> = [],
   first_wording: Text? = none,
-  last_line: Int = 0,  // its number, even if it's blank
+  last_line: Int = 0,  // its number, even if it's blank, unless its names may be older than its end
 }
 
 // `earlier` has any lines from before `start` that still matter, in their order. They count as part
@@ -53,7 +53,7 @@ pub fn Skim.last_start(self) -> Size {
 
 // Returns true for an end line.
 fn Skim.add(edit self, line: Line, part_start: Position, rules: Conventions) -> Bool {
-  @last_line = line.number
+  @last_line = if rules.may_have_waited(line.text) { 0 } else { line.number }
   if line.text.is_empty() { return false }
 
   if @parts.last()?.start != part_start {

@@ -93,3 +93,5 @@ pub fn Tail.take_in(
 
 // Returns the text after the last line break, if there is any.
 pub fn Tail.unfinished_line(self) -> Line? { @splitter.unfinished() }
+
+pub fn Tail.settled_line(self) -> Line? { @splitter.settled() }
