@@ -2290,6 +2290,84 @@ test "a reported step's late lines give way to another step's attempt at its log
   })
 }
 
+// ## A report that's printed twice
+
+test "a report that's echoed is of the same attempt" with scenarios {
+  play(() => {
+    Exec.register("rig", waiting(1))
+    process = start_rig(exited)
+    process.signal(:stop)
+    say("top.log", "+ echo logging to arm.log\nlogging to arm.log\n+ sh arm.sh")
+    say("arm.log", "joint 1\nERROR: stalled\njoint 2\nparked")
+    say("top.log", "+ echo 'arm exited with 4'\narm exited with 4\n+ exit 1")
+    process.signal(:cont)
+    shown = rig_output(process, 1)
+    expect shown.ends_with("Likely cause: arm.log:2: ERROR: stalled") and not shown.contains("#2")
+  })
+}
+
+test "a summary that repeats a report only shows as a line" with scenarios {
+  play(() => {
+    shown = read_late([
+      ("arm.log", "joint 1\nERROR: stalled\njoint 2\nparked\n"),
+      ("top.log", "logging to arm.log\narm exited with 4\nsummary: arm exited with 4\nFAILED\n"),
+    ])
+
+    expect shown == """
+      · this run is over (--next waits for another)
+      ▶ top.log
+      │ top.log: logging to arm.log
+      │ ▶ arm.log
+      │ │ arm.log: joint 1
+      │ │ arm.log: ERROR: stalled
+      │ │ arm.log: joint 2
+      │ │ arm.log: parked
+      │ top.log: arm exited with 4
+      │ ✘ arm.log failed (exit 4)
+      │ top.log: summary: arm exited with 4
+      │ top.log: FAILED
+      ✘ top.log failed
+
+      Trace:
+      ✘ top.log failed
+      │ →    1  logging to arm.log
+      │      2  arm exited with 4
+      │      3  summary: arm exited with 4
+      │ !    4  FAILED
+      │ ✘ arm.log failed (exit 4)
+      │ │      1  joint 1
+      │ │ !    2  ERROR: stalled
+      │ │      3  joint 2
+      │ │      4  parked
+
+      Likely cause: arm.log:2: ERROR: stalled
+      """
+  })
+}
+
+test "a retry is still one attempt, whether or not its reports are echoed" with scenarios {
+  announcement = "+ echo logging to arm.log\nlogging to arm.log"
+  report = "+ echo 'arm exited with 4'\narm exited with 4"
+  lines = each(
+    "{announcement}\n{report}\n{announcement}\n{report}",
+    "{announcement}\n{report}\n{report}",
+    "{announcement}\n+ echo 'arm exited with 4, retrying'\narm exited with 4, retrying\n{report}",
+    "logging to arm.log\n08:00:01 arm exited with 4\n08:00:09 arm exited with 4",
+    "logging to arm.log\narm exited with 4, retrying\narm exited with 4, giving up",
+    "logging to arm.log\narm exited with 4\nthe retry of arm exited with 4",
+  )
+  play(() => {
+    shown = read_late([
+      ("arm.log", "homing\nERROR: busy\nhoming\nERROR: stalled\n"),
+      ("top.log", "{lines}\nFAILED\n"),
+    ])
+
+    expect lines_of(shown, "arm.log") == ["homing", "ERROR: busy"]
+    expect shown.count("✘ arm.log") == 3
+    expect shown.ends_with("Likely cause: arm.log #2:4: ERROR: stalled")
+  })
+}
+
 // ## A command's run
 
 // A command that only waits for a minute, while the test writes its logs.
