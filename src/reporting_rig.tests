@@ -9,6 +9,7 @@ pub data Ways {
   has_end_lines: Bool,
   swaps_roles: Bool,  // a.log's script may start b.log's, and later the other way around
   leaves_lines_unfinished: Bool = false,  // an announcement ends when its step does
+  echoes: Bool = false,  // a report may be printed again in other words, at once or in a summary
 }
 
 // An attempt is known by its position in the list. If it exits with a failure, that's its code too.
@@ -39,6 +40,17 @@ fn ReportingRig.run_children(edit self, at: Size, above: [Text], between: fn()) 
     is_swapped = above.any(other => other > log) and not @ways.swaps_roles
     if not (above.has(log) or is_swapped) { @run(at, log, above + [log], between) }
   }
+
+  if @ways.echoes and @dice.below(2) == 0 { @summarize(at, between) }
+}
+
+// Repeats the last report of each log that no other step has used since.
+fn ReportingRig.summarize(edit self, at: Size, between: fn()) {
+  for child, each in copy @tries {
+    if each.parent == at and not @tries[child + 1..].any(later => later.log == each.log) {
+      @write(at, "summary: {each.log}.log exited with {each.code}", between)
+    }
+  }
 }
 
 fn ReportingRig.run(edit self, parent: Size, log: Str, above: [Text], between: fn()) {
@@ -67,7 +79,9 @@ fn ReportingRig.run(edit self, parent: Size, log: Str, above: [Text], between: f
     between()
   }
 
-  @write(parent, "{log} exited with {@tries[at].code}", between)
+  report = "{log} exited with {@tries[at].code}"
+  if @ways.echoes and @dice.below(2) == 0 { @write(parent, "+ echo '{report}'", between) }
+  @write(parent, report, between)
 }
 
 // Returns what's left to write of the line.
