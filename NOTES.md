@@ -118,6 +118,10 @@ Reports, with `--exited`:
 - An announcement that follows a report of a retry, with no report between, is of that same retry.
 - A further report with no announcement gets what was written since the last, if that's seen to be an
   attempt or the result differs. Otherwise it gives the same attempt a new result.
+- A report that speaks of a retry announces it, so a further one that doesn't is that retry's. If both
+  do, the further one may be an echo. An echo's other names are still followed.
+- A change that's first seen along with a further report came before it, unless it's dated later, the
+  log is open for writing, or another attempt at it has been announced.
 - After a report of 0, an attempt that nobody announces is only blamed if it writes `FAILED` or is
   reported as failed. After any other, a late `PASSED` doesn't clear the step.
 - A log that's first written after its report is shown as a further attempt, with that status.

@@ -146,10 +146,10 @@ fn Agenda.add(edit self, real: Str, line: Line, turn: Turn, ended: Period, rules
   found = rules.exit_in(line.text)
   if mentions.is_empty() and found is none { return }
 
-  if found is some(exit) and preview.roster.report_of(exit) is some(report) {
+  if found is some(exit) and preview.roster.report_of(exit, line) is some(report) {
     preview.roster.note_report(report)
-    mentions = report.mentions(line, folder_for(real, @base), rules)
-    if preview.reals.get(report.path) is some(log) {
+    mentions = report.mentions(folder_for(real, @base), rules)
+    if not report.is_echo and preview.reals.get(report.path) is some(log) {
       edit queue = @turns.get_or_insert(log, Map()).get_or_insert(real, Deque())
       if report.is_repeat or queue.is_empty() { queue.push_back(Turn { ..turn, period: ended }) }
       edit last = queue[queue.size - 1]
@@ -299,6 +299,22 @@ fn uncount(edit censuses: Map<Text, Census>, log: Str, turn: Turn) {
 pub fn Agenda.pass(edit self, parent: Str, path: Str, line: Int) {
   log = copy @log_at(parent, path) else return
   @drop_turns(log, parent, turn => turn.is_over_at(line))
+}
+
+// The same for an echo, which may have been taken for a further report here.
+pub fn Agenda.pass_echo(edit self, parent: Str, path: Str, line: Int) {
+  log = copy @log_at(parent, path) else return
+  @drop_turns(log, parent, turn => turn.report_line == line)
+}
+
+// The follower has seen the path change since the report on this line of `parent`.
+pub fn Agenda.note_change(edit self, parent: Str, path: Str, line: Int) {
+  if edit @previews.get(parent) is some(preview) { preview.roster.note_change(path, line) }
+}
+
+// Whether any attempt at the path is under way or still to come.
+pub fn Agenda.has_turns(self, parent: Str, path: Str) -> Bool {
+  @log_at(parent, path) is some(log) and @turns.has(log)
 }
 
 fn Turn.is_over_at(self, line: Int) -> Bool { @line < line or @report_line == line }

@@ -240,13 +240,23 @@ pub fn Follower.round(edit self) -> Bool {
     @top_ended_at is some(at) and (began_at - at >= @settings.grace or has_next_run)
 
   // A lead is newer than those above it, so a step's last lines come before its parent's reaction.
-  var stirred = List<LeadId>()
+  var stirred = List<LeadId>(), outdated = List<(LeadId, Int)>()
   for id in reverse @lead_ids() {
-    if @leads.has(id) and @look_at(id) { stirred.push(id) }
+    if not @leads.has(id) { continue }
+
+    is_stirring = @look_at(id)
+    if is_stirring { stirred.push(id) }
+    if (is_stirring or @reader(id) is not none) and @outdated_report(id) is some(line) {
+      outdated.push((id, line))
+    }
   }
 
   // A change is acted on only now that the logs above it have been read again. So if it's a retry
   // that was announced first, that's known.
+  for (id, line) in outdated {
+    if @leads.has(id) { @note_change(id, line) }
+  }
+
   @stirred_count = stirred.size
   for id in reverse stirred {
     if @leads.has(id) and @reader(id) is none { @try_to_begin(id) }

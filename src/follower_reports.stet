@@ -9,21 +9,59 @@ const no_file = FileId { device: -1, inode: -1, born: none }
 
 // Shows the line if it's a report, and returns its mentions.
 fn Follower.take_report(edit self, id: StepId, line: Line) -> List<Mention>? {
-  (owner, report) = try @report_of(id, try @settings.conventions.exit_in(line.text))
+  (owner, found) = try @report_of(id, try @settings.conventions.exit_in(line.text), line)
+  @read_agenda_to(id, line.number)
+  report = Report { ..found, is_echo: found.is_echo and not @has_run_unseen(id, owner, found.path) }
+  if report.is_echo {
+    @agenda.pass_echo(@steps[id].real, report.path, line.number)
+    @show(id, line)
+    return report.mentions(@folder_for_mentions(id), @settings.conventions)
+  }
+
   lead = @reported_lead(owner, report.path)
   if @leads[lead].notice is some(:circular) { return none }
 
   @settle(lead, can_wait: false)
-  @steps[owner].roster.note_report(report)
+  look = @look_now(lead)
+  @steps[owner].roster.note_report(report, look)
   @leads[lead].report = report
-  @read_agenda_to(id, line.number)
   is_gathered = @gather(lead, report, can_wait: true)
   @agenda.pass(@steps[id].real, report.path, line.number)
-  @account.line(@steps[id].label.depth, "{@steps[id].label}", line.text)
-  @steps[id].excerpt.add(line)
+  @show(id, line)
   if is_gathered { @judge(lead, report) }
 
-  report.mentions(line, @folder_for_mentions(id), @settings.conventions)
+  report.mentions(@folder_for_mentions(id), @settings.conventions)
+}
+
+fn Follower.show(edit self, id: StepId, line: Line) {
+  @account.line(@steps[id].label.depth, "{@steps[id].label}", line.text)
+  @steps[id].excerpt.add(line)
+}
+
+// Returns the line of the lead's last report, if its log has changed since.
+fn Follower.outdated_report(self, id: LeadId) -> Int? {
+  original = try @steps[try @leads[id].owner].roster.original(@leads[id].path)
+  if @look_now(id) != original.look { original.words.line.number } else { none }
+}
+
+// From now on, no report is an echo of that one.
+fn Follower.note_change(edit self, id: LeadId, report_line: Int) {
+  (owner, path) = (@leads[id].owner else panic("nothing reports the top log"), @leads[id].path)
+  @steps[owner].roster.note_change(path, report_line)
+  @agenda.note_change(@steps[owner].real, path, report_line)
+}
+
+// A retry that nobody announces may come and go between two looks, or at a path that's no longer
+// watched. Whether that explains a change since the owner's last report, by the lines that `id`
+// has.
+fn Follower.has_run_unseen(edit self, id: StepId, owner: StepId, path: Str) -> Bool {
+  look = (allowed.look(path) catch _ { none }) else return false
+  if look == @steps[owner].roster.original(path)?.look { return false }
+  if look.modified > @tail(id).bookmark().modified { return false }
+
+  @update_agenda(@steps[id].lead, look.modified)
+  not @agenda.has_turns(@steps[owner].real, path)
+    and @allowed.has_writer(allowed.resolve(path).real catch _ { return false }) != true
 }
 
 // Acts on a report that had to wait for its attempt's lines, if there is one.
@@ -33,9 +71,9 @@ fn Follower.settle(edit self, id: LeadId, can_wait: Bool) {
 }
 
 // Lines after a step's end line may report a log that it announced before.
-fn Follower.report_of(self, id: StepId, exit: Exit) -> (StepId, Report)? {
+fn Follower.report_of(self, id: StepId, exit: Exit, line: Line) -> (StepId, Report)? {
   for step in reverse @leads[@steps[id].lead].steps {
-    if @steps[step].roster.report_of(exit) is some(report) { return (step, report) }
+    if @steps[step].roster.report_of(exit, line) is some(report) { return (step, report) }
     if not @steps[step].label.is_afterword { break }
   }
 

@@ -2368,6 +2368,46 @@ test "a retry is still one attempt, whether or not its reports are echoed" with 
   })
 }
 
+test "a report in other words is a retry's, if the log was seen to change meanwhile"
+    with scenarios {
+  (how, code, delay, is_held_up) = (each(Reuse.all), each(0, 4), each(0s, 1m), each(false, true))
+  play(() => {
+    process = start(exited)
+    say("top.log", "log: a.log")
+    say("a.log", "try 1")
+    say("top.log", "a exited with {code}")
+    scenarios.wait(delay)
+    if is_held_up { process.signal(:stop) }
+    reuse(how, "a.log", "try 2\n")
+    pause()
+    say("top.log", "+ echo 'once more, a exited with {code}'\nonce more, a exited with {code}")
+    process.signal(:cont)
+    expect cause_after(process).ends_with(if code == 0 { "FAILED" } else { ": try 2" })
+    expect process.stdout().count(if code == 0 { "a.log #2 passed" } else { "a.log #2 failed" }) > 0
+    expect not process.stdout().contains("#3")
+  })
+}
+
+test "a retry that comes just after an echo doesn't make that a report" with scenarios {
+  (how, announcement, gap) = (each(Reuse.all), each("", "\nlog: a.log"), each(0s, 1s))
+  play(() => {
+    process = start(exited)
+    say("top.log", "log: a.log")
+    say("a.log", "try 1")
+    say("top.log", "+ echo 'a exited with 4'")
+    process.signal(:stop)
+    append("top.log", "a exited with 4{announcement}\n")
+    scenarios.wait(if announcement == "" { 1s } else { gap })
+    reuse(how, "a.log", "try 2\n")
+    process.signal(:cont)
+    pause()
+    say("a.log", "stalled")
+    say("top.log", "+ echo 'a exited with 4'\na exited with 4")
+    expect cause_after(process) == "a.log #2:{if how is :appending { 3 } else { 2 }}: stalled"
+    expect trace_of(process).contains("  try 2\n") and not process.stdout().contains("#3")
+  })
+}
+
 // ## A command's run
 
 // A command that only waits for a minute, while the test writes its logs.

@@ -1,11 +1,28 @@
 // The logs that one log has announced, by the names that its reports may use for them.
+import io
 import ./allowed
 import ./conventions { Announcement, Conventions, Mention }
 import ./exits { Exit, Status }
 import ./lines { Line }
 
-// `is_repeat` is set if the log has been reported before, and not announced since.
-pub data Report { path: Text, status: Status, is_repeat: Bool }
+pub data Report {
+  path: Text,
+  status: Status,
+  words: Frozen<Announcement>,
+  is_repeat: Bool,  // the log has been reported before, and not announced since
+  is_echo: Bool,    // it only says again what an attempt's first report said
+}
+
+// An attempt's first report, and how its log looked then.
+pub data Original { words: Frozen<Announcement>, status: Status, look: io.Stat? }
+
+// A script reports each attempt in the same words, so other words are a trace's or a summary's. If
+// only one of the two speaks of a retry, that's news or has come between them.
+fn Original.is_echoed_by(self, words: Announcement, status: Status) -> Bool {
+  status == @status
+    and not words.repeats(@words)
+    and words.speaks_of_retry == @words.speaks_of_retry
+}
 
 type Entry {
   first: Frozen<Announcement>,
@@ -14,6 +31,7 @@ type Entry {
   status: Status? = none,  // none while it awaits a report
   was_reported: Bool = false,
   is_promised: Bool = false,  // `latest` only spoke of a retry, which may yet be announced as usual
+  original: Original? = none,  // until another line announces the log, or it's seen to change
 }
 
 // The paths that one name fits.
@@ -25,13 +43,22 @@ pub type Roster { entries: Map<Text, Entry> = Map(), names: Map<Text, Fits> = Ma
 pub fn Roster.new() -> Roster { Roster {} }
 
 // Returns none unless the exit names exactly one log. Those that await a report come first.
-pub fn Roster.report_of(self, exit: Exit) -> Report? {
+pub fn Roster.report_of(self, exit: Exit, line: Line) -> Report? {
   fits = try @names.get(exit.step)
   paths = if fits.awaited.is_empty() { fits.all } else { fits.awaited }
   if paths.size != 1 { return none }
 
-  path = copy paths.keys()[0]
-  Report { path, status: exit.status, is_repeat: @status(path) is not none }
+  (path, words) = (copy paths.keys()[0], Announcement.of(line))
+  is_echo = @original(path)?.is_echoed_by(words, exit.status) == true
+  Report { path, status: exit.status, words, is_repeat: @status(path) is not none, is_echo }
+}
+
+// Returns the report that a further one may be an echo of.
+pub fn Roster.original(self, path: Str) -> read Original? { (try @entries.get(path)).original }
+
+// The log has changed since the report on this line.
+pub fn Roster.note_change(edit self, path: Str, line: Int) {
+  if @original(path)?.words.line.number == line { @entries[path].original = none }
 }
 
 // Returns the log's last status, unless it has been announced since.
@@ -43,8 +70,11 @@ pub fn Roster.announcement(self, path: Str) -> Frozen<Announcement> { @entries[p
 
 pub fn Roster.was_reported(self, path: Str) -> Bool { @entries.get(path)?.was_reported == true }
 
-pub fn Roster.note_report(edit self, report: Report) {
+pub fn Roster.note_report(edit self, report: Report, look: io.Stat? = none) {
+  if report.is_echo { return }
+
   edit entry = @entries[report.path]
+  entry.original = Original { words: report.words, status: report.status, look }
   (entry.status, entry.was_reported, entry.is_promised) = (report.status, true, false)
   for name in entry.names { @names[name].awaited.swap_remove(report.path) }
 }
@@ -82,6 +112,8 @@ fn Entry.note(edit self, announcement: Frozen<Announcement>) -> Bool {
   is_usual = @was_reported and announcement.repeats(@first)
   if not (is_usual or announcement.is_retry_of(@latest)) { return false }
 
+  if @original?.words.line != announcement.line { @original = none }
+
   was_promised = @is_promised and not announcement.repeats(@latest)
   @is_promised = @was_reported and not (is_usual or was_promised)
   (@latest, @status) = (announcement, none)
@@ -94,27 +126,27 @@ fn names_of(written: Str, rules: Conventions) -> List<Text> {
   )
 }
 
-// Returns a report's mentions, which don't include its own step unless it speaks of a retry.
-// Relative ones start at `folder`.
-pub fn Report.mentions(self, line: Line, folder: Str, rules: Conventions) -> List<Mention> {
-  var found = @other_mentions(line, folder, rules)
-  if Announcement.of(line).speaks_of_retry {
+// Returns a report's mentions, which don't include its own step unless it's the first to speak of a
+// retry. Relative ones start at `folder`.
+pub fn Report.mentions(self, folder: Str, rules: Conventions) -> List<Mention> {
+  var found = @other_mentions(folder, rules)
+  if @words.speaks_of_retry and not @is_echo {
     found.insert(0, Mention { path: @path, only_refers: false })
   }
 
   found
 }
 
-fn Report.other_mentions(self, line: Line, folder: Str, rules: Conventions) -> List<Mention> {
-  var found = rules.mentions_beside_exit(line.text)
+fn Report.other_mentions(self, folder: Str, rules: Conventions) -> List<Mention> {
+  var found = rules.mentions_beside_exit(@words.line.text)
   found.retain(each => allowed.from_folder(folder, each.path) != @path)
   found
 }
 
 // Returns the mentions of an unfinished line. A report waits for its end, and so does its retry.
 pub fn Roster.early_mentions(self, line: Line, folder: Str, rules: Conventions) -> List<Mention> {
-  if rules.exit_in(line.text) is some(exit) and @report_of(exit) is some(report) {
-    report.other_mentions(line, folder, rules)
+  if rules.exit_in(line.text) is some(exit) and @report_of(exit, line) is some(report) {
+    report.other_mentions(folder, rules)
   } else {
     rules.mentions(line.text)
   }

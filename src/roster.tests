@@ -7,10 +7,11 @@ fn read(lines: [Str]) -> List<Text> {
   for number, text in lines {
     line = Line { number, text }
     var mentions = rules.mentions(text), done = List<Text>()
-    if rules.exit_in(text) is some(exit) and roster.report_of(exit) is some(report) {
+    if rules.exit_in(text) is some(exit) and roster.report_of(exit, line) is some(report) {
       roster.note_report(report)
-      mentions = report.mentions(line, "/run", rules)
-      done.push("{if report.is_repeat { "again" } else { "end" }} {report.path}")
+      mentions = report.mentions("/run", rules)
+      kind = if report.is_echo { "echo" } else if report.is_repeat { "again" } else { "end" }
+      done.push("{kind} {report.path}")
     }
 
     for mention in mentions {
@@ -48,7 +49,7 @@ test "logs that await a report come first, and several that fit make the line or
 
 test "a report only mentions its step if it speaks of a retry" {
   expect read(["log: a.log", "a.log exited with 1, see ./a.log", "a.log exited with 1: to b.log"])
-    == ["a.log", "end a.log", "again a.log, b.log"]
+    == ["a.log", "end a.log", "echo a.log, b.log"]
   expect read(["log: a.log", "a exited with 1, retrying", "a exited with 1, retrying"])
     == ["a.log", "end a.log, a.log", "end a.log, a.log"]
 }
@@ -63,4 +64,21 @@ test "a retry that a report speaks of is one attempt, even if it's then announce
     "log: a.log",
     "log: a.log",
   ]) == ["a.log", "end a.log, a.log", "", "end a.log", "", "a.log", "a.log"]
+}
+
+test "an echo has the status of the attempt's first report, and other words" {
+  expect read([
+    "log: a.log",
+    "+ echo 'a exited with 1'",
+    "a exited with 1",
+    "08:00 a exited with 1, see b.log",
+    "+ echo 'a exited with 1'",
+    "a exited with 2",
+    "log: a.log",
+    "at last a exited with 2",
+  ])
+    == [
+      "a.log", "end a.log", "echo a.log", "echo a.log", "again a.log", "again a.log", "a.log",
+      "end a.log",
+    ]
 }
