@@ -24,9 +24,12 @@ fn Follower.is_own_part(edit self, id: LeadId, opening: Opening) -> Bool {
     demand = @demand(id, opening.real, opening.file_id, look) else return false
   }
 
+  // An attempt that has had its lines can spare the rest for one that may not have begun.
+  has_lines =
+    demand.sure == 0 and start > 0 and not @leads[id].is_awaited and @has_unjudged_lines(id)
   edit cuts = @cuts.get_or_insert(opening.real, Cuts.new(start))
   cuts.update(opening.tail.file, start, look.size, @settings.conventions)
-  stop = cuts.stop(demand, start, has_lines: false)
+  stop = cuts.stop(demand, start, has_lines)
   if stop == start { fail Notice.later_attempts }
 
   stop is not none

@@ -2290,6 +2290,23 @@ test "a reported step's late lines give way to another step's attempt at its log
   })
 }
 
+test "a retry that has yet to be reported keeps its lines, though its parent has written since"
+    with scenarios {
+  play(() => {
+    process = start(exited)
+    process.signal(:stop)
+    for number in [1, 2] {
+      say("top.log", "log: a.log")
+      say("a.log", "homing\ntry {number}\nPASSED")
+      say("top.log", if number == 1 { "a exited with 1" } else { "done" })
+    }
+
+    process.signal(:cont)
+    pause()
+    expect lines_of(process.stdout(), "a.log #2") == ["homing", "try 2", "PASSED"]
+  })
+}
+
 // ## A report that's printed twice
 
 test "a report that's echoed is of the same attempt" with scenarios {
