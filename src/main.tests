@@ -2738,6 +2738,72 @@ test "a line's last write doesn't date a name that dots follow" with scenarios {
   })
 }
 
+// ## Lines from before a step began
+
+table Launch | options: Str {
+  plain      | ""
+  since      | "--since 2000-01-01T00:00:00Z"
+  next       | "--next"
+  command    | "-- rig"
+}
+
+// Follows a failing run from before its start, and returns all that was printed.
+fn watch(launch: Launch, options: Str, run: fn()) -> Text {
+  process = start("{options} {launch.options}")
+  run()
+  say("top.log", "FAILED")
+  output(process, 1)
+}
+
+test "a step isn't blamed for what was added to a log while an earlier step ran" with scenarios {
+  launch = each(Launch.all)
+  play(() => {
+    Exec.register("rig", waiting(1))
+    shown = watch(launch, "", () => {
+      say("top.log", "logging to arm.log")
+      say("arm.log", "logging to power.log")
+      say("power.log", "power on\nPASSED")
+      scenarios.wait(2s)
+      say("power.log", "power on\nERROR: during arm\nFAILED")
+      say("arm.log", "PASSED")
+      say("top.log", "logging to cam.log")
+      say("cam.log", "logging to power.log")
+      say("cam.log", "ERROR: cannot start power\nFAILED")
+    })
+
+    expect shown.ends_with("Likely cause: cam.log:2: ERROR: cannot start power")
+    expect not shown.contains("during arm")
+  })
+}
+
+test "a step isn't blamed for a log that was finished before it was announced" with scenarios {
+  launch = each(Launch.all)
+  play(() => {
+    Exec.register("rig", waiting(1))
+    shown = watch(launch, "", () => {
+      say("top.log", "unit 7")
+      say("power.log", "ERROR: cold start\nFAILED")
+      say("top.log", "logging to cam.log")
+      say("cam.log", "logging to power.log\nERROR: cannot start power\nFAILED")
+    })
+
+    expect shown.ends_with("Likely cause: cam.log:2: ERROR: cannot start power")
+  })
+}
+
+test "a command's step that only saves its output when it ends gets its helpers" with scenarios {
+  play(() => {
+    Exec.register("rig", waiting(1))
+    shown = watch(:command, "", () => {
+      say("top.log", "logging to arm.log")
+      say("elbow.log", "ERROR: stalled\nFAILED")
+      say("arm.log", "logging to elbow.log\nFAILED")
+    })
+
+    expect shown.ends_with("Likely cause: elbow.log:1: ERROR: stalled")
+  })
+}
+
 // ## The cause's place
 
 const torque = "joint,newton metres\nbase,31\nshoulder,40\nelbow,95\nwrist,12\nfinger,3\nthumb,4\n"

@@ -1,0 +1,35 @@
+#!/bin/sh
+# When a step began, on a real disk, which says when each log was made.
+set -e
+. "$(dirname "$0")/helpers.sh"
+
+# `w arm:homing` adds that line to arm.log.
+echo 'w() { for l in "$@"; do echo "${l#*:}" >> "${l%%:*}.log"; sleep .05; done; }' > w.sh
+. ./w.sh
+
+# try HOW CAUSE RIG: runs the rig, with logtree started in that way.
+try() {
+  rm -f ./*.log
+  case $1 in
+    command) follow --grace 200ms run.log -- sh -c ". ./w.sh; $3; exit 1" ;;
+    afterward) eval "$3"; follow --grace 200ms run.log ;;
+    *) follow --grace 200ms $1 run.log; await "doesn't exist yet"; eval "$3" ;;
+  esac
+  expect_exit 1
+  expect_count 1 "Likely cause: $2"
+}
+
+cam="'cam:logging to power.log' 'cam:ERROR: cannot start power' cam:FAILED run:FAILED"
+for how in '' --next --since=2000-01-01T00:00:00Z command afterward; do
+  try "$how" 'cam.log:2: ERROR: cannot start power' "
+    w 'run:logging to arm.log' 'arm:logging to power.log' 'power:power on' power:PASSED; sleep .6
+    w 'power:power on' 'power:ERROR: during arm' power:FAILED arm:PASSED 'run:logging to cam.log' $cam"
+
+  # This step's log is made before it's announced, and its helper's in between.
+  try "$how" 'elbow.log:1: ERROR: stalled' "w run:starting power:FAILED 'arm:logging to power.log' \
+    'arm:logging to elbow.log' 'elbow:ERROR: stalled' elbow:FAILED 'run:logging to arm.log' \
+    arm:FAILED run:FAILED"
+done
+
+try command 'elbow.log:1: ERROR: stalled' "w 'run:logging to arm.log' 'elbow:ERROR: stalled' elbow:FAILED
+  printf 'logging to elbow.log\\nFAILED\\n' > arm.log; w run:FAILED"
