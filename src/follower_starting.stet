@@ -128,6 +128,11 @@ fn Follower.find_opening(edit self, id: LeadId) -> Opening {
     @has_nothing_old(id, result) and @has_nothing_of_a_rivals(id, result)
   }
 
+  // Nothing is opened below a step that was last written before that step began.
+  claim if succeeds and old @leads[id].owner is some(owner) {
+    result.look.modified >= old @steps[owner].times.floor
+  }
+
   claim if succeeds {
     Follower.is_own_part returned true
       or (Follower.is_another_steps returned false and Follower.is_for_a_retry returned false)

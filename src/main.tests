@@ -2804,6 +2804,62 @@ test "a command's step that only saves its output when it ends gets its helpers"
   })
 }
 
+// A step comes after some lines that are no step's, and names power.log.
+data Latecomer {
+  stray: Reuse?,
+  is_announced_with_more: Bool,
+  has_an_old_log: Bool,
+  is_nested: Bool,
+  helper: Reuse?,
+}
+
+test "however it's started, a step gets all of its helper's lines, and none from before it began" (
+  drawn: List<Latecomer>,
+  launch: Launch,
+  is_reported: Bool,
+) with scenarios {
+  steps = drawn.first_items(4)
+  play(() => {
+    // With an early --since, old logs would be this run's.
+    for index, step in steps {
+      if step.has_an_old_log and launch is not :since { say("step{index}.log", "old") }
+    }
+
+    append("power.log", "")
+    pause()
+    Exec.register("rig", waiting(1))
+    shown = watch(launch, if is_reported { exited } else { "" }, () => {
+      say("top.log", "starting")
+      for index, step in steps { step.play("step{index}", is_reported) }
+    })
+
+    account = shown.cut_text("\nTrace:\n").0
+    expect not shown.contains("stray")
+    for index, step in steps {
+      writer = "step{index}{if step.is_nested { "b" } else { "" }}.log"
+      expect steps_above(account, "power.log", "for step{index}")
+        == if step.helper is none { [] } else { [writer] }
+    }
+  })
+}
+
+fn Latecomer.play(self, name: Str, is_reported: Bool) {
+  if @stray is some(how) { reuse(how, "power.log", "ERROR: stray before {name}\n") }
+  pause()
+  say("top.log", "logging to {name}.log{if @is_announced_with_more { "\nwaiting" } else { "" }}")
+  if @is_nested { say("{name}.log", "logging to {name}b.log") }
+
+  writer = if @is_nested { "{name}b.log" } else { "{name}.log" }
+  say(writer, "logging to power.log")
+  if @helper is some(how) { reuse(how, "power.log", "measuring for {name}\nPASSED\n") }
+  if is_reported { say(writer, "power exited with 0") }
+  if @is_nested { say(writer, "FAILED") }
+  say("{name}.log", "FAILED")
+
+  // The branch is released.
+  scenarios.wait(4s)
+}
+
 // ## The cause's place
 
 const torque = "joint,newton metres\nbase,31\nshoulder,40\nelbow,95\nwrist,12\nfinger,3\nthumb,4\n"
