@@ -40,8 +40,14 @@ Allowed folders:
 
 Old and new contents:
 - Contents are old if an attempt has had them, or if they were last written before the announcing
-  step's log was made. For a step that's announced while the follower runs, so are those from before
-  it came. `--next` needs the disk's clock to agree with this machine's.
+  step began. For a step that's announced while the follower runs, so are those from before it came.
+  `--next` needs the disk's clock to agree with this machine's.
+- Without a command, `--next` or `--since`, so are those from before that step's log was made. A step
+  that only saves its output when it ends then loses its helpers.
+- A log that's used again doesn't say when it first changed. Its step is taken to begin at its
+  announcement only if the log is seen to be unchanged or empty then, or is last written later.
+- Lines that are too old for a step are left to the step that had the log, if that's still watching
+  it and the later one has ended. Otherwise nobody is shown what was added to a log by then.
 - A top log that was emptied in place doesn't say when its run began. If the follower also starts
   after a step was announced, that step's log may be an earlier run's. While the run goes on, such a
   log is held back until it changes, is open for writing, is retried, a step above it ends or the

@@ -23,11 +23,33 @@ pub fn Bookmark.skipped(file: io.File, size: Size) -> Bookmark {
 
 // Returns the number of lines that end before the bookmark.
 pub fn Bookmark.lines(self, file: io.File) -> Int {
-  if @past is :shown(lines) { return lines }
+  if @past is :shown(lines) { lines } else { breaks_between(file, 0, @mark.size) }
+}
 
+fn breaks_between(file: io.File, start: Size, end: Size) -> Int {
   var count = 0
-  file.read_with(max_bytes: @mark.size, piece => { count += piece.count(byte => byte == '\n') })
+  file.read_with(at: start, max_bytes: end - start, piece => {
+    count += piece.count(byte => byte == '\n')
+  })
+
   count
+}
+
+// Moves on to where the file ended at this look, so that nobody is shown what had been added.
+pub fn Bookmark.pass_over(edit self, file: io.File, look: io.Stat) {
+  if look.size <= @mark.size { return }
+
+  mark = Mark.at(file, look.size) else return
+  past: Past = if @past is :skipped {
+    :skipped
+  } else {
+    :shown(@lines(file) + breaks_between(file, @mark.size, look.size))
+  }
+
+  // This comes last, in case the file was emptied meanwhile.
+  if @mark.read_after(file, 0) is not none {
+    self = Bookmark { mark, past, modified: look.modified }
+  }
 }
 
 // Whether the file has at most been added to since.

@@ -16,7 +16,7 @@ pub fn is_just_now(time: FileTime) -> Bool {
 
 // What's known of the contents that a file had when it was last looked at.
 pub type Past =
-  | shown(lines: Int)          // an attempt has had them
+  | shown(lines: Int)          // an attempt has had them, or they were too old for it
   | skipped                    // they may be from a run that --next skipped
   | unread(written: FileTime)  // they were there when the file was first seen
 
@@ -66,4 +66,40 @@ pub fn Times.no_earlier_than(self, time: FileTime) -> Times {
   claim result.floor >= @floor and result.floor >= time
 
   Times { floor: if time > @floor { time } else { @floor }, certain: @certain }
+}
+
+// When a line was written: at `from` or later, and at `by` or earlier.
+pub data Window { from: FileTime = long_ago, by: FileTime = long_ago }
+
+// What's known of a log as its announced step is about to be read.
+pub data Debut {
+  announced: Window,
+  was_seen_waiting: Bool,  // it had nothing new once it had been announced
+  made: FileTime?,         // if it was made in time to be this step's own
+  written: FileTime,
+  is_empty: Bool,
+}
+
+// A step begins when it's announced, or when its log is first made or changed if that's earlier.
+// Returns a time before which it hadn't.
+pub fn Debut.earliest(self) -> FileTime {
+  // A step that saves its output when it ends has been running since its announcement.
+  claim result <= @announced.from
+
+  // A log that's only announced afterward says nothing of when it first changed.
+  claim if not (@was_seen_waiting or @is_empty) and @written <= @announced.by {
+    result == long_ago or (@made is some(born) and result <= born)
+  }
+
+  first_change = if @was_seen_waiting {
+    @announced.from
+  } else if @made is some(born) {
+    born
+  } else if @is_empty or @written > @announced.by {
+    @written
+  } else {
+    long_ago
+  }
+
+  min(@announced.from, first_change)
 }

@@ -14,7 +14,7 @@ import ./allowed { Allowed }
 import ./blame { Chain }
 import ./bookmarks { Bookmark }
 import ./conventions { Announcement, Conventions, Mention, Verdict }
-import ./dating { Times, long_ago }
+import ./dating { Debut, Times, Window, long_ago }
 import ./dividing { Cuts, Demand, Period, Rivals }
 import ./excerpts { Excerpt }
 import ./exits { Exit, Status }
@@ -65,6 +65,7 @@ type Lead {
   label: Label,
   announcement: Frozen<Announcement>?,  // the latest
   announced: FileTime,                  // that was written at this time or later
+  window: Window = Window {},           // the same, as far as the follower's looks show too
   // If that only speaks of a retry, which may never begin, it was written at this time or earlier.
   hinted_by: FileTime? = none,
   only_refers: Bool = false,  // by the words of every mention so far
@@ -150,6 +151,7 @@ pub type Follower {
   top_folder: Text,
   output: io.Stat?,  // where the account goes, if the system says
   survey: Survey,
+  came_at: FileTime,
   leads: Map<LeadId, Lead> = Map(),
   steps: Map<StepId, Step> = Map(),
   ledger: Ledger = Ledger.new(),
@@ -205,6 +207,7 @@ pub fn Follower.new(
     top_folder,
     output: allowed.look("/dev/stdout") catch _ { none },
     survey,
+    came_at: FileTime.of(Clock.now()),
     agenda: Agenda.new(settings.base),
     active_at: Clock.monotonic(),
   }

@@ -10,6 +10,7 @@ fn Follower.mention(
 ) {
   path = allowed.from_folder(@folder_for_mentions(owner), mention.path)
   announced = names.since
+  window = Window { from: names.quiet_at, by: @tail(owner).bookmark().modified }
   is_attempt = @note_mention(owner, path, mention, announcement)
   if names.announced.has(path) and not is_attempt { return }
 
@@ -20,9 +21,10 @@ fn Follower.mention(
     id = copy known
     if is_attempt { @settle(id, can_wait: false) }
     times = @steps[owner].times.for_mention(announced)
-    @mention_again(id, announcement, mention.only_refers, is_retry, announced, times)
+    @mention_again(id, announcement, mention.only_refers, is_retry, announced, window, times)
   } else {
     id = @add_lead(owner, path, announcement, announced)
+    @leads[id].window = window
     @leads[id].only_refers = mention.only_refers
     @leads[id].is_awaited = is_retry != false
     if is_attempt { @await_attempt(id) }
@@ -71,6 +73,7 @@ fn Follower.mention_again(
   only_refers: Bool,
   is_known_retry: Bool?,
   announced: FileTime,
+  window: Window,
   times: Times,
 ) -> Bool {
   earlier = @leads[id].announcement else panic("only the top log has no announcement")
@@ -91,11 +94,11 @@ fn Follower.mention_again(
 
   priority = @new_id()
   is_repeat = announcement.repeats(earlier)
-  read_by = @leads[id].owner.map(owner => @tail(owner).bookmark().modified)
   edit lead = @leads[id]
   lead.announcement = announcement
   lead.announced = announced
-  lead.hinted_by = if is_retry and not is_repeat { read_by } else { none }
+  lead.window = window
+  lead.hinted_by = if is_retry and not is_repeat { window.by } else { none }
   lead.times = lead.times.no_earlier_than(times.floor)
   lead.priority = priority
   lead.active_at = Clock.monotonic()

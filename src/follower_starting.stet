@@ -138,6 +138,7 @@ fn Follower.find_opening(edit self, id: LeadId) -> Opening {
       or (Follower.is_another_steps returned false and Follower.is_for_a_retry returned false)
   }
 
+  owner_began = @leads[id].owner.map(owner => @steps[owner].times.floor) else long_ago
   place = allowed.resolve(@leads[id].path)
   real = place.real
   @leads[id].folder = if place.found is :nothing(nearest) {
@@ -205,6 +206,10 @@ fn Follower.find_opening(edit self, id: LeadId) -> Opening {
 
   heir = @uses[real].heir
   if heir != id { fail Notice.same_as(@leads[heir].label) }
+  if look.modified < owner_began {
+    @pass_over(id, opening, last_heir)
+    fail Notice.left_over
+  }
 
   is_for_another = @is_announced_ahead(id, opening)
   if not is_for_another and @is_own_part(id, opening) {
@@ -222,6 +227,18 @@ fn Follower.find_opening(edit self, id: LeadId) -> Opening {
   }
 
   if id == top { @post_lookout(opening) } else { opening }
+}
+
+// The opening's lines are from before the lead's owner began. If that has ended, the step that had
+// the path may still show them. Otherwise an attempt may yet be added, which has to start after
+// them.
+fn Follower.pass_over(edit self, id: LeadId, opening: Opening, last_heir: LeadId) {
+  has_ended = @leads[id].owner is some(owner) and @steps[owner].ended_by is not none
+  if has_ended and last_heir != id and @leads.has(last_heir) {
+    @uses[opening.real].heir = last_heir
+  } else {
+    @ledger.pass_over(opening.file_id, opening.tail.file, opening.look)
+  }
 }
 
 // Returns where the last attempt's lines end, if some are still unread ahead of an announced
@@ -335,6 +352,23 @@ fn Follower.times_below(self, lead: Lead, opening: Opening, label: Label) -> Tim
   times
 }
 
+// Returns a time before which the step that was announced here hadn't begun.
+fn Follower.earliest_start(self, lead: Lead, opening: Opening) -> FileTime {
+  // With --since, the logs that were there already may be copies, made in any order.
+  written = opening.look.modified
+  if opening.is_undated or (@settings.since is not none and written < @came_at) { return long_ago }
+
+  born = opening.file_id.birth(written)
+  is_own = opening.tail.mark.size == 0 and born is some(time) and time >= lead.times.floor
+  Debut {
+    announced: lead.window,
+    was_seen_waiting: lead.notice is some(:missing | :left_over | :nothing_new),
+    made: if is_own { born } else { none },
+    written,
+    is_empty: opening.look.size == 0,
+  }.earliest()
+}
+
 fn Follower.begin(edit self, id: LeadId, take opening: Opening) -> StepId {
   proved require not @ledger.readers.has(opening.file_id)
   proved require @has_nothing_old(id, opening) and @has_nothing_of_a_rivals(id, opening)
@@ -369,7 +403,8 @@ fn Follower.begin(edit self, id: LeadId, take opening: Opening) -> StepId {
   @ledger.check_out(file_id, label)
 
   // What's left of the last attempt's branch mustn't get the lines of the new one's.
-  times = @times_below(@leads[id], opening, label)
+  began = if origin is :announced { @earliest_start(@leads[id], opening) } else { long_ago }
+  times = @times_below(@leads[id], opening, label).no_earlier_than(began)
   if origin is not :afterword { @make_way_for_retry(id, times.floor) }
 
   step = StepId(@new_id())

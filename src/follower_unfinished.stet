@@ -5,6 +5,7 @@ part of follower
 // What's known of the names on a line.
 type Names {
   since: FileTime,               // they were written at this time or later
+  quiet_at: FileTime,            // the same, by the follower's looks
   settled: Text = "",            // as much of the line as has been acted on
   announced: Set<Text> = Set(),  // the paths that it has announced, which it can't do again
 }
@@ -12,7 +13,8 @@ type Names {
 fn Follower.new_names(self, id: StepId, line: Line) -> Names {
   step = @steps[id]
   has_waited = @settings.conventions.may_have_waited(line.text)
-  Names { since: if has_waited { step.quiet_at } else { step.caught_up } }
+  since = if has_waited { step.quiet_at } else { step.caught_up }
+  Names { since, quiet_at: max(since, step.quiet_at) }
 }
 
 fn Follower.take_unfinished_line(edit self, id: StepId) {

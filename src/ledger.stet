@@ -119,6 +119,10 @@ pub fn Ledger.skip_additions(edit self, id: FileId, file: io.File, time: system.
   }
 }
 
+pub fn Ledger.pass_over(edit self, id: FileId, file: io.File, look: io.Stat) {
+  if edit @bookmarks.get(id) is some(bookmark) { bookmark.pass_over(file, look) }
+}
+
 // Returns the first line of which a skipped run wrote nothing. Until a step has begun on its log,
 // there's none.
 pub fn Ledger.first_unskipped_line(self, id: FileId, file: io.File) -> Int? {
