@@ -2307,6 +2307,30 @@ test "a retry that has yet to be reported keeps its lines, though its parent has
   })
 }
 
+test "joined late, a helper that hangs isn't ended by an earlier step's report" with scenarios {
+  play(() => {
+    say("top.log", "logging to arm.log")
+    say("arm.log", "logging to power.log")
+    say("power.log", "power on\n24 V, ok")
+    say("arm.log", "power exited with 0\nPASSED")
+    say("top.log", "logging to cam.log")
+    say("cam.log", "logging to power.log")
+    say("power.log", "power on\nERROR: short")
+    shown = output(start("--idle 1s {exited}"), 3)
+    expect steps_above(shown, "power.log", "24 V, ok").map(step => step[..7]) == ["arm.log"]
+    expect steps_above(shown, "power.log", "ERROR: short") == ["cam.log"]
+    expect shown.ends_with("""
+      │ ? cam.log never finished
+      │ │ →    1  logging to power.log
+      │ │ ? power.log #2 never finished
+      │ │ │      3  power on
+      │ │ │ !    4  ERROR: short
+
+      Stopped at: power.log #2:4: ERROR: short
+      """)
+  })
+}
+
 // ## A report that's printed twice
 
 test "a report that's echoed is of the same attempt" with scenarios {

@@ -33,3 +33,13 @@ done
 
 try command 'elbow.log:1: ERROR: stalled' "w 'run:logging to arm.log' 'elbow:ERROR: stalled' elbow:FAILED
   printf 'logging to elbow.log\\nFAILED\\n' > arm.log; w run:FAILED"
+
+# The second helper hangs, and only then is logtree started.
+rm ./*.log
+w 'run:logging to arm.log' 'arm:logging to power.log' 'power:power on' 'power:24 V, ok' \
+  'arm:power exited with 0' arm:PASSED 'run:logging to cam.log' 'cam:logging to power.log' \
+  'power:power on' 'power:ERROR: short'
+follow --idle 1s --exited '{step} exited with {code}' run.log
+expect_exit 3
+expect_count 1 'Stopped at: power.log #2:4: ERROR: short'
+expect_count 1 'power.log #2: power on'
