@@ -4052,3 +4052,90 @@ fn expect_nothing_lost_in_ties(seed: u64, ways: Ways) {
   logs = expected.summary_of(shown).cut(':').0
   expect logs == rig.chain().map(at => "{rig.tries[at].log}.log").join(" ")
 }
+
+// ## Generated runs that hang
+//
+// Steps use one helper in turn. It's reported each time but the last, when it hangs.
+
+data Use { is_nested: Bool, has_failed: Bool, has_end_line: Bool, is_reported: Bool }
+
+// Side by side, all of the steps are running before any uses the helper.
+type Order = in_turn | side_by_side | side_by_side_reversed
+
+data Bench { order: Order, has_top_gone_on: Bool, has_step_gone_on: Bool }
+
+fn Use.begin(self, index: Int) -> List<(Text, Text)> {
+  var lines: List<(Text, Text)> = [
+    ("top", "logging to step{index}.log"),
+    ("step{index}", "starting"),
+  ]
+  if @is_nested {
+    lines.extend([("step{index}", "logging to sub{index}.log"), ("sub{index}", "starting")])
+  }
+
+  lines
+}
+
+// Returns each line in order, after the name of its log.
+fn Bench.lines(self, uses: [Use]) -> List<(Text, Text)> {
+  var lines = List<(Text, Text)>()
+  for index in 0..uses.size {
+    at = if @order is :side_by_side_reversed { uses.size - 1 - index } else { index }
+    if @order is not :in_turn { lines.extend(uses[at].begin(at)) }
+  }
+
+  for index, use in uses {
+    if @order is :in_turn { lines.extend(use.begin(index)) }
+    step = if use.is_nested { "sub{index}" } else { "step{index}" }
+    lines.extend([(step, "logging to power.log"), ("power", "power on")])
+    if index == uses.size - 1 {
+      lines.push(("power", "ERROR: short"))
+      if @has_step_gone_on { lines.push((step, "waiting")) }
+      break
+    }
+
+    lines.extend([("power", "use {index}"), (step, "power exited with {Int(use.has_failed)}")])
+    if use.has_end_line { lines.push(("step{index}", "PASSED")) }
+    if use.is_reported { lines.push(("top", "step{index} exited with 0")) }
+  }
+
+  if @has_top_gone_on { lines.push(("top", "waiting")) }
+
+  lines
+}
+
+// The follower is away from one line until the helper has hung, or else it only comes then.
+type Absence = from(line: Turns) | all_along
+
+test "a report never ends a later attempt, however long the follower is away" (
+  drawn: List<Use>,
+  last: Use,
+  bench: Bench,
+  how: Reuse,
+  absence: Absence,
+) with scenarios {
+  uses = drawn.first_items(3) + [last]
+  play(() => {
+    options = "--idle 1m {exited}"
+    append("top.log", "")
+    var process = start(options)
+    if absence is :all_along { process.signal(:kill) }
+
+    var is_used = false
+    for index, (name, text) in bench.lines(uses) {
+      if absence is :from(line) and line == index { process.signal(:stop) }
+      reuse(if text == "power on" and is_used { how } else { :appending }, "{name}.log", "{text}\n")
+      is_used = is_used or name == "power"
+      pause()
+    }
+
+    if absence is :all_along { process = start(options) } else { process.signal(:cont) }
+    scenarios.wait(30s)
+    attempts = attempts_shown(output(process, 3)).values()
+    expect attempts.has((["power on", "ERROR: short"], ""))
+    for index, use in uses[..uses.size - 1] {
+      result = if use.has_failed { "failed (exit 1)" } else { "passed" }
+      expect how is not :appending or attempts.has((["power on", "use {index}"], result))
+    }
+  })
+}
