@@ -51,7 +51,8 @@ Old and new contents:
 - A top log that was emptied in place doesn't say when its run began. If the follower also starts
   after a step was announced, that step's log may be an earlier run's. While the run goes on, such a
   log is held back until it changes, is open for writing, is retried, a step above it ends or the
-  follower gives up, and is then shown with a caveat. For a run that's over, the account says what
+  follower gives up, and is then shown with a caveat. With `--exited`, so it is once a later step
+  announces a log that's reported in its branch. For a run that's over, the account says what
   time it assumed. `--next` or `--since` settles it.
 - In doubt, lines go to the earlier attempt or are left out. That happens to the first lines of a
   retry that appends after a crash, and to a quick rewrite that starts with all of the old bytes.
@@ -132,7 +133,8 @@ Reports, with `--exited`:
   reported as failed. After any other, a late `PASSED` doesn't clear the step.
 - A log that's first written after its report is shown as a further attempt, with that status.
 - If another step is already following a reported log, it stays there, and ends with that status once
-  it's quiet. A failure also counts under the step that reported it.
+  it's quiet. A failure also counts under the step that reported it. But the other attempt goes on if
+  it began after the report, or was written since and has a further line like the log's first.
 - A reported attempt with nothing to show still has a number.
 - If a log's time changed within 10 ms of the follower's reading it, and the next attempt is reported
   with nothing else to show, that attempt is taken to have written the same bytes again.
@@ -140,6 +142,8 @@ Reports, with `--exited`:
 Dividing a log among reported attempts, when the follower comes to it late:
 - The attempts that are still to be read of, under any step, each get one part from the log's end. The
   first attempt gets any parts that are left over, so a log with one attempt is never divided.
+- Before a step gets a log, the follower reads those that it has heard of and that had reported that
+  log by then. One that it only hears of later may find that its lines were shown as the other's.
 - A part begins at a line like the log's first, or with an attempt that follows an end line. Lines
   that follow an end line or equal the first are preferred, if there are enough.
 - An attempt gets no part if file times show that it began after the log's last write, or that it was

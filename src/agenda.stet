@@ -50,6 +50,7 @@ pub type Agenda {
   turns: Map<Text, Map<Text, Deque<Turn>>> = Map(),  // by the log, and then by its parent
   censuses: Map<Text, Census> = Map(),  // of each log's turns to come, until one is added
   unvisited: Map<Text, Text> = Map(),  // announced logs to read, and their parents
+  awaited: Map<Text, Text> = Map(),  // by the follower at the last revisit, and their parents
 }
 
 pub fn Agenda.new(base: Text?) -> Agenda { Agenda { base } }
@@ -201,13 +202,15 @@ fn Agenda.is_above(self, log: Str, real: Str) -> Bool {
   at == log
 }
 
-// Has the next visit look at every log that's announced ahead. Forgets those that have no turn
-// left, unless they're being read.
-pub fn Agenda.revisit(edit self, being_read: Set<Text>) {
+// Has the next visit look at every log that's announced ahead, and those that the follower has yet
+// to begin on, which come with their parents. Forgets any other, unless it's being read.
+pub fn Agenda.revisit(edit self, being_read: Set<Text>, take awaited: Map<Text, Text>) {
+  @awaited = awaited
   for real in @previews.keys() {
-    if not (being_read.has(real) or @turns.has(real)) { @forget(real) }
+    if not (being_read.has(real) or @is_expected(real)) { @forget(real) }
   }
 
+  for log, parent in @awaited { @unvisited[log] = parent }
   for log, parents in @turns {
     for parent, queue in parents {
       if queue.last()?.is_reached == false { @unvisited[log] = parent }
@@ -215,11 +218,8 @@ pub fn Agenda.revisit(edit self, being_read: Set<Text>) {
   }
 }
 
-// The same for a log whose announcement the follower has passed, but which it hasn't begun on.
-pub fn Agenda.look_for(edit self, parent: Str, path: Str) {
-  log = copy @log_at(parent, path) else return
-  @unvisited[log] = parent
-}
+// A log's turn is forgotten once its parent has ended, though it may still be awaited.
+fn Agenda.is_expected(self, log: Str) -> Bool { @turns.has(log) or @awaited.has(log) }
 
 // Reads the logs that are announced ahead, but nothing that's from before `floor`.
 pub fn Agenda.visit(
@@ -233,7 +233,7 @@ pub fn Agenda.visit(
   while not @unvisited.is_empty() {
     log = copy @unvisited.key_at(@unvisited.size - 1)
     parent = @unvisited.swap_remove(log)
-    if not @turns.has(log) { continue }
+    if not @is_expected(log) { continue }
 
     look = (allowed.look(log) catch _ { none }) else continue
     if look.kind is not :file or look.modified < floor or @previews.get(log)?.look == look {
@@ -319,8 +319,45 @@ pub fn Agenda.has_turns(self, parent: Str, path: Str) -> Bool {
 
 fn Turn.is_over_at(self, line: Int) -> Bool { @line < line or @report_line == line }
 
-fn Agenda.log_at(self, parent: Str, path: Str) -> read Text? {
+pub fn Agenda.log_at(self, parent: Str, path: Str) -> read Text? {
   (try @previews.get(parent)).reals.get(path)
+}
+
+// Returns the logs that this one announces, directly or further down, as far as they've been read.
+// Each has the time of a log that announces it.
+pub fn Agenda.logs_below(self, real: Str) -> Map<Text, FileTime> {
+  var found = Map<Text, FileTime>(), stack: List<Text> = [real]
+  while stack.pop() is some(next) {
+    preview = @previews.get(next) else continue
+    look = preview.look else continue
+    for _, log in preview.reals {
+      if log == real or found.has(log) { continue }
+
+      found[log] = look.modified
+      stack.push(log)
+    }
+  }
+
+  found
+}
+
+pub fn Agenda.is_shared(self, log: Str) -> Bool {
+  @turns.get(log) is some(parents) and parents.size > 1
+}
+
+// Returns each log whose next attempt is reported in this one or further down, and a time by which
+// it was. One that's under way comes before any other.
+pub fn Agenda.reports_below(self, real: Str) -> List<(Text, FileTime)> {
+  var found = List<(Text, FileTime)>()
+  for parent in [copy real] + @logs_below(real).keys() {
+    for _, log in (@previews.get(parent) else continue).reals {
+      turn = ((@turns.get(log) else continue).get(parent) else continue)[0]
+      time = turn.period.reported_by else continue
+      found.push((log, if turn.is_reached { long_ago } else { time }))
+    }
+  }
+
+  found
 }
 
 // Drops turns from the front, for as long as they pass the test.

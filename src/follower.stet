@@ -38,7 +38,7 @@ import ./top_log { TopLog }
 
 part follower_joining, follower_mentions, follower_starting, follower_reading, follower_releasing
 part follower_retrying, follower_sharing, follower_next_run, follower_reports, follower_dividing
-part follower_command, follower_quoting, follower_unfinished
+part follower_command, follower_quoting, follower_unfinished, follower_precedence
 
 pub data Settings {
   top: Text,         // an absolute path
@@ -76,12 +76,15 @@ type Lead {
   is_awaited: Bool = true,  // it was announced, and no step has begun for that yet
   is_retired: Bool = false,  // no further step may begin
   is_being_retried: Bool = false,  // a retry was just announced, and will take nothing undated
+  log: Text? = none,  // its real path, as the agenda had it at the announcement
+  has_to_go_first: Bool = false,  // a later step uses one of its logs, so it isn't held back
   has_begun_again: Bool = false,  // its last afterword had, but fell quiet before it counted
   dull_look: io.Stat? = none,  // while the path looks like this, there's nothing to begin
   folder: Text? = none,  // where it is, or the nearest folder on the way there
   last_real: Text? = none,  // where its last released step was
   notice: Notice? = none,  // the last one given, so that it isn't repeated
   report: Report? = none,  // one that has been read, while its attempt is still to be judged
+  reported_by: FileTime = long_ago,  // that had been written by then
 }
 
 fn Lead.has_begun(self) -> Bool { not @steps.is_empty() or @last_real is not none }
@@ -169,6 +172,7 @@ pub type Follower {
   agenda_round: Int = 0,
   cuts: Map<Text, Cuts> = Map(),  // of the logs that are being divided, by real path
   retries: List<Retry> = [],      // those that are being made way for, outermost first
+  laggards: Laggards = Laggards {},
   rounds: Int = 0,
   last_id: Int = 0,
   nesting: Int = 0,                       // how many mentions and retries are under way
@@ -244,7 +248,9 @@ pub fn Follower.round(edit self) -> Bool {
 
   // A lead is newer than those above it, so a step's last lines come before its parent's reaction.
   var stirred = List<LeadId>(), outdated = List<(LeadId, Int)>()
-  for id in reverse @lead_ids() {
+  ids = @lead_ids()
+  @note_laggards(ids)
+  for id in reverse ids {
     if not @leads.has(id) { continue }
 
     is_stirring = @look_at(id)

@@ -85,6 +85,15 @@ fn Follower.demand(edit self, id: LeadId, real: Str, file: FileId, look: io.Stat
     rivals.add(Period { since: long_ago, reported_by: none }, :retry_of_step)
   }
 
+  // The agenda no longer counts an attempt that the follower has come to.
+  heir = @uses.get(real)?.heir else id
+  if heir != id
+      and @leads.get(heir) is some(lead)
+      and lead.is_queued()
+      and lead.owner is some(step) {
+    rivals.add(@period_of(heir, copy step), :other_step)
+  }
+
   @agenda.add_rivals(real, @steps[owner].real, @steps[owner].limit, edit rivals)
   found = rivals.demand(() => @allowed.has_writer(real) == true)
   if found is none { _ = @cuts.swap_remove(real) }
@@ -151,13 +160,14 @@ fn Follower.update_agenda(edit self, id: LeadId, time: FileTime) {
     (@agenda_as_of, @agenda_round) = (dating.surely_past(), @rounds)
     readers = @leads.keys().filter_map(lead => @reader(lead))
     for step in readers { @read_agenda(step) }
+    var awaited = Map<Text, Text>()
     for _, lead in @leads {
-      if lead.is_awaited and lead.owner is some(owner) {
-        @agenda.look_for(@steps[owner].real, lead.path)
+      if lead.is_awaited and (lead.log, lead.owner) is (some(log), some(owner)) {
+        awaited[log] = @steps[owner].real
       }
     }
 
-    @agenda.revisit(Set.of(readers.map(step => copy @steps[step].real)))
+    @agenda.revisit(Set.of(readers.map(step => copy @steps[step].real)), awaited)
   } else if time >= @agenda_as_of {
     var above = @leads[id].owner
     while above is some(step) {

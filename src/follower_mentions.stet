@@ -17,6 +17,10 @@ fn Follower.mention(
   // Once a log has been reported, the roster knows best what's a retry.
   is_retry: Bool? = if @steps[owner].roster.was_reported(path) { is_attempt } else { none }
   @nesting += 1
+  if is_attempt {
+    @let_earlier_users_go(owner, path, announcement.line.number, window.by)
+  }
+
   is_announced = if @steps[owner].leads.get(path) is some(known) {
     id = copy known
     if is_attempt { @settle(id, can_wait: false) }

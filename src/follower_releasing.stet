@@ -68,8 +68,10 @@ fn Follower.free_log_for(edit self, id: LeadId, notice: Notice) -> Bool {
 }
 
 // If not, ending the step would follow a mention or a report, and so could come back for another
-// lead.
+// lead. Or it's in the middle of one already.
 fn Follower.ends_quietly(self, id: StepId) -> Bool {
+  if @is_interrupted(@steps[id].lead) { return false }
+
   last_words = @tail(id).unfinished_line()?.text else ""
   @settings.conventions.mentions(last_words).is_empty()
     and @settings.conventions.exit_in(last_words) is none

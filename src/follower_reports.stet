@@ -25,6 +25,7 @@ fn Follower.take_report(edit self, id: StepId, line: Line) -> List<Mention>? {
   look = @look_now(lead)
   @steps[owner].roster.note_report(report, look)
   @leads[lead].report = report
+  @leads[lead].reported_by = @tail(id).bookmark().modified
   is_gathered = @gather(lead, report, can_wait: true)
   @agenda.pass(@steps[id].real, report.path, line.number)
   @show(id, line)
@@ -108,6 +109,7 @@ fn Follower.gather(edit self, id: LeadId, report: Report, can_wait: Bool) -> Boo
   if @nesting <= max_nesting { @catch_up(id) }
   is_held_up = @nesting > max_nesting
     or tasks.is_canceled()
+    or @leads[id].is_queued()
     or (@leads[id].is_awaited and @leads[id].notice is some(:unreadable(:too_many) | :unsettled))
   @nesting -= 1
   if is_held_up and can_wait { return false }
@@ -142,7 +144,9 @@ fn Follower.judge(edit self, id: LeadId, report: Report) {
   (lead.report, lead.is_awaited, lead.active_at) = (none, false, Clock.monotonic())
 
   // The lines stay with the step that's reading them, which ends once they stop.
-  if @latest_attempt(id) is none and @reader_in(@leads[id].notice) is some(other) {
+  if @latest_attempt(id) is none
+      and @reader_in(@leads[id].notice) is some(other)
+      and not @has_begun_since(other, @leads[id].reported_by) {
     @steps[other].status = report.status
     if report.status is :success { return }
   }
@@ -161,6 +165,15 @@ fn Follower.judge(edit self, id: LeadId, report: Report) {
     (step.is_set_aside, step.lead) = (false, id)
     @leads[id].steps.insert(0, attempt)
   }
+}
+
+// Whether the step began after this time, or has come to a further attempt that went on after it.
+fn Follower.has_begun_since(self, id: StepId, time: FileTime) -> Bool {
+  if @steps[id].times.floor > time { return true }
+
+  (tail, rules) = (@tail(id), @settings.conventions)
+  tail.bookmark().modified > time
+    and (seams.last_seam(tail.file, 0, tail.mark.size, false, rules) catch _ { none }) is not none
 }
 
 // Returns the step that the notice says is already following a log, if it still is.
@@ -220,6 +233,7 @@ fn Follower.note_mention(
 fn Follower.await_attempt(edit self, id: LeadId) {
   owner = @leads[id].owner else panic("nothing announces the top log")
   @reach_turn(owner, copy @leads[id].path, @leads[id].announced_line())
+  @leads[id].log = copy @agenda.log_at(@steps[owner].real, @leads[id].path)
   step = @latest_attempt(id) else return
   if @steps[step].origin is not :noticed or @steps[step].status is not none {
     @forget_attempt(owner, @leads[id].path)

@@ -61,10 +61,13 @@ fn Follower.try_one_step(edit self, id: LeadId) -> StepId? {
     if @leads[id].notice is not none and id != top and @has_next_run() { return none }
 
     if @leads[id].is_awaited or is_fatal(notice) { @give_notice(id, notice) }
+    if notice is :undated { @note_held(id) }
+
+    is_queued = @has_to_queue(id, notice)
     edit lead = @leads[id]
     lead.dull_look = if notice.lasts_until_the_file_changes() { look } else { none }
     if notice is :circular { lead.is_retired = true }
-    if notice is :circular | :same_as(_) | :outside | :own_output | :anothers {
+    if notice is :circular | :same_as(_) | :outside | :own_output | :anothers and not is_queued {
       lead.is_awaited = false
     }
 
@@ -265,10 +268,12 @@ fn Follower.end_of_epilogue(
 // Whether it's too late for the attempt that was announced here to replace what's there.
 fn Follower.is_past_its_turn(self, id: LeadId) -> Bool {
   @is_below_an_end(id)
-    or @leads[id].is_being_retried
+    or @leads[id].takes_what_is_there()
     or @leads[id].report is not none
-    or @is_above(id, step => @leads[step.lead].is_being_retried)
+    or @is_above(id, step => @leads[step.lead].takes_what_is_there())
 }
+
+fn Lead.takes_what_is_there(self) -> Bool { @is_being_retried or @has_to_go_first }
 
 fn Follower.is_below_an_end(self, id: LeadId) -> Bool {
   @is_above(id, step => step.ended_at() is not none)

@@ -2331,6 +2331,27 @@ test "joined late, a helper that hangs isn't ended by an earlier step's report" 
   })
 }
 
+test "a step's report doesn't end the attempt that a step below it has announced since"
+    with scenarios {
+  (how, next_line) = (each(Reuse.all), each("waiting", "power exited with 1"))
+  play(() => {
+    process = start(exited)
+    say("top.log", "logging to cam.log")
+    say("cam.log", "starting")
+    say("top.log", "logging to power.log")
+    say("power.log", "08:00 power on")
+    process.signal(:stop)
+    say("top.log", "power exited with 0")
+    say("cam.log", "logging to power.log")
+    reuse(how, "power.log", "08:01 power on\nERROR: short\n")
+    say("cam.log", next_line)
+    process.signal(:cont)
+    pause()
+    expect cause_after(process).ends_with(": ERROR: short")
+    expect lines_of(process.stdout(), "power.log #2") == ["08:01 power on", "ERROR: short"]
+  })
+}
+
 // ## A report that's printed twice
 
 test "a report that's echoed is of the same attempt" with scenarios {
@@ -4087,7 +4108,7 @@ fn Bench.lines(self, uses: [Use]) -> List<(Text, Text)> {
   for index, use in uses {
     if @order is :in_turn { lines.extend(use.begin(index)) }
     step = if use.is_nested { "sub{index}" } else { "step{index}" }
-    lines.extend([(step, "logging to power.log"), ("power", "power on")])
+    lines.extend([(step, "logging to power.log"), ("power", "08:0{index} power on")])
     if index == uses.size - 1 {
       lines.push(("power", "ERROR: short"))
       if @has_step_gone_on { lines.push((step, "waiting")) }
@@ -4124,7 +4145,11 @@ test "a report never ends a later attempt, however long the follower is away" (
     var is_used = false
     for index, (name, text) in bench.lines(uses) {
       if absence is :from(line) and line == index { process.signal(:stop) }
-      reuse(if text == "power on" and is_used { how } else { :appending }, "{name}.log", "{text}\n")
+      reuse(
+        if text.ends_with("power on") and is_used { how } else { :appending },
+        "{name}.log",
+        "{text}\n",
+      )
       is_used = is_used or name == "power"
       pause()
     }
@@ -4132,10 +4157,23 @@ test "a report never ends a later attempt, however long the follower is away" (
     if absence is :all_along { process = start(options) } else { process.signal(:cont) }
     scenarios.wait(30s)
     attempts = attempts_shown(output(process, 3)).values()
-    expect attempts.has((["power on", "ERROR: short"], ""))
+
+    // Steps that the follower has yet to hear of are read in the order that they were announced. It
+    // then takes a time or a repeated first line to know that the last attempt is a later one.
+    is_away_at_first =
+      not (absence is :from(line) and line >= uses.flat_map(use => use.begin(0)).size)
+    if bench.order is :side_by_side_reversed and is_away_at_first {
+      is_known = how is :appending or not bench.has_step_gone_on
+      expect not is_known
+        or attempts.any(((lines, result)) => lines.has("ERROR: short") and result == "")
+      return
+    }
+
+    expect attempts.has((["08:0{uses.size - 1} power on", "ERROR: short"], ""))
     for index, use in uses[..uses.size - 1] {
       result = if use.has_failed { "failed (exit 1)" } else { "passed" }
-      expect how is not :appending or attempts.has((["power on", "use {index}"], result))
+      expect how is not :appending
+        or attempts.has((["08:0{index} power on", "use {index}"], result))
     }
   })
 }
