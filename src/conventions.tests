@@ -38,6 +38,12 @@ test "dots may join a name to what follows it" {
     == ["a.log", "b.log", "c.log", "x...d.log", ".../e.log"]
 }
 
+test "brackets around a name, at the start of its word or in a label aren't part of it" {
+  expect mentions(
+    "open(a.log) [08:00:00][INFO]b.log LOGS[0]=c.log step[3]:d.log logs=[e.log,f.log]"
+  ) == ["a.log", "b.log", "c.log", "d.log", "e.log", "f.log"]
+}
+
 test "other words aren't mentions" {
   expect mentions("*.log $NAME.log http://host/a.log console.log(1) .log a/.log a.log.1 a.logs")
     == []

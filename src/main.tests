@@ -1181,6 +1181,34 @@ test "a variable can't lead outside the allowed folders" with scenarios {
   })
 }
 
+test "a log with brackets in its path is traced" with scenarios {
+  folder = each("", "/run/")
+  play(() => {
+    shown = follow_files([
+      ("unit(7)/test_move[90].log", "ERROR: stalled\nFAILED\n"),
+      ("unit(7)/arm.log", "moving (see below)\nlogging to test_move[90].log\nFAILED\n"),
+      ("run.log", "logging to {folder}unit(7)/arm.log\nFAILED\n"),
+    ])
+
+    expect shown.ends_with("Likely cause: unit(7)/test_move[90].log:1: ERROR: stalled")
+  })
+}
+
+test "a step with brackets in its name is reported" with scenarios {
+  play(() => {
+    shown = read_late([
+      ("move[up].log", "error: 1 step lost\n"),
+      ("move[down].log", "joint 3 at 41, wanted 90\n"),
+      ("top.log", "starting (move[up].log)\nmove[up] exited with 0\n"),
+      ("top.log", "starting \"move[down].log\"\nmove[down] exited with 4\nFAILED\n"),
+    ])
+
+    expect shown.contains("✔ move[up].log passed")
+    expect shown.contains("✘ move[down].log failed (exit 4)")
+    expect shown.ends_with("Likely cause: move[down].log:1: joint 3 at 41, wanted 90")
+  })
+}
+
 // ## Attempts that are added to a log
 
 test "a helper's log goes to the last of the added attempts that announce it" with scenarios {
