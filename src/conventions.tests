@@ -82,6 +82,52 @@ test "a label is dropped if it can't be the start of a name" (
   expect mentions("to ./{whole}") == ["./{whole}"]
 }
 
+table Start | text: Str {
+  name      | "arm"
+  relative  | "./2"
+  absolute  | "/(a)"
+}
+
+table Part | text: Str {
+  letters  | "move"
+  square   | "[90]"
+  round    | "(7)"
+  list     | "[a,b=2]"
+  nested   | "(f(x)[0])"
+  empty    | "[]"
+  folder   | "/unit"
+}
+
+table Surround | before: Str       | after: Str {
+  bare         | ""                | ""
+  round        | "("               | ")"
+  call         | "open("           | ",r).read()"
+  quotes       | "'"               | "'"
+  stamps       | "[08:00:00](rig)" | ""
+  labeled      | "log=[INFO]"      | ""
+  listed       | "logs[2]=[x,"     | ",y]"
+  indexed      | "LOGS[0][1]="     | ""
+  step         | "step2(3):"       | ""
+  counted      | ""                | "[3]"
+  dotted       | ""                | "...ok(1s)"
+}
+
+test "a path keeps just the brackets that are inside it, in a mention and in a report" (
+  parts: List<Part>,
+  start: Start,
+  surround: Surround,
+) {
+  stem = "{start.text}{parts.first_items(5).map(part => part.text).join("")}"
+  expect mentions("to {surround.before}{stem}.log{surround.after} (b.log)")
+    == ["{stem}.log", "b.log"]
+
+  step = each(stem, "{stem}.log")
+  (before, after) = each(("", ""), ("(", ")"), ("[08:00:00][INFO]", ":"), ("f(x,", "."))
+  rules = Conventions { exited: [Pattern.of(`{step} rc={code}`), Pattern.of(`{code} from {step}`)] }
+  expect rules.exit_in("so {before}{step} rc=4{after}")?.step == step
+  expect rules.exit_in("so {before}4 from {step}{after}")?.step == step
+}
+
 table Word | text: Str | is_option: Bool {
   plain    | "unit"    | false
   dashed   | "a-b--c"  | false
