@@ -118,7 +118,8 @@ Skipping a run, with `--next`:
 
 Reports, with `--exited`:
 - A step's word ends at a space, a quote, a bracket, `,`, `;`, `|` or the pattern's own text, and a
-  sentence's end is dropped. A code isn't whole in `4x`, `1.5` or `0x1F`. Only the first match of the
+  sentence's end is dropped. A pair of brackets at its end belongs to it, so `arm[123]` isn't `arm`.
+  A code isn't whole in `4x`, `1.5` or `0x1F`. Only the first match of the
   first pattern counts, even if it names no step.
 - A reference doesn't let a report name a log. A report of the log's own step, or of one above it, is
   an ordinary line. So is a report after the top log's end line.
@@ -212,6 +213,8 @@ Lines:
   any short English names of days and months, AM or PM, and a common zone. src/stamps.stet lists them.
 - A label has letters, digits, `-` and `_`, and only one is dropped. An option is a word that begins
   with `--`, or with `-` and an ASCII letter.
+- A pair of brackets in a path may hold anything but a space. It's in a label if a label's `=` or `:`
+  follows it, and no `/` comes before it.
 - A log's first line is the first that has more than a timestamp or a rule.
 - An unfinished line is a retry if it's worded like the last announcement as far as it goes. A line
   that's first seen whole is compared whole, so `a.log ... ok` doesn't repeat `a.log ... not ok`.

@@ -1,7 +1,8 @@
 // What a line of a log means: which logs it mentions, and whether it ends its step.
-import ./exits { Exit, Pattern, sentence_ends, separators }
+import ./exits { Exit, Pattern }
 import ./lines { Line }
 import ./stamps
+import ./words { Pairs, sentence_ends }
 
 pub type Verdict = passed | failed
 
@@ -14,7 +15,6 @@ pub data Conventions {
 
 const quotes = ascii_set("\"'`")
 const not_letters = ascii_set_where(byte => not byte.is_letter())
-const in_labels = ascii_set_where(byte => byte.is_letter() or byte.is_digit() or byte is '-' | '_')
 const retry_words: List<Text> = ["retry", "retrying", "rerun", "rerunning"]
 
 const reference_words: List<Text> = [
@@ -77,8 +77,9 @@ pub fn Conventions.mentions(self, line: Str) -> List<Mention> {
   if not @suffixes.any(suffix => line.contains(suffix)) { return [] }
 
   var found = List<Mention>(), paths = Set<Text>(), preamble = Preamble {}, at: Size = 0
+  var pairs = Pairs.of(line)
   while at < line.size {
-    (size, named) = @first_word(line[at..])
+    (size, named) = @word_at(line, at, edit pairs)
     if named is some(path) and paths.add(path) {
       preamble.read_to(line, at + line[at..].cut_text(path).0.size)
       found.push(Mention { path, only_refers: preamble.only_refers() })
@@ -100,17 +101,29 @@ pub fn Conventions.mentions_beside_exit(self, line: Str) -> List<Mention> {
   found
 }
 
-// Returns the size of the word or the quoted path that the text starts with, and any log it names.
-fn Conventions.first_word(self, text: Str) -> (Size, Str?) {
-  if quoted_path(text) is some(path) and @is_log_name(path) { return (path.size + 2, path) }
+// Returns the size of the word or the quoted path that starts here, and any log it names.
+fn Conventions.word_at(self, line: Str, at: Size, edit pairs: Pairs) -> (Size, Str?) {
+  if quoted_path(line[at..]) is some(path) and @is_log_name(path) { return (path.size + 2, path) }
 
-  end = @end_at_dots(text[..text.find_in(separators) else text.size])
-  is_call = text.get(end) == '('  // as in console.log(…)
-  if not is_call and bare_path(text[..end]) is some(path) and @is_log_name(path) {
-    return (end, path)
+  // A name's last piece may be no more than its suffix, as in `a[1].log`.
+  end = pairs.word_end(
+    line,
+    at,
+    (from, to) => @name_in("_{line[from..to]}", line.get(to)).1 is not none,
+  )
+  (size, path) = @name_in(line[at..end], line.get(end))
+  (max(size, 1), path)
+}
+
+// Returns how much of the word to move on by, and any log that it names. `next` follows it.
+fn Conventions.name_in(self, word: Str, next: u8?) -> (Size, Str?) {
+  end = @end_at_dots(word)
+  is_call = end == word.size and next == '('  // as in console.log(…)
+  if not is_call and bare_path(word[..end]) is some(path) and @is_log_name(path) {
+    (end, path)
+  } else {
+    (end, none)
   }
-
-  (max(end, 1), none)
 }
 
 // A name may be joined to what follows it, as in `a.log...ok`.
@@ -149,24 +162,7 @@ fn bare_path(word: Str) -> Str? {
   if path.cut_text("file://") is (_, some(local)) { path = local }
   if path.contains("://") or path.find_in(not_in_paths) is not none { return none }
 
-  without_label(path)
-}
-
-// Digits may be part of a name, as in `run2_speed=3.log`. So a label only has them before `:=`, or
-// if it's written like a variable.
-fn without_label(word: Str) -> Str {
-  end = word.skip(0, in_labels)
-  (label, rest) = (word[..end], word[end..])
-  if rest.strip_prefix(":=") is some(path) { return path }
-
-  is_plain = not label.bytes.any(byte => byte.is_digit())
-  is_variable =
-    label.get(0) is some('A'..='Z') and label.bytes.all(byte => byte is 'A'..='Z' | '0'..='9' | '_')
-  match rest.get(0) {
-    some('=') if is_plain or is_variable => rest[1..]
-    some(':') if is_plain => rest[1..]
-    else => word
-  }
+  path[words.label_size(path)..]
 }
 
 // What the words before a name say of it. They're read once, however many names the line has.

@@ -44,6 +44,11 @@ test "brackets around a name, at the start of its word or in a label aren't part
   ) == ["a.log", "b.log", "c.log", "d.log", "e.log", "f.log"]
 }
 
+test "a word with brackets names no other log, if it's no path" {
+  expect mentions("$HOME/unit(7)/a.log http://host/(7)/a.log f(x).log(1) a[1].logs") == []
+  expect mentions("Logger(a.log).log(1) a[1.log b].log") == ["a.log", "1.log"]
+}
+
 test "other words aren't mentions" {
   expect mentions("*.log $NAME.log http://host/a.log console.log(1) .log a/.log a.log.1 a.logs")
     == []

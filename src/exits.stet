@@ -1,4 +1,5 @@
 // Exit statuses, and the patterns by which a parent's log reports them.
+import ./words { sentence_ends }
 
 // A code is kept as it was written, since it may be of any length.
 pub type Status = success | exit(code: Text) | signal(Int)
@@ -69,14 +70,11 @@ fn Pattern.match_around(self, left: [u8], right: [u8]) -> Exit? {
   Exit { step: try step.utf8(), status: Status.of_code(try code.utf8()) }
 }
 
-pub const separators = ascii_set(" \"'`()[]<>\{\},;|")
-pub const sentence_ends = ascii_set(".:!?")
 const digits = ascii_set("0123456789")
 
 // Returns the longest word that the text ends with, after the literal.
 fn last_word(text: [u8], literal: Str) -> [u8]? {
-  start = text.find_last_where(byte => separators.has(byte)).map(at => at + 1) else 0
-  for at in start..text.size {
+  for at in words.start_of_last(text)..text.size {
     if text[..at].ends_with(literal) { return text[at..] }
   }
 
@@ -85,8 +83,7 @@ fn last_word(text: [u8], literal: Str) -> [u8]? {
 
 // Returns the longest word that the text starts with, before the literal.
 fn first_word(text: [u8], literal: Str) -> [u8]? {
-  word = text[..text.find_in(separators) else text.size]
-  for end in reverse 1..=word.size {
+  for end in reverse 1..=words.end_of_first(text) {
     is_a_sentence_end = literal.is_empty() and sentence_ends.has(text[end - 1])
     if text[end..].starts_with(literal) and not is_a_sentence_end { return text[..end] }
   }

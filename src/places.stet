@@ -1,6 +1,6 @@
 // The places in other files that a line points to, such as `torque.csv:4`.
 import unicode
-import ./exits { separators }
+import ./words { separators }
 
 // `path` is as it was written.
 pub data Place { path: Text, line: Int }
