@@ -88,7 +88,7 @@ pub fn Debut.earliest(self) -> FileTime {
 
   // A log that's only announced afterward says nothing of when it first changed.
   claim if not (@was_seen_waiting or @is_empty) and @written <= @announced.by {
-    result == long_ago or (@made is some(born) and result <= born)
+    result <= long_ago or (@made is some(born) and result <= born)
   }
 
   first_change = if @was_seen_waiting {
