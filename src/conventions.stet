@@ -117,6 +117,8 @@ fn Conventions.word_at(self, line: Str, at: Size, edit pairs: Pairs) -> (Size, S
 
 // Returns how much of the word to move on by, and any log that it names. `next` follows it.
 fn Conventions.name_in(self, word: Str, next: u8?) -> (Size, Str?) {
+  if not @suffixes.any(suffix => word.contains(suffix)) { return (word.size, none) }
+
   end = @end_at_dots(word)
   is_call = end == word.size and next == '('  // as in console.log(…)
   if not is_call and bare_path(word[..end]) is some(path) and @is_log_name(path) {
