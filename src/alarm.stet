@@ -3,6 +3,7 @@
 import tasks
 import unix { Watcher }
 import ./allowed { Allowed }
+import ./dating
 
 pub const poll_interval = 200ms
 
@@ -10,7 +11,7 @@ pub const poll_interval = 200ms
 const shortest_wait = 5ms
 
 // A watch is none if it couldn't be set, as when the system has run out of them.
-pub type Alarm { watcher: Watcher?, watches: Map<Text, Int?> = Map() }
+pub type Alarm { watcher: Watcher?, watches: Map<Text, Int?> = Map(), was_woken: Bool = false }
 
 pub fn Alarm.new() -> Alarm {
   Alarm { watcher: if take Watch.open() is :ok(watcher) { watcher } else { none } }
@@ -38,8 +39,11 @@ pub fn Alarm.wait(edit self, places: Allowed, folders: Set<Text>) {
   _ = tasks.sleep(shortest_wait)
   if @watches.size > watches_before { return }
 
-  match tasks.limit_waits(poll_interval, () => Watch.read(watcher)) {
+  // A further look, once a tick has passed, shows that whatever comes next is later than a change.
+  limit = if replace(edit @was_woken, false) { dating.longest_tick } else { poll_interval }
+  match tasks.limit_waits(limit, () => Watch.read(watcher)) {
     :ok(changes) => {
+      @was_woken = true
       ended = Set.of(changes.filter(change => change.kind is :watch_ended).map(change => change.id))
       @watches.retain((_, watch) => not (watch is some(id) and ended.has(id)))
     }

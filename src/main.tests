@@ -2864,6 +2864,21 @@ test "a step isn't blamed for a log that was finished before it was announced" w
   })
 }
 
+test "a step is seen to begin after lines from a moment before, whatever follows its announcement"
+    with scenarios {
+  play(() => {
+    shown = watch(:next, "", () => {
+      say("top.log", "unit 7")
+      append("power.log", "ERROR: cold start\nFAILED\n")
+      scenarios.wait(50ms)
+      say("top.log", "+ echo logging to cam.log\nlogging to cam.log\n+ sh cam.sh")
+      say("cam.log", "logging to power.log\nERROR: cannot start power\nFAILED")
+    })
+
+    expect shown.ends_with("Likely cause: cam.log:2: ERROR: cannot start power")
+  })
+}
+
 test "a command's step that only saves its output when it ends gets its helpers" with scenarios {
   play(() => {
     Exec.register("rig", waiting(1))
