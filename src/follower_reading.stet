@@ -11,22 +11,16 @@ fn Follower.drain(edit self, id: StepId) {
 }
 
 fn Follower.read_to_end(edit self, id: StepId) {
-  (now, look) = (dating.surely_past(), @tail(id).file.stat())
-  if look.size == @tail(id).mark.size {
-    @steps[id].quiet_at = now
-  } else {
-    @active_at = Clock.monotonic()
-    @leads[@steps[id].lead].active_at = @active_at
-
-    // The disk's clock may be behind.
-    if look.modified < @steps[id].quiet_at { @steps[id].quiet_at = @steps[id].caught_up }
-  }
-
+  look = @look_at_file(id)
   part = @own_part(id, look) else return
   conventions = copy @rules_for(id)
   while tasks.yield_now() {
     fetched = @tail(id).fetch(part)
+    spec mark = @tail(id).mark
+    prove if fetched is some(chunk) { chunk.mark == mark }
     if @was_taken_over(id, look) { return }
+
+    prove @steps[id].state is :reading(tail) and tail.mark == mark
     if @ending_by_next_run(id, fetched) is some(ending) { return @cut_short(id, ending) }
 
     progress = @tail(id).take_in(fetched, part, conventions)
@@ -45,6 +39,22 @@ fn Follower.read_to_end(edit self, id: StepId) {
       }
     }
   }
+}
+
+// Notes whether the step's file has anything new.
+fn Follower.look_at_file(edit self, id: StepId) -> io.Stat {
+  (now, look) = (dating.surely_past(), @tail(id).file.stat())
+  if look.size == @tail(id).mark.size {
+    @steps[id].quiet_at = now
+  } else {
+    @active_at = Clock.monotonic()
+    @leads[@steps[id].lead].active_at = @active_at
+
+    // The disk's clock may be behind.
+    if look.modified < @steps[id].quiet_at { @steps[id].quiet_at = @steps[id].caught_up }
+  }
+
+  look
 }
 
 // The lines that were just read may mention a log that was written after the step's end.
