@@ -1,7 +1,11 @@
 # Notes
 
 ## Open questions
-None.
+- **Should an earlier step's log be shown when it may be an earlier run's?** A follower that joins late
+  can only give a shared helper's attempts to the right steps by reading it (rule 18). For now it's
+  shown with its caveat, as it would be once its parent ends, though rule 2 would have it wait.
+- **Does a step keep its helpers if it saves its output at its end, and is only announced after that?**
+  By the ticket it begins when its log is made, so for now they're too old for it, even with a command.
 
 ## Rules that must always hold
 README.md's limits say where the logs can't show enough to keep these.
@@ -52,8 +56,8 @@ Old and new contents:
   after a step was announced, that step's log may be an earlier run's. While the run goes on, such a
   log is held back until it changes, is open for writing, is retried, a step above it ends or the
   follower gives up, and is then shown with a caveat. With `--exited`, so it is once a later step
-  announces a log that's reported in its branch. For a run that's over, the account says what
-  time it assumed. `--next` or `--since` settles it.
+  announces a log that's reported in its branch. For a run that's over, the account says what time it
+  assumed. `--next` or `--since` settles it.
 - In doubt, lines go to the earlier attempt or are left out. That happens to the first lines of a
   retry that appends after a crash, and to a quick rewrite that starts with all of the old bytes.
 - A file that's only touched has nothing new. One that's rewritten with the same bytes has, unless
@@ -119,8 +123,8 @@ Skipping a run, with `--next`:
 Reports, with `--exited`:
 - A step's word ends at a space, a quote, a bracket, `,`, `;`, `|` or the pattern's own text, and a
   sentence's end is dropped. A pair of brackets at its end belongs to it, so `arm[123]` isn't `arm`.
-  A code isn't whole in `4x`, `1.5` or `0x1F`. Only the first match of the
-  first pattern counts, even if it names no step.
+  A code isn't whole in `4x`, `1.5` or `0x1F`. Only the first match of the first pattern counts, even
+  if it names no step.
 - A reference doesn't let a report name a log. A report of the log's own step, or of one above it, is
   an ordinary line. So is a report after the top log's end line.
 - An announcement that follows a report of a retry, with no report between, is of that same retry.
