@@ -131,7 +131,7 @@ fn Follower.find_opening(edit self, id: LeadId) -> Opening {
     @has_nothing_old(id, result) and @has_nothing_of_a_rivals(id, result)
   }
 
-  // Nothing is opened below a step that was last written before that step began.
+  // No log is opened for a step's helper, if it was last written before that step began.
   claim if succeeds and old @leads[id].owner is some(owner) {
     result.look.modified >= old @steps[owner].times.floor
   }

@@ -124,6 +124,7 @@ fn pass_lines(file: io.File, size: Size, from: Position, count: Int) -> Position
 
   var at = from.bytes, ended = from.lines
   while at < size and ended < count {
+    // `ended` counts the breaks so far.
     invariant every contents: List<u8> {
       if io.holds(file.name, contents)
           and contents.size == size

@@ -23,7 +23,8 @@ cam="'cam:logging to power.log' 'cam:ERROR: cannot start power' cam:FAILED run:F
 for how in '' --next --since=2000-01-01T00:00:00Z command afterward; do
   try "$how" 'cam.log:2: ERROR: cannot start power' "
     w 'run:logging to arm.log' 'arm:logging to power.log' 'power:power on' power:PASSED; sleep .6
-    w 'power:power on' 'power:ERROR: during arm' power:FAILED arm:PASSED 'run:logging to cam.log' $cam"
+    w 'power:power on' 'power:ERROR: during arm' power:FAILED arm:PASSED 'run:logging to cam.log'
+    sleep .5; w $cam"
 
   # This step's log is made before it's announced, and its helper's in between.
   try "$how" 'elbow.log:1: ERROR: stalled' "w run:starting power:FAILED 'arm:logging to power.log' \
