@@ -128,7 +128,8 @@ pub fn Agenda.read_on(edit self, real: Str, file: io.File, rules: Conventions) {
 
   if not @previews[real].is_over and scanner.settled() is some(line) {
     mentions = @previews[real].roster.early_mentions(line, folder_for(real, @base), rules)
-    turn = Turn.of(line, offset, since)
+    has_waited = scanner.unfinished() is some(whole) and rules.may_have_waited(whole.text)
+    turn = Turn.of(line, offset, if has_waited { since } else { look.modified })
     @add_mentions(real, mentions, Announcement.of(line, is_unfinished: true), turn, rules)
   }
 

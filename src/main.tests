@@ -2798,6 +2798,27 @@ test "a line may announce a log, and be finished by its report" with scenarios {
   })
 }
 
+test "a retry that's announced on an unfinished line isn't given lines from before that"
+    with scenarios {
+  play(() => {
+    process = start("{exited} --since 2000-01-01T00:00:00Z")
+    process.signal(:stop)
+    say("top.log", "logging to a.log ... not ok")
+    say("a.log", "first")
+    append("top.log", "a exited with 1\nlogging to a.log ... ")
+
+    // The retry has opened its log, and has yet to empty it.
+    scene.act(() => {
+      file = io.open_to_write(scene.in_run("a.log"))
+      process.signal(:cont)
+      _ = tasks.sleep(300ms)
+      file.resize(0)
+    })
+
+    expect lines_of(process.stdout(), "a.log") == ["first"]
+  })
+}
+
 test "a line's last write doesn't date a name that dots follow" with scenarios {
   play(() => {
     say("top.log", "logging to arm.log")

@@ -76,7 +76,10 @@ fn ReportingRig.run(edit self, parent: Size, log: Str, above: [Text], between: f
   @tries[at].code = @dice.below(2) * at
   if line_end is some(rest) {
     append("{@tries[parent].log}.log", rest)
-    between()
+
+    // Until the report, a late follower can't tell that it was this attempt that wrote over the
+    // log.
+    if @ways.how is :appending { between() }
   }
 
   report = "{log} exited with {@tries[at].code}"
