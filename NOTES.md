@@ -1,35 +1,26 @@
 # Notes
 
-## Open questions
-- **Should an earlier step's log be shown when it may be an earlier run's?** A follower that joins late
-  can only give a shared helper's attempts to the right steps by reading it (rule 18). For now it's
-  shown with its caveat, as it would be once its parent ends, though rule 2 would have it wait.
-- **Does a step keep its helpers if it saves its output at its end, and is only announced after that?**
-  By the ticket it begins when its log is made, so for now they're too old for it, even with a command.
-
 ## Rules that must always hold
-README.md's limits say where the logs can't show enough to keep these.
+README.md's limits say where logtree falls short of these.
 1. Nothing outside the allowed folders is opened, whatever a log says and wherever a link leads.
-2. What an earlier attempt or an earlier run wrote is never shown as a new attempt's.
+2. What an earlier attempt or an earlier run wrote is never shown as a new attempt's. With `--next`,
+   no line of the skipped run is shown, quoted or blamed.
 3. A file is followed once, however many names it has and whoever mentions it.
-4. A log that's mentioned is followed as soon as it has something new, and its lines are in order.
-5. A failure is traced to the deepest step involved, and never to a step that passed.
-6. A finished branch holds no open files, so a long run doesn't use them up.
-7. A step is never shown with lines that file times show to be another step's.
+4. A log that's mentioned is followed as soon as it has something new. Its lines are in order, and
+   none is lost because its step is reported.
+5. A failure is traced to the deepest step involved, and never to a step that passed. A step has
+   passed if it was last reported with 0 and didn't write `FAILED`.
+6. A finished branch holds no open files, however it ended, so a long run doesn't use them up.
+7. A step is never shown with, or blamed for, lines that file times show to be another step's, or
+   that were seen to be written before it began.
 8. A later step that only refers to a log never takes it from the step that wrote it.
 9. The next run in the same folder never changes the last run's trace, and nothing that it wrote is
-   quoted.
-10. A top log that's seen to be emptied or replaced never gives the next unit's verdict. While a
-    command runs, all that's in its top log is taken for its own.
-11. With `--next`, no line of the skipped run is shown, quoted or blamed.
-12. logtree never exits with 0 unless its command did.
-13. A step that was last reported with 0, and didn't write `FAILED`, is never blamed.
-14. A reported step loses none of its lines, and its finished branch holds no open files.
-15. A quoted line is the file's line of that number.
-16. A run whose cause has no place that can be quoted prints nothing of a quote, not even a notice.
-17. A step is never blamed for lines that were seen to be written before it began.
-18. A report never ends an attempt that's known to have begun after it.
-19. A report that's only echoed or summarized changes neither the attempts nor the cause.
+   quoted. A top log that's seen to be emptied or replaced never gives the next run's verdict. But
+   while a command runs, all that's in its top log is taken for its own.
+10. logtree never exits with 0 unless its command did.
+11. A quoted line is the file's line of that number.
+12. A report never ends an attempt that's known to have begun after it.
+13. A report that's only echoed or summarized changes neither the attempts nor the cause.
 
 ## Other rules
 Allowed folders:
@@ -46,8 +37,7 @@ Old and new contents:
 - Contents are old if an attempt has had them, or if they were last written before the announcing
   step began. For a step that's announced while the follower runs, so are those from before it came.
   `--next` needs the disk's clock to agree with this machine's.
-- Without a command, `--next` or `--since`, so are those from before that step's log was made. A step
-  that only saves its output when it ends then loses its helpers.
+- Without a command, `--next` or `--since`, so are those from before that step's log was made.
 - A log that's used again doesn't say when it first changed. Its step is taken to begin at its
   announcement only if the log is seen to be unchanged or empty then, or is last written later.
 - Lines that are too old for a step are left to the step that had the log, if that's still watching
