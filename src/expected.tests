@@ -1,6 +1,7 @@
 // What the trace of a rig's run should be. This is written from README.md and NOTES.md, and uses
 // none of the program's code.
 import ./rig { Attempt, Rig, Row }
+import ./scene { trace_in }
 
 fn errors(attempt: Attempt) -> List<Row> {
   attempt.rows.filter(row => row.text.starts_with("ERROR") or row.text.starts_with("FAILED"))
@@ -127,8 +128,7 @@ pub fn summaries(rig: Rig) -> List<Text> {
 
 // The same, of all that the follower printed.
 pub fn summary_of(shown: Str) -> Text {
-  (_, some(rest)) = shown.cut_text("\nTrace:\n") else panic("there's no trace")
-  rows = rest.replace("│ ", "").lines().map(row => copy row)
+  rows = trace_in(shown).replace("│ ", "").lines().map(row => copy row)
   logs = rows.filter(row => row.starts_with("✘") or row.starts_with("?"))
   quote = rows.first_where(row => row.starts_with("Likely cause")) else panic("there's no cause")
   "{logs.filter_map(row => row.words().get(1)).join(" ")}: {quote.split_text(": ").last() else ""}"

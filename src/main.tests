@@ -10,7 +10,8 @@ import ./expected
 import ./reporting_rig { ReportingRig, Ways }
 import ./rig { Habits, Rig }
 import ./scene {
-  Reuse, append, lines_of, link, open_files, output, pause, reuse, rewrite, say, start, trace_of,
+  Reuse, account_in, follow_failure, read_late, since_long_ago, trace_in, append, lines_of, link,
+  open_files, output, pause, reuse, rewrite, say, start, trace_of,
 }
 
 fn play(scene: fn()) { scenarios.run(main, autostart: false, scene) }
@@ -728,16 +729,6 @@ test "a step that's still going when the follower comes is shown from its start"
 
 // ## A finished run whose steps share a path
 
-// Writes the files in this order, at once or with pauses, and returns the account of the run.
-fn account_of(files: [(Str, Str)], gap: Duration) -> Text {
-  for (name, text) in files {
-    append(name, text)
-    scenarios.wait(gap)
-  }
-
-  output(scenarios.start_command("-q --since 2000-01-01T00:00:00Z /run/run.log"), 1)
-}
-
 test "each of two steps that append to a log gets its own attempt" with scenarios {
   gap = each(0ms, 100ms)
   play(() => {
@@ -748,7 +739,7 @@ test "each of two steps that append to a log gets its own attempt" with scenario
       ("run.log", "logging to arm.log\nlogging to gripper.log\nFAILED\n"),
     ]
 
-    expect account_of(files, gap) == """
+    expect read_late("-q", files, gap: gap) == """
       · this run is over (--next waits for another)
       ▶ run.log
       │ ▶ arm.log
@@ -787,7 +778,7 @@ test "a step that refers to a log further down doesn't get it" with scenarios {
       ("run.log", "logging to arm.log\nsee elbow.log\nFAILED\n"),
     ]
 
-    expect account_of(files, gap) == """
+    expect read_late("-q", files, gap: gap) == """
       · this run is over (--next waits for another)
       ▶ run.log
       │ ▶ arm.log
@@ -824,7 +815,7 @@ test "a later step that saves a log doesn't get it" with scenarios {
       ("run.log", "logging to arm.log\nlogging to archive.log\nFAILED\n"),
     ]
 
-    expect account_of(files, gap) == """
+    expect read_late("-q", files, gap: gap) == """
       · this run is over (--next waits for another)
       ▶ run.log
       │ ▶ arm.log
@@ -863,7 +854,7 @@ test "a later step that never wrote a log doesn't get the earlier one's" with sc
       ("run.log", "logging to arm.log\nlogging to gripper.log\nFAILED\n"),
     ]
 
-    expect account_of(files, gap) == """
+    expect read_late("-q", files, gap: gap) == """
       · this run is over (--next waits for another)
       ▶ run.log
       │ ▶ arm.log
@@ -900,7 +891,7 @@ test "a log that's written after its step has ended stays with it, if no other n
       ("run.log", "logging to arm.log\nFAILED\n"),
     ]
 
-    expect account_of(files, gap) == """
+    expect read_late("-q", files, gap: gap) == """
       · this run is over (--next waits for another)
       ▶ run.log
       │ ▶ arm.log
@@ -1049,26 +1040,17 @@ test "a later step is found that was announced long before it's read" with scena
 
 // ## References
 
-// Plays a run that fails, and returns all that's printed if it's followed live, or else afterward.
-fn account_of_failure(is_live: Bool, lines: [(Str, Str)]) -> Text {
-  process = start()
-  if not is_live { process.signal(:kill) }
-  for (name, line) in lines { say(name, line) }
-  say("top.log", "FAILED")
-  output(if is_live { process } else { start() }, 1)
-}
-
 test "a step that refers to a log before it's written doesn't take it" with scenarios {
   is_live = each(true, false)
   play(() => {
-    shown = account_of_failure(is_live, [
-      ("top.log", "logging to arm.log\nlogging to monitor.log"),
-      ("arm.log", "logging to elbow.log"),
-      ("monitor.log", "see elbow.log"),
-      ("elbow.log", "ERROR: stalled\nFAILED"),
-      ("arm.log", "FAILED"),
-      ("monitor.log", "PASSED"),
-    ])
+    shown = follow_failure(is_live, "", () => {
+      say("top.log", "logging to arm.log\nlogging to monitor.log")
+      say("arm.log", "logging to elbow.log")
+      say("monitor.log", "see elbow.log")
+      say("elbow.log", "ERROR: stalled\nFAILED")
+      say("arm.log", "FAILED")
+      say("monitor.log", "PASSED")
+    })
 
     expect shown.ends_with("Likely cause: elbow.log:1: ERROR: stalled")
   })
@@ -1077,12 +1059,12 @@ test "a step that refers to a log before it's written doesn't take it" with scen
 test "a step that refers to the log of one that runs beside it doesn't take it" with scenarios {
   is_live = each(true, false)
   play(() => {
-    shown = account_of_failure(is_live, [
-      ("top.log", "logging to camera.log\nlogging to arm.log"),
-      ("camera.log", "focusing"),
-      ("arm.log", "ERROR: stalled\nFAILED"),
-      ("camera.log", "the arm is still, see arm.log\nPASSED"),
-    ])
+    shown = follow_failure(is_live, "", () => {
+      say("top.log", "logging to camera.log\nlogging to arm.log")
+      say("camera.log", "focusing")
+      say("arm.log", "ERROR: stalled\nFAILED")
+      say("camera.log", "the arm is still, see arm.log\nPASSED")
+    })
 
     expect shown.ends_with("Likely cause: arm.log:1: ERROR: stalled")
   })
@@ -1090,13 +1072,13 @@ test "a step that refers to the log of one that runs beside it doesn't take it" 
 
 test "a step may announce a log that it had only referred to, and retry it" with scenarios {
   play(() => {
-    shown = account_of_failure(true, [
-      ("top.log", "if it fails, see arm.log"),
-      ("top.log", "logging to arm.log"),
-      ("arm.log", "ERROR: crashed"),
-      ("top.log", "logging to arm.log"),
-      ("arm.log", "ERROR: stalled\nFAILED"),
-    ])
+    shown = follow_failure(is_live: true, "", () => {
+      say("top.log", "if it fails, see arm.log")
+      say("top.log", "logging to arm.log")
+      say("arm.log", "ERROR: crashed")
+      say("top.log", "logging to arm.log")
+      say("arm.log", "ERROR: stalled\nFAILED")
+    })
 
     expect shown.ends_with("Likely cause: arm.log #2:2: ERROR: stalled")
   })
@@ -1114,7 +1096,7 @@ test "a log that's named in a command is traced" with scenarios {
 
   play(() => {
     files = [(log, "ERROR: stalled\nFAILED\n"), ("run.log", "{command}\nFAILED\n")]
-    expect account_of(files, 0ms) == """
+    expect read_late("-q", files) == """
       · this run is over (--next waits for another)
       ▶ run.log
       │ ▶ {log}
@@ -1140,7 +1122,7 @@ test "a log's own name may have an equals sign or a dash" with scenarios {
     say("3.log", "ERROR: not this one\nFAILED")
     say("top.log", "logging to run2_speed=3.log\nlogging to \"./unit 7 - arm/elbow.log\"")
     say("top.log", "logging to ./J2=3.log\nPASSED")
-    expect output(start("-q --since 2000-01-01T00:00:00Z"), 0) == """
+    expect output(start("-q {since_long_ago}"), 0) == """
       · this run is over (--next waits for another)
       ▶ top.log
       │ ▶ run2_speed=3.log
@@ -1158,7 +1140,7 @@ test "a command that's repeated announces a retry" with scenarios {
   play(() => {
     say("elbow.log", "homing\nERROR: encoder stalled\nFAILED\nhoming\nPASSED")
     say("top.log", "try 1: J2_LOG=elbow.log ./joint.sh\ntry 2: J2_LOG=elbow.log ./joint.sh\nPASSED")
-    expect output(start("-q --since 2000-01-01T00:00:00Z"), 0) == """
+    expect output(start("-q {since_long_ago}"), 0) == """
       · this run is over (--next waits for another)
       ▶ top.log
       │ ▶ elbow.log
@@ -1184,7 +1166,7 @@ test "a variable can't lead outside the allowed folders" with scenarios {
 test "a log with brackets in its path is traced" with scenarios {
   folder = each("", "/run/")
   play(() => {
-    shown = follow_files([
+    shown = read_late("-q", [
       ("unit(7)/test_move[90].log", "ERROR: stalled\nFAILED\n"),
       ("unit(7)/arm.log", "moving (see below)\nlogging to test_move[90].log\nFAILED\n"),
       ("run.log", "logging to {folder}unit(7)/arm.log\nFAILED\n"),
@@ -1196,7 +1178,7 @@ test "a log with brackets in its path is traced" with scenarios {
 
 test "a step with brackets in its name is reported" with scenarios {
   play(() => {
-    shown = read_late([
+    shown = read_late(exited, [
       ("move[up].log", "error: 1 step lost\n"),
       ("move[down].log", "joint 3 at 41, wanted 90\n"),
       ("top.log", "starting (move[up].log)\nmove[up] exited with 0\n"),
@@ -1231,12 +1213,12 @@ test "a helper's log goes to the last of the added attempts that announce it" wi
 
 test "a step keeps its helper's log if it only names it again after its end" with scenarios {
   play(() => {
-    shown = account_of_failure(false, [
-      ("top.log", "logging to arm.log"),
-      ("arm.log", "logging to elbow.log"),
-      ("elbow.log", "ERROR: stalled\nFAILED"),
-      ("arm.log", "FAILED\nERROR: details in elbow.log"),
-    ])
+    shown = follow_failure(is_live: false, "", () => {
+      say("top.log", "logging to arm.log")
+      say("arm.log", "logging to elbow.log")
+      say("elbow.log", "ERROR: stalled\nFAILED")
+      say("arm.log", "FAILED\nERROR: details in elbow.log")
+    })
 
     expect shown.ends_with("Likely cause: elbow.log:1: ERROR: stalled")
   })
@@ -1246,10 +1228,10 @@ test "yesterday's error isn't the cause, in a log that each run adds to" with sc
   (yesterday, today) = (each("FAILED", "PASSED"), each("\nFAILED", ""))
   play(() => {
     say("arm.log", "homing\nERROR: stalled\n{yesterday}")
-    shown = account_of_failure(false, [
-      ("top.log", "logging to arm.log"),
-      ("arm.log", "homing\nERROR: jammed{today}"),
-    ])
+    shown = follow_failure(is_live: false, "", () => {
+      say("top.log", "logging to arm.log")
+      say("arm.log", "homing\nERROR: jammed{today}")
+    })
 
     expect shown.ends_with("5: ERROR: jammed")
   })
@@ -1271,12 +1253,12 @@ test "a log that closes with its first line is still closed, and keeps its cause
 test "what follows an attempt's end isn't given to the retry, in a run that's over" with scenarios {
   epilogue = each("cleaning up", "exit 1\nFAILED")
   play(() => {
-    shown = account_of_failure(false, [
-      ("top.log", "logging to arm.log"),
-      ("arm.log", "homing\nERROR: stalled\nFAILED\n{epilogue}"),
-      ("top.log", "logging to arm.log"),
-      ("arm.log", "homing\nERROR: jammed\nFAILED"),
-    ])
+    shown = follow_failure(is_live: false, "", () => {
+      say("top.log", "logging to arm.log")
+      say("arm.log", "homing\nERROR: stalled\nFAILED\n{epilogue}")
+      say("top.log", "logging to arm.log")
+      say("arm.log", "homing\nERROR: jammed\nFAILED")
+    })
 
     expect lines_of(shown, "arm.log #2") == ["homing", "ERROR: jammed", "FAILED"]
   })
@@ -1284,11 +1266,11 @@ test "what follows an attempt's end isn't given to the retry, in a run that's ov
 
 test "cleaning up isn't taken for a retry that never began" with scenarios {
   play(() => {
-    shown = account_of_failure(false, [
-      ("top.log", "logging to arm.log"),
-      ("arm.log", "homing\nERROR: stalled\nFAILED\ncleaning up"),
-      ("top.log", "no retry is left for arm.log"),
-    ])
+    shown = follow_failure(is_live: false, "", () => {
+      say("top.log", "logging to arm.log")
+      say("arm.log", "homing\nERROR: stalled\nFAILED\ncleaning up")
+      say("top.log", "no retry is left for arm.log")
+    })
 
     expect shown.ends_with("Likely cause: arm.log:2: ERROR: stalled")
   })
@@ -1986,15 +1968,9 @@ test "a reported step loses no lines, though it's too deep to be read at once" w
 
 // ## Reported steps, read late
 
-// Writes the files all at once, and follows the run that they hold. Returns all that was printed.
-fn read_late(files: [(Str, Str)], options: Str = "") -> Text {
-  for (name, text) in files { append(name, text) }
-  output(start("{exited} --since 2000-01-01T00:00:00Z {options}"), 1)
-}
-
 test "a finished run's steps are judged by their reports" with scenarios {
   play(() => {
-    shown = read_late([
+    shown = read_late(exited, [
       ("calib.log", "reprojection error: 0.21 px\nsaved\n"),
       ("cam.log", "logging to calib.log\ncalib exited with 0\n"),
       ("arm.log", "homing\njoint 3 at 41, wanted 90\n"),
@@ -2051,7 +2027,7 @@ test "a report may be in any of the patterns, and overturns PASSED" with scenari
       ),
     ]
 
-    shown = read_late(files, `-q --exited 'rc={code} from {step}'`)
+    shown = read_late(exited + ` -q --exited 'rc={code} from {step}'`, files)
     expect shown.contains("""
       │ ✔ cam.log passed
       │ ▶ arm.log
@@ -2071,7 +2047,7 @@ test "a report may be in any of the patterns, and overturns PASSED" with scenari
 
 test "a report that fits two logs ends neither" with scenarios {
   play(() => {
-    shown = read_late([
+    shown = read_late(exited, [
       ("a/test.log", "ERROR: no torque\n"),
       ("b/test.log", "error: 1 frame dropped\n"),
       ("top.log", "log: a/test.log\nlog: b/test.log\ntest exited with 0\nb/test exited with 0\n"),
@@ -2086,7 +2062,7 @@ test "a report that fits two logs ends neither" with scenarios {
 test "attempts that were added to one log divide at a line like its first" with scenarios {
   retry = each("\nlog: flash.log", ", retrying", "")
   play(() => {
-    shown = read_late([
+    shown = read_late(exited, [
       ("flash.log", "connecting\nERROR: no answer\nconnecting\nERROR: bad checksum\n"),
       ("top.log", "log: flash.log\nflash exited with 1{retry}\nflash exited with 2\nFAILED\n"),
     ])
@@ -2106,7 +2082,7 @@ test "attempts that were added to one log divide at a line like its first" with 
 
 test "the last attempt on disk gets the last report" with scenarios {
   play(() => {
-    shown = read_late([
+    shown = read_late(exited, [
       ("arm.log", "cycle 2\nERROR: stalled\n"),
       ("top.log", "log: arm.log\narm exited with 0\nlog: arm.log\narm exited with 1\nFAILED\n"),
     ])
@@ -2120,7 +2096,7 @@ test "the last attempt on disk gets the last report" with scenarios {
 test "a log that was announced once goes by its last report" with scenarios {
   code = each(0, 2)
   play(() => {
-    shown = read_late([
+    shown = read_late(exited, [
       ("flash.log", "error: 1 block resent\n"),
       ("top.log", "log: flash.log\nflash exited with 1\nflash exited with 1\n"),
       ("top.log", "flash exited with {code}\nFAILED\n"),
@@ -2144,7 +2120,7 @@ test "a log that two steps report has its last attempt under the later one" with
       append("top.log", "{step} exited with {code}\n")
     }
 
-    shown = read_late([("top.log", "FAILED\n")])
+    shown = read_late(exited, [("top.log", "FAILED\n")])
     expect lines_of(shown, "power.log #2") == ["measuring", "gripper rail"]
     expect lines_of(shown, "power.log").size == if how is :appending { 2 } else { 0 }
     expect shown.contains("│ ✘ gripper.log failed (exit 1)\n│ │ →    1  log: power.log")
@@ -2160,13 +2136,14 @@ test "a step's report dates its end, for a helper that has only end lines" with 
     say("top.log", "arm exited with 0\nlog: gripper.log")
     say("gripper.log", "log: power.log")
     rewrite("power.log", "ERROR: 3 V\nFAILED\n")
-    expect read_late([("top.log", "gripper exited with 1\nFAILED\n")]).ends_with(":1: ERROR: 3 V")
+    expect read_late(exited, [("top.log", "gripper exited with 1\nFAILED\n")])
+      .ends_with(":1: ERROR: 3 V")
   })
 }
 
 test "a helper's log goes to the last of the reported attempts that announce it" with scenarios {
   play(() => {
-    shown = read_late([
+    shown = read_late(exited, [
       ("arm.log", "homing\nlog: elbow.log\nhoming\nlog: elbow.log\n"),
       ("elbow.log", "ERROR: stalled\nFAILED\n"),
       ("top.log", "log: arm.log\narm exited with 1\nlog: arm.log\narm exited with 1\nFAILED\n"),
@@ -2398,7 +2375,7 @@ test "a report that's echoed is of the same attempt" with scenarios {
 
 test "a summary that repeats a report only shows as a line" with scenarios {
   play(() => {
-    shown = read_late([
+    shown = read_late(exited, [
       ("arm.log", "joint 1\nERROR: stalled\njoint 2\nparked\n"),
       ("top.log", "logging to arm.log\narm exited with 4\nsummary: arm exited with 4\nFAILED\n"),
     ])
@@ -2447,7 +2424,7 @@ test "a retry is still one attempt, whether or not its reports are echoed" with 
     "logging to arm.log\narm exited with 4\nthe retry of arm exited with 4",
   )
   play(() => {
-    shown = read_late([
+    shown = read_late(exited, [
       ("arm.log", "homing\nERROR: busy\nhoming\nERROR: stalled\n"),
       ("top.log", "{lines}\nFAILED\n"),
     ])
@@ -2728,7 +2705,8 @@ test "what's added to an old log before its announcement is finished is that att
 
 test "a name that's joined to its result by dots is followed" with scenarios {
   play(() => {
-    shown = read_late([("arm.log", "FAILED\n"), ("top.log", "logging to arm.log...ok\nFAILED\n")])
+    shown =
+      read_late(exited, [("arm.log", "FAILED\n"), ("top.log", "logging to arm.log...ok\nFAILED\n")])
     expect shown.ends_with("Likely cause: arm.log:1: FAILED")
   })
 }
@@ -2801,7 +2779,7 @@ test "a line may announce a log, and be finished by its report" with scenarios {
 test "a retry that's announced on an unfinished line isn't given lines from before that"
     with scenarios {
   play(() => {
-    process = start("{exited} --since 2000-01-01T00:00:00Z")
+    process = start("{exited} {since_long_ago}")
     process.signal(:stop)
     say("top.log", "logging to a.log ... not ok")
     say("a.log", "first")
@@ -2841,19 +2819,11 @@ table Launch | options: Str {
   command    | "-- rig"
 }
 
-// Follows a failing run from before its start, and returns all that was printed.
-fn watch(launch: Launch, options: Str, run: fn()) -> Text {
-  process = start("{options} {launch.options}")
-  run()
-  say("top.log", "FAILED")
-  output(process, 1)
-}
-
 test "a step isn't blamed for what was added to a log while an earlier step ran" with scenarios {
   launch = each(Launch.all)
   play(() => {
     Exec.register("rig", waiting(1))
-    shown = watch(launch, "", () => {
+    shown = follow_failure(is_live: true, launch.options, () => {
       say("top.log", "logging to arm.log")
       say("arm.log", "logging to power.log")
       say("power.log", "power on\nPASSED")
@@ -2874,7 +2844,7 @@ test "a step isn't blamed for a log that was finished before it was announced" w
   launch = each(Launch.all)
   play(() => {
     Exec.register("rig", waiting(1))
-    shown = watch(launch, "", () => {
+    shown = follow_failure(is_live: true, launch.options, () => {
       say("top.log", "unit 7")
       say("power.log", "ERROR: cold start\nFAILED")
       say("top.log", "logging to cam.log")
@@ -2888,7 +2858,7 @@ test "a step isn't blamed for a log that was finished before it was announced" w
 test "a step is seen to begin after lines from a moment before, whatever follows its announcement"
     with scenarios {
   play(() => {
-    shown = watch(:next, "", () => {
+    shown = follow_failure(is_live: true, Launch.next.options, () => {
       say("top.log", "unit 7")
       append("power.log", "ERROR: cold start\nFAILED\n")
       scenarios.wait(50ms)
@@ -2903,7 +2873,7 @@ test "a step is seen to begin after lines from a moment before, whatever follows
 test "a command's step that only saves its output when it ends gets its helpers" with scenarios {
   play(() => {
     Exec.register("rig", waiting(1))
-    shown = watch(:command, "", () => {
+    shown = follow_failure(is_live: true, Launch.command.options, () => {
       say("top.log", "logging to arm.log")
       say("elbow.log", "ERROR: stalled\nFAILED")
       say("arm.log", "logging to elbow.log\nFAILED")
@@ -2937,16 +2907,16 @@ test "however it's started, a step gets all of its helper's lines, and none from
     append("power.log", "")
     pause()
     Exec.register("rig", waiting(1))
-    shown = watch(launch, if is_reported { exited } else { "" }, () => {
+    options = "{if is_reported { exited } else { "" }} {launch.options}"
+    shown = follow_failure(is_live: true, options, () => {
       say("top.log", "starting")
       for index, step in steps { step.play("step{index}", is_reported) }
     })
 
-    account = shown.cut_text("\nTrace:\n").0
     expect not shown.contains("stray")
     for index, step in steps {
       writer = "step{index}{if step.is_nested { "b" } else { "" }}.log"
-      expect steps_above(account, "power.log", "for step{index}")
+      expect steps_above(account_in(shown), "power.log", "for step{index}")
         == if step.helper is none { [] } else { [writer] }
     }
   })
@@ -2973,22 +2943,13 @@ fn Latecomer.play(self, name: Str, is_reported: Bool) {
 
 const torque = "joint,newton metres\nbase,31\nshoulder,40\nelbow,95\nwrist,12\nfinger,3\nthumb,4\n"
 
-// Writes the files all at once, and follows the run in run.log. Returns all that was printed.
-fn follow_files(files: [(Str, Str)], options: Str = "-q", exit_code: Int = 1) -> Text {
-  for (name, text) in files { append(name, text) }
-  output(scenarios.start_command("/run/run.log --since 2000-01-01T00:00:00Z {options}"), exit_code)
-}
-
 test "the cause's place is quoted between the trace and the cause" with scenarios {
   play(() => {
-    shown = follow_files(
-      [
-        ("torque.csv", torque),
-        ("arm.log", "measuring\nERROR: over the limit at torque.csv:4\nFAILED\n"),
-        ("run.log", "logging to arm.log\nFAILED\n"),
-      ],
-      "",
-    )
+    shown = read_late("", [
+      ("torque.csv", torque),
+      ("arm.log", "measuring\nERROR: over the limit at torque.csv:4\nFAILED\n"),
+      ("run.log", "logging to arm.log\nFAILED\n"),
+    ])
 
     expect shown == """
       · this run is over (--next waits for another)
@@ -3025,7 +2986,7 @@ test "the cause's place is quoted between the trace and the cause" with scenario
 
 test "a place starts at its log's folder, and its column is ignored" with scenarios {
   play(() => {
-    shown = follow_files([
+    shown = read_late("-q", [
       ("conf/arm.yaml", "name: spare\nspeed: 1\n"),
       ("arm/conf/arm.yaml", "name: left\nspeed: fast\n  ramp: 2\nreach: 90\nhome: 0\n"),
       ("arm/arm.log", "conf/arm.yaml:2:8: error: bad value\nFAILED\n"),
@@ -3060,7 +3021,7 @@ test "a place starts at its log's folder, and its column is ignored" with scenar
 
 test "only the first place that can be quoted is shown" with scenarios {
   play(() => {
-    shown = follow_files([
+    shown = read_late("-q", [
       ("torque.csv", torque),
       ("limits", "base 50\nshoulder 50\nwrist 20\nelbow 60"),
       ("arm.log", "08:00:01 ERROR: robot:8080 refused torque.csv:8 and torque.csv:0 "),
@@ -3095,16 +3056,13 @@ test "only the first place that can be quoted is shown" with scenarios {
 
 test "a place starts at --base, and nothing in its file is followed" with scenarios {
   play(() => {
-    shown = follow_files(
-      [
-        ("work/other.log", "ERROR: not part of this run\nFAILED\n"),
-        ("work/arm/plan.txt", "not this one\n"),
-        ("work/plan.txt", "logging to other.log\n\u{1b}[31mERROR: no such move\u{1b}[0m\nPASSED\n"),
-        ("work/arm/arm.log", "ERROR: can't follow \"./plan.txt:1\".\nFAILED\n"),
-        ("run.log", "logging to arm/arm.log\nFAILED\n"),
-      ],
-      "-q --base /run/work",
-    )
+    shown = read_late("-q --base /run/work", [
+      ("work/other.log", "ERROR: not part of this run\nFAILED\n"),
+      ("work/arm/plan.txt", "not this one\n"),
+      ("work/plan.txt", "logging to other.log\n\u{1b}[31mERROR: no such move\u{1b}[0m\nPASSED\n"),
+      ("work/arm/arm.log", "ERROR: can't follow \"./plan.txt:1\".\nFAILED\n"),
+      ("run.log", "logging to arm/arm.log\nFAILED\n"),
+    ])
 
     expect shown == """
       · this run is over (--next waits for another)
@@ -3133,7 +3091,7 @@ test "a place starts at --base, and nothing in its file is followed" with scenar
 
 test "a place in any other line isn't quoted" with scenarios {
   play(() => {
-    shown = follow_files([
+    shown = read_late("-q", [
       ("torque.csv", torque),
       ("arm.log", "read torque.csv:1\nERROR: stalled, and torque.csv has no line for it\n"),
       ("arm.log", "ERROR: over the limit at torque.csv:4\nFAILED\n"),
@@ -3164,15 +3122,13 @@ test "a place in any other line isn't quoted" with scenarios {
 
 test "the place that a run stopped at is quoted" with scenarios {
   play(() => {
-    shown = follow_files(
-      [
-        ("moves.txt", "home\nreach 90\ngrip\n"),
-        ("arm.log", "running moves.txt:1\nrunning moves.txt:3\n"),
-        ("run.log", "logging to arm.log\n"),
-      ],
-      "-q --idle 1s",
-      exit_code: 3,
-    )
+    files = [
+      ("moves.txt", "home\nreach 90\ngrip\n"),
+      ("arm.log", "running moves.txt:1\nrunning moves.txt:3\n"),
+      ("run.log", "logging to arm.log\n"),
+    ]
+
+    shown = read_late("-q --idle 1s", files, exit_code: 3)
 
     expect shown == """
       ▶ run.log
@@ -3200,18 +3156,15 @@ test "the place that a run stopped at is quoted" with scenarios {
 
 test "a reported step's last line has its place quoted" with scenarios {
   play(() => {
-    shown = follow_files(
-      [
-        ("torque.csv", torque),
-        ("flash.log", "ERROR: no answer, says torque.csv:1\n"),
-        ("arm.log", "homing\nchecking [torque.csv:7]\n"),
-        (
-          "run.log",
-          "logging to flash.log\nflash exited with 0\nlogging to arm.log\narm exited with 4\nFAILED\n",
-        ),
-      ],
-      "-q {exited}",
-    )
+    shown = read_late("-q {exited}", [
+      ("torque.csv", torque),
+      ("flash.log", "ERROR: no answer, says torque.csv:1\n"),
+      ("arm.log", "homing\nchecking [torque.csv:7]\n"),
+      (
+        "run.log",
+        "logging to flash.log\nflash exited with 0\nlogging to arm.log\narm exited with 4\nFAILED\n",
+      ),
+    ])
 
     expect shown == """
       · this run is over (--next waits for another)
@@ -3257,7 +3210,7 @@ test "a place that can't be quoted is passed over with no notice" with scenarios
     link("to_key", "../key")
     link("up", "/")
     link("loop", "loop")
-    shown = follow_files([("empty", ""), ("a", "x\n"), ("run.log", "FAILED {place}\n")])
+    shown = read_late("-q", [("empty", ""), ("a", "x\n"), ("run.log", "FAILED {place}\n")])
     expect shown == """
       · this run is over (--next waits for another)
       ▶ run.log
@@ -3275,7 +3228,7 @@ test "a place that can't be quoted is passed over with no notice" with scenarios
 test "an absolute place is quoted from any allowed folder, with its blank lines" with scenarios {
   play(() => {
     files = [("/src/arm.py", "a\nb\n\n\nERROR\n"), ("run.log", "FAILED in move(/src/arm.py:3)\n")]
-    expect quote_in(follow_files(files, "-a /run -a /src")) == """
+    expect quote_in(read_late("-a /run -a /src", files)) == """
       From /src/arm.py:
       │      1  a
       │      2  b
@@ -3291,7 +3244,7 @@ test "a place starts at the folder that its log's link leads to" with scenarios 
     append("left/arm.log", "FAILED at plan:1\n")
     link("arm.log", "left/arm.log")
     files = [("plan", "wrong\n"), ("left/plan", "right\n"), ("run.log", "log: arm.log\nFAILED\n")]
-    expect quote_in(follow_files(files)) == "From plan:\n│ →    1  right"
+    expect quote_in(read_late("-q", files)) == "From plan:\n│ →    1  right"
   })
 }
 
@@ -3302,7 +3255,7 @@ test "a cause that gives no line has no quote, and nor has what was last heard" 
   )
 
   play(() => {
-    shown = read_late([
+    shown = read_late(exited, [
       ("plan", "home\n"),
       ("tool.log", "at plan:1\n"),
       ("arm.log", arm),
@@ -3327,7 +3280,7 @@ test "a command's run has its quote, from a file that was there before" with sce
 test "a file that lacks one place's line may have the next's" with scenarios {
   end = each("", "\n")
   play(() => {
-    shown = follow_files([("a", "x\ny{end}"), ("run.log", "FAILED a:9 a:4 a:3 ./a:2 a:1\n")])
+    shown = read_late("-q", [("a", "x\ny{end}"), ("run.log", "FAILED a:9 a:4 a:3 ./a:2 a:1\n")])
     expect quote_in(shown) == "From ./a:\n│      1  x\n│ →    2  y"
   })
 }
@@ -3600,9 +3553,8 @@ fn run_that_dies(moves: [(Script, Action)], next: Takeover?) -> (List<Text>, Tex
     shown = output(process, 3)
   })
 
-  (account, some(trace_text)) = shown.cut_text("\nTrace:\n") else panic("there's no trace")
-  rows = account.lines().filter(row => row.contains(": ")).map(row => copy row)
-  (rows.sorted(), trace_text.cut_last('\n').1 else "")
+  rows = account_in(shown).lines().filter(row => row.contains(": ")).map(row => copy row)
+  (rows.sorted(), trace_in(shown).cut_last('\n').1 else "")
 }
 
 test "a run that dies is told as if it were given up on, whatever takes its top log" (
@@ -3690,8 +3642,8 @@ test "however late --next looks, it shows all of the next top log, and nothing t
 test "given time to look, --next shows every line of the next run" (skip: Skip) with scenarios {
   next = skip.next.map(((script, action, _)) => (script, action, Haste.seen))
   (written, shown) = run_after_skipping(Skip { ..skip, next }, 0, 0)
-  account = shown.cut_text("\nTrace:\n").0
-  expect account.lines()
+  expect account_in(shown)
+      .lines()
       .filter_map(row => row.cut_text(": ").1)
       .filter(text => text.contains(" line "))
     == written.map(text => text[..])
@@ -3793,17 +3745,14 @@ fn Try.play(self, number: Int, is_announced: Bool) {
 }
 
 // Returns all that's printed of a run that fails after these attempts.
-fn account_of_tries(tries: [Try], are_retries_announced: Bool, is_live: Bool) -> Text {
+fn follow_tries(tries: [Try], are_retries_announced: Bool, is_live: Bool) -> Text {
   var shown = ""
   play(() => {
-    process = start()
-    if not is_live { process.signal(:kill) }
-    for index, each_try in tries {
-      each_try.play(index + 1, index == 0 or are_retries_announced)
-    }
-
-    say("top.log", "FAILED")
-    shown = output(if is_live { process } else { start() }, 1)
+    shown = follow_failure(is_live, "", () => {
+      for index, each_try in tries {
+        each_try.play(index + 1, index == 0 or are_retries_announced)
+      }
+    })
   })
 
   shown
@@ -3820,7 +3769,7 @@ test "the cause is the last attempt's error, though no retry is announced" (
     has_passed: each_try.has_passed and not is_live,
   })
 
-  shown = account_of_tries(tries, are_retries_announced: false, is_live)
+  shown = follow_tries(tries, are_retries_announced: false, is_live)
   expect shown.ends_with(
     if tries[tries.size - 1].has_passed {
       "top.log:2: FAILED"
@@ -3836,7 +3785,7 @@ test "an announced attempt has just its own lines, whatever followed the last on
   is_live: Bool,
 ) with scenarios {
   tries = earlier.first_items(3) + [last]
-  shown = account_of_tries(tries, are_retries_announced: true, is_live)
+  shown = follow_tries(tries, are_retries_announced: true, is_live)
   for index, each_try in tries {
     number = index + 1
     own = lines_of(shown, if number == 1 { "arm.log" } else { "arm.log #{number}" })
@@ -3993,8 +3942,7 @@ test "whenever the follower comes, it shows the announced logs in full before it
 }
 
 fn expect_announced_logs_in_full(rig: Rig, shown: Str) {
-  account = shown.cut_text("\nTrace:\n").0
-  texts = account.lines().filter_map(row => row.cut_text(": ").1)
+  texts = account_in(shown).lines().filter_map(row => row.cut_text(": ").1)
   for at, attempt in rig.attempts {
     own = texts.filter(text => text.contains("({at}, "))
     written = attempt.rows.map(row => row.text[..])
@@ -4017,7 +3965,7 @@ fn run_reported(seed: u64, ways: Ways, lateness: Lateness) -> (ReportingRig, Tex
   var played: (ReportingRig, Text)? = none
   play(() => {
     var dice = random.new(~seed)
-    options = "{exited} --since 2000-01-01T00:00:00Z"
+    options = "{exited} {since_long_ago}"
     process = start(options)
     open_before = open_files()
     if lateness is :afterward { process.signal(:kill) }
@@ -4048,7 +3996,7 @@ fn run_reported(seed: u64, ways: Ways, lateness: Lateness) -> (ReportingRig, Tex
 // last.
 fn attempts_shown(shown: Str) -> Map<Text, (List<Text>, Text)> {
   var found = Map<Text, (List<Text>, Text)>()
-  for row in shown.cut_text("\nTrace:\n").0.replace("│ ", "").lines() {
+  for row in account_in(shown).replace("│ ", "").lines() {
     if row.cut_text(": ") is (label, some(text)) {
       found.get_or_insert(label, ([], "")).0.push(text)
     } else if row.strip_prefix("✔ ") is some(rest) {

@@ -78,10 +78,46 @@ pub fn link(name: Str, target: Str) {
 
 pub fn open_files() -> Int { main_host().edit_disk(disk => disk.open_count()) }
 
+// Returns what was printed before the trace, which is all of it if there's no trace.
+pub fn account_in(shown: Str) -> Str { shown.cut_text(trace_heading).0 }
+
+pub fn trace_in(shown: Str) -> Str {
+  shown.cut_text(trace_heading).1 else panic("there's no trace")
+}
+
+const trace_heading = "\nTrace:\n"
+
 // Waits for the run to fail, and returns the trace.
-pub fn trace_of(process: HostProcess) -> Text {
-  (_, some(rest)) = output(process, 1).cut_text("\nTrace:\n") else panic("there's no trace")
-  rest
+pub fn trace_of(process: HostProcess) -> Text { copy trace_in(output(process, 1)) }
+
+// With this, all that's on the disk counts as the run's.
+pub const since_long_ago = "--since 2000-01-01T00:00:00Z"
+
+// Adds to the files in this order, with `gap` after each, and only then starts the follower. The
+// last of them is the top log. Returns all that was printed.
+pub fn read_late(
+  options: Str,
+  files: [(Str, Str)],
+  exit_code: Int = 1,
+  gap: Duration = 0ms,
+) -> Text {
+  for (name, text) in files {
+    append(name, text)
+    scenarios.wait(gap)
+  }
+
+  top = files[files.size - 1].0
+  output(scenarios.start_command("/run/{top} {since_long_ago} {options}"), exit_code)
+}
+
+// Plays a run, and ends it in failure. Returns all that's printed if it's followed live, or else
+// afterward.
+pub fn follow_failure(is_live: Bool, options: Str, run: fn()) -> Text {
+  process = start(options)
+  if not is_live { process.signal(:kill) }
+  run()
+  say("top.log", "FAILED")
+  output(if is_live { process } else { start(options) }, 1)
 }
 
 // Returns the lines that were shown under exactly this label.
