@@ -17,7 +17,7 @@ echo "unit $unit"
 step cam && step arm || exit 1
 END
 for unit in 41 42; do
-  follow --exited '{step} exited with {code}' run.log -- sh rig.sh $unit
+  follow --exited "$exited" run.log -- sh rig.sh $unit
   expect_exit 1
   expect_count 1 "Likely cause: arm.log:2: joint 3 at $unit, wanted 90"
   expect_count 1 'calib.log: reprojection error'

@@ -1,5 +1,10 @@
 # Shared by the scripts here. Each starts in an empty folder, with the built program in $PROGRAM.
 
+writing=$(dirname "$0")/writing.sh
+. "$writing"
+
+exited='{step} exited with {code}'
+
 follower=
 trap '[ -z "$follower" ] || kill "$follower" 2> /dev/null || true' EXIT
 
@@ -9,6 +14,13 @@ fail() { echo "$*"; tail -n 40 out; exit 1; }
 follow() {
   : > out
   "$PROGRAM" --idle 60s "$@" > out 2>&1 &
+  follower=$!
+}
+
+# The same, with a limit of 64 open files.
+follow_limited() {
+  : > out
+  (ulimit -n 64; exec "$PROGRAM" --idle 60s "$@" > out 2>&1) &
   follower=$!
 }
 

@@ -10,8 +10,7 @@ expect_exit 0
 expect_count 2000001 'top.log: '
 
 # Far more steps than the follower may have files open, all written while it follows.
-(ulimit -n 64; exec "$PROGRAM" --idle 60s -q wide/top.log > out 2>&1) &
-follower=$!
+follow_limited -q wide/top.log
 await "doesn't exist yet"
 for step in $(seq 10000); do
   printf 'working\nPASSED\n' > "wide/$step.log"
@@ -29,8 +28,7 @@ for step in $(seq 3000); do
   echo working > "helped/tool$step.log"
 done > helped/top.log
 echo PASSED >> helped/top.log
-(ulimit -n 64; exec "$PROGRAM" --idle 60s helped/top.log > out 2>&1) &
-follower=$!
+follow_limited helped/top.log
 expect_exit 0
 expect_count 3000 ': working'
 expect_count 0 "can't be read"

@@ -3,16 +3,10 @@
 set -e
 . "$(dirname "$0")/helpers.sh"
 
-begin_again() {
-  case $1 in
-    emptied) : > run.log ;;
-    replaced) rm run.log ;;
-  esac
-  echo 'unit 8' >> run.log
-}
+begin_unit_8() { reuse "$1" run.log; echo 'unit 8' >> run.log; }
 
 unit_8() {
-  begin_again "$1"
+  begin_unit_8 "$1"
   echo 'logging to flash.log' >> run.log
   printf 'flashing unit 8\nlogging to probe.log\n' > flash.log
   printf 'probing unit 8\n' >> probe.log
@@ -55,7 +49,7 @@ for how in emptied replaced added_to; do
   kill -STOP "$follower"
   echo 'ERROR: late' >> probe.log
   sleep 0.05
-  begin_again $how
+  begin_unit_8 $how
   kill -CONT "$follower"
   expect_exit 1
   expect_count 1 'Likely cause: probe.log:2: ERROR: late'
@@ -114,7 +108,7 @@ for how in emptied added_to emptied added_to; do
   await '✘ arm.log failed'
   await '✘ run.log failed'
   sleep 0.1
-  begin_again $how
+  begin_unit_8 $how
   echo 'logging to arm.log' >> run.log
   : > arm.log
   expect_exit 1
@@ -130,7 +124,7 @@ kill -STOP "$follower"
 : > hung.log
 echo FAILED >> run.log
 sleep 0.05
-begin_again replaced
+begin_unit_8 replaced
 kill -CONT "$follower"
 expect_exit 1
 expect_count 1 '? hung.log never finished'

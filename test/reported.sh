@@ -3,15 +3,9 @@
 set -e
 . "$(dirname "$0")/helpers.sh"
 
-limited() {
-  : > out
-  (ulimit -n 64; exec "$PROGRAM" --idle 60s --exited '{step} exited with {code}' "$@" > out 2>&1) &
-  follower=$!
-}
-
 # 20,000 steps in turn, as they're written and afterward.
 mkdir wide
-limited wide/top.log
+follow_limited --exited "$exited" wide/top.log
 await "doesn't exist yet"
 for step in $(seq 20000); do
   echo "logging to $step.log"
@@ -20,7 +14,7 @@ for step in $(seq 20000); do
 done > wide/top.log
 echo PASSED >> wide/top.log
 for when in live afterward; do
-  [ $when = live ] || limited wide/top.log
+  [ $when = live ] || follow_limited --exited "$exited" wide/top.log
   expect_exit 0
   expect_count 20000 ': working'
   expect_count 20001 '✔'
@@ -38,7 +32,7 @@ for step in $(seq 20000); do
   echo "$step exited with $((step / 20000))"
 done > shared/top.log
 echo FAILED >> shared/top.log
-limited shared/top.log
+follow_limited --exited "$exited" shared/top.log
 expect_exit 1
 expect_count 20000 ': working'
 expect_count 0 "can't be read"
@@ -52,7 +46,7 @@ for try in $(seq 20000); do
   echo "flash exited with $try"
 done > retried/top.log
 echo FAILED >> retried/top.log
-limited retried/top.log
+follow_limited --exited "$exited" retried/top.log
 expect_exit 1
 expect_count 1 'flash.log #777: try 777'
 expect_count 1 'Likely cause: flash.log #20000:40000: no answer'
@@ -63,6 +57,6 @@ for depth in $(seq 2 5000); do
   printf 'log: %s.log\n%s exited with 1\n' $((depth + 1)) $((depth + 1)) > "deep/$depth.log"
 done
 echo 'at the bottom' > deep/5001.log
-limited -q deep/1.log
+follow_limited --exited "$exited" -q deep/1.log
 expect_exit 1
 expect_count 1 'Likely cause: 5001.log:1: at the bottom'

@@ -24,7 +24,7 @@ expect_count 1 "$cause"
 expect_count 1 'camera.log: found the target'
 
 for _ in first second; do
-  follow --exited '{step} exited with {code}' bench/run.log -- "$(dirname "$robot")/bench.sh" bench
+  follow --exited "$exited" bench/run.log -- "$(dirname "$robot")/bench.sh" bench
   expect_exit 1
   expect_count 1 'Likely cause: arm.log:2: joint 3 at 41, wanted 90'
   expect_count 1 'calib.log: reprojection error'

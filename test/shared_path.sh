@@ -3,20 +3,19 @@
 set -e
 . "$(dirname "$0")/helpers.sh"
 
-say() { echo "$2" >> "$1"; sleep 0.05; }
-step() { say run.log "logging to $1"; : > "$1"; say "$1" "$2"; }
-helper() { : > power.log; say power.log "$1"; say power.log "$2"; }
-open_run() { say run.log FAILED; follow --grace 100ms "$@" run.log; expect_exit 1; }
+step() { say "run:logging to $1.log"; : > "$1.log"; say "$1:$2"; }
+helper() { : > power.log; say "power:$1" "power:$2"; }
+open_run() { say run:FAILED; follow --grace 100ms "$@" run.log; expect_exit 1; }
 
 # The second time, each log is emptied in place, and so is older than its step.
 for _ in 1 2; do
   : > run.log
-  step arm.log 'logging to power.log'
+  step arm 'logging to power.log'
   helper 'arm rail 24 V' PASSED
-  say arm.log PASSED
-  step gripper.log 'logging to power.log'
+  say arm:PASSED
+  step gripper 'logging to power.log'
   helper 'ERROR: gripper rail at 3 V' FAILED
-  say gripper.log FAILED
+  say gripper:FAILED
   open_run
   expect_count 1 'Likely cause: power.log:1: ERROR: gripper rail at 3 V'
   expect_count 1 'power.log was last written for another step'
@@ -24,11 +23,11 @@ done
 
 # A step that began after the last write isn't the writer, whatever it says.
 rm ./*.log
-step arm.log 'logging to power.log'
-say arm.log FAILED
+step arm 'logging to power.log'
+say arm:FAILED
 helper 'ERROR: arm rail at 3 V' FAILED
-step gripper.log 'logging to power.log'
-say gripper.log PASSED
+step gripper 'logging to power.log'
+say gripper:PASSED
 open_run
 expect_count 1 'Likely cause: power.log:1: ERROR: arm rail at 3 V'
 
@@ -40,12 +39,12 @@ expect_count 1 'Likely cause: power.log:1: ERROR: arm rail at 3 V'
 
 # A log that was made after a step's end has no attempt of that step's.
 rm ./*.log
-step a.log 'next comes b.log'
-say a.log PASSED
-step b.log FAILED
-say run.log 'logging to b.log'
-say b.log 'ERROR: again'
-say b.log FAILED
+step a 'next comes b.log'
+say a:PASSED
+step b FAILED
+say 'run:logging to b.log'
+say 'b:ERROR: again'
+say b:FAILED
 open_run
 expect_count 1 'b.log was last written for another step'
 expect_count 1 'Likely cause: b.log #2:2: ERROR: again'
@@ -53,16 +52,16 @@ expect_count 1 'Likely cause: b.log #2:2: ERROR: again'
 # The follower is held up while both steps run.
 rm ./*.log
 follow --grace 100ms run.log
-step arm.log 'logging to power.log'
-say run.log 'logging to gripper.log'
+step arm 'logging to power.log'
+say 'run:logging to gripper.log'
 await "gripper.log doesn't exist yet"
 kill -STOP "$follower"
 helper 'arm rail 24 V' PASSED
-say arm.log PASSED
-say gripper.log 'logging to power.log'
+say arm:PASSED
+say 'gripper:logging to power.log'
 helper 'ERROR: gripper rail at 3 V' FAILED
-say gripper.log FAILED
-say run.log FAILED
+say gripper:FAILED
+say run:FAILED
 kill -CONT "$follower"
 expect_exit 1
 expect_count 1 'Likely cause: power.log:1: ERROR: gripper rail at 3 V'

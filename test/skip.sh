@@ -3,14 +3,6 @@
 set -e
 . "$(dirname "$0")/helpers.sh"
 
-# reuse HOW LOG
-reuse() {
-  case $1 in
-    emptied) : > "$2" ;;
-    replaced) rm "$2" ;;
-  esac
-}
-
 mkdir arm
 for how in emptied replaced added_to; do
   for end in FAILED crashed; do
