@@ -1,20 +1,24 @@
 // These tests run the real main on a simulated machine.
 import exec
 import file_details
+import io
 import random
 import system
+import tasks
 import unix
 import extra/tui
 import server/scenarios { CommandResult, HostProcess, run_command }
 import ./expected
 import ./reporting_rig { ReportingRig, Ways }
 import ./rig { Habits, Rig }
+import ./robot { Action, Robot, Script, Written }
 import ./scene {
-  Reuse, account_in, follow_failure, read_late, since_long_ago, trace_in, append, lines_of, link,
-  open_files, output, pause, reuse, rewrite, say, start, trace_of,
+  Haste, Reuse, Turns, account_in, append, cause_after, exited, fail_and_go_on, follow_failure,
+  lines_of, link, now, open_files, output, pause, read_late, reuse, rewrite, rig_output, say,
+  since_long_ago, start, start_rig, steps_above, trace_in, trace_of, waiting,
 }
 
-fn play(scene: fn()) { scenarios.run(main, autostart: false, scene) }
+pub fn play(scene: fn()) { scenarios.run(main, autostart: false, scene) }
 
 // ## One log
 
@@ -402,28 +406,6 @@ fn held_up_waiting(announcement: Str = "logging to new/elbow.log") -> HostProces
   say("arm.log", "first try\n{announcement}")
   process.signal(:stop)
   process
-}
-
-fn fail_and_go_on(process: HostProcess) -> Text {
-  say("top.log", "FAILED")
-  process.signal(:cont)
-  output(process, 1)
-}
-
-// Returns the step above each of the log's lines that ends with this text.
-fn steps_above(account: Str, log: Str, text: Str) -> List<Text> {
-  var branch = List<Text>(), found = List<Text>()
-  for row in account.lines() {
-    (depth, rest) = (row.count("│ "), row.replace("│ ", ""))
-    if rest.strip_prefix("▶ ") is some(label) {
-      branch.truncate(depth)
-      branch.push(label)
-    }
-
-    if rest.starts_with(log) and rest.ends_with(text) { found.push(branch[depth - 2]) }
-  }
-
-  found
 }
 
 test "a log that was made just before its step's retry is shown, and can be blamed" with scenarios {
@@ -1375,8 +1357,6 @@ test "late lines count until the top log begins again, and no longer" with scena
   })
 }
 
-fn now() -> system.FileTime { system.FileTime.of(Clock.now()) }
-
 test "a log that the next run is the first to write is still never written" with scenarios {
   play(() => {
     process = start()
@@ -1721,15 +1701,6 @@ test "a terminal's last line has the active steps, and is gone at the end" with 
 }
 
 // ## Reported steps
-
-const exited = `--exited '{step} exited with {code}'`
-
-// Adds the lines to the top log, ends the run in failure, and returns the likely cause.
-fn cause_after(process: HostProcess, lines: Str = "") -> Text {
-  say("top.log", "{lines}\nFAILED".trim_start())
-  (_, some(cause)) = trace_of(process).cut_text("Likely cause: ") else panic("there's no cause")
-  copy cause
-}
 
 test "a pattern without both holes is refused" with scenarios {
   play(() => {
@@ -2476,18 +2447,6 @@ test "a retry that comes just after an echo doesn't make that a report" with sce
 }
 
 // ## A command's run
-
-// A command that only waits for a minute, while the test writes its logs.
-fn waiting(code: Int) -> exec.Script { exec.Script { steps: [:sleep(1m)], code } }
-
-fn start_rig(options: Str = "") -> HostProcess { start("{options} -- rig -q 'unit 7'") }
-
-// Waits for that command's exit, which logtree has to wait for too.
-fn rig_output(process: HostProcess, exit_code: Int) -> Text {
-  scenarios.wait(30s)
-  expect process.exit_code() is none
-  output(process, exit_code)
-}
 
 test "the command's status and the top log's last end line decide" with scenarios {
   code = each(0, 4)
@@ -3375,65 +3334,9 @@ test "--next quotes no part of a line that the skipped run began" with scenarios
   })
 }
 
-// ## Generated runs
+// ## Generated retries
 //
-// The top script runs arm and camera side by side, and arm runs motor. Each log starts with lines
-// from an earlier run. Every line says which attempt wrote it, so the account can be judged without
-// knowing how the follower decides.
-
-table Script | parent: Str {
-  arm        | "top"
-  camera     | "top"
-  motor      | "arm"
-}
-
-type Action = launch(Reuse) | work | succeed | break_down
-
-table Haste | gap: Duration {
-  unseen    | 1ms
-  glimpsed  | 7ms
-  seen      | 300ms
-}
-
-data Written { script: Script, attempt: Int, text: Text }
-
-// `attempts` counts each script's launches. One that's launched again while it runs has crashed.
-type Robot {
-  unit: Int = 7,
-  attempts: Map<Script, Int> = Map(),
-  running: Set<Script> = Set(),
-  written: List<Written> = [],
-}
-
-fn Robot.next_line(edit self, script: Script, start: Str) -> Text {
-  text = "{start} {script.name} line {@written.size} of unit {@unit}"
-  @written.push(Written { script, attempt: @attempts[script], text })
-  "{text}\n"
-}
-
-fn Robot.perform(edit self, script: Script, action: Action, gap: Duration) {
-  log = "{script.name}.log"
-  if action is :launch(how) {
-    if script is :motor and not @running.has(:arm) { return }
-
-    append("{script.parent}.log", "log: {log}\n")
-    scenarios.wait(gap)
-    @attempts.increment(script)
-    @running.add(script)
-    reuse(how, log, @next_line(script, "starting"))
-  } else if @running.has(script) {
-    append(log, @next_line(script, match action {
-      :succeed => "PASSED"
-      :break_down => "FAILED"
-      else => "working"
-    }))
-
-    if action is not :work { @running.swap_remove(script) }
-  }
-
-  if script is :arm and action is not :work { @running.swap_remove(:motor) }
-  scenarios.wait(gap)
-}
+// Each log starts with lines from an earlier run.
 
 // Returns what the scripts wrote, and what the follower showed, with the attempt that it gave.
 fn run_robot(moves: [(Script, Action, Haste)]) -> (List<Written>, List<Written>) {
@@ -3480,6 +3383,8 @@ test "however hurried, no line is shown twice, out of order or under a later att
     if script is not :motor { expect unshown == [] }
   }
 }
+
+// ## Generated next runs
 
 data NextRun { top: Reuse, is_at_once: Bool, clears: Script?, moves: List<(Script, Action, Haste)> }
 
@@ -3564,6 +3469,8 @@ test "a run that dies is told as if it were given up on, whatever takes its top 
   first = moves.first_items(12)
   expect run_that_dies(first, next) == run_that_dies(first, none)
 }
+
+// ## Generated runs to skip
 
 table SkippedEnd | lines: Str {
   dies           | ""
@@ -3799,8 +3706,6 @@ test "an announced attempt has just its own lines, whatever followed the last on
 }
 
 // ## Generated runs with a known trace
-
-type Turns = Int where 0 <= it <= 40
 
 test "the trace of a run that's followed live is the one that the rules give" (
   seed: u64,

@@ -1,4 +1,5 @@
 // Helpers for tests that play a run's scripts on a simulated machine, in its folder /run.
+import exec
 import file_details
 import io
 import system
@@ -14,6 +15,8 @@ pub fn start(options: Str = "") -> HostProcess {
   pause()
   process
 }
+
+pub fn now() -> system.FileTime { system.FileTime.of(Clock.now()) }
 
 pub fn in_run(name: Str) -> Path { system.any_path(allowed.from_folder("/run", name)) }
 
@@ -90,6 +93,22 @@ const trace_heading = "\nTrace:\n"
 // Waits for the run to fail, and returns the trace.
 pub fn trace_of(process: HostProcess) -> Text { copy trace_in(output(process, 1)) }
 
+// Ends the run in failure, and lets a follower that was stopped go on. Returns all that it printed.
+pub fn fail_and_go_on(process: HostProcess) -> Text {
+  say("top.log", "FAILED")
+  process.signal(:cont)
+  output(process, 1)
+}
+
+// Adds the lines to the top log, ends the run in failure, and returns the likely cause.
+pub fn cause_after(process: HostProcess, lines: Str = "") -> Text {
+  say("top.log", "{lines}\nFAILED".trim_start())
+  (_, some(cause)) = trace_of(process).cut_text("Likely cause: ") else panic("there's no cause")
+  copy cause
+}
+
+pub const exited = `--exited '{step} exited with {code}'`
+
 // With this, all that's on the disk counts as the run's.
 pub const since_long_ago = "--since 2000-01-01T00:00:00Z"
 
@@ -123,4 +142,41 @@ pub fn follow_failure(is_live: Bool, options: Str, run: fn()) -> Text {
 // Returns the lines that were shown under exactly this label.
 pub fn lines_of(shown: Str, label: Str) -> List<Text> {
   shown.lines().filter_map(line => line.cut_text("│ {label}: ").1.map(text => copy text))
+}
+
+// Returns the step above each of the log's lines that ends with this text.
+pub fn steps_above(account: Str, log: Str, text: Str) -> List<Text> {
+  var branch = List<Text>(), found = List<Text>()
+  for row in account.lines() {
+    (depth, rest) = (row.count("│ "), row.replace("│ ", ""))
+    if rest.strip_prefix("▶ ") is some(label) {
+      branch.truncate(depth)
+      branch.push(label)
+    }
+
+    if rest.starts_with(log) and rest.ends_with(text) { found.push(branch[depth - 2]) }
+  }
+
+  found
+}
+
+// A command that only waits for a minute, while the test writes its logs.
+pub fn waiting(code: Int) -> exec.Script { exec.Script { steps: [:sleep(1m)], code } }
+
+pub fn start_rig(options: Str = "") -> HostProcess { start("{options} -- rig -q 'unit 7'") }
+
+// Waits for that command's exit, which logtree has to wait for too.
+pub fn rig_output(process: HostProcess, exit_code: Int) -> Text {
+  scenarios.wait(30s)
+  expect process.exit_code() is none
+  output(process, exit_code)
+}
+
+// How long a generated run goes on, and how long the follower has between two of its writes.
+pub type Turns = Int where 0 <= it <= 40
+
+pub table Haste | gap: Duration {
+  unseen        | 1ms
+  glimpsed      | 7ms
+  seen          | 300ms
 }
