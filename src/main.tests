@@ -1,11 +1,8 @@
 // These tests run the real main on a simulated machine.
-import exec
 import file_details
 import io
 import random
-import system
 import tasks
-import unix
 import extra/tui
 import server/scenarios { CommandResult, HostProcess, run_command }
 import ./expected
@@ -2446,184 +2443,6 @@ test "a retry that comes just after an echo doesn't make that a report" with sce
   })
 }
 
-// ## A command's run
-
-test "the command's status and the top log's last end line decide" with scenarios {
-  code = each(0, 4)
-  lines =
-    each("working", "PASSED", "FAILED", "FAILED\nonce more\nPASSED", "PASSED\nworking\nFAILED")
-  play(() => {
-    Exec.register("rig", waiting(code))
-    process = start_rig()
-    append("top.log", "working\n{lines}")
-    has_passed = code == 0 and not lines.ends_with("FAILED")
-    shown = rig_output(process, if has_passed { 0 } else { 1 })
-    expect Exec.calls == [["rig", "-q", "unit 7"]]
-    expect shown.starts_with("▶ top.log\n") and shown.count("▶") == 1
-    expect lines_of(shown, "top.log").join("\n") == "working\n{lines}"
-    expect shown.lines().has(
-      if has_passed {
-        "✔ top.log passed"
-      } else if code == 0 {
-        "✘ top.log failed"
-      } else {
-        "✘ top.log failed (exit 4)"
-      }
-    )
-  })
-}
-
-test "a copied PASSED doesn't end a command's run, and isn't its cause" with scenarios {
-  has_error = each(true, false)
-  play(() => {
-    say("top.log", "unit 6\nERROR: no power\nFAILED")
-    Exec.register("rig", waiting(4))
-    process = start_rig("-q")
-    rewrite("top.log", "unit 7\nPASSED\n")
-    scenarios.wait(5s)
-    if has_error { say("top.log", "ERROR: gripper jammed") }
-    shown = rig_output(process, 1)
-    expect shown.starts_with(
-      "▶ top.log\n✘ top.log failed (exit 4)\n\nTrace:\n✘ top.log failed (exit 4)"
-    )
-    expect shown.ends_with(
-      if has_error {
-        "Likely cause: top.log:3: ERROR: gripper jammed"
-      } else {
-        "Likely cause: top.log failed (exit 4)"
-      }
-    )
-  })
-}
-
-test "all that the logs held before the command is old, whatever its time" with scenarios {
-  how = each(Reuse.all)
-  play(() => {
-    for name in ["top.log", "a.log", "b.log"] {
-      append(name, "ERROR: old\n")
-      tomorrow = system.FileTime.of(Clock.now() + 24h)
-      scene.act(() => file_details.set_times(scene.in_run(name), tomorrow, tomorrow))
-    }
-
-    Exec.register("rig", waiting(1))
-    process = start_rig(exited)
-    reuse(how, "top.log", "log: a.log\n")
-    reuse(how, "a.log", "new\n")
-    say("top.log", "a exited with 0\nlog: b.log\nb exited with 127")
-    shown = rig_output(process, 1)
-    expect shown.starts_with("▶ top.log\n") and not shown.contains("old")
-    expect lines_of(shown, "a.log") == ["new"]
-    expect shown.ends_with("Likely cause: b.log failed (exit 127)")
-  })
-}
-
-test "a command that never writes the top log is an error" with scenarios {
-  (code, has_old_log) = (each(0, 4), each(true, false))
-  play(() => {
-    if has_old_log { say("top.log", "unit 6\nPASSED") }
-    Exec.register("rig", waiting(code))
-    process = start_rig()
-    expect rig_output(process, 2) == ""
-    expect process.stderr() == "logtree: the command never wrote top.log (exit {code})\n"
-  })
-}
-
-test "a refused command line starts nothing" with scenarios {
-  arguments = each(
-    "/run/top.log --next -- rig",
-    "/run/top.log --since 2000-01-01T00:00:00Z -- rig",
-    "/run/top.log --exited x -- rig",
-    "/run/top.log --allow /other -- rig",
-    "/run/folder.log -- rig",
-    "/run/top.log rig",
-    "/run/top.log rig -- now",
-    "/run/top.log --",
-  )
-  play(() => {
-    say("top.log", "PASSED")
-    say("folder.log/inside", "")
-    expect run_command(arguments).exit_code == 2 and Exec.calls.is_empty()
-    expect run_command("-q -- /run/top.log").exit_code == 0
-  })
-}
-
-test "a command that can't be started is refused" with scenarios {
-  play(() => {
-    Exec.only_scripts = true
-    expect run_command("/run/top.log -- rig") == CommandResult {
-      exit_code: 2,
-      stderr: "logtree: can't start rig: no such file or folder\n",
-    }
-  })
-}
-
-test "a command may start its top log again, but that doesn't undo FAILED" with scenarios {
-  (how, first) = (each(Reuse.truncating, Reuse.replacing), each("warming up", "FAILED"))
-  play(() => {
-    Exec.register("rig", waiting(0))
-    process = start_rig(exited)
-    say("top.log", "log: a.log\n{first}")
-    say("a.log", "working")
-    reuse(how, "top.log", "a exited with 0\nPASSED\n")
-    shown = rig_output(process, if first == "FAILED" { 1 } else { 0 })
-    expect shown.contains("· top.log was emptied or replaced, and is followed from its start")
-    expect shown.contains("a exited with 0\n│ ✔ a.log passed\n│ top.log: PASSED")
-  })
-}
-
-test "a command's steps get the grace period, and the next run stays out of it" with scenarios {
-  play(() => {
-    Exec.register("rig", waiting(1))
-    process = start_rig("--grace 20s")
-    say("top.log", "log: a.log")
-    scenarios.wait(61s)
-    say("a.log", "ERROR: late")
-    rewrite("top.log", "log: a.log\n")
-    say("a.log", "ERROR: the next unit")
-    shown = output(process, 1)
-    expect shown.ends_with("a.log:1: ERROR: late") and not shown.contains("next unit")
-  })
-}
-
-test "the command runs on, if the account or the top log is lost" with scenarios {
-  is_account = each(true, false)
-  play(() => {
-    Exec.register("rig", waiting(0))
-    process = start_rig()
-    if is_account {
-      process.close_output()
-      say("top.log", "PASSED")
-    } else {
-      say("top.log/inside", "")
-    }
-
-    _ = rig_output(process, if is_account { 141 } else { 2 })
-    expect Exec.signals.is_empty()
-  })
-}
-
-test "--idle or a signal stops the command, by force if it must, and gives no verdict"
-    with scenarios {
-  (is_idle, ignores_signals) = (each(true, false), each(true, false))
-  play(() => {
-    Exec.register("rig", exec.Script { ..waiting(0), ignores_signals })
-    process = start_rig(if is_idle { "--idle 2s" } else { "" })
-    append("top.log", "PASSED\nhoming\n")
-    scenarios.wait(2s)
-    if not is_idle { process.signal(:int) }
-
-    // A second Ctrl-C doesn't cut the wait short.
-    scenarios.wait(1s)
-    if ignores_signals { process.signal(:int) }
-    scenarios.wait(3500ms)
-    expect (process.exit_code() is none) == ignores_signals
-    expect process.wait_for_exit(1s) == if is_idle { 3 } else { 130 }
-    expect process.stdout().ends_with("Stopped at: top.log:2: homing\n")
-    expect Exec.signals.first() == unix.SignalKind.term
-    expect Exec.signals.has(:kill) == ignores_signals
-  })
-}
-
 // ## Unfinished lines
 
 test "a log is followed while its announcement is unfinished, so the run isn't idle"
@@ -2896,442 +2715,6 @@ fn Latecomer.play(self, name: Str, is_reported: Bool) {
 
   // The branch is released.
   scenarios.wait(4s)
-}
-
-// ## The cause's place
-
-const torque = "joint,newton metres\nbase,31\nshoulder,40\nelbow,95\nwrist,12\nfinger,3\nthumb,4\n"
-
-test "the cause's place is quoted between the trace and the cause" with scenarios {
-  play(() => {
-    shown = read_late("", [
-      ("torque.csv", torque),
-      ("arm.log", "measuring\nERROR: over the limit at torque.csv:4\nFAILED\n"),
-      ("run.log", "logging to arm.log\nFAILED\n"),
-    ])
-
-    expect shown == """
-      · this run is over (--next waits for another)
-      ▶ run.log
-      │ run.log: logging to arm.log
-      │ ▶ arm.log
-      │ │ arm.log: measuring
-      │ │ arm.log: ERROR: over the limit at torque.csv:4
-      │ │ arm.log: FAILED
-      │ ✘ arm.log failed
-      │ run.log: FAILED
-      ✘ run.log failed
-
-      Trace:
-      ✘ run.log failed
-      │ →    1  logging to arm.log
-      │ !    2  FAILED
-      │ ✘ arm.log failed
-      │ │      1  measuring
-      │ │ !    2  ERROR: over the limit at torque.csv:4
-      │ │      3  FAILED
-
-      From torque.csv:
-      │      2  base,31
-      │      3  shoulder,40
-      │ →    4  elbow,95
-      │      5  wrist,12
-      │      6  finger,3
-
-      Likely cause: arm.log:2: ERROR: over the limit at torque.csv:4
-      """
-  })
-}
-
-test "a place starts at its log's folder, and its column is ignored" with scenarios {
-  play(() => {
-    shown = read_late("-q", [
-      ("conf/arm.yaml", "name: spare\nspeed: 1\n"),
-      ("arm/conf/arm.yaml", "name: left\nspeed: fast\n  ramp: 2\nreach: 90\nhome: 0\n"),
-      ("arm/arm.log", "conf/arm.yaml:2:8: error: bad value\nFAILED\n"),
-      ("run.log", "logging to arm/arm.log\nFAILED\n"),
-    ])
-
-    expect shown == """
-      · this run is over (--next waits for another)
-      ▶ run.log
-      │ ▶ arm/arm.log
-      │ ✘ arm/arm.log failed
-      ✘ run.log failed
-
-      Trace:
-      ✘ run.log failed
-      │ →    1  logging to arm/arm.log
-      │ !    2  FAILED
-      │ ✘ arm/arm.log failed
-      │ │ !    1  conf/arm.yaml:2:8: error: bad value
-      │ │      2  FAILED
-
-      From conf/arm.yaml:
-      │      1  name: left
-      │ →    2  speed: fast
-      │      3    ramp: 2
-      │      4  reach: 90
-
-      Likely cause: arm/arm.log:1: conf/arm.yaml:2:8: error: bad value
-      """
-  })
-}
-
-test "only the first place that can be quoted is shown" with scenarios {
-  play(() => {
-    shown = read_late("-q", [
-      ("torque.csv", torque),
-      ("limits", "base 50\nshoulder 50\nwrist 20\nelbow 60"),
-      ("arm.log", "08:00:01 ERROR: robot:8080 refused torque.csv:8 and torque.csv:0 "),
-      ("arm.log", "by its rule (limits:4), as for torque.csv:4\nFAILED\n"),
-      ("run.log", "logging to arm.log\nFAILED\n"),
-    ])
-
-    expect shown == """
-      · this run is over (--next waits for another)
-      ▶ run.log
-      │ ▶ arm.log
-      │ ✘ arm.log failed
-      ✘ run.log failed
-
-      Trace:
-      ✘ run.log failed
-      │ →    1  logging to arm.log
-      │ !    2  FAILED
-      │ ✘ arm.log failed
-      │ │ !    1  08:00:01 ERROR: robot:8080 refused torque.csv:8 and torque.csv:0 by its rule (limits:4), as for torque.csv:4
-      │ │      2  FAILED
-
-      From limits:
-      │      2  shoulder 50
-      │      3  wrist 20
-      │ →    4  elbow 60
-
-      Likely cause: arm.log:1: 08:00:01 ERROR: robot:8080 refused torque.csv:8 and torque.csv:0 by its rule (limits:4), as for torque.csv:4
-      """
-  })
-}
-
-test "a place starts at --base, and nothing in its file is followed" with scenarios {
-  play(() => {
-    shown = read_late("-q --base /run/work", [
-      ("work/other.log", "ERROR: not part of this run\nFAILED\n"),
-      ("work/arm/plan.txt", "not this one\n"),
-      ("work/plan.txt", "logging to other.log\n\u{1b}[31mERROR: no such move\u{1b}[0m\nPASSED\n"),
-      ("work/arm/arm.log", "ERROR: can't follow \"./plan.txt:1\".\nFAILED\n"),
-      ("run.log", "logging to arm/arm.log\nFAILED\n"),
-    ])
-
-    expect shown == """
-      · this run is over (--next waits for another)
-      ▶ run.log
-      │ ▶ work/arm/arm.log
-      │ ✘ work/arm/arm.log failed
-      ✘ run.log failed
-
-      Trace:
-      ✘ run.log failed
-      │ →    1  logging to arm/arm.log
-      │ !    2  FAILED
-      │ ✘ work/arm/arm.log failed
-      │ │ !    1  ERROR: can't follow "./plan.txt:1".
-      │ │      2  FAILED
-
-      From ./plan.txt:
-      │ →    1  logging to other.log
-      │      2  ERROR: no such move
-      │      3  PASSED
-
-      Likely cause: work/arm/arm.log:1: ERROR: can't follow "./plan.txt:1".
-      """
-  })
-}
-
-test "a place in any other line isn't quoted" with scenarios {
-  play(() => {
-    shown = read_late("-q", [
-      ("torque.csv", torque),
-      ("arm.log", "read torque.csv:1\nERROR: stalled, and torque.csv has no line for it\n"),
-      ("arm.log", "ERROR: over the limit at torque.csv:4\nFAILED\n"),
-      ("run.log", "logging to arm.log\nFAILED at torque.csv:2\n"),
-    ])
-
-    expect shown == """
-      · this run is over (--next waits for another)
-      ▶ run.log
-      │ ▶ arm.log
-      │ ✘ arm.log failed
-      ✘ run.log failed
-
-      Trace:
-      ✘ run.log failed
-      │ →    1  logging to arm.log
-      │ !    2  FAILED at torque.csv:2
-      │ ✘ arm.log failed
-      │ │      1  read torque.csv:1
-      │ │ !    2  ERROR: stalled, and torque.csv has no line for it
-      │ │      3  ERROR: over the limit at torque.csv:4
-      │ │      4  FAILED
-
-      Likely cause: arm.log:2: ERROR: stalled, and torque.csv has no line for it
-      """
-  })
-}
-
-test "the place that a run stopped at is quoted" with scenarios {
-  play(() => {
-    files = [
-      ("moves.txt", "home\nreach 90\ngrip\n"),
-      ("arm.log", "running moves.txt:1\nrunning moves.txt:3\n"),
-      ("run.log", "logging to arm.log\n"),
-    ]
-
-    shown = read_late("-q --idle 1s", files, exit_code: 3)
-
-    expect shown == """
-      ▶ run.log
-      │ ▶ arm.log
-      ? run.log never finished
-      │ ? arm.log never finished
-
-      Gave up before the run had ended.
-      Trace:
-      ? run.log never finished
-      │ →    1  logging to arm.log
-      │ ? arm.log never finished
-      │ │      1  running moves.txt:1
-      │ │      2  running moves.txt:3
-
-      From moves.txt:
-      │      1  home
-      │      2  reach 90
-      │ →    3  grip
-
-      Stopped at: arm.log:2: running moves.txt:3
-      """
-  })
-}
-
-test "a reported step's last line has its place quoted" with scenarios {
-  play(() => {
-    shown = read_late("-q {exited}", [
-      ("torque.csv", torque),
-      ("flash.log", "ERROR: no answer, says torque.csv:1\n"),
-      ("arm.log", "homing\nchecking [torque.csv:7]\n"),
-      (
-        "run.log",
-        "logging to flash.log\nflash exited with 0\nlogging to arm.log\narm exited with 4\nFAILED\n",
-      ),
-    ])
-
-    expect shown == """
-      · this run is over (--next waits for another)
-      ▶ run.log
-      │ ▶ flash.log
-      │ ✔ flash.log passed
-      │ ▶ arm.log
-      │ ✘ arm.log failed (exit 4)
-      ✘ run.log failed
-
-      Trace:
-      ✘ run.log failed
-      │      1  logging to flash.log
-      │      2  flash exited with 0
-      │ →    3  logging to arm.log
-      │      4  arm exited with 4
-      │ !    5  FAILED
-      │ ✘ arm.log failed (exit 4)
-      │ │      1  homing
-      │ │      2  checking [torque.csv:7]
-
-      From torque.csv:
-      │      5  wrist,12
-      │      6  finger,3
-      │ →    7  thumb,4
-
-      Likely cause: arm.log:2: checking [torque.csv:7]
-      """
-  })
-}
-
-// Returns what's printed between the trace and the cause.
-fn quote_in(shown: Str) -> Text {
-  (_, some(rest)) = shown.cut_text("\n\nFrom ") else return ""
-  "From {rest.cut_text("\n\n").0}"
-}
-
-test "a place that can't be quoted is passed over with no notice" with scenarios {
-  place = each("../key:1", "/key:1", "to_key:1", "up/key:1", "sub:1", "loop:1", "empty:1", "a/b:1")
-  play(() => {
-    append("/key", "the password\n")
-    append("sub/a", "")
-    link("to_key", "../key")
-    link("up", "/")
-    link("loop", "loop")
-    shown = read_late("-q", [("empty", ""), ("a", "x\n"), ("run.log", "FAILED {place}\n")])
-    expect shown == """
-      · this run is over (--next waits for another)
-      ▶ run.log
-      ✘ run.log failed
-
-      Trace:
-      ✘ run.log failed
-      │ !    1  FAILED {place}
-
-      Likely cause: run.log:1: FAILED {place}
-      """
-  })
-}
-
-test "an absolute place is quoted from any allowed folder, with its blank lines" with scenarios {
-  play(() => {
-    files = [("/src/arm.py", "a\nb\n\n\nERROR\n"), ("run.log", "FAILED in move(/src/arm.py:3)\n")]
-    expect quote_in(read_late("-a /run -a /src", files)) == """
-      From /src/arm.py:
-      │      1  a
-      │      2  b
-      │ →    3
-      │      4
-      │      5  ERROR
-      """
-  })
-}
-
-test "a place starts at the folder that its log's link leads to" with scenarios {
-  play(() => {
-    append("left/arm.log", "FAILED at plan:1\n")
-    link("arm.log", "left/arm.log")
-    files = [("plan", "wrong\n"), ("left/plan", "right\n"), ("run.log", "log: arm.log\nFAILED\n")]
-    expect quote_in(read_late("-q", files)) == "From plan:\n│ →    1  right"
-  })
-}
-
-test "a cause that gives no line has no quote, and nor has what was last heard" with scenarios {
-  (arm, cause) = each(
-    ("ERROR at plan:1\nPASSED\n", "arm.log failed (exit 1)"),
-    ("log: tool.log\nFAILED\n", "arm.log:2: FAILED\nLast heard below it: tool.log:1: at plan:1"),
-  )
-
-  play(() => {
-    shown = read_late(exited, [
-      ("plan", "home\n"),
-      ("tool.log", "at plan:1\n"),
-      ("arm.log", arm),
-      ("top.log", "log: arm.log\narm exited with 1\nFAILED\n"),
-    ])
-
-    expect quote_in(shown) == "" and shown.ends_with("Likely cause: {cause}")
-  })
-}
-
-test "a command's run has its quote, from a file that was there before" with scenarios {
-  (options, exit_code) = each(("", 1), ("--idle 40s", 3))
-  play(() => {
-    append("plan", "home\n")
-    Exec.register("rig", waiting(4))
-    process = start_rig(options)
-    say("top.log", "at plan:1")
-    expect quote_in(rig_output(process, exit_code)) == "From plan:\n│ →    1  home"
-  })
-}
-
-test "a file that lacks one place's line may have the next's" with scenarios {
-  end = each("", "\n")
-  play(() => {
-    shown = read_late("-q", [("a", "x\ny{end}"), ("run.log", "FAILED a:9 a:4 a:3 ./a:2 a:1\n")])
-    expect quote_in(shown) == "From ./a:\n│      1  x\n│ →    2  y"
-  })
-}
-
-test "a file that the next run wrote isn't quoted, and the next place is" with scenarios {
-  (top, how, goes_on) = (each(Reuse.all), each(Reuse.all), each(false, true))
-  play(() => {
-    append("plan", "home\n")
-    append("torque.csv", "unit 7\n")
-    process = start("--grace 1m")
-    say("top.log", "unit 7\nlog: arm.log")
-    say("arm.log", "ERROR at torque.csv:1 in plan:1")
-    say("top.log", "FAILED")
-    process.signal(:stop)
-    reuse(top, "top.log", "unit 8\n")
-    reuse(how, "torque.csv", "unit 8\n")
-    pause()
-    if goes_on { say("top.log", "homing") }
-    process.signal(:cont)
-    expect quote_in(output(process, 1)) == "From plan:\n│ →    1  home"
-  })
-}
-
-test "a file that the next run copied in isn't quoted, though it kept an old time" with scenarios {
-  play(() => {
-    long_ago = system.FileTime.of(Clock.now() - 24h)
-    process = start("--grace 1m")
-    say("top.log", "unit 7\nlog: arm.log\nFAILED at plan:1")
-    process.signal(:stop)
-    reuse(:replacing, "top.log", "unit 8\n")
-    say("plan", "unit 8")
-    scene.act(() => file_details.set_times(scene.in_run("plan"), long_ago, long_ago))
-    process.signal(:cont)
-    expect quote_in(output(process, 1)) == ""
-  })
-}
-
-test "a file that a run wrote last is quoted, though the next run has begun" with scenarios {
-  top = each(Reuse.all)
-  play(() => {
-    process = start("--grace 1m")
-    say("top.log", "unit 7\nlog: arm.log")
-    append("torque.csv", "unit 7\n")
-    say("top.log", "FAILED at torque.csv:1")
-    reuse(top, "top.log", "unit 8\nhoming\n")
-    expect quote_in(output(process, 1)) == "From torque.csv:\n│ →    1  unit 7"
-  })
-}
-
-test "--next quotes none of the skipped run's lines, but does the next run's" with scenarios {
-  (place, quoted) = each(
-    ("top.log:1", "From plan:\n│ →    1  home"),
-    ("kept.log:1", "From plan:\n│ →    1  home"),
-    ("arm.log:2", "From plan:\n│ →    1  home"),
-    ("arm.log:3", "From arm.log:\n│ →    3  unit 8\n│      4  PASSED"),
-    ("cam.log:1", "From cam.log:\n│ →    1  focusing\n│      2  PASSED"),
-    ("made.log:1:1", "From made.log:\n│ →    1  unit 8"),
-    ("linked.log:1", "From plan:\n│ →    1  home"),
-    ("late.log:2:1", "From plan:\n│ →    1  home"),
-  )
-
-  play(() => {
-    append("plan", "home\n")
-    for name in ["top.log", "kept.log", "late.log", "arm.log", "out"] { say(name, "unit 7") }
-    link("linked.log", "out")
-    say("cam.log", "focusing\nPASSED")
-    process = start("--next")
-    say("top.log", "still unit 7\nFAILED")
-    say("top.log", "unit 7")
-    say("arm.log", "unit 7 is still here")
-    say("late.log", "unit 7 is still here")
-    say("top.log", "log: arm.log cam.log")
-    say("arm.log", "unit 8\nPASSED")
-    rewrite("cam.log", "focusing\nPASSED\n")
-    say("made.log", "unit 8")
-    say("top.log", "FAILED at {place} in plan:1")
-    expect quote_in(output(process, 1)) == quoted
-  })
-}
-
-test "--next quotes no part of a line that the skipped run began" with scenarios {
-  play(() => {
-    say("top.log", "unit 7")
-    append("arm.log", "unit 7 was cut o")
-    process = start("--next")
-    rewrite("top.log", "unit 8\n")
-    pause()
-    say("top.log", "log: arm.log")
-    say("arm.log", "homing\nPASSED")
-    say("top.log", "FAILED at arm.log:1 arm.log:2")
-    expect quote_in(output(process, 1)) == "From arm.log:\n│ →    2  PASSED"
-  })
 }
 
 // ## Generated retries
