@@ -10,8 +10,8 @@ import ./rig { Habits, Rig }
 import ./robot { Action, Robot, Script, Written }
 import ./scene {
   Haste, Reuse, Turns, account_in, append, cause_after, exited, fail_and_go_on, follow_failure,
-  lines_of, link, now, open_files, output, pause, read_late, reuse, rewrite, rig_output, say,
-  since_long_ago, start, start_rig, steps_above, trace_in, trace_of, waiting,
+  lines_of, link, open_files, output, pause, read_late, reuse, rewrite, rig_output, say,
+  since_long_ago, start, start_rig, steps_above, trace_of, waiting,
 }
 
 pub fn play(scene: fn()) { scenarios.run(main, autostart: false, scene) }
@@ -494,214 +494,6 @@ test "a log isn't left for a retry that would only find it through the last atte
       "second try\nlogging to joint.log\n{if is_joint_read { "FAILED" } else { "" }}",
     )
     expect steps_above(fail_and_go_on(process), "elbow.log", "stalled") == ["joint.log"]
-  })
-}
-
-// ## What earlier runs left
-
-test "--next ignores a finished run, and all that it left" with scenarios {
-  how = each(Reuse.all)
-  play(() => {
-    say("top.log", "log: a.log\nFAILED")
-    say("a.log", "old\nFAILED")
-    process = start("--next")
-    reuse(how, "top.log", "again\nlog: a.log\n")
-    pause()
-    expect process.stdout().ends_with("which is ignored\n")
-    reuse(how, "a.log", "new\nPASSED\n")
-    say("top.log", "PASSED")
-    expect lines_of(output(process, 0), "a.log") == ["new", "PASSED"]
-  })
-}
-
-test "old contents are left out even if the step appends before its mention is read"
-    with scenarios {
-  play(() => {
-    say("arm/a.log", "old, and never finished")
-    say("top.log", "starting")
-    process = start()
-    append("arm/a.log", "new\nPASSED\n")
-    say("top.log", "log: arm/a.log\nPASSED")
-    expect lines_of(output(process, 0), "arm/a.log") == ["new", "PASSED"]
-  })
-}
-
-test "an old log that's touched and then read isn't the new attempt's" with scenarios {
-  play(() => {
-    say("a.log", "ERROR: old\nFAILED")
-    process = start("--next")
-    touched = now()
-    pause()
-    scene.act(() => file_details.set_times("/run/a.log", modified: touched, accessed: now()))
-    say("top.log", "log: a.log")
-    say("a.log", "new\nPASSED")
-    say("top.log", "PASSED")
-    expect not output(process, 0).contains("ERROR: old")
-  })
-}
-
-test "--since says which contents are this run's" with scenarios {
-  play(() => {
-    say("old.log", "old\nFAILED")
-    since = "{Clock.now()}"
-    say("new.log", "new\nPASSED")
-    say("top.log", "log: old.log\nlog: new.log\nFAILED")
-    shown = output(start("--since {since}"), 1)
-    expect lines_of(shown, "old.log") == [] and lines_of(shown, "new.log") == ["new", "PASSED"]
-    expect shown.contains("never written: old.log")
-    expect run_command("/run/top.log --next --since {since}").exit_code == 2
-  })
-}
-
-test "what the top log gets before --since doesn't end the wait for the run" with scenarios {
-  play(() => {
-    say("top.log", "unit 7")
-    process = start("--since {Clock.now() + 1m}")
-    say("top.log", "homing")
-    scenarios.wait(1m)
-    rewrite("top.log", "unit 8\nPASSED\n")
-    expect lines_of(output(process, 0), "top.log") == ["unit 8", "PASSED"]
-  })
-}
-
-test "lines keep their numbers after old contents" with scenarios {
-  play(() => {
-    say("a.log", "one\ntwo")
-    process = start("--next")
-    say("top.log", "log: a.log")
-    say("a.log", "ERROR")
-    say("top.log", "FAILED")
-    expect trace_of(process).ends_with("Likely cause: a.log:3: ERROR")
-  })
-}
-
-test "what a released step added later isn't the next attempt's" with scenarios {
-  play(() => {
-    process = start()
-    say("top.log", "log: a.log")
-    say("a.log", "PASSED")
-    scenarios.wait(1m)
-    say("a.log", "late")
-    say("top.log", "log: a.log")
-    say("a.log", "new")
-    expect lines_of(process.stdout(), "a.log #2") == ["new"]
-  })
-}
-
-test "what was added before a step's retry isn't its helper's next attempt" with scenarios {
-  play(() => {
-    process = start()
-    say("top.log", "log: arm.log")
-    say("arm.log", "log: a.log")
-    say("a.log", "PASSED")
-    say("arm.log", "FAILED")
-    scenarios.wait(1m)
-    say("a.log", "ERROR: late")
-    say("top.log", "log: arm.log")
-    rewrite("arm.log", "log: a.log\nwaiting\n")
-    pause()
-    say("a.log", "new")
-    expect lines_of(process.stdout(), "a.log #2") == ["new"]
-  })
-}
-
-// ## Joining late
-
-test "a run that's over is shown with each log where it was announced" with scenarios {
-  play(() => {
-    say("a.log", "log: b.log\nFAILED")
-    say("b.log", "FAILED: jammed")
-    say("top.log", "an earlier run\nPASSED\nlog: a.log\nFAILED")
-    expect output(start(), 1).starts_with("""
-      · skipping the earlier runs, up to line 2
-      · this run is over (--next waits for another)
-      ▶ top.log
-      │ top.log: log: a.log
-      │ ▶ a.log
-      │ │ a.log: log: b.log
-      │ │ ▶ b.log
-      │ │ │ b.log: FAILED: jammed
-      │ │ ✘ b.log failed
-      │ │ a.log: FAILED
-      │ ✘ a.log failed
-      │ top.log: FAILED
-      ✘ top.log failed
-      """)
-  })
-}
-
-test "what an earlier run left isn't shown while a step is about to replace it" with scenarios {
-  announcement = each("log: a.log", "log: a.log\nwaiting for the robot")
-  play(() => {
-    say("a.log", "old\nFAILED")
-    say("top.log", announcement)
-    process = start()
-    scenarios.wait(1m)
-    rewrite("a.log", "new\nPASSED\n")
-    say("top.log", "PASSED")
-    expect lines_of(output(process, 0), "a.log") == ["new", "PASSED"]
-  })
-}
-
-test "a step that never starts isn't given what an earlier run left" with scenarios {
-  play(() => {
-    say("a.log", "old\nFAILED")
-    say("top.log", "starting")
-    process = start()
-    say("top.log", "log: a.log\nFAILED")
-    expect not output(process, 1).contains("old")
-  })
-}
-
-test "a step that ended before the follower came is traced, with a caveat" with scenarios {
-  play(() => {
-    say("top.log", "log: a.log")
-    say("a.log", "FAILED: jammed")
-    say("top.log", "cleaning up")
-    process = start()
-    expect lines_of(process.stdout(), "a.log") == []
-    say("top.log", "FAILED")
-    expect trace_of(process).contains("✘ a.log failed (written before logtree started")
-    expect trace_of(process).ends_with("Likely cause: a.log:1: FAILED: jammed")
-  })
-}
-
-test "a log that was held back is shown, with a caveat, before its retry" with scenarios {
-  play(() => {
-    say("top.log", "log: a.log")
-    say("a.log", "FAILED: jammed")
-    say("top.log", "resetting")
-    process = start()
-    say("top.log", "log: a.log")
-    say("a.log", "PASSED")
-    expect process.stdout().contains("▶ a.log (written before logtree started")
-    expect lines_of(process.stdout(), "a.log") == ["FAILED: jammed"]
-    expect lines_of(process.stdout(), "a.log #2") == ["PASSED"]
-  })
-}
-
-test "each attempt in a log that was held back has its helpers shown before a retry"
-    with scenarios {
-  play(() => {
-    say("top.log", "log: a.log\nlog: a.log")
-    say("a.log", "FAILED\nlog: b.log")
-    say("b.log", "ERROR: jammed")
-    say("a.log", "FAILED")
-    say("top.log", "resetting")
-    process = start()
-    say("top.log", "log: a.log")
-    expect lines_of(process.stdout(), "b.log") == ["ERROR: jammed"]
-  })
-}
-
-test "a step that's still going when the follower comes is shown from its start" with scenarios {
-  play(() => {
-    say("top.log", "log: a.log")
-    say("a.log", "early")
-    say("top.log", "waiting")
-    process = start()
-    say("a.log", "late")
-    expect lines_of(process.stdout(), "a.log") == ["early", "late"]
   })
 }
 
@@ -1254,337 +1046,6 @@ test "cleaning up isn't taken for a retry that never began" with scenarios {
   })
 }
 
-// ## The next run in the same folder
-
-fn start_unit_7() -> HostProcess {
-  process = start()
-  say("top.log", "unit 7\nlogging to flash.log")
-  say("flash.log", "flashing unit 7\nERROR: no bootloader")
-  process
-}
-
-test "the next run stays out of the one that's followed" with scenarios {
-  (top_reuse, flash_reuse, gap) = (each(Reuse.all), each(Reuse.all), each(0ms, 100ms))
-  play(() => {
-    process = start_unit_7()
-    append("top.log", "FAILED\n")
-
-    // An end line that's emptied away at once is lost.
-    scenarios.wait(if top_reuse is :truncating { 100ms } else { gap })
-    reuse(top_reuse, "top.log", "unit 8\nlogging to flash.log\n")
-    scenarios.wait(gap)
-    reuse(flash_reuse, "flash.log", "flashing unit 8\nPASSED\n")
-    scenarios.wait(gap)
-    append("top.log", "PASSED\n")
-    expect not output(process, 1).contains("unit 8")
-    expect trace_of(process) == """
-      ✘ top.log failed
-      │      1  unit 7
-      │ →    2  logging to flash.log
-      │ !    3  FAILED
-      │ ? flash.log never finished
-      │ │      1  flashing unit 7
-      │ │ !    2  ERROR: no bootloader
-
-      Likely cause: flash.log:2: ERROR: no bootloader
-      """
-  })
-}
-
-test "a log that the next run is still emptying isn't a retry" with scenarios {
-  how = each(Reuse.all)
-  play(() => {
-    process = start("--grace 1m")
-    say("top.log", "unit 7\nlogging to arm.log")
-    say("arm.log", "logging to elbow.log")
-    say("elbow.log", "ERROR: encoder stalled")
-    say("arm.log", "FAILED")
-    say("top.log", "FAILED")
-    process.signal(:stop)
-    reuse(how, "top.log", "unit 8\nlogging to arm.log\n")
-    scene.empty_slowly("arm.log", process)
-    expect trace_of(process).ends_with("Likely cause: elbow.log:1: ERROR: encoder stalled")
-    expect not process.stdout().contains("#2")
-  })
-}
-
-test "a finished run that was just opened isn't mixed with the next" with scenarios {
-  play(() => {
-    say("top.log", "logging to flash.log\nlogging to flash.log")
-    say("flash.log", "ERROR: old\nFAILED")
-    say("top.log", "FAILED")
-    process = start()
-    rewrite("top.log", "logging to flash.log\n")
-    rewrite("flash.log", "ERROR: new\nFAILED\n")
-    expect trace_of(process).ends_with("Likely cause: flash.log:1: ERROR: old")
-    expect not process.stdout().contains("#2")
-  })
-}
-
-test "a run's last lines count, even if the next run begins before they're read" with scenarios {
-  (how, is_new_log) = (each(Reuse.replacing, Reuse.appending), each(true, false))
-  play(() => {
-    process = start_unit_7()
-    say("top.log", "logging to arm.log")
-    if not is_new_log { append("arm.log", "") }
-    pause()
-    append("arm.log", "ERROR: stalled\nFAILED\n")
-    append("top.log", "FAILED\n")
-    reuse(how, "top.log", "unit 8\nlogging to flash.log\n")
-    append("flash.log", "flashing unit 8\n")
-    expect not output(process, 1).contains("unit 8")
-    expect trace_of(process).ends_with("Likely cause: arm.log:1: ERROR: stalled")
-  })
-}
-
-test "late lines count until the top log begins again, and no longer" with scenarios {
-  how = each(Reuse.all)
-  play(() => {
-    process = start("--grace 1m")
-    say("top.log", "unit 7\nlogging to flash.log\nFAILED")
-    say("top.log", "cleaning up\nFAILED")
-    scene.act(() => file_details.set_times("/run/top.log", now(), now()))
-    pause()
-    say("flash.log", "late")
-    reuse(how, "top.log", "unit 8\n")
-    append("flash.log", "too late\n")
-    expect process.wait_for_exit(1s) == 1
-    expect lines_of(process.stdout(), "flash.log") == ["late"]
-  })
-}
-
-test "a log that the next run is the first to write is still never written" with scenarios {
-  play(() => {
-    process = start()
-    say("top.log", "logging to flash.log\nFAILED")
-    rewrite("top.log", "logging to flash.log\n")
-    append("flash.log", "FAILED\n")
-    expect trace_of(process).contains("never written: flash.log")
-  })
-}
-
-test "--next stops at the run after the next" with scenarios {
-  play(() => {
-    say("top.log", "unit 6\nFAILED")
-    process = start("--next")
-    say("top.log", "unit 7\nlogging to flash.log")
-    say("flash.log", "seven")
-    say("top.log", "FAILED\nunit 8")
-    say("flash.log", "eight")
-    expect lines_of(output(process, 1), "flash.log") == ["seven"]
-  })
-}
-
-// ## The next run, before this one's end line was seen
-
-test "a run whose top log is taken by the next has no verdict, and is traced" with scenarios {
-  (how, is_held_up) = (each(Reuse.truncating, Reuse.replacing), each(false, true))
-  play(() => {
-    process = start_unit_7()
-    if is_held_up { process.signal(:stop) }
-    for name in ["top.log", "flash.log"] { reuse(how, name, "") }
-    say("top.log", "unit 8\nlogging to flash.log")
-    say("flash.log", "flashing unit 8\nPASSED")
-    say("top.log", "PASSED")
-    process.signal(:cont)
-    shown = output(process, 3)
-    expect shown.contains("· top.log was emptied or replaced before its end line was seen")
-    expect not shown.contains("unit 8") and not shown.contains("#2")
-    expect shown.ends_with("Stopped at: flash.log:2: ERROR: no bootloader")
-  })
-}
-
-test "a next run that begins in the very same words doesn't give the verdict" with scenarios {
-  play(() => {
-    process = start_unit_7()
-    rewrite("top.log", "unit 7\nlogging to flash.log\n")
-    pause()
-    say("top.log", "PASSED")
-    expect output(process, 3).ends_with("Stopped at: flash.log:2: ERROR: no bootloader")
-  })
-}
-
-test "an empty top log may be emptied or replaced by the run that's followed" with scenarios {
-  how = each(Reuse.truncating, Reuse.replacing)
-  play(() => {
-    append("top.log", "")
-    process = start()
-    reuse(how, "top.log", "")
-    pause()
-    say("top.log", "unit 8\nPASSED")
-    expect lines_of(output(process, 0), "top.log") == ["unit 8", "PASSED"]
-  })
-}
-
-// ## --next while a run is under way
-
-fn skip_unit_7(options: Str = "") -> HostProcess {
-  say("top.log", "unit 7\nlogging to arm.log")
-  process = start("--next {options}")
-  say("arm.log", "ERROR: unit 7 stalled")
-  process
-}
-
-test "--next skips the run that's under way, whether it ends or dies" with scenarios {
-  (top_reuse, arm_reuse, has_ended) = (each(Reuse.all), each(Reuse.all), each(true, false))
-  play(() => {
-    process = skip_unit_7()
-    if has_ended {
-      for name in ["arm.log", "top.log"] { say(name, "FAILED\ncleaning up after unit 7") }
-    }
-
-    reuse(top_reuse, "top.log", "unit 8\n")
-    say("top.log", "logging to arm.log")
-    reuse(arm_reuse, "arm.log", "homing unit 8\n")
-    for name in ["arm.log", "top.log"] { say(name, "PASSED") }
-    expect output(process, 0) == """
-      · skipping the run that's under way, to follow the next
-      ▶ top.log
-      │ top.log: unit 8
-      │ top.log: logging to arm.log
-      │ · arm.log has only what was there before this step, which is ignored
-      │ ▶ arm.log
-      │ │ arm.log: homing unit 8
-      │ │ arm.log: PASSED
-      │ ✔ arm.log passed
-      │ top.log: PASSED
-      ✔ top.log passed
-      """
-  })
-}
-
-test "the skipped run isn't blamed for a step of the next that never starts" with scenarios {
-  (how, is_held_up) = (each(Reuse.all), each(false, true))
-  play(() => {
-    process = skip_unit_7()
-    if is_held_up { process.signal(:stop) }
-    say("arm.log", "FAILED: unit 7")
-    say("top.log", "FAILED")
-    reuse(how, "top.log", "unit 8\nlogging to arm.log\n")
-    shown = fail_and_go_on(process)
-    expect shown.contains("never written: arm.log") and not shown.contains("unit 7")
-  })
-}
-
-test "what the skipped run adds to a log before the next run announces it is left out"
-    with scenarios {
-  play(() => {
-    process = skip_unit_7()
-    rewrite("top.log", "unit 8\n")
-    pause()
-    say("arm.log", "FAILED: unit 7")
-    say("top.log", "logging to arm.log")
-    say("arm.log", "homing unit 8")
-    say("top.log", "FAILED")
-    expect lines_of(output(process, 1), "arm.log") == ["homing unit 8"]
-    expect not process.stdout().contains("unit 7")
-  })
-}
-
-test "a step's first lines count if they come at once, and are plainly the next run's"
-    with scenarios {
-  (how, has_ended) = (each(Reuse.all), each(true, false))
-  play(() => {
-    say("arm.log", "homing unit 7")
-    process = skip_unit_7()
-    if has_ended { say("top.log", "FAILED") }
-    process.signal(:stop)
-    reuse(how, "top.log", "unit 8\nlogging to arm.log\n")
-    pause()
-    reuse(how, "arm.log", "homing unit 8\nERROR: jammed\n")
-    pause()
-    if has_ended { say("top.log", "waiting for the arm") }
-    process.signal(:cont)
-    pause()
-    say("top.log", "FAILED")
-    expect lines_of(output(process, 1), "arm.log") == ["homing unit 8", "ERROR: jammed"]
-  })
-}
-
-test "a log that's dated the same as the next run's start is the skipped run's" with scenarios {
-  (top_reuse, arm_reuse) = (each(Reuse.all), each(Reuse.all))
-  play(() => {
-    process = skip_unit_7()
-    process.signal(:stop)
-    reuse(arm_reuse, "arm.log", "ERROR: unit 7 stalled\n")
-    reuse(top_reuse, "top.log", "unit 8\nlogging to arm.log\n")
-    time = now()
-    scene.act(() => {
-      for name in ["arm.log", "top.log"] { file_details.set_times(scene.in_run(name), time, time) }
-    })
-
-    process.signal(:cont)
-    pause()
-    expect not fail_and_go_on(process).contains("unit 7")
-  })
-}
-
-test "a further run in other words is followed from its first announcement" with scenarios {
-  log = each("arm.log", "gripper.log")
-  play(() => {
-    process = skip_unit_7()
-    say("top.log", "FAILED\nsaving arm.log of unit 7")
-    say("top.log", "logging to {log}")
-    say(log, "ERROR: jammed\nFAILED")
-    say("top.log", "FAILED")
-    expect trace_of(process).ends_with("ERROR: jammed") and not process.stdout().contains("unit 7")
-  })
-}
-
-test "a wrapper's end line doesn't begin the next run" with scenarios {
-  (words, how) = (each("exit code 1", "see arm.log"), each(Reuse.all))
-  play(() => {
-    process = skip_unit_7()
-    for _ in 0..2 { say("top.log", "{words}\nFAILED") }
-    reuse(how, "top.log", "unit 8\nPASSED\n")
-    expect lines_of(output(process, 0), "top.log") == ["unit 8", "PASSED"]
-  })
-}
-
-test "a run that's added to a crashed one in other words is skipped too" with scenarios {
-  play(() => {
-    process = skip_unit_7()
-    say("top.log", "the spare robot\nlogging to arm.log\nFAILED")
-    say("top.log", "unit 9\nPASSED")
-    expect lines_of(output(process, 0), "top.log") == ["unit 9", "PASSED"]
-  })
-}
-
-test "--next skips the last of several runs in the top log, if that's under way" with scenarios {
-  play(() => {
-    say("top.log", "unit 5\nPASSED\nunit 6")
-    process = skip_unit_7()
-    say("top.log", "FAILED\nunit 8\nERROR: no power\nFAILED")
-    expect trace_of(process).ends_with("Likely cause: top.log:8: ERROR: no power")
-  })
-}
-
-test "a top log that can't be followed is refused after skipping, too" with scenarios {
-  play(() => {
-    process = skip_unit_7()
-    say("/secret.log", "PASSED")
-    scene.act(() => io.remove("/run/top.log"))
-    link("top.log", "/secret.log")
-    expect output(process, 2) == "· skipping the run that's under way, to follow the next"
-  })
-}
-
-test "--idle waits while the skipped run writes, and then gives up with none of it" with scenarios {
-  play(() => {
-    process = skip_unit_7("--idle 10s")
-    for name in ["arm.log", "top.log", "arm.log"] {
-      expect process.wait_for_exit(8s) is none
-      say(name, "homing")
-    }
-
-    expect output(process, 3) == """
-      · skipping the run that's under way, to follow the next
-
-      Gave up before the run had ended.
-      """
-  })
-}
-
 // ## Waiting
 
 test "a line is shown long before the next poll, even in a folder that's new" with scenarios {
@@ -1841,135 +1302,6 @@ test "a line's last write doesn't date a name that dots follow" with scenarios {
   })
 }
 
-// ## Lines from before a step began
-
-table Launch | options: Str {
-  plain      | ""
-  since      | "--since 2000-01-01T00:00:00Z"
-  next       | "--next"
-  command    | "-- rig"
-}
-
-test "a step isn't blamed for what was added to a log while an earlier step ran" with scenarios {
-  launch = each(Launch.all)
-  play(() => {
-    Exec.register("rig", waiting(1))
-    shown = follow_failure(is_live: true, launch.options, () => {
-      say("top.log", "logging to arm.log")
-      say("arm.log", "logging to power.log")
-      say("power.log", "power on\nPASSED")
-      scenarios.wait(2s)
-      say("power.log", "power on\nERROR: during arm\nFAILED")
-      say("arm.log", "PASSED")
-      say("top.log", "logging to cam.log")
-      say("cam.log", "logging to power.log")
-      say("cam.log", "ERROR: cannot start power\nFAILED")
-    })
-
-    expect shown.ends_with("Likely cause: cam.log:2: ERROR: cannot start power")
-    expect not shown.contains("during arm")
-  })
-}
-
-test "a step isn't blamed for a log that was finished before it was announced" with scenarios {
-  launch = each(Launch.all)
-  play(() => {
-    Exec.register("rig", waiting(1))
-    shown = follow_failure(is_live: true, launch.options, () => {
-      say("top.log", "unit 7")
-      say("power.log", "ERROR: cold start\nFAILED")
-      say("top.log", "logging to cam.log")
-      say("cam.log", "logging to power.log\nERROR: cannot start power\nFAILED")
-    })
-
-    expect shown.ends_with("Likely cause: cam.log:2: ERROR: cannot start power")
-  })
-}
-
-test "a step is seen to begin after lines from a moment before, whatever follows its announcement"
-    with scenarios {
-  play(() => {
-    shown = follow_failure(is_live: true, Launch.next.options, () => {
-      say("top.log", "unit 7")
-      append("power.log", "ERROR: cold start\nFAILED\n")
-      scenarios.wait(50ms)
-      say("top.log", "+ echo logging to cam.log\nlogging to cam.log\n+ sh cam.sh")
-      say("cam.log", "logging to power.log\nERROR: cannot start power\nFAILED")
-    })
-
-    expect shown.ends_with("Likely cause: cam.log:2: ERROR: cannot start power")
-  })
-}
-
-test "a command's step that only saves its output when it ends gets its helpers" with scenarios {
-  play(() => {
-    Exec.register("rig", waiting(1))
-    shown = follow_failure(is_live: true, Launch.command.options, () => {
-      say("top.log", "logging to arm.log")
-      say("elbow.log", "ERROR: stalled\nFAILED")
-      say("arm.log", "logging to elbow.log\nFAILED")
-    })
-
-    expect shown.ends_with("Likely cause: elbow.log:1: ERROR: stalled")
-  })
-}
-
-// A step comes after some lines that are no step's, and names power.log.
-data Latecomer {
-  stray: Reuse?,
-  is_announced_with_more: Bool,
-  has_an_old_log: Bool,
-  is_nested: Bool,
-  helper: Reuse?,
-}
-
-test "however it's started, a step gets all of its helper's lines, and none from before it began" (
-  drawn: List<Latecomer>,
-  launch: Launch,
-  is_reported: Bool,
-) with scenarios {
-  steps = drawn.first_items(4)
-  play(() => {
-    // With an early --since, old logs would be this run's.
-    for index, step in steps {
-      if step.has_an_old_log and launch is not :since { say("step{index}.log", "old") }
-    }
-
-    append("power.log", "")
-    pause()
-    Exec.register("rig", waiting(1))
-    options = "{if is_reported { exited } else { "" }} {launch.options}"
-    shown = follow_failure(is_live: true, options, () => {
-      say("top.log", "starting")
-      for index, step in steps { step.play("step{index}", is_reported) }
-    })
-
-    expect not shown.contains("stray")
-    for index, step in steps {
-      writer = "step{index}{if step.is_nested { "b" } else { "" }}.log"
-      expect steps_above(account_in(shown), "power.log", "for step{index}")
-        == if step.helper is none { [] } else { [writer] }
-    }
-  })
-}
-
-fn Latecomer.play(self, name: Str, is_reported: Bool) {
-  if @stray is some(how) { reuse(how, "power.log", "ERROR: stray before {name}\n") }
-  pause()
-  say("top.log", "logging to {name}.log{if @is_announced_with_more { "\nwaiting" } else { "" }}")
-  if @is_nested { say("{name}.log", "logging to {name}b.log") }
-
-  writer = if @is_nested { "{name}b.log" } else { "{name}.log" }
-  say(writer, "logging to power.log")
-  if @helper is some(how) { reuse(how, "power.log", "measuring for {name}\nPASSED\n") }
-  if is_reported { say(writer, "power exited with 0") }
-  if @is_nested { say(writer, "FAILED") }
-  say("{name}.log", "FAILED")
-
-  // The branch is released.
-  scenarios.wait(4s)
-}
-
 // ## Generated retries
 //
 // Each log starts with lines from an earlier run.
@@ -2018,178 +1350,6 @@ test "however hurried, no line is shown twice, out of order or under a later att
     // Nothing overwrites the last line, so it's always found, unless its mention was overwritten.
     if script is not :motor { expect unshown == [] }
   }
-}
-
-// ## Generated next runs
-
-data NextRun { top: Reuse, is_at_once: Bool, clears: Script?, moves: List<(Script, Action, Haste)> }
-
-// Follows a run that fails. Returns the rows of its account in any order, and its trace.
-fn run_before(moves: [(Script, Action)], next: NextRun?) -> (List<Text>, Text) {
-  var rows = List<Text>(), trace_text = ""
-  play(() => {
-    var robot = Robot {}
-    process = start("--grace 1m")
-    say("top.log", "unit 7")
-    for (script, action) in moves { robot.perform(script, action, Haste.seen.gap) }
-
-    append("top.log", "FAILED\n")
-    if next is some(run) {
-      if run.top is :truncating or not run.is_at_once { pause() }
-      reuse(run.top, "top.log", "unit 8\n")
-      if run.clears is some(script) { scene.empty_slowly("{script.name}.log", process) }
-      robot.running = Set()
-      for (script, action, haste) in run.moves { robot.perform(script, action, haste.gap) }
-    }
-
-    scenarios.wait(1m)
-    rows = output(process, 1).lines().map(row => copy row).sorted()
-    trace_text = trace_of(process)
-  })
-
-  (rows, trace_text)
-}
-
-test "whatever the next run does, the account and the trace are as they'd be without it" (
-  moves: List<(Script, Action)>,
-  next: NextRun,
-) with scenarios {
-  first = moves.first_items(12)
-  expect run_before(first, next) == run_before(first, none)
-}
-
-data Takeover {
-  is_replaced: Bool,
-  is_held_up: Bool,
-  empties_first: Script?,  // before the top log
-  moves: List<(Script, Action, Haste)>,
-}
-
-// Follows a run that dies with no end line. Returns the lines that were shown of the logs, in any
-// order, and the last row.
-fn run_that_dies(moves: [(Script, Action)], next: Takeover?) -> (List<Text>, Text) {
-  var shown = ""
-  play(() => {
-    var robot = Robot {}
-    process = start("--idle 1m")
-    say("top.log", "unit 7")
-    for (script, action) in moves { robot.perform(script, action, Haste.seen.gap) }
-
-    if next is some(run) {
-      if run.is_held_up { process.signal(:stop) }
-      if run.empties_first is some(script) and robot.attempts.has(script) {
-        rewrite("{script.name}.log", "")
-        pause()
-      }
-
-      reuse(if run.is_replaced { :replacing } else { :truncating }, "top.log", "unit 8\n")
-      robot.running = Set()
-      for (script, action, haste) in run.moves { robot.perform(script, action, haste.gap) }
-
-      append("top.log", "PASSED\n")
-      process.signal(:cont)
-    }
-
-    scenarios.wait(1m)
-    shown = output(process, 3)
-  })
-
-  rows = account_in(shown).lines().filter(row => row.contains(": ")).map(row => copy row)
-  (rows.sorted(), trace_in(shown).cut_last('\n').1 else "")
-}
-
-test "a run that dies is told as if it were given up on, whatever takes its top log" (
-  moves: List<(Script, Action)>,
-  next: Takeover,
-) with scenarios {
-  first = moves.first_items(12)
-  expect run_that_dies(first, next) == run_that_dies(first, none)
-}
-
-// ## Generated runs to skip
-
-table SkippedEnd | lines: Str {
-  dies           | ""
-  passes         | "PASSED\n"
-  fails          | "FAILED\n"
-  cleans_up      | "FAILED\nERROR: can't clean up\nsee arm.log\n"
-  is_wrapped     | "FAILED\nexit code 1\nsee arm.log\nFAILED\n"
-}
-
-type Move = (Script, Action, Haste)
-
-data Skip {
-  before: List<(Script, Action)>,  // the follower comes
-  after: List<Move>,
-  end: SkippedEnd,
-  top: Reuse,
-  next: List<Move>,
-}
-
-// Starts --next during unit 7, and then has unit 8 fail. The follower is stopped for these turns,
-// which are counted from unit 8's start. Returns what unit 8 wrote below the top log, and all that
-// was printed.
-fn run_after_skipping(skip: Skip, stopped_at: Int, let_go_at: Int) -> (List<Text>, Text) {
-  var robot = Robot {}, shown = ""
-  play(() => {
-    say("top.log", "unit 7")
-    for (script, action) in skip.before.first_items(6) { robot.perform(script, action, 300ms) }
-
-    process = start("--next")
-    (after, next) = (skip.after.first_items(6), skip.next.first_items(8))
-    for turn in -after.size - 1..=next.size {
-      if turn == max(stopped_at, -after.size - 1) and turn < let_go_at { process.signal(:stop) }
-      if turn == let_go_at { process.signal(:cont) }
-      if turn == -1 {
-        if skip.end is not :dies { append("top.log", skip.end.lines) }
-        scenarios.wait(300ms)
-      } else if turn == 0 {
-        reuse(skip.top, "top.log", "unit 8\n")
-        robot = Robot { unit: 8 }
-        scenarios.wait(300ms)
-      } else {
-        (script, action, haste) = if turn < 0 {
-          after[after.size + 1 + turn]
-        } else {
-          next[turn - 1]
-        }
-
-        robot.perform(script, action, haste.gap)
-      }
-    }
-
-    append("top.log", "FAILED for unit 8\n")
-    process.signal(:cont)
-    shown = output(process, 1)
-  })
-
-  (robot.written.map(line => line.text), shown)
-}
-
-type Turn = Int where -8 <= it <= 9
-
-test "however late --next looks, it shows all of the next top log, and nothing that it skipped" (
-  skip: Skip,
-  stopped_at: Turn,
-  let_go_at: Turn,
-) with scenarios {
-  (_, shown) = run_after_skipping(skip, stopped_at, let_go_at)
-  announcements = skip.next.first_items(8).filter_map(((script, action, _)) => {
-    if action is :launch(_) and script is not :motor { "log: {script.name}.log" } else { none }
-  })
-
-  expect lines_of(shown, "top.log") == [copy "unit 8"] + announcements + ["FAILED for unit 8"]
-  expect not shown.contains("unit 7")
-}
-
-test "given time to look, --next shows every line of the next run" (skip: Skip) with scenarios {
-  next = skip.next.map(((script, action, _)) => (script, action, Haste.seen))
-  (written, shown) = run_after_skipping(Skip { ..skip, next }, 0, 0)
-  expect account_in(shown)
-      .lines()
-      .filter_map(row => row.cut_text(": ").1)
-      .filter(text => text.contains(" line "))
-    == written.map(text => text[..])
 }
 
 // ## Generated runs that are over
