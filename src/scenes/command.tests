@@ -9,8 +9,6 @@ import ../scene {
   Reuse, append, exited, lines_of, output, reuse, rewrite, rig_output, say, start_rig, waiting,
 }
 
-// ## A command's run
-
 test "the command's status and the top log's last end line decide" with scenarios {
   code = each(0, 4)
   lines =

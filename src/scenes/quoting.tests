@@ -8,8 +8,6 @@ import ../scene {
   start_rig, waiting,
 }
 
-// ## The cause's place
-
 const torque = "joint,newton metres\nbase,31\nshoulder,40\nelbow,95\nwrist,12\nfinger,3\nthumb,4\n"
 
 test "the cause's place is quoted between the trace and the cause" with scenarios {
