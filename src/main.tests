@@ -7,7 +7,7 @@ import file_details
 import io
 import extra/tui
 import server/scenarios { CommandResult, HostProcess, run_command }
-import ./scene { append, lines_of, link, open_files, output, pause, rewrite, say, start }
+import ./scene { append, lines_of, link, open_files, output, pause, read_late, rewrite, say, start }
 
 pub fn play(scene: fn()) { scenarios.run(main, autostart: false, scene) }
 
@@ -85,6 +85,40 @@ test "a top log that can't be followed is refused" with scenarios {
     expect run_command("/run/top.log --allow /other").stderr
       == "logtree: top.log is outside the allowed folders, and won't be opened\n"
     expect run_command("/run/top.log --suffix=").exit_code == 2
+  })
+}
+
+test "--suffix, --passed and --failed replace the usual words" with scenarios {
+  play(() => {
+    files = [
+      ("notes.log", "ERROR: not a step\nABORT\n"),
+      ("cam.out", "FAILED\nOK\n"),
+      ("arm.out", "PASSED\nERROR: stalled\n08:00:07 ABORT\n"),
+      ("run.out", "logging to cam.out\nlogging to arm.out\nlogging to notes.log\nABORT\n"),
+    ]
+
+    expect read_late("-q --suffix .out --passed OK --failed ABORT", files) == """
+      · this run is over (--next waits for another)
+      ▶ run.out
+      │ ▶ cam.out
+      │ ✔ cam.out passed
+      │ ▶ arm.out
+      │ ✘ arm.out failed
+      ✘ run.out failed
+
+      Trace:
+      ✘ run.out failed
+      │      1  logging to cam.out
+      │ →    2  logging to arm.out
+      │      3  logging to notes.log
+      │      4  ABORT
+      │ ✘ arm.out failed
+      │ │      1  PASSED
+      │ │ !    2  ERROR: stalled
+      │ │      3  08:00:07 ABORT
+
+      Likely cause: arm.out:2: ERROR: stalled
+      """
   })
 }
 
@@ -183,6 +217,31 @@ test "a log that never stops can't keep a finished run open" with scenarios {
     say("top.log", "log: daemon.log\nPASSED")
     for _ in 0..4 { say("daemon.log", "tick") }
     expect process.exit_code() == 0
+  })
+}
+
+test "a finished run says which logs are outside the allowed folders, or in a circle"
+    with scenarios {
+  play(() => {
+    files = [
+      ("arm.log", "see run.log\nPASSED\n"),
+      ("run.log", "logging to /elsewhere/keys.log\nlogging to arm.log\nPASSED\n"),
+    ]
+
+    expect read_late("", files, exit_code: 0) == """
+      · this run is over (--next waits for another)
+      ▶ run.log
+      │ run.log: logging to /elsewhere/keys.log
+      │ · /elsewhere/keys.log is outside the allowed folders, and won't be opened
+      │ run.log: logging to arm.log
+      │ ▶ arm.log
+      │ │ arm.log: see run.log
+      │ │ · run.log is already followed, higher up this branch
+      │ │ arm.log: PASSED
+      │ ✔ arm.log passed
+      │ run.log: PASSED
+      ✔ run.log passed
+      """
   })
 }
 

@@ -401,6 +401,29 @@ test "a step's report doesn't end the attempt that a step below it has announced
   })
 }
 
+test "a finished run is traced to a reported step that never wrote its log" with scenarios {
+  play(() => {
+    files = [("run.log", "logging to flash.log\nflash exited with 127\nFAILED\n")]
+
+    expect read_late("-q {exited}", files) == """
+      · this run is over (--next waits for another)
+      ▶ run.log
+      │ · flash.log doesn't exist yet
+      │ ✘ flash.log failed (exit 127)
+      ✘ run.log failed
+
+      Trace:
+      ✘ run.log failed
+      │ →    1  logging to flash.log
+      │      2  flash exited with 127
+      │ !    3  FAILED
+      │ ✘ flash.log failed (exit 127)
+
+      Likely cause: flash.log failed (exit 127)
+      """
+  })
+}
+
 // ## Generated runs with reports
 
 // In a tie, several writes have the same file time.

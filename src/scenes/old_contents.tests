@@ -3,8 +3,8 @@ import file_details
 import server/scenarios { run_command }
 import ../main { play }
 import ../scene {
-  Reuse, account_in, append, exited, follow_failure, lines_of, now, output, pause, reuse, rewrite,
-  say, start, steps_above, trace_of, waiting,
+  Reuse, account_in, append, exited, follow_failure, lines_of, now, output, pause, read_late, reuse,
+  rewrite, say, start, steps_above, trace_of, waiting,
 }
 
 // ## What earlier runs left
@@ -212,6 +212,29 @@ test "a step that's still going when the follower comes is shown from its start"
     process = start()
     say("a.log", "late")
     expect lines_of(process.stdout(), "a.log") == ["early", "late"]
+  })
+}
+
+test "the last run in a top log is followed, with a name that dots follow" with scenarios {
+  play(() => {
+    files = [
+      ("arm.log", "homing\nPASSED\n"),
+      ("run.log", "unit 6\nERROR: no power\nFAILED\nunit 7\nlogging to arm.log...ok\nPASSED\n"),
+    ]
+
+    expect read_late("", files, exit_code: 0) == """
+      · skipping the earlier runs, up to line 3
+      · this run is over (--next waits for another)
+      ▶ run.log
+      │ run.log: unit 7
+      │ run.log: logging to arm.log...ok
+      │ ▶ arm.log
+      │ │ arm.log: homing
+      │ │ arm.log: PASSED
+      │ ✔ arm.log passed
+      │ run.log: PASSED
+      ✔ run.log passed
+      """
   })
 }
 

@@ -4,8 +4,8 @@ import server/scenarios { HostProcess }
 import ../main { play }
 import ../robot { Action, Robot, Script, Written }
 import ../scene {
-  Haste, Reuse, append, fail_and_go_on, follow_failure, lines_of, open_files, output, pause, reuse,
-  rewrite, say, start, steps_above, trace_of,
+  Haste, Reuse, append, fail_and_go_on, follow_failure, lines_of, open_files, output, pause,
+  read_late, reuse, rewrite, say, start, steps_above, trace_of,
 }
 
 // ## Retries
@@ -329,6 +329,35 @@ test "cleaning up isn't taken for a retry that never began" with scenarios {
     })
 
     expect shown.ends_with("Likely cause: arm.log:2: ERROR: stalled")
+  })
+}
+
+test "a retry that's announced with \"see\" begins after the last attempt's cleaning up"
+    with scenarios {
+  play(() => {
+    files = [
+      ("arm.log", "homing\nERROR: busy\nFAILED\ncleaning up\nhoming\nPASSED\n"),
+      ("run.log", "logging to arm.log\nretrying, see arm.log\nPASSED\n"),
+    ]
+
+    expect read_late("", files, exit_code: 0) == """
+      · this run is over (--next waits for another)
+      ▶ run.log
+      │ run.log: logging to arm.log
+      │ ▶ arm.log
+      │ │ arm.log: homing
+      │ │ arm.log: ERROR: busy
+      │ │ arm.log: FAILED
+      │ ✘ arm.log failed
+      │ run.log: retrying, see arm.log
+      │ │ arm.log (after its end): cleaning up
+      │ ▶ arm.log #2
+      │ │ arm.log #2: homing
+      │ │ arm.log #2: PASSED
+      │ ✔ arm.log #2 passed
+      │ run.log: PASSED
+      ✔ run.log passed
+      """
   })
 }
 

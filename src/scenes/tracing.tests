@@ -5,7 +5,8 @@ import ../expected
 import ../main { play }
 import ../rig { Habits, Rig }
 import ../scene {
-  Haste, Turns, account_in, append, open_files, output, pause, say, start, trace_of,
+  Haste, Turns, account_in, append, exited, open_files, output, pause, read_late, say, start,
+  trace_of,
 }
 
 // ## Tracing a failure
@@ -72,6 +73,91 @@ test "a step that hung is part of the trace" with scenarios {
     say("a.log", "waiting for the gripper")
     say("top.log", "FAILED: timed out")
     expect trace_of(process).ends_with("Last heard below it: a.log:1: waiting for the gripper")
+  })
+}
+
+test "the trace names the steps that also failed, were never written or were last heard"
+    with scenarios {
+  play(() => {
+    files = [
+      ("cam.log", "ERROR: no focus\nFAILED\n"),
+      ("tool.log", "waiting for the gripper\n"),
+      ("arm.log", "logging to tool.log\nFAILED: timed out\n"),
+      ("run.log", "logging to cam.log\nlogging to arm.log\nlogging to pack.log\nFAILED\n"),
+    ]
+
+    expect read_late("-q", files) == """
+      · this run is over (--next waits for another)
+      ▶ run.log
+      │ ▶ cam.log
+      │ ✘ cam.log failed
+      │ ▶ arm.log
+      │ │ ▶ tool.log
+      │ ✘ arm.log failed
+      │ · pack.log doesn't exist yet
+      ✘ run.log failed
+      │ │ ? tool.log never finished
+
+      Trace:
+      ✘ run.log failed
+      │      1  logging to cam.log
+      │ →    2  logging to arm.log
+      │      3  logging to pack.log
+      │ !    4  FAILED
+      │ also failed: cam.log
+      │ never written: pack.log
+      │ ✘ arm.log failed
+      │ │ →    1  logging to tool.log
+      │ │ !    2  FAILED: timed out
+      │ │ ? tool.log never finished
+      │ │ │      1  waiting for the gripper
+
+      Likely cause: arm.log:2: FAILED: timed out
+      Last heard below it: tool.log:1: waiting for the gripper
+      """
+  })
+}
+
+test "an excerpt has the first error with its neighbors, the last error and the last lines"
+    with scenarios {
+  play(() => {
+    files = [
+      ("arm.log", "move 1\n0 failed so far\nmove 3\nmove 4\n\u{1b}[31mERROR: stalled\u{1b}[0m\n"),
+      (
+        "arm.log",
+        "move 6\nmove 7\nmove 8\nERROR: still stalled\nmove 10\nmove 11\nValueError: no angle\n",
+      ),
+      ("arm.log", "move 13\nmove 14\nmove 15\nmove 16\nmove 17\nmove 18\nmove 19\n10%\r100%\n"),
+      ("run.log", "logging to arm.log\narm exited with 1\nFAILED\n"),
+    ]
+
+    expect read_late("-q {exited}", files) == """
+      · this run is over (--next waits for another)
+      ▶ run.log
+      │ ▶ arm.log
+      │ ✘ arm.log failed (exit 1)
+      ✘ run.log failed
+
+      Trace:
+      ✘ run.log failed
+      │ →    1  logging to arm.log
+      │      2  arm exited with 1
+      │ !    3  FAILED
+      │ ✘ arm.log failed (exit 1)
+      │ │      3  move 3
+      │ │      4  move 4
+      │ │ !    5  ERROR: stalled
+      │ │      6  move 6
+      │ │      7  move 7
+      │ │     12  ValueError: no angle
+      │ │     16  move 16
+      │ │     17  move 17
+      │ │     18  move 18
+      │ │     19  move 19
+      │ │     20  100%
+
+      Likely cause: arm.log:5: ERROR: stalled
+      """
   })
 }
 
