@@ -225,7 +225,7 @@ fn Agenda.is_expected(self, log: Str) -> Bool { @turns.has(log) or @awaited.has(
 // Reads the logs that are announced ahead, but nothing that's from before `floor`.
 pub fn Agenda.visit(
   edit self,
-  places: Allowed,
+  allowed_folders: Allowed,
   edit files: Ledger,
   floor: FileTime,
   output: io.Stat?,
@@ -243,14 +243,15 @@ pub fn Agenda.visit(
 
     if output is some(own) and own.is_same_file(look) { continue }
 
-    file = places.open(log) catch _ { continue }
+    file = allowed_folders.open(log) catch _ { continue }
 
     // A retry's log is in use while the last attempt's branch is still being read. The top log has
     // no retries, and may have other rules.
     if files.readers.has(FileId.of(file) catch _ { continue }) {
       if @previews.get(log)?.depth == 0 { continue }
     } else {
-      start = (start_of_news(log, file, places, edit files, floor) catch _ { none }) else continue
+      start = (start_of_news(log, file, allowed_folders, edit files, floor) catch _ { none })
+        else continue
       @expect_start(log, parent, file, start)
     }
 
@@ -262,7 +263,7 @@ pub fn Agenda.visit(
 fn start_of_news(
   real: Str,
   file: io.File,
-  places: Allowed,
+  allowed_folders: Allowed,
   edit files: Ledger,
   floor: FileTime,
 ) -> Position? {
@@ -271,7 +272,7 @@ fn start_of_news(
   var bookmark = copy files.bookmarks.get(id) else return Position {}
   if bookmark.past is :unread(written) and written >= floor { return Position {} }
 
-  match bookmark.change(file, () => places.has_writer(real), copy files.writes.get(id)) {
+  match bookmark.change(file, () => allowed_folders.has_writer(real), copy files.writes.get(id)) {
     :rewritten => {
       files.note_rewrite(id)
       Position {}

@@ -12,7 +12,7 @@ import unix { Watcher }
 const max_links = 40
 
 // Where a path leads. `real` is absolute, and has no links, `.` or `..`.
-pub data Place { real: Text, found: Found }
+pub data Target { real: Text, found: Found }
 
 pub type Found =
   | file
@@ -88,7 +88,7 @@ fn Allowed.below_root(self, real: Str) -> Str {
 }
 
 // Follows an absolute path as the kernel would, and goes on by its spelling once a name is missing.
-pub fn resolve(path: Str) -> Place {
+pub fn resolve(path: Str) -> Target {
   var real = "", found = Found.something_else, links = 0
   var ahead = names_in_reverse(path)
   while ahead.pop() is some(name) {
@@ -119,7 +119,7 @@ pub fn resolve(path: Str) -> Place {
     real = next
   }
 
-  Place { real: if real.is_empty() { "/" } else { real }, found }
+  Target { real: if real.is_empty() { "/" } else { real }, found }
 }
 
 fn names_in_reverse(path: Str) -> List<Text> {

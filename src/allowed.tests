@@ -18,15 +18,15 @@ fn read(allowed: Allowed, path: Str) -> List<u8> { allowed.open(resolve(path).re
 test "a path is resolved as the kernel would" {
   link("/run/short", "sub")
   link("/run/sub/up", "/run/short/..")
-  expect resolve("//run/./short/up/a.log") == Place { real: "/run/a.log", found: :file }
-  expect resolve("/..") == Place { real: "/", found: :something_else }
+  expect resolve("//run/./short/up/a.log") == Target { real: "/run/a.log", found: :file }
+  expect resolve("/..") == Target { real: "/", found: :something_else }
 }
 
-test "a missing path has a place too" {
+test "a missing path has a target too" {
   link("/run/next", "later/deeper")
   expect resolve("/run/next/x.log")
-    == Place { real: "/run/later/deeper/x.log", found: :nothing("/run") }
-  expect resolve("/run/later/../a.log") == Place { real: "/run/a.log", found: :nothing("/run") }
+    == Target { real: "/run/later/deeper/x.log", found: :nothing("/run") }
+  expect resolve("/run/later/../a.log") == Target { real: "/run/a.log", found: :nothing("/run") }
   expect resolve("/run/a.log/../a.log").found == :nothing("/run")
 }
 
@@ -55,10 +55,10 @@ test "a link may lead from one allowed folder to another" {
 
 test "a link that's swapped in after the path was resolved isn't followed" {
   allowed = Allowed.new(["/run"])
-  place = resolve("/run/sub/key.log")
+  target = resolve("/run/sub/key.log")
   io.remove_tree("/run/sub")
   link("/run/sub", "/secret")
-  expect allowed.open(place.real) fails io.Error { reason: :link, .. }
+  expect allowed.open(target.real) fails io.Error { reason: :link, .. }
 }
 
 test "an allowed folder that turns into a link allows nothing more" {

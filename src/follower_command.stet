@@ -23,8 +23,8 @@ pub fn Follower.prepare_for_command(edit self) {
   }
 
   // Its name needn't be a log's.
-  if (allowed.resolve(@settings.top) catch _ { none }) is some(place) and place.found is :file {
-    @ledger.note_old(@allowed.open(place.real)) catch _ {}
+  if (allowed.resolve(@settings.top) catch _ { none }) is some(target) and target.found is :file {
+    @ledger.note_old(@allowed.open(target.real)) catch _ {}
   }
 
   _ = @round()

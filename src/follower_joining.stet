@@ -3,17 +3,17 @@ part of follower
 
 // If the top log can't be read, the first round says why.
 pub fn Follower.skip_run_under_way(edit self) {
-  place = allowed.resolve(@settings.top) catch _ { return }
-  if place.found is not :file { return }
+  target = allowed.resolve(@settings.top) catch _ { return }
+  if target.found is not :file { return }
 
-  file = @allowed.open(place.real) catch _ { return }
+  file = @allowed.open(target.real) catch _ { return }
   if @output is some(output) and (FileId.of(file).matches(output) catch _ { return }) { return }
 
-  @skipping = Skipping.of(@settings.top, place.real, file, @settings.conventions) catch _ { none }
+  @skipping = Skipping.of(@settings.top, target.real, file, @settings.conventions) catch _ { none }
   if @skipping is none { return }
 
   @account.remark("skipping the run that's under way, to follow the next")
-  @leads[top].folder = allowed.folder_of(place.real)
+  @leads[top].folder = allowed.folder_of(target.real)
   @leads[top].notice = :left_over  // That has just been said.
 }
 

@@ -20,8 +20,8 @@ fn Follower.is_stirring(self, id: LeadId) -> Bool {
 
 // Whether the folder to watch for a missing log has changed, as those on the way to it are made.
 fn Follower.has_new_folder(self, id: LeadId) -> Bool {
-  place = allowed.resolve(@leads[id].path) catch _ { return true }
-  place.found is :nothing(nearest) and @leads[id].folder != nearest
+  target = allowed.resolve(@leads[id].path) catch _ { return true }
+  target.found is :nothing(nearest) and @leads[id].folder != nearest
 }
 
 fn Follower.try_to_begin(edit self, id: LeadId) {
@@ -142,9 +142,9 @@ fn Follower.find_opening(edit self, id: LeadId) -> Opening {
   }
 
   owner_began = @leads[id].owner.map(owner => @steps[owner].times.floor) else long_ago
-  place = allowed.resolve(@leads[id].path)
-  real = place.real
-  @leads[id].folder = if place.found is :nothing(nearest) {
+  target = allowed.resolve(@leads[id].path)
+  real = target.real
+  @leads[id].folder = if target.found is :nothing(nearest) {
     nearest
   } else {
     allowed.folder_of(real)
@@ -155,8 +155,8 @@ fn Follower.find_opening(edit self, id: LeadId) -> Opening {
 
   last_heir = @uses.get(real)?.heir else id
   @lay_claim(id, real)
-  if place.found is :nothing(_) { fail Notice.missing }
-  if place.found is :something_else { fail Notice.not_a_file }
+  if target.found is :nothing(_) { fail Notice.missing }
+  if target.found is :something_else { fail Notice.not_a_file }
 
   file = @allowed.open(real)
   file_id = FileId.of(file)

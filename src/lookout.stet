@@ -55,8 +55,8 @@ pub fn Lookout.skip_unfinished_run(edit self, rules: Conventions) -> Bool {
 }
 
 // Returns where the run after the skipped one starts, in the file that's now the top log.
-pub fn Lookout.sequel(edit self, places: Allowed, rules: Conventions) -> Sequel? {
-  while @has_next_run(places, rules) {
+pub fn Lookout.sequel(edit self, allowed_folders: Allowed, rules: Conventions) -> Sequel? {
+  while @has_next_run(allowed_folders, rules) {
     if @restart?.how is not some(:added_to) { return Sequel { start: Position {}, is_sure: true } }
 
     // It takes more to make a sequel than a further run, so the watch goes on.
@@ -74,8 +74,10 @@ pub fn Lookout.note_end(edit self, verdict: Verdict, after: Bookmark) {
 }
 
 // The follower may also be the first to find that its lines are gone.
-pub fn Lookout.note_emptied(edit self, places: Allowed, rules: Conventions) {
-  if @restart is none { @note_restart(:emptied, @seen.modified, places, rules) }
+pub fn Lookout.note_emptied(edit self, allowed_folders: Allowed, rules: Conventions) {
+  if @restart is none {
+    @note_restart(:emptied, @seen.modified, allowed_folders, rules)
+  }
 }
 
 // Returns none if the end line hasn't been seen.
@@ -83,16 +85,16 @@ pub fn Lookout.verdict(self) -> Verdict? { @end?.verdict }
 
 // Whether the top log has begun again. If not, nothing that was read of any log before this call is
 // the next run's.
-pub fn Lookout.has_next_run(edit self, places: Allowed, rules: Conventions) -> Bool {
+pub fn Lookout.has_next_run(edit self, allowed_folders: Allowed, rules: Conventions) -> Bool {
   if @restart is not none { return true }
 
   (now, not_before) = (dating.surely_past(), @seen.modified)
-  how = @look_for_restart(places, rules) else {
+  how = @look_for_restart(allowed_folders, rules) else {
     @quiet_at = now
     return false
   }
 
-  @note_restart(how, not_before, places, rules)
+  @note_restart(how, not_before, allowed_folders, rules)
   true
 }
 
@@ -100,21 +102,26 @@ fn Lookout.note_restart(
   edit self,
   how: How,
   not_before: FileTime,
-  places: Allowed,
+  allowed_folders: Allowed,
   rules: Conventions,
 ) {
   ended_by = @end?.by else @seen.modified
   restart = Restart { how, not_before, likely_start: @quiet_at, ended_by }
-  @restart = @narrowed(restart, places, rules) catch _ { restart }
+  @restart = @narrowed(restart, allowed_folders, rules) catch _ { restart }
 }
 
 // Until the top log has something, it may be emptied or replaced by the run that's followed.
 fn Lookout.has_a_run(self) -> Bool { @seen.mark.size > 0 or @end is not none }
 
 // A new file was made at the restart, and a run with no more than a line has only just begun.
-fn Lookout.narrowed(self, restart: Restart, places: Allowed, rules: Conventions) -> Restart {
+fn Lookout.narrowed(
+  self,
+  restart: Restart,
+  allowed_folders: Allowed,
+  rules: Conventions,
+) -> Restart {
   var narrow = restart
-  file = places.open(allowed.resolve(@path).real)
+  file = allowed_folders.open(allowed.resolve(@path).real)
   look = file.stat()
   if restart.how is :replaced and FileId.of(file).birth(look.modified) is some(born) {
     narrow.not_before = max(narrow.not_before, born)
@@ -139,9 +146,9 @@ pub fn Lookout.skim_run(self, rest: Remainder?, rules: Conventions) -> Skim {
 }
 
 // Returns all that the top log has had since.
-pub fn Lookout.skim_next_run(self, places: Allowed, rules: Conventions) -> Skim {
+pub fn Lookout.skim_next_run(self, allowed_folders: Allowed, rules: Conventions) -> Skim {
   if @restart?.how is not some(:added_to) {
-    return Skim.of(places.open(allowed.resolve(@path).real), Remainder {}, rules)
+    return Skim.of(allowed_folders.open(allowed.resolve(@path).real), Remainder {}, rules)
   }
 
   var skim = Skim.of(@file, Remainder { start: @start }, rules)
@@ -149,13 +156,13 @@ pub fn Lookout.skim_next_run(self, places: Allowed, rules: Conventions) -> Skim 
   skim
 }
 
-fn Lookout.look_for_restart(edit self, places: Allowed, rules: Conventions) -> How? {
+fn Lookout.look_for_restart(edit self, allowed_folders: Allowed, rules: Conventions) -> How? {
   // This comes first, so that a replaced file's last lines are read.
   look = allowed.look(@path) catch _ { none }
   if look is not none and look == @last_look { return none }
 
   // A file that shrinks as it's read has been emptied. Any other error is tried again next time.
-  change = @read_on(places, rules) catch e {
+  change = @read_on(allowed_folders, rules) catch e {
     if e.reason is :busy | :changed { Change.rewritten } else { Change.unclear }
   }
 
@@ -181,9 +188,9 @@ fn Lookout.look_for_restart(edit self, places: Allowed, rules: Conventions) -> H
   none
 }
 
-fn Lookout.read_on(edit self, places: Allowed, rules: Conventions) -> Change {
+fn Lookout.read_on(edit self, allowed_folders: Allowed, rules: Conventions) -> Change {
   @written = bookmarks.time_of_write(file_details.metadata_of(@file)) else @written
-  change = @seen.change(@file, () => places.has_writer(@real), @written)
+  change = @seen.change(@file, () => allowed_folders.has_writer(@real), @written)
   if change is :rewritten { return change }
 
   latest = if change is :grown { Bookmark.unread(@file) } else { copy @seen }

@@ -18,8 +18,8 @@ import ./dating
 import ./exits { Pattern, Status }
 import ./follower { Follower }
 import ./job { Job }
-import ./report
 import ./tail { Tail }
+import ./traces
 
 // Nothing is opened, listed or watched except through `Allowed`, and nothing is changed. That says
 // nothing of what the user's command does, and to stop that, the machine's processes are listed.
@@ -95,11 +95,11 @@ type Marker = Text where not it.is_blank(), "can't be blank"
 type ExitPattern = Text where exits.is_pattern(it), `has to have {step} and {code}, once each`
 type Wait = Duration where it > 0s, "has to be more than 0s"
 
-table Exit | code: u8 {
-  passed   | 0
-  failed   | 1
-  refused  | 2
-  gave_up  | 3
+table ExitCode | code: u8 {
+  passed       | 0
+  failed       | 1
+  refused      | 2
+  gave_up      | 3
 }
 
 fn given_or(given: [Marker], usual: [Text]) -> List<Text> {
@@ -152,24 +152,24 @@ fn follow(edit run: Follower, idle: Wait?) {
   }
 }
 
-fn conclude(edit run: Follower) -> Exit {
+fn conclude(edit run: Follower) -> ExitCode {
   quote = run.quote()
   match run.outcome {
     :passed => :passed
     :failed(chain) => {
-      Console.print("\n{report.describe(chain, "Likely cause", quote)}")
+      Console.print("\n{traces.describe(chain, "Likely cause", quote)}")
       :failed
     }
     :unfinished(found) => {
       Console.print("\nGave up before the run had ended.")
-      if found is some(chain) { Console.print(report.describe(chain, "Stopped at", quote)) }
+      if found is some(chain) { Console.print(traces.describe(chain, "Stopped at", quote)) }
 
       :gave_up
     }
   }
 }
 
-fn follow_and_conclude(options: Options) -> Exit {
+fn follow_and_conclude(options: Options) -> ExitCode {
   var run = new_follower(options)
   (_, received) =
     sockets.until_signal([:int, :term, :hup], time_to_stop, () => follow(edit run, options.idle))
@@ -228,7 +228,7 @@ fn see_command_through(
   })
 }
 
-fn run_and_conclude(options: Options, program: Setting, arguments: [Text]) -> Exit {
+fn run_and_conclude(options: Options, program: Setting, arguments: [Text]) -> ExitCode {
   claim if succeeds and result == :passed { see_command_through returned (some(:success), none) }
 
   var run = new_follower(options)
@@ -265,7 +265,7 @@ fn read_options() -> Options {
   options
 }
 
-fn carry_out(options: Options) -> Exit {
+fn carry_out(options: Options) -> ExitCode {
   [program, ..] = options.command else return follow_and_conclude(options)
   run_and_conclude(options, program.setting(), options.command[1..].map(word => copy word.text()))
 }
@@ -280,7 +280,7 @@ fn main() -> u8 {
       job.CannotStart(cause) => "logtree: can't start {cause.program}: {cause.reason}"
     })
 
-    Exit.refused
+    ExitCode.refused
   }
 
   exit.code

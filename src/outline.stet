@@ -42,7 +42,7 @@ pub fn Outline.read(
   edit self,
   top: Skim,
   top_real: Str,
-  places: Allowed,
+  allowed_folders: Allowed,
   scope: Scope,
   edit files: Ledger,
 ) {
@@ -52,10 +52,10 @@ pub fn Outline.read(
   for visit in visits_from(top, top_real, none, none, scope) { visits.push_back(visit) }
 
   while tasks.yield_now() and visits.pop_front() is some(visit) {
-    place = allowed.resolve(visit.path) catch _ { continue }
-    if place.found is not :file { continue }
+    target = allowed.resolve(visit.path) catch _ { continue }
+    if target.found is not :file { continue }
 
-    file = places.open(place.real) catch _ { continue }
+    file = allowed_folders.open(target.real) catch _ { continue }
     (id, look) = (FileId.of(file), file.stat()) catch _ { continue }
     if id == top.file or is_at_or_above(id, visit.namer.file, parents) { continue }
     if visit.put_off_at != id { @namers.get_or_insert(id, []).push(visit.namer) }
@@ -80,7 +80,7 @@ pub fn Outline.read(
     }
 
     parents[id] = visit.namer.file
-    below = visits_from(@skims[id], place.real, @namers[id][0].naming.span, span, scope)
+    below = visits_from(@skims[id], target.real, @namers[id][0].naming.span, span, scope)
     for next in reverse below { visits.push_front(next) }
   }
 }

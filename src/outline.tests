@@ -75,10 +75,10 @@ fn read_while_replacing(top: Str, logs: [(Str, Str)], replaced: Str, turns: Int)
 
   scope = Scope { conventions: Conventions {}, base: none, floor: dating.long_ago }
   skim = Skim.of(io.open("/run/top.log"), Remainder {}, scope.conventions)
-  places = Allowed.new(["/run"])
+  allowed_folders = Allowed.new(["/run"])
   var outline = Outline.empty(), files = Ledger.new()
   _ = tasks.all(
-    () => outline.read(skim, "/run/top.log", places, scope, edit files),
+    () => outline.read(skim, "/run/top.log", allowed_folders, scope, edit files),
     () => {
       for _ in 0..turns { _ = tasks.yield_now() }
       io.rename("/run/new.log", "/run/{replaced}.log", durable: false)

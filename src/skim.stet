@@ -8,7 +8,7 @@ import ./scanning { Position, Scanner }
 import ./stamps
 
 // All that one part says of one path.
-pub data Mention { first: Frozen<Announcement>, only_refers: Bool, is_retried: Bool = false }
+pub data PathMentions { first: Frozen<Announcement>, only_refers: Bool, is_retried: Bool = false }
 
 // The lines up to and including an end line, or those after the last one.
 pub data Part {
@@ -16,7 +16,7 @@ pub data Part {
   verdict: Verdict? = none,
   // False if these lines may just follow the last attempt's end, as a wrapper's do.
   is_surely_an_attempt: Bool,
-  mentions: Map<Text, Mention> = Map(),  // by the path as it's written
+  mentions: Map<Text, PathMentions> = Map(),  // by the path as it's written
 }
 
 pub data Skim {
@@ -89,7 +89,7 @@ fn Part.add_mentions(edit self, line: Line, rules: Conventions) {
       known.only_refers = known.only_refers and each.only_refers
       known.is_retried = known.is_retried or announcement.is_retry_of(known.first)
     } else {
-      @mentions[each.path] = Mention { first: announcement, only_refers: each.only_refers }
+      @mentions[each.path] = PathMentions { first: announcement, only_refers: each.only_refers }
     }
   }
 }

@@ -46,12 +46,17 @@ pub fn Skipping.of(top: Str, real: Str, take file: io.File, rules: Conventions) 
 }
 
 // Returns none until the next run has begun.
-pub fn Skipping.advance(edit self, places: Allowed, rules: Conventions) -> Handover? {
+pub fn Skipping.advance(edit self, allowed_folders: Allowed, rules: Conventions) -> Handover? {
   // The top log comes last, to show that what was noted is from before the next run.
-  later = if Clock.monotonic() >= @rest_until { @note_changes(places, rules) } else { none }
-  sequel = @lookout.sequel(places, rules)
+  later = if Clock.monotonic() >= @rest_until {
+    @note_changes(allowed_folders, rules)
+  } else {
+    none
+  }
+
+  sequel = @lookout.sequel(allowed_folders, rules)
   if sequel is some(next) and next.start != @handover?.start {
-    @handover = @hand_over(next.start, places, rules) catch _ { return none }
+    @handover = @hand_over(next.start, allowed_folders, rules) catch _ { return none }
   }
 
   if sequel?.is_sure == true { return @handover.take() }
@@ -67,11 +72,11 @@ pub fn Skipping.advance(edit self, places: Allowed, rules: Conventions) -> Hando
 }
 
 // Returns notes on just the logs that have changed.
-fn Skipping.note_changes(edit self, places: Allowed, rules: Conventions) -> Notes {
+fn Skipping.note_changes(edit self, allowed_folders: Allowed, rules: Conventions) -> Notes {
   began_at = Clock.monotonic()
   var notes = Notes { as_of: dating.surely_past(), had_ended: @lookout.verdict() is not none }
-  for path, look in @changed_logs(places, rules) {
-    file = places.open(path) catch _ { continue }
+  for path, look in @changed_logs(allowed_folders, rules) {
+    file = allowed_folders.open(path) catch _ { continue }
     (id, bookmark) = (FileId.of(file), Bookmark.skipped(file, look.size)) catch _ { continue }
     notes.looks[path] = look
     notes.bookmarks[id] = bookmark
@@ -84,10 +89,10 @@ fn Skipping.note_changes(edit self, places: Allowed, rules: Conventions) -> Note
   notes
 }
 
-fn Skipping.changed_logs(self, places: Allowed, rules: Conventions) -> Map<Text, io.Stat> {
-  var survey = Survey.new(places), looks = Map<Text, io.Stat>()
+fn Skipping.changed_logs(self, allowed_folders: Allowed, rules: Conventions) -> Map<Text, io.Stat> {
+  var survey = Survey.new(allowed_folders), looks = Map<Text, io.Stat>()
   while not survey.is_done() {
-    survey.advance(places, rules, (path, look) => { looks[path] = look })
+    survey.advance(allowed_folders, rules, (path, look) => { looks[path] = look })
   }
 
   // Its name needn't be a log's.
@@ -97,14 +102,19 @@ fn Skipping.changed_logs(self, places: Allowed, rules: Conventions) -> Map<Text,
   looks
 }
 
-fn Skipping.hand_over(self, start: Position, places: Allowed, rules: Conventions) -> Handover {
+fn Skipping.hand_over(
+  self,
+  start: Position,
+  allowed_folders: Allowed,
+  rules: Conventions,
+) -> Handover {
   // If that's gone or can't be read, the follower says so.
-  top: io.File? = places.open(allowed.resolve(@top).real) catch _ { none }
+  top: io.File? = allowed_folders.open(allowed.resolve(@top).real) catch _ { none }
   began_by = @time_begun_by(top) else FileTime.of(Clock.now())
   var bookmarks = copy @notes.bookmarks
-  for path, _ in @changed_logs(places, rules) {
-    file = places.open(path) catch _ { continue }
-    size = @notes.skipped_size(path, file, began_by, places, rules) catch _ { file.size() }
+  for path, _ in @changed_logs(allowed_folders, rules) {
+    file = allowed_folders.open(path) catch _ { continue }
+    size = @notes.skipped_size(path, file, began_by, allowed_folders, rules) catch _ { file.size() }
     set_bookmark(edit bookmarks, file, size)
   }
 
@@ -142,7 +152,7 @@ fn Notes.skipped_size(
   path: Str,
   file: io.File,
   began_by: FileTime,
-  places: Allowed,
+  allowed_folders: Allowed,
   rules: Conventions,
 ) -> Size? {
   (id, look) = (FileId.of(file), file.stat())
@@ -154,7 +164,7 @@ fn Notes.skipped_size(
 
   var noted = copy @bookmarks.get(id)
   if edit noted is some(bookmark)
-      and bookmark.change(file, () => places.has_writer(path)) is :rewritten {
+      and bookmark.change(file, () => allowed_folders.has_writer(path)) is :rewritten {
     noted = none
   }
 

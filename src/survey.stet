@@ -10,9 +10,9 @@ const entries_per_slice = 2000
 
 pub type Survey { folders: Deque<Text> }
 
-pub fn Survey.new(places: Allowed) -> Survey {
+pub fn Survey.new(allowed_folders: Allowed) -> Survey {
   var folders = Deque<Text>()
-  for folder in places.folders { folders.push_back(folder) }
+  for folder in allowed_folders.folders { folders.push_back(folder) }
 
   Survey { folders }
 }
@@ -21,12 +21,17 @@ pub fn Survey.is_done(self) -> Bool { @folders.is_empty() }
 
 // Calls `visit` with each log's real path. What can't be read is passed over. If it's ever
 // mentioned, the account says why then.
-pub fn Survey.advance(edit self, places: Allowed, rules: Conventions, visit: fn(Str, io.Stat)) {
+pub fn Survey.advance(
+  edit self,
+  allowed_folders: Allowed,
+  rules: Conventions,
+  visit: fn(Str, io.Stat),
+) {
   var entries_seen = 0
   while entries_seen < entries_per_slice and @folders.pop_front() is some(folder) {
     entries_seen += 1
     device = (allowed.look(folder) catch _ { continue })?.device
-    for entry in places.list(folder) catch _ { continue } {
+    for entry in allowed_folders.list(folder) catch _ { continue } {
       entries_seen += 1
       path = "{folder}{entry.name}"
       if entry.stat.kind is :folder and entry.stat.device == device {

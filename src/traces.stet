@@ -1,4 +1,4 @@
-// Words a chain of steps for whoever has to mend the failure.
+// Lays out the trace: the chain of steps that leads to a failure, for whoever has to mend it.
 import ./account { indent }
 import ./blame { Chain, Frame }
 import ./lines { Line }
