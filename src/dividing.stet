@@ -2,13 +2,10 @@
 // are still to come each get one part from its end, and the attempt at hand gets the rest.
 import io
 import system { FileTime }
-import ./conventions { Conventions, Verdict }
-import ./excerpts
-import ./lines { Line }
+import ./conventions { Conventions }
 import ./marks { Mark }
 import ./scanning { Position, Scanner }
-import ./seams { Beginning }
-import ./stamps
+import ./seams { Seams }
 
 // What file times show of when an attempt ran.
 pub data Period {
@@ -151,48 +148,15 @@ fn stop(demand: Demand, start: Size, has_lines: Bool, all: [Size], plain: [Size]
   if all.is_empty() and demand.has_last_write { start } else { copy all.first() }
 }
 
-// The places in a log where an attempt may begin.
-type Found {
-  beginning: Beginning?,
-  all: List<Size> = [],
-  plain: List<Size> = [],  // after an end line, or at a line that's just the same as the first
-  said_to: Size,           // the end of the last line that says something
-  end: EndLine? = none,    // until it's clear that another attempt follows it
-}
-
-type EndLine { verdict: Verdict, after: Size }
-
-fn Found.add(edit self, line: Line, after: Size, rules: Conventions) {
-  if not stamps.says_something(line.text) { return }
-
-  verdict = rules.verdict(line)
-  if @beginning is some(first) and first.is_repeated_by(line) {
-    @cut(@said_to, is_plain: @end is not none or first.is_copied_by(line))
-  } else if @end is some(end) and verdict is some(own) and (own is :passed or own != end.verdict) {
-    @cut(end.after, is_plain: true)
-  } else if @end is some(end) and verdict is none and excerpts.looks_like_an_error(line.text) {
-    @cut(end.after, is_plain: true)
-  }
-
-  @said_to = after
-  if verdict is some(own) { @end = EndLine { verdict: own, after } }
-}
-
-fn Found.cut(edit self, at: Size, is_plain: Bool) {
-  @all.push(at)
-  if is_plain { @plain.push(at) }
-  @end = none
-}
-
-// They're kept as the log grows, since thousands of attempts may have been added to it.
-pub type Cuts { start: Size, scanner: Scanner, mark: Mark, found: Found }
+// A log's seams, which are kept as it grows, since thousands of attempts may have been added to it.
+pub type Cuts { start: Size, scanner: Scanner, mark: Mark, seams: Seams }
 
 pub fn Cuts.new(start: Size) -> Cuts {
   Cuts {
     start,
     scanner: Scanner.new(Position { bytes: start }),
     mark: Mark.start(),
-    found: Found { beginning: none, said_to: start },
+    seams: Seams.new(start),
   }
 }
 
@@ -203,14 +167,14 @@ pub fn Cuts.update(edit self, file: io.File, start: Size, size: Size, rules: Con
   }
 
   if size <= @mark.size { return }
-  if @found.beginning is none { @found.beginning = Beginning.of(file, rules) }
 
+  @seams.learn_beginning(file, rules)
   @mark = Mark.at(file, size) else fail file.error(:changed)
-  @scanner.read_to(file, size, (line, after) => @found.add(line, after.bytes, rules))
+  @scanner.read_to(file, size, (line, after) => @seams.add(line, after.bytes, rules))
 }
 
 pub fn Cuts.stop(self, demand: Demand, start: Size, has_lines: Bool) -> Size? {
-  (all, plain) = (@found.all, @found.plain)
+  (all, plain) = (@seams.all, @seams.plain)
   stop(
     demand,
     start,

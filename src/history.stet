@@ -1,8 +1,13 @@
 // Finds the latest run in a top log, which may hold several.
+//
+// It takes more to begin a run than an attempt (seams.stet), since a mistake here changes the
+// verdict. An error after the end line may be from cleaning up, and a second PASSED a wrapper's. A
+// run has one more sign instead, which is that it announces its steps in the same words again.
 import io
 import ./conventions { Conventions, Verdict }
 import ./lines { Line }
 import ./scanning { Position, Scanner }
+import ./seams { Beginning }
 import ./stamps
 
 pub data LatestRun { start: Position, verdict: Verdict? }
@@ -21,7 +26,8 @@ type Scan {
   // How that run's first words and its announcements were worded. Another run would repeat them,
   // which tells it from a few lines of cleaning up.
   wordings: Set<Text> = Set(),
-  first_wording: Text? = none,
+  // A skipped run may crash, so a line like this begins a sequel even with no end line before it.
+  beginning: Beginning? = none,
   line_start: Position,
   skipped_bytes: Size? = none,  // a sequel is looked for from there on
   sequel: Sequel? = none,
@@ -76,9 +82,7 @@ fn Scan.add(edit self, line: Line, after: Position, rules: Conventions) {
 
   verdict = rules.verdict(line)
   @sequel = @sequel_with(line, verdict, rules)
-  if @first_wording is none and verdict is none and stamps.says_something(line.text) {
-    @first_wording = stamps.wording(line.text)
-  }
+  if @beginning is none and verdict is none { @beginning = Beginning.at(line) }
 
   has_mention = verdict is none and not rules.mentions_beside_exit(line.text).is_empty()
   if @end is some(end) and @shows_another_run(line, verdict) {
@@ -95,13 +99,11 @@ fn Scan.add(edit self, line: Line, after: Position, rules: Conventions) {
   }
 }
 
+fn Scan.has_wording_of(self, line: Line) -> Bool { @wordings.has(stamps.wording(line.text)) }
+
 // A second end line may only be a wrapper's, which repeats the first.
 fn Scan.shows_another_run(self, line: Line, verdict: Verdict?) -> Bool {
-  if verdict is none {
-    @wordings.has(stamps.wording(line.text))
-  } else {
-    verdict != @verdict or @has_mention_since
-  }
+  if verdict is none { @has_wording_of(line) } else { verdict != @verdict or @has_mention_since }
 }
 
 // Lines after an end line may be the skipped run's cleaning up, which may refer to its logs. So a
@@ -115,10 +117,9 @@ fn Scan.sequel_with(self, line: Line, verdict: Verdict?, rules: Conventions) -> 
     return if is_another { Sequel { start, is_sure: true } } else { none }
   }
 
-  wording = stamps.wording(line.text)
   announces = @end is not none
     and rules.mentions_beside_exit(line.text).any(mention => not mention.only_refers)
-  if wording == @first_wording or (announces and @wordings.has(wording)) {
+  if @beginning?.is_repeated_by(line) == true or (announces and @has_wording_of(line)) {
     return Sequel { start: @line_start, is_sure: true }
   }
 

@@ -1,11 +1,10 @@
 // A first pass over a log, for where its attempts start and which logs each of them names.
 import io
 import ./conventions { Announcement, Conventions, Verdict }
-import ./excerpts
 import ./ledger { FileId }
 import ./lines { Line }
 import ./scanning { Position, Scanner }
-import ./stamps
+import ./seams { Beginning }
 
 // All that one part says of one path.
 pub data PathMentions { first: Frozen<Announcement>, only_refers: Bool, is_retried: Bool = false }
@@ -23,7 +22,7 @@ pub data Skim {
   file: FileId,
   look: io.Stat,
   parts: List<Part> = [],
-  first_wording: Text? = none,
+  beginning: Beginning? = none,  // of the first part, even if the skim starts further down
   last_line: Int = 0,  // its number, even if it's blank, unless its names may be older than its end
 }
 
@@ -52,6 +51,9 @@ pub fn Skim.last_start(self) -> Size {
 }
 
 // Returns true for an end line.
+//
+// Nothing says how many attempts the log has had, so only an end line divides it, and the signs in
+// seams.stet just say which parts are attempts. An end line is judged by its verdict alone.
 fn Skim.add(edit self, line: Line, part_start: Position, rules: Conventions) -> Bool {
   @last_line = if rules.may_have_waited(line.text) { 0 } else { line.number }
   if line.text.is_empty() { return false }
@@ -60,21 +62,16 @@ fn Skim.add(edit self, line: Line, part_start: Position, rules: Conventions) -> 
     @parts.push(Part { start: part_start, is_surely_an_attempt: @parts.is_empty() })
   }
 
-  if @parts.size == 1 and @first_wording is none and stamps.says_something(line.text) {
-    @first_wording = stamps.wording(line.text)
-  }
+  if @parts.size == 1 and @beginning is none { @beginning = Beginning.at(line) }
 
-  follows_a_failure = @parts.get(@parts.size - 2)?.verdict == Verdict.failed
+  last_end = @parts.get(@parts.size - 2)?.verdict
   edit part = @parts[@parts.size - 1]
   part.add_mentions(line, rules)
 
   part.verdict = rules.verdict(line)
-  part.is_surely_an_attempt = part.is_surely_an_attempt or match part.verdict {
-    some(:passed) => true
-    some(:failed) => not follows_a_failure
-    // Another attempt tends to begin as the first did.
-    none => excerpts.looks_like_an_error(line.text) or stamps.wording(line.text) == @first_wording
-  }
+  part.is_surely_an_attempt = part.is_surely_an_attempt
+    or seams.is_more_than_an_epilogue(line, part.verdict, last_end)
+    or (part.verdict is none and @beginning?.is_repeated_by(line) == true)
 
   part.verdict is not none
 }
