@@ -11,7 +11,7 @@ import ./dividing { Census, Period, Rivals }
 import ./ledger { FileId, Ledger }
 import ./lines { Line }
 import ./marks { Mark }
-import ./roster { Roster }
+import ./roster { Report, Roster }
 import ./scanning { Position, Scanner }
 
 // One attempt, as its parent's log tells of it. A further report that has no announcement is a turn
@@ -144,25 +144,27 @@ fn Agenda.add(edit self, real: Str, line: Line, turn: Turn, ended: Period, rules
   if preview.is_over { return }
   preview.is_over = preview.parent is none and rules.verdict(line) is not none
 
-  var mentions = rules.mentions(line.text)
-  found = rules.exit_in(line.text)
-  if mentions.is_empty() and found is none { return }
+  report = preview.roster.report_in(line, rules)
+  if report is some(found) { @add_report(real, found, Turn { ..turn, period: ended }) }
 
-  if found is some(exit) and preview.roster.report_of(exit, line) is some(report) {
-    preview.roster.note_report(report)
-    mentions = report.mentions(folder_for(real, @base), rules)
-    if not report.is_echo and preview.reals.get(report.path) is some(log) {
-      edit queue = @turns.get_or_insert(log, Map()).get_or_insert(real, Deque())
-      if report.is_repeat or queue.is_empty() { queue.push_back(Turn { ..turn, period: ended }) }
-      edit last = queue[queue.size - 1]
-      (last.report_line, last.period.reported_by) = (line.number, ended.reported_by)
-      @note_news(log, real)
-    }
-  }
-
+  mentions = roster.mentions_in(line, report, folder_for(real, @base), rules)
   if not mentions.is_empty() {
     @add_mentions(real, mentions, Announcement.of(line), turn, rules)
   }
+}
+
+// The report ends its log's last turn, or else it's a turn of its own.
+fn Agenda.add_report(edit self, real: Str, report: Report, own: Turn) {
+  if report.is_echo { return }
+
+  edit preview = @previews[real]
+  preview.roster.note_report(report)
+  log = copy preview.reals.get(report.path) else return
+  edit queue = @turns.get_or_insert(log, Map()).get_or_insert(real, Deque())
+  if report.is_repeat or queue.is_empty() { queue.push_back(own) }
+  edit last = queue[queue.size - 1]
+  (last.report_line, last.period.reported_by) = (own.line, own.period.reported_by)
+  @note_news(log, real)
 }
 
 fn Agenda.add_mentions(

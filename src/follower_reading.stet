@@ -78,21 +78,25 @@ fn Follower.take_batch(edit self, id: StepId, found: [Line], look: io.Stat) {
   @steps[id].quiet_at = max(@steps[id].quiet_at, look.modified)
 }
 
+// Shows each line, and acts on what it reports and mentions. This is the only way into the account
+// and the trace for a log's lines.
 fn Follower.take_lines(edit self, id: StepId, found: [Line]) {
-  name = "{@steps[id].label}"
+  if found.is_empty() { return }
+
+  (name, folder) = ("{@steps[id].label}", copy @folder_for_mentions(id))
   is_top = @steps[id].lead == top
   for line in found {
     if is_top and edit @command is some(command) { command.say.add(line, @settings.conventions) }
     if @steps[id].origin is :afterword { @see_if_begun_again(id, line) }
     unfinished = @finish_line(id, line)
-    mentions = if @take_report(id, line) is some(of_report) {
-      of_report
-    } else {
-      @account.line(@steps[id].label.depth, name, line.text)
-      @steps[id].excerpt.add(line)
-      @settings.conventions.mentions(line.text)
-    }
 
+    // A report is shown after its attempt's lines, and before that attempt's result.
+    heard = @hear_report(id, line)
+    @account.line(@steps[id].label.depth, name, line.text)
+    @steps[id].excerpt.add(line)
+    if heard is some(Heard { report, to_judge: some(lead) }) { @judge(lead, report) }
+
+    mentions = roster.mentions_in(line, heard?.report, folder, @settings.conventions)
     if mentions.is_empty() { continue }
 
     announcement = Announcement.of(line)

@@ -7,15 +7,17 @@ part of follower
 // The file of an attempt that left nothing to read.
 const no_file = FileId { device: -1, inode: -1, born: none }
 
-// Shows the line if it's a report, and returns its mentions.
-fn Follower.take_report(edit self, id: StepId, line: Line) -> List<Mention>? {
+// `to_judge` is the report's lead, unless it's an echo or its attempt's lines have to wait.
+type Heard { report: Report, to_judge: LeadId? }
+
+// The first half, for a line of this step's. Returns none if the line is no report.
+fn Follower.hear_report(edit self, id: StepId, line: Line) -> Heard? {
   (owner, found) = try @report_of(id, try @settings.conventions.exit_in(line.text), line)
   @read_agenda_to(id, line.number)
   report = Report { ..found, is_echo: found.is_echo and not @has_run_unseen(id, owner, found.path) }
   if report.is_echo {
     @agenda.pass_echo(@steps[id].real, report.path, line.number)
-    @show(id, line)
-    return report.mentions(@folder_for_mentions(id), @settings.conventions)
+    return Heard { report, to_judge: none }
   }
 
   lead = @reported_lead(owner, report.path)
@@ -28,15 +30,7 @@ fn Follower.take_report(edit self, id: StepId, line: Line) -> List<Mention>? {
   @leads[lead].reported_by = @tail(id).bookmark().modified
   is_gathered = @gather(lead, report, can_wait: true)
   @agenda.pass(@steps[id].real, report.path, line.number)
-  @show(id, line)
-  if is_gathered { @judge(lead, report) }
-
-  report.mentions(@folder_for_mentions(id), @settings.conventions)
-}
-
-fn Follower.show(edit self, id: StepId, line: Line) {
-  @account.line(@steps[id].label.depth, "{@steps[id].label}", line.text)
-  @steps[id].excerpt.add(line)
+  Heard { report, to_judge: if is_gathered { lead } else { none } }
 }
 
 // Returns the line of the lead's last report, if its log has changed since.

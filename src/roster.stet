@@ -53,6 +53,10 @@ pub fn Roster.report_of(self, exit: Exit, line: Line) -> Report? {
   Report { path, status: exit.status, words, is_repeat: @status(path) is not none, is_echo }
 }
 
+pub fn Roster.report_in(self, line: Line, rules: Conventions) -> Report? {
+  @report_of(try rules.exit_in(line.text), line)
+}
+
 // Returns the report that a further one may be an echo of.
 pub fn Roster.original(self, path: Str) -> read Original? { (try @entries.get(path)).original }
 
@@ -126,28 +130,26 @@ fn names_of(written: Str, rules: Conventions) -> List<Text> {
   )
 }
 
-// Returns a report's mentions, which don't include its own step unless it's the first to speak of a
-// retry. Relative ones start at `folder`.
-pub fn Report.mentions(self, folder: Str, rules: Conventions) -> List<Mention> {
-  var found = @other_mentions(folder, rules)
-  if @words.speaks_of_retry and not @is_echo {
-    found.insert(0, Mention { path: @path, only_refers: false })
+// Returns the mentions of a line, given the report that it is, if any. Relative ones start at
+// `folder`. A report doesn't mention its own step unless it's the first to speak of a retry, and
+// that has to wait until the line is finished, as the report does.
+pub fn mentions_in(
+  line: Line,
+  report: Report?,
+  folder: Str,
+  rules: Conventions,
+  is_unfinished: Bool = false,
+) -> List<Mention> {
+  some(own) = report else return rules.mentions(line.text)
+  var found = rules.mentions_beside_exit(line.text)
+  found.retain(each => allowed.from_folder(folder, each.path) != own.path)
+  if own.words.speaks_of_retry and not (own.is_echo or is_unfinished) {
+    found.insert(0, Mention { path: own.path, only_refers: false })
   }
 
   found
 }
 
-fn Report.other_mentions(self, folder: Str, rules: Conventions) -> List<Mention> {
-  var found = rules.mentions_beside_exit(@words.line.text)
-  found.retain(each => allowed.from_folder(folder, each.path) != @path)
-  found
-}
-
-// Returns the mentions of an unfinished line. A report waits for its end, and so does its retry.
 pub fn Roster.early_mentions(self, line: Line, folder: Str, rules: Conventions) -> List<Mention> {
-  if rules.exit_in(line.text) is some(exit) and @report_of(exit, line) is some(report) {
-    report.other_mentions(folder, rules)
-  } else {
-    rules.mentions(line.text)
-  }
+  mentions_in(line, @report_in(line, rules), folder, rules, is_unfinished: true)
 }

@@ -6,15 +6,15 @@ fn read(lines: [Str]) -> List<Text> {
   var roster = Roster.new(), events = List<Text>()
   for number, text in lines {
     line = Line { number, text }
-    var mentions = rules.mentions(text), done = List<Text>()
-    if rules.exit_in(text) is some(exit) and roster.report_of(exit, line) is some(report) {
+    found = roster.report_in(line, rules)
+    var done = List<Text>()
+    if found is some(report) {
       roster.note_report(report)
-      mentions = report.mentions("/run", rules)
       kind = if report.is_echo { "echo" } else if report.is_repeat { "again" } else { "end" }
       done.push("{kind} {report.path}")
     }
 
-    for mention in mentions {
+    for mention in mentions_in(line, found, "/run", rules) {
       path = allowed.from_folder("/run", mention.path)
       if roster.note_mention(path, mention, Announcement.of(line), rules) { done.push(path) }
     }
