@@ -93,8 +93,8 @@ pub fn Agenda.has_read(self, real: Str, line: Int) -> Bool {
 
 // Takes in what has been added to the log.
 pub fn Agenda.read_on(edit self, real: Str, file: io.File, rules: Conventions) {
-  look = file.stat()
   edit preview = @previews.get(real) else return
+  look = file.stat()
 
   // A log that may have been written over keeps its old look, so that the next visit starts it
   // again. Unless it has grown, it isn't read, which would hide a retry that wrote the very same

@@ -52,6 +52,8 @@ fn begins_with_word(text: Str, marker: Str) -> Bool {
   not (rest.get(0) is some(next) and (next.is_letter() or next.is_digit() or next is '_' | '='))
 }
 
+pub fn Conventions.has_reports(self) -> Bool { not @exited.is_empty() }
+
 // Returns what the line says by the first pattern that matches it.
 pub fn Conventions.exit_in(self, line: Str) -> Exit? {
   for pattern in @exited {

@@ -167,12 +167,8 @@ pub type Follower {
   lookahead_round: Int = 0,             // when that was last read
   next_run: Lookahead = Lookahead {},
   findings: Map<FileId, Finding> = Map(),
-  agenda: Agenda,
-  agenda_as_of: FileTime = long_ago,  // all that's older had been written when it was last read
-  agenda_round: Int = 0,
-  cuts: Map<Text, Cuts> = Map(),  // of the logs that are being divided, by real path
-  retries: List<Retry> = [],      // those that are being made way for, outermost first
-  laggards: Laggards = Laggards {},
+  reports: Reports,
+  retries: List<Retry> = [],  // those that are being made way for, outermost first
   rounds: Int = 0,
   last_id: Int = 0,
   nesting: Int = 0,                       // how many mentions and retries are under way
@@ -212,7 +208,7 @@ pub fn Follower.new(
     output: allowed.look("/dev/stdout") catch _ { none },
     survey,
     came_at: FileTime.of(Clock.now()),
-    agenda: Agenda.new(settings.base),
+    reports: Reports { agenda: Agenda.new(settings.base) },
     active_at: Clock.monotonic(),
   }
 

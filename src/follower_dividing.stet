@@ -10,7 +10,7 @@ const report_delay = 5ms
 fn Follower.is_own_part(edit self, id: LeadId, opening: Opening) -> Bool {
   claim if succeeds and result { not (old @settings).conventions.exited.is_empty() }
 
-  if @settings.conventions.exited.is_empty() { return false }
+  if not @has_reports() { return false }
 
   (start, look) = (opening.tail.mark.size, opening.look)
   if start == 0 and @is_rewritten_after_report(id, look) { fail Notice.later_attempts }
@@ -27,7 +27,7 @@ fn Follower.is_own_part(edit self, id: LeadId, opening: Opening) -> Bool {
   // An attempt that has had its lines can spare the rest for one that may not have begun.
   has_lines =
     demand.sure == 0 and start > 0 and not @leads[id].is_awaited and @has_unjudged_lines(id)
-  edit cuts = @cuts.get_or_insert(opening.real, Cuts.new(start))
+  edit cuts = @reports.cuts.get_or_insert(opening.real, Cuts.new(start))
   cuts.update(opening.tail.file, start, look.size, @settings.conventions)
   stop = cuts.stop(demand, start, has_lines)
   if stop == start { fail Notice.later_attempts }
@@ -37,7 +37,7 @@ fn Follower.is_own_part(edit self, id: LeadId, opening: Opening) -> Bool {
 
 // Returns the look cut down to the step's part of its log, or none if that's best left unread.
 fn Follower.own_part(edit self, id: StepId, look: io.Stat) -> io.Stat? {
-  if @settings.conventions.exited.is_empty() { return look }
+  if not @has_reports() { return look }
 
   (lead, seen) = (@steps[id].lead, @tail(id).bookmark())
   start = seen.mark.size
@@ -56,20 +56,33 @@ fn Follower.own_part(edit self, id: StepId, look: io.Stat) -> io.Stat? {
   demand = @demand(lead, copy @steps[id].real, @steps[id].file, look) else return look
   edit step = @steps[id]
   :reading(tail) = step.state else panic("the step has ended")
-  edit cuts = @cuts.get_or_insert(step.real, Cuts.new(start))
+  edit cuts = @reports.cuts.get_or_insert(step.real, Cuts.new(start))
   cuts.update(tail.file, start, look.size, @settings.conventions)
   has_lines = step.excerpt.key_line() is not none or tail.unfinished_line() is not none
   step.limit = cuts.stop(demand, start, has_lines)
   io.Stat { ..look, size: step.limit else look.size }
 }
 
-// Whether a later attempt has emptied the log since this look. Until the step has read something,
-// its mark can't show that.
+// Until a step has read something, it has no mark to show that a later attempt has written over it.
+fn Follower.may_be_taken_over(self, id: StepId) -> Bool {
+  @has_reports() and @tail(id).mark.size == 0
+}
+
+// Whether a later attempt has emptied the log since this look.
 fn Follower.was_taken_over(edit self, id: StepId, look: io.Stat) -> Bool {
-  if @settings.conventions.exited.is_empty() or @tail(id).mark.size > 0 { return false }
+  if not @may_be_taken_over(id) { return false }
 
   now = @tail(id).file.stat()
   now != look and now.size > 0 and @own_part(id, now)?.size == 0
+}
+
+// The step's own report may have been written over too, and the retry's would then miss these
+// lines.
+fn Follower.has_only_a_retrys_lines(edit self, id: StepId) -> Bool {
+  if not @may_be_taken_over(id) { return false }
+
+  look = @tail(id).file.stat() catch _ { return false }
+  look.size > 0 and @is_for_a_retry(@steps[id].lead, @steps[id].file, look, 0)
 }
 
 // Returns what the later attempts at the lead's log take of it, if anything. The look has to be
@@ -94,9 +107,9 @@ fn Follower.demand(edit self, id: LeadId, real: Str, file: FileId, look: io.Stat
     rivals.add(@period_of(heir, copy step), :other_step)
   }
 
-  @agenda.add_rivals(real, @steps[owner].real, @steps[owner].limit, edit rivals)
+  @reports.agenda.add_rivals(real, @steps[owner].real, @steps[owner].limit, edit rivals)
   found = rivals.demand(() => @allowed.has_writer(real) == true)
-  if found is none { _ = @cuts.swap_remove(real) }
+  if found is none { _ = @reports.cuts.swap_remove(real) }
 
   found
 }
@@ -111,7 +124,7 @@ fn Follower.is_written_over(self, step: Step) -> Bool {
 fn Follower.period_of(edit self, id: LeadId, owner: StepId) -> Period {
   // After its report, a lead yields to any attempt that has been announced.
   is_over = @last_report(id) is not none and @leads[id].report is none
-  own = @agenda.current(@steps[owner].real, @leads[id].path)
+  own = @reports.agenda.current(@steps[owner].real, @leads[id].path)
     else Period { since: long_ago, reported_by: if is_over { long_ago } else { none } }
   if own.reported_by is not none or not @has_report_coming(@steps[owner].lead) { return own }
 
@@ -121,12 +134,11 @@ fn Follower.period_of(edit self, id: LeadId, owner: StepId) -> Period {
 
 // Whether the lead's attempt has been reported, though the follower has yet to act on that.
 fn Follower.has_report_coming(edit self, id: LeadId) -> Bool {
-  if @settings.conventions.exited.is_empty() { return false }
   if @leads[id].report is not none { return true }
 
   owner = @leads[id].owner else return false
   @read_agenda(owner)
-  @agenda.current(@steps[owner].real, @leads[id].path)?.reported_by is not none
+  @reports.agenda.current(@steps[owner].real, @leads[id].path)?.reported_by is not none
 }
 
 // A log that's started again while its attempt's report is unread has most likely been retried. The
@@ -154,10 +166,10 @@ fn Follower.has_unjudged_lines(self, id: LeadId) -> Bool {
 // reported attempt, since any step may have come after it. Otherwise only those above the lead are.
 fn Follower.update_agenda(edit self, id: LeadId, time: FileTime) {
   // No reading would catch up with a time in the future.
-  is_recent = @agenda_as_of <= time <= FileTime.of(Clock.now())
-  if (time >= @agenda_as_of and @agenda_round < @rounds)
+  is_recent = @reports.as_of <= time <= FileTime.of(Clock.now())
+  if (time >= @reports.as_of and @reports.round < @rounds)
       or (is_recent and (@last_report(id) is not none or @has_report_coming(id))) {
-    (@agenda_as_of, @agenda_round) = (dating.surely_past(), @rounds)
+    (@reports.as_of, @reports.round) = (dating.surely_past(), @rounds)
     readers = @leads.keys().filter_map(lead => @reader(lead))
     for step in readers { @read_agenda(step) }
     var awaited = Map<Text, Text>()
@@ -167,8 +179,8 @@ fn Follower.update_agenda(edit self, id: LeadId, time: FileTime) {
       }
     }
 
-    @agenda.revisit(Set.of(readers.map(step => copy @steps[step].real)), awaited)
-  } else if time >= @agenda_as_of {
+    @reports.agenda.revisit(Set.of(readers.map(step => copy @steps[step].real)), awaited)
+  } else if time >= @reports.as_of {
     var above = @leads[id].owner
     while above is some(step) {
       @read_agenda(step)
@@ -178,33 +190,31 @@ fn Follower.update_agenda(edit self, id: LeadId, time: FileTime) {
 
   if @lookout?.restart is none and @leads[top].steps.last() is some(run) {
     floor = @steps[run].times.floor
-    @agenda.visit(@allowed, edit @ledger, floor, @output, @settings.conventions)
+    @reports.agenda.visit(@allowed, edit @ledger, floor, @output, @settings.conventions)
   }
 }
 
 fn Follower.read_agenda(edit self, id: StepId) {
   :reading(tail) = @steps[id].state else return
-  @agenda.read_on(@steps[id].real, tail.file, @rules_for(id)) catch _ {}
+  @reports.agenda.read_on(@steps[id].real, tail.file, @rules_for(id)) catch _ {}
 }
 
 // The follower may have read further in the step's log than the agenda has.
 fn Follower.read_agenda_to(edit self, id: StepId, line: Int) {
-  if not @agenda.has_read(@steps[id].real, line) { @read_agenda(id) }
+  if not @reports.agenda.has_read(@steps[id].real, line) { @read_agenda(id) }
 }
 
 // The follower has come to the announcement of an attempt at the path.
 fn Follower.reach_turn(edit self, owner: StepId, path: Str, line: Int) {
-  if @settings.conventions.exited.is_empty() { return }
-
   @read_agenda_to(owner, line)
-  @agenda.reach(@steps[owner].real, path, line)
+  @reports.agenda.reach(@steps[owner].real, path, line)
 }
 
 fn Follower.enter_in_agenda(edit self, id: StepId) {
-  if @settings.conventions.exited.is_empty() { return }
+  if not @has_reports() { return }
 
   step = @steps[id]
   :reading(tail) = step.state else return
   parent = @leads[step.lead].owner.map(owner => copy @steps[owner].real)
-  @agenda.expect_start(step.real, parent, tail.file, tail.position())
+  @reports.agenda.expect_start(step.real, parent, tail.file, tail.position())
 }

@@ -11,7 +11,7 @@ fn Follower.mention(
   path = allowed.from_folder(@folder_for_mentions(owner), mention.path)
   announced = names.since
   window = Window { from: names.quiet_at, by: @tail(owner).bookmark().modified }
-  is_attempt = @note_mention(owner, path, mention, announcement)
+  is_attempt = @steps[owner].roster.note_mention(path, mention, announcement, @settings.conventions)
   if names.announced.has(path) and not is_attempt { return }
 
   // Once a log has been reported, the roster knows best what's a retry.

@@ -15,9 +15,9 @@ type Laggard { lead: LeadId, reported_by: FileTime }
 fn is_earlier(a: Laggard, b: Laggard) -> Bool { a.reported_by < b.reported_by }
 
 fn Follower.note_laggards(edit self, ids: [LeadId]) {
-  if @settings.conventions.exited.is_empty() { return }
+  if not @has_reports() { return }
 
-  @laggards = Laggards { unsorted: ids.filter(id => id != top and @may_lag(id)) }
+  @reports.laggards = Laggards { unsorted: ids.filter(id => id != top and @may_lag(id)) }
 }
 
 fn Follower.may_lag(self, id: LeadId) -> Bool {
@@ -29,41 +29,42 @@ fn Follower.note_held(edit self, id: LeadId) {
   if @leads[id].log is none { return }
 
   @update_agenda(id, @leads[id].announced)
-  @laggards.unsorted.push(id)
-  @laggards.has_held_one = true
+  @reports.laggards.unsorted.push(id)
+  @reports.laggards.has_held_one = true
 }
 
 // Call this before the owner's announcement of the path is acted on.
 fn Follower.let_earlier_users_go(edit self, owner: StepId, path: Str, line: Int, by: FileTime) {
-  if @laggards.unsorted.is_empty() and @laggards.by_log.is_empty() { return }
+  if @reports.laggards.unsorted.is_empty() and @reports.laggards.by_log.is_empty() { return }
 
   @read_agenda_to(owner, line)
   @update_agenda(@steps[owner].lead, by)
-  log = copy @agenda.log_at(@steps[owner].real, path) else return
+  log = copy @reports.agenda.log_at(@steps[owner].real, path) else return
 
   // If it's about to be read, those that were held back needn't come in the middle of its account.
   var announced = Map<Text, FileTime>()
-  if @laggards.has_held_one
+  if @reports.laggards.has_held_one
       and (allowed.look(log) catch _ { none }) is some(look)
       and look.modified >= @steps[owner].times.certain {
-    announced = @agenda.logs_below(log)
+    announced = @reports.agenda.logs_below(log)
   }
 
   announced[log] = by
-  @laggards.interrupted.push(owner)
+  @reports.laggards.interrupted.push(owner)
   for each, time in announced {
-    if @agenda.is_shared(each) { @catch_up_with_reports(each, time) }
+    if @reports.agenda.is_shared(each) { @catch_up_with_reports(each, time) }
   }
 
-  _ = @laggards.interrupted.pop()
+  _ = @reports.laggards.interrupted.pop()
 }
 
 // Reads the branches that had reported an attempt at the log before this time.
 fn Follower.catch_up_with_reports(edit self, log: Str, time: FileTime) {
   @sort_laggards()
-  while (@laggards.by_log.get(log) else return).peek() is some(next) and next.reported_by < time {
+  while (@reports.laggards.by_log.get(log) else return).peek() is some(next)
+      and next.reported_by < time {
     id = copy next.lead
-    _ = @laggards.by_log[log].pop(is_earlier)
+    _ = @reports.laggards.by_log[log].pop(is_earlier)
     if not @may_lag(id) or @is_interrupted(id) { continue }
 
     if @leads[id].notice is some(:undated) { @leads[id].has_to_go_first = true }
@@ -72,11 +73,11 @@ fn Follower.catch_up_with_reports(edit self, log: Str, time: FileTime) {
 }
 
 fn Follower.sort_laggards(edit self) {
-  for id in replace(edit @laggards.unsorted, []) {
+  for id in replace(edit @reports.laggards.unsorted, []) {
     if not @may_lag(id) or @is_interrupted(id) { continue }
 
-    for (log, reported_by) in @agenda.reports_below(@leads[id].log else continue) {
-      @laggards.by_log.get_or_insert(log, Heap())
+    for (log, reported_by) in @reports.agenda.reports_below(@leads[id].log else continue) {
+      @reports.laggards.by_log.get_or_insert(log, Heap())
         .push(Laggard { lead: id, reported_by }, is_earlier)
     }
   }
@@ -84,9 +85,22 @@ fn Follower.sort_laggards(edit self) {
 
 // Whether a step at this lead or below it is making way, so that it can't be read or ended now.
 fn Follower.is_interrupted(self, id: LeadId) -> Bool {
-  @laggards.interrupted.any(
+  @reports.laggards.interrupted.any(
     step => @steps[step].lead == id or @is_above(@steps[step].lead, above => above.lead == id)
   )
+}
+
+// The late lines of a reported step give way to an attempt that another step announces there.
+// Returns true if they did.
+fn Follower.free_log_for(edit self, id: LeadId, notice: Notice) -> Bool {
+  if not (@has_reports() and @leads[id].is_awaited) or @leads[id].only_refers { return false }
+
+  step = @reader_in(notice) else return false
+  if not (@steps[step].label.is_afterword and @steps[step].last_report is not none) { return false }
+  if not @ends_quietly(step) { return false }
+
+  @cut_short(step, :unfinished)
+  true
 }
 
 // A step above can't be read out of turn. So if its attempt has the log, and was reported before

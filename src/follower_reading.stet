@@ -154,7 +154,7 @@ fn Follower.end(edit self, id: StepId, ending: Ending) {
 
   // If a report is what ends it, that says how.
   is_reported = not ending.is_verdict and @has_report_coming(@steps[id].lead)
-  @agenda.put_down(@steps[id].real, @tail(id).mark.size)
+  @reports.agenda.put_down(@steps[id].real, @tail(id).mark.size)
 
   now = Clock.monotonic()
   @ledger.check_in(@steps[id].file, @tail(id).bookmark())

@@ -53,20 +53,6 @@ fn Follower.free_files_for(edit self, id: LeadId) -> Bool {
   has_freed
 }
 
-// The late lines of a reported step give way to an attempt that another step announces there.
-// Returns true if they did.
-fn Follower.free_log_for(edit self, id: LeadId, notice: Notice) -> Bool {
-  if @settings.conventions.exited.is_empty() { return false }
-  if not @leads[id].is_awaited or @leads[id].only_refers { return false }
-
-  step = @reader_in(notice) else return false
-  if not (@steps[step].label.is_afterword and @steps[step].last_report is not none) { return false }
-  if not @ends_quietly(step) { return false }
-
-  @cut_short(step, :unfinished)
-  true
-}
-
 // If not, ending the step would follow a mention or a report, and so could come back for another
 // lead. Or it's in the middle of one already.
 fn Follower.ends_quietly(self, id: StepId) -> Bool {

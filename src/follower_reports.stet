@@ -2,7 +2,23 @@
 //
 // A report comes in two halves. Before its line is shown, all that the attempt wrote is gathered.
 // Afterward the attempt is judged, which may also be long after it has ended or been released.
+//
+// Without --exited, the rosters and the agenda stay empty. So the other parts never ask whether a
+// run has reports. They call what's here, in follower_dividing and in follower_precedence, and that
+// finds nothing to do. `has_reports` is asked to keep those records empty, or by a rule that
+// doesn't go by them.
 part of follower
+
+// What the follower keeps for the reports of the whole run.
+type Reports {
+  agenda: Agenda,
+  as_of: FileTime = long_ago,     // all that's older had been written when the agenda was last read
+  round: Int = 0,                 // in which that was
+  cuts: Map<Text, Cuts> = Map(),  // of the logs that are being divided, by real path
+  laggards: Laggards = Laggards {},
+}
+
+fn Follower.has_reports(self) -> Bool { @settings.conventions.has_reports() }
 
 // The file of an attempt that left nothing to read.
 const no_file = FileId { device: -1, inode: -1, born: none }
@@ -16,7 +32,7 @@ fn Follower.hear_report(edit self, id: StepId, line: Line) -> Heard? {
   @read_agenda_to(id, line.number)
   report = Report { ..found, is_echo: found.is_echo and not @has_run_unseen(id, owner, found.path) }
   if report.is_echo {
-    @agenda.pass_echo(@steps[id].real, report.path, line.number)
+    @reports.agenda.pass_echo(@steps[id].real, report.path, line.number)
     return Heard { report, to_judge: none }
   }
 
@@ -29,7 +45,7 @@ fn Follower.hear_report(edit self, id: StepId, line: Line) -> Heard? {
   @leads[lead].report = report
   @leads[lead].reported_by = @tail(id).bookmark().modified
   is_gathered = @gather(lead, report, can_wait: true)
-  @agenda.pass(@steps[id].real, report.path, line.number)
+  @reports.agenda.pass(@steps[id].real, report.path, line.number)
   Heard { report, to_judge: if is_gathered { lead } else { none } }
 }
 
@@ -43,7 +59,7 @@ fn Follower.outdated_report(self, id: LeadId) -> Int? {
 fn Follower.note_change(edit self, id: LeadId, report_line: Int) {
   (owner, path) = (@leads[id].owner else panic("nothing reports the top log"), @leads[id].path)
   @steps[owner].roster.note_change(path, report_line)
-  @agenda.note_change(@steps[owner].real, path, report_line)
+  @reports.agenda.note_change(@steps[owner].real, path, report_line)
 }
 
 // A retry that nobody announces may come and go between two looks, or at a path that's no longer
@@ -55,7 +71,7 @@ fn Follower.has_run_unseen(edit self, id: StepId, owner: StepId, path: Str) -> B
   if look.modified > @tail(id).bookmark().modified { return false }
 
   @update_agenda(@steps[id].lead, look.modified)
-  not @agenda.has_turns(@steps[owner].real, path)
+  not @reports.agenda.has_turns(@steps[owner].real, path)
     and @allowed.has_writer(allowed.resolve(path).real catch _ { return false }) != true
 }
 
@@ -209,25 +225,12 @@ fn Follower.forget_attempt(edit self, owner: StepId, path: Str) {
   if @steps[step].is_set_aside { _ = @steps.swap_remove(step) }
 }
 
-// Returns true if the mention announces an attempt that may be reported.
-fn Follower.note_mention(
-  edit self,
-  owner: StepId,
-  path: Str,
-  mention: Mention,
-  announcement: Frozen<Announcement>,
-) -> Bool {
-  if @settings.conventions.exited.is_empty() { return false }
-
-  @steps[owner].roster.note_mention(path, mention, announcement, @settings.conventions)
-}
-
 // A report is never of an attempt from before the last announcement, unless that's the retry
 // itself, which was seen first.
 fn Follower.await_attempt(edit self, id: LeadId) {
   owner = @leads[id].owner else panic("nothing announces the top log")
   @reach_turn(owner, copy @leads[id].path, @leads[id].announced_line())
-  @leads[id].log = copy @agenda.log_at(@steps[owner].real, @leads[id].path)
+  @leads[id].log = copy @reports.agenda.log_at(@steps[owner].real, @leads[id].path)
   step = @latest_attempt(id) else return
   if @steps[step].origin is not :noticed or @steps[step].status is not none {
     @forget_attempt(owner, @leads[id].path)

@@ -33,15 +33,6 @@ fn Follower.catch_up_below(edit self, id: LeadId) {
   @nesting -= 1
 }
 
-// A step that began on an empty log has no mark to show that it has been written over. Its own
-// report may have been written over too, and the retry's would then miss these lines.
-fn Follower.has_only_a_retrys_lines(edit self, id: StepId) -> Bool {
-  if @settings.conventions.exited.is_empty() or @tail(id).mark.size > 0 { return false }
-
-  look = @tail(id).file.stat() catch _ { return false }
-  look.size > 0 and @is_for_a_retry(@steps[id].lead, @steps[id].file, look, 0)
-}
-
 // A replaced file's last lines may mention a log that the new file's attempt has written since.
 fn Follower.drain_before_retry(edit self, id: StepId) {
   floor = @tail(id).file.stat().modified catch _ { long_ago }

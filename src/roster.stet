@@ -83,7 +83,8 @@ pub fn Roster.note_report(edit self, report: Report, look: io.Stat? = none) {
   for name in entry.names { @names[name].awaited.swap_remove(report.path) }
 }
 
-// Returns true if the mention announces an attempt.
+// Returns true if the mention announces an attempt that may be reported. In a run that has no
+// reports, the roster stays empty.
 pub fn Roster.note_mention(
   edit self,
   path: Str,
@@ -91,6 +92,8 @@ pub fn Roster.note_mention(
   announcement: Frozen<Announcement>,
   rules: Conventions,
 ) -> Bool {
+  if not rules.has_reports() { return false }
+
   is_new = not @entries.has(path)
   if is_new and mention.only_refers { return false }
 
