@@ -68,8 +68,14 @@ pub fn Times.no_earlier_than(self, time: FileTime) -> Times {
   Times { floor: if time > @floor { time } else { @floor }, certain: @certain }
 }
 
-// When a line was written: at `from` or later, and at `by` or earlier.
-pub data Window { from: FileTime = long_ago, by: FileTime = long_ago }
+// When a line was written.
+pub data Window {
+  from: FileTime = long_ago,  // at this time or later, as far as the follower's looks show
+  // The same by its log's file times, which may be much earlier. Only for a line that waited for
+  // its step, as `a.log ... ok` did, does this go by the looks too.
+  dated_from: FileTime = long_ago,
+  by: FileTime = long_ago,  // at this time or earlier
+}
 
 // What's known of a log as its announced step is about to be read.
 pub data Debut {

@@ -64,16 +64,13 @@ type Lead {
   path: Text,      // absolute, with its links unresolved
   label: Label,
   announcement: Frozen<Announcement>?,  // the latest
-  announced: FileTime,                  // that was written at this time or later
-  window: Window = Window {},           // the same, as far as the follower's looks show too
-  // If that only speaks of a retry, which may never begin, it was written at this time or earlier.
-  hinted_by: FileTime? = none,
-  only_refers: Bool = false,  // by the words of every mention so far
+  announced: Window = Window {},        // when that was written
+  only_refers: Bool = false,            // by the words of every mention so far
   times: Times,
-  priority: Int,  // higher for a later announcement
+  priority: Int,             // higher for a later announcement
   active_at: MonotonicTime,  // when it was mentioned, or last had something new
   steps: List<StepId> = [],  // those that haven't been released, oldest first
-  is_awaited: Bool = true,  // it was announced, and no step has begun for that yet
+  awaited: Awaited = :attempt,
   is_retired: Bool = false,  // no further step may begin
   is_being_retried: Bool = false,  // a retry was just announced, and will take nothing undated
   log: Text? = none,  // its real path, as the agenda had it at the announcement
@@ -84,8 +81,17 @@ type Lead {
   last_real: Text? = none,  // where its last released step was
   notice: Notice? = none,  // the last one given, so that it isn't repeated
   report: Report? = none,  // one that has been read, while its attempt is still to be judged
-  reported_by: FileTime = long_ago,  // that had been written by then
 }
+
+// What has been announced at a lead, and has no step yet.
+type Awaited =
+  | nothing
+  | attempt
+  // A retry has only been spoken of, and may never begin. What was written by this time may just
+  // be the last attempt's cleaning up.
+  | hinted(by: FileTime)
+
+fn Lead.is_awaited(self) -> Bool { @awaited is not :nothing }
 
 fn Lead.has_begun(self) -> Bool { not @steps.is_empty() or @last_real is not none }
 
@@ -219,7 +225,6 @@ pub fn Follower.new(
     path: settings.top,
     label,
     announcement: none,
-    announced: long_ago,
     times: Times { floor: start, certain: start },
     priority: 0,
     active_at: Clock.monotonic(),
@@ -313,7 +318,7 @@ fn Follower.status(self) -> Text {
     @lead_ids().filter_map(id => @reader(id)).filter(step => @steps[step].origin is not :afterword)
   parents = Set.of(active.filter_map(step => @leads[@steps[step].lead].owner))
   names = active.filter(step => not parents.has(step)).map(step => "{@steps[step].label}")
-  awaited = @leads.count((_, lead) => lead.is_awaited)
+  awaited = @leads.count((_, lead) => lead.is_awaited())
   "[{active.size} active, {awaited} awaited] {names.join(", ")}"
 }
 

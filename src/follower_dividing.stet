@@ -26,7 +26,7 @@ fn Follower.is_own_part(edit self, id: LeadId, opening: Opening) -> Bool {
 
   // An attempt that has had its lines can spare the rest for one that may not have begun.
   has_lines =
-    demand.sure == 0 and start > 0 and not @leads[id].is_awaited and @has_unjudged_lines(id)
+    demand.sure == 0 and start > 0 and not @leads[id].is_awaited() and @has_unjudged_lines(id)
   edit cuts = @reports.cuts.get_or_insert(opening.real, Cuts.new(start))
   cuts.update(opening.tail.file, start, look.size, @settings.conventions)
   stop = cuts.stop(demand, start, has_lines)
@@ -144,7 +144,7 @@ fn Follower.has_report_coming(edit self, id: LeadId) -> Bool {
 // A log that's started again while its attempt's report is unread has most likely been retried. The
 // report is only about the new contents if they're surely older than it, or its step is over.
 fn Follower.is_rewritten_after_report(edit self, id: LeadId, look: io.Stat) -> Bool {
-  if @leads[id].is_awaited or not (@has_unjudged_lines(id) and @has_report_coming(id)) {
+  if @leads[id].is_awaited() or not (@has_unjudged_lines(id) and @has_report_coming(id)) {
     return false
   }
 
@@ -174,7 +174,7 @@ fn Follower.update_agenda(edit self, id: LeadId, time: FileTime) {
     for step in readers { @read_agenda(step) }
     var awaited = Map<Text, Text>()
     for _, lead in @leads {
-      if lead.is_awaited and (lead.log, lead.owner) is (some(log), some(owner)) {
+      if lead.is_awaited() and (lead.log, lead.owner) is (some(log), some(owner)) {
         awaited[log] = @steps[owner].real
       }
     }

@@ -1,6 +1,15 @@
 // Turning a mention into a lead, or into a retry of one.
 part of follower
 
+// One mention of a log, with all that's known of it.
+type Sighting {
+  path: Text,
+  announcement: Frozen<Announcement>,
+  written: Window = Window {},
+  only_refers: Bool = false,
+  is_retry: Bool?,  // none if only its words can tell
+}
+
 fn Follower.mention(
   edit self,
   owner: StepId,
@@ -9,35 +18,38 @@ fn Follower.mention(
   edit names: Names,
 ) {
   path = allowed.from_folder(@folder_for_mentions(owner), mention.path)
-  announced = names.since
-  window = Window { from: names.quiet_at, by: @tail(owner).bookmark().modified }
   is_attempt = @steps[owner].roster.note_mention(path, mention, announcement, @settings.conventions)
   if names.announced.has(path) and not is_attempt { return }
 
   // Once a log has been reported, the roster knows best what's a retry.
   is_retry: Bool? = if @steps[owner].roster.was_reported(path) { is_attempt } else { none }
-  @nesting += 1
-  if is_attempt {
-    @let_earlier_users_go(owner, path, announcement.line.number, window.by)
+  line = announcement.line.number
+  seen = Sighting {
+    path,
+    announcement,
+    written: names.written,
+    only_refers: mention.only_refers,
+    is_retry,
   }
 
-  is_announced = if @steps[owner].leads.get(path) is some(known) {
+  @nesting += 1
+  if is_attempt {
+    @let_earlier_users_go(owner, seen.path, line, seen.written.by)
+  }
+
+  is_announced = if @steps[owner].leads.get(seen.path) is some(known) {
     id = copy known
     if is_attempt { @settle(id, can_wait: false) }
-    times = @steps[owner].times.for_mention(announced)
-    @mention_again(id, announcement, mention.only_refers, is_retry, announced, window, times)
+    @mention_again(owner, id, seen)
   } else {
-    id = @add_lead(owner, path, announcement, announced)
-    @leads[id].window = window
-    @leads[id].only_refers = mention.only_refers
-    @leads[id].is_awaited = is_retry != false
+    id = @add_lead(owner, seen)
     if is_attempt { @await_attempt(id) }
     @try_to_begin(id)
     is_retry != false
   }
 
-  if is_attempt { @reach_turn(owner, path, announcement.line.number) }
-  if is_announced { names.announced.add(path) }
+  if is_attempt { @reach_turn(owner, seen.path, line) }
+  if is_announced { names.announced.add(seen.path) }
   @nesting -= 1
 }
 
@@ -45,53 +57,43 @@ fn Follower.folder_for_mentions(self, id: StepId) -> Str {
   @settings.base else allowed.folder_of(@steps[id].real)
 }
 
-fn Follower.add_lead(
-  edit self,
-  owner: StepId,
-  path: Str,
-  announcement: Frozen<Announcement>,
-  announced: FileTime,
-) -> LeadId {
+// With `is_latest`, its claim to its path comes before that of any earlier announcement.
+fn Follower.add_lead(edit self, owner: StepId, seen: Sighting, is_latest: Bool = true) -> LeadId {
   id = LeadId(@new_id())
   @leads[id] = Lead {
     owner,
-    path,
-    label: Label { name: @name_of(path), depth: @steps[owner].label.depth + 1 },
-    announcement,
-    announced,
-    times: @steps[owner].times.for_mention(announced),
-    priority: Int(id),
+    path: seen.path,
+    label: Label { name: @name_of(seen.path), depth: @steps[owner].label.depth + 1 },
+    announcement: seen.announcement,
+    announced: seen.written,
+    only_refers: seen.only_refers,
+    priority: if is_latest { Int(id) } else { 0 },
+    times: @steps[owner].times.for_mention(seen.written.dated_from),
+    awaited: if seen.is_retry == false { :nothing } else { :attempt },
     active_at: Clock.monotonic(),
   }
 
-  @steps[owner].leads[path] = id
+  @steps[owner].leads[seen.path] = id
   id
 }
 
 // A step may name its child's log again just to refer to it. Only a retry changes anything, or the
 // announcement of a log that it had only referred to. Returns true if this is either.
-fn Follower.mention_again(
-  edit self,
-  id: LeadId,
-  announcement: Frozen<Announcement>,
-  only_refers: Bool,
-  is_known_retry: Bool?,
-  announced: FileTime,
-  window: Window,
-  times: Times,
-) -> Bool {
+fn Follower.mention_again(edit self, owner: StepId, id: LeadId, seen: Sighting) -> Bool {
+  (announcement, only_refers) = (seen.announcement, seen.only_refers)
   earlier = @leads[id].announcement else panic("only the top log has no announcement")
-  if announcement.line == earlier.line and is_known_retry is none { return false }
+  if announcement.line == earlier.line and seen.is_retry is none { return false }
 
   is_first_announcement = @leads[id].only_refers and not only_refers and not @leads[id].has_begun()
   if not only_refers { @leads[id].only_refers = false }
-  is_retry = is_known_retry else announcement.is_retry_of(earlier)
+  is_retry = seen.is_retry else announcement.is_retry_of(earlier)
   if not (is_retry or is_first_announcement) { return false }
 
+  times = @steps[owner].times.for_mention(seen.written.dated_from)
   if is_retry {
     // Whatever is there by now may be the last attempt's, so the new one doesn't get it.
     @leads[id].is_being_retried = times.floor >= times.certain
-    is_under_way = @end_last_attempt(id, announced)
+    is_under_way = @end_last_attempt(id, seen.written.dated_from)
     @leads[id].is_being_retried = false
     if is_under_way { return true }
   }
@@ -100,13 +102,11 @@ fn Follower.mention_again(
   is_repeat = announcement.repeats(earlier)
   edit lead = @leads[id]
   lead.announcement = announcement
-  lead.announced = announced
-  lead.window = window
-  lead.hinted_by = if is_retry and not is_repeat { window.by } else { none }
+  lead.announced = seen.written
+  lead.awaited = if is_retry and not is_repeat { :hinted(by: seen.written.by) } else { :attempt }
   lead.times = lead.times.no_earlier_than(times.floor)
   lead.priority = priority
   lead.active_at = Clock.monotonic()
-  lead.is_awaited = true
   @await_attempt(id)
   @try_to_begin(id)
   true
@@ -118,7 +118,7 @@ fn Follower.end_last_attempt(edit self, id: LeadId, announced: FileTime) -> Bool
     @drain(step)
   } else if @leads[id].notice is some(:undated) and @leads[id].dull_look == @look_now(id) {
     @catch_up(id)  // All that was held back is from before the retry, however many attempts it has.
-  } else if @leads[id].is_awaited {
+  } else if @leads[id].is_awaited() {
     @try_to_begin(id)
   }
 

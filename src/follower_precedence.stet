@@ -21,14 +21,14 @@ fn Follower.note_laggards(edit self, ids: [LeadId]) {
 }
 
 fn Follower.may_lag(self, id: LeadId) -> Bool {
-  @leads.has(id) and (@leads[id].is_awaited or @reader(id) is not none)
+  @leads.has(id) and (@leads[id].is_awaited() or @reader(id) is not none)
 }
 
 // The lead is being held back. Its log is read ahead now, while it still has its turn.
 fn Follower.note_held(edit self, id: LeadId) {
   if @leads[id].log is none { return }
 
-  @update_agenda(id, @leads[id].announced)
+  @update_agenda(id, @leads[id].announced.dated_from)
   @reports.laggards.unsorted.push(id)
   @reports.laggards.has_held_one = true
 }
@@ -68,7 +68,7 @@ fn Follower.catch_up_with_reports(edit self, log: Str, time: FileTime) {
     if not @may_lag(id) or @is_interrupted(id) { continue }
 
     if @leads[id].notice is some(:undated) { @leads[id].has_to_go_first = true }
-    if @look_at(id) and @leads[id].is_awaited { @try_to_begin(id) }
+    if @look_at(id) and @leads[id].is_awaited() { @try_to_begin(id) }
   }
 }
 
@@ -93,7 +93,7 @@ fn Follower.is_interrupted(self, id: LeadId) -> Bool {
 // The late lines of a reported step give way to an attempt that another step announces there.
 // Returns true if they did.
 fn Follower.free_log_for(edit self, id: LeadId, notice: Notice) -> Bool {
-  if not (@has_reports() and @leads[id].is_awaited) or @leads[id].only_refers { return false }
+  if not (@has_reports() and @leads[id].is_awaited()) or @leads[id].only_refers { return false }
 
   step = @reader_in(notice) else return false
   if not (@steps[step].label.is_afterword and @steps[step].last_report is not none) { return false }
@@ -106,11 +106,11 @@ fn Follower.free_log_for(edit self, id: LeadId, notice: Notice) -> Bool {
 // A step above can't be read out of turn. So if its attempt has the log, and was reported before
 // the last write, an announced one waits behind that.
 fn Follower.has_to_queue(edit self, id: LeadId, notice: Notice) -> Bool {
-  if not @leads[id].is_awaited or @leads[id].log is none { return false }
+  if not @leads[id].is_awaited() or @leads[id].log is none { return false }
 
   earlier = @steps[@reader_in(notice) else return false].lead
   (some(owner), some(look)) = (@leads[earlier].owner, @look_now(id)) else return false
   @has_report_coming(earlier) and @period_of(earlier, owner).was_over_before(look.modified)
 }
 
-fn Lead.is_queued(self) -> Bool { @is_awaited and @notice is some(:same_as(_)) }
+fn Lead.is_queued(self) -> Bool { @is_awaited() and @notice is some(:same_as(_)) }

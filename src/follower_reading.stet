@@ -149,7 +149,7 @@ fn Follower.end(edit self, id: StepId, ending: Ending) {
   // Once anything of the run has been read, the top log is closed to a further step, whose verdict
   // would be another run's.
   claim if old @steps[id].lead == top and old @steps[id].state is :reading(tail) {
-    if tail.mark.size > 0 and not old @leads[top].is_awaited { @leads[top].is_retired }
+    if tail.mark.size > 0 and not old @leads[top].is_awaited() { @leads[top].is_retired }
   }
 
   // If a report is what ends it, that says how.
@@ -171,7 +171,7 @@ fn Follower.end(edit self, id: StepId, ending: Ending) {
   if step.lead != top { return }
 
   bookmark = @ledger.bookmarks[step.file]
-  is_before_the_run = @leads[top].is_awaited or (ending is :replaced and bookmark.mark.size == 0)
+  is_before_the_run = @leads[top].is_awaited() or (ending is :replaced and bookmark.mark.size == 0)
   if is_before_the_run and not ending.is_verdict { return }
 
   @top_ended_at = @command?.exited_at else now

@@ -22,7 +22,7 @@ fn Follower.release_if_finished(edit self, id: LeadId, now: MonotonicTime) {
   is_finished = if owner_ended_at is none {
     is_quiet and @has_passed(id)
   } else {
-    is_quiet or not (@leads[id].is_awaited or @is_stirring(id))
+    is_quiet or not (@leads[id].is_awaited() or @is_stirring(id))
   }
 
   if is_finished { @drop(id) }
@@ -67,7 +67,7 @@ fn Follower.ends_quietly(self, id: StepId) -> Bool {
 fn Follower.has_passed(self, id: LeadId) -> Bool {
   lead = @leads[id]
   (some(owner), some(real)) = (lead.owner, lead.last_real) else return false
-  not lead.is_awaited and not @steps[owner].suspects.has(real)
+  not lead.is_awaited() and not @steps[owner].suspects.has(real)
 }
 
 fn Follower.has_unfinished_end_line(self, id: StepId) -> Bool {

@@ -30,7 +30,8 @@ type Heard { report: Report, to_judge: LeadId? }
 fn Follower.hear_report(edit self, id: StepId, line: Line) -> Heard? {
   (owner, found) = try @report_of(id, try @settings.conventions.exit_in(line.text), line)
   @read_agenda_to(id, line.number)
-  report = Report { ..found, is_echo: found.is_echo and not @has_run_unseen(id, owner, found.path) }
+  is_echo = found.is_echo and not @has_run_unseen(id, owner, found.path)
+  report = Report { ..found, is_echo, written_by: @tail(id).bookmark().modified }
   if report.is_echo {
     @reports.agenda.pass_echo(@steps[id].real, report.path, line.number)
     return Heard { report, to_judge: none }
@@ -43,7 +44,6 @@ fn Follower.hear_report(edit self, id: StepId, line: Line) -> Heard? {
   look = @look_now(lead)
   @steps[owner].roster.note_report(report, look)
   @leads[lead].report = report
-  @leads[lead].reported_by = @tail(id).bookmark().modified
   is_gathered = @gather(lead, report, can_wait: true)
   @reports.agenda.pass(@steps[id].real, report.path, line.number)
   Heard { report, to_judge: if is_gathered { lead } else { none } }
@@ -96,10 +96,8 @@ fn Follower.report_of(self, id: StepId, exit: Exit, line: Line) -> (StepId, Repo
 fn Follower.reported_lead(edit self, owner: StepId, path: Str) -> LeadId {
   if @steps[owner].leads.get(path) is some(known) { return known }
 
-  id = @add_lead(owner, path, @steps[owner].roster.announcement(path), long_ago)
-  edit lead = @leads[id]
-  (lead.is_awaited, lead.priority) = (false, 0)
-  id
+  announcement = @steps[owner].roster.announcement(path)
+  @add_lead(owner, Sighting { path, announcement, is_retry: false }, is_latest: false)
 }
 
 // Reads all that the reported attempt wrote, and lets go of its file. Returns false if that's left
@@ -108,26 +106,26 @@ fn Follower.gather(edit self, id: LeadId, report: Report, can_wait: Bool) -> Boo
   is_new_result = (report.status is :success) != @has_latest_passed(id)
   if report.is_repeat and @reader(id) is none and not @has_unjudged_lines(id) {
     // Whatever is new may be a retry that nobody announced, or just the last attempt's late lines.
-    @leads[id].is_awaited = true
-    @leads[id].hinted_by = if is_new_result { none } else { @look_now(id)?.modified }
+    look = if is_new_result { none } else { @look_now(id) }
+    @leads[id].awaited = if look is some(now) { :hinted(by: now.modified) } else { :attempt }
   }
 
   // The report may show that there's something new after all.
-  if @leads[id].is_awaited { @leads[id].dull_look = none }
+  if @leads[id].is_awaited() { @leads[id].dull_look = none }
 
   @nesting += 1
   if @nesting <= max_nesting { @catch_up(id) }
   is_held_up = @nesting > max_nesting
     or tasks.is_canceled()
     or @leads[id].is_queued()
-    or (@leads[id].is_awaited and @leads[id].notice is some(:unreadable(:too_many) | :unsettled))
+    or (@leads[id].is_awaited() and @leads[id].notice is some(:unreadable(:too_many) | :unsettled))
   @nesting -= 1
   if is_held_up and can_wait { return false }
 
   if @reader(id) is some(step) { @end_at_report(step, report, is_new_result) }
 
   // The report is of an attempt that has been written over.
-  if @leads[id].is_awaited and @leads[id].notice is some(:later_attempts) {
+  if @leads[id].is_awaited() and @leads[id].notice is some(:later_attempts) {
     @forget_attempt(@leads[id].owner else panic("nothing reports the top log"), @leads[id].path)
   }
 
@@ -151,12 +149,12 @@ fn Follower.end_at_report(edit self, id: StepId, report: Report, is_new_result: 
 // Gives the lead's latest attempt its status, and says so if that makes a difference.
 fn Follower.judge(edit self, id: LeadId, report: Report) {
   edit lead = @leads[id]
-  (lead.report, lead.is_awaited, lead.active_at) = (none, false, Clock.monotonic())
+  (lead.report, lead.awaited, lead.active_at) = (none, :nothing, Clock.monotonic())
 
   // The lines stay with the step that's reading them, which ends once they stop.
   if @latest_attempt(id) is none
       and @reader_in(@leads[id].notice) is some(other)
-      and not @has_begun_since(other, @leads[id].reported_by) {
+      and not @has_begun_since(other, report.written_by) {
     @steps[other].status = report.status
     if report.status is :success { return }
   }

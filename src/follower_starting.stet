@@ -15,7 +15,7 @@ fn Follower.is_stirring(self, id: LeadId) -> Bool {
   look = allowed.look(lead.path) catch _ { return true }
   if look is not none { return look != lead.dull_look }
 
-  lead.is_awaited and (lead.notice is none or @has_new_folder(id))
+  lead.is_awaited() and (lead.notice is none or @has_new_folder(id))
 }
 
 // Whether the folder to watch for a missing log has changed, as those on the way to it are made.
@@ -33,7 +33,7 @@ fn Follower.try_to_begin(edit self, id: LeadId) {
 
 // Whether this step had some lines, and they weren't yet those of the attempt that was announced.
 fn Follower.is_short_of_awaited_attempt(self, id: StepId) -> Bool {
-  @leads[@steps[id].lead].is_awaited and @steps[id].excerpt.key_line() is not none
+  @leads[@steps[id].lead].is_awaited() and @steps[id].excerpt.key_line() is not none
 }
 
 // Returns the step that began, once all that's there of it has been read.
@@ -60,7 +60,7 @@ fn Follower.try_one_step(edit self, id: LeadId) -> StepId? {
     // What was said of the path stands, whatever the next run has done to it.
     if @leads[id].notice is not none and id != top and @has_next_run() { return none }
 
-    if @leads[id].is_awaited or is_fatal(notice) { @give_notice(id, notice) }
+    if @leads[id].is_awaited() or is_fatal(notice) { @give_notice(id, notice) }
     if notice is :undated { @note_held(id) }
 
     is_queued = @has_to_queue(id, notice)
@@ -68,14 +68,14 @@ fn Follower.try_one_step(edit self, id: LeadId) -> StepId? {
     lead.dull_look = if notice.lasts_until_the_file_changes() { look } else { none }
     if notice is :circular { lead.is_retired = true }
     if notice is :circular | :same_as(_) | :outside | :own_output | :anothers and not is_queued {
-      lead.is_awaited = false
+      lead.awaited = :nothing
     }
 
     return none
   }
 
   if id != top and @has_next_run() and @is_overtaken(opening.real, opening.file_id, opening.look) {
-    if @leads[id].is_awaited and @leads[id].notice is none { @give_notice(id, :next_runs) }
+    if @leads[id].is_awaited() and @leads[id].notice is none { @give_notice(id, :next_runs) }
     @leads[id].is_retired = true
     return none
   }
@@ -84,7 +84,7 @@ fn Follower.try_one_step(edit self, id: LeadId) -> StepId? {
   @drain(step)
 
   // The announced attempt is still to come.
-  if @leads[id].is_awaited and @reader(id) == step { @cut_short(step, :unfinished) }
+  if @leads[id].is_awaited() and @reader(id) == step { @cut_short(step, :unfinished) }
 
   step
 }
@@ -164,8 +164,11 @@ fn Follower.find_opening(edit self, id: LeadId) -> Opening {
   if @ledger.knows(file_id) and @is_above(id, step => step.file == file_id) { fail Notice.circular }
   if @ledger.readers.get(file_id) is some(label) { fail Notice.same_as(label) }
 
-  if @uses[real].heir == id { @ledger.skip_additions(file_id, file, @leads[id].announced) }
-  if @leads[id].is_awaited and @leads[id].report is not none {
+  if @uses[real].heir == id {
+    @ledger.skip_additions(file_id, file, @leads[id].announced.dated_from)
+  }
+
+  if @leads[id].is_awaited() and @leads[id].report is not none {
     @ledger.forget_if_hidden_by_reading(file_id, file.stat())
   }
 
@@ -256,12 +259,12 @@ fn Follower.end_of_epilogue(
 ) -> Size? {
   // If there was nothing new after the announcement, no line can be from before it.
   lead = @leads[id]
-  if not lead.is_awaited or lead.notice is some(:nothing_new) { return none }
+  if not lead.is_awaited() or lead.notice is some(:nothing_new) { return none }
 
   match beginning.classify(file, start, look.size, @settings.conventions) {
     :attempt => none
     :epilogue(end) => end
-    :unclear => if lead.hinted_by is some(by) and look.modified <= by { look.size } else { none }
+    :unclear => if lead.awaited is :hinted(by) and look.modified <= by { look.size } else { none }
   }
 }
 
@@ -317,7 +320,7 @@ fn Follower.origin_of(self, id: LeadId, opening: Opening) -> Origin {
   spec is_kept = @findings.get(opening.file_id)?.author?.start == opening.tail.mark.size
   claim if opening.tail.mark.size > 0 and not is_kept and result != :afterword {
     opening.look.modified >= @leads[id].times.floor
-      and opening.look.modified >= @leads[id].announced
+      and opening.look.modified >= @leads[id].announced.dated_from
   }
 
   if opening.tail.stop is not none { return :afterword }
@@ -325,13 +328,13 @@ fn Follower.origin_of(self, id: LeadId, opening: Opening) -> Origin {
   lead = @leads[id]
   if opening.tail.mark.size == 0 or @is_kept_attempt(id, opening) {
     // A log that another step had when it was announced isn't awaited, but this is its attempt.
-    is_announced = lead.is_awaited or lead.notice is some(:same_as(_))
+    is_announced = lead.is_awaited() or lead.notice is some(:same_as(_))
     return if is_announced { :announced } else { :noticed }
   }
 
   // What was added before the announcement can't be the announced attempt's.
-  is_in_time = opening.look.modified >= max(lead.announced, lead.times.floor)
-  if lead.is_awaited and is_in_time { :announced } else { :afterword }
+  is_in_time = opening.look.modified >= max(lead.announced.dated_from, lead.times.floor)
+  if lead.is_awaited() and is_in_time { :announced } else { :afterword }
 }
 
 // A step's children can't be older than its file, or than the announcement of its retry.
@@ -342,12 +345,12 @@ fn Follower.times_below(self, lead: Lead, opening: Opening, label: Label) -> Tim
   }
 
   claim if label.attempt > 1 and not label.is_afterword {
-    lead.announced <= result.floor or opening.look.modified <= result.floor
+    lead.announced.dated_from <= result.floor or opening.look.modified <= result.floor
   }
 
   var times = lead.times
   if label.attempt > 1 and not label.is_afterword {
-    times = times.no_earlier_than(min(lead.announced, opening.look.modified))
+    times = times.no_earlier_than(min(lead.announced.dated_from, opening.look.modified))
   }
 
   if @settings.since is none and opening.file_id.birth(opening.look.modified) is some(born) {
@@ -366,7 +369,7 @@ fn Follower.earliest_start(self, lead: Lead, opening: Opening) -> FileTime {
   born = opening.file_id.birth(written)
   is_own = opening.tail.mark.size == 0 and born is some(time) and time >= lead.times.floor
   Debut {
-    announced: lead.window,
+    announced: lead.announced,
     was_seen_waiting: lead.notice is some(:missing | :left_over | :nothing_new),
     made: if is_own { born } else { none },
     written,
@@ -417,7 +420,7 @@ fn Follower.begin(edit self, id: LeadId, take opening: Opening) -> StepId {
   is_after_its_report = origin is :noticed and @leads[id].notice is some(:missing | :left_over)
   edit lead = @leads[id]
   lead.steps.push(step)
-  if origin is :announced { lead.is_awaited = false }
+  if origin is :announced { lead.awaited = :nothing }
   lead.dull_look = none
   lead.notice = none
   @steps[step] = Step {

@@ -4,8 +4,7 @@ part of follower
 
 // What's known of the names on a line.
 type Names {
-  since: FileTime,               // they were written at this time or later
-  quiet_at: FileTime,            // the same, by the follower's looks
+  written: Window,
   settled: Text = "",            // as much of the line as has been acted on
   announced: Set<Text> = Set(),  // the paths that it has announced, which it can't do again
 }
@@ -13,8 +12,16 @@ type Names {
 fn Follower.new_names(self, id: StepId, line: Line) -> Names {
   step = @steps[id]
   has_waited = @settings.conventions.may_have_waited(line.text)
-  since = if has_waited { step.quiet_at } else { step.caught_up }
-  Names { since, quiet_at: max(since, step.quiet_at) }
+  dated_from = if has_waited { step.quiet_at } else { step.caught_up }
+  by = @tail(id).bookmark().modified
+  Names { written: Window { from: max(dated_from, step.quiet_at), dated_from, by } }
+}
+
+// Takes what's known of the step's unfinished line, which may have had more names added since.
+fn Follower.take_names(edit self, id: StepId) -> Names? {
+  var names = try @steps[id].unfinished.take()
+  names.written.by = @tail(id).bookmark().modified
+  names
 }
 
 fn Follower.take_unfinished_line(edit self, id: StepId) {
@@ -29,7 +36,7 @@ fn Follower.take_unfinished_line(edit self, id: StepId) {
   line = @tail(id).settled_line() else return
   if @steps[id].unfinished?.settled == line.text { return }
 
-  var names = @steps[id].unfinished.take() else panic("it was just made")
+  var names = @take_names(id) else panic("it was just made")
   names.settled = line.text
   announcement = Announcement.of(line, is_unfinished: true)
   for mention in @steps[id].roster.early_mentions(line, @folder_for_mentions(id), rules) {
@@ -44,7 +51,7 @@ fn Follower.take_unfinished_line(edit self, id: StepId) {
 fn Follower.finish_line(edit self, id: StepId, line: Line) -> Names? {
   if @steps[id].unfinished is none { return none }
 
-  names = try @steps[id].unfinished.take()
+  names = try @take_names(id)
   whole = Announcement.of(line)
   for path in names.announced {
     var attempts = [@steps[id].latest.get(path)].filter_map(step => step)

@@ -1,7 +1,9 @@
 // The logs that one log has announced, by the names that its reports may use for them.
 import io
+import system { FileTime }
 import ./allowed
 import ./conventions { Announcement, Conventions, Mention }
+import ./dating { long_ago }
 import ./exits { Exit, Status }
 import ./lines { Line }
 
@@ -9,8 +11,9 @@ pub data Report {
   path: Text,
   status: Status,
   words: Frozen<Announcement>,
-  is_repeat: Bool,  // the log has been reported before, and not announced since
-  is_echo: Bool,    // it only says again what an attempt's first report said
+  is_repeat: Bool,                  // the log has been reported before, and not announced since
+  is_echo: Bool,                    // it only says again what an attempt's first report said
+  written_by: FileTime = long_ago,  // it had been written by then, once the follower has heard it
 }
 
 // An attempt's first report, and how its log looked then.
