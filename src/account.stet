@@ -1,62 +1,17 @@
 // The live account: every log's lines as they arrive, indented by the log's depth in the tree.
 import io
-import system
 import unicode
 import unix
+import ./obstacles { Obstacle }
 import ./steps { Fate, Label }
 
 // Below this depth the account gives a number, and indents no further.
 const max_indent = 16
 
-// Why a log that was mentioned isn't being read.
-pub type Notice =
-  | missing
-  | outside
-  | not_a_file
-  | unreadable(system.FsError)
-  | circular
-  | own_output
-  | same_as(Label)
-  | anothers
-  | later_attempts
-  | next_runs
-  | no_verdict
-  | started_again
-  | nothing_new
-  | left_over
-  | undated
-  | unsettled  // only for a moment
-
-pub Notice is Shown {
-  fn text(self) -> Text {
-    match self {
-      :missing => "doesn't exist yet"
-      :outside => "is outside the allowed folders, and won't be opened"
-      :not_a_file => "isn't a regular file"
-      :unreadable(reason) => "can't be read: {reason}"
-      :circular => "is already followed, higher up this branch"
-      :own_output => "is logtree's own output"
-      :same_as(label) => "is already followed, as {label}"
-      :anothers => "was last written for another step, and is shown there"
-      :later_attempts => "only has the lines of a later attempt"
-      :next_runs => "has been reused by the next run, and the rest of it is left out"
-      :no_verdict =>
-        "was emptied or replaced before its end line was seen, so this run has no verdict"
-      :started_again => "was emptied or replaced, and is followed from its start"
-      :nothing_new => "has nothing new yet"
-      :left_over => "has only what was there before this step, which is ignored"
-      :undated => "may be left from an earlier run, so it waits until it changes or its parent ends"
-      :unsettled => "is being written"
-    }
-  }
-}
-
-pub fn Notice.lasts_until_the_file_changes(self) -> Bool {
-  match self {
-    :missing | :outside | :not_a_file | :circular | :own_output => true
-    :anothers | :next_runs | :no_verdict | :nothing_new | :left_over | :undated => true
-    :unreadable(_) | :same_as(_) | :later_attempts | :started_again | :unsettled => false
-  }
+// What can happen to the top log while it's being read.
+pub table Upset | words: Str {
+  no_verdict    | "was emptied or replaced before its end line was seen, so this run has no verdict"
+  started_again | "was emptied or replaced, and is followed from its start"
 }
 
 const erase_line = "\r\u{1b}[K"
@@ -87,8 +42,12 @@ pub fn Account.ended(edit self, label: Label, fate: Fate) {
   @print(label.depth, "{fate.ending().sign} {label} {fate.words()}")
 }
 
-pub fn Account.notice(edit self, label: Label, notice: Notice) {
-  @print(label.depth, "· {label} {notice}")
+pub fn Account.obstacle(edit self, label: Label, obstacle: Obstacle) {
+  @print(label.depth, "· {label} {obstacle}")
+}
+
+pub fn Account.upset(edit self, label: Label, upset: Upset) {
+  @print(label.depth, "· {label} {upset.words}")
 }
 
 pub fn Account.remark(edit self, text: Str) { @print(0, "· {text}") }

@@ -7,7 +7,7 @@ import file_details
 import io
 import system { FileTime }
 import tasks
-import ./account { Account, Notice }
+import ./account { Account }
 import ./agenda { Agenda }
 import ./alarm { Alarm }
 import ./allowed { Allowed }
@@ -23,6 +23,7 @@ import ./ledger { FileId, Ledger }
 import ./lines { Line }
 import ./lookout { Lookout }
 import ./marks { Chunk, Mark }
+import ./obstacles { Obstacle }
 import ./outline { Author, Outline }
 import ./places
 import ./quotes { Quote }
@@ -49,7 +50,7 @@ pub data Settings {
 }
 
 // The top log can't be followed.
-pub data Refused { label: Label, notice: Notice }
+pub data Refused { label: Label, obstacle: Obstacle }
 
 pub type Outcome =
   | passed
@@ -71,15 +72,17 @@ type Lead {
   active_at: MonotonicTime,  // when it was mentioned, or last had something new
   steps: List<StepId> = [],  // those that haven't been released, oldest first
   awaited: Awaited = :attempt,
-  is_retired: Bool = false,  // no further step may begin
+  is_retired: Bool = false,        // no further step may begin
   is_being_retried: Bool = false,  // a retry was just announced, and will take nothing undated
-  log: Text? = none,  // its real path, as the agenda had it at the announcement
-  has_to_go_first: Bool = false,  // a later step uses one of its logs, so it isn't held back
-  has_begun_again: Bool = false,  // its last afterword had, but fell quiet before it counted
-  dull_look: io.Stat? = none,  // while the path looks like this, there's nothing to begin
-  folder: Text? = none,  // where it is, or the nearest folder on the way there
-  last_real: Text? = none,  // where its last released step was
-  notice: Notice? = none,  // the last one given, so that it isn't repeated
+  log: Text? = none,               // its real path, as the agenda had it at the announcement
+  has_to_go_first: Bool = false,   // a later step uses one of its logs, so it isn't held back
+  has_begun_again: Bool = false,   // its last afterword had, but fell quiet before it counted
+  dull_look: io.Stat? = none,      // while the path looks like this, there's nothing to begin
+  folder: Text? = none,            // where it is, or the nearest folder on the way there
+  last_real: Text? = none,         // where its last released step was
+  // What has last kept it from being read, since a step last began there. Once nothing is awaited,
+  // only a fatal one is noted.
+  obstacle: Obstacle? = none,
   report: Report? = none,  // one that has been read, while its attempt is still to be judged
 }
 
@@ -92,6 +95,15 @@ type Awaited =
   | hinted(by: FileTime)
 
 fn Lead.is_awaited(self) -> Bool { @awaited is not :nothing }
+
+// Its log may be an earlier run's, so it isn't read until it changes or its turn has passed.
+fn Lead.is_held_back(self) -> Bool { @obstacle is some(:undated) }
+
+// Nothing has been written there that could be its own.
+fn Lead.is_unwritten(self) -> Bool { @obstacle is some(:missing | :left_over) }
+
+// Whatever its log gets from now on is from after the announcement.
+fn Lead.was_seen_waiting(self) -> Bool { @is_unwritten() or @obstacle is some(:nothing_new) }
 
 fn Lead.has_begun(self) -> Bool { not @steps.is_empty() or @last_real is not none }
 
@@ -359,26 +371,25 @@ fn Follower.reader(self, id: LeadId) -> StepId? {
 }
 
 fn Follower.refuse_if_fatal(self) {
-  if @leads[top].notice is some(notice) and is_fatal(notice) {
-    fail Refused { label: @leads[top].label, notice }
+  if @leads[top].obstacle is some(obstacle) and obstacle.is_fatal() {
+    fail Refused { label: @leads[top].label, obstacle }
   }
 }
 
-fn is_fatal(notice: Notice) -> Bool {
-  notice is :outside | :not_a_file | :own_output | :unreadable(_)
+// The account gives a notice of an obstacle when it's new.
+fn Follower.note_obstacle(edit self, id: LeadId, obstacle: Obstacle) {
+  if @leads[id].obstacle == obstacle { return }
+
+  @leads[id].obstacle = obstacle
+  if @is_worth_a_notice(id, obstacle) { @account.obstacle(@leads[id].label, obstacle) }
 }
 
-// Says why a lead isn't being read, unless that's been said.
-fn Follower.give_notice(edit self, id: LeadId, notice: Notice) {
-  edit lead = @leads[id]
-  if lead.notice == notice { return }
+fn Follower.is_worth_a_notice(self, id: LeadId, obstacle: Obstacle) -> Bool {
+  if obstacle is :unsettled { return false }
+  if obstacle is :nothing_new and @leads[id].report?.is_repeat == true { return false }
 
-  lead.notice = notice
-  if lead.report?.is_repeat == true and notice is :nothing_new { return }
-  if id == top and @command is not none { return }
-  if notice is not :unsettled and (id != top or not is_fatal(notice)) {
-    @account.notice(lead.label, notice)
-  }
+  // A fatal one becomes an error message, and skipping has a remark of its own.
+  id != top or not (obstacle.is_fatal() or @command is not none or @skipping is not none)
 }
 
 // Paths are shown from the top log's folder, if they're in it, and without any `..`.

@@ -62,7 +62,7 @@ pub fn Follower.note_exit(edit self, status: Status, can_wait: Bool) {
     @watch_for_next_run()
   }
 
-  is_in_time = now - exited_at < @settings.grace or @leads[top].notice is some(:unsettled)
+  is_in_time = now - exited_at < @settings.grace or @leads[top].obstacle is some(:unsettled)
   if can_wait and is_in_time { return }
 
   @refuse_if_fatal()
@@ -101,8 +101,8 @@ fn Follower.start_top_again(edit self, id: StepId) -> Bool {
   @ledger.check_in(last_file, @tail(id).bookmark())
   opening = @find_opening(top) catch e {
     if not @ledger.readers.has(last_file) { @ledger.check_out(last_file, label) }
-    @give_notice(top, match e {
-      Notice(notice) => notice
+    @note_obstacle(top, match e {
+      Obstacle(obstacle) => obstacle
       allowed.Outside(_) => :outside
       io.Error(cause) => :unreadable(cause.reason)
     })
@@ -112,7 +112,7 @@ fn Follower.start_top_again(edit self, id: StepId) -> Bool {
 
   @ledger.check_out(opening.file_id, label)
   if @tail(id).unfinished_line() is some(line) { @take_lines(id, [line]) }
-  if @tail(id).mark.size > 0 { @account.notice(label, :started_again) }
+  if @tail(id).mark.size > 0 { @account.upset(label, :started_again) }
 
   edit command = @command else panic("there's a command")
   command.say.start_again()
@@ -120,7 +120,7 @@ fn Follower.start_top_again(edit self, id: StepId) -> Bool {
   if not command.say.has_failed() { step.excerpt = Excerpt.new() }
   (step.file, step.real) = (opening.file_id, copy opening.real)
   step.state = :reading(take opening.tail)
-  @leads[top].notice = none
+  @leads[top].obstacle = none
   @enter_in_agenda(id)
   @drain(id)
   true

@@ -13,7 +13,7 @@ fn Follower.is_own_part(edit self, id: LeadId, opening: Opening) -> Bool {
   if not @has_reports() { return false }
 
   (start, look) = (opening.tail.mark.size, opening.look)
-  if start == 0 and @is_rewritten_after_report(id, look) { fail Notice.later_attempts }
+  if start == 0 and @is_rewritten_after_report(id, look) { fail Obstacle.later_attempts }
 
   var demand = @demand(id, opening.real, opening.file_id, look) else return false
 
@@ -30,7 +30,7 @@ fn Follower.is_own_part(edit self, id: LeadId, opening: Opening) -> Bool {
   edit cuts = @reports.cuts.get_or_insert(opening.real, Cuts.new(start))
   cuts.update(opening.tail.file, start, look.size, @settings.conventions)
   stop = cuts.stop(demand, start, has_lines)
-  if stop == start { fail Notice.later_attempts }
+  if stop == start { fail Obstacle.later_attempts }
 
   stop is not none
 }

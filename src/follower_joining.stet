@@ -14,7 +14,7 @@ pub fn Follower.skip_run_under_way(edit self) {
 
   @account.remark("skipping the run that's under way, to follow the next")
   @leads[top].folder = allowed.folder_of(target.real)
-  @leads[top].notice = :left_over  // That has just been said.
+  @note_obstacle(top, :left_over)
 }
 
 fn Follower.is_still_skipping(edit self) -> Bool {
@@ -32,7 +32,7 @@ fn Follower.is_still_skipping(edit self) -> Bool {
 // Sets a lookout on the top log. Returns the opening at the start of the run to follow.
 fn Follower.post_lookout(edit self, take opening: Opening) -> Opening {
   file = @allowed.open(opening.real)
-  if FileId.of(file) != opening.file_id { fail Notice.unsettled }
+  if FileId.of(file) != opening.file_id { fail Obstacle.unsettled }
 
   var lookout = Lookout.new(@leads[top].path, opening.real, file, opening.tail.position())
   is_first_look =
@@ -44,9 +44,9 @@ fn Follower.post_lookout(edit self, take opening: Opening) -> Opening {
 }
 
 fn Follower.join(edit self, take opening: Opening, run: history.LatestRun) -> Opening {
-  mark = Mark.at(opening.tail.file, run.start.bytes) else fail Notice.unsettled
+  mark = Mark.at(opening.tail.file, run.start.bytes) else fail Obstacle.unsettled
   if @settings.since is none {
-    was_seen_missing = @leads[top].notice is some(:missing)
+    was_seen_missing = @leads[top].obstacle is some(:missing)
     @leads[top].times.certain = if run.is_over() {
       long_ago  // Nothing is going to be written again, so there's no use in waiting to see.
     } else if was_seen_missing and opening.file_id.born is some(born) {
@@ -60,7 +60,7 @@ fn Follower.join(edit self, take opening: Opening, run: history.LatestRun) -> Op
     @account.remark("skipping the earlier runs, up to line {run.start.lines}")
   }
 
-  if run.is_over() and @leads[top].notice is none {
+  if run.is_over() and @leads[top].obstacle is none {
     @account.remark("this run is over (--next waits for another)")
   }
 

@@ -116,7 +116,7 @@ fn Follower.mention_again(edit self, owner: StepId, id: LeadId, seen: Sighting) 
 fn Follower.end_last_attempt(edit self, id: LeadId, announced: FileTime) -> Bool {
   if @reader(id) is some(step) {
     @drain(step)
-  } else if @leads[id].notice is some(:undated) and @leads[id].dull_look == @look_now(id) {
+  } else if @leads[id].is_held_back() and @leads[id].dull_look == @look_now(id) {
     @catch_up(id)  // All that was held back is from before the retry, however many attempts it has.
   } else if @leads[id].is_awaited() {
     @try_to_begin(id)

@@ -80,7 +80,7 @@ fn Follower.ending_of_emptied_run(edit self, id: StepId, fetched: Chunk?) -> End
   }
 
   verdict = @top_lookout().verdict() else return :unfinished
-  @give_notice(top, :next_runs)
+  @note_obstacle(top, :next_runs)
   ending_of(verdict)
 }
 

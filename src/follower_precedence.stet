@@ -67,7 +67,7 @@ fn Follower.catch_up_with_reports(edit self, log: Str, time: FileTime) {
     _ = @reports.laggards.by_log[log].pop(is_earlier)
     if not @may_lag(id) or @is_interrupted(id) { continue }
 
-    if @leads[id].notice is some(:undated) { @leads[id].has_to_go_first = true }
+    if @leads[id].is_held_back() { @leads[id].has_to_go_first = true }
     if @look_at(id) and @leads[id].is_awaited() { @try_to_begin(id) }
   }
 }
@@ -92,10 +92,10 @@ fn Follower.is_interrupted(self, id: LeadId) -> Bool {
 
 // The late lines of a reported step give way to an attempt that another step announces there.
 // Returns true if they did.
-fn Follower.free_log_for(edit self, id: LeadId, notice: Notice) -> Bool {
+fn Follower.free_log_for(edit self, id: LeadId, obstacle: Obstacle) -> Bool {
   if not (@has_reports() and @leads[id].is_awaited()) or @leads[id].only_refers { return false }
 
-  step = @reader_in(notice) else return false
+  step = @reader_in(obstacle) else return false
   if not (@steps[step].label.is_afterword and @steps[step].last_report is not none) { return false }
   if not @ends_quietly(step) { return false }
 
@@ -105,12 +105,12 @@ fn Follower.free_log_for(edit self, id: LeadId, notice: Notice) -> Bool {
 
 // A step above can't be read out of turn. So if its attempt has the log, and was reported before
 // the last write, an announced one waits behind that.
-fn Follower.has_to_queue(edit self, id: LeadId, notice: Notice) -> Bool {
+fn Follower.has_to_queue(edit self, id: LeadId, obstacle: Obstacle) -> Bool {
   if not @leads[id].is_awaited() or @leads[id].log is none { return false }
 
-  earlier = @steps[@reader_in(notice) else return false].lead
+  earlier = @steps[@reader_in(obstacle) else return false].lead
   (some(owner), some(look)) = (@leads[earlier].owner, @look_now(id)) else return false
   @has_report_coming(earlier) and @period_of(earlier, owner).was_over_before(look.modified)
 }
 
-fn Lead.is_queued(self) -> Bool { @is_awaited() and @notice is some(:same_as(_)) }
+fn Lead.is_queued(self) -> Bool { @is_awaited() and @obstacle is some(:same_as(_)) }

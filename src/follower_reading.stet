@@ -7,7 +7,7 @@ fn Follower.tail(self, id: StepId) -> edit Tail {
 
 // Takes in all that the step's file holds now. If that fails, the next round tries again.
 fn Follower.drain(edit self, id: StepId) {
-  @read_to_end(id) catch e { @give_notice(@steps[id].lead, :unreadable(e.reason)) }
+  @read_to_end(id) catch e { @note_obstacle(@steps[id].lead, :unreadable(e.reason)) }
 }
 
 fn Follower.read_to_end(edit self, id: StepId) {
@@ -163,7 +163,7 @@ fn Follower.end(edit self, id: StepId, ending: Ending) {
   @leads[step.lead].times = @leads[step.lead].times.no_earlier_than(step.caught_up)
   @leads[step.lead].has_begun_again = step.origin is :begun_again and not step.counts(ending)
   if step.lead == top and not step.fate().ending().is_verdict and @lookout?.restart is not none {
-    @account.notice(step.label, :no_verdict)
+    @account.upset(step.label, :no_verdict)
   }
 
   if step.counts(ending) and not is_reported { @account.ended(step.label, step.fate()) }

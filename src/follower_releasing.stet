@@ -155,9 +155,7 @@ fn Follower.drop(edit self, id: LeadId) {
   lead = @leads.swap_remove(id) else panic("a lead is dropped once")
   edit owner = @steps[lead.owner else panic("the top log's lead stays")]
   owner.leads.swap_remove(lead.path)
-  if lead.last_real is none and lead.notice is some(:missing | :left_over) {
-    owner.never_written.push(lead.label)
-  }
+  if lead.last_real is none and lead.is_unwritten() { owner.never_written.push(lead.label) }
 }
 
 // Reads what's left at a lead and everywhere below it, and releases all of that but the lead

@@ -38,7 +38,7 @@ fn Follower.hear_report(edit self, id: StepId, line: Line) -> Heard? {
   }
 
   lead = @reported_lead(owner, report.path)
-  if @leads[lead].notice is some(:circular) { return none }
+  if @leads[lead].obstacle is some(:circular) { return none }
 
   @settle(lead, can_wait: false)
   look = @look_now(lead)
@@ -118,14 +118,15 @@ fn Follower.gather(edit self, id: LeadId, report: Report, can_wait: Bool) -> Boo
   is_held_up = @nesting > max_nesting
     or tasks.is_canceled()
     or @leads[id].is_queued()
-    or (@leads[id].is_awaited() and @leads[id].notice is some(:unreadable(:too_many) | :unsettled))
+    or (@leads[id].is_awaited()
+      and @leads[id].obstacle is some(:unreadable(:too_many) | :unsettled))
   @nesting -= 1
   if is_held_up and can_wait { return false }
 
   if @reader(id) is some(step) { @end_at_report(step, report, is_new_result) }
 
   // The report is of an attempt that has been written over.
-  if @leads[id].is_awaited() and @leads[id].notice is some(:later_attempts) {
+  if @leads[id].is_awaited() and @leads[id].obstacle is some(:later_attempts) {
     @forget_attempt(@leads[id].owner else panic("nothing reports the top log"), @leads[id].path)
   }
 
@@ -153,7 +154,7 @@ fn Follower.judge(edit self, id: LeadId, report: Report) {
 
   // The lines stay with the step that's reading them, which ends once they stop.
   if @latest_attempt(id) is none
-      and @reader_in(@leads[id].notice) is some(other)
+      and @reader_in(@leads[id].obstacle) is some(other)
       and not @has_begun_since(other, report.written_by) {
     @steps[other].status = report.status
     if report.status is :success { return }
@@ -184,9 +185,9 @@ fn Follower.has_begun_since(self, id: StepId, time: FileTime) -> Bool {
     and (seams.last_seam(tail.file, 0, tail.mark.size, false, rules) catch _ { none }) is not none
 }
 
-// Returns the step that the notice says is already following a log, if it still is.
-fn Follower.reader_in(self, notice: Notice?) -> StepId? {
-  some(:same_as(label)) = notice else return none
+// Returns the step that the obstacle says is already following a log, if it still is.
+fn Follower.reader_in(self, obstacle: Obstacle?) -> StepId? {
+  some(:same_as(label)) = obstacle else return none
   for other, _ in @leads {
     if @reader(other) is some(step) and @steps[step].label == label { return step }
   }

@@ -9,13 +9,13 @@ const max_nesting = 100
 fn Follower.is_stirring(self, id: LeadId) -> Bool {
   lead = @leads[id]
   if lead.is_retired { return false }
-  if lead.notice is some(:undated) and @is_past_its_turn(id) { return true }
+  if lead.is_held_back() and @is_past_its_turn(id) { return true }
 
   // The closer look reports the error.
   look = allowed.look(lead.path) catch _ { return true }
   if look is not none { return look != lead.dull_look }
 
-  lead.is_awaited() and (lead.notice is none or @has_new_folder(id))
+  lead.is_awaited() and (lead.obstacle is none or @has_new_folder(id))
 }
 
 // Whether the folder to watch for a missing log has changed, as those on the way to it are made.
@@ -48,34 +48,32 @@ fn Follower.try_one_step(edit self, id: LeadId) -> StepId? {
   @ledger.forget_rewritten()
   look = @look_now(id)
   opening = @find_opening(id) catch e {
-    notice: Notice = match e {
-      Notice(notice) => notice
+    obstacle: Obstacle = match e {
+      Obstacle(obstacle) => obstacle
       allowed.Outside(_) => :outside
       io.Error(cause) => if cause.reason is :missing { :missing } else { :unreadable(cause.reason) }
     }
 
-    if notice is :unreadable(:too_many) and @free_files_for(id) { return @try_one_step(id) }
-    if notice is :same_as(_) and @free_log_for(id, notice) { return @try_one_step(id) }
+    if obstacle is :unreadable(:too_many) and @free_files_for(id) { return @try_one_step(id) }
+    if obstacle is :same_as(_) and @free_log_for(id, obstacle) { return @try_one_step(id) }
 
     // What was said of the path stands, whatever the next run has done to it.
-    if @leads[id].notice is not none and id != top and @has_next_run() { return none }
+    if @leads[id].obstacle is not none and id != top and @has_next_run() { return none }
 
-    if @leads[id].is_awaited() or is_fatal(notice) { @give_notice(id, notice) }
-    if notice is :undated { @note_held(id) }
+    if @leads[id].is_awaited() or obstacle.is_fatal() { @note_obstacle(id, obstacle) }
+    if obstacle is :undated { @note_held(id) }
 
-    is_queued = @has_to_queue(id, notice)
+    is_queued = @has_to_queue(id, obstacle)
     edit lead = @leads[id]
-    lead.dull_look = if notice.lasts_until_the_file_changes() { look } else { none }
-    if notice is :circular { lead.is_retired = true }
-    if notice is :circular | :same_as(_) | :outside | :own_output | :anothers and not is_queued {
-      lead.awaited = :nothing
-    }
+    lead.dull_look = if obstacle.lasts_until_the_file_changes() { look } else { none }
+    if obstacle is :circular { lead.is_retired = true }
+    if obstacle.ends_the_wait() and not is_queued { lead.awaited = :nothing }
 
     return none
   }
 
   if id != top and @has_next_run() and @is_overtaken(opening.real, opening.file_id, opening.look) {
-    if @leads[id].is_awaited() and @leads[id].notice is none { @give_notice(id, :next_runs) }
+    if @leads[id].is_awaited() and @leads[id].obstacle is none { @note_obstacle(id, :next_runs) }
     @leads[id].is_retired = true
     return none
   }
@@ -150,19 +148,22 @@ fn Follower.find_opening(edit self, id: LeadId) -> Opening {
     allowed.folder_of(real)
   }
 
-  if not @allowed.covers(real) { fail Notice.outside }
-  if @uses.has(real) and @is_above(id, step => step.real == real) { fail Notice.circular }
+  if not @allowed.covers(real) { fail Obstacle.outside }
+  if @uses.has(real) and @is_above(id, step => step.real == real) { fail Obstacle.circular }
 
   last_heir = @uses.get(real)?.heir else id
   @lay_claim(id, real)
-  if target.found is :nothing(_) { fail Notice.missing }
-  if target.found is :something_else { fail Notice.not_a_file }
+  if target.found is :nothing(_) { fail Obstacle.missing }
+  if target.found is :something_else { fail Obstacle.not_a_file }
 
   file = @allowed.open(real)
   file_id = FileId.of(file)
-  if @output is some(output) and file_id.matches(output) { fail Notice.own_output }
-  if @ledger.knows(file_id) and @is_above(id, step => step.file == file_id) { fail Notice.circular }
-  if @ledger.readers.get(file_id) is some(label) { fail Notice.same_as(label) }
+  if @output is some(output) and file_id.matches(output) { fail Obstacle.own_output }
+  if @ledger.knows(file_id) and @is_above(id, step => step.file == file_id) {
+    fail Obstacle.circular
+  }
+
+  if @ledger.readers.get(file_id) is some(label) { fail Obstacle.same_as(label) }
 
   if @uses[real].heir == id {
     @ledger.skip_additions(file_id, file, @leads[id].announced.dated_from)
@@ -173,7 +174,7 @@ fn Follower.find_opening(edit self, id: LeadId) -> Opening {
   }
 
   (bookmark, change) = @ledger.review(file_id, file, () => @allowed.has_writer(real))
-  if change is :unclear { fail Notice.unsettled }
+  if change is :unclear { fail Obstacle.unsettled }
 
   times = @leads[id].times
   has_grown = change is :grown
@@ -186,11 +187,11 @@ fn Follower.find_opening(edit self, id: LeadId) -> Opening {
     :read_all | :read_all_undated => (Mark.start(), 0)
     :read_the_rest => (bookmark.mark, bookmark.lines(file))
     :wait_for_new => fail if bookmark.past is :shown(_) {
-      Notice.nothing_new
+      Obstacle.nothing_new
     } else {
-      Notice.left_over
+      Obstacle.left_over
     }
-    :hold => fail Notice.undated
+    :hold => fail Obstacle.undated
   }
 
   look = file.stat()
@@ -211,10 +212,10 @@ fn Follower.find_opening(edit self, id: LeadId) -> Opening {
   }
 
   heir = @uses[real].heir
-  if heir != id { fail Notice.same_as(@leads[heir].label) }
+  if heir != id { fail Obstacle.same_as(@leads[heir].label) }
   if look.modified < owner_began {
     @pass_over(id, opening, last_heir)
-    fail Notice.left_over
+    fail Obstacle.left_over
   }
 
   is_for_another = @is_announced_ahead(id, opening)
@@ -229,7 +230,7 @@ fn Follower.find_opening(edit self, id: LeadId) -> Opening {
       or @is_for_a_retry(id, opening.file_id, opening.look, opening.tail.mark.size)
       or @is_another_steps(id, opening) {
     @uses[real].heir = last_heir
-    fail Notice.anothers
+    fail Obstacle.anothers
   }
 
   if id == top { @post_lookout(opening) } else { opening }
@@ -259,7 +260,7 @@ fn Follower.end_of_epilogue(
 ) -> Size? {
   // If there was nothing new after the announcement, no line can be from before it.
   lead = @leads[id]
-  if not lead.is_awaited() or lead.notice is some(:nothing_new) { return none }
+  if not lead.is_awaited() or lead.obstacle is some(:nothing_new) { return none }
 
   match beginning.classify(file, start, look.size, @settings.conventions) {
     :attempt => none
@@ -297,7 +298,7 @@ fn Follower.lay_claim(edit self, id: LeadId, real: Str) {
     lead = @leads[id]
     if lead.only_refers and not rival.only_refers { return }
     if lead.only_refers == rival.only_refers and rival.priority > lead.priority {
-      fail Notice.same_as(rival.label)
+      fail Obstacle.same_as(rival.label)
     }
   }
 
@@ -328,7 +329,7 @@ fn Follower.origin_of(self, id: LeadId, opening: Opening) -> Origin {
   lead = @leads[id]
   if opening.tail.mark.size == 0 or @is_kept_attempt(id, opening) {
     // A log that another step had when it was announced isn't awaited, but this is its attempt.
-    is_announced = lead.is_awaited() or lead.notice is some(:same_as(_))
+    is_announced = lead.is_awaited() or lead.obstacle is some(:same_as(_))
     return if is_announced { :announced } else { :noticed }
   }
 
@@ -370,7 +371,7 @@ fn Follower.earliest_start(self, lead: Lead, opening: Opening) -> FileTime {
   is_own = opening.tail.mark.size == 0 and born is some(time) and time >= lead.times.floor
   Debut {
     announced: lead.announced,
-    was_seen_waiting: lead.notice is some(:missing | :left_over | :nothing_new),
+    was_seen_waiting: lead.was_seen_waiting(),
     made: if is_own { born } else { none },
     written,
     is_empty: opening.look.size == 0,
@@ -417,12 +418,12 @@ fn Follower.begin(edit self, id: LeadId, take opening: Opening) -> StepId {
 
   step = StepId(@new_id())
   last_report = @last_report(id)
-  is_after_its_report = origin is :noticed and @leads[id].notice is some(:missing | :left_over)
+  is_after_its_report = origin is :noticed and @leads[id].is_unwritten()
   edit lead = @leads[id]
   lead.steps.push(step)
   if origin is :announced { lead.awaited = :nothing }
   lead.dull_look = none
-  lead.notice = none
+  lead.obstacle = none
   @steps[step] = Step {
     lead: id,
     label,

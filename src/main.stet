@@ -275,7 +275,7 @@ fn main() -> u8 {
   exit = carry_out(options) catch e {
     io.print_error(match e {
       io.Error(cause) => "logtree: {cause.unquoted()}"
-      follower.Refused(refused) => "logtree: {refused.label} {refused.notice}"
+      follower.Refused(refused) => "logtree: {refused.label} {refused.obstacle}"
       follower.NeverWritten(top) => "logtree: the command never wrote {top.label} ({top.status})"
       job.CannotStart(cause) => "logtree: can't start {cause.program}: {cause.reason}"
     })
