@@ -37,6 +37,7 @@ import ./survey { Survey }
 import ./tail { Tail }
 import ./top_log { TopLog }
 
+part follower_tree
 part follower_joining, follower_mentions, follower_starting, follower_reading, follower_releasing
 part follower_retrying, follower_sharing, follower_next_run, follower_reports, follower_dividing
 part follower_command, follower_quoting, follower_unfinished, follower_precedence
@@ -56,114 +57,6 @@ pub type Outcome =
   | passed
   | failed(Chain)
   | unfinished(Chain?)  // none if the top log isn't there
-
-type LeadId = distinct Int
-type StepId = distinct Int
-
-type Lead {
-  owner: StepId?,  // none for the top log
-  path: Text,      // absolute, with its links unresolved
-  label: Label,
-  announcement: Frozen<Announcement>?,  // the latest
-  announced: Window = Window {},        // when that was written
-  only_refers: Bool = false,            // by the words of every mention so far
-  times: Times,
-  priority: Int,             // higher for a later announcement
-  active_at: MonotonicTime,  // when it was mentioned, or last had something new
-  steps: List<StepId> = [],  // those that haven't been released, oldest first
-  awaited: Awaited = :attempt,
-  is_retired: Bool = false,        // no further step may begin
-  is_being_retried: Bool = false,  // a retry was just announced, and will take nothing undated
-  log: Text? = none,               // its real path, as the agenda had it at the announcement
-  has_to_go_first: Bool = false,   // a later step uses one of its logs, so it isn't held back
-  has_begun_again: Bool = false,   // its last afterword had, but fell quiet before it counted
-  dull_look: io.Stat? = none,      // while the path looks like this, there's nothing to begin
-  folder: Text? = none,            // where it is, or the nearest folder on the way there
-  last_real: Text? = none,         // where its last released step was
-  // What has last kept it from being read, since a step last began there. Once nothing is awaited,
-  // only a fatal one is noted.
-  obstacle: Obstacle? = none,
-  report: Report? = none,  // one that has been read, while its attempt is still to be judged
-}
-
-// What has been announced at a lead, and has no step yet.
-type Awaited =
-  | nothing
-  | attempt
-  // A retry has only been spoken of, and may never begin. What was written by this time may just
-  // be the last attempt's cleaning up.
-  | hinted(by: FileTime)
-
-fn Lead.is_awaited(self) -> Bool { @awaited is not :nothing }
-
-// Its log may be an earlier run's, so it isn't read until it changes or its turn has passed.
-fn Lead.is_held_back(self) -> Bool { @obstacle is some(:undated) }
-
-// Nothing has been written there that could be its own.
-fn Lead.is_unwritten(self) -> Bool { @obstacle is some(:missing | :left_over) }
-
-// Whatever its log gets from now on is from after the announcement.
-fn Lead.was_seen_waiting(self) -> Bool { @is_unwritten() or @obstacle is some(:nothing_new) }
-
-fn Lead.has_begun(self) -> Bool { not @steps.is_empty() or @last_real is not none }
-
-type Step {
-  lead: LeadId,
-  label: Label,
-  real: Text,
-  file: FileId,
-  origin: Origin,
-  beginning: Beginning?,  // of its log, if it starts further down
-  first_round: Int,
-  times: Times,                    // for the logs that it mentions
-  caught_up: FileTime = long_ago,  // its unread lines were written at this time or later
-  quiet_at: FileTime = long_ago,   // the same by the clock, and for all of the lines being taken in
-  unfinished: Names? = none,       // of its unfinished line, once that has a name in it
-  ended_by: FileTime? = none,      // it or a step above it may have ended by then
-  state: State,
-  announcement: Frozen<Announcement>?,
-  excerpt: Excerpt = Excerpt.new(),
-  suspects: Map<Text, Chain> = Map(),  // by real path, if the latest attempt didn't pass
-  never_written: List<Label> = [],
-  leads: Map<Text, LeadId> = Map(),  // by their paths
-  roster: Roster = Roster.new(),
-  latest: Map<Text, StepId> = Map(),  // the attempt that a report of each lead would be about
-  status: Status? = none,
-  limit: Size? = none,          // where a later attempt begins in its log
-  last_report: Status? = none,  // of its log, if it goes on after that with no announcement
-  is_set_aside: Bool = false,   // it has been released, but may yet be reported
-}
-
-type Origin =
-  | announced
-  | noticed      // the file was started again, and nobody has said so yet
-  | afterword    // the file went on after its end, which is only an attempt if it ends again
-  | begun_again  // an afterword came to a line like the log's first
-
-type PathUse { heir: LeadId, attempts: Int = 0 }
-
-// A step that has ended holds no file. It stays in the tree until all its leads are gone.
-type State = reading(Tail) | ended(Ending, at: MonotonicTime)
-
-// A log may also close with its first line, so that alone doesn't make an attempt. And late lines
-// don't overturn a report, unless they say that the step failed.
-fn Step.counts(self, ending: Ending) -> Bool {
-  @status is not none or ending is :failed or match @origin {
-    :announced | :noticed => true
-    :afterword => ending is :passed and @last_report is none | some(:success)
-    :begun_again => ending is :passed
-      or (@last_report is not some(:success)
-        and (@excerpt.first_error is not none or not @suspects.is_empty()))
-  }
-}
-
-fn Step.fate(self) -> Fate {
-  Fate { own: if @state is :ended(ending, _) { ending } else { :unfinished }, status: @status }
-}
-
-fn Step.ended_at(self) -> MonotonicTime? {
-  if @state is :ended(_, at) { at } else { none }
-}
 
 pub type Follower {
   settings: Settings,
@@ -239,7 +132,7 @@ pub fn Follower.new(
     announcement: none,
     times: Times { floor: start, certain: start },
     priority: 0,
-    active_at: Clock.monotonic(),
+    watch: PathWatch { active_at: Clock.monotonic() },
   }
 
   follower
@@ -318,7 +211,7 @@ pub fn Follower.wait(edit self, edit alarm: Alarm) {
   if @account.has_status_line { @account.show_status(@status()) }
   var folders = Set<Text>()
   for _, lead in @leads {
-    if lead.folder is some(folder) and not folders.has(folder) { folders.add(folder) }
+    if lead.watch.folder is some(folder) and not folders.has(folder) { folders.add(folder) }
   }
 
   alarm.wait(@allowed, folders)
@@ -332,12 +225,6 @@ fn Follower.status(self) -> Text {
   names = active.filter(step => not parents.has(step)).map(step => "{@steps[step].label}")
   awaited = @leads.count((_, lead) => lead.is_awaited())
   "[{active.size} active, {awaited} awaited] {names.join(", ")}"
-}
-
-fn Follower.lead_ids(self) -> List<LeadId> { @leads.keys().sorted_by(id => Int(id)) }
-
-fn Follower.leads_below(self, id: LeadId) -> List<LeadId> {
-  @leads[id].steps.flat_map(step => @steps[step].leads.values())
 }
 
 // Returns none if the lead's path is missing, or can't be looked at.
@@ -364,12 +251,6 @@ fn Follower.is_replaced(self, id: StepId) -> Bool {
   @look_now(@steps[id].lead) is some(other) and not @steps[id].file.matches(other)
 }
 
-// Returns the step that's reading this lead, if one is.
-fn Follower.reader(self, id: LeadId) -> StepId? {
-  step = try @leads[id].steps.last()
-  if @steps[step].state is :reading(_) { step } else { none }
-}
-
 fn Follower.refuse_if_fatal(self) {
   if @leads[top].obstacle is some(obstacle) and obstacle.is_fatal() {
     fail Refused { label: @leads[top].label, obstacle }
@@ -386,7 +267,7 @@ fn Follower.note_obstacle(edit self, id: LeadId, obstacle: Obstacle) {
 
 fn Follower.is_worth_a_notice(self, id: LeadId, obstacle: Obstacle) -> Bool {
   if obstacle is :unsettled { return false }
-  if obstacle is :nothing_new and @leads[id].report?.is_repeat == true { return false }
+  if obstacle is :nothing_new and @leads[id].reports.unjudged?.is_repeat == true { return false }
 
   // A fatal one becomes an error message, and skipping has a remark of its own.
   id != top or not (obstacle.is_fatal() or @command is not none or @skipping is not none)

@@ -123,7 +123,7 @@ fn Follower.is_written_over(self, step: Step) -> Bool {
 // An attempt with no report of its own is over by the last line of a step that has one.
 fn Follower.period_of(edit self, id: LeadId, owner: StepId) -> Period {
   // After its report, a lead yields to any attempt that has been announced.
-  is_over = @last_report(id) is not none and @leads[id].report is none
+  is_over = @last_report(id) is not none and @leads[id].reports.unjudged is none
   own = @reports.agenda.current(@steps[owner].real, @leads[id].path)
     else Period { since: long_ago, reported_by: if is_over { long_ago } else { none } }
   if own.reported_by is not none or not @has_report_coming(@steps[owner].lead) { return own }
@@ -134,7 +134,7 @@ fn Follower.period_of(edit self, id: LeadId, owner: StepId) -> Period {
 
 // Whether the lead's attempt has been reported, though the follower has yet to act on that.
 fn Follower.has_report_coming(edit self, id: LeadId) -> Bool {
-  if @leads[id].report is not none { return true }
+  if @leads[id].reports.unjudged is not none { return true }
 
   owner = @leads[id].owner else return false
   @read_agenda(owner)
@@ -153,7 +153,7 @@ fn Follower.is_rewritten_after_report(edit self, id: LeadId, look: io.Stat) -> B
     look.modified < owner.caught_up or (owner.ended_by is some(end) and look.modified <= end)
 
   // A log keeps its time while it's being emptied.
-  @leads[id].report is none or not is_older or look.size == 0
+  @leads[id].reports.unjudged is none or not is_older or look.size == 0
 }
 
 fn Follower.has_unjudged_lines(self, id: LeadId) -> Bool {
@@ -174,7 +174,7 @@ fn Follower.update_agenda(edit self, id: LeadId, time: FileTime) {
     for step in readers { @read_agenda(step) }
     var awaited = Map<Text, Text>()
     for _, lead in @leads {
-      if lead.is_awaited() and (lead.log, lead.owner) is (some(log), some(owner)) {
+      if lead.is_awaited() and (lead.reports.log, lead.owner) is (some(log), some(owner)) {
         awaited[log] = @steps[owner].real
       }
     }

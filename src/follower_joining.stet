@@ -13,7 +13,7 @@ pub fn Follower.skip_run_under_way(edit self) {
   if @skipping is none { return }
 
   @account.remark("skipping the run that's under way, to follow the next")
-  @leads[top].folder = allowed.folder_of(target.real)
+  @leads[top].watch.folder = allowed.folder_of(target.real)
   @note_obstacle(top, :left_over)
 }
 

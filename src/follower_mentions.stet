@@ -70,7 +70,7 @@ fn Follower.add_lead(edit self, owner: StepId, seen: Sighting, is_latest: Bool =
     priority: if is_latest { Int(id) } else { 0 },
     times: @steps[owner].times.for_mention(seen.written.dated_from),
     awaited: if seen.is_retry == false { :nothing } else { :attempt },
-    active_at: Clock.monotonic(),
+    watch: PathWatch { active_at: Clock.monotonic() },
   }
 
   @steps[owner].leads[seen.path] = id
@@ -106,7 +106,7 @@ fn Follower.mention_again(edit self, owner: StepId, id: LeadId, seen: Sighting) 
   lead.awaited = if is_retry and not is_repeat { :hinted(by: seen.written.by) } else { :attempt }
   lead.times = lead.times.no_earlier_than(times.floor)
   lead.priority = priority
-  lead.active_at = Clock.monotonic()
+  lead.watch.active_at = Clock.monotonic()
   @await_attempt(id)
   @try_to_begin(id)
   true
@@ -116,7 +116,7 @@ fn Follower.mention_again(edit self, owner: StepId, id: LeadId, seen: Sighting) 
 fn Follower.end_last_attempt(edit self, id: LeadId, announced: FileTime) -> Bool {
   if @reader(id) is some(step) {
     @drain(step)
-  } else if @leads[id].is_held_back() and @leads[id].dull_look == @look_now(id) {
+  } else if @leads[id].is_held_back() and @leads[id].watch.dull_look == @look_now(id) {
     @catch_up(id)  // All that was held back is from before the retry, however many attempts it has.
   } else if @leads[id].is_awaited() {
     @try_to_begin(id)

@@ -26,7 +26,7 @@ fn Follower.may_lag(self, id: LeadId) -> Bool {
 
 // The lead is being held back. Its log is read ahead now, while it still has its turn.
 fn Follower.note_held(edit self, id: LeadId) {
-  if @leads[id].log is none { return }
+  if @leads[id].reports.log is none { return }
 
   @update_agenda(id, @leads[id].announced.dated_from)
   @reports.laggards.unsorted.push(id)
@@ -67,7 +67,7 @@ fn Follower.catch_up_with_reports(edit self, log: Str, time: FileTime) {
     _ = @reports.laggards.by_log[log].pop(is_earlier)
     if not @may_lag(id) or @is_interrupted(id) { continue }
 
-    if @leads[id].is_held_back() { @leads[id].has_to_go_first = true }
+    if @leads[id].is_held_back() { @leads[id].reports.has_to_go_first = true }
     if @look_at(id) and @leads[id].is_awaited() { @try_to_begin(id) }
   }
 }
@@ -76,7 +76,7 @@ fn Follower.sort_laggards(edit self) {
   for id in replace(edit @reports.laggards.unsorted, []) {
     if not @may_lag(id) or @is_interrupted(id) { continue }
 
-    for (log, reported_by) in @reports.agenda.reports_below(@leads[id].log else continue) {
+    for (log, reported_by) in @reports.agenda.reports_below(@leads[id].reports.log else continue) {
       @reports.laggards.by_log.get_or_insert(log, Heap())
         .push(Laggard { lead: id, reported_by }, is_earlier)
     }
@@ -106,7 +106,7 @@ fn Follower.free_log_for(edit self, id: LeadId, obstacle: Obstacle) -> Bool {
 // A step above can't be read out of turn. So if its attempt has the log, and was reported before
 // the last write, an announced one waits behind that.
 fn Follower.has_to_queue(edit self, id: LeadId, obstacle: Obstacle) -> Bool {
-  if not @leads[id].is_awaited() or @leads[id].log is none { return false }
+  if not @leads[id].is_awaited() or @leads[id].reports.log is none { return false }
 
   earlier = @steps[@reader_in(obstacle) else return false].lead
   (some(owner), some(look)) = (@leads[earlier].owner, @look_now(id)) else return false

@@ -48,7 +48,7 @@ fn Follower.look_at_file(edit self, id: StepId) -> io.Stat {
     @steps[id].quiet_at = now
   } else {
     @active_at = Clock.monotonic()
-    @leads[@steps[id].lead].active_at = @active_at
+    @leads[@steps[id].lead].watch.active_at = @active_at
 
     // The disk's clock may be behind.
     if look.modified < @steps[id].quiet_at { @steps[id].quiet_at = @steps[id].caught_up }

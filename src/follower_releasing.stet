@@ -4,7 +4,7 @@ part of follower
 // `now` is from before the lead was last looked at, so a slow round can't make it seem quiet.
 fn Follower.release_if_finished(edit self, id: LeadId, now: MonotonicTime) {
   owner_ended_at = if @leads[id].owner is some(owner) { @steps[owner].ended_at() } else { none }
-  quiet_since = max(@leads[id].active_at, owner_ended_at else @leads[id].active_at)
+  quiet_since = max(@leads[id].watch.active_at, owner_ended_at else @leads[id].watch.active_at)
   is_quiet = now - quiet_since >= @settings.grace
   @settle(id, can_wait: not is_quiet or owner_ended_at is none)
   if is_quiet and @reader(id) is some(step) {

@@ -18,6 +18,13 @@ type Reports {
   laggards: Laggards = Laggards {},
 }
 
+// What a lead keeps for the reports of its attempts.
+type LeadReports {
+  log: Text? = none,              // its real path, as the agenda had it at the announcement
+  unjudged: Report? = none,       // one that has been read, while its attempt is still to be judged
+  has_to_go_first: Bool = false,  // a later step uses one of its logs, so it isn't held back
+}
+
 fn Follower.has_reports(self) -> Bool { @settings.conventions.has_reports() }
 
 // The file of an attempt that left nothing to read.
@@ -43,7 +50,7 @@ fn Follower.hear_report(edit self, id: StepId, line: Line) -> Heard? {
   @settle(lead, can_wait: false)
   look = @look_now(lead)
   @steps[owner].roster.note_report(report, look)
-  @leads[lead].report = report
+  @leads[lead].reports.unjudged = report
   is_gathered = @gather(lead, report, can_wait: true)
   @reports.agenda.pass(@steps[id].real, report.path, line.number)
   Heard { report, to_judge: if is_gathered { lead } else { none } }
@@ -77,7 +84,7 @@ fn Follower.has_run_unseen(edit self, id: StepId, owner: StepId, path: Str) -> B
 
 // Acts on a report that had to wait for its attempt's lines, if there is one.
 fn Follower.settle(edit self, id: LeadId, can_wait: Bool) {
-  report = copy @leads[id].report else return
+  report = copy @leads[id].reports.unjudged else return
   if @gather(id, report, can_wait) { @judge(id, report) }
 }
 
@@ -111,7 +118,7 @@ fn Follower.gather(edit self, id: LeadId, report: Report, can_wait: Bool) -> Boo
   }
 
   // The report may show that there's something new after all.
-  if @leads[id].is_awaited() { @leads[id].dull_look = none }
+  if @leads[id].is_awaited() { @leads[id].watch.dull_look = none }
 
   @nesting += 1
   if @nesting <= max_nesting { @catch_up(id) }
@@ -150,7 +157,7 @@ fn Follower.end_at_report(edit self, id: StepId, report: Report, is_new_result: 
 // Gives the lead's latest attempt its status, and says so if that makes a difference.
 fn Follower.judge(edit self, id: LeadId, report: Report) {
   edit lead = @leads[id]
-  (lead.report, lead.awaited, lead.active_at) = (none, :nothing, Clock.monotonic())
+  (lead.reports.unjudged, lead.awaited, lead.watch.active_at) = (none, :nothing, Clock.monotonic())
 
   // The lines stay with the step that's reading them, which ends once they stop.
   if @latest_attempt(id) is none
@@ -229,7 +236,7 @@ fn Follower.forget_attempt(edit self, owner: StepId, path: Str) {
 fn Follower.await_attempt(edit self, id: LeadId) {
   owner = @leads[id].owner else panic("nothing announces the top log")
   @reach_turn(owner, copy @leads[id].path, @leads[id].announced_line())
-  @leads[id].log = copy @reports.agenda.log_at(@steps[owner].real, @leads[id].path)
+  @leads[id].reports.log = copy @reports.agenda.log_at(@steps[owner].real, @leads[id].path)
   step = @latest_attempt(id) else return
   if @steps[step].origin is not :noticed or @steps[step].status is not none {
     @forget_attempt(owner, @leads[id].path)

@@ -13,7 +13,7 @@ fn Follower.is_stirring(self, id: LeadId) -> Bool {
 
   // The closer look reports the error.
   look = allowed.look(lead.path) catch _ { return true }
-  if look is not none { return look != lead.dull_look }
+  if look is not none { return look != lead.watch.dull_look }
 
   lead.is_awaited() and (lead.obstacle is none or @has_new_folder(id))
 }
@@ -21,7 +21,7 @@ fn Follower.is_stirring(self, id: LeadId) -> Bool {
 // Whether the folder to watch for a missing log has changed, as those on the way to it are made.
 fn Follower.has_new_folder(self, id: LeadId) -> Bool {
   target = allowed.resolve(@leads[id].path) catch _ { return true }
-  target.found is :nothing(nearest) and @leads[id].folder != nearest
+  target.found is :nothing(nearest) and @leads[id].watch.folder != nearest
 }
 
 fn Follower.try_to_begin(edit self, id: LeadId) {
@@ -65,7 +65,7 @@ fn Follower.try_one_step(edit self, id: LeadId) -> StepId? {
 
     is_queued = @has_to_queue(id, obstacle)
     edit lead = @leads[id]
-    lead.dull_look = if obstacle.lasts_until_the_file_changes() { look } else { none }
+    lead.watch.dull_look = if obstacle.lasts_until_the_file_changes() { look } else { none }
     if obstacle is :circular { lead.is_retired = true }
     if obstacle.ends_the_wait() and not is_queued { lead.awaited = :nothing }
 
@@ -142,7 +142,7 @@ fn Follower.find_opening(edit self, id: LeadId) -> Opening {
   owner_began = @leads[id].owner.map(owner => @steps[owner].times.floor) else long_ago
   target = allowed.resolve(@leads[id].path)
   real = target.real
-  @leads[id].folder = if target.found is :nothing(nearest) {
+  @leads[id].watch.folder = if target.found is :nothing(nearest) {
     nearest
   } else {
     allowed.folder_of(real)
@@ -169,7 +169,7 @@ fn Follower.find_opening(edit self, id: LeadId) -> Opening {
     @ledger.skip_additions(file_id, file, @leads[id].announced.dated_from)
   }
 
-  if @leads[id].is_awaited() and @leads[id].report is not none {
+  if @leads[id].is_awaited() and @leads[id].reports.unjudged is not none {
     @ledger.forget_if_hidden_by_reading(file_id, file.stat())
   }
 
@@ -273,15 +273,11 @@ fn Follower.end_of_epilogue(
 fn Follower.is_past_its_turn(self, id: LeadId) -> Bool {
   @is_below_an_end(id)
     or @leads[id].takes_what_is_there()
-    or @leads[id].report is not none
+    or @leads[id].reports.unjudged is not none
     or @is_above(id, step => @leads[step.lead].takes_what_is_there())
 }
 
-fn Lead.takes_what_is_there(self) -> Bool { @is_being_retried or @has_to_go_first }
-
-fn Follower.is_below_an_end(self, id: LeadId) -> Bool {
-  @is_above(id, step => step.ended_at() is not none)
-}
+fn Lead.takes_what_is_there(self) -> Bool { @is_being_retried or @reports.has_to_go_first }
 
 // When several leads go to one path, its next contents are for the one that was announced last.
 fn Follower.lay_claim(edit self, id: LeadId, real: Str) {
@@ -303,17 +299,6 @@ fn Follower.lay_claim(edit self, id: LeadId, real: Str) {
   }
 
   use.heir = id
-}
-
-// Whether any step on the way from this lead to the top passes the test.
-fn Follower.is_above(self, id: LeadId, test: fn(Step) -> Bool) -> Bool {
-  var above = @leads[id].owner
-  while above is some(step) {
-    if test(@steps[step]) { return true }
-    above = @leads[@steps[step].lead].owner
-  }
-
-  false
 }
 
 fn Follower.origin_of(self, id: LeadId, opening: Opening) -> Origin {
@@ -422,7 +407,7 @@ fn Follower.begin(edit self, id: LeadId, take opening: Opening) -> StepId {
   edit lead = @leads[id]
   lead.steps.push(step)
   if origin is :announced { lead.awaited = :nothing }
-  lead.dull_look = none
+  lead.watch.dull_look = none
   lead.obstacle = none
   @steps[step] = Step {
     lead: id,
