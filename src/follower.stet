@@ -12,9 +12,9 @@ import ./agenda { Agenda }
 import ./alarm { Alarm }
 import ./allowed { Allowed }
 import ./blame { Chain }
-import ./bookmarks { Bookmark }
+import ./bookmarks { Bookmark, Change }
 import ./conventions { Announcement, Conventions, Mention, Verdict }
-import ./dating { Debut, Times, Window, long_ago }
+import ./dating { Debut, Decision, Past, Times, Window, long_ago }
 import ./dividing { Cuts, Demand, Period, Rivals }
 import ./excerpts { Excerpt }
 import ./exits { Exit, Status }
@@ -37,7 +37,7 @@ import ./survey { Survey }
 import ./tail { Tail }
 import ./top_log { TopLog }
 
-part follower_tree
+part follower_tree, follower_opening
 part follower_joining, follower_mentions, follower_starting, follower_reading, follower_releasing
 part follower_retrying, follower_sharing, follower_next_run, follower_reports, follower_dividing
 part follower_command, follower_quoting, follower_unfinished, follower_precedence

@@ -99,7 +99,7 @@ fn Follower.start_top_again(edit self, id: StepId) -> Bool {
 
   (last_file, label) = (@steps[id].file, copy @steps[id].label)
   @ledger.check_in(last_file, @tail(id).bookmark())
-  opening = @find_opening(top) catch e {
+  opening = @claim_and_open(top) catch e {
     if not @ledger.readers.has(last_file) { @ledger.check_out(last_file, label) }
     @note_obstacle(top, match e {
       Obstacle(obstacle) => obstacle

@@ -1,4 +1,4 @@
-// From a lead to a step: finding the file, and beginning once there's something new to read.
+// From a lead to a step: trying its path again, and beginning once there's something new to read.
 part of follower
 
 // A mentioned log is read at once, so that its lines appear where it's announced. Any deeper than
@@ -47,28 +47,16 @@ fn Follower.try_one_step(edit self, id: LeadId) -> StepId? {
 
   @ledger.forget_rewritten()
   look = @look_now(id)
-  opening = @find_opening(id) catch e {
+  opening = @claim_and_open(id) catch e {
     obstacle: Obstacle = match e {
       Obstacle(obstacle) => obstacle
       allowed.Outside(_) => :outside
       io.Error(cause) => if cause.reason is :missing { :missing } else { :unreadable(cause.reason) }
     }
 
-    if obstacle is :unreadable(:too_many) and @free_files_for(id) { return @try_one_step(id) }
-    if obstacle is :same_as(_) and @free_log_for(id, obstacle) { return @try_one_step(id) }
+    if @clear_obstacle(id, obstacle) { return @try_one_step(id) }
 
-    // What was said of the path stands, whatever the next run has done to it.
-    if @leads[id].obstacle is not none and id != top and @has_next_run() { return none }
-
-    if @leads[id].is_awaited() or obstacle.is_fatal() { @note_obstacle(id, obstacle) }
-    if obstacle is :undated { @note_held(id) }
-
-    is_queued = @has_to_queue(id, obstacle)
-    edit lead = @leads[id]
-    lead.watch.dull_look = if obstacle.lasts_until_the_file_changes() { look } else { none }
-    if obstacle is :circular { lead.is_retired = true }
-    if obstacle.ends_the_wait() and not is_queued { lead.awaited = :nothing }
-
+    @stop_at_obstacle(id, obstacle, look)
     return none
   }
 
@@ -87,218 +75,28 @@ fn Follower.try_one_step(edit self, id: LeadId) -> StepId? {
   step
 }
 
-// A file that nobody is reading, ready at the start of its new contents.
-type Opening {
-  real: Text,
-  file_id: FileId,
-  tail: Tail,
-  look: io.Stat,
-  is_undated: Bool,
-  beginning: Beginning?,
-}
-
-// Whether the opening is past all that the ledger has for its file, or else nobody has been shown
-// that and it's recent enough for this lead. If its age is in doubt, the opening has to say so.
-spec fn Follower.has_nothing_old(self, id: LeadId, opening: Opening) -> Bool {
-  (some(lead), some(bookmark)) =
-    (@leads.get(id), @ledger.bookmarks.get(opening.file_id)) else return false
-  if opening.tail.mark.size >= bookmark.mark.size { return true }
-
-  bookmark.past is :unread(written)
-    and written >= lead.times.floor
-    and (written >= lead.times.certain or opening.is_undated or id == top)
-}
-
-spec fn Follower.has_nothing_of_a_rivals(self, id: LeadId, opening: Opening) -> Bool {
-  if @rival(id, opening) is some(author) { opening.tail.mark.size < author.start }
-}
-
-// Fails with the reason if there's none.
-fn Follower.find_opening(edit self, id: LeadId) -> Opening {
-  claim if succeeds { not @ledger.readers.has(result.file_id) }
-  claim if succeeds and @output is some(output) { not result.file_id.matches(output) }
-
-  // A reference never opens a path that an announcement holds.
-  claim if succeeds and (old @uses).get(result.real) is some(use) {
-    if (old @leads).get(use.heir) is some(holder) and old @leads[id].only_refers {
-      holder.only_refers
-    }
-  }
-
-  claim if succeeds {
-    @has_nothing_old(id, result) and @has_nothing_of_a_rivals(id, result)
-  }
-
-  // No log is opened for a step's helper, if it was last written before that step began.
-  claim if succeeds and old @leads[id].owner is some(owner) {
-    result.look.modified >= old @steps[owner].times.floor
-  }
-
-  claim if succeeds {
-    Follower.is_own_part returned true
-      or (Follower.is_another_steps returned false and Follower.is_for_a_retry returned false)
-  }
-
-  owner_began = @leads[id].owner.map(owner => @steps[owner].times.floor) else long_ago
-  target = allowed.resolve(@leads[id].path)
-  real = target.real
-  @leads[id].watch.folder = if target.found is :nothing(nearest) {
-    nearest
-  } else {
-    allowed.folder_of(real)
-  }
-
-  if not @allowed.covers(real) { fail Obstacle.outside }
-  if @uses.has(real) and @is_above(id, step => step.real == real) { fail Obstacle.circular }
-
-  last_heir = @uses.get(real)?.heir else id
-  @lay_claim(id, real)
-  if target.found is :nothing(_) { fail Obstacle.missing }
-  if target.found is :something_else { fail Obstacle.not_a_file }
-
-  file = @allowed.open(real)
-  file_id = FileId.of(file)
-  if @output is some(output) and file_id.matches(output) { fail Obstacle.own_output }
-  if @ledger.knows(file_id) and @is_above(id, step => step.file == file_id) {
-    fail Obstacle.circular
-  }
-
-  if @ledger.readers.get(file_id) is some(label) { fail Obstacle.same_as(label) }
-
-  if @uses[real].heir == id {
-    @ledger.skip_additions(file_id, file, @leads[id].announced.dated_from)
-  }
-
-  if @leads[id].is_awaited() and @leads[id].reports.unjudged is not none {
-    @ledger.forget_if_hidden_by_reading(file_id, file.stat())
-  }
-
-  (bookmark, change) = @ledger.review(file_id, file, () => @allowed.has_writer(real))
-  if change is :unclear { fail Obstacle.unsettled }
-
-  times = @leads[id].times
-  has_grown = change is :grown
-  var decision = dating.decide(bookmark.past, has_grown, times, is_in_use: false)
-  if decision is :hold and (@is_past_its_turn(id) or @allowed.has_writer(real) == true) {
-    decision = dating.decide(bookmark.past, has_grown, times, is_in_use: true)
-  }
-
-  (mark, lines_before) = match decision {
-    :read_all | :read_all_undated => (Mark.start(), 0)
-    :read_the_rest => (bookmark.mark, bookmark.lines(file))
-    :wait_for_new => fail if bookmark.past is :shown(_) {
-      Obstacle.nothing_new
-    } else {
-      Obstacle.left_over
-    }
-    :hold => fail Obstacle.undated
-  }
-
-  look = file.stat()
-  beginning = if mark.size > 0 { Beginning.of(file, @settings.conventions) } else { none }
-  stop = if bookmark.past is :shown(_) and beginning is some(usual) {
-    @end_of_epilogue(id, usual, file, mark.size, look)
-  } else {
-    none
-  }
-
-  opening = Opening {
-    real,
-    file_id,
-    tail: Tail.new(file, mark, lines_before, stop),
-    look,
-    is_undated: decision is :read_all_undated,
-    beginning,
-  }
-
-  heir = @uses[real].heir
-  if heir != id { fail Obstacle.same_as(@leads[heir].label) }
-  if look.modified < owner_began {
-    @pass_over(id, opening, last_heir)
-    fail Obstacle.left_over
-  }
-
-  is_for_another = @is_announced_ahead(id, opening)
-  if not is_for_another and @is_own_part(id, opening) {
-    // File times can only date a log's last attempt, and reports have shown an earlier one.
-    _ = @findings.swap_remove(file_id)
-    return opening
-  }
-
-  if is_for_another
-      or @is_for_an_added_retry(id, opening)
-      or @is_for_a_retry(id, opening.file_id, opening.look, opening.tail.mark.size)
-      or @is_another_steps(id, opening) {
-    @uses[real].heir = last_heir
-    fail Obstacle.anothers
-  }
-
-  if id == top { @post_lookout(opening) } else { opening }
-}
-
-// The opening's lines are from before the lead's owner began. If that has ended, the step that had
-// the path may still show them. Otherwise an attempt may yet be added, which has to start after
-// them.
-fn Follower.pass_over(edit self, id: LeadId, opening: Opening, last_heir: LeadId) {
-  has_ended = @leads[id].owner is some(owner) and @steps[owner].ended_by is not none
-  if has_ended and last_heir != id and @leads.has(last_heir) {
-    @uses[opening.real].heir = last_heir
-  } else {
-    @ledger.pass_over(opening.file_id, opening.tail.file, opening.look)
+// Returns true if a finished step was ended to make room, so that another try may succeed.
+fn Follower.clear_obstacle(edit self, id: LeadId, obstacle: Obstacle) -> Bool {
+  match obstacle {
+    :unreadable(:too_many) => @free_files_for(id)
+    :same_as(_) => @free_log_for(id, obstacle)
+    else => false
   }
 }
 
-// Returns where the last attempt's lines end, if some are still unread ahead of an announced
-// attempt.
-fn Follower.end_of_epilogue(
-  self,
-  id: LeadId,
-  beginning: Beginning,
-  file: io.File,
-  start: Size,
-  look: io.Stat,
-) -> Size? {
-  // If there was nothing new after the announcement, no line can be from before it.
-  lead = @leads[id]
-  if not lead.is_awaited() or lead.obstacle is some(:nothing_new) { return none }
+// Settles what the lead waits for now. `look` is from before the try that failed.
+fn Follower.stop_at_obstacle(edit self, id: LeadId, obstacle: Obstacle, look: io.Stat?) {
+  // What was said of the path stands, whatever the next run has done to it.
+  if @leads[id].obstacle is not none and id != top and @has_next_run() { return }
 
-  match beginning.classify(file, start, look.size, @settings.conventions) {
-    :attempt => none
-    :epilogue(end) => end
-    :unclear => if lead.awaited is :hinted(by) and look.modified <= by { look.size } else { none }
-  }
-}
+  if @leads[id].is_awaited() or obstacle.is_fatal() { @note_obstacle(id, obstacle) }
+  if obstacle is :undated { @note_held(id) }
 
-// Whether it's too late for the attempt that was announced here to replace what's there.
-fn Follower.is_past_its_turn(self, id: LeadId) -> Bool {
-  @is_below_an_end(id)
-    or @leads[id].takes_what_is_there()
-    or @leads[id].reports.unjudged is not none
-    or @is_above(id, step => @leads[step.lead].takes_what_is_there())
-}
-
-fn Lead.takes_what_is_there(self) -> Bool { @is_being_retried or @reports.has_to_go_first }
-
-// When several leads go to one path, its next contents are for the one that was announced last.
-fn Follower.lay_claim(edit self, id: LeadId, real: Str) {
-  // A reference never takes a path from an announcement, and an announcement always takes it from
-  // a reference.
-  claim if (old @uses).get(real) is some(use) and @leads.get(use.heir) is some(rival) {
-    if rival.only_refers != @leads[id].only_refers {
-      succeeds and @uses[real].heir == if rival.only_refers { id } else { use.heir }
-    }
-  }
-
-  edit use = @uses.get_or_insert(real, PathUse { heir: id })
-  if @leads.get(use.heir) is some(rival) {
-    lead = @leads[id]
-    if lead.only_refers and not rival.only_refers { return }
-    if lead.only_refers == rival.only_refers and rival.priority > lead.priority {
-      fail Obstacle.same_as(rival.label)
-    }
-  }
-
-  use.heir = id
+  is_queued = @has_to_queue(id, obstacle)
+  edit lead = @leads[id]
+  lead.watch.dull_look = if obstacle.lasts_until_the_file_changes() { look } else { none }
+  if obstacle is :circular { lead.is_retired = true }
+  if obstacle.ends_the_wait() and not is_queued { lead.awaited = :nothing }
 }
 
 fn Follower.origin_of(self, id: LeadId, opening: Opening) -> Origin {
