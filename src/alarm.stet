@@ -18,7 +18,7 @@ pub fn Alarm.new() -> Alarm {
 }
 
 // Returns when something may have changed in one of these folders, or after the poll interval.
-pub fn Alarm.wait(edit self, places: Allowed, folders: Set<Text>) {
+pub fn Alarm.wait(edit self, allowed_folders: Allowed, folders: Set<Text>) {
   some(watcher) = @watcher else {
     _ = tasks.sleep(poll_interval)
     return
@@ -33,7 +33,7 @@ pub fn Alarm.wait(edit self, places: Allowed, folders: Set<Text>) {
   // What changed before a watch was set isn't reported, so a new one calls for another round.
   watches_before = @watches.size
   for folder in folders {
-    if not @watches.has(folder) { @watches[folder] = places.watch(watcher, folder) }
+    if not @watches.has(folder) { @watches[folder] = allowed_folders.watch(watcher, folder) }
   }
 
   _ = tasks.sleep(shortest_wait)

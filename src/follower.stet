@@ -3,6 +3,37 @@
 // A *lead* is a path that was mentioned. A *step* is one attempt's worth of lines at that path, and
 // owns the leads that those lines mention. So leads and steps take turns down the tree, which
 // starts at the top log's lead.
+//
+// Start with `Follower.round`, below. Then read these parts in order, which is all that it takes to
+// follow a plain run as it's written:
+// - follower_tree has the leads and the steps.
+// - follower_reading takes in a step's lines.
+// - follower_mentions makes a lead of each log that they name.
+// - follower_starting begins a step at a lead, once follower_opening has found it something to
+//   read.
+// - follower_releasing lets go of a finished branch, and passes its failure up for the trace.
+//
+// Each of the other parts adds one thing, and can wait until you need it:
+// - follower_unfinished follows the names on a line that has no line break yet.
+// - follower_retrying ends an attempt's branch for its retry.
+// - follower_sharing finds which step wrote a log that several name.
+// - follower_joining picks the run to follow, and follower_next_run keeps the next one out of it.
+// - follower_reports ends a step by its exit status, with --exited. For a follower that's behind,
+//   follower_dividing and follower_precedence give each reported attempt its own lines.
+// - follower_command follows a command that logtree has started.
+// - follower_quoting quotes the place that the cause points to.
+//
+// Only a step's `Tail` reads lines to show them, and the `Ledger` records how far each file was
+// shown. These look at logs too, each to answer a question of its own:
+// - The `Survey` asks where the old logs end. It lists the allowed folders when logtree starts, and
+//   reads no lines.
+// - The `Lookout` asks whether the next run has begun. It only reads the top log.
+// - An `Outline` asks which steps name a log, and when they ran. It goes by end lines and file
+//   times, and is made afresh when the follower is behind and in doubt.
+// - A `Lookahead` is just an outline, and the time that it's good up to. The follower has one for
+//   this run, one for the next, and one for each retry that it's making way for.
+// - The `Agenda` asks which attempts are still to come at a log. It goes by announcements and
+//   reports, so it's only for --exited, and it's kept up as the logs grow.
 import file_details
 import io
 import system { FileTime }
@@ -37,10 +68,10 @@ import ./survey { Survey }
 import ./tail { Tail }
 import ./top_log { TopLog }
 
-part follower_tree, follower_opening
-part follower_joining, follower_mentions, follower_starting, follower_reading, follower_releasing
-part follower_retrying, follower_sharing, follower_next_run, follower_reports, follower_dividing
-part follower_command, follower_quoting, follower_unfinished, follower_precedence
+part follower_tree, follower_reading, follower_mentions, follower_starting, follower_opening
+part follower_releasing, follower_unfinished, follower_retrying, follower_sharing, follower_joining
+part follower_next_run, follower_reports, follower_dividing, follower_precedence, follower_command
+part follower_quoting
 
 pub data Settings {
   top: Text,         // an absolute path
