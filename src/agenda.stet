@@ -34,6 +34,7 @@ fn Turn.is_announced(self) -> Bool { @report_line != @line }
 // One log, as far as it has been read ahead.
 type Preview {
   parent: Text?,
+  folder: Text,  // where its relative mentions start
   depth: Int,
   start: Size,  // where the follower will go on
   scanner: Scanner,
@@ -61,7 +62,14 @@ pub fn Agenda.expect_start(edit self, real: Str, parent: Text?, file: io.File, s
 
   @forget(real)
   depth = if parent is some(above) { (@previews.get(above)?.depth else 0) + 1 } else { 0 }
-  @previews[real] = Preview { parent, depth, start: start.bytes, scanner: Scanner.new(start) }
+  folder = copy @base else allowed.folder_of(real)
+  @previews[real] = Preview {
+    parent,
+    folder,
+    depth,
+    start: start.bytes,
+    scanner: Scanner.new(start),
+  }
 }
 
 // Whether the file still holds all that has been read ahead of it.
@@ -87,14 +95,16 @@ fn Agenda.forget(edit self, real: Str) {
   for _, log in preview.reals { @drop_turns(log, real, _ => true) }
 }
 
+pub fn Agenda.is_reading(self, real: Str) -> Bool { @previews.has(real) }
+
 pub fn Agenda.has_read(self, real: Str, line: Int) -> Bool {
   @previews.get(real) is some(preview) and preview.scanner.position().lines >= line
 }
 
 // Takes in what has been added to the log.
 pub fn Agenda.read_on(edit self, real: Str, file: io.File, rules: Conventions) {
-  edit preview = @previews.get(real) else return
   look = file.stat()
+  edit preview = @previews.get(real) else return
 
   // A log that may have been written over keeps its old look, so that the next visit starts it
   // again. Unless it has grown, it isn't read, which would hide a retry that wrote the very same
@@ -127,7 +137,7 @@ pub fn Agenda.read_on(edit self, real: Str, file: io.File, rules: Conventions) {
   }
 
   if not @previews[real].is_over and scanner.settled() is some(line) {
-    mentions = @previews[real].roster.early_mentions(line, folder_for(real, @base), rules)
+    mentions = @previews[real].roster.early_mentions(line, @previews[real].folder, rules)
     has_waited = scanner.unfinished() is some(whole) and rules.may_have_waited(whole.text)
     turn = Turn.of(line, offset, if has_waited { since } else { look.modified })
     @add_mentions(real, mentions, Announcement.of(line, is_unfinished: true), turn, rules)
@@ -136,8 +146,6 @@ pub fn Agenda.read_on(edit self, real: Str, file: io.File, rules: Conventions) {
   @previews[real].scanner = scanner
 }
 
-fn folder_for(real: Str, base: Text?) -> Str { base else allowed.folder_of(real) }
-
 // `turn` is for anything that the line announces, and `ended` for anything that it reports.
 fn Agenda.add(edit self, real: Str, line: Line, turn: Turn, ended: Period, rules: Conventions) {
   edit preview = @previews[real]
@@ -145,9 +153,8 @@ fn Agenda.add(edit self, real: Str, line: Line, turn: Turn, ended: Period, rules
   preview.is_over = preview.parent is none and rules.verdict(line) is not none
 
   report = preview.roster.report_in(line, rules)
+  mentions = roster.mentions_in(line, report, preview.folder, rules)
   if report is some(found) { @add_report(real, found, Turn { ..turn, period: ended }) }
-
-  mentions = roster.mentions_in(line, report, folder_for(real, @base), rules)
   if not mentions.is_empty() {
     @add_mentions(real, mentions, Announcement.of(line), turn, rules)
   }
@@ -175,9 +182,8 @@ fn Agenda.add_mentions(
   turn: Turn,
   rules: Conventions,
 ) {
-  folder = copy folder_for(real, @base)
   for mention in mentions {
-    path = allowed.from_folder(folder, mention.path)
+    path = allowed.from_folder(@previews[real].folder, mention.path)
     if not @previews[real].roster.note_mention(path, mention, announcement, rules) { continue }
 
     log = copy @previews[real].reals.get(path)

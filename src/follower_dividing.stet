@@ -195,6 +195,8 @@ fn Follower.update_agenda(edit self, id: LeadId, time: FileTime) {
 }
 
 fn Follower.read_agenda(edit self, id: StepId) {
+  if not @reports.agenda.is_reading(@steps[id].real) { return }
+
   :reading(tail) = @steps[id].state else return
   @reports.agenda.read_on(@steps[id].real, tail.file, @rules_for(id)) catch _ {}
 }

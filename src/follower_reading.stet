@@ -91,7 +91,8 @@ fn Follower.take_lines(edit self, id: StepId, found: [Line]) {
     unfinished = @finish_line(id, line)
 
     // A report is shown after its attempt's lines, and before that attempt's result.
-    heard = @hear_report(id, line)
+    exit = @settings.conventions.exit_in(line.text)
+    heard = if exit is some(said) { @hear_report(id, line, said) } else { none }
     @account.line(@steps[id].label.depth, name, line.text)
     @steps[id].excerpt.add(line)
     if heard is some(Heard { report, to_judge: some(lead) }) { @judge(lead, report) }

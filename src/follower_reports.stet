@@ -33,9 +33,10 @@ const no_file = FileId { device: -1, inode: -1, born: none }
 // `to_judge` is the report's lead, unless it's an echo or its attempt's lines have to wait.
 type Heard { report: Report, to_judge: LeadId? }
 
-// The first half, for a line of this step's. Returns none if the line is no report.
-fn Follower.hear_report(edit self, id: StepId, line: Line) -> Heard? {
-  (owner, found) = try @report_of(id, try @settings.conventions.exit_in(line.text), line)
+// The first half, for a line of this step's. Returns none if the exit names no log that it may
+// report.
+fn Follower.hear_report(edit self, id: StepId, line: Line, exit: Exit) -> Heard? {
+  (owner, found) = try @report_of(id, exit, line)
   @read_agenda_to(id, line.number)
   is_echo = found.is_echo and not @has_run_unseen(id, owner, found.path)
   report = Report { ..found, is_echo, written_by: @tail(id).bookmark().modified }

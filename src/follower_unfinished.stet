@@ -25,10 +25,9 @@ fn Follower.take_names(edit self, id: StepId) -> Names? {
 }
 
 fn Follower.take_unfinished_line(edit self, id: StepId) {
-  rules = copy @settings.conventions
   if @steps[id].unfinished is none {
     line = @tail(id).unfinished_line() else return
-    if rules.mentions(line.text).is_empty() { return }
+    if @settings.conventions.mentions(line.text).is_empty() { return }
 
     @steps[id].unfinished = @new_names(id, line)
   }
@@ -39,9 +38,8 @@ fn Follower.take_unfinished_line(edit self, id: StepId) {
   var names = @take_names(id) else panic("it was just made")
   names.settled = line.text
   announcement = Announcement.of(line, is_unfinished: true)
-  for mention in @steps[id].roster.early_mentions(line, @folder_for_mentions(id), rules) {
-    @mention(id, mention, announcement, edit names)
-  }
+  mentions = @steps[id].roster.early_mentions(line, @folder_for_mentions(id), @settings.conventions)
+  for mention in mentions { @mention(id, mention, announcement, edit names) }
 
   @steps[id].unfinished = names
 }

@@ -28,9 +28,8 @@ pub type Beginning { wording: Text, words: Text }
 
 // Returns none if the line says nothing, so that it can't be a log's first.
 pub fn Beginning.at(line: Line) -> Beginning? {
-  if not stamps.says_something(line.text) { return none }
-
-  Beginning { wording: stamps.wording(line.text), words: words_of(line) }
+  words = words_of(line)
+  if words.is_empty() { none } else { Beginning { wording: stamps.wording(line.text), words } }
 }
 
 // Returns none if the log has said nothing before its first end line.
