@@ -23,6 +23,24 @@ README.md's limits say where logtree falls short of these.
 13. A report that's only echoed or summarized changes neither the attempts nor the cause.
 
 ## Other rules
+Mentions:
+- A quoted text with an option, as in `"./flash.sh -o a.log"`, is read word by word. An option is a
+  word that begins with `--`, or with `-` and an ASCII letter.
+- One label is dropped, as in `--log=a.log`, `log:a.log`, `joint2_log:=a.log` and `J2_LOG=a.log`. It
+  has letters, `-` and `_`. It may only have digits before `:=`, or before `=` if it starts with a
+  capital and has only capitals, digits and underscores. So `run2_speed=3.log` and `./J2=3.log` stay
+  whole.
+- A pair of `[]` or `()` inside a path belongs to it, in a mention and in a report, as in
+  `unit(7)/test_move[90].log`. It may hold anything but a space. Brackets around the name, at the start
+  of its word or in a label don't, so `open(a.log)`, `[08:00:00]a.log` and `LOGS[0]=a.log` all name
+  a.log, and `./[x]a.log` is whole. A pair is in a label if a label's `=` or `:` follows it, and no `/`
+  comes before it.
+- A reference's word has to come before the name. It's still an announcement if the name follows "to"
+  or "into", if it's a retry, or if every step names the log that way.
+- On an unfinished line, such as `logging to arm.log ... `, a name is followed once a space or `...`
+  comes after it, and `arm.log...ok` names arm.log too. A name with nothing after it waits for the rest
+  of its line. The line is shown once it's whole, and finishing it isn't a retry.
+
 Allowed folders:
 - They're resolved once, at the start. One that later becomes a link allows nothing more.
 - Names outside them are looked at, to learn where a path leads, and `/` is held open to open paths
@@ -34,41 +52,46 @@ Allowed folders:
   it ends, and nothing of it is shown.
 
 Old and new contents:
-- Contents are old if an attempt has had them, or if they were last written before the announcing
-  step began. For a step that's announced while the follower runs, so are those from before it came.
-  `--next` needs the disk's clock to agree with this machine's.
+- A step begins when it's announced, or when its log is first made or changed if that's earlier.
+- Contents are old if an attempt has had them, or if they were last written before the announcing step
+  began. For a step that's announced while logtree runs, so are those from before it came.
 - Without a command, `--next` or `--since`, so are those from before that step's log was made.
 - A log that's used again doesn't say when it first changed. Its step is taken to begin at its
   announcement only if the log is seen to be unchanged or empty then, or is last written later.
 - Lines that are too old for a step are left to the step that had the log, if that's still watching
   it and the later one has ended. Otherwise nobody is shown what was added to a log by then.
-- A top log that was emptied in place doesn't say when its run began. If the follower also starts
-  after a step was announced, that step's log may be an earlier run's. While the run goes on, such a
-  log is held back until it changes, is open for writing, is retried, a step above it ends or the
-  follower gives up, and is then shown with a caveat. With `--exited`, so it is once a later step
-  announces a log that's reported in its branch. For a run that's over, the account says what time it
-  assumed. `--next` or `--since` settles it.
+- A top log that was emptied in place doesn't say when its run began. If logtree also starts after a
+  step was announced, that step's log may be an earlier run's. While the run goes on, such a log waits
+  until it changes, is open for writing, is retried, a step above it ends or logtree gives up, and is
+  then shown with a caveat. With `--exited`, so it is once a later step announces a log that's reported
+  in its branch. For a run that's over, the account says what time it assumed. `--next` or `--since`
+  settles it.
 - In doubt, lines go to the earlier attempt or are left out. That happens to the first lines of a
   retry that appends after a crash, and to a quick rewrite that starts with all of the old bytes.
 - A file that's only touched has nothing new. One that's rewritten with the same bytes has, unless
-  another program reads it before the follower looks. `touch -m` counts as such a rewrite.
+  another program reads it before logtree looks. `touch -m` counts as such a rewrite.
 - A retry has to empty, replace or append to its log. Writing over part of it, or filling it with a
   copy of the old contents, looks like a new attempt that wrote those lines.
-- An earlier run's log looks new if it's touched or added to before the follower has noted its end.
-- Lines that are overwritten before the follower looks are lost. It looks within some 5 ms of a
-  change, or 200 ms on a disk that gives no notice.
-- A parent that copies a child's end line into its own log, as `tee` does, ends there.
+- An earlier run's log looks new if it's touched or added to before logtree has noted its end.
+- Lines that are overwritten before logtree looks are lost. It looks within some 5 ms of a change, or
+  200 ms on a disk that gives no notice.
 - Lines after an end line are shown as "(after its end)". If another end line follows, they count as
   an attempt, unless they only repeat a failure. From a line like the log's first, they count if they
   have any end line or error, or lead to a step that didn't pass. The top log's aren't shown.
-- If a retry was added to a log before the follower had read the last attempt's end, it begins at a
-  line like the log's first. Without one, it has all the unread lines. But a mention that only speaks
-  of a retry gets none that may be older than it, unless they have an end line or an error.
-- If a top log holds several runs, the last is followed. Another run has begun after an end line
-  if its first line or an announcement is repeated, apart from digits, or at an end line that differs
-  or follows a new mention.
+- If a retry was added to a log before logtree had read the last attempt's end, it begins at a line
+  like the log's first. Without one, it has all the unread lines. But a mention that only speaks of a
+  retry gets none that may be older than it, unless they have an end line or an error.
+- The top log has no retries. If it holds several runs, the last is followed. Another run has begun
+  after an end line if its first line or a mention is repeated, apart from digits, or at an end line
+  that differs or follows a new mention.
 
-A path that several steps name, when the follower comes to it late:
+A path that several steps name, when logtree comes to it late:
+- If a step had ended before a log that it names was last written, and a later step names that log and
+  was running at that time, the log's last attempt is the later step's. A notice under the earlier step
+  says so.
+- If no later step fits, or file times can't tell, the first step to name the log keeps it. They can't
+  tell if they're equal, if they were lost in a copy, if the first step has no end line and its parent
+  was still running, or if a retry was added to its log.
 - A step runs from when its log was made, if the disk says, until that log's last write. With no end
   line, it runs until its parent ends. A mention on a log's last line has that log's time, unless
   `...` and more come after it.
@@ -85,12 +108,17 @@ A path that several steps name, when the follower comes to it late:
   and the later one ended as that attempt did. Otherwise they're all that the later step gets.
 
 The next run:
-- The follower stops as soon as it has begun. A step that's cut off has never finished.
+- It has begun once a run has ended and its top log is emptied, is replaced or holds a further run.
+  Until then, late lines count. What it overwrites before logtree has read it is lost, along with the
+  logs that it names, which can happen if the output is read slowly.
+- If the top log is emptied or replaced after a line of it was read, and its end line was never seen,
+  the run has no verdict. logtree says so, and traces what it has.
+- logtree stops as soon as the next run has begun. A step that's cut off has never finished.
 - If both runs' writes come between two looks, a log's unread lines count only if they may be from
   before the restart, and the next run hasn't named that log. An empty log counts only if it's older
   than the restart and nobody has it open for writing, since it keeps its time while it's emptied.
-- An end line that's emptied away before the follower looks is lost. One in a top log that was
-  replaced is still read. A notice names any log that the next run got to first.
+- An end line that's emptied away before logtree looks is lost. One in a top log that was replaced is
+  still read. A notice names any log that the next run got to first.
 - Any byte of the top log counts as a line that was read, and a rewrite with the same bytes counts as
   emptying it. A top log that's only removed or renamed is still followed, until another takes its
   name.
@@ -98,7 +126,9 @@ The next run:
   place in the trace.
 
 Skipping a run, with `--next`:
-- The last run in the top log is skipped if it has any byte and no end line.
+- The last run in the top log is skipped if it has any byte and no end line, and a notice says so.
+- The next run begins when the top log is emptied or replaced, at a line like its first, or as a
+  further run after an end line.
 - Lines after the skipped run's end line may be its cleaning up. So a further run starts at the line
   that it repeats. If it repeats none, it's only shown once it has ended, from its first announcement.
   References don't count.
@@ -111,6 +141,15 @@ Skipping a run, with `--next`:
 - What's added to an old log before the next run announces it is left out, too.
 
 Reports, with `--exited`:
+- The pattern may be anywhere in the line. `{step}` is a log that the reporting log has announced, by
+  its path as announced or its file name, with or without the suffix. Logs that await a report come
+  first. If several still fit, or none, the line is ordinary.
+- A report ends the attempt that was announced last. If it and an end line disagree, the step has
+  failed. A failure counts even if its log was never written.
+- A report that's printed again, as under `set -x` or in a summary, is an echo, and only shows as a
+  line. It has to have the same status, with no announcement between, and other words than that
+  attempt's first report, apart from digits and timestamps. It counts as a further report after all if
+  it alone speaks of a retry, or the log was seen to change meanwhile.
 - A step's word ends at a space, a quote, a bracket, `,`, `;`, `|` or the pattern's own text, and a
   sentence's end is dropped. A pair of brackets at its end belongs to it, so `arm[123]` isn't `arm`.
   A code isn't whole in `4x`, `1.5` or `0x1F`. Only the first match of the first pattern counts, even
@@ -131,14 +170,15 @@ Reports, with `--exited`:
   it's quiet. A failure also counts under the step that reported it. But the other attempt goes on if
   it began after the report, or was written since and has a further line like the log's first.
 - A reported attempt with nothing to show still has a number.
-- If a log's time changed within 10 ms of the follower's reading it, and the next attempt is reported
-  with nothing else to show, that attempt is taken to have written the same bytes again.
+- If a log's time changed within 10 ms of logtree's reading it, and the next attempt is reported with
+  nothing else to show, that attempt is taken to have written the same bytes again.
 
-Dividing a log among reported attempts, when the follower comes to it late:
-- The attempts that are still to be read of, under any step, each get one part from the log's end. The
-  first attempt gets any parts that are left over, so a log with one attempt is never divided.
-- Before a step gets a log, the follower reads those that it has heard of and that had reported that
-  log by then. One that it only hears of later may find that its lines were shown as the other's.
+Dividing a log among reported attempts, when logtree comes to it late:
+- The attempts that are still to be read of, under any step, each get one part from the log's end, so
+  the last part goes with the last report, or with an attempt that has none yet. The first attempt gets
+  any parts that are left over, so a log with one attempt is never divided.
+- Before a step gets a log, logtree reads those that it has heard of and that had reported that log by
+  then. One that it only hears of later may find that its lines were shown as the other's.
 - A part begins at a line like the log's first, or with an attempt that follows an end line. Lines
   that follow an end line or equal the first are preferred, if there are enough.
 - An attempt gets no part if file times show that it began after the log's last write, or that it was
@@ -149,8 +189,13 @@ Dividing a log among reported attempts, when the follower comes to it late:
   report, they're all the later attempt's.
 
 A command:
+- It's started with no shell. It keeps logtree's input, terminal, folder and variables, and what it
+  prints goes to standard error. `--allow` doesn't limit it.
+- What the logs held before it started is old, whatever its time, short of README.md's limit on links.
+- No line ends its run, and logtree never exits before it has. At `--idle` or a signal, logtree sends
+  TERM to it and all that it started, and KILL to what's left 5 seconds later.
 - `LOG --` with nothing after it is refused. A script needs a `#!` line.
-- The last line of a terminal doesn't list the active steps, since it would erase a prompt.
+- A terminal's last line doesn't list the active steps, since it would erase a prompt.
 - A top log that the command only made or emptied counts as written.
 - If the command empties or replaces its top log, the new contents are followed as the same run, and
   the status decides. But a `PASSED` in them can't undo an earlier `FAILED`.
@@ -164,14 +209,14 @@ A command:
 The tree:
 - A log goes under the step that announced it last before its contents began. It goes under one that
   only refers to it if no step announced it, or if that step's branch has been released.
-- A retry ends what's left of the last attempt's branch. First that branch's logs are read, even
-  those that the follower hadn't begun on. Such a log's last attempt is left for the retry if the
-  retry announces it, directly or further down, and file times don't show it to be older than that.
-  It's also left for another step that wrote it once the retry had begun.
+- A retry ends what's left of the last attempt's branch. First that branch's logs are read, even those
+  that logtree hadn't begun on. Such a log's last attempt is left for the retry if the retry announces
+  it, directly or further down, and file times don't show it to be older than that. It's also left for
+  another step that wrote it once the retry had begun.
 - When a step has ended, a child with no end line is released once it has been quiet for the grace
-  period and nobody has it open for writing. When the top log has ended, all get one grace period.
-  If the follower runs out of open files, such children don't get their grace period. Children of a
-  step that's still running stay open, and further logs wait, with a notice.
+  period and nobody has it open for writing. When the top log has ended, all get one grace period. If
+  logtree runs out of open files, such children don't get their grace period. Children of a step that's
+  still running stay open, and further logs wait, with a notice.
 - A failed step's path is watched for an unannounced retry while its parent runs. A passed step's is
   watched for the grace period.
 
@@ -179,13 +224,20 @@ The trace:
 - Of a step's attempts at one path, only the latest can be blamed. A failed step outweighs an
   unfinished one with an error line, which outweighs a silent one. Then the deeper chain wins, and
   then the failure that began first, or the unfinished step that began last.
-- The likely cause is the first error line of the deepest step that has failed or has such a line.
+- The likely cause is the first error line of the deepest step that has failed or has such a line. If a
+  reported step has no error line, its last line is the cause.
 - If a step wrote an error line and then `PASSED`, but exited with 1, the cause is
   `arm.log failed (exit 1)`, and the trace marks the line. In a command's top log, an error line after
   the last `PASSED` makes the first error line the cause.
 - An excerpt has the first error with two lines on each side, the last error and the last five lines.
 
 The quote:
+- A place is a word of the form `PATH:LINE` or `PATH:LINE:COLUMN`, without any quotes and brackets
+  around it or punctuation after it. PATH may have any ending, and a relative one starts where a
+  mention in that log would.
+- It's looked for in the line that "Likely cause" or "Stopped at" gives. The first place that can be
+  quoted is shown, even with `-q`, with two lines on each side. The others get no notice.
+- A quoted file isn't a step, and nothing in it is followed.
 - A word is tried whole, and then in the parts that quotes, brackets, `,`, `;` and `|` divide it into,
   as for `move(arm.py:3)`. A path can't have spaces, and no label such as `file=` is dropped.
 - `a:2:7` is line 2 of `a`, or else line 7 of `a:2`.
@@ -205,10 +257,6 @@ The quote:
 Lines:
 - A timestamp is made of figures, such as `08:00:00`, `2027/01/09`, `12.5` or seconds since 1970, with
   any short English names of days and months, AM or PM, and a common zone. src/stamps.stet lists them.
-- A label has letters, digits, `-` and `_`, and only one is dropped. An option is a word that begins
-  with `--`, or with `-` and an ASCII letter.
-- A pair of brackets in a path may hold anything but a space. It's in a label if a label's `=` or `:`
-  follows it, and no `/` comes before it.
 - A log's first line is the first that has more than a timestamp or a rule.
 - An unfinished line is a retry if it's worded like the last announcement as far as it goes. A line
   that's first seen whole is compared whole, so `a.log ... ok` doesn't repeat `a.log ... not ok`.
@@ -216,7 +264,9 @@ Lines:
   seen while the line was unfinished.
 
 The account:
-- Colors are dropped, a progress bar shows its last state, and other control characters are replaced.
+- On a terminal, its last line lists the active steps.
+- Escape sequences such as colors are dropped, a progress bar shows its last state, and other control
+  characters are replaced.
 - A line of more than 64 KiB is taken in pieces. Only the first can be an end line, and a name that's
   cut in two isn't followed.
 - Below 16 levels, a number stands for the indent.
